@@ -1,0 +1,26 @@
+// The tide is one wave that runs in from the sea, and reaches each cell some time later.
+// Heights are in centimeters above mean sea level. Time is in ticks, which are two minutes each.
+import math { tau }
+import ./grid { Cell }
+
+// The ticks from one high water to the next.
+pub const period = 360
+pub const high_water = 200
+pub const low_water = -200
+
+pub type Level = Int where low_water <= it <= high_water
+
+// How many ticks high water takes to reach a cell from the open sea.
+pub type Lag = Int where 0 <= it < period
+
+const wave: List<Level> = List.filled_by(period, tick => {
+  level = F64(high_water) * (tau * F64(tick) / F64(period)).cos()
+  Level(level.round().to_int_clamped(low_water, high_water))
+})
+
+pub data Tide { lags: List<Lag> } where lags.size == grid.cell_count
+
+// How many ticks ago it was last high water at this cell.
+pub fn Tide.phase(self, cell: Cell, tick: Int) -> Int { (tick - @lags[cell]).floor_mod(period) }
+
+pub fn Tide.level(self, cell: Cell, tick: Int) -> Level { wave[@phase(cell, tick)] }
