@@ -1,0 +1,55 @@
+// The estuary's bed: a rock floor that never changes, the sand that lies on it, and the dredger's
+// hopper. Sand is counted in grains, and one grain raises one cell by a centimeter.
+import ./grid { Cell }
+
+pub const hopper_capacity = 40_000
+
+pub type Grains = Int where 0 <= it <= 100_000
+
+// Centimeters above mean sea level.
+pub type Floor = Int where -10_000 <= it <= 10_000
+
+pub type Bed {
+  pub readonly floor: List<Floor>,
+  pub readonly sand: List<Int>,
+  pub readonly hopper: Int,
+  pub readonly supply: Int,
+}
+  claim @floor.size == grid.cell_count and @sand.size == grid.cell_count
+  // Every grain is on the bed or in the hopper, and none is borrowed.
+  claim @sand.sum() + @hopper == @supply
+  claim every grains in @sand { grains >= 0 }
+  claim 0 <= @hopper <= hopper_capacity
+
+pub fn Bed.new(take floor: List<Floor>, sand: [Grains]) -> Bed {
+  require floor.size == grid.cell_count and sand.size == grid.cell_count
+
+  grains = sand.map(amount => Int(amount))
+  Bed { floor, sand: grains, hopper: 0, supply: grains.sum() }
+}
+
+// The top of the sand, in centimeters above mean sea level.
+pub fn Bed.height(self, cell: Cell) -> Int { @floor[cell] + @sand[cell] }
+
+// Lifts as much of `wanted` into the hopper as the cell has and the hopper can take.
+pub fn Bed.scoop(edit self, cell: Cell, wanted: Grains) -> Grains {
+  claim result == min(wanted, min(old @sand[cell], hopper_capacity - old @hopper))
+  claim @hopper == old @hopper + result
+  claim @sand == (old @sand).with_item_at(cell, old @sand[cell] - result)
+  claim @floor == old @floor and @supply == old @supply
+
+  lifted = min(wanted, min(@sand[cell], hopper_capacity - @hopper))
+  @sand[cell] -= lifted
+  @hopper += lifted
+  lifted
+}
+
+pub fn Bed.dump(edit self, cell: Cell, amount: Grains) {
+  require amount <= @hopper
+  claim @hopper == old @hopper - amount
+  claim @sand == (old @sand).with_item_at(cell, old @sand[cell] + amount)
+  claim @floor == old @floor and @supply == old @supply
+
+  @hopper -= amount
+  @sand[cell] += amount
+}
