@@ -7,6 +7,8 @@ import ./tide { Tide, period }
 pub type Draft = Int where 0 <= it <= 2000
 
 pub data Ship { draft: Draft, plan: Plan }
+pub type ShipId = Size
+pub type Fleet = Map<ShipId, Ship>
 
 pub spec fn Ship.floats_at(self, bed: Bed, tide: Tide, tick: Int) -> Bool {
   cell = @plan.cell_at(tick)

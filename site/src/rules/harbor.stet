@@ -1,0 +1,128 @@
+// The harbor owns the sand, the clock and every ship's plan. Other modules can only ask it for a
+// change, so no pilot, dredger or current can lose a grain or put a ship aground.
+import ./bed { Bed, Grains }
+import ./grid { Cell }
+import ./limits { Limits }
+import ./plan { Plan }
+import ./ship { Draft, Fleet, Ship, ShipId }
+import ./tide { Tide }
+
+pub type Harbor {
+  pub readonly bed: Bed,
+  pub readonly tide: Tide,
+  pub readonly now: Int,
+  pub readonly fleet: Fleet,
+  pub readonly limits: Limits,
+}
+  // No ship is aground, and none will be at any later tick.
+  claim every _, ship in @fleet { ship.stays_afloat(@bed, @tide, @now) }
+  claim @limits.size == grid.cell_count
+  claim limits.protect(@limits, @fleet, @tide, @now)
+  claim limits.are_needed(@limits, @fleet, @tide, @now)
+
+pub fn Harbor.new(take bed: Bed, take tide: Tide) -> Harbor {
+  claim result.bed == bed
+
+  fleet = Map<ShipId, Ship>()
+  Harbor { limits: limits.find(fleet, tide, 0), bed, tide, now: 0, fleet }
+}
+
+// How much water there is in a cell, in centimeters. It's negative on a dry bank.
+pub fn Harbor.depth(self, cell: Cell, tick: Int) -> Int {
+  @tide.level(cell, tick) - @bed.height(cell)
+}
+
+pub fn Harbor.tick(edit self) {
+  claim @now == old @now + 1 and @bed == old @bed and identical(@fleet, old @fleet)
+
+  @now += 1
+  @limits = limits.find(@fleet, @tide, @now)
+}
+
+// ## Ships
+
+// Takes in a new ship, or gives one that's here a new plan and a new draft.
+pub fn Harbor.clear_to_sail(edit self, id: ShipId, ship: Ship) -> Bool {
+  spec starts_here = if old @fleet.get(id) is some(before) {
+    before.plan.cell_at(old @now) == ship.plan.cell_at(old @now)
+  }
+
+  claim result == (starts_here and ship.stays_afloat(@bed, @tide, @now))
+  claim if result { @fleet.get(id) == ship } else { identical(self, old self) }
+  claim every other: ShipId { other == id or @fleet.get(other) == (old @fleet).get(other) }
+  claim @bed == old @bed and @now == old @now
+
+  if @fleet.get(id) is some(before) and before.plan.cell_at(@now) != ship.plan.cell_at(@now) {
+    return false
+  }
+
+  if not ship.has_enough_water(@bed, @tide, @now) { return false }
+  @fleet[id] = ship
+  @limits = limits.find(@fleet, @tide, @now)
+  true
+}
+
+// Forgets a ship that has left the chart.
+pub fn Harbor.dismiss(edit self, id: ShipId) {
+  claim every other: ShipId {
+    @fleet.get(other) == (if other == id { none } else { (old @fleet).get(other) })
+  }
+
+  claim @bed == old @bed and @now == old @now
+
+  _ = @fleet.swap_remove(id)
+  @limits = limits.find(@fleet, @tide, @now)
+}
+
+// ## Sand
+
+// Whether this much more sand in a cell would leave that ship short of water, now or later.
+pub spec fn Harbor.would_ground(self, id: ShipId, cell: Cell, amount: Int) -> Bool {
+  @fleet.get(id) is some(ship) and any tick: Int {
+    tick >= @now
+      and ship.plan.cell_at(tick) == cell
+      and @tide.level(cell, tick) - (@bed.height(cell) + amount) < ship.draft
+  }
+}
+
+// A ship that this much more sand would ground, if there is one.
+pub fn Harbor.ship_in_the_way(self, cell: Cell, amount: Grains) -> ShipId? {
+  claim if result is some(id) { @would_ground(id, cell, amount) }
+  claim if result is none {
+    every id: ShipId { not @would_ground(id, cell, amount) }
+  }
+
+  limit = try @limits[cell]
+  if @bed.height(cell) + amount > limit.height { limit.ship } else { none }
+}
+
+pub fn Harbor.scoop(edit self, cell: Cell, wanted: Grains) -> Grains {
+  claim @bed.supply == old @bed.supply and @bed.hopper == old @bed.hopper + result
+  claim @bed.sand == (old @bed.sand).with_item_at(cell, old @bed.sand[cell] - result)
+  claim identical(@fleet, old @fleet) and @now == old @now
+
+  @bed.scoop(cell, wanted)
+}
+
+pub type Dumping = done | would_ground(ShipId)
+
+pub fn Harbor.dump(edit self, cell: Cell, amount: Grains) -> Dumping {
+  require amount <= @bed.hopper
+
+  // It's refused exactly when it would ground a ship, and then nothing changes.
+  claim match result {
+    :would_ground(id) => (old self).would_ground(id, cell, amount) and identical(self, old self)
+    :done => every id: ShipId { not (old self).would_ground(id, cell, amount) }
+  }
+
+  claim if result is :done {
+    @bed.sand == (old @bed.sand).with_item_at(cell, old @bed.sand[cell] + amount)
+  }
+
+  claim @bed.supply == old @bed.supply
+  claim identical(@fleet, old @fleet) and @now == old @now
+
+  if @ship_in_the_way(cell, amount) is some(id) { return :would_ground(id) }
+  @bed.dump(cell, amount)
+  :done
+}

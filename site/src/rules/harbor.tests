@@ -1,0 +1,43 @@
+import ./ship { bed_with_a_bar, plan_of }
+import ./tide { eastward }
+
+// Ship 1 draws six meters. It waits in cell 9, and crosses the bar in cell 10 at high water, with a
+// meter to spare.
+fn harbor_with_a_crossing() -> Harbor {
+  var harbor = Harbor(bed_with_a_bar(), eastward())
+  _ = harbor.scoop(5001, 1000)
+  expect harbor.clear_to_sail(1, Ship { draft: 600, plan: plan_of(9, [9, 10, 11]) })
+  harbor
+}
+
+test "sand may fill a ship's spare water, and not a centimeter more" {
+  var harbor = harbor_with_a_crossing()
+  expect harbor.dump(10, 101) == :would_ground(1)
+  expect harbor.dump(10, 100) == :done
+  expect harbor.dump(10, 1) == :would_ground(1)
+  expect harbor.bed.height(10) == -400 and harbor.bed.hopper == 900
+}
+
+test "the water behind a ship is free again, and its resting place is kept for low water" {
+  var harbor = harbor_with_a_crossing()
+  for _ in 0..11 { harbor.tick() }
+  expect harbor.dump(10, 600) == :done
+  expect harbor.dump(11, 201) == :would_ground(1)
+
+  harbor.dismiss(1)
+  expect harbor.dump(11, 201) == :done
+}
+
+test "the deepest keel sets the limit" {
+  var harbor = harbor_with_a_crossing()
+  expect harbor.clear_to_sail(2, Ship { draft: 650, plan: plan_of(9, [9, 10, 11]) })
+  expect harbor.clear_to_sail(3, Ship { draft: 200, plan: plan_of(9, [9, 10, 11]) })
+  expect harbor.dump(10, 51) == :would_ground(2)
+}
+
+test "a plan is refused if it's short of water, or starts somewhere else" {
+  var harbor = harbor_with_a_crossing()
+  expect not harbor.clear_to_sail(1, Ship { draft: 600, plan: plan_of(189, [9, 10, 11]) })
+  expect not harbor.clear_to_sail(1, Ship { draft: 600, plan: Plan.resting(30) })
+  expect harbor.clear_to_sail(1, Ship { draft: 600, plan: Plan.resting(9) })
+}
