@@ -48,16 +48,19 @@ fn distance_inland(at: Vec2) -> F32 {
   for channel in channels.all {
     for k in 1..channel.size {
       nearest = channel[k - 1].nearest_toward(channel[k], at)
-      inland = min(inland, (at - nearest.at).length() - nearest.valley)
+      inland = min(inland, (at - nearest.at).length() - nearest.valley * valley_spread(at))
     }
   }
 
   inland
 }
 
+// The valleys run together into one wide estuary, and only part company far inland.
+fn valley_spread(at: Vec2) -> F32 { mix(1.5, 1.15, smoothstep(120, 165, at.x)) }
+
 // Long sandbanks, cut by creeks, which shelve away into the sea.
 fn banks_at(at: Vec2) -> F32 {
-  lumps = noise(at * vec2(0.05, 0.12) + 7) * 3 + noise(at * vec2(0.14, 0.24)) * 1.1 - 1.7
+  lumps = noise(at * vec2(0.05, 0.12) + 7) * 3 + noise(at * vec2(0.14, 0.24)) * 1.1 - 1.95
   creeks = smoothstep(0.09, 0, abs(noise(at * 0.11 + 21) - 0.5)) * 0.8
   sea_floor = -12.5 - noise(at * 0.07) * 2.5
   mix(sea_floor, lumps - creeks, smoothstep(30, 52, at.x + (noise(at * 0.06) - 0.5) * 7))
@@ -68,7 +71,7 @@ fn with_channels(height: F32, at: Vec2) -> F32 {
   for channel in channels.all {
     for k in 1..channel.size {
       nearest = channel[k - 1].nearest_toward(channel[k], at)
-      bank = smoothstep(nearest.width * 0.45, nearest.width + 3.2, (at - nearest.at).length())
+      bank = smoothstep(nearest.width * 0.45, nearest.width + 2.4, (at - nearest.at).length())
       lowest = min(lowest, mix(-nearest.depth, height, bank))
     }
   }
@@ -84,8 +87,9 @@ fn with_ports(height: F32, at: Vec2) -> F32 {
     along_quay = abs((at - port.basin).cross(port.inland))
     if toward_quay < -12 or toward_quay > 24 or along_quay > 20 { continue }
 
-    outside = vec2(max(-toward_quay, 0), max(along_quay - 5, 0)).length()
-    shaped = min(shaped, mix(-basin_depth, shaped, smoothstep(3, 7.5, outside)))
+    outside = vec2(max(2 - toward_quay, 0) * 0.8, max(along_quay - 5, 0)).length()
+    shaped =
+      min(shaped, mix(-basin_depth, shaped, smoothstep(2.5, 5 + noise(at * 0.2) * 4, outside)))
     shaped = mix(shaped, land_height, smoothstep(-1.5, 0.5, toward_quay - ports.quay_distance))
   }
 

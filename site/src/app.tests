@@ -1,0 +1,53 @@
+import test_tabs { BrowserTab, TestColor, css, open_blank_tab, open_tab, wait }
+
+// At this size a cell is five pixels wide.
+const pixels_per_cell = 5.0
+
+pub fn open_estuary() -> BrowserTab {
+  tab = open_blank_tab()
+  tab.add_gpu()
+  tab.resize(960, 540)
+  tab.set_frame_rate(4)
+  tab.set_gpu_drawing(false)
+  tab.visit("/")
+  wait(500ms)
+  tab
+}
+
+// Drawing is slow in a test, so it's only turned on to take a look.
+pub fn draw(tab: BrowserTab) {
+  tab.set_gpu_drawing(true)
+  wait(500ms)
+  tab.set_gpu_drawing(false)
+}
+
+// x and y are in cells.
+pub fn color(tab: BrowserTab, x: F64, y: F64) -> TestColor {
+  tab.color_at(css("canvas"), x * pixels_per_cell, y * pixels_per_cell)
+}
+
+pub fn is_water(seen: TestColor) -> Bool { seen.b > seen.r + 20 }
+pub fn is_sand(seen: TestColor) -> Bool { seen.r > 150 and seen.r > seen.g and seen.g > seen.b }
+pub fn is_grass(seen: TestColor) -> Bool { seen.g > seen.r and seen.g > seen.b + 20 }
+
+test "the sea is dark, the land is green, and the tide bares one bank as it covers another"
+    with test_tabs {
+  set_time_limit(2m)
+  tab = open_estuary()
+  wait(4s)
+  draw(tab)
+  expect is_water(color(tab, 4, 10)) and color(tab, 4, 10).g < color(tab, 57, 51).g
+  expect is_grass(color(tab, 70, 3))
+  expect is_water(color(tab, 54, 64)) and is_sand(color(tab, 129, 69))
+
+  wait(22s)
+  draw(tab)
+  expect is_sand(color(tab, 54, 64)) and is_water(color(tab, 129, 69))
+  expect tab.browser_messages().is_empty()
+}
+
+test "a browser with no GPU is told so" with test_tabs {
+  tab = open_tab("/")
+  wait(100ms)
+  expect tab.is_visible("This page needs WebGPU.")
+}

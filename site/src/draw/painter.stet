@@ -1,0 +1,42 @@
+// Draws the world. A Painter holds what lives on the GPU, so a new one is made if the GPU is lost,
+// and the world carries on.
+import browser
+import graphics { Frame, RenderPass }
+import shading { Rgb, black, exp, transparent }
+import ../lens { Lens }
+import ../world { World }
+import ./ground
+import ./relief { Relief }
+import ./scene { Scene }
+
+// `shown_tick` is the tick at which the relief was last brought up to date.
+pub type Painter { relief: Relief, shown_tick: Int? = none }
+
+pub fn Painter.new() -> Painter { Painter { relief: Relief() } }
+
+// `seconds` is the time on the wall, which keeps the water moving while the world is paused.
+pub fn Painter.draw(edit self, canvas: HTMLCanvasElement, world: World, lens: Lens, seconds: F64) {
+  if @shown_tick != world.harbor.now { @relief.update(world.harbor) }
+  @shown_tick = world.harbor.now
+
+  var frame = Frame.new(canvas)
+  camera = lens.camera()
+  scene = Scene(world.time(), seconds, camera.size.x / F32(frame.width))
+  picture = frame.render_to_texture(frame.width, frame.height, transparent, (edit pass) => {
+    pass.camera = camera
+    @draw_estuary(edit pass, scene)
+  })
+
+  frame.render_to_screen(black, (edit pass) => pass.fill(pixel => {
+    vignette = 1 - (pixel.uv - 0.5).length_squared() * 0.5
+    (pixel.sample(picture, pixel.uv).rgb() * vignette).map(film_curve)
+  }))
+}
+
+fn Painter.draw_estuary(self, edit pass: RenderPass, scene: Scene) {
+  relief = @relief
+  pass.fill(pixel => ground.color(scene, relief, pixel.position_2d()))
+}
+
+// Lets bright colors fade gently to white.
+fn film_curve(light: F32) -> F32 { (1 - exp(max(light, 0) * -1.6)).pow(1.15) }

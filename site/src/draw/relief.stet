@@ -1,0 +1,72 @@
+// The bed and the tide as textures, smoothed so that no cell's corners show.
+import gpu
+import graphics { Texture }
+import shading { Rgba, Vec2, floor, rgba, transparent, vec2 }
+import ../chart/places
+import ../rules/grid { Cell }
+import ../rules/harbor { Harbor }
+import ../rules/tide
+
+const texels_per_cell = 4
+const lag_per_cell_at_sea = 0.0025
+
+// `coarse` has a texel for each cell, with its height and lag. `fine` has the smoothed height, its
+// slope and the lag.
+pub data Relief { coarse: Texture, fine: Texture }
+
+// `height` is in meters, `slope` in meters a cell, and `lag` is a fraction of a tide.
+pub data Spot { height: F32, slope: Vec2, lag: F32 }
+
+pub fn Relief.new() -> Relief {
+  Relief {
+    coarse: graphics.create_writable_texture(grid.width, grid.height),
+    fine: graphics.create_writable_texture(
+      grid.width * texels_per_cell,
+      grid.height * texels_per_cell,
+    ),
+  }
+}
+
+pub fn Relief.update(self, harbor: Harbor) {
+  cells = gpu.Buffer.of(List.filled_by(grid.cell_count, cell => texel_of(harbor, Cell(cell))))
+  @coarse.fill((x, y) => cells.items().get(y *% grid.width +% x))
+
+  coarse = @coarse
+  @fine.fill((x, y) => {
+    at = (vec2(F32(x), F32(y)) + 0.5) / F32(texels_per_cell)
+    here = smoothed(coarse, at)
+    east = smoothed(coarse, at + vec2(0.5, 0)).r - smoothed(coarse, at - vec2(0.5, 0)).r
+    south = smoothed(coarse, at + vec2(0, 0.5)).r - smoothed(coarse, at - vec2(0, 0.5)).r
+    rgba(here.r, east, south, here.g)
+  })
+}
+
+fn texel_of(harbor: Harbor, cell: Cell) -> Rgba {
+  rgba(F32(harbor.bed.height(cell)) / 100, F32(harbor.tide.lags[cell]) / F32(tide.period), 0, 0)
+}
+
+// A quadratic B-spline through the nine nearest cells.
+fn smoothed(coarse: Texture, at: Vec2) -> Rgba {
+  nearest = at.map(floor)
+  offset = at - nearest - 0.5
+  (x, y) = (nearest.x.to_int_clamped(-1, grid.width), nearest.y.to_int_clamped(-1, grid.height))
+  var sum = transparent
+  for dy in -1..=1 {
+    for dx in -1..=1 {
+      sum += coarse.load(x + dx, y + dy) * (weight(offset.x, F32(dx)) * weight(offset.y, F32(dy)))
+    }
+  }
+
+  sum
+}
+
+fn weight(offset: F32, side: F32) -> F32 {
+  if side == 0 { 0.75 - offset * offset } else { 0.5 * (0.5 + offset * side).powi(2) }
+}
+
+pub fn Relief.spot(self, at: Vec2) -> Spot {
+  texel = @fine.sample(at / places.size)
+
+  // A wide window shows more sea than the chart has, and the tide gets there earlier.
+  Spot { height: texel.r, slope: texel.gb(), lag: texel.a + min(at.x, 0) * lag_per_cell_at_sea }
+}
