@@ -1,0 +1,41 @@
+// Finds a ship's way through the banks, leaving aside when it can go.
+import ../chart/places
+import ../chart/search
+import ../rules/grid { Cell }
+import ../rules/harbor { Harbor }
+import ../rules/ship { Draft }
+import ../rules/tide { high_water, low_water }
+
+// A pilot would go a long way round to avoid one cell that's never deep enough.
+const barred_toll = 60_000
+const crowded_toll = 14
+
+// The cell that the ship is in at each tick, if it never stops. There's always a route, since one
+// that's blocked still shows where to dredge. It keeps out of `crowded` cells where that's easy.
+pub fn find(harbor: Harbor, draft: Draft, from: Cell, to: Cell, crowded: [Cell] = []) -> List<Cell> {
+  var tolls = List.filled_by(grid.cell_count, cell => toll(harbor.bed.height(Cell(cell)) + draft))
+  for cell in crowded { tolls[cell] += crowded_toll }
+  timed(search.cheapest_way(from, to, tolls))
+}
+
+// `level` is how high the tide has to be for the ship to float there.
+fn toll(level: Int) -> Int {
+  if level > high_water { return barred_toll + (level - high_water) * 200 }
+
+  // Even where there's always enough water, the middle of the channel is best.
+  above_low = level - low_water
+  if above_low <= 0 { return 20 + max(above_low, -250) / 25 }
+  22 + above_low * above_low / 900
+}
+
+// Repeats each cell for as many ticks as the ship spends in it.
+fn timed(way: [Cell]) -> List<Cell> {
+  var steps: List<Cell> = [way[0]]
+  for k in 1..way.size {
+    is_diagonal = (places.center(way[k]) - places.center(way[k - 1])).length() > 1.1
+    steps.push(way[k - 1])
+    steps.grow_by((if is_diagonal { search.diagonal } else { search.straight }) - 1, way[k])
+  }
+
+  steps
+}
