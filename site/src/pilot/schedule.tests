@@ -1,0 +1,50 @@
+import ../rules/ship { Ship }
+import ./passage { eastward_passage, harbor_with_bars }
+
+fn alone(passage: Passage, now: Int) -> Schedule {
+  leaving_now(passage, now, Company {}) else panic("it can't leave")
+}
+
+test "a ship that can make both bars doesn't stop" {
+  schedule = alone(eastward_passage(harbor_with_bars([(40, 500), (80, 500)])), 230)
+  expect schedule.pauses.is_empty() and schedule.plan.end() == 530
+}
+
+test "a later ship pauses between the bars, and crosses the second as the next tide opens it" {
+  schedule = alone(eastward_passage(harbor_with_bars([(40, 500), (80, 500)])), 300)
+  [pause] = schedule.pauses else panic("there should be one pause")
+  expect 40 < pause.cell < 80 and schedule.plan.cell_at(500) == pause.cell
+  expect schedule.plan.cell_at(659) == 79 and schedule.plan.cell_at(660) == 80
+}
+
+test "a second ship leaves room for the first, under way and in the pool" {
+  passage = eastward_passage(harbor_with_bars([(40, 500), (80, 500)]))
+  first = alone(passage, 300)
+  company = Company { plans: [first.plan], anchored: [first.pauses[0].cell] }
+  expect leaving_now(passage, 305, company) is none
+
+  second = leaving_now(passage, 315, company) else panic("it can't leave")
+  for tick in 315..first.plan.end() {
+    expect first.plan.cell_at(tick) - second.plan.cell_at(tick) >= 5
+  }
+}
+
+// The harbor's check is proved, and shares no code with the pilot's.
+test "the harbor accepts a plan for every time on the dial, and no nonstop run at any other" (
+  bars: [(u8, u8); 3],
+) {
+  harbor = harbor_with_bars(bars.map(((x, depth)) => (1 + Int(x) % 140, 400 + Int(depth))))
+  passage = eastward_passage(harbor)
+  for now in 0..period by 7 {
+    if leaving_now(passage, now, Company {}) is some(schedule) {
+      expect Ship { draft: 600, plan: schedule.plan }.has_enough_water(harbor.bed, harbor.tide, now)
+      expect schedule.plan.destination() == 150
+      expect schedule.pauses.is_empty() == (passage.departure_at(now) == :nonstop)
+    } else {
+      straight_on = Plan.along(now, passage.steps) else panic("a route has no gaps")
+      expect not Ship { draft: 600, plan: straight_on }.has_enough_water(
+        harbor.bed, harbor.tide, now,
+      )
+    }
+  }
+}
