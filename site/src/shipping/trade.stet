@@ -1,0 +1,46 @@
+// What each port has landed, and which ships it calls for.
+import shading { random }
+import ../chart/ports { Port }
+import ./kinds { Kind }
+
+// `deepest` is the deepest kind of ship that shipowners believe can reach the port.
+pub data Trade { deepest: Kind, tons: Int = 0, ships: Int = 0 }
+
+pub table first_trade(port: Port) -> Trade {
+  :marram     => Trade { deepest: :freighter }
+  :highwick   => Trade { deepest: :freighter }
+  :kingsreach => Trade { deepest: :boxship }
+  :eelfleet   => Trade { deepest: :coaster }
+  :saltings   => Trade { deepest: :coaster }
+}
+
+// Now and then an owner chances a ship that's a size too deep, in the hope of a dredged channel.
+pub fn Trade.next_caller(self, seed: Int) -> Kind {
+  luck = random(seed)
+  @deepest.deeper_by(
+    if luck < 0.12 { 1 } else if luck < 0.6 { 0 } else if luck < 0.88 { -1 } else { -2 }
+  )
+}
+
+pub fn Trade.land(edit self, kind: Kind) {
+  @tons += kind.tons
+  @ships += 1
+  if Int(kind) > Int(@deepest) { @deepest = kind }
+}
+
+pub fn Trade.lose(edit self, kind: Kind) {
+  if Int(kind) <= Int(@deepest) { @deepest = kind.deeper_by(-1) }
+}
+
+test "a port's name rises with a deeper ship, and falls when one that should fit gives up" {
+  var trade = Trade { deepest: :coaster }
+  trade.lose(:freighter)
+  expect trade.deepest == :coaster
+
+  trade.land(:freighter)
+  trade.land(:barge)
+  expect trade == Trade { deepest: :freighter, tons: 1000, ships: 2 }
+
+  trade.lose(:freighter)
+  expect trade.deepest == :coaster
+}

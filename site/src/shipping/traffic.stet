@@ -1,0 +1,161 @@
+// All the ships: it calls them in from the sea, shares the pilot among them, and moves each one
+// through its voyage.
+import shading { random }
+import ../chart/ports { Port }
+import ../pilot/passage { Passage }
+import ../pilot/route
+import ../pilot/schedule { Company }
+import ../rules/grid { Cell }
+import ../rules/harbor { Harbor }
+import ../rules/plan { Plan }
+import ../rules/ship { Ship, ShipId }
+import ./kinds { Kind }
+import ./trade { Trade }
+import ./voyage { Stage, Voyage, notice }
+
+const ticks_between_calls = 24
+
+// A survey is done again when it's this old, since the sand and the other ships move.
+const survey_life = 40
+
+pub type Traffic {
+  pub readonly voyages: List<Voyage> = [],
+  trades: List<Trade>,
+  next_id: ShipId = 0,
+}
+
+// The ships that are at anchor when the page opens. The last is too deep for its port, so that
+// there's something to dredge for.
+const first_fleet: List<(Port, Kind)> = [
+  (:kingsreach, :boxship), (:marram, :freighter), (:saltings, :coaster), (:highwick, :freighter),
+  (:eelfleet, :coaster), (:kingsreach, :freighter), (:marram, :barge), (:saltings, :barge),
+  (:kingsreach, :boxship), (:highwick, :coaster), (:eelfleet, :barge), (:marram, :coaster),
+  (:highwick, :boxship),
+]
+
+pub fn Traffic.new(edit harbor: Harbor) -> Traffic {
+  var traffic = Traffic { trades: Port.all.map(trade.first_trade) }
+  for (port, kind) in first_fleet {
+    voyage = traffic.book(port, kind, :anchored, harbor.now) else continue
+    ship = Ship { draft: kind.laden, plan: Plan.resting(voyage.anchorage) }
+    if harbor.clear_to_sail(voyage.id, ship) { traffic.voyages.push(voyage) }
+  }
+
+  traffic
+}
+
+pub fn Traffic.trade(self, port: Port) -> Trade { @trades[Int(port)] }
+
+pub fn Traffic.step(edit self, edit harbor: Harbor) {
+  if harbor.now % ticks_between_calls == 0 { @call_a_ship(edit harbor) }
+  @survey_for_one(harbor)
+  for k in reverse 0..@voyages.size { @advance(k, edit harbor) }
+}
+
+// ## New ships
+
+// It's none if there's no berth or no anchorage free.
+fn Traffic.book(edit self, port: Port, kind: Kind, stage: Stage, now: Int) -> Voyage? {
+  berths = port.berths().filter(cell => not @voyages.any(v => v.holds_berth() and v.berth == cell))
+  anchorages = ports.anchorages.filter(
+    cell => not @voyages.any(v => v.holds_anchorage() and v.anchorage == cell)
+  )
+
+  // A ship anchors roughly off its own port, so that fewer routes cross.
+  id = @next_id
+  berth = try berths.min_by(cell => (random(id * 31 + cell) * 100).to_int_clamped())
+  anchorage = try anchorages.min_by(cell => {
+    (grid.row(cell) - grid.row(berth)).abs() + (random(id * 37 + cell) * 30).to_int_clamped()
+  })
+
+  @next_id += 1
+  Voyage { id, kind, port, berth, anchorage, stage, stage_since: now }
+}
+
+fn Traffic.call_a_ship(edit self, edit harbor: Harbor) {
+  port = Port.all[harbor.now / ticks_between_calls % Port.all.size]
+  var newcomer =
+    @book(port, @trade(port).next_caller(harbor.now), :approaching, harbor.now) else return
+  gate = voyage.sea_gate(harbor, grid.row(newcomer.anchorage))
+  newcomer.note_survey(@survey(newcomer, gate, harbor), harbor.now)
+  if newcomer.try_to_sail(edit harbor, @company_for(newcomer, harbor)) { @voyages.push(newcomer) }
+}
+
+// ## The pilot
+
+// A survey is the costliest thing in a tick, so the ship whose survey is oldest gets the only one.
+fn Traffic.survey_for_one(edit self, harbor: Harbor) {
+  var oldest: Int? = none, greatest_age = survey_life - 1
+  for k, waiting in @voyages {
+    age = if waiting.surveyed_at is some(tick) { harbor.now - tick } else { Int.max_value() }
+    if waiting.is_waiting() and age > greatest_age { (oldest, greatest_age) = (k, age) }
+  }
+
+  k = oldest else return
+  surveyed = @survey(@voyages[k], @voyages[k].plan(harbor).destination(), harbor)
+  @voyages[k].note_survey(surveyed, harbor.now)
+}
+
+fn Traffic.survey(self, own: Voyage, from: Cell, harbor: Harbor) -> Passage {
+  var crowded = List<Cell>()
+  for other in @voyages {
+    if other.id != own.id { crowded.extend(other.water_in_use(harbor, own.is_seaward())) }
+  }
+
+  passage.survey(
+    harbor,
+    own.draft(),
+    route.find(harbor, own.draft(), from, own.goal(harbor), crowded),
+  )
+}
+
+fn Traffic.company_for(self, own: Voyage, harbor: Harbor) -> Company {
+  var company = Company {}
+  for other in @voyages {
+    if other.id == own.id or other.is_waiting() { continue }
+    company.anchored.extend(other.resting_places(harbor))
+    if other.is_seaward() == own.is_seaward() { company.plans.push(other.plan(harbor)) }
+  }
+
+  company
+}
+
+// ## Each ship's stages
+
+fn Traffic.advance(edit self, k: Int, edit harbor: Harbor) {
+  now = harbor.now
+  has_arrived = now >= @voyages[k].plan(harbor).end() + notice
+  match @voyages[k].stage {
+    :anchored | :moored => @sail_if_able(k, edit harbor)
+    :approaching if has_arrived => @voyages[k].begin(:anchored, now)
+    :inbound if has_arrived => @voyages[k].begin(:unloading, now)
+    :unloading if now - @voyages[k].stage_since >= voyage.unloading_ticks =>
+      @finish_unloading(k, edit harbor)
+    :outbound | :giving_up if has_arrived => harbor.dismiss(@voyages.remove(k).id)
+    else => return
+  }
+}
+
+fn Traffic.sail_if_able(edit self, k: Int, edit harbor: Harbor) {
+  if @voyages[k].passage?.departure_at(harbor.now + notice) is none | some(:impossible) { return }
+  company = @company_for(@voyages[k], harbor)
+  edit own = @voyages[k]
+  if not own.try_to_sail(edit harbor, company) { return }
+
+  if own.stage == :moored {
+    own.begin(:outbound, harbor.now)
+  } else if own.plan(harbor).destination() == own.berth {
+    own.begin(:inbound, harbor.now)
+  } else {
+    own.begin(:giving_up, harbor.now)
+    @trades[Int(own.port)].lose(own.kind)
+  }
+}
+
+fn Traffic.finish_unloading(edit self, k: Int, edit harbor: Harbor) {
+  edit own = @voyages[k]
+  lightened = Ship { draft: own.kind.light, plan: Plan.resting(own.berth) }
+  if not harbor.clear_to_sail(own.id, lightened) { panic("a ship that floats laden floats light") }
+  own.begin(:moored, harbor.now)
+  @trades[Int(own.port)].land(own.kind)
+}

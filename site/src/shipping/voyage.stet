@@ -1,0 +1,109 @@
+// One ship's visit: in from the sea, up to its berth, and out again.
+import ../chart/places
+import ../chart/ports { Port }
+import ../pilot/passage { Passage }
+import ../pilot/schedule { Company, Pause }
+import ../rules/grid { Cell }
+import ../rules/harbor { Harbor }
+import ../rules/plan { Plan }
+import ../rules/ship { Draft, Ship, ShipId }
+import ../rules/tide { period }
+import ./kinds { Kind }
+
+// A plan is filed this many ticks before the ship moves, and done with this many after it stops,
+// which leaves it time to gather way and to lose it.
+pub const notice = 6
+pub const unloading_ticks = 110
+
+// A ship that has had no way in for this long goes elsewhere.
+pub const patience = 2 * period
+
+pub type Stage = approaching | anchored | inbound | unloading | moored | outbound | giving_up
+
+// `passage` is the pilot's latest survey, of the way that the ship is on or is waiting to take.
+pub data Voyage {
+  id: ShipId,
+  kind: Kind,
+  port: Port,
+  berth: Cell,
+  anchorage: Cell,
+  stage: Stage,
+  stage_since: Int,
+  passage: Passage? = none,
+  surveyed_at: Int? = none,
+  barred_since: Int? = none,
+  pauses: List<Pause> = [],
+}
+
+pub fn Voyage.plan(self, harbor: Harbor) -> read Plan {
+  ship = harbor.fleet.get(@id) else panic("the harbor has every ship that's on a voyage")
+  ship.plan
+}
+
+pub fn Voyage.draft(self) -> Draft {
+  if @stage is :moored | :outbound { @kind.light } else { @kind.laden }
+}
+
+// Whether it lies waiting for a pilot to find it a passage.
+pub fn Voyage.is_waiting(self) -> Bool { @stage is :anchored | :moored }
+
+pub fn Voyage.is_seaward(self) -> Bool { @stage is :moored | :outbound | :giving_up }
+pub fn Voyage.holds_berth(self) -> Bool { @stage is not :outbound | :giving_up }
+pub fn Voyage.holds_anchorage(self) -> Bool { @stage is :approaching | :anchored }
+
+pub fn Voyage.is_out_of_patience(self, now: Int) -> Bool {
+  @stage == :anchored and @barred_since is some(since) and now - since >= patience
+}
+
+// Where the ship will go when it next sails.
+pub fn Voyage.goal(self, harbor: Harbor) -> Cell {
+  if @stage == :approaching { return @anchorage }
+  if @stage == :anchored and not @is_out_of_patience(harbor.now) { return @berth }
+  sea_gate(harbor, grid.row(@anchorage))
+}
+
+// The cell on the chart's seaward edge that's nearest to this row, unless sand has been piled there.
+pub fn sea_gate(harbor: Harbor, row: Int) -> Cell {
+  edge = List.filled_by(grid.height, y => Cell(y * grid.width))
+  best = edge.min_by(cell => (max(harbor.bed.height(cell), -1000), (grid.row(cell) - row).abs()))
+  best else panic("the chart has an edge")
+}
+
+pub fn Voyage.begin(edit self, stage: Stage, now: Int) {
+  (@stage, @stage_since) = (stage, now)
+  if @is_waiting() { (@passage, @surveyed_at, @pauses) = (none, none, []) }
+}
+
+pub fn Voyage.note_survey(edit self, take passage: Passage, now: Int) {
+  is_barred = passage.obstacle is not none
+  if not @is_out_of_patience(now) { @barred_since = if is_barred { @barred_since else now } else { none } }
+  (@passage, @surveyed_at) = (passage, now)
+}
+
+// Returns true if the tide is right, the way is clear, and the harbor accepts the plan.
+pub fn Voyage.try_to_sail(edit self, edit harbor: Harbor, company: Company) -> Bool {
+  passage = @passage else return false
+  chosen = schedule.leaving_now(passage, harbor.now + notice, company) else return false
+  if not harbor.clear_to_sail(@id, Ship { draft: @draft(), plan: chosen.plan }) { return false }
+  @pauses = chosen.pauses
+  true
+}
+
+// Where the ship will lie still for a while, which others had better steer round.
+pub fn Voyage.resting_places(self, harbor: Harbor) -> List<Cell> {
+  @pauses.filter(pause => pause.to > harbor.now).map(pause => pause.cell) + [@plan(harbor).destination()]
+}
+
+// The cells that a ship going this way should leave to this one.
+pub fn Voyage.water_in_use(self, harbor: Harbor, is_seaward: Bool) -> List<Cell> {
+  var cells = @resting_places(harbor).flat_map(cell => places.cells_around(places.center(cell), 3))
+  if @is_seaward() != is_seaward {
+    plan = @plan(harbor)
+    for tick in harbor.now..plan.end() by 6 {
+      if plan.cell_at(tick) == plan.cell_at(tick + 6) { continue }
+      cells.extend(places.cells_around(places.center(plan.cell_at(tick)), 1.5))
+    }
+  }
+
+  cells
+}
