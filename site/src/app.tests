@@ -1,3 +1,4 @@
+import shading { Vec2, direction }
 import test_tabs { BrowserTab, TestColor, css, open_blank_tab, open_tab, wait }
 
 // At this size a cell is five pixels wide.
@@ -27,6 +28,7 @@ pub fn color(tab: BrowserTab, x: F64, y: F64) -> TestColor {
 }
 
 pub fn is_water(seen: TestColor) -> Bool { seen.b > seen.r + 20 }
+pub fn is_open_water(seen: TestColor) -> Bool { seen.b > seen.r + 40 and seen.g > seen.r + 40 }
 pub fn is_sand(seen: TestColor) -> Bool { seen.r > 150 and seen.r > seen.g and seen.g > seen.b }
 pub fn is_grass(seen: TestColor) -> Bool { seen.g > seen.r and seen.g > seen.b + 20 }
 
@@ -44,6 +46,41 @@ test "the sea is dark, the land is green, and the tide bares one bank as it cove
   draw(tab)
   expect is_sand(color(tab, 54, 64)) and is_water(color(tab, 129, 69))
   expect tab.browser_messages().is_empty()
+}
+
+pub fn color_of_place(tab: BrowserTab, at: Vec2) -> TestColor { color(tab, F64(at.x), F64(at.y)) }
+
+// A world of the test's own, which is where the page's is after this long.
+pub fn twin_after(seconds: F64) -> World {
+  var twin = World()
+  for _ in 0..(seconds * 4.0).to_int_clamped() { twin.run_for(0.25) }
+  twin
+}
+
+test "each ship is drawn where its plan has it, and one under way leaves a wake" with test_tabs {
+  set_time_limit(2m)
+  tab = open_estuary()
+  wait(50s)
+  draw(tab)
+  twin = twin_after(51.0)
+  var under_way = 0, wakes = 0
+  for voyage in twin.traffic.voyages {
+    pose = twin.pose(voyage.id)
+    if pose.at.x < 8 { continue }
+
+    // The middle of a container ship may be a blue box, so this looks at the after deck.
+    expect not is_open_water(
+      color_of_place(tab, pose.at - direction(pose.heading) * (voyage.kind.length * 0.32))
+    )
+    if pose.speed < 0.4 { continue }
+
+    under_way += 1
+    astern = pose.at - direction(pose.heading) * (voyage.kind.length / 2 + 0.6)
+    abeam = astern + direction(pose.heading).perpendicular() * 3
+    if color_of_place(tab, astern).r > color_of_place(tab, abeam).r + 8 { wakes += 1 }
+  }
+
+  expect under_way >= 5 and wakes * 2 > under_way
 }
 
 test "a browser with no GPU is told so" with test_tabs {

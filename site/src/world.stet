@@ -1,14 +1,31 @@
 // The whole estuary as it runs, with nothing of how it's drawn.
 import ./chart/estuary
+import ./chart/places
 import ./rules/harbor { Harbor }
+import ./rules/ship { ShipId }
+import ./shipping/motion { Pose }
+import ./shipping/traffic { Traffic }
 
 // At this pace a tide takes 45 seconds.
 pub const ticks_per_second = 8.0
 
 // The harbor moves in whole ticks, and `part_tick` is how far it is toward the next.
-pub type World { pub readonly harbor: Harbor, part_tick: F64 = 0.0 }
+// `bed_version` goes up whenever sand has moved.
+pub type World {
+  pub readonly harbor: Harbor,
+  pub readonly traffic: Traffic,
+  pub readonly bed_version: Int = 0,
+  poses: Map<ShipId, Pose> = Map(),
+  part_tick: F64 = 0.0,
+}
 
-pub fn World.new() -> World { World { harbor: estuary.new_harbor() } }
+pub fn World.new() -> World {
+  var harbor = estuary.new_harbor()
+  traffic = Traffic(edit harbor)
+  var world = World { harbor, traffic }
+  world.run_for(0.0)
+  world
+}
 
 // The time in ticks, which runs smoothly between the harbor's.
 pub fn World.time(self) -> F64 { F64(@harbor.now) + @part_tick }
@@ -18,5 +35,21 @@ pub fn World.run_for(edit self, seconds: F64) {
   while @part_tick >= 1.0 {
     @part_tick -= 1.0
     @harbor.tick()
+    @traffic.step(edit @harbor)
   }
+
+  @move_ships(F32(seconds * ticks_per_second))
 }
+
+fn World.move_ships(edit self, ticks: F32) {
+  var poses = Map<ShipId, Pose>()
+  for voyage in @traffic.voyages {
+    var pose = @poses.get(voyage.id) else Pose { at: places.center(voyage.anchorage) }
+    pose.follow(voyage, voyage.plan(@harbor), @time(), ticks)
+    poses[voyage.id] = pose
+  }
+
+  @poses = poses
+}
+
+pub fn World.pose(self, id: ShipId) -> Pose { @poses.get(id) else panic("every ship has a pose") }

@@ -1,6 +1,7 @@
 // Draws the world. A Painter holds what lives on the GPU, so a new one is made if the GPU is lost,
 // and the world carries on.
 import browser
+import gpu
 import graphics { Frame, RenderPass }
 import shading { Rgb, black, exp, transparent }
 import ../lens { Lens }
@@ -8,16 +9,18 @@ import ../world { World }
 import ./ground
 import ./relief { Relief }
 import ./scene { Scene }
+import ./ships
+import ./wakes
 
-// `shown_tick` is the tick at which the relief was last brought up to date.
-pub type Painter { relief: Relief, shown_tick: Int? = none }
+// `shown_bed` is the version of the bed that the relief has.
+pub type Painter { relief: Relief, shown_bed: Int? = none }
 
 pub fn Painter.new() -> Painter { Painter { relief: Relief() } }
 
 // `seconds` is the time on the wall, which keeps the water moving while the world is paused.
 pub fn Painter.draw(edit self, canvas: HTMLCanvasElement, world: World, lens: Lens, seconds: F64) {
-  if @shown_tick != world.harbor.now { @relief.update(world.harbor) }
-  @shown_tick = world.harbor.now
+  if @shown_bed != world.bed_version { @relief.update(world.harbor) }
+  @shown_bed = world.bed_version
 
   var frame = Frame.new(canvas)
   camera = lens.camera()
@@ -25,6 +28,7 @@ pub fn Painter.draw(edit self, canvas: HTMLCanvasElement, world: World, lens: Le
   picture = frame.render_to_texture(frame.width, frame.height, transparent, (edit pass) => {
     pass.camera = camera
     @draw_estuary(edit pass, scene)
+    draw_ships(edit pass, scene, world)
   })
 
   frame.render_to_screen(black, (edit pass) => pass.fill(pixel => {
@@ -36,6 +40,21 @@ pub fn Painter.draw(edit self, canvas: HTMLCanvasElement, world: World, lens: Le
 fn Painter.draw_estuary(self, edit pass: RenderPass, scene: Scene) {
   relief = @relief
   pass.fill(pixel => ground.color(scene, relief, pixel.position_2d()))
+}
+
+fn draw_ships(edit pass: RenderPass, scene: Scene, world: World) {
+  pass.draw_quads(
+    gpu.Buffer.of(wakes.foam(world)),
+    :alpha,
+    foam => foam.quad(),
+    (pixel, foam) => foam.color_at(scene, pixel.position_2d()),
+  )
+  pass.draw_quads(
+    gpu.Buffer.of(ships.hulls(world)),
+    :premultiplied,
+    hull => hull.quad(),
+    (pixel, hull) => hull.color_at(scene, pixel.position_2d()),
+  )
 }
 
 // Lets bright colors fade gently to white.

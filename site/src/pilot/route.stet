@@ -12,7 +12,13 @@ const crowded_toll = 14
 
 // The cell that the ship is in at each tick, if it never stops. There's always a route, since one
 // that's blocked still shows where to dredge. It keeps out of `crowded` cells where that's easy.
-pub fn find(harbor: Harbor, draft: Draft, from: Cell, to: Cell, crowded: [Cell] = []) -> List<Cell> {
+pub fn find(
+  harbor: Harbor,
+  draft: Draft,
+  from: Cell,
+  to: Cell,
+  crowded: [Cell] = [],
+) -> List<Cell> {
   var tolls = List.filled_by(grid.cell_count, cell => toll(harbor.bed.height(Cell(cell)) + draft))
   for cell in crowded { tolls[cell] += crowded_toll }
   timed(search.cheapest_way(from, to, tolls))

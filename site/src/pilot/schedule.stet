@@ -7,7 +7,7 @@ import ../rules/tide { period }
 import ./passage { Passage }
 
 // How many cells a ship likes to keep between itself and the next in line, or the next at anchor.
-const sea_room: F32 = 5.5
+const sea_room: F32 = 7
 
 // The ship lies in `cell` from tick `from` until tick `to`, and then makes that crossing.
 pub data Pause { cell: Cell, from: Int, to: Int, crossing: Size }

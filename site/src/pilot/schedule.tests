@@ -23,9 +23,9 @@ test "a second ship leaves room for the first, under way and in the pool" {
   company = Company { plans: [first.plan], anchored: [first.pauses[0].cell] }
   expect leaving_now(passage, 305, company) is none
 
-  second = leaving_now(passage, 315, company) else panic("it can't leave")
-  for tick in 315..first.plan.end() {
-    expect first.plan.cell_at(tick) - second.plan.cell_at(tick) >= 5
+  second = leaving_now(passage, 318, company) else panic("it can't leave")
+  for tick in 318..first.plan.end() {
+    expect first.plan.cell_at(tick) - second.plan.cell_at(tick) >= 6
   }
 }
 

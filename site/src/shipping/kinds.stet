@@ -2,11 +2,11 @@
 import ../rules/ship { Draft }
 
 // A ship comes in `laden`, and goes out `light`. Its length and beam are in cells.
-pub table Kind | title: Str | laden: Draft | light: Draft | tons: Int | length: F32 | beam: F32 {
-  barge     | "Sailing barge"  | 300 | 200 | 100  | 3.8 | 1.15
-  coaster   | "Coaster"        | 420 | 300 | 300  | 4.8 | 1.35
-  freighter | "Freighter"      | 560 | 400 | 900  | 6   | 1.6
-  boxship   | "Container ship" | 720 | 520 | 2500 | 7.4 | 2
+pub table Kind | title: Str       | laden: Draft | light: Draft | tons: Int | length: F32 | beam: F32 {
+  barge        | "Sailing barge"  | 300          | 200          | 100       | 3.8         | 1.15
+  coaster      | "Coaster"        | 420          | 300          | 300       | 4.8         | 1.35
+  freighter    | "Freighter"      | 560          | 400          | 900       | 6           | 1.6
+  boxship      | "Container ship" | 720          | 520          | 2500      | 7.4         | 2
 }
 
 // The kind that's this many sizes deeper, or the nearest that there is.

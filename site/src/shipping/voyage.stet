@@ -62,7 +62,8 @@ pub fn Voyage.goal(self, harbor: Harbor) -> Cell {
   sea_gate(harbor, grid.row(@anchorage))
 }
 
-// The cell on the chart's seaward edge that's nearest to this row, unless sand has been piled there.
+// The cell on the chart's seaward edge that's nearest to this row, unless sand has been piled
+// there.
 pub fn sea_gate(harbor: Harbor, row: Int) -> Cell {
   edge = List.filled_by(grid.height, y => Cell(y * grid.width))
   best = edge.min_by(cell => (max(harbor.bed.height(cell), -1000), (grid.row(cell) - row).abs()))
@@ -76,7 +77,10 @@ pub fn Voyage.begin(edit self, stage: Stage, now: Int) {
 
 pub fn Voyage.note_survey(edit self, take passage: Passage, now: Int) {
   is_barred = passage.obstacle is not none
-  if not @is_out_of_patience(now) { @barred_since = if is_barred { @barred_since else now } else { none } }
+  if not @is_out_of_patience(now) {
+    @barred_since = if is_barred { @barred_since else now } else { none }
+  }
+
   (@passage, @surveyed_at) = (passage, now)
 }
 
@@ -91,7 +95,8 @@ pub fn Voyage.try_to_sail(edit self, edit harbor: Harbor, company: Company) -> B
 
 // Where the ship will lie still for a while, which others had better steer round.
 pub fn Voyage.resting_places(self, harbor: Harbor) -> List<Cell> {
-  @pauses.filter(pause => pause.to > harbor.now).map(pause => pause.cell) + [@plan(harbor).destination()]
+  @pauses.filter(pause => pause.to > harbor.now).map(pause => pause.cell)
+    + [@plan(harbor).destination()]
 }
 
 // The cells that a ship going this way should leave to this one.
