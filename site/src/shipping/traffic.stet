@@ -13,7 +13,8 @@ import ./kinds { Kind }
 import ./trade { Trade }
 import ./voyage { Stage, Voyage, notice }
 
-const ticks_between_calls = 24
+const ticks_between_calls = 27
+const longest_queue = 3
 
 // A survey is done again when it's this old, since the sand and the other ships move.
 const survey_life = 40
@@ -54,22 +55,35 @@ pub fn Traffic.step(edit self, edit harbor: Harbor) {
 
 // ## New ships
 
-// It's none if there's no berth or no anchorage free.
+// It's none if the port has a long enough queue. The berth may still have a ship in it.
 fn Traffic.book(edit self, port: Port, kind: Kind, stage: Stage, now: Int) -> Voyage? {
-  berths = port.berths().filter(cell => not @voyages.any(v => v.holds_berth() and v.berth == cell))
-  anchorages = ports.anchorages.filter(
-    cell => not @voyages.any(v => v.holds_anchorage() and v.anchorage == cell)
-  )
+  if @voyages.count(v => v.is_offshore() and v.port == port) >= longest_queue { return none }
+  berths = port.berths().filter(cell => not @voyages.any(v => v.is_offshore() and v.berth == cell))
+  anchorages =
+    ports.anchorages.filter(cell => not @voyages.any(v => v.is_offshore() and v.anchorage == cell))
 
-  // A ship anchors roughly off its own port, so that fewer routes cross.
+  // A ship is given the berth that should be free first, and anchors roughly off it.
   id = @next_id
-  berth = try berths.min_by(cell => (random(id * 31 + cell) * 100).to_int_clamped())
+  berth = try berths.min_by(cell => @ship_at(cell) else -1)
   anchorage = try anchorages.min_by(cell => {
     (grid.row(cell) - grid.row(berth)).abs() + (random(id * 37 + cell) * 30).to_int_clamped()
   })
 
   @next_id += 1
   Voyage { id, kind, port, berth, anchorage, stage, stage_since: now }
+}
+
+// The ship that's in a berth, or on its way there.
+fn Traffic.ship_at(self, berth: Cell) -> Int? {
+  for other in @voyages {
+    if other.holds_berth() and other.berth == berth { return other.id }
+  }
+
+  none
+}
+
+pub fn Traffic.is_queuing(self, own: Voyage) -> Bool {
+  own.stage == :anchored and @ship_at(own.berth) is not none
 }
 
 fn Traffic.call_a_ship(edit self, edit harbor: Harbor) {
@@ -126,30 +140,30 @@ fn Traffic.advance(edit self, k: Int, edit harbor: Harbor) {
   now = harbor.now
   has_arrived = now >= @voyages[k].plan(harbor).end() + notice
   match @voyages[k].stage {
-    :anchored | :moored => @sail_if_able(k, edit harbor)
+    :anchored if @voyages[k].is_out_of_patience(now) => @give_up(k, now)
+    :anchored => @sail_if_able(k, :inbound, edit harbor)
+    :moored => @sail_if_able(k, :outbound, edit harbor)
+    :giving_up => @sail_if_able(k, :leaving, edit harbor)
     :approaching if has_arrived => @voyages[k].begin(:anchored, now)
     :inbound if has_arrived => @voyages[k].begin(:unloading, now)
     :unloading if now - @voyages[k].stage_since >= voyage.unloading_ticks =>
       @finish_unloading(k, edit harbor)
-    :outbound | :giving_up if has_arrived => harbor.dismiss(@voyages.remove(k).id)
+    :outbound | :leaving if has_arrived => harbor.dismiss(@voyages.remove(k).id)
     else => return
   }
 }
 
-fn Traffic.sail_if_able(edit self, k: Int, edit harbor: Harbor) {
+fn Traffic.sail_if_able(edit self, k: Int, next: Stage, edit harbor: Harbor) {
   if @voyages[k].passage?.departure_at(harbor.now + notice) is none | some(:impossible) { return }
+  if @is_queuing(@voyages[k]) { return }
   company = @company_for(@voyages[k], harbor)
-  edit own = @voyages[k]
-  if not own.try_to_sail(edit harbor, company) { return }
+  if @voyages[k].try_to_sail(edit harbor, company) { @voyages[k].begin(next, harbor.now) }
+}
 
-  if own.stage == :moored {
-    own.begin(:outbound, harbor.now)
-  } else if own.plan(harbor).destination() == own.berth {
-    own.begin(:inbound, harbor.now)
-  } else {
-    own.begin(:giving_up, harbor.now)
-    @trades[Int(own.port)].lose(own.kind)
-  }
+fn Traffic.give_up(edit self, k: Int, now: Int) {
+  edit own = @voyages[k]
+  own.begin(:giving_up, now)
+  @trades[Int(own.port)].lose(own.kind)
 }
 
 fn Traffic.finish_unloading(edit self, k: Int, edit harbor: Harbor) {

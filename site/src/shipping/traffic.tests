@@ -43,5 +43,6 @@ test "a ship that's too deep for its port never sets out for it, and in the end 
     }
   })
 
-  expect stages == Set.of([Stage.anchored, Stage.giving_up]) and not harbor.fleet.has(too_deep)
+  expect stages == Set.of([Stage.anchored, Stage.giving_up, Stage.leaving])
+    and not harbor.fleet.has(too_deep)
 }

@@ -18,7 +18,16 @@ pub const unloading_ticks = 110
 // A ship that has had no way in for this long goes elsewhere.
 pub const patience = 2 * period
 
-pub type Stage = approaching | anchored | inbound | unloading | moored | outbound | giving_up
+// A visit goes through the first six in order, unless the ship gives up while it's at anchor.
+pub type Stage =
+  | approaching
+  | anchored
+  | inbound
+  | unloading
+  | moored
+  | outbound
+  | giving_up
+  | leaving
 
 // `passage` is the pilot's latest survey, of the way that the ship is on or is waiting to take.
 pub data Voyage {
@@ -45,21 +54,23 @@ pub fn Voyage.draft(self) -> Draft {
 }
 
 // Whether it lies waiting for a pilot to find it a passage.
-pub fn Voyage.is_waiting(self) -> Bool { @stage is :anchored | :moored }
+pub fn Voyage.is_waiting(self) -> Bool { @stage is :anchored | :moored | :giving_up }
 
-pub fn Voyage.is_seaward(self) -> Bool { @stage is :moored | :outbound | :giving_up }
-pub fn Voyage.holds_berth(self) -> Bool { @stage is not :outbound | :giving_up }
-pub fn Voyage.holds_anchorage(self) -> Bool { @stage is :approaching | :anchored }
+pub fn Voyage.is_seaward(self) -> Bool { @stage is :moored | :outbound | :giving_up | :leaving }
+pub fn Voyage.holds_berth(self) -> Bool { @stage is :inbound | :unloading | :moored }
+pub fn Voyage.is_offshore(self) -> Bool { @stage is :approaching | :anchored | :giving_up }
 
 pub fn Voyage.is_out_of_patience(self, now: Int) -> Bool {
-  @stage == :anchored and @barred_since is some(since) and now - since >= patience
+  @barred_since is some(since) and now - since >= patience
 }
 
 // Where the ship will go when it next sails.
 pub fn Voyage.goal(self, harbor: Harbor) -> Cell {
-  if @stage == :approaching { return @anchorage }
-  if @stage == :anchored and not @is_out_of_patience(harbor.now) { return @berth }
-  sea_gate(harbor, grid.row(@anchorage))
+  match @stage {
+    :approaching => @anchorage
+    :anchored => @berth
+    else => sea_gate(harbor, grid.row(@anchorage))
+  }
 }
 
 // The cell on the chart's seaward edge that's nearest to this row, unless sand has been piled
@@ -76,11 +87,7 @@ pub fn Voyage.begin(edit self, stage: Stage, now: Int) {
 }
 
 pub fn Voyage.note_survey(edit self, take passage: Passage, now: Int) {
-  is_barred = passage.obstacle is not none
-  if not @is_out_of_patience(now) {
-    @barred_since = if is_barred { @barred_since else now } else { none }
-  }
-
+  @barred_since = if passage.obstacle is none { none } else { @barred_since else now }
   (@passage, @surveyed_at) = (passage, now)
 }
 
