@@ -1,5 +1,7 @@
 import shading { Vec2, direction }
 import test_tabs { BrowserTab, TestColor, css, open_blank_tab, open_tab, wait }
+import ./chart/places
+import ./shipping/voyage { Voyage }
 
 // At this size a cell is five pixels wide.
 const pixels_per_cell = 5.0
@@ -36,15 +38,15 @@ test "the sea is dark, the land is green, and the tide bares one bank as it cove
     with test_tabs {
   set_time_limit(2m)
   tab = open_estuary()
-  wait(4s)
+  wait(1s)
   draw(tab)
   expect is_water(color(tab, 4, 10)) and color(tab, 4, 10).g < color(tab, 57, 51).g
   expect is_grass(color(tab, 70, 3))
-  expect is_water(color(tab, 54, 64)) and is_sand(color(tab, 129, 69))
+  expect is_sand(color(tab, 54, 64)) and is_water(color(tab, 132, 96))
 
   wait(22s)
   draw(tab)
-  expect is_sand(color(tab, 54, 64)) and is_water(color(tab, 129, 69))
+  expect is_water(color(tab, 54, 64)) and is_sand(color(tab, 132, 96))
   expect tab.browser_messages().is_empty()
 }
 
@@ -60,9 +62,9 @@ pub fn twin_after(seconds: F64) -> World {
 test "each ship is drawn where its plan has it, and one under way leaves a wake" with test_tabs {
   set_time_limit(2m)
   tab = open_estuary()
-  wait(50s)
+  wait(15s)
   draw(tab)
-  twin = twin_after(51.0)
+  twin = twin_after(16.0)
   var under_way = 0, wakes = 0
   for voyage in twin.traffic.voyages {
     pose = twin.pose(voyage.id)
@@ -81,6 +83,59 @@ test "each ship is drawn where its plan has it, and one under way leaves a wake"
   }
 
   expect under_way >= 5 and wakes * 2 > under_way
+}
+
+pub fn is_red(seen: TestColor) -> Bool { seen.r > 200 and seen.g < 130 and seen.b < 110 }
+
+// A dial has a degree for each tick, clockwise from the top.
+fn on_dial(twin: World, voyage: Voyage, tick: Int) -> Vec2 {
+  twin.pose(voyage.id).at + direction(F32(tick - 90) * 0.017453) * (voyage.kind.length / 2 + 1.15)
+}
+
+test "a dial is colored at just the times when its ship can leave, and a bar in the way is marked"
+    with test_tabs {
+  set_time_limit(2m)
+  tab = open_estuary()
+  draw(tab)
+  twin = twin_after(1.0)
+  var open = 0, shut = 0
+  for voyage in twin.traffic.voyages {
+    passage = voyage.passage else continue
+    if voyage.stage != :anchored
+        or twin.traffic.is_queuing(voyage)
+        or passage.obstacle is not none {
+      continue
+    }
+
+    for tick in 0..360 by 15 {
+      at = on_dial(twin, voyage, tick)
+      is_hidden = twin.traffic.voyages.any(
+        other => other.id != voyage.id and (twin.pose(other.id).at - at).length() < 6
+      )
+      if is_hidden
+          or (tick - 254).abs() < 20
+          or passage.departure_at(tick - 10) != passage.departure_at(tick + 10) {
+        continue
+      }
+
+      if passage.departure_at(tick) == :nonstop {
+        expect color_of_place(tab, at).r > 160
+        open += 1
+      } else if passage.departure_at(tick) == :impossible {
+        expect color_of_place(tab, at).r < 140
+        shut += 1
+      }
+    }
+
+    // The page opened at tick 240, a second is 8 ticks, and a ship needs 6 ticks' notice.
+    bead = color_of_place(tab, on_dial(twin, voyage, 254))
+    expect bead.r > 210 and bead.g > 210 and bead.b > 210
+  }
+
+  expect open >= 5 and shut >= 10
+
+  obstacles = twin.traffic.voyages.filter_map(voyage => voyage.passage?.obstacle)
+  expect obstacles.size >= 1 and is_red(color_of_place(tab, places.center(obstacles[0])))
 }
 
 test "a browser with no GPU is told so" with test_tabs {

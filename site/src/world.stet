@@ -9,6 +9,9 @@ import ./shipping/traffic { Traffic }
 // At this pace a tide takes 45 seconds.
 pub const ticks_per_second = 8.0
 
+// The page opens with ships all over the estuary, and the next fleet about to sail.
+pub const opening_tick = 240
+
 // The harbor moves in whole ticks, and `part_tick` is how far it is toward the next.
 // `bed_version` goes up whenever sand has moved.
 pub type World {
@@ -23,7 +26,7 @@ pub fn World.new() -> World {
   var harbor = estuary.new_harbor()
   traffic = Traffic(edit harbor)
   var world = World { harbor, traffic }
-  world.run_for(0.0)
+  world.run_for(F64(opening_tick) / ticks_per_second)
   world
 }
 

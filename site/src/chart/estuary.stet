@@ -103,8 +103,8 @@ const costs_per_tick = 200
 
 // A tide runs faster in deep water. The side branches hold it back too, and the southern ones most.
 fn slowness(at: Vec2, height: F32) -> F32 {
-  drag = smoothstep(46, 30, at.y) * 0.45 + smoothstep(62, 76, at.y) * 1.1
-  350 * (1 + drag * smoothstep(40, 60, at.x)) / sqrt(max(1.8 - height, 2.2))
+  drag = smoothstep(46, 30, at.y) * 0.4 + smoothstep(62, 76, at.y) * 1.0
+  385 * (1 + drag * smoothstep(40, 60, at.x)) / sqrt(max(1.8 - height, 2.2))
 }
 
 fn tide_over(heights: [F32]) -> Tide {

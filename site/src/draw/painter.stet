@@ -6,7 +6,10 @@ import graphics { Frame, RenderPass }
 import shading { Rgb, black, exp, transparent }
 import ../lens { Lens }
 import ../world { World }
+import ./courses
+import ./dials
 import ./ground
+import ./marks { Mark }
 import ./relief { Relief }
 import ./scene { Scene }
 import ./ships
@@ -28,7 +31,18 @@ pub fn Painter.draw(edit self, canvas: HTMLCanvasElement, world: World, lens: Le
   picture = frame.render_to_texture(frame.width, frame.height, transparent, (edit pass) => {
     pass.camera = camera
     @draw_estuary(edit pass, scene)
+    draw_marks(
+      edit pass,
+      scene,
+      world.traffic.voyages.flat_map(voyage => courses.ahead(world, voyage, 0.3)),
+    )
     draw_ships(edit pass, scene, world)
+    draw_marks(
+      edit pass,
+      scene,
+      world.traffic.voyages.flat_map(voyage => dials.dial(world, voyage))
+        + courses.obstacles(world, scene),
+    )
   })
 
   frame.render_to_screen(black, (edit pass) => pass.fill(pixel => {
@@ -54,6 +68,15 @@ fn draw_ships(edit pass: RenderPass, scene: Scene, world: World) {
     :premultiplied,
     hull => hull.quad(),
     (pixel, hull) => hull.color_at(scene, pixel.position_2d()),
+  )
+}
+
+fn draw_marks(edit pass: RenderPass, scene: Scene, all: [Mark]) {
+  pass.draw_quads(
+    gpu.Buffer.of(all),
+    :premultiplied,
+    mark => mark.quad(),
+    (pixel, mark) => mark.color_at(scene, pixel.position_2d()),
   )
 }
 

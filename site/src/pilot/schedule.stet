@@ -9,8 +9,9 @@ import ./passage { Passage }
 // How many cells a ship likes to keep between itself and the next in line, or the next at anchor.
 const sea_room: F32 = 7
 
-// The ship lies in `cell` from tick `from` until tick `to`, and then makes that crossing.
-pub data Pause { cell: Cell, from: Int, to: Int, crossing: Size }
+// The ship lies in `cell`, which is that step of its route, from tick `from` until tick `to`. Then
+// it makes that crossing.
+pub data Pause { cell: Cell, from: Int, to: Int, step: Int, crossing: Size }
 
 pub data Schedule { plan: Plan, pauses: List<Pause> }
 
@@ -30,7 +31,7 @@ pub fn leaving_now(passage: Passage, now: Int, company: Company) -> Schedule? {
     leg = passage.steps[stop..stops[k]]
     departure = next_chance(passage, k, stop, leg, arrival, company)
     if departure > arrival {
-      pauses.push(Pause { cell: leg[0], from: arrival, to: departure, crossing: k })
+      pauses.push(Pause { cell: leg[0], from: arrival, to: departure, step: stop, crossing: k })
     }
 
     track.grow_by(departure - arrival, leg[0])

@@ -64,6 +64,10 @@ pub fn Voyage.is_out_of_patience(self, now: Int) -> Bool {
   @barred_since is some(since) and now - since >= patience
 }
 
+pub fn Voyage.pause_at(self, tick: Int) -> Pause? {
+  @pauses.first_where(pause => pause.from <= tick < pause.to)
+}
+
 // Where the ship will go when it next sails.
 pub fn Voyage.goal(self, harbor: Harbor) -> Cell {
   match @stage {

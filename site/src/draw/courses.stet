@@ -1,0 +1,52 @@
+// Where ships are going, and what's in their way.
+import shading { Rgba, Vec2, fract }
+import ../chart/places
+import ../rules/plan { Plan }
+import ../shipping/motion
+import ../shipping/voyage { Voyage }
+import ../world { World }
+import ./marks { Mark }
+import ./scene { Scene }
+import ./ships
+
+const ticks_between_dots = 4
+
+// A dotted line along the rest of a ship's plan, with a small ring wherever it will pause.
+pub fn ahead(world: World, voyage: Voyage, strength: F32) -> List<Mark> {
+  color = (ships.color_of(voyage.kind) * 1.4).with_alpha(strength)
+  var line = dots(voyage.plan(world.harbor), world.harbor.now + 6, color)
+  for pause in voyage.pauses {
+    if pause.from > world.harbor.now + 6 {
+      line.push(Mark { center: places.center(pause.cell), radius: 0.8, width: 0.22, color })
+    }
+  }
+
+  line
+}
+
+// The dots are at fixed ticks, so that they lie still on the water as the ship runs over them.
+fn dots(plan: Plan, from: Int, color: Rgba) -> List<Mark> {
+  var line = List<Mark>()
+  for tick in from.ceil_div(ticks_between_dots) * ticks_between_dots
+      ..plan.end() by ticks_between_dots {
+    if plan.cell_at(tick) == plan.cell_at(tick + ticks_between_dots) { continue }
+    line.push(marks.dot(motion.place_at(plan, F64(tick)), 0.15, color))
+  }
+
+  line
+}
+
+// A pulsing target on each bar that's keeping a ship from its goal.
+pub fn obstacles(world: World, scene: Scene) -> List<Mark> {
+  var targets = List<Vec2>()
+  for voyage in world.traffic.voyages {
+    at = places.center(voyage.passage?.obstacle else continue)
+    if not targets.any(other => (other - at).length() < 5) { targets.push(at) }
+  }
+
+  pulse = fract(scene.seconds * 0.6)
+  color = marks.warning.with_alpha(1 - pulse)
+  targets.flat_map(
+    center => [Mark { center, radius: 1 + pulse * 2.6, width: 0.25, color }] + marks.target(center)
+  )
+}

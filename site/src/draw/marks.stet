@@ -1,0 +1,54 @@
+// The pilot's markings over the estuary. Every one is an arc of a circle, and a dot is an arc with
+// no radius.
+import math { tau }
+import shading { Quad, Rgb, Rgba, Vec2, abs, direction, fract, rgb, smoothstep, white }
+import ./scene { Scene }
+
+// `from` and `span` are in turns, clockwise from the top of the window. `dashes` is how many there
+// would be in a whole turn, or 0 for a solid line.
+pub data Mark {
+  center: Vec2,
+  radius: F32,
+  width: F32,
+  color: Rgba,
+  from: F32 = 0,
+  span: F32 = 1,
+  dashes: F32 = 0,
+}
+
+pub fn dot(center: Vec2, radius: F32, color: Rgba) -> Mark {
+  Mark { center, radius: 0, width: radius * 2, color }
+}
+
+pub const warning: Rgb = rgb(2.2, 0.1, 0.06)
+
+// The same target is on a ship that has no way through, and on the bar that's stopping it.
+pub fn target(center: Vec2) -> List<Mark> {
+  [dot(center, 0.85, (white * 1.5).opaque()), dot(center, 0.6, warning.opaque())]
+}
+
+// The point of a circle that's this many turns from its top.
+pub fn on_circle(center: Vec2, radius: F32, turns: F32) -> Vec2 {
+  center + direction((turns - 0.25) * tau) * radius
+}
+
+pub fn Mark.quad(self) -> Quad { Quad.square(@center, @radius + @width / 2 + 0.6) }
+
+// The result is premultiplied. A faint dark edge keeps a mark clear against pale sand.
+pub fn Mark.color_at(self, scene: Scene, at: Vec2) -> Rgba {
+  offset = at - @center
+  along = fract(offset.y.atan2(offset.x + 0.00001) / tau + 0.25 - @from)
+  to_ends = min(
+    (at - on_circle(@center, @radius, @from)).length(),
+    (at - on_circle(@center, @radius, @from + @span)).length(),
+  )
+
+  var outside = (if along <= @span { abs(offset.length() - @radius) } else { to_ends }) - @width / 2
+  if @dashes > 0 {
+    outside =
+      max(outside, (abs(fract((along + @from) * @dashes) - 0.5) - 0.3) * @radius * tau / @dashes)
+  }
+
+  edge = rgb(0, 0.02, 0.05).opaque() * (smoothstep(0.3, 0, outside) * 0.3)
+  edge.mix(@color.rgb().opaque(), scene.inside(outside)) * @color.a
+}
