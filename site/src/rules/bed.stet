@@ -2,7 +2,7 @@
 // hopper. Sand is counted in grains, and one grain raises one cell by a centimeter.
 import ./grid { Cell }
 
-pub const hopper_capacity = 40_000
+pub const hopper_capacity = 12_000
 
 pub type Grains = Int where 0 <= it <= 100_000
 

@@ -1,0 +1,44 @@
+import shading { vec2 }
+import ../chart/estuary
+import ../pilot/passage { harbor_with_bars }
+import ../rules/plan { Plan }
+import ../rules/ship { Ship }
+
+fn work(edit harbor: Harbor, tool: Tool, at: Vec2) -> Outcome {
+  loop {
+    outcome = stroke(edit harbor, tool, at)
+    if outcome != :moved_sand { return outcome }
+  }
+}
+
+fn height_at(harbor: Harbor, x: Int, y: Int) -> Int { harbor.bed.height(Cell(y * grid.width + x)) }
+
+test "a load from a bank leaves a hollow there, and makes a shoal where it's dumped" {
+  before = estuary.new_harbor()
+  var harbor = copy before
+  expect work(edit harbor, :scoop, vec2(54.5, 64.5)) == :hopper_full
+  expect height_at(harbor, 54, 64) < height_at(before, 54, 64) - 300
+  expect height_at(harbor, 59, 64) == height_at(before, 59, 64)
+
+  expect work(edit harbor, :dump, vec2(20.5, 8.5)) == :hopper_empty
+  expect height_at(harbor, 20, 8) > height_at(before, 20, 8) + 300
+  expect harbor.bed.sand.sum() == before.bed.sand.sum()
+}
+
+test "dry land can be neither dug nor dumped on, and nor can what's off the chart" {
+  var harbor = estuary.new_harbor()
+  expect stroke(edit harbor, :scoop, vec2(180, 100)) == :no_sand
+  expect stroke(edit harbor, :scoop, vec2(-30, 50)) == :no_sand
+  expect stroke(edit harbor, :scoop, vec2(54, 64)) == :moved_sand
+  expect stroke(edit harbor, :dump, vec2(180, 100)) == :no_room
+  expect stroke(edit harbor, :dump, vec2(-30, 50)) == :no_room
+}
+
+test "a heap stops rising, all of it, when it comes to a ship's keel" {
+  var harbor = harbor_with_bars([])
+  for x in 0..12 { _ = work(edit harbor, :scoop, vec2(F32(x) * 10 + 5, 90)) }
+  expect harbor.clear_to_sail(4, Ship { draft: 700, plan: Plan.resting(50 * grid.width + 50) })
+
+  expect work(edit harbor, :dump, vec2(50.5, 50.5)) == :would_ground(4)
+  expect height_at(harbor, 50, 50) == -904 and height_at(harbor, 51, 50) < -904
+}
