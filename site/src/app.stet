@@ -4,12 +4,10 @@ import gpu
 import graphics
 import shading { vec2 }
 import ./draw/painter { Painter }
-import ./lens { Lens }
-import ./world { World }
+import ./state
 
 var screen: HTMLCanvasElement? = none
 var has_gpu: Bool? = none
-var lens = Lens()
 
 // A browser may take its GPU away, as after a long sleep, and then have none for a while.
 task find_gpu {
@@ -24,8 +22,6 @@ task find_gpu {
   }
 }
 
-var world = World()
-
 task play {
   run while @has_gpu == true and @screen is some(canvas)
 
@@ -35,12 +31,12 @@ task play {
     now = await Window.next_frame()
 
     // A hidden tab gets no frames, so the gap is limited.
-    @world.run_for(min((now - last_frame) / 1000.0, 0.25))
+    state.advance(min((now - last_frame) / 1000.0, 0.25))
     last_frame = now
 
     graphics.resize_to_display(canvas, most_pixels: 2_500_000)
-    @lens.window = vec2(F32(max(canvas.client_width, 1)), F32(max(canvas.client_height, 1)))
-    painter.draw(canvas, @world, @lens, now / 1000.0)
+    state.resize(vec2(F32(max(canvas.client_width, 1)), F32(max(canvas.client_height, 1))))
+    painter.draw(canvas, state.world, state.lens, now / 1000.0)
   }
 }
 
@@ -50,6 +46,12 @@ view Page() {
       role="img"
       aria-label="An estuary seen from above, where the tide covers and bares the sandbanks."
       on.mount={@screen = element}
+      on.pointerdown={state.press(event)}
+      on.pointermove={state.move(event)}
+      on.pointerup={state.release()}
+      on.pointercancel={state.release()}
+      on.pointerleave={state.leave()}
+      on.contextmenu={event.prevent_default()}
     ></canvas>
     if @has_gpu == false { <p>"This page needs WebGPU."</p> }
   </main>

@@ -1,7 +1,8 @@
-import shading { Vec2, direction }
+import shading { Vec2, direction, vec2 }
 import test_tabs { BrowserTab, TestColor, css, open_blank_tab, open_tab, wait }
 import ./chart/places
 import ./shipping/voyage { Voyage }
+import ./world { World }
 
 // At this size a cell is five pixels wide.
 const pixels_per_cell = 5.0
@@ -142,4 +143,32 @@ test "a browser with no GPU is told so" with test_tabs {
   tab = open_tab("/")
   wait(100ms)
   expect tab.is_visible("This page needs WebGPU.")
+}
+
+pub fn point(tab: BrowserTab, at: Vec2) {
+  tab.point_at(css("canvas"), F64(at.x) * pixels_per_cell, F64(at.y) * pixels_per_cell)
+}
+
+pub fn hold(tab: BrowserTab, at: Vec2, time: Duration) {
+  point(tab, at)
+  tab.pointer_down()
+  wait(time)
+  tab.pointer_up()
+}
+
+test "the pointer digs a pond in a bank, and the load makes an island in the shallows"
+    with test_tabs {
+  set_time_limit(2m)
+  tab = open_estuary()
+  draw(tab)
+  expect is_sand(color(tab, 54, 64)) and is_water(color(tab, 124, 66))
+
+  hold(tab, vec2(54, 64), 3s)
+  draw(tab)
+  expect is_water(color(tab, 54, 64))
+  expect is_sand(color(tab, 59.5, 64)) and color(tab, 59.5, 64).r > 220  // That's the load's arc.
+
+  hold(tab, vec2(124, 66), 3s)
+  draw(tab)
+  expect is_sand(color(tab, 124, 66))
 }

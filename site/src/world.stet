@@ -3,6 +3,7 @@ import ./chart/estuary
 import ./chart/places
 import ./rules/harbor { Harbor }
 import ./rules/ship { ShipId }
+import ./sand/dredger { Dredger }
 import ./shipping/motion { Pose }
 import ./shipping/traffic { Traffic }
 
@@ -17,6 +18,7 @@ pub const opening_tick = 240
 pub type World {
   pub readonly harbor: Harbor,
   pub readonly traffic: Traffic,
+  pub dredger: Dredger = Dredger(),
   pub readonly bed_version: Int = 0,
   poses: Map<ShipId, Pose> = Map(),
   part_tick: F64 = 0.0,
@@ -42,6 +44,18 @@ pub fn World.run_for(edit self, seconds: F64) {
   }
 
   @move_ships(F32(seconds * ticks_per_second))
+}
+
+// The dredger goes by the clock on the wall, so it works while the tide is paused.
+pub fn World.dredge_for(edit self, seconds: F64) {
+  if @dredger.work(edit @harbor, seconds) { @bed_version += 1 }
+}
+
+// The pilots look again at once, so that the dials show what the work has done.
+pub fn World.release_dredger(edit self) {
+  if @dredger.working is none { return }
+  @dredger.release(@harbor)
+  @traffic.survey_for_all(@harbor)
 }
 
 fn World.move_ships(edit self, ticks: F32) {

@@ -11,10 +11,31 @@ import ./ships
 
 const ticks_between_dots = 4
 
+// Courses stand out while there's sand to dump, since they're where it may be refused.
+pub fn all(world: World) -> List<Mark> {
+  strength: F32 = if world.dredger.tool == :dump { 0.85 } else { 0.3 }
+  world.traffic.voyages.flat_map(voyage => {
+    ahead(world, voyage, 0.15, (ships.color_of(voyage.kind) * 1.4).with_alpha(strength))
+  })
+}
+
+// Shows which ship a dump was refused for, and why.
+pub fn refusal(world: World) -> List<Mark> {
+  voyage = world.traffic.find(world.dredger.refused_for() else return []) else return []
+  color = marks.warning.opaque()
+  ring = Mark {
+    center: world.pose(voyage.id).at,
+    radius: voyage.kind.length / 2 + 2,
+    width: 0.45,
+    color,
+  }
+
+  ahead(world, voyage, 0.3, color) + [ring]
+}
+
 // A dotted line along the rest of a ship's plan, with a small ring wherever it will pause.
-pub fn ahead(world: World, voyage: Voyage, strength: F32) -> List<Mark> {
-  color = (ships.color_of(voyage.kind) * 1.4).with_alpha(strength)
-  var line = dots(voyage.plan(world.harbor), world.harbor.now + 6, color)
+fn ahead(world: World, voyage: Voyage, radius: F32, color: Rgba) -> List<Mark> {
+  var line = dots(voyage.plan(world.harbor), world.harbor.now + 6, radius, color)
   for pause in voyage.pauses {
     if pause.from > world.harbor.now + 6 {
       line.push(Mark { center: places.center(pause.cell), radius: 0.8, width: 0.22, color })
@@ -25,12 +46,12 @@ pub fn ahead(world: World, voyage: Voyage, strength: F32) -> List<Mark> {
 }
 
 // The dots are at fixed ticks, so that they lie still on the water as the ship runs over them.
-fn dots(plan: Plan, from: Int, color: Rgba) -> List<Mark> {
+fn dots(plan: Plan, from: Int, radius: F32, color: Rgba) -> List<Mark> {
   var line = List<Mark>()
   for tick in from.ceil_div(ticks_between_dots) * ticks_between_dots
       ..plan.end() by ticks_between_dots {
     if plan.cell_at(tick) == plan.cell_at(tick + ticks_between_dots) { continue }
-    line.push(marks.dot(motion.place_at(plan, F64(tick)), 0.15, color))
+    line.push(marks.dot(motion.place_at(plan, F64(tick)), radius, color))
   }
 
   line

@@ -42,7 +42,7 @@ fn sand(at: Vec2, spot: Spot) -> Rgb {
 fn dry(scene: Scene, at: Vec2, spot: Spot, above: F32, grain: F32) -> Rgb {
   marks = ripples(scene, at)
   light = scene.light(at, spot.slope * 0.45 + vec2(marks * 0.13, 0))
-  grassy = smoothstep(2.25, 2.6, spot.height + grain * 2.5)
+  grassy = smoothstep(2.25, 2.6, spot.height + grain * 2.5) * smoothstep(0.4, 0, spot.freshness)
 
   // Sand stays wet for a while behind the ebb, and dries before the flood comes back.
   is_ebbing =
@@ -74,7 +74,8 @@ fn wet(scene: Scene, at: Vec2, spot: Spot, depth: F32) -> Rgb {
   body = rgb(0.03, 0.33, 0.33)
     .mix(rgb(0.008, 0.12, 0.22), smoothstep(1, 8, depth))
     .mix(rgb(0.005, 0.04, 0.115), smoothstep(6, 15, depth))
-  water = bottom * through + body * (1 - exp(depth * -0.7))
+  silt = spot.freshness.powi(3) * (0.04 + noise(at * 0.7 + drift) * 0.22)
+  water = (bottom * through + body * (1 - exp(depth * -0.7))).mix(rgb(0.3, 0.38, 0.2), silt)
 
   swell = sin(at.x * 0.9 + at.y * 0.25 - scene.seconds * 1.3 + noise(at * 0.1) * 12)
     * smoothstep(70, 25, at.x)

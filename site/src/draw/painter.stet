@@ -7,6 +7,7 @@ import shading { Rgb, black, exp, transparent }
 import ../lens { Lens }
 import ../world { World }
 import ./courses
+import ./cursor
 import ./dials
 import ./ground
 import ./marks { Mark }
@@ -22,7 +23,7 @@ pub fn Painter.new() -> Painter { Painter { relief: Relief() } }
 
 // `seconds` is the time on the wall, which keeps the water moving while the world is paused.
 pub fn Painter.draw(edit self, canvas: HTMLCanvasElement, world: World, lens: Lens, seconds: F64) {
-  if @shown_bed != world.bed_version { @relief.update(world.harbor) }
+  if @shown_bed != world.bed_version { @relief.update(world) }
   @shown_bed = world.bed_version
 
   var frame = Frame.new(canvas)
@@ -31,17 +32,15 @@ pub fn Painter.draw(edit self, canvas: HTMLCanvasElement, world: World, lens: Le
   picture = frame.render_to_texture(frame.width, frame.height, transparent, (edit pass) => {
     pass.camera = camera
     @draw_estuary(edit pass, scene)
-    draw_marks(
-      edit pass,
-      scene,
-      world.traffic.voyages.flat_map(voyage => courses.ahead(world, voyage, 0.3)),
-    )
+    draw_marks(edit pass, scene, courses.all(world))
     draw_ships(edit pass, scene, world)
     draw_marks(
       edit pass,
       scene,
       world.traffic.voyages.flat_map(voyage => dials.dial(world, voyage))
-        + courses.obstacles(world, scene),
+        + courses.obstacles(world, scene)
+        + courses.refusal(world)
+        + cursor.cursor(world, scene),
     )
   })
 

@@ -1,21 +1,22 @@
 // The bed and the tide as textures, smoothed so that no cell's corners show.
 import gpu
 import graphics { Texture }
-import shading { Rgba, Vec2, floor, rgba, transparent, vec2 }
+import shading { Rgba, Vec2, floor, noise, rgba, transparent, vec2 }
 import ../chart/places
 import ../rules/grid { Cell }
-import ../rules/harbor { Harbor }
 import ../rules/tide
+import ../world { World }
 
 const texels_per_cell = 4
 const lag_per_cell_at_sea = 0.0025
 
-// `coarse` has a texel for each cell, with its height and lag. `fine` has the smoothed height, its
-// slope and the lag.
+// `coarse` has a texel for each cell, with its height, lag and freshness. `fine` has the smoothed
+// height, its slope and the lag.
 pub data Relief { coarse: Texture, fine: Texture }
 
-// `height` is in meters, `slope` in meters a cell, and `lag` is a fraction of a tide.
-pub data Spot { height: F32, slope: Vec2, lag: F32 }
+// `height` is in meters, `slope` in meters a cell, and `lag` is a fraction of a tide. `freshness`
+// is 1 where the dredger has just worked, and fades to 0 in a tide.
+pub data Spot { height: F32, slope: Vec2, lag: F32, freshness: F32 }
 
 pub fn Relief.new() -> Relief {
   Relief {
@@ -27,8 +28,8 @@ pub fn Relief.new() -> Relief {
   }
 }
 
-pub fn Relief.update(self, harbor: Harbor) {
-  cells = gpu.Buffer.of(List.filled_by(grid.cell_count, cell => texel_of(harbor, Cell(cell))))
+pub fn Relief.update(self, world: World) {
+  cells = gpu.Buffer.of(List.filled_by(grid.cell_count, cell => texel_of(world, Cell(cell))))
   @coarse.fill((x, y) => cells.items().get(y *% grid.width +% x))
 
   coarse = @coarse
@@ -41,8 +42,15 @@ pub fn Relief.update(self, harbor: Harbor) {
   })
 }
 
-fn texel_of(harbor: Harbor, cell: Cell) -> Rgba {
-  rgba(F32(harbor.bed.height(cell)) / 100, F32(harbor.tide.lags[cell]) / F32(tide.period), 0, 0)
+fn texel_of(world: World, cell: Cell) -> Rgba {
+  tides_since_work = if world.dredger.worked_at[cell] is some(tick) {
+    F32(world.harbor.now - tick) / F32(tide.period)
+  } else {
+    1
+  }
+
+  lag = F32(world.harbor.tide.lags[cell]) / F32(tide.period)
+  rgba(F32(world.harbor.bed.height(cell)) / 100, lag, max(1 - tides_since_work, 0), 0)
 }
 
 // A quadratic B-spline through the nine nearest cells.
@@ -67,6 +75,13 @@ fn weight(offset: F32, side: F32) -> F32 {
 pub fn Relief.spot(self, at: Vec2) -> Spot {
   texel = @fine.sample(at / places.size)
 
+  // Two ragged samples make a cloud out of a patch of square cells.
+  ragged = (vec2(noise(at * 0.7), noise(at * 0.7 + 17)) - 0.5) * 4
+  freshness = (
+    @coarse.sample((at + ragged) / places.size).b + @coarse.sample((at - ragged) / places.size).b
+  ) / 2
+
   // A wide window shows more sea than the chart has, and the tide gets there earlier.
-  Spot { height: texel.r, slope: texel.gb(), lag: texel.a + min(at.x, 0) * lag_per_cell_at_sea }
+  lag = texel.a + min(at.x, 0) * lag_per_cell_at_sea
+  Spot { height: texel.r, slope: texel.gb(), lag, freshness }
 }

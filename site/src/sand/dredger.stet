@@ -1,84 +1,76 @@
-// The dredger, which works wherever the pointer is held down. It only asks the harbor to move sand,
-// so the harbor's rules hold whatever it does.
-import shading { Vec2, saturate }
+// The dredger, which follows the pointer and works wherever it's held down.
+import shading { Vec2 }
 import ../chart/places
-import ../rules/bed { Grains, hopper_capacity }
-import ../rules/grid { Cell }
+import ../rules/bed { hopper_capacity }
+import ../rules/grid
 import ../rules/harbor { Harbor }
 import ../rules/ship { ShipId }
+import ./strokes { Outcome, Tool }
 
-// The dredger works in strokes, so that it moves sand as fast on any screen.
-pub const strokes_per_second = 30.0
+// It works in strokes, so that it moves sand as fast on any screen.
+const strokes_per_second = 30.0
 
-// It can't dig below one of these heights, or heap sand above the other.
-const deepest_cut = -1100
-const highest_heap = 300
+// How long the last stroke's outcome is kept after the pointer is let go.
+const seconds_remembered = 3.0
 
-// `radius` is in cells, and `bite` is the centimeters that one stroke moves at its middle.
-pub table Tool | radius: F32 | bite: F32 {
-  scoop        | 4           | 11
-  dump         | 4.6         | 12
+// `tool` is the one that's chosen, and `working` the one that's held down. `worked_at` is the tick
+// at which each cell was last worked.
+pub type Dredger {
+  pub tool: Tool = :scoop,
+  pub readonly working: Tool? = none,
+  pub readonly at: Vec2? = none,
+  pub readonly outcome: Outcome? = none,
+  pub readonly worked_at: List<Int?> = List.filled(grid.cell_count, none),
+  stroked_at: Vec2 = Vec2.zero(),
+  strokes_owed: F64 = 0.0,
+  idle_seconds: F64 = 0.0,
 }
 
-pub fn Tool.other(self) -> Tool {
-  if self == :scoop { :dump } else { :scoop }
+pub fn Dredger.new() -> Dredger { Dredger {} }
+
+pub fn Dredger.point(edit self, at: Vec2?) { @at = at }
+
+pub fn Dredger.press(edit self, at: Vec2, tool: Tool) {
+  (@at, @stroked_at, @working, @strokes_owed) = (at, at, tool, 0.0)
 }
 
-pub type Outcome =
-  | moved_sand
-  | hopper_full
-  | hopper_empty
-  | no_sand
-  | no_room
-  | would_ground(ShipId)
-
-// The cells under the tool, each with its share of a stroke, which tapers to nothing at the rim.
-fn shares(tool: Tool, at: Vec2) -> List<(Cell, F32)> {
-  places.cells_around(at, tool.radius).map(cell => {
-    nearness = 1 - (places.center(cell) - at).length_squared() / (tool.radius * tool.radius)
-    (cell, nearness * nearness * tool.bite)
-  })
+// A full hopper has to be dumped, and an empty one filled, so the tool changes by itself.
+pub fn Dredger.release(edit self, harbor: Harbor) {
+  if @working.take() is none { return }
+  if harbor.bed.hopper == hopper_capacity { @tool = :dump }
+  if harbor.bed.hopper == 0 { @tool = :scoop }
 }
 
-fn grains(amount: F32, most: Int) -> Grains {
-  Grains(min(amount.round().to_int_clamped(0, 1000), max(most, 0)))
+// The ship for whose sake a dump was just refused.
+pub fn Dredger.refused_for(self) -> ShipId? {
+  if @outcome is some(:would_ground(id)) { id } else { none }
 }
 
-pub fn stroke(edit harbor: Harbor, tool: Tool, at: Vec2) -> Outcome {
-  match tool {
-    :scoop => scoop(edit harbor, at)
-    :dump => dump(edit harbor, at)
-  }
-}
-
-// It bites hardest where the sand is highest, which leaves a smooth channel and not a row of pits.
-fn scoop(edit harbor: Harbor, at: Vec2) -> Outcome {
-  if harbor.bed.hopper == hopper_capacity { return :hopper_full }
-  var lifted = 0
-  for (cell, share) in shares(:scoop, at) {
-    above_cut = harbor.bed.height(cell) - deepest_cut
-    lifted += harbor.scoop(cell, grains(share * saturate(0.15 + F32(above_cut) / 800), above_cut))
+// Returns true if it moved any sand.
+pub fn Dredger.work(edit self, edit harbor: Harbor, seconds: F64) -> Bool {
+  (some(tool), some(at)) = (@working, @at) else {
+    @idle_seconds += seconds
+    if @idle_seconds > seconds_remembered { @outcome = none }
+    return false
   }
 
-  if lifted > 0 { :moved_sand } else { :no_sand }
+  @idle_seconds = 0.0
+  @strokes_owed += seconds * strokes_per_second
+  count = @strokes_owed.floor().to_int_clamped()
+  @strokes_owed -= F64(count)
+
+  // The strokes are spread along the pointer's path, so that a quick drag leaves no gaps.
+  (from, hopper_before) = (@stroked_at, harbor.bed.hopper)
+  for k in 1..=count {
+    @stroked_at = from.mix(at, F32(k) / F32(count))
+    @stroke(edit harbor, tool)
+  }
+
+  harbor.bed.hopper != hopper_before
 }
 
-// If any cell's share would ground a ship, the whole stroke is refused. Otherwise walls of sand
-// would rise on both sides of a track that's one cell wide.
-fn dump(edit harbor: Harbor, at: Vec2) -> Outcome {
-  if harbor.bed.hopper == 0 { return :hopper_empty }
-  heaps = shares(:dump, at)
-    .map(((cell, share)) => (cell, grains(share, highest_heap - harbor.bed.height(cell))))
-  for (cell, amount) in heaps {
-    if harbor.ship_in_the_way(cell, amount) is some(id) { return :would_ground(id) }
-  }
-
-  before = harbor.bed.hopper
-  for (cell, amount) in heaps {
-    if harbor.dump(cell, min(amount, harbor.bed.hopper)) is :would_ground(id) {
-      return :would_ground(id)
-    }
-  }
-
-  if harbor.bed.hopper < before { :moved_sand } else { :no_room }
+fn Dredger.stroke(edit self, edit harbor: Harbor, tool: Tool) {
+  @outcome = strokes.stroke(edit harbor, tool, @stroked_at)
+  if @outcome != Outcome.moved_sand { return }
+  for cell in places.cells_around(@stroked_at, tool.radius * 0.8) { @worked_at[cell] = harbor.now }
 }

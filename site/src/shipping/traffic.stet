@@ -47,6 +47,10 @@ pub fn Traffic.new(edit harbor: Harbor) -> Traffic {
 
 pub fn Traffic.trade(self, port: Port) -> Trade { @trades[Int(port)] }
 
+pub fn Traffic.find(self, id: ShipId) -> read Voyage? {
+  @voyages[try @voyages.find_where(v => v.id == id)]
+}
+
 pub fn Traffic.step(edit self, edit harbor: Harbor) {
   if harbor.now % ticks_between_calls == 0 { @call_a_ship(edit harbor) }
   @survey_for_one(harbor)
@@ -105,7 +109,16 @@ fn Traffic.survey_for_one(edit self, harbor: Harbor) {
     if waiting.is_waiting() and age > greatest_age { (oldest, greatest_age) = (k, age) }
   }
 
-  k = oldest else return
+  if oldest is some(k) { @survey_for(k, harbor) }
+}
+
+pub fn Traffic.survey_for_all(edit self, harbor: Harbor) {
+  for k in 0..@voyages.size {
+    if @voyages[k].is_waiting() { @survey_for(k, harbor) }
+  }
+}
+
+fn Traffic.survey_for(edit self, k: Int, harbor: Harbor) {
   surveyed = @survey(@voyages[k], @voyages[k].plan(harbor).destination(), harbor)
   @voyages[k].note_survey(surveyed, harbor.now)
 }

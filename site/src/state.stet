@@ -1,0 +1,34 @@
+// The page's state, and what the pointer and the buttons do to it.
+import shading { Vec2, vec2 }
+import ./lens { Lens }
+import ./sand/strokes { Tool }
+import ./world { World }
+
+pub var world = World()
+pub var lens = Lens()
+
+pub fn advance(seconds: F64) {
+  @world.dredge_for(seconds)
+  @world.run_for(seconds)
+}
+
+pub fn resize(window: Vec2) { @lens.window = window }
+
+pub fn choose_tool(tool: Tool) { @world.dredger.tool = tool }
+
+fn place_of(event: PointerEvent) -> Vec2 { @lens.to_chart(vec2(F32(event.x), F32(event.y))) }
+
+// The right button, or Shift, uses the tool that isn't chosen.
+pub fn press(event: PointerEvent) {
+  tool = @world.dredger.tool
+  @world.dredger.press(
+    place_of(event),
+    if event.button == 2 or event.shift { tool.other() } else { tool },
+  )
+}
+
+pub fn move(event: PointerEvent) { @world.dredger.point(place_of(event)) }
+
+pub fn release() { @world.release_dredger() }
+
+pub fn leave() { @world.dredger.point(none) }
