@@ -3,6 +3,7 @@ import ./chart/estuary
 import ./chart/places
 import ./rules/harbor { Harbor }
 import ./rules/ship { ShipId }
+import ./sand/currents { Currents }
 import ./sand/dredger { Dredger }
 import ./shipping/motion { Pose }
 import ./shipping/traffic { Traffic }
@@ -20,6 +21,7 @@ pub type World {
   pub readonly traffic: Traffic,
   pub dredger: Dredger = Dredger(),
   pub readonly bed_version: Int = 0,
+  currents: Currents,
   poses: Map<ShipId, Pose> = Map(),
   part_tick: F64 = 0.0,
 }
@@ -27,7 +29,7 @@ pub type World {
 pub fn World.new() -> World {
   var harbor = estuary.new_harbor()
   traffic = Traffic(edit harbor)
-  var world = World { harbor, traffic }
+  var world = World { currents: Currents(harbor), harbor, traffic }
   world.run_for(F64(opening_tick) / ticks_per_second)
   world
 }
@@ -39,11 +41,18 @@ pub fn World.run_for(edit self, seconds: F64) {
   @part_tick += seconds * ticks_per_second
   while @part_tick >= 1.0 {
     @part_tick -= 1.0
-    @harbor.tick()
-    @traffic.step(edit @harbor)
+    @tick()
   }
 
   @move_ships(F32(seconds * ticks_per_second))
+}
+
+fn World.tick(edit self) {
+  @harbor.tick()
+  @traffic.step(edit @harbor)
+  if @harbor.now % currents.ticks_between_sweeps == 0 and @currents.sweep(edit @harbor) {
+    @bed_version += 1
+  }
 }
 
 // The dredger goes by the clock on the wall, so it works while the tide is paused.

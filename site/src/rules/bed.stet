@@ -53,3 +53,15 @@ pub fn Bed.dump(edit self, cell: Cell, amount: Grains) {
   @hopper -= amount
   @sand[cell] += amount
 }
+
+// Moves sand from one cell to another, without the hopper.
+pub fn Bed.shift(edit self, from: Cell, to: Cell, amount: Grains) {
+  require from != to and amount <= @sand[from]
+  claim @sand == (old @sand)
+    .with_item_at(from, old @sand[from] - amount)
+    .with_item_at(to, old @sand[to] + amount)
+  claim @floor == old @floor and @supply == old @supply
+
+  @sand[from] -= amount
+  @sand[to] += amount
+}

@@ -126,3 +126,15 @@ pub fn Harbor.dump(edit self, cell: Cell, amount: Grains) -> Dumping {
   @bed.dump(cell, amount)
   :done
 }
+
+// The currents move sand under the same rule as the dredger. Returns false if it's refused.
+pub fn Harbor.wash(edit self, from: Cell, to: Cell, amount: Grains) -> Bool {
+  require from != to and amount <= @bed.sand[from]
+  claim result or identical(self, old self)
+  claim @bed.supply == old @bed.supply
+  claim identical(@fleet, old @fleet) and @now == old @now
+
+  if @ship_in_the_way(to, amount) is not none { return false }
+  @bed.shift(from, to, amount)
+  true
+}
