@@ -15,8 +15,8 @@ pub data Pause { cell: Cell, from: Int, to: Int, step: Int, crossing: Size }
 
 pub data Schedule { plan: Plan, pauses: List<Pause> }
 
-// The plans of the ships that are going the same way, and the cells where any ship will pause.
-pub data Company { plans: List<Plan> = [], anchored: List<Cell> = [] }
+// The plans of the other ships that are under way, and the cells where they'll lie still.
+pub data Company { same_way: List<Plan> = [], oncoming: List<Plan> = [], anchored: List<Cell> = [] }
 
 // It's none if the tide won't let the ship leave now, or it would be on top of another.
 pub fn leaving_now(passage: Passage, now: Int, company: Company) -> Schedule? {
@@ -88,7 +88,7 @@ fn next_chance(
 
 // Whether a ship that starts on these steps at this tick stays clear of those that are moving.
 fn is_clear(steps: [Cell], start: Int, company: Company) -> Bool {
-  for plan in company.plans {
+  for plan in company.same_way {
     for step in 0..steps.size by 4 {
       other = plan.cell_at(start + step)
       is_moving = other != plan.cell_at(start + step + 3)
@@ -99,4 +99,4 @@ fn is_clear(steps: [Cell], start: Int, company: Company) -> Bool {
   true
 }
 
-fn distance(a: Cell, b: Cell) -> F32 { (places.center(a) - places.center(b)).length() }
+pub fn distance(a: Cell, b: Cell) -> F32 { (places.center(a) - places.center(b)).length() }

@@ -20,7 +20,7 @@ test "a later ship pauses between the bars, and crosses the second as the next t
 test "a second ship leaves room for the first, under way and in the pool" {
   passage = eastward_passage(harbor_with_bars([(40, 500), (80, 500)]))
   first = alone(passage, 300)
-  company = Company { plans: [first.plan], anchored: [first.pauses[0].cell] }
+  company = Company { same_way: [first.plan], anchored: [first.pauses[0].cell] }
   expect leaving_now(passage, 305, company) is none
 
   second = leaving_now(passage, 318, company) else panic("it can't leave")

@@ -141,7 +141,13 @@ fn Traffic.company_for(self, own: Voyage, harbor: Harbor) -> Company {
   for other in @voyages {
     if other.id == own.id or other.is_waiting() { continue }
     company.anchored.extend(other.resting_places(harbor))
-    if other.is_seaward() == own.is_seaward() { company.plans.push(other.plan(harbor)) }
+    edit plans = if other.is_seaward() == own.is_seaward() {
+      company.same_way
+    } else {
+      company.oncoming
+    }
+
+    plans.push(other.plan(harbor))
   }
 
   company

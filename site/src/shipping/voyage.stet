@@ -1,6 +1,7 @@
 // One ship's visit: in from the sea, up to its berth, and out again.
 import ../chart/places
 import ../chart/ports { Port }
+import ../pilot/lay_by
 import ../pilot/passage { Passage }
 import ../pilot/schedule { Company, Pause }
 import ../rules/grid { Cell }
@@ -98,7 +99,8 @@ pub fn Voyage.note_survey(edit self, take passage: Passage, now: Int) {
 // Returns true if the tide is right, the way is clear, and the harbor accepts the plan.
 pub fn Voyage.try_to_sail(edit self, edit harbor: Harbor, company: Company) -> Bool {
   passage = @passage else return false
-  chosen = schedule.leaving_now(passage, harbor.now + notice, company) else return false
+  var chosen = schedule.leaving_now(passage, harbor.now + notice, company) else return false
+  lay_by.pull_aside(edit chosen, @draft(), harbor, company)
   if not harbor.clear_to_sail(@id, Ship { draft: @draft(), plan: chosen.plan }) { return false }
   @pauses = chosen.pauses
   true
