@@ -25,7 +25,7 @@ task find_gpu {
 task play {
   run while @has_gpu == true and @screen is some(canvas)
 
-  var painter = Painter()
+  var painter = Painter(state.world)
   var last_frame = await Window.next_frame()
   loop {
     now = await Window.next_frame()

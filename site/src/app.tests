@@ -35,7 +35,7 @@ pub fn is_open_water(seen: TestColor) -> Bool { seen.b > seen.r + 40 and seen.g 
 pub fn is_sand(seen: TestColor) -> Bool { seen.r > 150 and seen.r > seen.g and seen.g > seen.b }
 pub fn is_grass(seen: TestColor) -> Bool { seen.g > seen.r and seen.g > seen.b + 20 }
 
-test "the sea is dark, the land is green, and the tide bares one bank as it covers another"
+test "the sea is dark, the land has fields and roofs, and the tide bares one bank as it covers another"
     with test_tabs {
   set_time_limit(2m)
   tab = open_estuary()
@@ -43,6 +43,12 @@ test "the sea is dark, the land is green, and the tide bares one bank as it cove
   draw(tab)
   expect is_water(color(tab, 4, 10)) and color(tab, 4, 10).g < color(tab, 57, 51).g
   expect is_grass(color(tab, 70, 3))
+  quay = color(tab, 179.2, 65)
+  expect quay.r > 110 and (quay.r - quay.b).abs() < 25
+  expect List
+      .filled_by(40, k => color(tab, 181.0 + F64(k % 5), 52.0 + F64(k / 5)))
+      .count(seen => seen.r > seen.g + 40)
+    >= 3
   expect is_sand(color(tab, 54, 64)) and is_water(color(tab, 132, 96))
 
   wait(22s)

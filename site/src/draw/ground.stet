@@ -105,7 +105,10 @@ fn surf(scene: Scene, at: Vec2, spot: Spot, depth: F32) -> F32 {
 
 // High water shows as a pale band that travels inland, with a train of ripples behind its front.
 fn crest(scene: Scene, at: Vec2, spot: Spot) -> F32 {
-  past = fract(scene.phase(spot.lag) + 0.5) - 0.5 + (noise(at * 0.3) - 0.5) * 0.003
+  past = fract(scene.phase(spot.lag) + 0.5)
+    - 0.5
+    + (noise(at * 0.3) - 0.5) * 0.002
+    + (noise(at * 0.05) - 0.5) * 0.016
   train =
     smoothstep(0.4, 1, sin(past * 620 + 1)) * exp(-abs(past) * 70) * smoothstep(-0.003, 0, past)
   train * 0.17 + smoothstep(0.14, 0, abs(past)) * 0.05

@@ -4,6 +4,7 @@ import browser
 import gpu
 import graphics { Frame, RenderPass }
 import shading { Rgb, black, exp, transparent }
+import ../chart/ports { Port }
 import ../lens { Lens }
 import ../world { World }
 import ./courses
@@ -14,17 +15,21 @@ import ./marks { Mark }
 import ./relief { Relief }
 import ./scene { Scene }
 import ./ships
+import ./towns { Town }
 import ./wakes
 
 // `shown_bed` is the version of the bed that the relief has.
-pub type Painter { relief: Relief, shown_bed: Int? = none }
+pub type Painter { relief: Relief, towns: List<Town>, shown_bed: Int? = none }
 
-pub fn Painter.new() -> Painter { Painter { relief: Relief() } }
+pub fn Painter.new(world: World) -> Painter {
+  Painter { relief: Relief(), towns: Port.all.map(port => Town(port, world.harbor.bed)) }
+}
 
 // `seconds` is the time on the wall, which keeps the water moving while the world is paused.
 pub fn Painter.draw(edit self, canvas: HTMLCanvasElement, world: World, lens: Lens, seconds: F64) {
   if @shown_bed != world.bed_version { @relief.update(world) }
   @shown_bed = world.bed_version
+  for edit town in @towns { town.grow(world) }
 
   var frame = Frame.new(canvas)
   camera = lens.camera()
@@ -34,6 +39,7 @@ pub fn Painter.draw(edit self, canvas: HTMLCanvasElement, world: World, lens: Le
     @draw_estuary(edit pass, scene)
     draw_marks(edit pass, scene, courses.all(world))
     draw_ships(edit pass, scene, world)
+    @draw_towns(edit pass, scene, world)
     draw_marks(
       edit pass,
       scene,
@@ -53,6 +59,15 @@ pub fn Painter.draw(edit self, canvas: HTMLCanvasElement, world: World, lens: Le
 fn Painter.draw_estuary(self, edit pass: RenderPass, scene: Scene) {
   relief = @relief
   pass.fill(pixel => ground.color(scene, relief, pixel.position_2d()))
+}
+
+fn Painter.draw_towns(self, edit pass: RenderPass, scene: Scene, world: World) {
+  pass.draw_quads(
+    gpu.Buffer.of(@towns.flat_map(town => town.buildings(world))),
+    :premultiplied,
+    building => building.quad(),
+    (pixel, building) => building.color_at(scene, pixel.position_2d()),
+  )
 }
 
 fn draw_ships(edit pass: RenderPass, scene: Scene, world: World) {

@@ -14,7 +14,7 @@ import ./kinds { Kind }
 // A plan is filed this many ticks before the ship moves, and done with this many after it stops,
 // which leaves it time to gather way and to lose it.
 pub const notice = 6
-pub const unloading_ticks = 110
+pub const unloading_ticks = 170
 
 // A ship that has had no way in for this long goes elsewhere.
 pub const patience = 2 * period
