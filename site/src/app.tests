@@ -178,3 +178,18 @@ test "the pointer digs a pond in a bank, and the load makes an island in the sha
   draw(tab)
   expect is_sand(color(tab, 124, 66))
 }
+
+fn brightness(seen: TestColor) -> Int { seen.r + seen.g + seen.b }
+
+test "night darkens the fields, and lights the lamps on the quay" with test_tabs {
+  set_time_limit(3m)
+  tab = open_estuary()
+  draw(tab)
+  by_day = color(tab, 70, 3)
+
+  wait(145s)
+  draw(tab)
+  expect 15 < brightness(color(tab, 70, 3)) < brightness(by_day) / 2
+  lamp = color(tab, 177.7, 56.5)
+  expect lamp.r > 230 and lamp.r > lamp.b
+}

@@ -11,6 +11,7 @@ import ./courses
 import ./cursor
 import ./dials
 import ./ground
+import ./lamps
 import ./marks { Mark }
 import ./relief { Relief }
 import ./scene { Scene }
@@ -40,10 +41,12 @@ pub fn Painter.draw(edit self, canvas: HTMLCanvasElement, world: World, lens: Le
     draw_marks(edit pass, scene, courses.all(world))
     draw_ships(edit pass, scene, world)
     @draw_towns(edit pass, scene, world)
+    @draw_lamps(edit pass, scene, world)
     draw_marks(
       edit pass,
       scene,
-      world.traffic.voyages.flat_map(voyage => dials.dial(world, voyage))
+      lamps.towers()
+        + world.traffic.voyages.flat_map(voyage => dials.dial(world, voyage))
         + courses.obstacles(world, scene)
         + courses.refusal(world)
         + cursor.cursor(world, scene),
@@ -67,6 +70,15 @@ fn Painter.draw_towns(self, edit pass: RenderPass, scene: Scene, world: World) {
     :premultiplied,
     building => building.quad(),
     (pixel, building) => building.color_at(scene, pixel.position_2d()),
+  )
+}
+
+fn Painter.draw_lamps(self, edit pass: RenderPass, scene: Scene, world: World) {
+  pass.draw_quads(
+    gpu.Buffer.of(lamps.all(scene, ships.hulls(world), @towns)),
+    :add,
+    lamp => lamp.quad(),
+    (pixel, lamp) => lamp.color_at(scene, pixel.position_2d()),
   )
 }
 

@@ -1,21 +1,40 @@
 // What every shader needs to know about this moment: the time, the tide and the light.
 import math { tau }
-import shading { Rgb, Vec2, Vec3, cos, fract, noise, rgb, saturate, smoothstep, vec2, vec3 }
+import shading {
+  Rgb, Vec2, Vec3, cos, direction, fract, noise, rgb, saturate, smoothstep, vec2, vec3,
+}
 import ../rules/tide
 
 // `tide` runs from 0 to 1 between one high water at sea and the next. `pixel` is the width of one
-// pixel in cells. `sun` points toward the sun, with z up.
-pub data Scene { seconds: F32, tide: F32, pixel: F32, sun: Vec3, sunlight: Rgb, skylight: Rgb }
+// pixel in cells. `night` runs from 0 to 1. `sun` points toward the sun or the moon, with z up.
+pub data Scene {
+  seconds: F32,
+  tide: F32,
+  pixel: F32,
+  night: F32,
+  sun: Vec3,
+  sunlight: Rgb,
+  skylight: Rgb,
+}
+
+// A real day has two tides, but at this pace that would flicker. This one isn't a whole number of
+// tides, so that each sunset finds the water at a different height.
+const tides_per_day = 5.3
 
 pub fn Scene.new(ticks: F64, seconds: F64, pixel: F32) -> Scene {
   tides = ticks / F64(tide.period)
+  noon = direction(F32(tides / tides_per_day % 1.0) * tau - 1.5)
+  (day, night) = (smoothstep(-0.45, 0.35, noon.x), smoothstep(-0.42, -0.78, noon.x))
   Scene {
     seconds: F32(seconds),
     tide: F32(tides - tides.floor()),
     pixel,
-    sun: vec3(-0.5, -0.5, 0.7),
-    sunlight: rgb(0.95, 0.86, 0.7),
-    skylight: rgb(0.3, 0.38, 0.48),
+    night,
+    sun: vec3(noon.y * -0.7, -0.5, 0.5 + day * 0.25).normalize_or_zero(),
+    sunlight: rgb(1.35, 0.6, 0.26)
+      .mix(rgb(0.95, 0.86, 0.7), day)
+      .mix(rgb(0.075, 0.15, 0.36), night),
+    skylight: rgb(0.3, 0.28, 0.44).mix(rgb(0.3, 0.38, 0.48), day).mix(rgb(0.04, 0.09, 0.24), night),
   }
 }
 

@@ -81,14 +81,15 @@ pub fn Hull.color_at(self, scene: Scene, at: Vec2) -> Rgba {
   shadow = smoothstep(0.4, -0.25, @outside(@aboard(at - @at + scene.sun.xy() * 0.75))) * 0.5
   bow_wave = smoothstep(0.38, 0.05, outside) * smoothstep(-@size.x, @size.x, spot.x) * @way * 0.7
   light = scene.light(at, Vec2.zero())
+  deck_light = light + rgb(0.42, 0.3, 0.16) * scene.night
 
   bulwark = scene.inside(-outside - 0.2)
   painted = @deck(scene, spot).mix(@color * 0.85, bulwark)
   var seen = rgb(0, 0.01, 0.03).opaque() * shadow
   seen = seen.mix((light * 0.8).opaque(), bow_wave)
-  seen = seen.mix((painted * light).opaque(), scene.inside(outside))
+  seen = seen.mix((painted * deck_light).opaque(), scene.inside(outside))
   if @kind == :barge {
-    seen = seen.mix((rgb(0.5, 0.09, 0.035) * light).opaque(), @sails(scene, spot))
+    seen = seen.mix((rgb(0.5, 0.09, 0.035) * deck_light).opaque(), @sails(scene, spot))
   }
 
   seen * smoothstep(0.5, 5, @at.x)
