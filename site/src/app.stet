@@ -3,8 +3,11 @@ import browser
 import gpu
 import graphics
 import shading { vec2 }
+import widgets/tooltips { Tooltips }
 import ./draw/painter { Painter }
+import ./rules/tide
 import ./state
+import ./ui/controls { DredgerPanel, TimeButtons }
 
 var screen: HTMLCanvasElement? = none
 var has_gpu: Bool? = none
@@ -40,11 +43,14 @@ task play {
   }
 }
 
+live tide_number = state.world.harbor.now / tide.period + 1
+live tons_landed = state.world.traffic.tons_landed()
+
 view Page() {
-  <main>
+  <main class="dark" on.keydown={controls.hear_key(event)}>
     <canvas
       role="img"
-      aria-label="An estuary seen from above, where the tide covers and bares the sandbanks."
+      aria-label="An estuary seen from above, where the tide covers and bares the sandbanks, and ships wait for enough water to cross them. Drag to scoop sand, and again to dump it."
       on.mount={@screen = element}
       on.pointerdown={state.press(event)}
       on.pointermove={state.move(event)}
@@ -53,6 +59,16 @@ view Page() {
       on.pointerleave={state.leave()}
       on.contextmenu={event.prevent_default()}
     ></canvas>
-    if @has_gpu == false { <p>"This page needs WebGPU."</p> }
+    <div class="title">
+      <h1>"Up on the Tide"</h1>
+      <p>"Tide {@tide_number} · {@tons_landed.with_commas()} tons landed"</p>
+    </div>
+    if @has_gpu == false {
+      <p class="panel no-gpu">"This page needs WebGPU."</p>
+    } else {
+      <div class="panel top-bar"><TimeButtons/></div>
+      <DredgerPanel/>
+    }
+    <Tooltips/>
   </main>
 }

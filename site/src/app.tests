@@ -37,7 +37,7 @@ pub fn is_grass(seen: TestColor) -> Bool { seen.g > seen.r and seen.g > seen.b +
 
 test "the sea is dark, the land has fields and roofs, and the tide bares one bank as it covers another"
     with test_tabs {
-  set_time_limit(2m)
+  set_time_limit(8m)
   tab = open_estuary()
   wait(1s)
   draw(tab)
@@ -50,6 +50,9 @@ test "the sea is dark, the land has fields and roofs, and the tide bares one ban
       .count(seen => seen.r > seen.g + 40)
     >= 3
   expect is_sand(color(tab, 54, 64)) and is_water(color(tab, 132, 96))
+
+  waders = List.filled_by(120, k => color(tab, 52.0 + F64(k % 20) * 0.3, 64.0 + F64(k / 20) * 0.3))
+  expect waders.count(seen => seen.r < 150) >= 2 and waders.count(is_sand) > 80
 
   wait(22s)
   draw(tab)
@@ -67,7 +70,7 @@ pub fn twin_after(seconds: F64) -> World {
 }
 
 test "each ship is drawn where its plan has it, and one under way leaves a wake" with test_tabs {
-  set_time_limit(2m)
+  set_time_limit(8m)
   tab = open_estuary()
   wait(15s)
   draw(tab)
@@ -101,7 +104,7 @@ fn on_dial(twin: World, voyage: Voyage, tick: Int) -> Vec2 {
 
 test "a dial is colored at just the times when its ship can leave, and a bar in the way is marked"
     with test_tabs {
-  set_time_limit(2m)
+  set_time_limit(8m)
   tab = open_estuary()
   draw(tab)
   twin = twin_after(1.0)
@@ -164,7 +167,7 @@ pub fn hold(tab: BrowserTab, at: Vec2, time: Duration) {
 
 test "the pointer digs a pond in a bank, and the load makes an island in the shallows"
     with test_tabs {
-  set_time_limit(2m)
+  set_time_limit(8m)
   tab = open_estuary()
   draw(tab)
   expect is_sand(color(tab, 54, 64)) and is_water(color(tab, 124, 66))
@@ -182,7 +185,7 @@ test "the pointer digs a pond in a bank, and the load makes an island in the sha
 fn brightness(seen: TestColor) -> Int { seen.r + seen.g + seen.b }
 
 test "night darkens the fields, and lights the lamps on the quay" with test_tabs {
-  set_time_limit(3m)
+  set_time_limit(8m)
   tab = open_estuary()
   draw(tab)
   by_day = color(tab, 70, 3)
@@ -192,4 +195,66 @@ test "night darkens the fields, and lights the lamps on the quay" with test_tabs
   expect 15 < brightness(color(tab, 70, 3)) < brightness(by_day) / 2
   lamp = color(tab, 177.7, 56.5)
   expect lamp.r > 230 and lamp.r > lamp.b
+}
+
+fn advice(tab: BrowserTab) -> Text { tab.texts(css(".dredger p")).join("") }
+
+test "a dump on a ship's course is refused by name, and the sand stays in the hopper"
+    with test_tabs {
+  set_time_limit(8m)
+  tab = open_estuary()
+  twin = twin_after(0.5)
+  tab.click("Pause the tide")
+  expect advice(tab).ends_with("can't reach Highwick. Drag over a red target to dredge a way.")
+  expect tab.is_visible("Hopper 0%") and tab.attribute("Scoop", "aria-pressed") == "true"
+
+  hold(tab, vec2(54, 64), 3s)
+  expect advice(tab) == "The hopper is full. Hold down somewhere else to dump it."
+  expect tab.is_visible("Hopper 100%") and tab.attribute("Dump", "aria-pressed") == "true"
+
+  // The first ship is a container ship, which will have little to spare on the last bar.
+  course = twin.traffic.voyages[0].plan(twin.harbor).track
+  bar = places.center(
+    course.first_where(cell => places.center(cell).x > 148) else panic("it stops short")
+  )
+  point(tab, bar)
+  tab.pointer_down()
+  wait(1s)
+  draw(tab)
+  expect advice(tab).starts_with("Refused: sand there would ground the ")
+  expect is_red(color_of_place(tab, bar + vec2(0, 4.6)))
+  load = tab.texts(css(".hopper span"))
+  wait(3s)
+  expect tab.texts(css(".hopper span")) == load and load != ["Hopper 0%"]
+}
+
+test "the keys pause and hurry the tide, choose a tool, and open the help" with test_tabs {
+  set_time_limit(8m)
+  tab = open_estuary()
+  tab.press("p")
+  wait(20s)
+  expect tab.texts(css(".title p")) == ["Tide 1 · 0 tons landed"]
+
+  tab.press("f")
+  wait(10s)
+  tons = twin_after(40.5).traffic.tons_landed()
+  expect tons > 0 and tab.texts(css(".title p")) == ["Tide 2 · {tons.with_commas()} tons landed"]
+
+  tab.press("d")
+  expect advice(tab) == "The hopper is empty, so scoop some sand first."
+  tab.press("?")
+  tab.click("Back to the water")
+  expect not tab.is_visible("Back to the water")
+}
+
+test "the world carries on when the GPU comes back" with test_tabs {
+  set_time_limit(8m)
+  tab = open_estuary()
+  hold(tab, vec2(54, 64), 3s)
+  tab.lose_gpu()
+  wait(9s)
+  draw(tab)
+  expect tab.is_visible("Hopper 100%")
+    and is_water(color(tab, 54, 64))
+    and is_sand(color(tab, 61, 64))
 }

@@ -4,15 +4,26 @@ import ./lens { Lens }
 import ./sand/strokes { Tool }
 import ./world { World }
 
+pub table Pace | speed: F64 {
+  paused       | 0.0
+  steady       | 1.0
+  fast         | 4.0
+}
+
 pub var world = World()
 pub var lens = Lens()
+pub var pace = Pace.steady
 
 pub fn advance(seconds: F64) {
   @world.dredge_for(seconds)
-  @world.run_for(seconds)
+  @world.run_for(seconds * @pace.speed)
 }
 
 pub fn resize(window: Vec2) { @lens.window = window }
+
+pub fn toggle_pace(other: Pace) {
+  @pace = if @pace == other { :steady } else { other }
+}
 
 pub fn choose_tool(tool: Tool) { @world.dredger.tool = tool }
 

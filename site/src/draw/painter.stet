@@ -7,9 +7,11 @@ import shading { Rgb, black, exp, transparent }
 import ../chart/ports { Port }
 import ../lens { Lens }
 import ../world { World }
+import ./birds { Bird }
 import ./courses
 import ./cursor
 import ./dials
+import ./flecks
 import ./ground
 import ./lamps
 import ./marks { Mark }
@@ -20,10 +22,21 @@ import ./towns { Town }
 import ./wakes
 
 // `shown_bed` is the version of the bed that the relief has.
-pub type Painter { relief: Relief, towns: List<Town>, shown_bed: Int? = none }
+pub type Painter {
+  relief: Relief,
+  towns: List<Town>,
+  birds: gpu.Buffer<Bird>,
+  flecks: gpu.Buffer<u32>,
+  shown_bed: Int? = none,
+}
 
 pub fn Painter.new(world: World) -> Painter {
-  Painter { relief: Relief(), towns: Port.all.map(port => Town(port, world.harbor.bed)) }
+  Painter {
+    relief: Relief(),
+    towns: Port.all.map(port => Town(port, world.harbor.bed)),
+    birds: gpu.Buffer.of(birds.flocks()),
+    flecks: gpu.Buffer.of(List.filled_by(flecks.count, k => u32(k))),
+  }
 }
 
 // `seconds` is the time on the wall, which keeps the water moving while the world is paused.
@@ -41,6 +54,7 @@ pub fn Painter.draw(edit self, canvas: HTMLCanvasElement, world: World, lens: Le
     draw_marks(edit pass, scene, courses.all(world))
     draw_ships(edit pass, scene, world)
     @draw_towns(edit pass, scene, world)
+    @draw_birds(edit pass, scene)
     @draw_lamps(edit pass, scene, world)
     draw_marks(
       edit pass,
@@ -62,6 +76,22 @@ pub fn Painter.draw(edit self, canvas: HTMLCanvasElement, world: World, lens: Le
 fn Painter.draw_estuary(self, edit pass: RenderPass, scene: Scene) {
   relief = @relief
   pass.fill(pixel => ground.color(scene, relief, pixel.position_2d()))
+  pass.draw_quads(
+    @flecks,
+    :alpha,
+    fleck => flecks.quad(fleck, scene, relief),
+    (pixel, fleck) => flecks.color_at(fleck, scene, pixel.uv),
+  )
+}
+
+fn Painter.draw_birds(self, edit pass: RenderPass, scene: Scene) {
+  relief = @relief
+  pass.draw_quads(
+    @birds,
+    :alpha,
+    bird => bird.quad(scene, relief),
+    (pixel, bird) => bird.color_at(scene, relief, pixel.uv),
+  )
 }
 
 fn Painter.draw_towns(self, edit pass: RenderPass, scene: Scene, world: World) {

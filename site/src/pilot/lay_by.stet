@@ -4,6 +4,7 @@ import ../rules/grid { Cell }
 import ../rules/harbor { Harbor }
 import ../rules/plan { Plan }
 import ../rules/ship { Draft, Ship }
+import ../rules/tide { low_water }
 import ./schedule { Company, Pause, Schedule }
 
 const farthest_aside = 4
@@ -17,7 +18,7 @@ const ample_room: F32 = 3.5
 pub fn pull_aside(edit chosen: Schedule, draft: Draft, harbor: Harbor, company: Company) {
   for edit pause in chosen.pauses {
     if pause.to - pause.from < shortest_pause { continue }
-    for cell in roomiest_first(chosen.plan, pause, company) {
+    for cell in roomiest_first(chosen.plan, pause, harbor, company) {
       plan = bent_toward(chosen.plan, pause, cell) else continue
       if not Ship { draft, plan }.has_enough_water(harbor.bed, harbor.tide, harbor.now) { continue }
       (chosen.plan, pause.cell) = (plan, cell)
@@ -26,8 +27,8 @@ pub fn pull_aside(edit chosen: Schedule, draft: Draft, harbor: Harbor, company: 
   }
 }
 
-// The cells near a pause, in order of their room from the fairway and from other ships.
-fn roomiest_first(plan: Plan, pause: Pause, company: Company) -> List<Cell> {
+// The cells near a pause, in order of their room from the fairway, other ships and the banks.
+fn roomiest_first(plan: Plan, pause: Pause, harbor: Harbor, company: Company) -> List<Cell> {
   here = places.center(pause.cell)
   var in_use = Set.of(
     List.filled_by(16, k => plan.cell_at(pause.from - k))
@@ -37,7 +38,8 @@ fn roomiest_first(plan: Plan, pause: Pause, company: Company) -> List<Cell> {
     for tick in pause.from..pause.to by 2 { in_use.add(other.cell_at(tick)) }
   }
 
-  var nearby = List<Cell>()
+  var nearby = places.cells_around(here, F32(farthest_aside) + ample_room)
+    .filter(cell => harbor.bed.height(cell) > low_water)
   for cell in in_use {
     if schedule.distance(cell, pause.cell) < F32(farthest_aside) + ample_room { nearby.push(cell) }
   }

@@ -6,8 +6,9 @@ import ../rules/harbor { Harbor }
 import ../rules/ship { Draft }
 import ../rules/tide { high_water, low_water }
 
-// A pilot would go a long way round to avoid one cell that's never deep enough.
-const barred_toll = 60_000
+// A pilot would go a long way round to avoid one cell that's never deep enough. Where there's
+// no way round, the route takes the line that needs the least digging.
+const barred_toll = 40_000
 const crowded_toll = 14
 
 // The cell that the ship is in at each tick, if it never stops. There's always a route, since one
@@ -26,7 +27,7 @@ pub fn find(
 
 // `level` is how high the tide has to be for the ship to float there.
 fn toll(level: Int) -> Int {
-  if level > high_water { return barred_toll + (level - high_water) * 200 }
+  if level > high_water { return barred_toll + (level - high_water) * 1000 }
 
   // Even where there's always enough water, the middle of the channel is best.
   above_low = level - low_water

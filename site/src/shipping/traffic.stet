@@ -47,6 +47,8 @@ pub fn Traffic.new(edit harbor: Harbor) -> Traffic {
 
 pub fn Traffic.trade(self, port: Port) -> Trade { @trades[Int(port)] }
 
+pub fn Traffic.tons_landed(self) -> Int { @trades.sum(of_port => of_port.tons) }
+
 pub fn Traffic.find(self, id: ShipId) -> read Voyage? {
   @voyages[try @voyages.find_where(v => v.id == id)]
 }

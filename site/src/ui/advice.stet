@@ -1,0 +1,44 @@
+// The line of advice, which says what the dredger is doing or what it might do next.
+import ../rules/bed { hopper_capacity }
+import ../sand/strokes { Outcome }
+import ../shipping/kinds
+import ../world { World }
+
+pub data Advice { text: Text, is_warning: Bool = false }
+
+pub fn advice(world: World) -> Advice {
+  if world.dredger.outcome is some(outcome) and trouble(outcome) is some(found) { return found }
+  Advice { text: suggestion(world) }
+}
+
+fn trouble(outcome: Outcome) -> Advice? {
+  match outcome {
+    :would_ground(id) => Advice {
+      text: "Refused: sand there would ground the {kinds.name_of(id)}.",
+      is_warning: true,
+    }
+    :no_sand => Advice { text: "There's no sand in reach there." }
+    :no_room => Advice { text: "There's no room for sand there." }
+    :moved_sand | :hopper_full | :hopper_empty => none
+  }
+}
+
+fn suggestion(world: World) -> Text {
+  hopper = world.harbor.bed.hopper
+  if hopper == hopper_capacity {
+    return "The hopper is full. Hold down somewhere else to dump it."
+  }
+
+  if world.dredger.tool == :dump {
+    if hopper == 0 { return "The hopper is empty, so scoop some sand first." }
+    return "Dump well away from your cut, or the sand will creep back."
+  }
+
+  for voyage in world.traffic.voyages {
+    if voyage.stage == :anchored and voyage.passage?.obstacle is not none {
+      return "The {kinds.name_of(voyage.id)} can't reach {voyage.port.title}. Drag over a red target to dredge a way."
+    }
+  }
+
+  "Drag over a shallow bar to dredge it, and watch the ships' arcs grow."
+}

@@ -1,0 +1,88 @@
+// The buttons, and the keys that do the same.
+import icons { Icon }
+import widgets/shortcuts { Command }
+import ../rules/bed { hopper_capacity }
+import ../state { Pace }
+import ./advice
+import ./help { Help }
+
+pub type Order = scoop | dump | pause | hurry | help
+
+pub const commands: List<Command<Order>> = [
+  Command { id: Order.scoop, label: "Scoop", keys: "s" },
+  Command { id: Order.dump, label: "Dump", keys: "d" },
+  Command { id: Order.pause, label: "Pause the tide", keys: "p" },
+  Command { id: Order.hurry, label: "Hurry the tide", keys: "f" },
+  Command { id: Order.help, label: "How it works", keys: "?" },
+]
+
+var listener = shortcuts.Listener()
+var shows_help = false
+
+live tool = state.world.dredger.tool
+live percent_full = (state.world.harbor.bed.hopper * 100).ceil_div(hopper_capacity)
+live current_advice = advice.advice(state.world)
+
+pub fn hear_key(event: KeyEvent) {
+  if @listener.press(event, commands) is some(order) { obey(order) }
+}
+
+fn obey(order: Order) {
+  match order {
+    :scoop => state.choose_tool(:scoop)
+    :dump => state.choose_tool(:dump)
+    :pause => state.toggle_pace(:paused)
+    :hurry => state.toggle_pace(:fast)
+    :help => @shows_help = true
+  }
+}
+
+pub view DredgerPanel() {
+  <section class="panel dredger" aria-label="Dredger">
+    <p role="status" class.danger={@current_advice.is_warning}>{@current_advice.text}</p>
+    <div class="segmented">
+      <button aria-pressed={@tool == :scoop} on.click={obey(:scoop)}>
+        <Icon name={icons.shovel}/>"Scoop"
+      </button>
+      <button aria-pressed={@tool == :dump} on.click={obey(:dump)}>
+        <Icon name={icons.arrow_down_to_line}/>"Dump"
+      </button>
+    </div>
+    <div class="hopper">
+      <span>"Hopper {@percent_full}%"</span>
+      <progress aria-label="Hopper" max="100" value={@percent_full}></progress>
+    </div>
+  </section>
+}
+
+pub view TimeButtons() {
+  <button
+    class="ghost icon"
+    aria-label="Pause the tide"
+    data-tip="Pause the tide"
+    data-tip-keys="P"
+    aria-pressed={state.pace == Pace.paused}
+    on.click={obey(:pause)}
+  >
+    <Icon name={icons.pause}/>
+  </button>
+  <button
+    class="ghost icon"
+    aria-label="Hurry the tide"
+    data-tip="Hurry the tide"
+    data-tip-keys="F"
+    aria-pressed={state.pace == Pace.fast}
+    on.click={obey(:hurry)}
+  >
+    <Icon name={icons.fast_forward}/>
+  </button>
+  <button
+    class="ghost icon"
+    aria-label="How it works"
+    data-tip="How it works"
+    on.click={obey(:help)}
+  >
+    <Icon name={icons.circle_question_mark}/>
+  </button>
+  if @shows_help { <Help on.close={@shows_help = false}/> }
+}

@@ -1,0 +1,45 @@
+// The dialog that says how to read the estuary.
+import widgets/dialog
+import widgets/shortcuts
+import ./controls
+
+pub view Help(on.close) {
+  <dialog.Dialog class="help" aria-label="How it works" on.close={on.close()}>
+    <h2>"How it works"</h2>
+    <p>
+      "High water runs inland as a pale band, and reaches each port at its own time. A ship sails only when its pilot has a plan with enough water for all of it."
+    </p>
+    <ul class="dial-key">
+      <li>
+        <Dial><path d="M 6 26 A 15 15 0 0 1 26 6" class="arc"/></Dial>
+        "One turn of a ship's dial is one tide. While the bead is on a solid arc, it could sail without stopping."
+      </li>
+      <li>
+        <Dial><path d="M 6 26 A 15 15 0 0 1 26 6" class="arc dashed"/></Dial>
+        "On a dashed arc it could sail, but would wait in a deep pool on the way. A dim dial means that its berth is still in use."
+      </li>
+      <li>
+        <Dial>
+          <circle cx="20" cy="20" r="15" class="barred"/>
+          <circle cx="20" cy="5" r="3.5" class="target"/>
+        </Dial>
+        "No tide will get this ship through. The same target marks the bar to dredge."
+      </li>
+    </ul>
+    <p>
+      "Drag to scoop sand, and then dump it somewhere else. You can't dump where it would ground a ship. The currents slowly fill your cuts, and towns grow with the cargo that gets through."
+    </p>
+    <shortcuts.Sheet commands={controls.commands}/>
+    <footer>
+      <button class="primary" autofocus on.click={on.close()}>"Back to the water"</button>
+    </footer>
+  </dialog.Dialog>
+}
+
+view Dial(children: view()) {
+  <svg viewBox="0 0 40 40" aria-hidden="true">
+    <circle cx="20" cy="20" r="15" class="rim"/>
+    children()
+    <circle cx="9.4" cy="9.4" r="2.6" fill="white"/>
+  </svg>
+}
