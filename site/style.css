@@ -15,12 +15,14 @@ canvas { position: fixed; inset: 0; width: 100%; height: 100%; touch-action: non
   border-radius: 12px; color: #e8f4f8; background: var(--glass); backdrop-filter: blur(8px);
   user-select: none;
 }
+.panel { --muted: rgb(255 255 255 / 0.1); --muted-foreground: #b4cfd9; }
+.panel button[aria-pressed="true"] { color: white; background: #17708a; }
 .top-bar { top: 10px; right: 10px; }
 .dredger { right: 10px; bottom: 10px; gap: 12px; padding: 7px 14px; }
 .dredger p { width: 17.5em; min-height: 2.6em; margin: 0; display: flex; align-items: center; font-size: 13px; line-height: 1.3; }
 .dredger p.danger { color: #ff9c8f; font-weight: 600; }
 .hopper { display: grid; gap: 3px; width: 6.4em; font-size: 12px; white-space: nowrap; font-variant-numeric: tabular-nums; }
-.hopper progress { width: 100%; --primary: var(--sand); accent-color: var(--sand); }
+.hopper progress { width: 100%; background: rgb(255 255 255 / 0.18); --primary: var(--sand); accent-color: var(--sand); }
 .no-gpu { top: 45%; left: 50%; translate: -50%; padding: 1rem 1.5rem; }
 
 .help { max-width: 34rem; }
@@ -32,3 +34,22 @@ canvas { position: fixed; inset: 0; width: 100%; height: 100%; touch-action: non
 .dial-key .dashed { stroke-dasharray: 3 2; stroke-linecap: butt; }
 .dial-key .barred { fill: none; stroke: var(--warning-red); }
 .dial-key .target { fill: var(--warning-red); stroke: white; stroke-width: 1.5; }
+
+/* These match the hulls' colors in draw/ships.stet. */
+.swatch { display: inline-block; flex: none; width: 0.65em; height: 0.65em; border-radius: 50%; }
+.kind-barge { background: #ffd95e; }
+.kind-coaster { background: #ff9440; }
+.kind-freighter { background: #ff5f86; }
+.kind-boxship { background: #b394ff; }
+
+.port, .ship-card { pointer-events: none; }
+.port h2, .ship-card h2 { display: flex; align-items: center; gap: 0.35em; margin: 0; font: 600 1.25em / 1.2 Georgia, "Times New Roman", serif; }
+.port p, .ship-card p { margin: 0; }
+.port {
+  position: fixed; translate: -50% -50%; display: grid; justify-items: center; width: max-content;
+  font-size: clamp(10px, 0.95vmax, 15px); font-variant-numeric: tabular-nums; line-height: 1.3;
+  color: #fffbea; text-shadow: 0 1px 3px #0a1a0c, 0 0 10px #0a1a0c; user-select: none;
+}
+.port p { font-size: 0.9em; }
+.ship-card { display: grid; gap: 1px; width: 250px; padding: 9px 13px; font-size: 13px; line-height: 1.35; }
+.top-bar > span { margin: 0 4px; font-size: 12px; color: #a9c6d2; }

@@ -4,10 +4,12 @@ import gpu
 import graphics
 import shading { vec2 }
 import widgets/tooltips { Tooltips }
+import ./draw/focus { Focus }
 import ./draw/painter { Painter }
 import ./rules/tide
 import ./state
 import ./ui/controls { DredgerPanel, TimeButtons }
+import ./ui/labels { KindButtons, PortLabels, ShipCard }
 
 var screen: HTMLCanvasElement? = none
 var has_gpu: Bool? = none
@@ -39,7 +41,13 @@ task play {
 
     graphics.resize_to_display(canvas, most_pixels: 2_500_000)
     state.resize(vec2(F32(max(canvas.client_width, 1)), F32(max(canvas.client_height, 1))))
-    painter.draw(canvas, state.world, state.lens, now / 1000.0)
+    painter.draw(
+      canvas,
+      state.world,
+      state.lens,
+      Focus { ship: state.watched_ship, kind: state.shaded_kind },
+      now / 1000.0,
+    )
   }
 }
 
@@ -66,7 +74,9 @@ view Page() {
     if @has_gpu == false {
       <p class="panel no-gpu">"This page needs WebGPU."</p>
     } else {
-      <div class="panel top-bar"><TimeButtons/></div>
+      <PortLabels/>
+      <ShipCard/>
+      <div class="panel top-bar"><KindButtons/><TimeButtons/></div>
       <DredgerPanel/>
     }
     <Tooltips/>

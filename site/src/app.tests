@@ -1,6 +1,8 @@
 import shading { Vec2, direction, vec2 }
 import test_tabs { BrowserTab, TestColor, css, open_blank_tab, open_tab, wait }
 import ./chart/places
+import ./rules/plan { Plan }
+import ./shipping/motion
 import ./shipping/voyage { Voyage }
 import ./world { World }
 
@@ -257,4 +259,64 @@ test "the world carries on when the GPU comes back" with test_tabs {
   expect tab.is_visible("Hopper 100%")
     and is_water(color(tab, 54, 64))
     and is_sand(color(tab, 61, 64))
+}
+
+test "each port is labeled, and pointing at a ship shows its card and its route" with test_tabs {
+  set_time_limit(8m)
+  tab = open_estuary()
+  tab.press("p")
+  expect tab.texts(css(".port h2")) == ["Marram", "Highwick", "Kingsreach", "Eelfleet", "Saltings"]
+  expect tab.texts(css(".port p")) == [
+    "High in 9 h · 0 t", "High water · 0 t", "High in 11 h · 0 t", "High in 1 h · 0 t",
+    "High in 10 h · 0 t",
+  ]
+
+  twin = twin_after(0.5)
+  too_deep = twin.traffic.find(12) else panic("it's in the first fleet")
+  route = Plan.along(0, too_deep.passage?.steps else []) else panic("it has a route")
+  on_route = motion.place_at(route, 40.0)
+  draw(tab)
+  expect is_water(color_of_place(tab, on_route)) and color_of_place(tab, on_route).r < 110
+
+  point(tab, twin.pose(12).at)
+  draw(tab)
+  expect tab.texts(css(".ship-card h2")) == ["Fair Isle"]
+  expect tab.texts(css(".ship-card p")) == [
+    "Container ship, drawing 7.2 m",
+    "For Highwick. No tide will do: the marked bar has 6.5 m at the most.",
+  ]
+  expect color_of_place(tab, on_route).r > 150
+
+  point(tab, vec2(70, 3))
+  expect tab.count(css(".ship-card")) == 0
+}
+
+// The red in each pixel down the first pool's northern side.
+fn across_the_pool(tab: BrowserTab) -> List<Int> {
+  List.filled_by(50, k => color(tab, 72, 43.0 + F64(k) * 0.2).r)
+}
+
+// Where the picture has gained most red over the plain one.
+fn line_in(seen: [Int], plain: [Int]) -> Int {
+  (gain, at) =
+    List.filled_by(seen.size, k => (seen[k] - plain[k], k)).max() else panic("it's empty")
+  expect gain > 40
+  at
+}
+
+test "the line of deep enough water is farther out for a shallower ship" with test_tabs {
+  set_time_limit(8m)
+  tab = open_estuary()
+  tab.press("p")
+  tab.click("Water for a container ship")
+  draw(tab)
+  plain = across_the_pool(tab)
+
+  tab.click("Water for a container ship")
+  draw(tab)
+  deep = line_in(across_the_pool(tab), plain)
+
+  tab.click("Water for a sailing barge")
+  draw(tab)
+  expect line_in(across_the_pool(tab), plain) + 4 < deep
 }

@@ -1,7 +1,9 @@
 // The page's state, and what the pointer and the buttons do to it.
 import shading { Vec2, vec2 }
 import ./lens { Lens }
+import ./rules/ship { ShipId }
 import ./sand/strokes { Tool }
+import ./shipping/kinds { Kind }
 import ./world { World }
 
 pub table Pace | speed: F64 {
@@ -13,6 +15,11 @@ pub table Pace | speed: F64 {
 pub var world = World()
 pub var lens = Lens()
 pub var pace = Pace.steady
+pub var shaded_kind: Kind? = Kind.boxship
+
+// The ship that the pointer last came to. It's still watched as it sails out from under the
+// pointer.
+pub var watched_ship: ShipId? = none
 
 pub fn advance(seconds: F64) {
   @world.dredge_for(seconds)
@@ -23,6 +30,10 @@ pub fn resize(window: Vec2) { @lens.window = window }
 
 pub fn toggle_pace(other: Pace) {
   @pace = if @pace == other { :steady } else { other }
+}
+
+pub fn toggle_shading(kind: Kind) {
+  @shaded_kind = if @shaded_kind == kind { none } else { kind }
 }
 
 pub fn choose_tool(tool: Tool) { @world.dredger.tool = tool }
@@ -38,8 +49,18 @@ pub fn press(event: PointerEvent) {
   )
 }
 
-pub fn move(event: PointerEvent) { @world.dredger.point(place_of(event)) }
+pub fn move(event: PointerEvent) {
+  @world.dredger.point(place_of(event))
+  @watched_ship = if @world.dredger.working is none {
+    @world.ship_near(place_of(event))
+  } else {
+    none
+  }
+}
 
 pub fn release() { @world.release_dredger() }
 
-pub fn leave() { @world.dredger.point(none) }
+pub fn leave() {
+  @world.dredger.point(none)
+  @watched_ship = none
+}

@@ -1,4 +1,5 @@
 // The whole estuary as it runs, with nothing of how it's drawn.
+import shading { Vec2 }
 import ./chart/estuary
 import ./chart/places
 import ./rules/harbor { Harbor }
@@ -76,6 +77,17 @@ fn World.move_ships(edit self, ticks: F32) {
   }
 
   @poses = poses
+}
+
+// The nearest ship whose dial would have this point inside it.
+pub fn World.ship_near(self, at: Vec2) -> ShipId? {
+  var nearest: ShipId? = none, least: F32 = 1
+  for voyage in @traffic.voyages {
+    beyond_hull = (@pose(voyage.id).at - at).length() - voyage.kind.length / 2
+    if beyond_hull < least { (nearest, least) = (voyage.id, beyond_hull) }
+  }
+
+  nearest
 }
 
 pub fn World.pose(self, id: ShipId) -> Pose { @poses.get(id) else panic("every ship has a pose") }

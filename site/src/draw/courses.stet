@@ -2,6 +2,7 @@
 import shading { Rgba, Vec2, fract }
 import ../chart/places
 import ../rules/plan { Plan }
+import ../rules/ship { ShipId }
 import ../shipping/motion
 import ../shipping/voyage { Voyage }
 import ../world { World }
@@ -17,6 +18,16 @@ pub fn all(world: World) -> List<Mark> {
   world.traffic.voyages.flat_map(voyage => {
     ahead(world, voyage, 0.15, (ships.color_of(voyage.kind) * 1.4).with_alpha(strength))
   })
+}
+
+// The whole way of the ship that's being watched, whether it has sailed yet or not.
+pub fn watched(world: World, id: ShipId?) -> List<Mark> {
+  voyage = world.traffic.find(id else return []) else return []
+  color = (ships.color_of(voyage.kind) * 1.8).opaque()
+  if not voyage.is_waiting() { return ahead(world, voyage, 0.3, color) }
+
+  passage = voyage.passage else return []
+  dots(Plan.along(0, passage.steps) else panic("a route has no gaps"), 8, 0.3, color)
 }
 
 // Shows which ship a dump was refused for, and why.

@@ -1,9 +1,9 @@
-// Draws the world. A Painter holds what lives on the GPU, so a new one is made if the GPU is lost,
-// and the world carries on.
+// Draws the world, from the bed up. A Painter holds what lives on the GPU, so a new one is made if
+// the GPU is lost, and the world carries on.
 import browser
-import gpu
+import gpu { Buffer }
 import graphics { Frame, RenderPass }
-import shading { Rgb, black, exp, transparent }
+import shading { black, exp, transparent }
 import ../chart/ports { Port }
 import ../lens { Lens }
 import ../world { World }
@@ -12,12 +12,13 @@ import ./courses
 import ./cursor
 import ./dials
 import ./flecks
+import ./focus { Focus, Shade }
 import ./ground
 import ./lamps
 import ./marks { Mark }
 import ./relief { Relief }
 import ./scene { Scene }
-import ./ships
+import ./ships { Hull }
 import ./towns { Town }
 import ./wakes
 
@@ -25,8 +26,8 @@ import ./wakes
 pub type Painter {
   relief: Relief,
   towns: List<Town>,
-  birds: gpu.Buffer<Bird>,
-  flecks: gpu.Buffer<u32>,
+  birds: Buffer<Bird>,
+  flecks: Buffer<u32>,
   shown_bed: Int? = none,
 }
 
@@ -34,13 +35,20 @@ pub fn Painter.new(world: World) -> Painter {
   Painter {
     relief: Relief(),
     towns: Port.all.map(port => Town(port, world.harbor.bed)),
-    birds: gpu.Buffer.of(birds.flocks()),
-    flecks: gpu.Buffer.of(List.filled_by(flecks.count, k => u32(k))),
+    birds: Buffer.of(birds.flocks()),
+    flecks: Buffer.of(List.filled_by(flecks.count, k => u32(k))),
   }
 }
 
 // `seconds` is the time on the wall, which keeps the water moving while the world is paused.
-pub fn Painter.draw(edit self, canvas: HTMLCanvasElement, world: World, lens: Lens, seconds: F64) {
+pub fn Painter.draw(
+  edit self,
+  canvas: HTMLCanvasElement,
+  world: World,
+  lens: Lens,
+  focus: Focus,
+  seconds: F64,
+) {
   if @shown_bed != world.bed_version { @relief.update(world) }
   @shown_bed = world.bed_version
   for edit town in @towns { town.grow(world) }
@@ -50,21 +58,7 @@ pub fn Painter.draw(edit self, canvas: HTMLCanvasElement, world: World, lens: Le
   scene = Scene(world.time(), seconds, camera.size.x / F32(frame.width))
   picture = frame.render_to_texture(frame.width, frame.height, transparent, (edit pass) => {
     pass.camera = camera
-    @draw_estuary(edit pass, scene)
-    draw_marks(edit pass, scene, courses.all(world))
-    draw_ships(edit pass, scene, world)
-    @draw_towns(edit pass, scene, world)
-    @draw_birds(edit pass, scene)
-    @draw_lamps(edit pass, scene, world)
-    draw_marks(
-      edit pass,
-      scene,
-      lamps.towers()
-        + world.traffic.voyages.flat_map(voyage => dials.dial(world, voyage))
-        + courses.obstacles(world, scene)
-        + courses.refusal(world)
-        + cursor.cursor(world, scene),
-    )
+    @draw_layers(edit pass, scene, world, focus)
   })
 
   frame.render_to_screen(black, (edit pass) => pass.fill(pixel => {
@@ -73,7 +67,24 @@ pub fn Painter.draw(edit self, canvas: HTMLCanvasElement, world: World, lens: Le
   }))
 }
 
-fn Painter.draw_estuary(self, edit pass: RenderPass, scene: Scene) {
+// Lets bright colors fade gently to white.
+fn film_curve(light: F32) -> F32 { (1 - exp(max(light, 0) * -1.6)).pow(1.15) }
+
+fn Painter.draw_layers(self, edit pass: RenderPass, scene: Scene, world: World, focus: Focus) {
+  hulls = ships.hulls(world)
+  @draw_estuary(edit pass, scene, focus.shade(world))
+  draw_marks(edit pass, scene, courses.all(world) + courses.watched(world, focus.ship))
+  draw_ships(edit pass, scene, world, hulls)
+  @draw_towns(edit pass, scene, world)
+  @draw_birds(edit pass, scene)
+  @draw_lamps(edit pass, scene, hulls)
+
+  all_dials = world.traffic.voyages.flat_map(voyage => dials.dial(world, voyage))
+  warnings = courses.obstacles(world, scene) + courses.refusal(world)
+  draw_marks(edit pass, scene, lamps.towers() + all_dials + warnings + cursor.cursor(world, scene))
+}
+
+fn Painter.draw_estuary(self, edit pass: RenderPass, scene: Scene, shade: Shade?) {
   relief = @relief
   pass.fill(pixel => ground.color(scene, relief, pixel.position_2d()))
   pass.draw_quads(
@@ -81,6 +92,33 @@ fn Painter.draw_estuary(self, edit pass: RenderPass, scene: Scene) {
     :alpha,
     fleck => flecks.quad(fleck, scene, relief),
     (pixel, fleck) => flecks.color_at(fleck, scene, pixel.uv),
+  )
+  if shade is some(deep_enough) {
+    pass.fill_with_alpha(:alpha, pixel => deep_enough.color_at(scene, relief, pixel.position_2d()))
+  }
+}
+
+fn draw_ships(edit pass: RenderPass, scene: Scene, world: World, hulls: [Hull]) {
+  pass.draw_quads(
+    Buffer.of(wakes.foam(world)),
+    :alpha,
+    foam => foam.quad(),
+    (pixel, foam) => foam.color_at(scene, pixel.position_2d()),
+  )
+  pass.draw_quads(
+    Buffer.of(hulls),
+    :premultiplied,
+    hull => hull.quad(),
+    (pixel, hull) => hull.color_at(scene, pixel.position_2d()),
+  )
+}
+
+fn Painter.draw_towns(self, edit pass: RenderPass, scene: Scene, world: World) {
+  pass.draw_quads(
+    Buffer.of(@towns.flat_map(town => town.buildings(world))),
+    :premultiplied,
+    building => building.quad(),
+    (pixel, building) => building.color_at(scene, pixel.position_2d()),
   )
 }
 
@@ -94,47 +132,20 @@ fn Painter.draw_birds(self, edit pass: RenderPass, scene: Scene) {
   )
 }
 
-fn Painter.draw_towns(self, edit pass: RenderPass, scene: Scene, world: World) {
+fn Painter.draw_lamps(self, edit pass: RenderPass, scene: Scene, hulls: [Hull]) {
   pass.draw_quads(
-    gpu.Buffer.of(@towns.flat_map(town => town.buildings(world))),
-    :premultiplied,
-    building => building.quad(),
-    (pixel, building) => building.color_at(scene, pixel.position_2d()),
-  )
-}
-
-fn Painter.draw_lamps(self, edit pass: RenderPass, scene: Scene, world: World) {
-  pass.draw_quads(
-    gpu.Buffer.of(lamps.all(scene, ships.hulls(world), @towns)),
+    Buffer.of(lamps.all(scene, hulls, @towns)),
     :add,
     lamp => lamp.quad(),
     (pixel, lamp) => lamp.color_at(scene, pixel.position_2d()),
   )
 }
 
-fn draw_ships(edit pass: RenderPass, scene: Scene, world: World) {
-  pass.draw_quads(
-    gpu.Buffer.of(wakes.foam(world)),
-    :alpha,
-    foam => foam.quad(),
-    (pixel, foam) => foam.color_at(scene, pixel.position_2d()),
-  )
-  pass.draw_quads(
-    gpu.Buffer.of(ships.hulls(world)),
-    :premultiplied,
-    hull => hull.quad(),
-    (pixel, hull) => hull.color_at(scene, pixel.position_2d()),
-  )
-}
-
 fn draw_marks(edit pass: RenderPass, scene: Scene, all: [Mark]) {
   pass.draw_quads(
-    gpu.Buffer.of(all),
+    Buffer.of(all),
     :premultiplied,
     mark => mark.quad(),
     (pixel, mark) => mark.color_at(scene, pixel.position_2d()),
   )
 }
-
-// Lets bright colors fade gently to white.
-fn film_curve(light: F32) -> F32 { (1 - exp(max(light, 0) * -1.6)).pow(1.15) }

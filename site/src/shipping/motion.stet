@@ -31,7 +31,7 @@ pub fn Pose.follow(edit self, voyage: Voyage, plan: Plan, time: F64, ticks: F32)
     @turn_toward(voyage.port.inland.y.atan2(voyage.port.inland.x), ticks * 0.15)
   } else {
     // A ship at anchor sheers gently about.
-    @heading += sin(F32(time % 3600.0) * tau / 90 + F32(voyage.id % 100)) * ticks * 0.012
+    @heading += sin(F32(time % 3600.0) * tau / 90 + F32(voyage.id % 100)) * min(ticks, 8) * 0.012
   }
 }
 

@@ -1,0 +1,86 @@
+// Words over the chart: a label for each port, and a card for the ship under the pointer.
+import shading { Vec2, vec2 }
+import ../chart/ports { Port }
+import ../shipping/kinds { Kind }
+import ../state
+import ./reports
+
+// Where on the chart each port's label goes, clear of its water and its first houses.
+table label_place(port: Port) -> Vec2 {
+  :marram     => vec2(73, 5.5)
+  :highwick   => vec2(169, 37.5)
+  :kingsreach => vec2(175, 72)
+  :eelfleet   => vec2(182, 90)
+  :saltings   => vec2(70, 102.5)
+}
+
+pub view PortLabels() {
+  for port in Port.all { <PortLabel port={port}/> }
+}
+
+view PortLabel(port: Port) {
+  live at = state.lens.to_window(label_place(port))
+  live trade = state.world.traffic.trade(port)
+  live tide = reports.tide_at(state.world, port)
+
+  <div class="port" style.left="{@at.x}px" style.top="{@at.y}px">
+    <h2><span class="swatch kind-{@trade.deepest.name}"></span>{port.title}</h2>
+    <p>"{@tide} · {@trade.tons.with_commas()} t"</p>
+  </div>
+}
+
+data Card { name: Text, kind: Kind, draft: Text, status: Text, at: Vec2 }
+
+live card = card_to_show()
+
+fn card_to_show() -> Card? {
+  voyage = try state.world.traffic.find(try state.watched_ship)
+  Card {
+    name: kinds.name_of(voyage.id),
+    kind: voyage.kind,
+    draft: reports.meters(voyage.draft()),
+    status: reports.status(state.world, voyage),
+    at: beside(state.lens.to_window(state.world.pose(voyage.id).at)),
+  }
+}
+
+// style.css makes a card no larger than this.
+const card_size: Vec2 = vec2(250, 100)
+
+// The card goes below the ship's dial if there's room, and otherwise above it.
+fn beside(ship: Vec2) -> Vec2 {
+  (window, gap) = (state.lens.window, state.lens.scale() * 6.5)
+  y = if ship.y + gap + card_size.y < window.y - 60 {
+    ship.y + gap
+  } else {
+    ship.y - gap - card_size.y
+  }
+
+  vec2(max(min(ship.x - card_size.x / 2, window.x - card_size.x - 8), 8), y)
+}
+
+pub view ShipCard() {
+  shown = @card else return
+
+  <aside class="panel ship-card" style.left="{shown.at.x}px" style.top="{shown.at.y}px">
+    <h2><span class="swatch kind-{shown.kind.name}"></span>{shown.name}</h2>
+    <p class="muted">"{shown.kind.title}, drawing {shown.draft}"</p>
+    <p>{shown.status}</p>
+  </aside>
+}
+
+// The key to the ships' colors. Choosing a kind shades the water that's deep enough for it.
+pub view KindButtons() {
+  <span class="wide-only">"Water for"</span>
+  for kind in Kind.all {
+    <button
+      class="ghost small"
+      aria-label="Water for a {kind.title.lower_ascii()}"
+      data-tip="Shade the water where a laden {kind.title.lower_ascii()} floats"
+      aria-pressed={state.shaded_kind == kind}
+      on.click={state.toggle_shading(kind)}
+    >
+      <span class="swatch kind-{kind.name}"></span>{reports.meters(kind.laden)}
+    </button>
+  }
+}

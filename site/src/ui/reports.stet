@@ -1,0 +1,62 @@
+// What the labels say about ships and ports.
+import ../chart/ports { Port }
+import ../rules/tide { period }
+import ../shipping/voyage { Voyage, notice }
+import ../world { World }
+
+const minutes_per_tick = 2
+
+// Rounded up to ten minutes, so that a label doesn't flicker.
+fn duration(ticks: Int) -> Text {
+  minutes = max(ticks * minutes_per_tick, 1).ceil_div(10) * 10
+  if minutes < 60 { return "{minutes} min" }
+  if minutes % 60 == 0 { "{minutes / 60} h" } else { "{minutes / 60} h {minutes % 60} min" }
+}
+
+pub fn meters(centimeters: Int) -> Text { "{(F64(centimeters) / 100.0).to_fixed(1)} m" }
+
+pub fn tide_at(world: World, port: Port) -> Text {
+  since = world.harbor.tide.phase(port.berths()[0], world.harbor.now)
+  if since < 15 or since > period - 15 { return "High water" }
+  "High in {(period - since + 15) * minutes_per_tick / 60} h"
+}
+
+pub fn status(world: World, voyage: Voyage) -> Text {
+  now = world.harbor.now
+  if voyage.pause_at(now) is some(pause) {
+    return "Waiting in a pool, and goes on in {duration(pause.to - now)}."
+  }
+
+  match voyage.stage {
+    :approaching => "Coming in to anchor, for {voyage.port.title}."
+    :anchored => "For {voyage.port.title}. {prospects(world, voyage)}"
+    :inbound => "Due at {voyage.port.title} in {duration(voyage.plan(world.harbor).end() - now)}."
+    :unloading => "Landing {voyage.kind.tons.with_commas()} tons at {voyage.port.title}."
+    :moored => "Ready for sea. {prospects(world, voyage)}"
+    :outbound => "Bound for the sea."
+    :giving_up | :leaving => "Has given up on {voyage.port.title}."
+  }
+}
+
+fn prospects(world: World, voyage: Voyage) -> Text {
+  passage = voyage.passage else return "Waiting for a pilot."
+  if passage.obstacle is some(cell) {
+    at_best = tide.high_water - world.harbor.bed.height(cell)
+    return "No tide will do: the marked bar has {meters(max(at_best, 0))} at the most."
+  }
+
+  if world.traffic.is_queuing(voyage) { return "Waiting for a berth." }
+  wait =
+    passage.next_departure(world.harbor.now + notice) else panic("an open passage has a departure")
+  if wait == 0 { "The tide serves now." } else { "The tide serves in {duration(wait)}." }
+}
+
+expect duration(0) == "10 min" and duration(30) == "1 h" and duration(41) == "1 h 30 min"
+
+test "each ship's report fits what it's doing" {
+  world = World()
+  reports = world.traffic.voyages.map(voyage => status(world, voyage))
+  expect reports.has("For Highwick. No tide will do: the marked bar has 6.5 m at the most.")
+  expect reports.has("Landing 300 tons at Saltings.")
+  expect reports[0].starts_with("Waiting in a pool, and goes on in ")
+}
