@@ -53,3 +53,13 @@ canvas { position: fixed; inset: 0; width: 100%; height: 100%; touch-action: non
 .port p { font-size: 0.9em; }
 .ship-card { display: grid; gap: 1px; width: 250px; padding: 9px 13px; font-size: 13px; line-height: 1.35; }
 .top-bar > span { margin: 0 4px; font-size: 12px; color: #a9c6d2; }
+
+/* A phone has no room for the ships' key, but touching a ship still shows its water. */
+@media (max-width: 700px) {
+  .title { top: 6px; left: 12px; }
+  .title p { font-size: 12px; }
+  .top-bar { top: 6px; right: 6px; padding: 2px 4px; }
+  .top-bar .kind { display: none; }
+  .dredger { left: 6px; right: 6px; bottom: 6px; flex-wrap: wrap; justify-content: space-between; gap: 2px 12px; }
+  .dredger p { width: 100%; }
+}

@@ -62,9 +62,10 @@ view Page() {
       on.mount={@screen = element}
       on.pointerdown={state.press(event)}
       on.pointermove={state.move(event)}
-      on.pointerup={state.release()}
-      on.pointercancel={state.release()}
-      on.pointerleave={state.leave()}
+      on.pointerup={state.release(event)}
+      on.pointercancel={state.release(event)}
+      on.pointerleave={state.leave(event)}
+      on.wheel={state.turn_wheel(event)}
       on.contextmenu={event.prevent_default()}
     ></canvas>
     <div class="title">

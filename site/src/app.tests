@@ -11,13 +11,17 @@ const pixels_per_cell = 5.0
 
 pub fn open_estuary() -> BrowserTab {
   tab = open_blank_tab()
+  open_in(tab, 960, 540)
+  tab
+}
+
+pub fn open_in(tab: BrowserTab, width: Int, height: Int) {
   tab.add_gpu()
-  tab.resize(960, 540)
+  tab.resize(width, height)
   tab.set_frame_rate(4)
   tab.set_gpu_drawing(false)
   tab.visit("/")
   wait(500ms)
-  tab
 }
 
 // Drawing is slow in a test, so it's only turned on to take a look.
@@ -319,4 +323,37 @@ test "the line of deep enough water is farther out for a shallower ship" with te
   tab.click("Water for a sailing barge")
   draw(tab)
   expect line_in(across_the_pool(tab), plain) + 4 < deep
+}
+
+test "on a phone the chart is turned, a pinch zooms without digging, and a finger digs"
+    with test_tabs {
+  set_time_limit(8m)
+  tab = open_blank_tab()
+  tab.add_touch_screen()
+  open_in(tab, 360, 640)
+  tab.click("Pause the tide")
+  for panel in tab.bounding_boxes(css(".panel")) {
+    expect panel.x >= 0.0 and panel.x + panel.width <= 360.0
+  }
+
+  // The bank at (54, 64) is here, and so is the middle of the pinch.
+  (canvas, x, y) = (css("canvas"), 213.0, 460.0)
+  draw(tab)
+  expect is_water(tab.color_at(canvas, x, y + 50.0)) and is_sand(tab.color_at(canvas, x + 12.0, y))
+
+  tab.finger_down(canvas, x - 20.0, y)
+  tab.finger_down(canvas, x + 20.0, y, finger: 2)
+  tab.finger_move(canvas, x - 100.0, y)
+  tab.finger_move(canvas, x + 100.0, y, finger: 2)
+  wait(1s)
+  tab.finger_up()
+  tab.finger_up(finger: 2)
+  draw(tab)
+  expect is_sand(tab.color_at(canvas, x, y + 50.0)) and tab.is_visible("Hopper 0%")
+
+  tab.finger_down(canvas, x, y)
+  wait(3s)
+  tab.finger_up()
+  draw(tab)
+  expect is_water(tab.color_at(canvas, x, y)) and tab.is_visible("Hopper 100%")
 }

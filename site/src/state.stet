@@ -1,4 +1,5 @@
 // The page's state, and what the pointer and the buttons do to it.
+import extra/gestures { Motion }
 import shading { Vec2, vec2 }
 import ./lens { Lens }
 import ./rules/ship { ShipId }
@@ -17,50 +18,78 @@ pub var lens = Lens()
 pub var pace = Pace.steady
 pub var shaded_kind: Kind? = Kind.boxship
 
-// The ship that the pointer last came to. It's still watched as it sails out from under the
-// pointer.
+// The ship that the pointer last came to. It's still watched as it sails out from under the pointer.
 pub var watched_ship: ShipId? = none
+
+var pointers = gestures.Pointers.new()
 
 pub fn advance(seconds: F64) {
   @world.dredge_for(seconds)
   @world.run_for(seconds * @pace.speed)
 }
 
-pub fn resize(window: Vec2) { @lens.window = window }
-
-pub fn toggle_pace(other: Pace) {
-  @pace = if @pace == other { :steady } else { other }
+pub fn resize(window: Vec2) {
+  if window != @lens.window { @lens.resize(window) }
 }
 
-pub fn toggle_shading(kind: Kind) {
-  @shaded_kind = if @shaded_kind == kind { none } else { kind }
-}
+// ## Buttons and keys
+
+pub fn toggle_pace(other: Pace) { @pace = if @pace == other { :steady } else { other } }
+
+pub fn toggle_shading(kind: Kind) { @shaded_kind = if @shaded_kind == kind { none } else { kind } }
 
 pub fn choose_tool(tool: Tool) { @world.dredger.tool = tool }
 
+pub fn move_lens(motion: Motion) {
+  to = vec2(F32(motion.x), F32(motion.y))
+  @lens.drag(to - vec2(F32(motion.dx), F32(motion.dy)), to, F32(motion.scale))
+}
+
+// ## The pointer
+// One pointer dredges, and two fingers or the middle button move the chart.
+
+const middle_button = 1
+const right_button = 2
+
 fn place_of(event: PointerEvent) -> Vec2 { @lens.to_chart(vec2(F32(event.x), F32(event.y))) }
 
-// The right button, or Shift, uses the tool that isn't chosen.
 pub fn press(event: PointerEvent) {
-  tool = @world.dredger.tool
-  @world.dredger.press(
-    place_of(event),
-    if event.button == 2 or event.shift { tool.other() } else { tool },
-  )
+  @pointers.press(event)
+  at = place_of(event)
+
+  // A finger can't hover, so it touches a ship to watch it.
+  @watched_ship = if event.touch { @world.ship_near(at) } else { none }
+  if @pointers.count() > 1 or event.button == middle_button or @watched_ship is not none {
+    @world.release_dredger()
+    return
+  }
+
+  chosen = @world.dredger.tool
+  tool = if event.button == right_button or event.shift { chosen.other() } else { chosen }
+
+  // A first finger waits a moment, in case it's the start of a pinch.
+  @world.dredger.press(at, tool, delay: if event.touch { 0.12 } else { 0.0 })
 }
 
 pub fn move(event: PointerEvent) {
-  @world.dredger.point(place_of(event))
-  @watched_ship = if @world.dredger.working is none {
-    @world.ship_near(place_of(event))
-  } else {
-    none
-  }
+  is_dredging = @world.dredger.working is not none
+  if @pointers.move(event) is some(motion) and not is_dredging { move_lens(motion) }
+  if is_dredging or not event.touch { @world.dredger.point(place_of(event)) }
+  if @pointers.count() == 0 { @watched_ship = @world.ship_near(place_of(event)) }
 }
 
-pub fn release() { @world.release_dredger() }
+pub fn release(event: PointerEvent) {
+  @pointers.cancel(event)
+  @world.release_dredger()
+}
 
-pub fn leave() {
+pub fn leave(event: PointerEvent) {
   @world.dredger.point(none)
-  @watched_ship = none
+  if not event.touch { @watched_ship = none }
+}
+
+pub fn turn_wheel(event: PointerEvent) {
+  event.prevent_default()
+  move_lens(gestures.wheel(event, always_zooms: true))
+  @world.dredger.point(place_of(event))
 }

@@ -4,7 +4,7 @@ import math { tau }
 import shading { Quad, Rgb, Rgba, Vec2, abs, direction, fract, rgb, smoothstep, white }
 import ./scene { Scene }
 
-// `from` and `span` are in turns, clockwise from the top of the window. `dashes` is how many there
+// `from` and `span` are in turns, clockwise from north. `dashes` is how many there
 // would be in a whole turn, or 0 for a solid line.
 pub data Mark {
   center: Vec2,

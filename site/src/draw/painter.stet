@@ -3,7 +3,7 @@
 import browser
 import gpu { Buffer }
 import graphics { Frame, RenderPass }
-import shading { black, exp, transparent }
+import shading { black, exp, transparent, vec2 }
 import ../chart/ports { Port }
 import ../lens { Lens }
 import ../world { World }
@@ -55,15 +55,18 @@ pub fn Painter.draw(
 
   var frame = Frame.new(canvas)
   camera = lens.camera()
-  scene = Scene(world.time(), seconds, camera.size.x / F32(frame.width))
-  picture = frame.render_to_texture(frame.width, frame.height, transparent, (edit pass) => {
+  is_turned = lens.is_turned()
+  (width, height) = if is_turned { (frame.height, frame.width) } else { (frame.width, frame.height) }
+  scene = Scene(world.time(), seconds, camera.size.x / F32(width))
+  picture = frame.render_to_texture(width, height, transparent, (edit pass) => {
     pass.camera = camera
     @draw_layers(edit pass, scene, world, focus)
   })
 
   frame.render_to_screen(black, (edit pass) => pass.fill(pixel => {
     vignette = 1 - (pixel.uv - 0.5).length_squared() * 0.5
-    (pixel.sample(picture, pixel.uv).rgb() * vignette).map(film_curve)
+    uv = if is_turned { vec2(1 - pixel.uv.y, pixel.uv.x) } else { pixel.uv }
+    (pixel.sample(picture, uv).rgb() * vignette).map(film_curve)
   }))
 }
 

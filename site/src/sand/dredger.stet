@@ -30,8 +30,9 @@ pub fn Dredger.new() -> Dredger { Dredger {} }
 
 pub fn Dredger.point(edit self, at: Vec2?) { @at = at }
 
-pub fn Dredger.press(edit self, at: Vec2, tool: Tool) {
-  (@at, @stroked_at, @working, @strokes_owed) = (at, at, tool, 0.0)
+// It starts work after `delay` seconds.
+pub fn Dredger.press(edit self, at: Vec2, tool: Tool, delay: F64 = 0.0) {
+  (@at, @stroked_at, @working, @strokes_owed) = (at, at, tool, -delay * strokes_per_second)
 }
 
 // A full hopper has to be dumped, and an empty one filled, so the tool changes by itself.
@@ -56,7 +57,7 @@ pub fn Dredger.work(edit self, edit harbor: Harbor, seconds: F64) -> Bool {
 
   @idle_seconds = 0.0
   @strokes_owed += seconds * strokes_per_second
-  count = @strokes_owed.floor().to_int_clamped()
+  count = max(@strokes_owed.floor().to_int_clamped(), 0)
   @strokes_owed -= F64(count)
 
   // The strokes are spread along the pointer's path, so that a quick drag leaves no gaps.

@@ -1,4 +1,5 @@
 // The buttons, and the keys that do the same.
+import extra/gestures
 import icons { Icon }
 import widgets/shortcuts { Command }
 import ../rules/bed { hopper_capacity }
@@ -25,6 +26,8 @@ live current_advice = advice.advice(state.world)
 
 pub fn hear_key(event: KeyEvent) {
   if @listener.press(event, commands) is some(order) { obey(order) }
+  window = state.lens.window
+  if gestures.key(event, F64(window.x), F64(window.y)) is some(motion) { state.move_lens(motion) }
 }
 
 fn obey(order: Order) {

@@ -6,12 +6,17 @@ import ../state
 import ./reports
 
 // Where on the chart each port's label goes, clear of its water and its first houses.
-table label_place(port: Port) -> Vec2 {
-  :marram     => vec2(73, 5.5)
-  :highwick   => vec2(169, 37.5)
-  :kingsreach => vec2(175, 72)
-  :eelfleet   => vec2(182, 90)
-  :saltings   => vec2(70, 102.5)
+table label_place(port: Port, is_turned: Bool) -> Vec2 {
+  :marram     | false => vec2(73, 5.5)
+  :marram     | true  => vec2(112, 12)
+  :highwick   | false => vec2(169, 37.5)
+  :highwick   | true  => vec2(183, 21)
+  :kingsreach | false => vec2(175, 72)
+  :kingsreach | true  => vec2(191, 56)
+  :eelfleet   | false => vec2(182, 90)
+  :eelfleet   | true  => vec2(177, 88)
+  :saltings   | false => vec2(70, 102.5)
+  :saltings   | true  => vec2(108, 96)
 }
 
 pub view PortLabels() {
@@ -19,7 +24,7 @@ pub view PortLabels() {
 }
 
 view PortLabel(port: Port) {
-  live at = state.lens.to_window(label_place(port))
+  live at = state.lens.to_window(label_place(port, state.lens.is_turned()))
   live trade = state.world.traffic.trade(port)
   live tide = reports.tide_at(state.world, port)
 
@@ -71,10 +76,10 @@ pub view ShipCard() {
 
 // The key to the ships' colors. Choosing a kind shades the water that's deep enough for it.
 pub view KindButtons() {
-  <span class="wide-only">"Water for"</span>
+  <span class="kind">"Water for"</span>
   for kind in Kind.all {
     <button
-      class="ghost small"
+      class="ghost small kind"
       aria-label="Water for a {kind.title.lower_ascii()}"
       data-tip="Shade the water where a laden {kind.title.lower_ascii()} floats"
       aria-pressed={state.shaded_kind == kind}
