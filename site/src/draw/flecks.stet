@@ -6,14 +6,17 @@ import ../chart/places
 import ./relief { Relief }
 import ./scene { Scene }
 
-pub const count = 3000
+pub const count = 3400
+
+// A wide window shows sea beyond the chart, so they're strewn this many cells past its edge.
+const open_sea = 40
 
 // How far through its life this fleck is, plus the number of lives that it has had.
 fn lives(fleck: u32, scene: Scene) -> F32 { scene.seconds * 0.3 + random(fleck) }
 
 pub fn quad(fleck: u32, scene: Scene, relief: Relief) -> Quad {
   seed = floor(lives(fleck, scene)).to_int_clamped(0, 100_000) * 9001 + Int(fleck) * 2
-  home = vec2(random(seed), random(seed + 1)) * places.size
+  home = vec2(random(seed), random(seed + 1)) * (places.size + vec2(open_sea, 0)) - vec2(open_sea, 0)
   flow = flow_at(home, scene, relief)
   at = home + flow * ((fract(lives(fleck, scene)) - 0.5) * 5)
 

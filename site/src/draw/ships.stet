@@ -67,7 +67,7 @@ fn Hull.outside(self, spot: Vec2) -> F32 {
   bow = saturate((spot.x - @size.x) / (@size.y * 2.3) + 1)
   stern = saturate((-spot.x - @size.x) / @size.y + 1)
   half_beam = @size.y * (1 - bow * bow) * sqrt(1 - stern * stern * 0.7)
-  max((abs(spot.y) - half_beam) * (1 - bow * 0.3), abs(spot.x) - @size.x)
+  max((abs(spot.y) - half_beam) * (1 - bow * 0.3) + max(spot.x - @size.x, 0), -spot.x - @size.x)
 }
 
 fn outside_box(spot: Vec2, center_x: F32, half_size: Vec2) -> F32 {
@@ -86,7 +86,7 @@ pub fn Hull.color_at(self, scene: Scene, at: Vec2) -> Rgba {
   bulwark = scene.inside(-outside - 0.2)
   painted = @deck(scene, spot).mix(@color * 0.85, bulwark)
   var seen = rgb(0, 0.01, 0.03).opaque() * shadow
-  seen = seen.mix((light * 0.8).opaque(), bow_wave)
+  seen = seen.mix((light * rgb(0.7, 0.95, 1)).opaque(), bow_wave)
   seen = seen.mix((painted * deck_light).opaque(), scene.inside(outside))
   if @kind == :barge {
     seen = seen.mix((rgb(0.5, 0.09, 0.035) * deck_light).opaque(), @sails(scene, spot))
