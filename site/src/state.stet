@@ -1,6 +1,6 @@
 // The page's state, and what the pointer and the buttons do to it.
-import extra/gestures { Motion }
 import shading { Vec2, vec2 }
+import extra/gestures { Motion }
 import ./lens { Lens }
 import ./rules/ship { ShipId }
 import ./sand/strokes { Tool }
@@ -18,7 +18,8 @@ pub var lens = Lens()
 pub var pace = Pace.steady
 pub var shaded_kind: Kind? = Kind.boxship
 
-// The ship that the pointer last came to. It's still watched as it sails out from under the pointer.
+// The ship that the pointer last came to. It's still watched as it sails out from under the
+// pointer.
 pub var watched_ship: ShipId? = none
 
 var pointers = gestures.Pointers.new()
@@ -34,9 +35,13 @@ pub fn resize(window: Vec2) {
 
 // ## Buttons and keys
 
-pub fn toggle_pace(other: Pace) { @pace = if @pace == other { :steady } else { other } }
+pub fn toggle_pace(other: Pace) {
+  @pace = if @pace == other { :steady } else { other }
+}
 
-pub fn toggle_shading(kind: Kind) { @shaded_kind = if @shaded_kind == kind { none } else { kind } }
+pub fn toggle_shading(kind: Kind) {
+  @shaded_kind = if @shaded_kind == kind { none } else { kind }
+}
 
 pub fn choose_tool(tool: Tool) { @world.dredger.tool = tool }
 

@@ -25,12 +25,21 @@ pub type World {
   currents: Currents,
   poses: Map<ShipId, Pose> = Map(),
   part_tick: F64 = 0.0,
+  sand_at_first: Int,
 }
+  // Nothing that the world does makes or loses a grain of sand.
+  claim @harbor.bed.sand.sum() + @harbor.bed.hopper == @sand_at_first
 
 pub fn World.new() -> World {
   var harbor = estuary.new_harbor()
   traffic = Traffic(edit harbor)
-  var world = World { currents: Currents(harbor), harbor, traffic }
+  var world = World {
+    sand_at_first: harbor.bed.sand.sum() + harbor.bed.hopper,
+    currents: Currents(harbor),
+    harbor,
+    traffic,
+  }
+
   world.run_for(F64(opening_tick) / ticks_per_second)
   world
 }

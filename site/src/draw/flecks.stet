@@ -16,7 +16,8 @@ fn lives(fleck: u32, scene: Scene) -> F32 { scene.seconds * 0.3 + random(fleck) 
 
 pub fn quad(fleck: u32, scene: Scene, relief: Relief) -> Quad {
   seed = floor(lives(fleck, scene)).to_int_clamped(0, 100_000) * 9001 + Int(fleck) * 2
-  home = vec2(random(seed), random(seed + 1)) * (places.size + vec2(open_sea, 0)) - vec2(open_sea, 0)
+  home =
+    vec2(random(seed), random(seed + 1)) * (places.size + vec2(open_sea, 0)) - vec2(open_sea, 0)
   flow = flow_at(home, scene, relief)
   at = home + flow * ((fract(lives(fleck, scene)) - 0.5) * 5)
 

@@ -79,7 +79,10 @@ fn wet(scene: Scene, at: Vec2, spot: Spot, depth: F32) -> Rgb {
 
   swell = sin(at.x * 0.9 + at.y * 0.25 - scene.seconds * 1.3 + noise(at * 0.1) * 12)
     * smoothstep(70, 25, at.x)
-  surface = 1 + swell * 0.05 + (chop - cross_chop) * 0.09 + contours(scene, spot, depth) * smoothstep(0, 8, at.x) * 0.16
+  surface = 1
+    + swell * 0.05
+    + (chop - cross_chop) * 0.09
+    + contours(scene, spot, depth) * smoothstep(0, 8, at.x) * 0.16
   high_water = rgb(0.25, 0.8, 0.85) * (crest(scene, at, spot) * smoothstep(0, 0.6, depth))
   sparkle = smoothstep(0.55, 0.8, chop * cross_chop * noise(at * 6 + drift * 5))
   (water * surface + high_water).mix(rgb(0.8, 0.88, 0.88), surf(scene, at, spot, depth))

@@ -56,7 +56,12 @@ pub fn Painter.draw(
   var frame = Frame.new(canvas)
   camera = lens.camera()
   is_turned = lens.is_turned()
-  (width, height) = if is_turned { (frame.height, frame.width) } else { (frame.width, frame.height) }
+  (width, height) = if is_turned {
+    (frame.height, frame.width)
+  } else {
+    (frame.width, frame.height)
+  }
+
   scene = Scene(world.time(), seconds, camera.size.x / F32(width))
   picture = frame.render_to_texture(width, height, transparent, (edit pass) => {
     pass.camera = camera

@@ -1,6 +1,6 @@
 // The buttons, and the keys that do the same.
-import extra/gestures
 import icons { Icon }
+import extra/gestures
 import widgets/shortcuts { Command }
 import ../rules/bed { hopper_capacity }
 import ../state { Pace }
