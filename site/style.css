@@ -22,7 +22,10 @@ canvas { position: fixed; inset: 0; width: 100%; height: 100%; touch-action: non
 .dredger p { width: 17.5em; min-height: 2.6em; margin: 0; display: flex; align-items: center; font-size: 13px; line-height: 1.3; }
 .dredger p.danger { color: #ff9c8f; font-weight: 600; }
 .hopper { display: grid; gap: 3px; width: 6.4em; font-size: 12px; white-space: nowrap; font-variant-numeric: tabular-nums; }
-.hopper progress { width: 100%; background: rgb(255 255 255 / 0.18); --primary: var(--sand); accent-color: var(--sand); }
+.hopper progress { width: 100%; background: rgb(255 255 255 / 0.18); }
+.hopper progress::-webkit-progress-value { background: var(--sand); }
+.hopper progress::-moz-progress-bar { background: var(--sand); }
+.toasts { --toasts-inset: auto 10px 76px auto; }
 .no-gpu { top: 45%; left: 50%; translate: -50%; padding: 1rem 1.5rem; }
 
 .help { max-width: 34rem; }
@@ -62,4 +65,5 @@ canvas { position: fixed; inset: 0; width: 100%; height: 100%; touch-action: non
   .top-bar .kind { display: none; }
   .dredger { left: 6px; right: 6px; bottom: 6px; flex-wrap: wrap; justify-content: space-between; gap: 2px 12px; }
   .dredger p { width: 100%; }
+  .toasts { --toasts-inset: auto 6px 104px 6px; }
 }

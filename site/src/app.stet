@@ -3,6 +3,7 @@ import browser
 import gpu
 import graphics
 import shading { vec2 }
+import widgets/toasts { ToastList }
 import widgets/tooltips { Tooltips }
 import ./draw/focus { Focus }
 import ./draw/painter { Painter }
@@ -80,6 +81,7 @@ view Page() {
       <div class="panel top-bar"><KindButtons/><TimeButtons/></div>
       <DredgerPanel/>
     }
+    <ToastList/>
     <Tooltips/>
   </main>
 }

@@ -1,5 +1,5 @@
 import shading { Vec2, direction, vec2 }
-import test_tabs { BrowserTab, TestColor, css, open_blank_tab, open_tab, wait }
+import test_tabs { BrowserTab, TestColor, becomes_true, css, open_blank_tab, open_tab, wait }
 import ./chart/places
 import ./rules/plan { Plan }
 import ./shipping/motion
@@ -356,4 +356,19 @@ test "on a phone the chart is turned, a pinch zooms without digging, and a finge
   tab.finger_up()
   draw(tab)
   expect is_water(tab.color_at(canvas, x, y)) and tab.is_visible("Hopper 100%")
+}
+
+test "digging at the target opens the way, and Highwick lands a container ship" with test_tabs {
+  set_time_limit(8m)
+  tab = open_estuary()
+  tab.press("p")
+  for x in [138, 141, 144, 147] { hold(tab, vec2(F32(x), 26.5), 500ms) }
+  expect not advice(tab).contains("Highwick") and tab.count(css(".port .kind-boxship")) == 1
+
+  tab.press("f")
+  expect becomes_true(
+    45s,
+    () => tab.is_visible("Highwick has landed a container ship, and more will follow."),
+  )
+  expect tab.count(css(".port .kind-boxship")) == 2
 }

@@ -1,5 +1,6 @@
 // Words over the chart: a label for each port, and a card for the ship under the pointer.
 import shading { Vec2, vec2 }
+import widgets/toasts
 import ../chart/ports { Port }
 import ../shipping/kinds { Kind }
 import ../state
@@ -27,9 +28,18 @@ view PortLabel(port: Port) {
   live at = state.lens.to_window(label_place(port, state.lens.is_turned()))
   live trade = state.world.traffic.trade(port)
   live tide = reports.tide_at(state.world, port)
+  live deepest = @trade.deepest
+  var announced = state.world.traffic.trade(port).deepest
+
+  task announce {
+    restart on @deepest
+
+    if reports.news(port, @announced, @deepest) is some(news) { toasts.show(news, duration: 8s) }
+    @announced = @deepest
+  }
 
   <div class="port" style.left="{@at.x}px" style.top="{@at.y}px">
-    <h2><span class="swatch kind-{@trade.deepest.name}"></span>{port.title}</h2>
+    <h2><span class="swatch kind-{@deepest.name}"></span>{port.title}</h2>
     <p>"{@tide} · {@trade.tons.with_commas()} t"</p>
   </div>
 }

@@ -1,6 +1,7 @@
 // What the labels say about ships and ports.
 import ../chart/ports { Port }
 import ../rules/tide { period }
+import ../shipping/kinds { Kind }
 import ../shipping/voyage { Voyage, notice }
 import ../world { World }
 
@@ -19,6 +20,13 @@ pub fn tide_at(world: World, port: Port) -> Text {
   since = world.harbor.tide.phase(port.berths()[0], world.harbor.now)
   if since < 15 or since > period - 15 { return "High water" }
   "High in {(period - since + 15) * minutes_per_tick / 60} h"
+}
+
+// What to say when the deepest kind of ship that a port can count on has changed.
+pub fn news(port: Port, before: Kind, after: Kind) -> Text? {
+  if Int(after) > Int(before) { return "{port.title} has landed a {after.title.lower_ascii()}, and more will follow." }
+  if Int(after) < Int(before) { return "A {before.title.lower_ascii()} has given up on {port.title}." }
+  none
 }
 
 pub fn status(world: World, voyage: Voyage) -> Text {
@@ -51,6 +59,7 @@ fn prospects(world: World, voyage: Voyage) -> Text {
   if wait == 0 { "The tide serves now." } else { "The tide serves in {duration(wait)}." }
 }
 
+expect news(:marram, :freighter, :coaster) == "A freighter has given up on Marram."
 expect duration(0) == "10 min" and duration(30) == "1 h" and duration(41) == "1 h 30 min"
 
 test "each ship's report fits what it's doing" {
