@@ -1,48 +1,18 @@
 import shading { Vec2, direction, vec2 }
 import test_tabs { BrowserTab, TestColor, becomes_true, css, open_blank_tab, open_tab, wait }
 import ./chart/places
+import ./looking {
+  color, color_of_place, draw, hold, is_grass, is_open_water, is_red, is_sand, is_water,
+  open_estuary, open_in, point, twin_after,
+}
 import ./rules/plan { Plan }
 import ./shipping/motion
 import ./shipping/voyage { Voyage }
 import ./world { World }
 
-// At this size a cell is five pixels wide.
-const pixels_per_cell = 5.0
+with test_tabs
 
-pub fn open_estuary() -> BrowserTab {
-  tab = open_blank_tab()
-  open_in(tab, 960, 540)
-  tab
-}
-
-pub fn open_in(tab: BrowserTab, width: Int, height: Int) {
-  tab.add_gpu()
-  tab.resize(width, height)
-  tab.set_frame_rate(4)
-  tab.set_gpu_drawing(false)
-  tab.visit("/")
-  wait(500ms)
-}
-
-// Drawing is slow in a test, so it's only turned on to take a look.
-pub fn draw(tab: BrowserTab) {
-  tab.set_gpu_drawing(true)
-  wait(500ms)
-  tab.set_gpu_drawing(false)
-}
-
-// x and y are in cells.
-pub fn color(tab: BrowserTab, x: F64, y: F64) -> TestColor {
-  tab.color_at(css("canvas"), x * pixels_per_cell, y * pixels_per_cell)
-}
-
-pub fn is_water(seen: TestColor) -> Bool { seen.b > seen.r + 20 }
-pub fn is_open_water(seen: TestColor) -> Bool { seen.b > seen.r + 40 and seen.g > seen.r + 40 }
-pub fn is_sand(seen: TestColor) -> Bool { seen.r > 150 and seen.r > seen.g and seen.g > seen.b }
-pub fn is_grass(seen: TestColor) -> Bool { seen.g > seen.r and seen.g > seen.b + 20 }
-
-test "the sea is dark, the land has fields and roofs, and the tide bares one bank as it covers another"
-    with test_tabs {
+test "the sea is dark, the land has fields and roofs, and the tide bares one bank as it covers another" {
   set_time_limit(8m)
   tab = open_estuary()
   wait(1s)
@@ -51,10 +21,8 @@ test "the sea is dark, the land has fields and roofs, and the tide bares one ban
   expect is_grass(color(tab, 70, 3))
   quay = color(tab, 179.2, 65)
   expect quay.r > 110 and (quay.r - quay.b).abs() < 25
-  expect List
-      .filled_by(40, k => color(tab, 181.0 + F64(k % 5), 52.0 + F64(k / 5)))
-      .count(seen => seen.r > seen.g + 40)
-    >= 3
+  town = List.filled_by(40, k => color(tab, 181.0 + F64(k % 5), 52.0 + F64(k / 5)))
+  expect town.count(seen => seen.r > seen.g + 40) >= 3
   expect is_sand(color(tab, 54, 64)) and is_water(color(tab, 132, 96))
 
   waders = List.filled_by(120, k => color(tab, 52.0 + F64(k % 20) * 0.3, 64.0 + F64(k / 20) * 0.3))
@@ -66,16 +34,7 @@ test "the sea is dark, the land has fields and roofs, and the tide bares one ban
   expect tab.browser_messages().is_empty()
 }
 
-pub fn color_of_place(tab: BrowserTab, at: Vec2) -> TestColor { color(tab, F64(at.x), F64(at.y)) }
-
-// A world of the test's own, which is where the page's is after this long.
-pub fn twin_after(seconds: F64) -> World {
-  var twin = World()
-  for _ in 0..(seconds * 4.0).to_int_clamped() { twin.run_for(0.25) }
-  twin
-}
-
-test "each ship is drawn where its plan has it, and one under way leaves a wake" with test_tabs {
+test "each ship is drawn where its plan has it, and one under way leaves a wake" {
   set_time_limit(8m)
   tab = open_estuary()
   wait(15s)
@@ -101,15 +60,12 @@ test "each ship is drawn where its plan has it, and one under way leaves a wake"
   expect under_way >= 5 and wakes * 2 > under_way
 }
 
-pub fn is_red(seen: TestColor) -> Bool { seen.r > 200 and seen.g < 130 and seen.b < 110 }
-
 // A dial has a degree for each tick, clockwise from the top.
 fn on_dial(twin: World, voyage: Voyage, tick: Int) -> Vec2 {
   twin.pose(voyage.id).at + direction(F32(tick - 90) * 0.017453) * (voyage.kind.length / 2 + 1.15)
 }
 
-test "a dial is colored at just the times when its ship can leave, and a bar in the way is marked"
-    with test_tabs {
+test "a dial is colored at just the times when its ship can leave, and a bar in the way is marked" {
   set_time_limit(8m)
   tab = open_estuary()
   draw(tab)
@@ -154,25 +110,32 @@ test "a dial is colored at just the times when its ship can leave, and a bar in 
   expect obstacles.size >= 1 and is_red(color_of_place(tab, places.center(obstacles[0])))
 }
 
-test "a browser with no GPU is told so" with test_tabs {
+test "a dial is dashed for passages with a pause, and a ship in a pool has one for its next bar" {
+  set_time_limit(8m)
+  tab = open_estuary()
+  tab.press("p")
+  draw(tab)
+  twin = twin_after(0.5)
+  waiting = twin.traffic.find(8) else panic("the second container ship is in the first fleet")
+  ticks = List
+    .filled_by(80, k => 280 + k)
+    .filter(tick => waiting.passage?.departure_at(tick) is some(:with_a_pause))
+  lit = ticks.count(tick => color_of_place(tab, on_dial(twin, waiting, tick)).r > 140)
+  expect ticks.size >= 40 and ticks.size * 3 < lit * 10 < ticks.size * 9
+
+  pausing = twin.traffic.voyages[0]
+  pause = pausing.pause_at(twin.harbor.now) else panic("the first container ship is in a pool")
+  expect color_of_place(tab, on_dial(twin, pausing, pause.to + 15)).r > 160
+  expect color_of_place(tab, on_dial(twin, pausing, pause.to - 30)).r < 140
+}
+
+test "a browser with no GPU is told so" {
   tab = open_tab("/")
   wait(100ms)
   expect tab.is_visible("This page needs WebGPU.")
 }
 
-pub fn point(tab: BrowserTab, at: Vec2) {
-  tab.point_at(css("canvas"), F64(at.x) * pixels_per_cell, F64(at.y) * pixels_per_cell)
-}
-
-pub fn hold(tab: BrowserTab, at: Vec2, time: Duration) {
-  point(tab, at)
-  tab.pointer_down()
-  wait(time)
-  tab.pointer_up()
-}
-
-test "the pointer digs a pond in a bank, and the load makes an island in the shallows"
-    with test_tabs {
+test "the pointer digs a pond in a bank, and the load makes an island in the shallows" {
   set_time_limit(8m)
   tab = open_estuary()
   draw(tab)
@@ -190,7 +153,7 @@ test "the pointer digs a pond in a bank, and the load makes an island in the sha
 
 fn brightness(seen: TestColor) -> Int { seen.r + seen.g + seen.b }
 
-test "night darkens the fields, and lights the lamps on the quay" with test_tabs {
+test "night darkens the fields, and lights the lamps on the quay" {
   set_time_limit(8m)
   tab = open_estuary()
   draw(tab)
@@ -205,8 +168,7 @@ test "night darkens the fields, and lights the lamps on the quay" with test_tabs
 
 fn advice(tab: BrowserTab) -> Text { tab.texts(css(".dredger p")).join("") }
 
-test "a dump on a ship's course is refused by name, and the sand stays in the hopper"
-    with test_tabs {
+test "a dump on a ship's course is refused by name, and the sand stays in the hopper" {
   set_time_limit(8m)
   tab = open_estuary()
   twin = twin_after(0.5)
@@ -234,7 +196,7 @@ test "a dump on a ship's course is refused by name, and the sand stays in the ho
   expect tab.texts(css(".hopper span")) == load and load != ["Hopper 0%"]
 }
 
-test "the keys pause and hurry the tide, choose a tool, and open the help" with test_tabs {
+test "the keys pause and hurry the tide, choose a tool, and open the help" {
   set_time_limit(8m)
   tab = open_estuary()
   tab.press("p")
@@ -253,7 +215,7 @@ test "the keys pause and hurry the tide, choose a tool, and open the help" with 
   expect not tab.is_visible("Back to the water")
 }
 
-test "the world carries on when the GPU comes back" with test_tabs {
+test "the world carries on when the GPU comes back" {
   set_time_limit(8m)
   tab = open_estuary()
   hold(tab, vec2(54, 64), 3s)
@@ -265,7 +227,7 @@ test "the world carries on when the GPU comes back" with test_tabs {
     and is_sand(color(tab, 61, 64))
 }
 
-test "each port is labeled, and pointing at a ship shows its card and its route" with test_tabs {
+test "each port is labeled, and pointing at a ship shows its card and its route" {
   set_time_limit(8m)
   tab = open_estuary()
   tab.press("p")
@@ -308,7 +270,7 @@ fn line_in(seen: [Int], plain: [Int]) -> Int {
   at
 }
 
-test "the line of deep enough water is farther out for a shallower ship" with test_tabs {
+test "the line of deep enough water is farther out for a shallower ship" {
   set_time_limit(8m)
   tab = open_estuary()
   tab.press("p")
@@ -325,8 +287,7 @@ test "the line of deep enough water is farther out for a shallower ship" with te
   expect line_in(across_the_pool(tab), plain) + 4 < deep
 }
 
-test "on a phone the chart is turned, a pinch zooms without digging, and a finger digs"
-    with test_tabs {
+test "on a phone the chart is turned, a pinch zooms without digging, and a finger digs" {
   set_time_limit(8m)
   tab = open_blank_tab()
   tab.add_touch_screen()
@@ -358,7 +319,7 @@ test "on a phone the chart is turned, a pinch zooms without digging, and a finge
   expect is_water(tab.color_at(canvas, x, y)) and tab.is_visible("Hopper 100%")
 }
 
-test "digging at the target opens the way, and Highwick lands a container ship" with test_tabs {
+test "digging at the target opens the way, and Highwick lands a container ship" {
   set_time_limit(8m)
   tab = open_estuary()
   tab.press("p")

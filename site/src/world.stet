@@ -13,7 +13,7 @@ import ./shipping/traffic { Traffic }
 pub const ticks_per_second = 8.0
 
 // The page opens with ships all over the estuary, and the next fleet about to sail.
-pub const opening_tick = 240
+const opening_tick = 240
 
 // The harbor moves in whole ticks, and `part_tick` is how far it is toward the next.
 // `bed_version` goes up whenever sand has moved.

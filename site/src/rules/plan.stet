@@ -11,6 +11,8 @@ pub fn Plan.resting(cell: Cell) -> Plan { Plan { start: 0, track: [cell] } }
 
 // It's none if the track is empty, or has a gap in it.
 pub fn Plan.along(start: Int, take track: List<Cell>) -> Plan? {
+  claim if result is some(plan) { plan.start == start and plan.track == old track }
+
   if track.is_empty() { return none }
   for k in 1..track.size {
     if not grid.touch(track[k - 1], track[k]) { return none }
@@ -28,3 +30,10 @@ pub fn Plan.cell_at(self, tick: Int) -> Cell {
 }
 
 pub fn Plan.destination(self) -> Cell { @track[@track.size - 1] }
+
+// A ship follows its track, a cell at a time.
+pub proof fn follows_its_track(plan: Plan, tick: Int) {
+  require tick < Int.max_value()
+  claim plan.cell_at(tick) == plan.track[max(0, min(tick - plan.start, plan.track.size - 1))]
+  claim grid.touch(plan.cell_at(tick), plan.cell_at(tick + 1))
+}

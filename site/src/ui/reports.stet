@@ -24,8 +24,14 @@ pub fn tide_at(world: World, port: Port) -> Text {
 
 // What to say when the deepest kind of ship that a port can count on has changed.
 pub fn news(port: Port, before: Kind, after: Kind) -> Text? {
-  if Int(after) > Int(before) { return "{port.title} has landed a {after.title.lower_ascii()}, and more will follow." }
-  if Int(after) < Int(before) { return "A {before.title.lower_ascii()} has given up on {port.title}." }
+  if Int(after) > Int(before) {
+    return "{port.title} has landed a {after.title.lower_ascii()}, and more will follow."
+  }
+
+  if Int(after) < Int(before) {
+    return "A {before.title.lower_ascii()} has given up on {port.title}."
+  }
+
   none
 }
 
