@@ -270,7 +270,7 @@ fn line_in(seen: [Int], plain: [Int]) -> Int {
   at
 }
 
-test "the line of deep enough water is farther out for a shallower ship" {
+test "the line of deep enough water is at a ship's draft, and farther out for a shallower one" {
   set_time_limit(8m)
   tab = open_estuary()
   tab.press("p")
@@ -281,6 +281,16 @@ test "the line of deep enough water is farther out for a shallower ship" {
   tab.click("Water for a container ship")
   draw(tab)
   deep = line_in(across_the_pool(tab), plain)
+  harbor = twin_after(0.5).harbor
+  on_line = vec2(72, 43 + F32(deep) * 0.2)
+  depths = [-0.7, 0.7].map(side => {
+    harbor.depth(
+      places.cell_under(on_line + vec2(0, F32(side))) else panic("it's on the chart"),
+      harbor.now,
+    )
+  })
+
+  expect depths[0] < 720 < depths[1]
 
   tab.click("Water for a sailing barge")
   draw(tab)
