@@ -1,19 +1,10 @@
 import random
 import shading { Vec2, vec2 }
+import ./playing { drag, run_until, ship_named }
 import ./rules/tide { period }
-import ./sand/strokes { Tool }
+import ./shipping/voyage { Voyage }
 
 const seconds_per_tide = F64(period) / ticks_per_second
-
-fn drag(edit world: World, tool: Tool, from: Vec2, to: Vec2) {
-  world.dredger.press(from, tool)
-  for k in 1..=12 {
-    world.dredger.point(from.mix(to, F32(k) / 12))
-    world.dredge_for(0.25)
-  }
-
-  world.release_dredger()
-}
 
 fn obstacle_of(world: World, id: ShipId) -> Vec2? {
   voyage = try world.traffic.find(id)
@@ -61,4 +52,42 @@ test "someone who keeps dumping on the ships' courses is refused, grounds none, 
   }
 
   expect refusals >= 20
+}
+
+fn has_an_arc_and_no_target(voyage: Voyage) -> Bool {
+  passage = voyage.passage else return false
+  passage.obstacle is none and passage.next_departure(0) is not none and voyage.barred_since is none
+}
+
+test "left alone for ten minutes, the Wigeon isn't barred by the ships that she steers round" {
+  set_time_limit(3m)
+  var world = World()
+  run_until(edit world, 5015)
+  expect ship_named(world, "Wigeon").stage == :moored and ship_named(world, "Wigeon").draft() == 300
+  for tick in 5015..=5054 {
+    run_until(edit world, tick)
+    wigeon = ship_named(world, "Wigeon")
+    expect wigeon.passage?.obstacle is none
+    if wigeon.is_waiting() { expect has_an_arc_and_no_target(wigeon) }
+  }
+}
+
+test "once six bars are dredged, the Petrel isn't barred by the ships that she steers round" {
+  set_time_limit(3m)
+  var world = World()
+  bars = [
+    vec2(142.5, 26.5), vec2(88.5, 78.5), vec2(56.5, 76.5), vec2(135.5, 89.5), vec2(90.5, 28.5),
+    vec2(58.5, 32.5),
+  ]
+
+  for k, bar in bars {
+    run_until(edit world, 248 + 120 * k)
+    drag(edit world, :scoop, bar - vec2(4, 0), bar + vec2(4, 0))
+    drag(edit world, :dump, vec2(10, F32(4 + k)), vec2(25, 4))
+  }
+
+  run_until(edit world, 1440)
+  petrel = ship_named(world, "Petrel")
+  expect petrel.stage == :moored and petrel.port == :saltings and petrel.draft() == 400
+  expect has_an_arc_and_no_target(petrel)
 }

@@ -1,0 +1,27 @@
+// Helpers for the tests that play a game without the page.
+import shading { Vec2 }
+import ./sand/strokes { Tool }
+import ./shipping/kinds
+import ./shipping/voyage { Voyage }
+import ./world { World, ticks_per_second }
+
+// The tide stands still meanwhile.
+pub fn drag(edit world: World, tool: Tool, from: Vec2, to: Vec2) {
+  world.dredger.press(from, tool)
+  for k in 1..=12 {
+    world.dredger.point(from.mix(to, F32(k) / 12))
+    world.dredge_for(0.25)
+  }
+
+  world.release_dredger()
+}
+
+pub fn run_until(edit world: World, tick: Int) {
+  world.run_for(F64(tick - world.harbor.now) / ticks_per_second)
+}
+
+pub fn ship_named(world: World, name: Str) -> Voyage {
+  found = world.traffic.voyages.filter(voyage => kinds.name_of(voyage.id) == name)
+  [voyage] = found else panic("there should be one ship of that name")
+  voyage
+}
