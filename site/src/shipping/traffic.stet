@@ -126,6 +126,10 @@ fn Traffic.survey_for(edit self, k: Int, harbor: Harbor) {
 }
 
 fn Traffic.survey(self, own: Voyage, from: Cell, harbor: Harbor) -> Passage {
+  // Whatever the other ships do, it's barred just as it would be if the pilot ignored them.
+  spec way_alone = route.find(harbor, own.draft(), from, own.goal(harbor))
+  claim result.obstacle == passage.survey(harbor, own.draft(), way_alone).obstacle
+
   var crowded = List<Cell>()
   for other in @voyages {
     if other.id != own.id { crowded.extend(other.water_in_use(harbor, own.is_seaward())) }

@@ -46,3 +46,45 @@ test "a ship that's too deep for its port never sets out for it, and in the end 
   expect stages == Set.of([Stage.anchored, Stage.giving_up, Stage.leaving])
     and not harbor.fleet.has(too_deep)
 }
+
+// Some ships come the other way, over the rest of a route from this many 256ths along it.
+data Convoy { along: u8, ships: Int } where 1 <= ships <= 6
+
+fn meet(edit traffic: Traffic, edit harbor: Harbor, own: Voyage, way: [Cell]) {
+  id = traffic.voyages.size
+  plan = Plan.along(harbor.now, way.reversed()) else panic("a route has no gaps")
+  expect harbor.clear_to_sail(id, Ship { draft: 0, plan })
+  traffic.voyages.push(Voyage {
+    ..own,
+    id,
+    stage: if own.is_seaward() { :inbound } else { :outbound },
+  })
+}
+
+test "whoever comes the other way, a ship is barred just as it would be in an empty estuary" (
+  kind: Kind,
+  port: Port,
+  is_leaving: Bool,
+  convoys: [Convoy; 3],
+) {
+  set_time_limit(3m)
+  var harbor = estuary.new_harbor()
+  (berth, anchorage) = (port.berths()[0], ports.anchorages[0])
+  stage = if is_leaving { Stage.moored } else { Stage.anchored }
+  own = Voyage { id: 0, kind, port, berth, anchorage, stage, stage_since: 0 }
+  start = Plan.resting(if is_leaving { berth } else { anchorage })
+  expect harbor.clear_to_sail(0, Ship { draft: own.draft(), plan: start })
+
+  var traffic = Traffic { trades: [], voyages: [own] }
+  traffic.survey_for_all(harbor)
+  alone = traffic.voyages[0]
+  way = alone.passage?.steps else panic("it has been surveyed")
+  for convoy in convoys {
+    rest = way[way.size * convoy.along / 256..]
+    for _ in 0..convoy.ships { meet(edit traffic, edit harbor, own, rest) }
+  }
+
+  traffic.survey_for_all(harbor)
+  expect traffic.voyages[0].passage?.obstacle == alone.passage?.obstacle
+  expect traffic.voyages[0].barred_since == alone.barred_since
+}
