@@ -15,15 +15,19 @@ A wide estuary, drawn in the browser by WebGPU and written in Stet. High water r
 ## The rules
 The bed is a grid of 192 by 108 cells. Heights are whole centimeters, and time goes in ticks, 360 to a tide. A plan names a ship's cell at every tick, so its waits are part of it.
 
+Only the sand and the tide can bar a ship. Its pilot steers round other ships, unless that would leave no tide to sail on. Then it keeps the route that it would take through an empty estuary, and lets oncoming ships by before it sets out, though it won't miss a tide for them.
+
 **Proved**
 - The sand on the bed and in the hopper always adds up to what the world began with. No cell has less than none, and the hopper is never overfull.
 - No ship is ever aground. Each has at least its draft of water in its cell, now and at every tick to come: under way, in every wait, and at low tide where its plan ends. That holds through scooping, dumping and the currents.
 - The harbor accepts a plan exactly when it has that much water and starts where the ship is. A plan never skips a cell.
+- Each survey bars a ship exactly when the route that its pilot would pick with no regard for other ships is barred, and marks the same place.
 - Dumping on a cell is refused exactly when it would ground a ship, and then nothing changes. Ships at anchor or in a berth are protected too. One that's still waiting has no claim on the channel ahead.
 
 **Only tested**
 - That the tide has the right shape, and reaches the ports at different times. The proofs take its levels as given.
 - That the pilot finds passages, that the dials show the right times, and that ships get to port and away again with the right draft.
+- That a ship's prospects are the same in an estuary that really is empty, and that it gives way when it can't steer round.
 - That the dredger moves the sand that's under the pointer, and refuses a whole stroke if any cell of it would ground a ship.
 - That cuts silt up, ports rise and fall, and towns grow.
 - What's drawn. Tests look in the picture for the water, banks, fields, towns, birds, ships, wakes, dials, routes, targets, depth line, dredger and lamps, and read the page's text.

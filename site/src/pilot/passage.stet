@@ -16,7 +16,13 @@ const shortest_pool = 12
 pub data Crossing { from: Int, to: Int, is_open: List<Bool> }
 
 // `obstacle` is the shallowest cell of the first place that no tide will carry the ship over.
-pub data Passage { steps: List<Cell>, crossings: List<Crossing>, obstacle: Cell? }
+// `gives_way` says that the route leaves no room for oncoming ships, so the ship waits for them.
+pub data Passage {
+  steps: List<Cell>,
+  crossings: List<Crossing>,
+  obstacle: Cell?,
+  gives_way: Bool = false,
+}
 
 pub type Departure = impossible | with_a_pause | nonstop
 

@@ -9,6 +9,10 @@ import ./passage { Passage }
 // How many cells a ship likes to keep between itself and the next in line, or the next at anchor.
 const sea_room: F32 = 7
 
+// A ship stops giving way this many ticks before its window shuts, so that it doesn't miss the
+// tide.
+const last_call = 20
+
 // The ship lies in `cell`, which is that step of its route, from tick `from` until tick `to`. Then
 // it makes that crossing.
 pub data Pause { cell: Cell, from: Int, to: Int, step: Int, crossing: Size }
@@ -22,9 +26,11 @@ pub data Company { same_way: List<Plan> = [], oncoming: List<Plan> = [], anchore
 pub fn leaving_now(passage: Passage, now: Int, company: Company) -> Schedule? {
   if passage.departure_at(now) == :impossible { return none }
   stops = stopping_places(passage, company)
-  if not is_clear(passage.steps[..stops[0]], now, company) { return none }
-
   var track: List<Cell> = passage.steps[..stops[0]]
+  if not is_clear(track, now, company.same_way) { return none }
+  can_wait = passage.departure_at(now + last_call) != :impossible
+  if passage.gives_way and can_wait and not is_clear(track, now, company.oncoming) { return none }
+
   var pauses = List<Pause>()
   for k in 1..stops.size {
     (stop, arrival) = (stops[k - 1], now + track.size)
@@ -80,15 +86,15 @@ fn next_chance(
 
   for tick in opening..opening + period {
     if not passage.crossings[crossing].is_open_at(tick - stop) { break }
-    if is_clear(leg, tick, company) { return tick }
+    if is_clear(leg, tick, company.same_way) { return tick }
   }
 
   opening
 }
 
 // Whether a ship that starts on these steps at this tick stays clear of those that are moving.
-fn is_clear(steps: [Cell], start: Int, company: Company) -> Bool {
-  for plan in company.same_way {
+fn is_clear(steps: [Cell], start: Int, others: [Plan]) -> Bool {
+  for plan in others {
     for step in 0..steps.size by 4 {
       other = plan.cell_at(start + step)
       is_moving = other != plan.cell_at(start + step + 3)

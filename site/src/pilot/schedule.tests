@@ -29,6 +29,19 @@ test "a second ship leaves room for the first, under way and in the pool" {
   }
 }
 
+// The window is from tick 220 to 339.
+test "a ship that gives way lets an oncoming one by, but doesn't miss the tide for it" {
+  steered = eastward_passage(harbor_with_bars([(40, 500)]))
+  passage = Passage { ..steered, gives_way: true }
+  westward = passage.steps.reversed()
+  early = Company { oncoming: [Plan.along(-30, westward) else panic("a route has no gaps")] }
+  expect leaving_now(steered, 230, early) is not none
+  expect leaving_now(passage, 230, early) is none and leaving_now(passage, 280, early) is not none
+
+  late = Company { oncoming: [Plan.along(200, westward) else panic("a route has no gaps")] }
+  expect leaving_now(passage, 319, late) is none and leaving_now(passage, 320, late) is not none
+}
+
 // The harbor's check is proved, and shares no code with the pilot's.
 test "the harbor accepts a plan for every time on the dial, and no nonstop run at any other" (
   bars: [(u8, u8); 3],

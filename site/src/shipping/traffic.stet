@@ -125,21 +125,23 @@ fn Traffic.survey_for(edit self, k: Int, harbor: Harbor) {
   @voyages[k].note_survey(surveyed, harbor.now)
 }
 
+// A ship steers round the others. If that would leave it no tide to sail on, it gives way instead.
 fn Traffic.survey(self, own: Voyage, from: Cell, harbor: Harbor) -> Passage {
   // Whatever the other ships do, it's barred just as it would be if the pilot ignored them.
   spec way_alone = route.find(harbor, own.draft(), from, own.goal(harbor))
   claim result.obstacle == passage.survey(harbor, own.draft(), way_alone).obstacle
+
+  (draft, goal) = (own.draft(), own.goal(harbor))
+  alone = passage.survey(harbor, draft, route.find(harbor, draft, from, goal))
+  if alone.obstacle is not none { return alone }
 
   var crowded = List<Cell>()
   for other in @voyages {
     if other.id != own.id { crowded.extend(other.water_in_use(harbor, own.is_seaward())) }
   }
 
-  passage.survey(
-    harbor,
-    own.draft(),
-    route.find(harbor, own.draft(), from, own.goal(harbor), crowded),
-  )
+  detour = passage.survey(harbor, draft, route.find(harbor, draft, from, goal, crowded))
+  if detour.obstacle is none { detour } else { Passage { ..alone, gives_way: true } }
 }
 
 fn Traffic.company_for(self, own: Voyage, harbor: Harbor) -> Company {

@@ -53,7 +53,9 @@ data Convoy { along: u8, ships: Int } where 1 <= ships <= 6
 fn meet(edit traffic: Traffic, edit harbor: Harbor, own: Voyage, way: [Cell]) {
   id = traffic.voyages.size
   plan = Plan.along(harbor.now, way.reversed()) else panic("a route has no gaps")
-  expect harbor.clear_to_sail(id, Ship { draft: 0, plan })
+
+  // A barred ship's route may cross a dry bank, where no convoy can be.
+  if not harbor.clear_to_sail(id, Ship { draft: 0, plan }) { return }
   traffic.voyages.push(Voyage {
     ..own,
     id,
