@@ -16,6 +16,12 @@ pub fn drag(edit world: World, tool: Tool, from: Vec2, to: Vec2) {
   world.release_dredger()
 }
 
+pub fn work_at(edit world: World, tool: Tool, at: Vec2, seconds: F64) {
+  world.dredger.press(at, tool)
+  world.dredge_for(seconds)
+  world.release_dredger()
+}
+
 pub fn run_until(edit world: World, tick: Int) {
   world.run_for(F64(tick - world.harbor.now) / ticks_per_second)
 }

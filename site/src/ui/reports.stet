@@ -1,5 +1,6 @@
 // What the labels say about ships and ports.
 import ../chart/ports { Port }
+import ../rules/harbor { Harbor }
 import ../rules/tide { period }
 import ../shipping/kinds { Kind }
 import ../shipping/voyage { Voyage, notice }
@@ -54,15 +55,16 @@ pub fn status(world: World, voyage: Voyage) -> Text {
 
 fn prospects(world: World, voyage: Voyage) -> Text {
   passage = voyage.passage else return "Waiting for a pilot."
-  if passage.obstacle is some(cell) {
-    at_best = tide.high_water - world.harbor.bed.height(cell)
-    return "No tide will do: the marked bar has {meters(max(at_best, 0))} at the most."
-  }
-
+  if why_barred(world.harbor, voyage) is some(reason) { return reason }
   if world.traffic.is_queuing(voyage) { return "Waiting for a berth." }
   wait =
     passage.next_departure(world.harbor.now + notice) else panic("an open passage has a departure")
   if wait == 0 { "The tide serves now." } else { "The tide serves in {duration(wait)}." }
+}
+
+fn why_barred(harbor: Harbor, voyage: Voyage) -> Text? {
+  at_best = tide.high_water - harbor.bed.height(try voyage.passage?.obstacle)
+  "No tide will do: the marked bar has {meters(max(at_best, 0))} at the most."
 }
 
 expect news(:marram, :freighter, :coaster) == "A freighter has given up on Marram."
