@@ -1,8 +1,11 @@
+import random
 import shading { Vec2, vec2 }
 import ../chart/places
+import ../draw/courses
+import ../draw/scene { Scene }
 import ../pilot/passage
 import ../pilot/route
-import ../playing { ship_named, work_at }
+import ../playing { run_until, ship_named, work_at }
 import ../rules/bed { Bed, Floor, Grains }
 import ../rules/grid { Cell }
 import ../rules/tide { Lag, Tide }
@@ -76,4 +79,126 @@ test "a long shoal that's deep enough isn't called a bar, and one that's a centi
   harbor = sea_with(x => if 40 <= x < 100 { depth } else { 1500 })
   ship = eastbound(harbor)
   expect target_of(ship) is some(40..=99) and why_barred(harbor, ship) == reason
+}
+
+// ## Any sea, and any game
+// These take their own soundings through a whole tide, and don't ask the pilot.
+
+fn soundings(harbor: Harbor, cell: Cell) -> List<Int> {
+  List.filled_by(period, tick => harbor.depth(cell, tick))
+}
+
+fn most_water(harbor: Harbor, cell: Cell) -> Int {
+  soundings(harbor, cell).max() else panic("no tide")
+}
+
+fn least_water(harbor: Harbor, cell: Cell) -> Int {
+  soundings(harbor, cell).min() else panic("no tide")
+}
+
+fn tenths(depth: Int) -> Text {
+  if depth < 0 { "0.0" } else { "{depth / 100}.{depth / 10 % 10}" }
+}
+
+fn bar_report(harbor: Harbor, cell: Cell) -> Text {
+  "No tide will do: the marked bar has {tenths(most_water(harbor, cell))} m at the most."
+}
+
+fn berth_report(harbor: Harbor, cell: Cell) -> Text {
+  "Its berth is too shallow: it has {tenths(least_water(harbor, cell))} m at low water."
+}
+
+const shoal_report = "No tide lasts long enough to cross the marked shoal."
+
+fn can_cross(harbor: Harbor, draft: Int, steps: [Cell]) -> Bool {
+  any start in 0..period {
+    every k in 0..steps.size { harbor.depth(steps[k], start + k) >= draft }
+  }
+}
+
+// It has `spare` more than the ship's draft at high water on its crest, and a little more
+// elsewhere.
+data Shoal { length: Int, crest: u8, spare: Int } where 1 <= length <= 38 and -3 <= spare <= 40
+
+type BerthDepth = Int where 700 <= it <= 1500
+
+test "a ship is barred for the first reason that applies, and its target is at that place" (
+  shoals: [Shoal; 3],
+  berth_depth: BerthDepth,
+) {
+  set_time_limit(3m)
+  var depths = List.filled(grid.width, 1500), crossings = List<(Cell, List<Cell>)>()
+  for k, shoal in shoals {
+    (from, crest) = (8 + 47 * k, Cell(8 + 47 * k + Int(shoal.crest) % shoal.length))
+    for x in from..from + shoal.length {
+      depths[x] = 720 + shoal.spare + (if x == crest { 0 } else { 2 })
+    }
+
+    // The ship spends two ticks in each cell.
+    crossings.push((crest, List.filled_by(2 * shoal.length, step => Cell(from + step / 2))))
+  }
+
+  depths[150] = berth_depth
+  harbor = sea_with(x => depths[x])
+  var reasons = List<(Cell, Text)>()
+  for cell in crossings.map(crossing => crossing.0) + [Cell(150)] {
+    if most_water(harbor, cell) < 720 { reasons.push((cell, bar_report(harbor, cell))) }
+  }
+
+  if least_water(harbor, 150) < 720 { reasons.push((150, berth_report(harbor, 150))) }
+  for (crest, steps) in crossings {
+    if not can_cross(harbor, 720, steps) { reasons.push((crest, shoal_report)) }
+  }
+
+  ship = eastbound(harbor)
+  expect target_of(ship) == reasons.first()?.0 and why_barred(harbor, ship) == reasons.first()?.1
+}
+
+// All that could truly be said of a ship, with its target on this cell.
+fn true_reports(harbor: Harbor, ship: Voyage, cell: Cell) -> List<Text> {
+  var reports = List<Text>()
+  if most_water(harbor, cell) < ship.draft() { reports.push(bar_report(harbor, cell)) }
+  if cell == ship.berth and least_water(harbor, cell) < ship.draft() {
+    reports.push(berth_report(harbor, cell))
+  }
+
+  way = ship.passage else return reports
+  for crossing in way.crossings {
+    steps = way.steps[crossing.from..crossing.to]
+    if steps.has(cell) and not can_cross(harbor, ship.draft(), steps) { reports.push(shoal_report) }
+  }
+
+  reports
+}
+
+fn expect_true_targets(world: World) {
+  drawn = courses.obstacles(world, Scene(0.0, 0.0, 0.2))
+  for ship in world.traffic.voyages {
+    cell = target_of(ship) else continue
+    reason = why_barred(world.harbor, ship) else panic("a target has a reason")
+    expect true_reports(world.harbor, ship, cell).has(reason)
+    expect drawn.any(mark => mark.center == places.center(cell))
+  }
+}
+
+test "as sand is dumped, dug and washed away, each target is drawn, and its reason is true of it" {
+  set_time_limit(3m)
+  var world = World(), rng = random.new(each(1, 2, 3))
+  for _ in 0..25 {
+    waiting = world.traffic.voyages.filter(ship => ship.stage == :anchored)
+    ship = waiting[rng.below(waiting.size)]
+    at = places.center(target_of(ship) else ship.berth)
+    work_at(edit world, :scoop, vec2(F32(50 + rng.below(20)), 64), 0.5)
+    world.dredger.press(at, if target_of(ship) is none { :dump } else { :scoop })
+    for _ in 0..1 + rng.below(8) {
+      world.dredge_for(0.1)
+      expect_true_targets(world)
+    }
+
+    world.release_dredger()
+    for _ in 0..48 {
+      run_until(edit world, world.harbor.now + 1)
+      expect_true_targets(world)
+    }
+  }
 }
