@@ -106,7 +106,7 @@ test "a dial is colored at just the times when its ship can leave, and a bar in 
 
   expect open >= 5 and shut >= 10
 
-  obstacles = twin.traffic.voyages.filter_map(voyage => voyage.passage?.obstacle)
+  obstacles = twin.traffic.voyages.filter_map(voyage => voyage.passage?.obstacle?.cell)
   expect obstacles.size >= 1 and is_red(color_of_place(tab, places.center(obstacles[0])))
 }
 

@@ -8,7 +8,7 @@ const seconds_per_tide = F64(period) / ticks_per_second
 
 fn obstacle_of(world: World, id: ShipId) -> Vec2? {
   voyage = try world.traffic.find(id)
-  places.center(try voyage.passage?.obstacle)
+  places.center(try voyage.passage?.obstacle?.cell)
 }
 
 test "dredging each marked bar lets in the container ship that Highwick couldn't take" {

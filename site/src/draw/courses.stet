@@ -72,7 +72,7 @@ fn dots(plan: Plan, from: Int, radius: F32, color: Rgba) -> List<Mark> {
 pub fn obstacles(world: World, scene: Scene) -> List<Mark> {
   var targets = List<Vec2>()
   for voyage in world.traffic.voyages {
-    at = places.center(voyage.passage?.obstacle else continue)
+    at = places.center(voyage.passage?.obstacle?.cell else continue)
     if not targets.any(other => (other - at).length() < 5) { targets.push(at) }
   }
 

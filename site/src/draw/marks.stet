@@ -22,7 +22,7 @@ pub fn dot(center: Vec2, radius: F32, color: Rgba) -> Mark {
 
 pub const warning: Rgb = rgb(2.2, 0.1, 0.06)
 
-// The same target is on a ship that has no way through, and on the bar that's stopping it.
+// The same target is on a ship that has no way through, and on the place that's stopping it.
 pub fn target(center: Vec2) -> List<Mark> {
   [dot(center, 0.85, (white * 1.5).opaque()), dot(center, 0.6, warning.opaque())]
 }

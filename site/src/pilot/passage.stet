@@ -6,7 +6,7 @@
 import ../rules/grid { Cell }
 import ../rules/harbor { Harbor }
 import ../rules/ship { Draft }
-import ../rules/tide { low_water, period }
+import ../rules/tide { high_water, low_water, period }
 
 // Deep water that's crossed in fewer ticks than this has no room to anchor in.
 const shortest_pool = 12
@@ -15,43 +15,111 @@ const shortest_pool = 12
 // whether a ship that left the route's start then, and hadn't stopped, would get across.
 pub data Crossing { from: Int, to: Int, is_open: List<Bool> }
 
-// `obstacle` is the shallowest cell of the first place that no tide will carry the ship over.
+// Why a ship can't take its route. If there are several reasons, the first of these is given.
+pub type Reason =
+  | bar          // There's too little water even at high tide.
+  | shallow_end  // There's too little at low tide, where the ship will have to lie through it.
+  | long_shoal   // No one tide lasts for the whole of a crossing.
+
+// `cell` is the route's last for a shallow end, and otherwise the shallowest of its crossing.
+pub data Obstacle { cell: Cell, reason: Reason }
+
 // `gives_way` says that the route leaves no room for oncoming ships, so the ship waits for them.
 pub data Passage {
   steps: List<Cell>,
   crossings: List<Crossing>,
-  obstacle: Cell?,
+  obstacle: Obstacle?,
   gives_way: Bool = false,
 }
 
 pub type Departure = impossible | with_a_pause | nonstop
 
 pub fn survey(harbor: Harbor, draft: Draft, take steps: List<Cell>) -> Passage {
-  crossings = shoals(harbor, draft, steps).map(((from, to)) => {
-    is_open = List.filled_by(period, start => {
-      every step in from..to { harbor.depth(steps[step], start + step) >= draft }
-    })
-
-    Crossing { from, to, is_open }
-  })
-
-  // A ship has to lie at the end of its route through every tide, so a shoal there bars it too.
-  barred =
-    crossings.find_where(crossing => crossing.to == steps.size or not crossing.is_open.has(true))
-  obstacle = if barred is some(k) {
-    steps[crossings[k].from..crossings[k].to].max_by(cell => harbor.bed.height(cell))
-  } else {
-    none
+  claim result.steps == old steps
+  spec end = result.steps[result.steps.size - 1]
+  spec has_bar = any cell in result.steps { high_water - harbor.bed.height(cell) < draft }
+  spec ends_shallow = low_water - harbor.bed.height(end) < draft
+  spec too_long = any crossing in result.crossings {
+    crossing.is_impassable(harbor, draft, result.steps)
   }
 
-  Passage { steps, crossings, obstacle }
+  // The reason is the first that applies.
+  claim match result.obstacle?.reason {
+    some(:bar) => has_bar
+    some(:shallow_end) => not has_bar and ends_shallow
+    some(:long_shoal) => not has_bar and not ends_shallow and too_long
+    none => not has_bar and not ends_shallow and not too_long
+  }
+
+  // Nobody is sent to dig at a place that isn't in the way.
+  claim if result.obstacle is some(Obstacle { cell, reason }) {
+    match reason {
+      :bar => result.steps.has(cell) and every tick: Int { harbor.depth(cell, tick) < draft }
+      :shallow_end => cell == end
+      :long_shoal => any crossing in result.crossings {
+        crossing.is_impassable(harbor, draft, result.steps)
+          and cell == crossing.shallowest(harbor, result.steps)
+      }
+    }
+  }
+
+  crossings =
+    shoals(harbor, draft, steps).map(((from, to)) => Crossing(harbor, draft, steps, from, to))
+  Passage { obstacle: first_obstacle(harbor, draft, steps, crossings), steps, crossings }
+}
+
+fn Crossing.new(harbor: Harbor, draft: Draft, steps: [Cell], from: Int, to: Int) -> Crossing {
+  require 0 <= from < to <= steps.size
+  claim result.from == from and result.to == to
+  claim result.is_open.has(true) == not result.is_impassable(harbor, draft, steps)
+
+  is_open = List.filled_by(period, start => {
+    every step in from..to { harbor.depth(steps[step], start + step) >= draft }
+  })
+
+  Crossing { from, to, is_open }
+}
+
+// At whatever time of the tide the ship set out, it would ground somewhere on the way across.
+spec fn Crossing.is_impassable(self, harbor: Harbor, draft: Draft, steps: [Cell]) -> Bool {
+  every start in 0..period {
+    any step in @from..@to { harbor.depth(steps[step], start + step) < draft }
+  }
+}
+
+fn first_obstacle(harbor: Harbor, draft: Draft, steps: [Cell], crossings: [Crossing]) -> Obstacle? {
+  for crossing in crossings {
+    cell = crossing.shallowest(harbor, steps)
+    if high_water - harbor.bed.height(cell) < draft { return Obstacle { cell, reason: :bar } }
+  }
+
+  end = steps[steps.size - 1]
+  if low_water - harbor.bed.height(end) < draft {
+    return Obstacle { cell: end, reason: :shallow_end }
+  }
+
+  shut = try crossings.first_where(crossing => not crossing.is_open.has(true))
+  Obstacle { cell: shut.shallowest(harbor, steps), reason: :long_shoal }
+}
+
+fn Crossing.shallowest(self, harbor: Harbor, steps: [Cell]) -> Cell {
+  claim any step in @from..@to { steps[step] == result }
+  claim every step in @from..@to { harbor.bed.height(steps[step]) <= harbor.bed.height(result) }
+
+  steps[@from..@to].max_by(cell => harbor.bed.height(cell)) else panic("a crossing isn't empty")
 }
 
 // The stretches where the ship would ground at low water, joined where there's no pool between
 // them.
 fn shoals(harbor: Harbor, draft: Draft, steps: [Cell]) -> List<(Int, Int)> {
+  claim every (from, to) in result { 0 <= from < to <= steps.size }
+  claim covers(result, harbor, draft, steps, steps.size)
+
   var found = List<(Int, Int)>()
   for step, cell in steps {
+    invariant every (from, to) in found { 0 <= from < to <= step }
+    invariant covers(found, harbor, draft, steps, step)
+
     if low_water - harbor.bed.height(cell) >= draft { continue }
     if found.last() is some((from, to)) and step - to < shortest_pool {
       found[found.size - 1] = (from, step + 1)
@@ -61,6 +129,20 @@ fn shoals(harbor: Harbor, draft: Draft, steps: [Cell]) -> List<(Int, Int)> {
   }
 
   found
+}
+
+// Each step before `end` is in one of the stretches, or is deep enough at low water.
+spec fn covers(
+  stretches: [(Int, Int)],
+  harbor: Harbor,
+  draft: Draft,
+  steps: [Cell],
+  end: Int,
+) -> Bool {
+  every step in 0..end {
+    low_water - harbor.bed.height(steps[step]) >= draft
+      or any (from, to) in stretches { from <= step < to }
+  }
 }
 
 pub fn Crossing.is_open_at(self, start: Int) -> Bool { @is_open[start.floor_mod(period)] }

@@ -50,11 +50,13 @@ test "bars with no room between them are crossed as one" {
 
 test "a bar that no tide covers well enough is the obstacle" {
   passage = eastward_passage(harbor_with_bars([(40, 500), (80, 399)]))
-  expect passage.obstacle == 80 and passage.next_departure(0) is none
+  expect passage.obstacle == Obstacle { cell: 80, reason: :bar }
+    and passage.next_departure(0) is none
 }
 
 test "a berth that dries out can't be sailed to" {
-  expect eastward_passage(harbor_with_bars([(150, 700)])).obstacle == 150
+  expect eastward_passage(harbor_with_bars([(150, 700)])).obstacle
+    == Obstacle { cell: 150, reason: :shallow_end }
 }
 
 test "a route finds the gap in a wall" {

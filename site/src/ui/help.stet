@@ -23,7 +23,7 @@ pub view Help(on.close) {
           <circle cx="20" cy="20" r="15" class="barred"/>
           <circle cx="20" cy="5" r="3.5" class="target"/>
         </Dial>
-        "No tide will get this ship through. The same target marks the bar to dredge."
+        "This ship has no way through, and the same target marks where to dredge: a bar that's too shallow even at high water, a berth that's too shallow at low water, or a shoal that's too long to cross on one tide."
       </li>
     </ul>
     <p>

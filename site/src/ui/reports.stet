@@ -15,7 +15,10 @@ fn duration(ticks: Int) -> Text {
   if minutes % 60 == 0 { "{minutes / 60} h" } else { "{minutes / 60} h {minutes % 60} min" }
 }
 
-pub fn meters(centimeters: Int) -> Text { "{(F64(centimeters) / 100.0).to_fixed(1)} m" }
+// Rounded down, so that too little water never reads as enough.
+pub fn meters(centimeters: Int) -> Text {
+  "{(F64(centimeters.floor_div(10)) / 10.0).to_fixed(1)} m"
+}
 
 pub fn tide_at(world: World, port: Port) -> Text {
   since = world.harbor.tide.phase(port.berths()[0], world.harbor.now)
@@ -63,8 +66,17 @@ fn prospects(world: World, voyage: Voyage) -> Text {
 }
 
 fn why_barred(harbor: Harbor, voyage: Voyage) -> Text? {
-  at_best = tide.high_water - harbor.bed.height(try voyage.passage?.obstacle)
-  "No tide will do: the marked bar has {meters(max(at_best, 0))} at the most."
+  obstacle = try voyage.passage?.obstacle
+  height = harbor.bed.height(obstacle.cell)
+  (most, least) =
+    (meters(max(tide.high_water - height, 0)), meters(max(tide.low_water - height, 0)))
+  match obstacle.reason {
+    :bar => "No tide will do: the marked bar has {most} at the most."
+    :shallow_end if voyage.is_seaward() =>
+      "The sea's edge is too shallow: it has {least} at low water."
+    :shallow_end => "Its berth is too shallow: it has {least} at low water."
+    :long_shoal => "No tide lasts long enough to cross the marked shoal."
+  }
 }
 
 expect news(:marram, :freighter, :coaster) == "A freighter has given up on Marram."

@@ -10,7 +10,7 @@ import ../rules/bed { Bed, Floor, Grains }
 import ../rules/grid { Cell }
 import ../rules/tide { Lag, Tide }
 
-fn target_of(voyage: Voyage) -> Cell? { voyage.passage?.obstacle }
+fn target_of(voyage: Voyage) -> Cell? { voyage.passage?.obstacle?.cell }
 
 // Where a ship's target is, and what its card says.
 fn shown_for(world: World, name: Str) -> (Vec2?, Text) {
@@ -79,6 +79,14 @@ test "a long shoal that's deep enough isn't called a bar, and one that's a centi
   harbor = sea_with(x => if 40 <= x < 100 { depth } else { 1500 })
   ship = eastbound(harbor)
   expect target_of(ship) is some(40..=99) and why_barred(harbor, ship) == reason
+}
+
+test "a ship that's leaving isn't told to blame its berth for a shallow edge of the sea" {
+  harbor = sea_with(x => if x == 0 { 859 } else { 1500 })
+  way_out = passage.survey(harbor, 520, route.find(harbor, 520, 150, 0))
+  ship = Voyage { ..eastbound(harbor), stage: :moored, passage: way_out }
+  expect target_of(ship) == 0
+  expect why_barred(harbor, ship) == "The sea's edge is too shallow: it has 4.5 m at low water."
 }
 
 // ## Any sea, and any game
