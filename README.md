@@ -25,7 +25,7 @@ A barred ship's card gives the first of these that applies to its route, with an
 | Its berth has less than its draft at low water. For a ship that's leaving, this is the sea's edge, where its route ends | That cell |
 | A shoal is too long to cross on one tide | The shoal's shallowest cell |
 
-Shallows with no room to anchor between them count as one bar or shoal.
+Shallows with no room to anchor between them count as one bar or shoal. A barred route is sounded again whenever sand moves, so its target and reason are never out of date.
 
 **Proved**
 - The sand on the bed and in the hopper always adds up to what the world began with. No cell has less than none, and the hopper is never overfull.
@@ -39,7 +39,7 @@ Shallows with no room to anchor between them count as one bar or shoal.
 - That the tide has the right shape, and reaches the ports at different times. The proofs take its levels as given.
 - That the pilot finds passages, that the dials show the right times, and that ships get to port and away again with the right draft.
 - That a ship's prospects are the same in an estuary that really is empty, and that it gives way when it can't steer round.
-- Where one shoal ends and the next begins, which bar is marked if there are several, and the card's words and figures.
+- Where one shoal ends and the next begins, which bar is marked if there are several, the card's words and figures, and that they stay true as the sand moves.
 - That the dredger moves the sand that's under the pointer, and refuses a whole stroke if any cell of it would ground a ship.
 - That cuts silt up, ports rise and fall, and towns grow.
 - What's drawn. Tests look in the picture for the water, banks, fields, towns, birds, ships, wakes, dials, routes, targets, depth line, dredger and lamps, and read the page's text.
@@ -47,7 +47,7 @@ Shallows with no room to anchor between them count as one bar or shoal.
 **Not promised**
 - To the rules, a ship is a point. It's drawn several cells long, on a smoothed track over a smoothed bed, so its ends can overhang a bank.
 - Pilots try to keep ships apart, but nothing forbids two from overlapping, and they sometimes do.
-- A dial is for the one route that the pilot likes best, and can be a few seconds behind the sand. The harbor checks the plan itself before the ship sails.
+- A dial is for the one route that the pilot likes best, and its arcs can be a few seconds behind the sand. The harbor checks the plan itself before the ship sails.
 - Dredging doesn't change when the tide arrives.
 
 ## The code

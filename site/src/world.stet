@@ -61,13 +61,18 @@ fn World.tick(edit self) {
   @harbor.tick()
   @traffic.step(edit @harbor)
   if @harbor.now % currents.ticks_between_sweeps == 0 and @currents.sweep(edit @harbor) {
-    @bed_version += 1
+    @note_moved_sand()
   }
+}
+
+fn World.note_moved_sand(edit self) {
+  @bed_version += 1
+  @traffic.review_obstacles(@harbor)
 }
 
 // The dredger goes by the clock on the wall, so it works while the tide is paused.
 pub fn World.dredge_for(edit self, seconds: F64) {
-  if @dredger.work(edit @harbor, seconds) { @bed_version += 1 }
+  if @dredger.work(edit @harbor, seconds) { @note_moved_sand() }
 }
 
 // The pilots look again at once, so that the dials show what the work has done.

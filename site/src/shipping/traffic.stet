@@ -120,6 +120,17 @@ pub fn Traffic.survey_for_all(edit self, harbor: Harbor) {
   }
 }
 
+// Keeps each barred ship's reason true when sand has moved. Sounding its route again is cheap, and
+// the pilot only searches afresh if that has opened.
+pub fn Traffic.review_obstacles(edit self, harbor: Harbor) {
+  for k in 0..@voyages.size {
+    before = @voyages[k].passage else continue
+    if before.obstacle is none { continue }
+    after = passage.survey(harbor, @voyages[k].draft(), before.steps)
+    if after.obstacle is none { @survey_for(k, harbor) } else { @voyages[k].passage = after }
+  }
+}
+
 fn Traffic.survey_for(edit self, k: Int, harbor: Harbor) {
   surveyed = @survey(@voyages[k], @voyages[k].plan(harbor).destination(), harbor)
   @voyages[k].note_survey(surveyed, harbor.now)
