@@ -68,12 +68,12 @@ fn dots(plan: Plan, from: Int, radius: F32, color: Rgba) -> List<Mark> {
   line
 }
 
-// A pulsing target on each bar that's keeping a ship from its goal.
+// A pulsing target on each place that's keeping a ship from its goal.
 pub fn obstacles(world: World, scene: Scene) -> List<Mark> {
   var targets = List<Vec2>()
   for voyage in world.traffic.voyages {
     at = places.center(voyage.passage?.obstacle?.cell else continue)
-    if not targets.any(other => (other - at).length() < 5) { targets.push(at) }
+    if not targets.has(at) { targets.push(at) }
   }
 
   pulse = fract(scene.seconds * 0.6)
