@@ -1,0 +1,65 @@
+// What can be seen in a tall window, by the boxes that the browser really lays out.
+import shading { Vec2, vec2 }
+import test_tabs { BoundingBox, BrowserTab, css, open_blank_tab }
+import ./draw/dials
+import ./lens { Lens }
+import ./looking { draw, is_red, open_in, twin_after }
+
+with test_tabs
+
+// It returns the page's own lens too, as it is before any zoom.
+fn open_phone(width: Int, height: Int) -> (BrowserTab, Lens) {
+  tab = open_blank_tab()
+  tab.add_touch_screen()
+  open_in(tab, width, height)
+  tab.click("Pause the tide")
+  var lens = Lens()
+  lens.resize(vec2(F32(width), F32(height)))
+  (tab, lens)
+}
+
+// The square of the window that shows this much of the chart round a place.
+fn box_around(lens: Lens, at: Vec2, radius: F32) -> BoundingBox {
+  (corner, side) = (lens.to_window(at) - radius * lens.scale(), F64(2 * radius * lens.scale()))
+  BoundingBox { x: F64(corner.x), y: F64(corner.y), width: side, height: side }
+}
+
+fn expect_in_sight(box: BoundingBox, lens: Lens, covers: [BoundingBox]) {
+  expect box.x >= 0.0 and box.x + box.width <= F64(lens.window.x)
+  expect box.y >= 0.0 and box.y + box.height <= F64(lens.window.y)
+  for cover in covers { expect not box.overlaps(cover) }
+}
+
+fn covers_of(tab: BrowserTab) -> List<BoundingBox> {
+  covers = tab.bounding_boxes(css(".title, .top-bar, .dredger"))
+  expect covers.size == 3
+  covers
+}
+
+fn touch(tab: BrowserTab, lens: Lens, at: Vec2) {
+  pixel = lens.to_window(at)
+  tab.finger_down(css("canvas"), F64(pixel.x), F64(pixel.y))
+  tab.finger_up()
+}
+
+test "a phone shows the five labels, and the Fair Isle, whose card comes up at a touch" {
+  set_time_limit(8m)
+  (width, height) = each((360, 640), (390, 780))
+  (tab, lens) = open_phone(width, height)
+  labels = tab.bounding_boxes(css(".port"))
+  expect labels.size == 5
+  for k, label in labels { expect_in_sight(label, lens, covers_of(tab) + labels[..k]) }
+
+  twin = twin_after(0.5)
+  fair_isle = twin.traffic.find(12) else panic("it's in the first fleet")
+  (at, radius) = (twin.pose(12).at, dials.radius_for(fair_isle))
+  expect_in_sight(box_around(lens, at, radius + 0.85), lens, covers_of(tab))
+
+  // The target on her dial is drawn where the lens says that it is.
+  draw(tab)
+  target = lens.to_window(at - vec2(0, radius))
+  expect is_red(tab.color_at(css("canvas"), F64(target.x), F64(target.y)))
+
+  touch(tab, lens, at)
+  expect tab.texts(css(".ship-card h2")) == ["Fair Isle"]
+}
