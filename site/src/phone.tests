@@ -1,9 +1,13 @@
 // What can be seen in a tall window, by the boxes that the browser really lays out.
 import shading { Vec2, vec2 }
 import test_tabs { BoundingBox, BrowserTab, css, open_blank_tab }
+import ./chart/places
+import ./chart/ports { Port }
 import ./draw/dials
 import ./lens { Lens }
 import ./looking { draw, is_red, open_in, twin_after }
+import ./shipping/kinds { Kind }
+import ./shipping/voyage { Voyage }
 
 with test_tabs
 
@@ -62,4 +66,42 @@ test "a phone shows the five labels, and the Fair Isle, whose card comes up at a
 
   touch(tab, lens, at)
   expect tab.texts(css(".ship-card h2")) == ["Fair Isle"]
+}
+
+// A label is this wide once its port has landed millions of tons, at the smallest size of type.
+const widest_label = 102.0
+
+fn widened(label: BoundingBox) -> BoundingBox {
+  width = max(label.width, widest_label)
+  BoundingBox { ..label, x: label.x - (width - label.width) / 2.0, width }
+}
+
+// They're whole screens, the same with a browser's bars taken off, and two tablets.
+const tall_windows: List<(Int, Int)> = [
+  (320, 568), (360, 640), (360, 800), (390, 780), (430, 932), (320, 454), (360, 560), (375, 553),
+  (320, 700), (600, 960), (768, 1024),
+]
+
+test "no tall window hides an anchorage, a dial, a berth, a label or a ship's card" {
+  set_time_limit(8m)
+  (width, height) = each(tall_windows)
+  (tab, lens) = open_phone(width, height)
+  (covers, labels) = (covers_of(tab), tab.bounding_boxes(css(".port")).map(widened))
+  expect labels.size == 5
+  for k, label in labels { expect_in_sight(label, lens, covers + labels[..k]) }
+
+  twin = twin_after(0.5)
+  widest_dial = dials.radius_for(Voyage { ..twin.traffic.voyages[0], kind: Kind.boxship }) + 0.85
+  for cell in ports.anchorages {
+    expect_in_sight(box_around(lens, places.center(cell), widest_dial), lens, covers + labels)
+  }
+
+  for cell in Port.all.flat_map(port => port.berths()) {
+    expect_in_sight(box_around(lens, places.center(cell), 1), lens, covers + labels)
+  }
+
+  for ship in twin.traffic.voyages.filter(voyage => voyage.stage is :anchored | :unloading) {
+    touch(tab, lens, twin.pose(ship.id).at)
+    expect_in_sight(tab.bounding_box(css(".ship-card")), lens, covers)
+  }
 }
