@@ -12,6 +12,8 @@ A wide estuary, drawn in the browser by WebGPU and written in Stet. High water r
 - **Live with it.** The currents slowly fill a cut, and sooner if its sand lies beside it. A port that lands a deeper ship is sent more like it, and its town grows with its cargo. A ship with no way in gives up after two tides.
 - **Watch.** Point at a ship, or touch it, for its route and its prospects. The colored line is the edge of the water that's deep enough for it just now, or for the kind that's chosen at the top. Scroll or pinch to zoom. P pauses, F hurries, and ? explains.
 
+In a tall window, such as an upright phone's, the chart is turned so that the sea is at the bottom. Before any zoom, every anchorage with its dial, every berth and all five labels are on the screen, clear of the title and the panels.
+
 ## The rules
 The bed is a grid of 192 by 108 cells. Heights are whole centimeters, and time goes in ticks, 360 to a tide. A plan names a ship's cell at every tick, so its waits are part of it.
 
@@ -43,11 +45,13 @@ Shallows with no room to anchor between them count as one bar or shoal. A barred
 - That the dredger moves the sand that's under the pointer, and refuses a whole stroke if any cell of it would ground a ship.
 - That cuts silt up, ports rise and fall, and towns grow.
 - What's drawn. Tests look in the picture for the water, banks, fields, towns, birds, ships, wakes, dials, routes, targets, depth line, dredger and lamps, and read the page's text.
+- That a tall window hides nothing, at eleven sizes from 320 by 454 to 768 by 1024.
 
 **Not promised**
 - To the rules, a ship is a point. It's drawn several cells long, on a smoothed track over a smoothed bed, so its ends can overhang a bank.
 - Pilots try to keep ships apart, but nothing forbids two from overlapping, and they sometimes do.
 - A dial is for the one route that the pilot likes best, and its arcs can be a few seconds behind the sand. The harbor checks the plan itself before the ship sails.
+- A ship's card, or a few seconds' news of a port, can cover part of the chart.
 - Dredging doesn't change when the tide arrives.
 
 ## The code

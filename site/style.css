@@ -57,7 +57,8 @@ canvas { position: fixed; inset: 0; width: 100%; height: 100%; touch-action: non
 .ship-card { display: grid; gap: 1px; width: 250px; padding: 9px 13px; font-size: 13px; line-height: 1.35; }
 .top-bar > span { margin: 0 4px; font-size: 12px; color: #a9c6d2; }
 
-/* A phone has no room for the ships' key, but touching a ship still shows its water. */
+/* A phone has no room for the ships' key, but touching a ship still shows its water.
+   The margins in lens.stet have to clear the title and the panels. */
 @media (max-width: 700px) {
   .title { top: 6px; left: 12px; }
   .title p { font-size: 12px; }

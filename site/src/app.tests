@@ -308,7 +308,7 @@ test "on a phone the chart is turned, a pinch zooms without digging, and a finge
   }
 
   // The bank at (54, 64) is here, and so is the middle of the pinch.
-  (canvas, x, y) = (css("canvas"), 213.0, 460.0)
+  (canvas, x, y) = (css("canvas"), 203.75, 407.75)
   draw(tab)
   expect is_water(tab.color_at(canvas, x, y + 50.0)) and is_sand(tab.color_at(canvas, x + 12.0, y))
 

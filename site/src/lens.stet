@@ -1,11 +1,18 @@
 // Which part of the chart the window shows. In a tall window the chart is turned, so that the sea
-// is at the bottom.
+// is at the bottom, and it's fitted between the title and the dredger's panel.
 import shading { Camera2d, Vec2, clamp, vec2 }
 import ./chart/places
 
 const closest_zoom = 5
 
-// `window` is its size in CSS pixels, and `center` is the place on the chart that's in its middle.
+// Pixels at the window's top and bottom that aren't part of the chart's frame.
+pub data Margins { top: F32 = 0, bottom: F32 = 0 }
+
+// These clear the panels as style.css lays them out, and leave room for the topmost label.
+const tall_margins = Margins { top: 84, bottom: 104 }
+
+// `window` is its size in CSS pixels, and `center` is the place on the chart that's in the middle
+// of its frame.
 pub type Lens {
   pub readonly window: Vec2 = vec2(1600, 900),
   center: Vec2 = places.size / 2,
@@ -16,9 +23,20 @@ pub fn Lens.new() -> Lens { Lens {} }
 
 pub fn Lens.is_turned(self) -> Bool { @window.y > @window.x }
 
-// The window's size along the chart's own axes.
+pub fn Lens.margins(self) -> Margins {
+  if @is_turned() { tall_margins } else { Margins {} }
+}
+
+// The pixel in the middle of the frame.
+fn Lens.middle(self) -> Vec2 { (@window + vec2(0, @margins().top - @margins().bottom)) / 2 }
+
+fn Lens.along_chart(self, size: Vec2) -> Vec2 {
+  if @is_turned() { vec2(size.y, size.x) } else { size }
+}
+
+// The frame's size along the chart's own axes. It's a pixel long if the panels fill the window.
 fn Lens.span(self) -> Vec2 {
-  if @is_turned() { vec2(@window.y, @window.x) } else { @window }
+  @along_chart(vec2(@window.x, max(@window.y - @margins().top - @margins().bottom, 1)))
 }
 
 // The pixels that one cell covers. With no zoom, the whole chart just fits.
@@ -26,19 +44,20 @@ pub fn Lens.scale(self) -> F32 {
   min(@span().x / places.size.x, @span().y / places.size.y) * @zoom
 }
 
+// The picture fills the whole window, margins and all.
 pub fn Lens.camera(self) -> Camera2d {
-  size = @span() / @scale()
-  Camera2d { top_left: @center - size / 2, size }
+  size = @along_chart(@window) / @scale()
+  Camera2d { top_left: @to_chart(@window / 2) - size / 2, size }
 }
 
 pub fn Lens.to_chart(self, pixel: Vec2) -> Vec2 {
-  offset = (pixel - @window / 2) / @scale()
+  offset = (pixel - @middle()) / @scale()
   @center + (if @is_turned() { vec2(-offset.y, offset.x) } else { offset })
 }
 
 pub fn Lens.to_window(self, at: Vec2) -> Vec2 {
   offset = (at - @center) * @scale()
-  @window / 2 + (if @is_turned() { vec2(offset.y, -offset.x) } else { offset })
+  @middle() + (if @is_turned() { vec2(offset.y, -offset.x) } else { offset })
 }
 
 pub fn Lens.resize(edit self, window: Vec2) {
@@ -55,6 +74,6 @@ pub fn Lens.drag(edit self, from: Vec2, to: Vec2, growth: F32) {
 }
 
 fn Lens.keep_on_chart(edit self) {
-  margin = (@camera().size / 2).min(places.size / 2)
-  @center = @center.max(margin).min(places.size - margin)
+  half = (@span() / @scale() / 2).min(places.size / 2)
+  @center = @center.max(half).min(places.size - half)
 }

@@ -1,25 +1,30 @@
 // What can be seen in a tall window, by the boxes that the browser really lays out.
 import shading { Vec2, vec2 }
-import test_tabs { BoundingBox, BrowserTab, css, open_blank_tab }
+import test_tabs { BoundingBox, BrowserTab, css, open_blank_tab, wait }
 import ./chart/places
 import ./chart/ports { Port }
 import ./draw/dials
 import ./lens { Lens }
-import ./looking { draw, is_red, open_in, twin_after }
+import ./looking { draw, is_red, is_sand, is_water, open_in, twin_after }
 import ./shipping/kinds { Kind }
 import ./shipping/voyage { Voyage }
+import ./world { World }
 
 with test_tabs
 
-// It returns the page's own lens too, as it is before any zoom.
-fn open_phone(width: Int, height: Int) -> (BrowserTab, Lens) {
+fn open_phone(width: Int, height: Int) -> BrowserTab {
   tab = open_blank_tab()
   tab.add_touch_screen()
   open_in(tab, width, height)
   tab.click("Pause the tide")
+  tab
+}
+
+// The page's own lens, as it is before any zoom.
+fn lens_for(width: Int, height: Int) -> Lens {
   var lens = Lens()
   lens.resize(vec2(F32(width), F32(height)))
-  (tab, lens)
+  lens
 }
 
 // The square of the window that shows this much of the chart round a place.
@@ -49,7 +54,7 @@ fn touch(tab: BrowserTab, lens: Lens, at: Vec2) {
 test "a phone shows the five labels, and the Fair Isle, whose card comes up at a touch" {
   set_time_limit(8m)
   (width, height) = each((360, 640), (390, 780))
-  (tab, lens) = open_phone(width, height)
+  (tab, lens) = (open_phone(width, height), lens_for(width, height))
   labels = tab.bounding_boxes(css(".port"))
   expect labels.size == 5
   for k, label in labels { expect_in_sight(label, lens, covers_of(tab) + labels[..k]) }
@@ -68,6 +73,21 @@ test "a phone shows the five labels, and the Fair Isle, whose card comes up at a
   expect tab.texts(css(".ship-card h2")) == ["Fair Isle"]
 }
 
+test "before any zoom, a finger digs a pond that's centered under it" {
+  set_time_limit(8m)
+  (tab, lens, bank) = (open_phone(360, 640), lens_for(360, 640), vec2(54, 64))
+  pixel = lens.to_window(bank)
+  tab.finger_down(css("canvas"), F64(pixel.x), F64(pixel.y))
+  wait(3s)
+  tab.finger_up()
+  draw(tab)
+  for side in [vec2(1, 0), vec2(-1, 0), vec2(0, 1), vec2(0, -1)] {
+    (pond, rim) = (lens.to_window(bank + side * 1.25), lens.to_window(bank + side * 5))
+    expect is_water(tab.color_at(css("canvas"), F64(pond.x), F64(pond.y)))
+    expect is_sand(tab.color_at(css("canvas"), F64(rim.x), F64(rim.y)))
+  }
+}
+
 // A label is this wide once its port has landed millions of tons, at the smallest size of type.
 const widest_label = 102.0
 
@@ -84,13 +104,19 @@ const tall_windows: List<(Int, Int)> = [
 
 test "no tall window hides an anchorage, a dial, a berth, a label or a ship's card" {
   set_time_limit(8m)
-  (width, height) = each(tall_windows)
-  (tab, lens) = open_phone(width, height)
+  (tab, twin) = (open_phone(360, 640), twin_after(0.5))
+  for (width, height) in tall_windows {
+    tab.resize(width, height)
+    wait(500ms)
+    expect_all_in_sight(tab, lens_for(width, height), twin)
+  }
+}
+
+fn expect_all_in_sight(tab: BrowserTab, lens: Lens, twin: World) {
   (covers, labels) = (covers_of(tab), tab.bounding_boxes(css(".port")).map(widened))
   expect labels.size == 5
   for k, label in labels { expect_in_sight(label, lens, covers + labels[..k]) }
 
-  twin = twin_after(0.5)
   widest_dial = dials.radius_for(Voyage { ..twin.traffic.voyages[0], kind: Kind.boxship }) + 0.85
   for cell in ports.anchorages {
     expect_in_sight(box_around(lens, places.center(cell), widest_dial), lens, covers + labels)

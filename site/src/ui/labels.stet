@@ -2,6 +2,7 @@
 import shading { Vec2, vec2 }
 import widgets/toasts
 import ../chart/ports { Port }
+import ../lens { Lens }
 import ../shipping/kinds { Kind }
 import ../state
 import ./reports
@@ -9,7 +10,7 @@ import ./reports
 // Where on the chart each port's label goes, clear of its water and its first houses.
 table label_place(port: Port, is_turned: Bool) -> Vec2 {
   :marram     | false => vec2(73, 5.5)
-  :marram     | true  => vec2(112, 12)
+  :marram     | true  => vec2(113, 18)
   :highwick   | false => vec2(169, 37.5)
   :highwick   | true  => vec2(183, 21)
   :kingsreach | false => vec2(175, 72)
@@ -17,7 +18,26 @@ table label_place(port: Port, is_turned: Bool) -> Vec2 {
   :eelfleet   | false => vec2(182, 90)
   :eelfleet   | true  => vec2(177, 88)
   :saltings   | false => vec2(70, 102.5)
-  :saltings   | true  => vec2(108, 96)
+  :saltings   | true  => vec2(110, 90)
+}
+
+// style.css makes a phone's labels no taller than this.
+const label_height = 28
+
+// Labels don't shrink with the chart, so across a tall window they keep this many pixels to a cell.
+const closest_spacing = 2.9
+
+fn label_pixel(port: Port, lens: Lens) -> Vec2 {
+  var at = lens.to_window(label_place(port, lens.is_turned()))
+  if not lens.is_turned() { return at }
+  at.x += (at.x - lens.window.x / 2) * max(closest_spacing / lens.scale() - 1, 0)
+
+  // The three at the top are too wide to stand side by side, so the middle one is a line higher.
+  if port == :kingsreach {
+    at.y = min(at.y, lens.to_window(label_place(:highwick, true)).y - label_height)
+  }
+
+  at
 }
 
 pub view PortLabels() {
@@ -25,7 +45,7 @@ pub view PortLabels() {
 }
 
 view PortLabel(port: Port) {
-  live at = state.lens.to_window(label_place(port, state.lens.is_turned()))
+  live at = label_pixel(port, state.lens)
   live trade = state.world.traffic.trade(port)
   live tide = reports.tide_at(state.world, port)
   live deepest = @trade.deepest
@@ -65,7 +85,8 @@ const card_size: Vec2 = vec2(250, 100)
 // The card goes below the ship's dial if there's room, and otherwise above it.
 fn beside(ship: Vec2) -> Vec2 {
   (window, gap) = (state.lens.window, state.lens.scale() * 6.5)
-  y = if ship.y + gap + card_size.y < window.y - 60 {
+  panel_top = window.y - max(state.lens.margins().bottom, 60)
+  y = if ship.y + gap + card_size.y < panel_top {
     ship.y + gap
   } else {
     ship.y - gap - card_size.y
