@@ -257,6 +257,30 @@ test "each port is labeled, and pointing at a ship shows its card and its route"
   expect tab.count(css(".ship-card")) == 0
 }
 
+test "sand in a berth puts a target there, which the ship's card and the help explain" {
+  set_time_limit(8m)
+  tab = open_estuary()
+  tab.press("p")
+  berth = vec2(173.5, 58.5)
+  hold(tab, vec2(54, 64), 3s)
+  hold(tab, berth, 500ms)
+  point(tab, twin_after(0.5).pose(8).at)
+  draw(tab)
+  expect tab.texts(css(".ship-card h2")) == ["Dunlin"]
+  expect tab.texts(css(".ship-card p"))[1]
+    == "For Kingsreach. Its berth is too shallow: it has 6.2 m at low water."
+  expect is_red(color_of_place(tab, berth)) and not is_red(color(tab, 147.5, 58.5))
+
+  tab.press("?")
+  for meaning in [
+    "a bar that's too shallow",
+    "a berth that's too shallow",
+    "a shoal that's too long",
+  ] {
+    expect tab.has_text(css(".dial-key"), meaning)
+  }
+}
+
 // The red in each pixel down the first pool's northern side.
 fn across_the_pool(tab: BrowserTab) -> List<Int> {
   List.filled_by(50, k => color(tab, 72, 43.0 + F64(k) * 0.2).r)

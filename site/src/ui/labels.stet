@@ -86,11 +86,7 @@ const card_size: Vec2 = vec2(250, 100)
 fn beside(ship: Vec2) -> Vec2 {
   (window, gap) = (state.lens.window, state.lens.scale() * 6.5)
   panel_top = window.y - max(state.lens.margins().bottom, 60)
-  y = if ship.y + gap + card_size.y < panel_top {
-    ship.y + gap
-  } else {
-    ship.y - gap - card_size.y
-  }
+  y = if ship.y + gap + card_size.y < panel_top { ship.y + gap } else { ship.y - gap - card_size.y }
 
   vec2(max(min(ship.x - card_size.x / 2, window.x - card_size.x - 8), 8), y)
 }
