@@ -27,7 +27,7 @@ A barred ship's card gives the first of these that applies to its route, with an
 | Its berth has less than its draft at low water. For a ship that's leaving, this is the sea's edge, where its route ends | That cell |
 | A shoal is too long to cross on one tide | The shoal's shallowest cell |
 
-Shallows with no room to anchor between them count as one bar or shoal. A barred route is sounded again whenever sand moves, so its target and reason are never out of date.
+Shallows with no room to anchor between them count as one bar or shoal. A barred route is sounded again whenever sand moves, so the reason stays true of the place that its target marks.
 
 **Proved**
 - The sand on the bed and in the hopper always adds up to what the world began with. No cell has less than none, and the hopper is never overfull.
