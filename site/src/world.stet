@@ -29,8 +29,13 @@ pub type World {
 }
   // Nothing that the world does makes or loses a grain of sand.
   claim @harbor.bed.sand.sum() + @harbor.bed.hopper == @sand_at_first
+  claim every method {
+    @sand_at_first == old @sand_at_first and @harbor.has_same_estuary(old @harbor)
+  }
 
 pub fn World.new() -> World {
+  claim result.sand_at_first == estuary.new_harbor().bed.sand.sum()
+
   var harbor = estuary.new_harbor()
   traffic = Traffic(edit harbor)
   var world = World {

@@ -20,6 +20,7 @@ pub type Bed {
   claim @sand.sum() + @hopper == @supply
   claim every grains in @sand { grains >= 0 }
   claim 0 <= @hopper <= hopper_capacity
+  claim every method { @floor == old @floor and @supply == old @supply }
 
 pub fn Bed.new(take floor: List<Floor>, sand: [Grains]) -> Bed {
   require floor.size == grid.cell_count and sand.size == grid.cell_count

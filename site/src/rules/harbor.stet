@@ -1,6 +1,6 @@
 // The harbor owns the sand, the clock and every ship's plan. Other modules can only ask it for a
 // change, so no pilot, dredger or current can lose a grain or put a ship aground.
-import ./bed { Bed, Grains }
+import ./bed { Bed, Grains, hopper_capacity }
 import ./grid { Cell }
 import ./limits { Limits }
 import ./plan { Plan }
@@ -19,9 +19,15 @@ pub type Harbor {
   claim @limits.size == grid.cell_count
   claim limits.protect(@limits, @fleet, @tide, @now)
   claim limits.are_needed(@limits, @fleet, @tide, @now)
+  // No change, even one that's added later, touches the tide, the rock or the amount of sand.
+  claim every method { @has_same_estuary(old self) }
+
+pub spec fn Harbor.has_same_estuary(self, before: Harbor) -> Bool {
+  @tide == before.tide and @bed.floor == before.bed.floor and @bed.supply == before.bed.supply
+}
 
 pub fn Harbor.new(take bed: Bed, take tide: Tide) -> Harbor {
-  claim result.bed == bed
+  claim result.bed == bed and result.tide == tide and result.fleet.is_empty()
 
   fleet = Map<ShipId, Ship>()
   Harbor { limits: limits.find(fleet, tide, 0), bed, tide, now: 0, fleet }
@@ -97,7 +103,8 @@ pub fn Harbor.ship_in_the_way(self, cell: Cell, amount: Grains) -> ShipId? {
 }
 
 pub fn Harbor.scoop(edit self, cell: Cell, wanted: Grains) -> Grains {
-  claim @bed.supply == old @bed.supply and @bed.hopper == old @bed.hopper + result
+  claim result == min(wanted, min(old @bed.sand[cell], hopper_capacity - old @bed.hopper))
+  claim @bed.hopper == old @bed.hopper + result
   claim @bed.sand == (old @bed.sand).with_item_at(cell, old @bed.sand[cell] - result)
   claim identical(@fleet, old @fleet) and @now == old @now
 
@@ -117,9 +124,9 @@ pub fn Harbor.dump(edit self, cell: Cell, amount: Grains) -> Dumping {
 
   claim if result is :done {
     @bed.sand == (old @bed.sand).with_item_at(cell, old @bed.sand[cell] + amount)
+      and @bed.hopper == old @bed.hopper - amount
   }
 
-  claim @bed.supply == old @bed.supply
   claim identical(@fleet, old @fleet) and @now == old @now
 
   if @ship_in_the_way(cell, amount) is some(id) { return :would_ground(id) }
@@ -130,8 +137,15 @@ pub fn Harbor.dump(edit self, cell: Cell, amount: Grains) -> Dumping {
 // The currents move sand under the same rule as the dredger. Returns false if it's refused.
 pub fn Harbor.wash(edit self, from: Cell, to: Cell, amount: Grains) -> Bool {
   require from != to and amount <= @bed.sand[from]
+  claim result == every id: ShipId { not (old self).would_ground(id, to, amount) }
   claim result or identical(self, old self)
-  claim @bed.supply == old @bed.supply
+  claim if result {
+    @bed.sand == (old @bed.sand)
+      .with_item_at(from, old @bed.sand[from] - amount)
+      .with_item_at(to, old @bed.sand[to] + amount)
+  }
+
+  claim @bed.hopper == old @bed.hopper
   claim identical(@fleet, old @fleet) and @now == old @now
 
   if @ship_in_the_way(to, amount) is not none { return false }

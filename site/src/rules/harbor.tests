@@ -41,3 +41,10 @@ test "a plan is refused if it's short of water, or starts somewhere else" {
   expect not harbor.clear_to_sail(1, Ship { draft: 600, plan: Plan.resting(30) })
   expect harbor.clear_to_sail(1, Ship { draft: 600, plan: Plan.resting(9) })
 }
+
+test "the currents may fill a ship's spare water too, and not a centimeter more" {
+  var harbor = harbor_with_a_crossing()
+  expect not harbor.wash(202, 10, 101) and harbor.wash(202, 10, 100)
+  expect harbor.bed.height(10) == -400 and harbor.bed.height(202) == -1100
+  expect harbor.bed.hopper == 1000
+}
