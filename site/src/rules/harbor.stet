@@ -21,6 +21,12 @@ pub type Harbor {
   claim limits.are_needed(@limits, @fleet, @tide, @now)
   // No change, even one that's added later, touches the tide, the rock or the amount of sand.
   claim every method { @has_same_estuary(old self) }
+  // A ship that has set out keeps its draft and its plan until it arrives.
+  claim every method {
+    every id, ship in old @fleet {
+      if ship.plan.is_under_way(old @now) { @fleet.get(id) == ship }
+    }
+  }
 
 pub spec fn Harbor.has_same_estuary(self, before: Harbor) -> Bool {
   @tide == before.tide and @bed.floor == before.bed.floor and @bed.supply == before.bed.supply
@@ -47,20 +53,64 @@ pub fn Harbor.tick(edit self) {
 
 // ## Ships
 
-// Takes in a new ship, or gives one that's here a new plan and a new draft.
-pub fn Harbor.clear_to_sail(edit self, id: ShipId, ship: Ship) -> Bool {
-  spec starts_here = if old @fleet.get(id) is some(before) {
-    before.plan.cell_at(old @now) == ship.plan.cell_at(old @now)
+// Takes in a new ship. It's refused if that id is in use, so that it can't replace another.
+pub fn Harbor.admit(edit self, id: ShipId, ship: Ship) -> Bool {
+  claim result == (not (old @fleet).has(id) and ship.stays_afloat(@bed, @tide, @now))
+  claim if result { @differs_only_in(old self, id, ship) } else { identical(self, old self) }
+
+  not @fleet.has(id) and @enter(id, ship)
+}
+
+// Gives a ship that's at rest a new plan, which is checked at the draft that the harbor has for it.
+pub fn Harbor.clear_to_sail(edit self, id: ShipId, plan: Plan) -> Bool {
+  claim result
+    == ((old @fleet).get(id) is some(ship)
+      and not ship.plan.is_under_way(@now)
+      and ship.plan.cell_at(@now) == plan.cell_at(@now)
+      and Ship { ..ship, plan }.stays_afloat(@bed, @tide, @now))
+
+  claim if result {
+    (old @fleet).get(id) is some(ship) and @differs_only_in(old self, id, Ship { ..ship, plan })
+  } else {
+    identical(self, old self)
   }
 
-  claim result == (starts_here and ship.stays_afloat(@bed, @tide, @now))
-  claim if result { @fleet.get(id) == ship } else { identical(self, old self) }
-  claim every other: ShipId { other == id or @fleet.get(other) == (old @fleet).get(other) }
-  claim @bed == old @bed and @now == old @now
+  ship = @fleet.get(id) else return false
+  if ship.plan.is_under_way(@now) or ship.plan.cell_at(@now) != plan.cell_at(@now) { return false }
+  @enter(id, Ship { draft: ship.draft, plan })
+}
 
-  if @fleet.get(id) is some(before) and before.plan.cell_at(@now) != ship.plan.cell_at(@now) {
-    return false
+// Gives a ship that has arrived a shallower draft, for the cargo that it has landed.
+pub fn Harbor.lighten(edit self, id: ShipId, draft: Draft) -> Bool {
+  claim result
+    == ((old @fleet).get(id) is some(ship) and ship.plan.end() <= @now and draft <= ship.draft)
+  claim if result {
+    (old @fleet).get(id) is some(ship) and @differs_only_in(old self, id, Ship { ..ship, draft })
+  } else {
+    identical(self, old self)
   }
+
+  ship = @fleet.get(id) else return false
+  ship.plan.end() <= @now and draft <= ship.draft and @enter(id, Ship { draft, plan: ship.plan })
+}
+
+// Forgets a ship that has come to the end of its plan, and left the chart.
+pub fn Harbor.dismiss(edit self, id: ShipId) -> Bool {
+  claim result == ((old @fleet).get(id) is some(ship) and ship.plan.end() <= @now)
+  claim if result { @differs_only_in(old self, id, none) } else { identical(self, old self) }
+
+  ship = @fleet.get(id) else return false
+  if @now < ship.plan.end() { return false }
+  _ = @fleet.swap_remove(id)
+  @limits = limits.find(@fleet, @tide, @now)
+  true
+}
+
+// Puts a ship in the fleet, if it has the water.
+fn Harbor.enter(edit self, id: ShipId, take ship: Ship) -> Bool {
+  proved require if @fleet.get(id) is some(before) { not before.plan.is_under_way(@now) }
+  claim result == (old ship).stays_afloat(@bed, @tide, @now)
+  claim if result { @differs_only_in(old self, id, old ship) } else { identical(self, old self) }
 
   if not ship.has_enough_water(@bed, @tide, @now) { return false }
   @fleet[id] = ship
@@ -68,16 +118,12 @@ pub fn Harbor.clear_to_sail(edit self, id: ShipId, ship: Ship) -> Bool {
   true
 }
 
-// Forgets a ship that has left the chart.
-pub fn Harbor.dismiss(edit self, id: ShipId) {
-  claim every other: ShipId {
-    @fleet.get(other) == (if other == id { none } else { (old @fleet).get(other) })
-  }
-
-  claim @bed == old @bed and @now == old @now
-
-  _ = @fleet.swap_remove(id)
-  @limits = limits.find(@fleet, @tide, @now)
+// This id now has that ship, or none, and all else is as it was.
+pub spec fn Harbor.differs_only_in(self, before: Harbor, id: ShipId, ship: Ship?) -> Bool {
+  @fleet.get(id) == ship
+    and @bed == before.bed
+    and @now == before.now
+    and every other: ShipId { other == id or @fleet.get(other) == before.fleet.get(other) }
 }
 
 // ## Sand

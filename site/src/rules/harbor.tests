@@ -6,7 +6,7 @@ import ./tide { eastward }
 fn harbor_with_a_crossing() -> Harbor {
   var harbor = Harbor(bed_with_a_bar(), eastward())
   _ = harbor.scoop(5001, 1000)
-  expect harbor.clear_to_sail(1, Ship { draft: 600, plan: plan_of(9, [9, 10, 11]) })
+  expect harbor.admit(1, Ship { draft: 600, plan: plan_of(9, [9, 10, 11]) })
   harbor
 }
 
@@ -24,22 +24,39 @@ test "the water behind a ship is free again, and its resting place is kept for l
   expect harbor.dump(10, 600) == :done
   expect harbor.dump(11, 201) == :would_ground(1)
 
-  harbor.dismiss(1)
+  expect harbor.dismiss(1)
   expect harbor.dump(11, 201) == :done
 }
 
 test "the deepest keel sets the limit" {
   var harbor = harbor_with_a_crossing()
-  expect harbor.clear_to_sail(2, Ship { draft: 650, plan: plan_of(9, [9, 10, 11]) })
-  expect harbor.clear_to_sail(3, Ship { draft: 200, plan: plan_of(9, [9, 10, 11]) })
+  expect harbor.admit(2, Ship { draft: 650, plan: plan_of(9, [9, 10, 11]) })
+  expect harbor.admit(3, Ship { draft: 200, plan: plan_of(9, [9, 10, 11]) })
   expect harbor.dump(10, 51) == :would_ground(2)
 }
 
 test "a plan is refused if it's short of water, or starts somewhere else" {
   var harbor = harbor_with_a_crossing()
-  expect not harbor.clear_to_sail(1, Ship { draft: 600, plan: plan_of(189, [9, 10, 11]) })
-  expect not harbor.clear_to_sail(1, Ship { draft: 600, plan: Plan.resting(30) })
-  expect harbor.clear_to_sail(1, Ship { draft: 600, plan: Plan.resting(9) })
+  expect not harbor.clear_to_sail(1, plan_of(189, [9, 10, 11]))
+  expect not harbor.clear_to_sail(1, Plan.resting(30))
+  expect harbor.clear_to_sail(1, Plan.resting(9))
+}
+
+test "a ship on the bar can't be lightened, replaced, sent elsewhere or dismissed to make room for sand" {
+  var harbor = harbor_with_a_crossing()
+  for _ in 0..10 { harbor.tick() }
+  expect not harbor.lighten(1, 200)
+  expect not harbor.admit(1, Ship { draft: 200, plan: plan_of(9, [9, 10, 11]) })
+  expect not harbor.clear_to_sail(1, plan_of(10, [10, 9]))
+  expect not harbor.dismiss(1)
+  expect harbor.dump(10, 101) == :would_ground(1)
+}
+
+test "a ship that has arrived can be made lighter, and never deeper" {
+  var harbor = harbor_with_a_crossing()
+  for _ in 0..11 { harbor.tick() }
+  expect not harbor.lighten(1, 601) and harbor.lighten(1, 400)
+  expect harbor.dump(11, 401) == :would_ground(1) and harbor.dump(11, 400) == :done
 }
 
 test "the currents may fill a ship's spare water too, and not a centimeter more" {

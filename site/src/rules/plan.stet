@@ -24,6 +24,13 @@ pub fn Plan.along(start: Int, take track: List<Cell>) -> Plan? {
 // The tick at which the ship reaches the end of its track.
 pub fn Plan.end(self) -> Int { @start + @track.size - 1 }
 
+// From the tick at which the ship sets out until it arrives, with all of its pauses.
+pub fn Plan.is_under_way(self, tick: Int) -> Bool {
+  claim result == (0 <= tick - @start < @track.size - 1)
+
+  @start <= tick < @end()
+}
+
 pub fn Plan.cell_at(self, tick: Int) -> Cell {
   if tick <= @start { return @track[0] }
   @track[min(tick, @end()) - @start]

@@ -13,7 +13,7 @@ fn after_dumping(at: Vec2, ship: Ship?) -> Harbor {
   for _ in 0..80 { _ = strokes.stroke(edit harbor, :scoop, vec2(50.5, 50.5)) }
   for _ in 0..80 { _ = strokes.stroke(edit harbor, :dump, at) }
   expect harbor.bed.height(middle) == -1100
-  if ship is some(anchored) { expect harbor.clear_to_sail(1, anchored) }
+  if ship is some(anchored) { expect harbor.admit(1, anchored) }
 
   for _ in 0..200 {
     harbor.tick()

@@ -37,7 +37,7 @@ test "dry land can be neither dug nor dumped on, and nor can what's off the char
 test "a heap stops rising, all of it, when it comes to a ship's keel" {
   var harbor = harbor_with_bars([])
   for x in 0..12 { _ = work(edit harbor, :scoop, vec2(F32(x) * 10 + 5, 90)) }
-  expect harbor.clear_to_sail(4, Ship { draft: 700, plan: Plan.resting(50 * grid.width + 50) })
+  expect harbor.admit(4, Ship { draft: 700, plan: Plan.resting(50 * grid.width + 50) })
 
   expect work(edit harbor, :dump, vec2(50.5, 50.5)) == :would_ground(4)
   expect height_at(harbor, 50, 50) == -904 and height_at(harbor, 51, 50) < -904

@@ -39,7 +39,7 @@ pub fn Traffic.new(edit harbor: Harbor) -> Traffic {
   for (port, kind) in first_fleet {
     voyage = traffic.book(port, kind, :anchored, harbor.now) else continue
     ship = Ship { draft: kind.laden, plan: Plan.resting(voyage.anchorage) }
-    if harbor.clear_to_sail(voyage.id, ship) { traffic.voyages.push(voyage) }
+    if harbor.admit(voyage.id, ship) { traffic.voyages.push(voyage) }
   }
 
   traffic
@@ -186,7 +186,7 @@ fn Traffic.advance(edit self, k: Int, edit harbor: Harbor) {
     :inbound if has_arrived => @voyages[k].begin(:unloading, now)
     :unloading if now - @voyages[k].stage_since >= voyage.unloading_ticks =>
       @finish_unloading(k, edit harbor)
-    :outbound | :leaving if has_arrived => harbor.dismiss(@voyages.remove(k).id)
+    :outbound | :leaving if has_arrived => @see_off(k, edit harbor)
     else => return
   }
 }
@@ -206,8 +206,11 @@ fn Traffic.give_up(edit self, k: Int, now: Int) {
 
 fn Traffic.finish_unloading(edit self, k: Int, edit harbor: Harbor) {
   edit own = @voyages[k]
-  lightened = Ship { draft: own.kind.light, plan: Plan.resting(own.berth) }
-  if not harbor.clear_to_sail(own.id, lightened) { panic("a ship that floats laden floats light") }
+  if not harbor.lighten(own.id, own.kind.light) { panic("a ship in its berth has arrived") }
   own.begin(:moored, harbor.now)
   @trades[Int(own.port)].land(own.kind)
+}
+
+fn Traffic.see_off(edit self, k: Int, edit harbor: Harbor) {
+  if not harbor.dismiss(@voyages.remove(k).id) { panic("a ship at the sea's edge has arrived") }
 }

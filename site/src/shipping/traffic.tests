@@ -55,7 +55,7 @@ fn meet(edit traffic: Traffic, edit harbor: Harbor, own: Voyage, way: [Cell]) {
   plan = Plan.along(harbor.now, way.reversed()) else panic("a route has no gaps")
 
   // A barred ship's route may cross a dry bank, where no convoy can be.
-  if not harbor.clear_to_sail(id, Ship { draft: 0, plan }) { return }
+  if not harbor.admit(id, Ship { draft: 0, plan }) { return }
   traffic.voyages.push(Voyage {
     ..own,
     id,
@@ -75,7 +75,7 @@ test "whoever comes the other way, a ship is barred just as it would be in an em
   stage = if is_leaving { Stage.moored } else { Stage.anchored }
   own = Voyage { id: 0, kind, port, berth, anchorage, stage, stage_since: 0 }
   start = Plan.resting(if is_leaving { berth } else { anchorage })
-  expect harbor.clear_to_sail(0, Ship { draft: own.draft(), plan: start })
+  expect harbor.admit(0, Ship { draft: own.draft(), plan: start })
 
   var traffic = Traffic { trades: [], voyages: [own] }
   traffic.survey_for_all(harbor)

@@ -101,7 +101,13 @@ pub fn Voyage.try_to_sail(edit self, edit harbor: Harbor, company: Company) -> B
   passage = @passage else return false
   var chosen = schedule.leaving_now(passage, harbor.now + notice, company) else return false
   lay_by.pull_aside(edit chosen, @draft(), harbor, company)
-  if not harbor.clear_to_sail(@id, Ship { draft: @draft(), plan: chosen.plan }) { return false }
+  is_accepted = if @stage == :approaching {
+    harbor.admit(@id, Ship { draft: @draft(), plan: chosen.plan })
+  } else {
+    harbor.clear_to_sail(@id, chosen.plan)
+  }
+
+  if not is_accepted { return false }
   @pauses = chosen.pauses
   true
 }
