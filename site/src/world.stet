@@ -29,9 +29,27 @@ pub type World {
 }
   // Nothing that the world does makes or loses a grain of sand.
   claim @harbor.bed.sand.sum() + @harbor.bed.hopper == @sand_at_first
+  claim @traffic.agrees_with(@harbor)
   claim every method {
     @sand_at_first == old @sand_at_first and @harbor.has_same_estuary(old @harbor)
   }
+
+// No ship is ever aground, going by the table of kinds and not by what the harbor was told.
+pub proof fn floats_as_its_kind(world: World, k: Int, tick: Int) {
+  require 0 <= k < world.traffic.voyages.size and tick >= world.harbor.now
+
+  spec own = world.traffic.voyages[k]
+  spec has_landed_cargo = own.stage is :moored | :outbound
+  claim world.harbor.fleet.get(own.id) is some(ship)
+    and world.harbor.depth(ship.plan.cell_at(tick), tick)
+      >= (if has_landed_cargo { own.kind.light } else { own.kind.laden })
+
+  prove own.is_known_to(world.harbor)
+  if world.harbor.fleet.get(own.id) is some(ship) {
+    prove ship.stays_afloat(world.harbor.bed, world.harbor.tide, world.harbor.now)
+    prove ship.floats_at(world.harbor.bed, world.harbor.tide, tick)
+  }
+}
 
 pub fn World.new() -> World {
   claim result.sand_at_first == estuary.new_harbor().bed.sand.sum()

@@ -27,6 +27,9 @@ pub data Hull {
 }
 
 pub fn hulls(world: World) -> List<Hull> {
+  claim result.size == world.traffic.voyages.size
+  claim every k in 0..result.size { result[k].kind == world.traffic.voyages[k].kind }
+
   world.traffic.voyages.map(voyage => {
     pose = world.pose(voyage.id)
     Hull {

@@ -25,6 +25,17 @@ pub type Traffic {
   next_id: ShipId = 0,
 }
 
+// The harbor's ships are just these, each of them once, and at the draft of its kind.
+pub spec fn Traffic.agrees_with(self, harbor: Harbor) -> Bool {
+  (every own in @voyages { own.is_known_to(harbor) })
+    and (every id, _ in harbor.fleet {
+      any own in @voyages { own.id == id }
+    })
+    and every later in 0..@voyages.size {
+      every earlier in 0..later { @voyages[earlier].id != @voyages[later].id }
+    }
+}
+
 // The ships that are at anchor when the page opens. The last is too deep for its port, so that
 // there's something to dredge for.
 const first_fleet: List<(Port, Kind)> = [
@@ -35,8 +46,13 @@ const first_fleet: List<(Port, Kind)> = [
 ]
 
 pub fn Traffic.new(edit harbor: Harbor) -> Traffic {
+  proved require harbor.fleet.is_empty()
+  claim result.agrees_with(harbor) and harbor.bed == old harbor.bed
+
   var traffic = Traffic { trades: Port.all.map(trade.first_trade) }
   for (port, kind) in first_fleet {
+    invariant traffic.agrees_with(harbor) and harbor.bed == old harbor.bed
+
     voyage = traffic.book(port, kind, :anchored, harbor.now) else continue
     ship = Ship { draft: kind.laden, plan: Plan.resting(voyage.anchorage) }
     if harbor.admit(voyage.id, ship) { traffic.voyages.push(voyage) }
@@ -54,9 +70,16 @@ pub fn Traffic.find(self, id: ShipId) -> read Voyage? {
 }
 
 pub fn Traffic.step(edit self, edit harbor: Harbor) {
+  proved require @agrees_with(harbor)
+  claim @agrees_with(harbor)
+
   if harbor.now % ticks_between_calls == 0 { @call_a_ship(edit harbor) }
   @survey_for_one(harbor)
-  for k in reverse 0..@voyages.size { @advance(k, edit harbor) }
+  for k in reverse 0..@voyages.size {
+    invariant @agrees_with(harbor)
+
+    @advance(k, edit harbor)
+  }
 }
 
 // ## New ships
@@ -93,6 +116,9 @@ pub fn Traffic.is_queuing(self, own: Voyage) -> Bool {
 }
 
 fn Traffic.call_a_ship(edit self, edit harbor: Harbor) {
+  proved require @agrees_with(harbor)
+  claim @agrees_with(harbor)
+
   port = Port.all[harbor.now / ticks_between_calls % Port.all.size]
   var newcomer =
     @book(port, @trade(port).next_caller(harbor.now), :approaching, harbor.now) else return
@@ -115,6 +141,8 @@ fn Traffic.survey_for_one(edit self, harbor: Harbor) {
 }
 
 pub fn Traffic.survey_for_all(edit self, harbor: Harbor) {
+  claim if (old self).agrees_with(harbor) { @agrees_with(harbor) }
+
   for k in 0..@voyages.size {
     if @voyages[k].is_waiting() { @survey_for(k, harbor) }
   }
@@ -123,6 +151,8 @@ pub fn Traffic.survey_for_all(edit self, harbor: Harbor) {
 // Keeps each barred ship's reason true when sand has moved. Sounding its route again is cheap, and
 // the pilot only searches afresh if that has opened.
 pub fn Traffic.review_obstacles(edit self, harbor: Harbor) {
+  claim if (old self).agrees_with(harbor) { @agrees_with(harbor) }
+
   for k in 0..@voyages.size {
     before = @voyages[k].passage else continue
     if before.obstacle is none { continue }
@@ -132,6 +162,8 @@ pub fn Traffic.review_obstacles(edit self, harbor: Harbor) {
 }
 
 fn Traffic.survey_for(edit self, k: Int, harbor: Harbor) {
+  claim if (old self).agrees_with(harbor) { @agrees_with(harbor) }
+
   surveyed = @survey(@voyages[k], @voyages[k].plan(harbor).destination(), harbor)
   @voyages[k].note_survey(surveyed, harbor.now)
 }
@@ -175,6 +207,9 @@ fn Traffic.company_for(self, own: Voyage, harbor: Harbor) -> Company {
 // ## Each ship's stages
 
 fn Traffic.advance(edit self, k: Int, edit harbor: Harbor) {
+  proved require @agrees_with(harbor)
+  claim @agrees_with(harbor)
+
   now = harbor.now
   has_arrived = now >= @voyages[k].plan(harbor).end() + notice
   match @voyages[k].stage {

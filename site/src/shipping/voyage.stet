@@ -54,6 +54,11 @@ pub fn Voyage.draft(self) -> Draft {
   if @stage is :moored | :outbound { @kind.light } else { @kind.laden }
 }
 
+// The harbor has this ship, and checks its water at the draft of its own kind.
+pub spec fn Voyage.is_known_to(self, harbor: Harbor) -> Bool {
+  harbor.fleet.get(@id) is some(ship) and ship.draft == @draft()
+}
+
 // Whether it lies waiting for a pilot to find it a passage.
 pub fn Voyage.is_waiting(self) -> Bool { @stage is :anchored | :moored | :giving_up }
 
@@ -98,6 +103,16 @@ pub fn Voyage.note_survey(edit self, take passage: Passage, now: Int) {
 
 // Returns true if the tide is right, the way is clear, and the harbor accepts the plan.
 pub fn Voyage.try_to_sail(edit self, edit harbor: Harbor, company: Company) -> Bool {
+  claim self == Voyage { ..old self, pauses: @pauses }
+  claim harbor.has_same_estuary(old harbor)
+  claim if not result { identical(harbor, old harbor) }
+  claim if result {
+    harbor.differs_only_in(old harbor, @id, harbor.fleet.get(@id))
+  }
+
+  claim if result and @stage == :approaching { not (old harbor).fleet.has(@id) }
+  claim if result and (@stage == :approaching or @is_known_to(old harbor)) { @is_known_to(harbor) }
+
   passage = @passage else return false
   var chosen = schedule.leaving_now(passage, harbor.now + notice, company) else return false
   lay_by.pull_aside(edit chosen, @draft(), harbor, company)
