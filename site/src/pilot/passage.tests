@@ -1,5 +1,6 @@
 import ../rules/bed { Bed, Floor, Grains }
-import ../rules/tide { Lag, Tide }
+import ../rules/harbor { Harbor }
+import ../rules/tide { Lag }
 import ./route
 
 // A sea that's ten meters deep, with bars right across it in these columns, each this many
@@ -16,7 +17,7 @@ pub fn harbor_with_bars(bars: [(Int, Int)]) -> Harbor {
 
 // A ship that draws six meters, along the top row. It reaches column c at tick 2c.
 pub fn eastward_passage(harbor: Harbor) -> Passage {
-  survey(harbor, 600, route.find(harbor, 600, 0, 150))
+  survey(harbor.bed, harbor.tide, 600, route.find(harbor.bed, 600, 0, 150))
 }
 
 fn times(passage: Passage, departure: Departure) -> List<Int> {

@@ -1,8 +1,8 @@
 // Finds a ship's way through the banks, leaving aside when it can go.
 import ../chart/places
 import ../chart/search
+import ../rules/bed { Bed }
 import ../rules/grid { Cell }
-import ../rules/harbor { Harbor }
 import ../rules/ship { Draft }
 import ../rules/tide { high_water, low_water }
 
@@ -13,14 +13,8 @@ const crowded_toll = 14
 
 // The cell that the ship is in at each tick, if it never stops. There's always a route, since one
 // that's blocked still shows where to dredge. It keeps out of `crowded` cells where that's easy.
-pub fn find(
-  harbor: Harbor,
-  draft: Draft,
-  from: Cell,
-  to: Cell,
-  crowded: [Cell] = [],
-) -> List<Cell> {
-  var tolls = List.filled_by(grid.cell_count, cell => toll(harbor.bed.height(Cell(cell)) + draft))
+pub fn find(bed: Bed, draft: Draft, from: Cell, to: Cell, crowded: [Cell] = []) -> List<Cell> {
+  var tolls = List.filled_by(grid.cell_count, cell => toll(bed.height(Cell(cell)) + draft))
   for cell in crowded { tolls[cell] += crowded_toll }
   timed(search.cheapest_way(from, to, tolls))
 }

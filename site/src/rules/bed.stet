@@ -1,6 +1,7 @@
 // The estuary's bed: a rock floor that never changes, the sand that lies on it, and the dredger's
 // hopper. Sand is counted in grains, and one grain raises one cell by a centimeter.
 import ./grid { Cell }
+import ./tide { Tide }
 
 pub const hopper_capacity = 12_000
 
@@ -31,6 +32,11 @@ pub fn Bed.new(take floor: List<Floor>, sand: [Grains]) -> Bed {
 
 // The top of the sand, in centimeters above mean sea level.
 pub fn Bed.height(self, cell: Cell) -> Int { @floor[cell] + @sand[cell] }
+
+// How much water there is in a cell, in centimeters. It's negative on a dry bank.
+pub fn Bed.depth(self, tide: Tide, cell: Cell, tick: Int) -> Int {
+  tide.level(cell, tick) - @height(cell)
+}
 
 // Lifts as much of `wanted` into the hopper as the cell has and the hopper can take.
 pub fn Bed.scoop(edit self, cell: Cell, wanted: Grains) -> Grains {

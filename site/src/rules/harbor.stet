@@ -39,10 +39,7 @@ pub fn Harbor.new(take bed: Bed, take tide: Tide) -> Harbor {
   Harbor { limits: limits.find(fleet, tide, 0), bed, tide, now: 0, fleet }
 }
 
-// How much water there is in a cell, in centimeters. It's negative on a dry bank.
-pub fn Harbor.depth(self, cell: Cell, tick: Int) -> Int {
-  @tide.level(cell, tick) - @bed.height(cell)
-}
+pub fn Harbor.depth(self, cell: Cell, tick: Int) -> Int { @bed.depth(@tide, cell, tick) }
 
 pub fn Harbor.tick(edit self) {
   claim @now == old @now + 1 and @bed == old @bed and identical(@fleet, old @fleet)

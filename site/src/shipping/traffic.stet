@@ -122,7 +122,7 @@ fn Traffic.call_a_ship(edit self, edit harbor: Harbor) {
   port = Port.all[harbor.now / ticks_between_calls % Port.all.size]
   var newcomer =
     @book(port, @trade(port).next_caller(harbor.now), :approaching, harbor.now) else return
-  gate = voyage.sea_gate(harbor, grid.row(newcomer.anchorage))
+  gate = voyage.sea_gate(harbor.bed, grid.row(newcomer.anchorage))
   newcomer.note_survey(@survey(newcomer, gate, harbor), harbor.now)
   if newcomer.try_to_sail(edit harbor, @company_for(newcomer, harbor)) { @voyages.push(newcomer) }
 }
@@ -156,7 +156,7 @@ pub fn Traffic.review_obstacles(edit self, harbor: Harbor) {
   for k in 0..@voyages.size {
     before = @voyages[k].passage else continue
     if before.obstacle is none { continue }
-    after = passage.survey(harbor, @voyages[k].draft(), before.steps)
+    after = passage.survey(harbor.bed, harbor.tide, @voyages[k].draft(), before.steps)
     if after.obstacle is none { @survey_for(k, harbor) } else { @voyages[k].passage = after }
   }
 }
@@ -171,11 +171,11 @@ fn Traffic.survey_for(edit self, k: Int, harbor: Harbor) {
 // A ship steers round the others. If that would leave it no tide to sail on, it gives way instead.
 fn Traffic.survey(self, own: Voyage, from: Cell, harbor: Harbor) -> Passage {
   // Whatever the other ships do, it's barred just as it would be if the pilot ignored them.
-  spec way_alone = route.find(harbor, own.draft(), from, own.goal(harbor))
-  claim result.obstacle == passage.survey(harbor, own.draft(), way_alone).obstacle
+  spec way_alone = route.find(harbor.bed, own.draft(), from, own.goal(harbor.bed))
+  claim result.obstacle == passage.survey(harbor.bed, harbor.tide, own.draft(), way_alone).obstacle
 
-  (draft, goal) = (own.draft(), own.goal(harbor))
-  alone = passage.survey(harbor, draft, route.find(harbor, draft, from, goal))
+  (draft, goal) = (own.draft(), own.goal(harbor.bed))
+  alone = passage.survey(harbor.bed, harbor.tide, draft, route.find(harbor.bed, draft, from, goal))
   if alone.obstacle is not none { return alone }
 
   var crowded = List<Cell>()
@@ -183,7 +183,12 @@ fn Traffic.survey(self, own: Voyage, from: Cell, harbor: Harbor) -> Passage {
     if other.id != own.id { crowded.extend(other.water_in_use(harbor, own.is_seaward())) }
   }
 
-  detour = passage.survey(harbor, draft, route.find(harbor, draft, from, goal, crowded))
+  detour = passage.survey(
+    harbor.bed,
+    harbor.tide,
+    draft,
+    route.find(harbor.bed, draft, from, goal, crowded),
+  )
   if detour.obstacle is none { detour } else { Passage { ..alone, gives_way: true } }
 }
 

@@ -4,6 +4,7 @@ import ../chart/ports { Port }
 import ../pilot/lay_by
 import ../pilot/passage { Passage }
 import ../pilot/schedule { Company, Pause }
+import ../rules/bed { Bed }
 import ../rules/grid { Cell }
 import ../rules/harbor { Harbor }
 import ../rules/plan { Plan }
@@ -75,19 +76,19 @@ pub fn Voyage.pause_at(self, tick: Int) -> Pause? {
 }
 
 // Where the ship will go when it next sails.
-pub fn Voyage.goal(self, harbor: Harbor) -> Cell {
+pub fn Voyage.goal(self, bed: Bed) -> Cell {
   match @stage {
     :approaching => @anchorage
     :anchored => @berth
-    else => sea_gate(harbor, grid.row(@anchorage))
+    else => sea_gate(bed, grid.row(@anchorage))
   }
 }
 
 // The cell on the chart's seaward edge that's nearest to this row, unless sand has been piled
 // there.
-pub fn sea_gate(harbor: Harbor, row: Int) -> Cell {
+pub fn sea_gate(bed: Bed, row: Int) -> Cell {
   edge = List.filled_by(grid.height, y => Cell(y * grid.width))
-  best = edge.min_by(cell => (max(harbor.bed.height(cell), -1000), (grid.row(cell) - row).abs()))
+  best = edge.min_by(cell => (max(bed.height(cell), -1000), (grid.row(cell) - row).abs()))
   best else panic("the chart has an edge")
 }
 

@@ -67,7 +67,7 @@ fn eastbound(harbor: Harbor) -> Voyage {
     anchorage: 0,
     stage: :anchored,
     stage_since: 0,
-    passage: passage.survey(harbor, 720, route.find(harbor, 720, 0, 150)),
+    passage: passage.survey(harbor.bed, harbor.tide, 720, route.find(harbor.bed, 720, 0, 150)),
   }
 }
 
@@ -83,7 +83,7 @@ test "a long shoal that's deep enough isn't called a bar, and one that's a centi
 
 test "a ship that's leaving isn't told to blame its berth for a shallow edge of the sea" {
   harbor = sea_with(x => if x == 0 { 859 } else { 1500 })
-  way_out = passage.survey(harbor, 520, route.find(harbor, 520, 150, 0))
+  way_out = passage.survey(harbor.bed, harbor.tide, 520, route.find(harbor.bed, 520, 150, 0))
   ship = Voyage { ..eastbound(harbor), stage: :moored, passage: way_out }
   expect target_of(ship) == 0
   expect why_barred(harbor, ship) == "The sea's edge is too shallow: it has 4.5 m at low water."
