@@ -49,6 +49,17 @@ test "bars with no room between them are crossed as one" {
   expect passage.crossings.size == 1 and times(passage, :nonstop).size == 114
 }
 
+// A ship spends two ticks in each cell, so six cells of deep water are just a pool.
+test "bars are crossed on separate tides if there's a pool between them, and not if it's a cell short" {
+  apart = eastward_passage(harbor_with_bars([(40, 400), (47, 400)]))
+  expect apart.crossings.map(shoal => (shoal.from, shoal.to)) == [(80, 82), (94, 96)]
+  expect apart.obstacle is none and not times(apart, :with_a_pause).is_empty()
+
+  joined = eastward_passage(harbor_with_bars([(40, 400), (46, 400)]))
+  expect joined.crossings.map(shoal => (shoal.from, shoal.to)) == [(80, 94)]
+  expect joined.obstacle?.reason == Reason.long_shoal
+}
+
 test "a bar that no tide covers well enough is the obstacle" {
   passage = eastward_passage(harbor_with_bars([(40, 500), (80, 399)]))
   expect passage.obstacle == Obstacle { cell: 80, reason: :bar }
