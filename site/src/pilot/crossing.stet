@@ -2,14 +2,14 @@
 import ../rules/bed { Bed }
 import ../rules/grid { Cell }
 import ../rules/ship { Draft }
-import ../rules/tide { Tide, low_water, period }
+import ../rules/tide { Tide, farthest_tick, low_water, period }
 
 // Deep water that's crossed in fewer ticks than this has no room to anchor in.
 pub const shortest_pool = 12
 
 // The steps `from..to` of a route. `is_open` has an entry for each tick of the tide, which says
 // whether a ship that left the route's start then, and hadn't stopped, would get across.
-pub data Crossing { from: Int, to: Int, is_open: List<Bool> }
+pub data Crossing { from: Int, to: Int, is_open: List<Bool> } where is_open.size == period
 
 pub fn Crossing.is_open_at(self, start: Int) -> Bool { @is_open[start.floor_mod(period)] }
 
@@ -41,7 +41,7 @@ pub spec fn Crossing.has_true_times(
   draft: Draft,
   steps: [Cell],
 ) -> Bool {
-  @is_open.size == period and every start in 0..period {
+  every start in 0..period {
     @is_open[start] == @can_be_crossed(bed, tide, draft, steps, start)
   }
 }
@@ -55,6 +55,23 @@ pub spec fn Crossing.is_impassable(
   steps: [Cell],
 ) -> Bool {
   every start in 0..period { not @can_be_crossed(bed, tide, draft, steps, start) }
+}
+
+pub proof fn is_true_on_any_tide(
+  one: Crossing,
+  bed: Bed,
+  tide: Tide,
+  draft: Draft,
+  steps: [Cell],
+  start: Int,
+) {
+  require one.has_true_times(bed, tide, draft, steps) and 0 <= one.from and one.to <= steps.size
+  require -farthest_tick <= start <= farthest_tick
+  claim one.is_open_at(start) == one.can_be_crossed(bed, tide, draft, steps, start)
+
+  prove every step in one.from..one.to {
+    tide.level(steps[step], start + step) == tide.level(steps[step], start.floor_mod(period) + step)
+  }
 }
 
 fn Crossing.new(bed: Bed, tide: Tide, draft: Draft, steps: [Cell], from: Int, to: Int) -> Crossing {

@@ -7,8 +7,9 @@
 // A survey is given the bed and the tide, and not the harbor, so it can't depend on any other ship.
 import ../rules/bed { Bed }
 import ../rules/grid { Cell }
-import ../rules/ship { Draft }
-import ../rules/tide { Tide, high_water, low_water, period }
+import ../rules/plan { Plan }
+import ../rules/ship { Draft, Ship, rests_in_deep_water }
+import ../rules/tide { Tide, farthest_tick, high_water, low_water, period }
 import ./crossing { Crossing }
 
 // Why a ship can't take its route. If there are several reasons, the first of these is given.
@@ -30,10 +31,19 @@ pub data Passage {
 
 pub type Departure = impossible | with_a_pause | nonstop
 
+// The passage has the right shoals and times for this sand, and is open if there's a way across.
+pub spec fn Passage.is_true_of(self, bed: Bed, tide: Tide, draft: Draft) -> Bool {
+  @steps.size >= 1
+    and crossing.are_the_shoals(@crossings, bed, draft, @steps)
+    and (every shoal in @crossings { shoal.has_true_times(bed, tide, draft, @steps) })
+    and (@obstacle is none)
+      == (crossing.is_deep(bed, draft, @steps[@steps.size - 1])
+        and every shoal in @crossings { shoal.is_open.has(true) })
+}
+
 pub fn survey(bed: Bed, tide: Tide, draft: Draft, take steps: List<Cell>) -> Passage {
   claim result.steps == old steps and not result.gives_way
-  claim crossing.are_the_shoals(result.crossings, bed, draft, result.steps)
-  claim every shoal in result.crossings { shoal.has_true_times(bed, tide, draft, result.steps) }
+  claim result.is_true_of(bed, tide, draft)
   spec end = result.steps[result.steps.size - 1]
   spec has_bar = any cell in result.steps { high_water - bed.height(cell) < draft }
   spec ends_shallow = low_water - bed.height(end) < draft
@@ -88,6 +98,12 @@ fn first_obstacle(bed: Bed, draft: Draft, steps: [Cell], crossings: [Crossing]) 
 }
 
 pub fn Passage.departure_at(self, tick: Int) -> Departure {
+  claim never panics
+  spec is_open = @obstacle is none
+  claim (result == :nonstop) == (is_open and every shoal in @crossings { shoal.is_open_at(tick) })
+  claim (result != :impossible)
+    == (is_open and (@crossings.is_empty() or @crossings[0].is_open_at(tick)))
+
   if @obstacle is not none { return :impossible }
   if @crossings.all(shoal => shoal.is_open_at(tick)) { return :nonstop }
   if @crossings[0].is_open_at(tick) { :with_a_pause } else { :impossible }
@@ -100,4 +116,41 @@ pub fn Passage.next_departure(self, now: Int) -> Int? {
   }
 
   none
+}
+
+// A ship that runs straight through has enough water just when its passage says that it can leave
+// without stopping. That counts every tide after it has arrived.
+pub proof fn nonstop_is_exact(passage: Passage, bed: Bed, tide: Tide, ship: Ship) {
+  require passage.is_true_of(bed, tide, ship.draft) and ship.plan.track == passage.steps
+  require 0 <= ship.plan.start <= farthest_tick
+
+  spec start = ship.plan.start
+  claim (passage.departure_at(start) == :nonstop) == ship.stays_afloat(bed, tide, start)
+
+  spec (draft, steps) = (ship.draft, passage.steps)
+  prove every shoal in passage.crossings {
+    shoal.is_open_at(start) == shoal.can_be_crossed(bed, tide, draft, steps, start)
+  } by {
+    crossing.is_true_on_any_tide(shoal, bed, tide, draft, steps, start)
+  }
+
+  if passage.departure_at(start) == :nonstop {
+    prove every tick: Int { tick < start or ship.floats_at(bed, tide, tick) } by {
+      if start <= tick < ship.plan.end() { prove ship.plan.cell_at(tick) == steps[tick - start] }
+    }
+  }
+
+  if ship.stays_afloat(bed, tide, start) {
+    prove every step in 0..steps.size { bed.depth(tide, steps[step], start + step) >= draft } by {
+      prove ship.floats_at(bed, tide, start + step)
+    }
+
+    rests_in_deep_water(ship, bed, tide, start)
+    prove every shoal in passage.crossings { shoal.is_open_at(start) }
+    prove every shoal in passage.crossings { shoal.is_open.has(true) }
+    prove ship.plan.destination() == steps[steps.size - 1]
+    prove crossing.is_deep(bed, draft, steps[steps.size - 1])
+    prove passage.obstacle is none
+    prove passage.departure_at(start) == :nonstop
+  }
 }

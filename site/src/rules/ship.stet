@@ -1,7 +1,7 @@
 // What it means for a ship to have enough water.
 import ./bed { Bed }
 import ./plan { Plan }
-import ./tide { Tide, period }
+import ./tide { Tide, falls_to_low_water, farthest_tick, low_water, period }
 
 // How much water a ship needs, in centimeters.
 pub type Draft = Int where 0 <= it <= 2000
@@ -39,6 +39,17 @@ pub proof fn horizon_is_enough(ship: Ship, tide: Tide, now: Int, tick: Int) {
   claim now <= ship.likeness(now, tick) < ship.horizon(now)
   claim ship.plan.cell_at(ship.likeness(now, tick)) == ship.plan.cell_at(tick)
   claim ship.keel(tide, ship.likeness(now, tick)) == ship.keel(tide, tick)
+}
+
+pub proof fn rests_in_deep_water(ship: Ship, bed: Bed, tide: Tide, now: Int) {
+  require ship.stays_afloat(bed, tide, now)
+    and 0 <= now <= farthest_tick
+    and ship.plan.start <= farthest_tick
+  claim low_water - bed.height(ship.plan.destination()) >= ship.draft
+
+  spec settled = max(now, ship.plan.end())
+  falls_to_low_water(tide, ship.plan.destination(), settled)
+  prove ship.floats_at(bed, tide, tide.next_low_water(ship.plan.destination(), settled))
 }
 
 pub fn Ship.has_enough_water(self, bed: Bed, tide: Tide, now: Int) -> Bool {

@@ -8,6 +8,9 @@ pub const period = 360
 pub const high_water = 200
 pub const low_water = -200
 
+// Proofs about times keep within this, so that they can add to them. It's billions of years away.
+pub const farthest_tick = 1 << 60
+
 pub type Level = Int where low_water <= it <= high_water
 
 // How many ticks high water takes to reach a cell from the open sea.
@@ -24,3 +27,19 @@ pub data Tide { lags: List<Lag> } where lags.size == grid.cell_count
 pub fn Tide.phase(self, cell: Cell, tick: Int) -> Int { (tick - @lags[cell]).floor_mod(period) }
 
 pub fn Tide.level(self, cell: Cell, tick: Int) -> Level { wave[@phase(cell, tick)] }
+
+// The build looks this up in the wave, so that proofs can rely on it.
+const has_its_full_range: Bool = wave[0] == high_water and wave[period / 2] == low_water
+
+// The next low water in a cell, from this tick on.
+pub spec fn Tide.next_low_water(self, cell: Cell, tick: Int) -> Int {
+  tick + (@lags[cell] + period / 2 - tick).floor_mod(period)
+}
+
+pub proof fn falls_to_low_water(tide: Tide, cell: Cell, tick: Int) {
+  require 0 <= tick <= Int.max_value() - period
+  claim tick <= tide.next_low_water(cell, tick) < tick + period
+  claim tide.level(cell, tide.next_low_water(cell, tick)) == low_water
+
+  prove has_its_full_range
+}
