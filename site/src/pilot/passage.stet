@@ -22,19 +22,22 @@ pub type Reason =
 pub data Obstacle { cell: Cell, reason: Reason }
 
 // `gives_way` says that the route leaves no room for oncoming ships, so the ship waits for them.
-pub data Passage {
-  steps: List<Cell>,
-  crossings: List<Crossing>,
-  obstacle: Obstacle?,
-  gives_way: Bool = false,
+pub type Passage {
+  pub readonly steps: List<Cell>,
+  pub readonly crossings: List<Crossing>,
+  pub readonly obstacle: Obstacle?,
+  pub readonly gives_way: Bool = false,
 }
+  claim @steps.size >= 1 and every shoal in @crossings { 0 <= shoal.from < shoal.to <= @steps.size }
+  claim every later in 0..@crossings.size {
+    every earlier in 0..later { @crossings[earlier].to < @crossings[later].from }
+  }
 
 pub type Departure = impossible | with_a_pause | nonstop
 
 // The passage has the right shoals and times for this sand, and is open if there's a way across.
 pub spec fn Passage.is_true_of(self, bed: Bed, tide: Tide, draft: Draft) -> Bool {
-  @steps.size >= 1
-    and crossing.are_the_shoals(@crossings, bed, draft, @steps)
+  crossing.are_the_shoals(@crossings, bed, draft, @steps)
     and (every shoal in @crossings { shoal.has_true_times(bed, tide, draft, @steps) })
     and (@obstacle is none)
       == (crossing.is_deep(bed, draft, @steps[@steps.size - 1])
@@ -96,6 +99,8 @@ fn first_obstacle(bed: Bed, draft: Draft, steps: [Cell], crossings: [Crossing]) 
   shut = try crossings.first_where(shoal => not shoal.is_open.has(true))
   Obstacle { cell: shut.shallowest(bed, steps), reason: :long_shoal }
 }
+
+pub fn Passage.giving_way(take self) -> Passage { Passage { ..self, gives_way: true } }
 
 pub fn Passage.departure_at(self, tick: Int) -> Departure {
   claim never panics

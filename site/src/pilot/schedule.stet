@@ -1,9 +1,12 @@
 // Turns a passage into a plan, by choosing where the ship will pause and for how long. The pilot
 // only proposes it: the harbor checks every tick of it before the ship may sail.
 import ../chart/places
+import ../rules/bed { Bed }
 import ../rules/grid { Cell }
 import ../rules/plan { Plan }
-import ../rules/tide { period }
+import ../rules/ship { Draft, Ship }
+import ../rules/tide { Tide, farthest_tick, period }
+import ./crossing { is_true_on_any_tide }
 import ./passage { Passage }
 
 // How many cells a ship likes to keep between itself and the next in line, or the next at anchor.
@@ -22,8 +25,75 @@ pub data Schedule { plan: Plan, pauses: List<Pause> }
 // The plans of the other ships that are under way, and the cells where they'll lie still.
 pub data Company { same_way: List<Plan> = [], oncoming: List<Plan> = [], anchored: List<Cell> = [] }
 
+// Whether no other ship is under way.
+pub spec fn Company.is_empty(self) -> Bool { @same_way.is_empty() and @oncoming.is_empty() }
+
+// The plan runs from one end of the route to the other, and is on a shoal only while that's open.
+pub spec fn keeps_to(plan: Plan, passage: Passage) -> Bool {
+  plan.track[0] == passage.steps[0]
+    and plan.destination() == passage.steps[passage.steps.size - 1]
+    and every k in 0..plan.track.size { may_be_in(plan.track[k], plan.start + k, passage) }
+}
+
+spec fn may_be_in(cell: Cell, tick: Int, passage: Passage) -> Bool {
+  any step in 0..passage.steps.size {
+    passage.steps[step] == cell and may_be_at(step, tick, passage)
+  }
+}
+
+spec fn may_be_at(step: Int, tick: Int, passage: Passage) -> Bool {
+  every shoal in passage.crossings {
+    if shoal.from <= step < shoal.to { shoal.is_open[(tick - step).floor_mod(period)] }
+  }
+}
+
+// Such a plan has enough water under way, in its pauses and after it ends, as long as the sand is
+// as it was surveyed.
+pub proof fn has_the_water(ship: Ship, passage: Passage, bed: Bed, tide: Tide) {
+  require keeps_to(ship.plan, passage) and passage.is_true_of(bed, tide, ship.draft)
+  require passage.obstacle is none and 0 <= ship.plan.start <= farthest_tick / 2
+  claim ship.stays_afloat(bed, tide, ship.plan.start)
+
+  spec plan = ship.plan
+  prove every tick: Int { tick < plan.start or ship.floats_at(bed, tide, tick) } by {
+    if plan.start <= tick < plan.end() {
+      prove may_be_in(plan.track[tick - plan.start], tick, passage)
+      floats_in(plan.cell_at(tick), tick, passage, bed, tide, ship.draft)
+    }
+  }
+}
+
+proof fn floats_in(cell: Cell, tick: Int, passage: Passage, bed: Bed, tide: Tide, draft: Draft) {
+  require may_be_in(cell, tick, passage) and passage.is_true_of(bed, tide, draft)
+  require 0 <= tick <= farthest_tick
+  claim bed.depth(tide, cell, tick) >= draft
+
+  prove every step in 0..passage.steps.size {
+    if may_be_at(step, tick, passage) { bed.depth(tide, passage.steps[step], tick) >= draft }
+  } by {
+    prove every shoal in passage.crossings {
+      if shoal.from <= step < shoal.to { bed.depth(tide, passage.steps[step], tick) >= draft }
+    } by {
+      is_true_on_any_tide(shoal, bed, tide, draft, passage.steps, tick - step)
+      prove shoal.can_be_crossed(bed, tide, draft, passage.steps, tick - step)
+    }
+  }
+}
+
 // It's none if the tide won't let the ship leave now, or it would be on top of another.
 pub fn leaving_now(passage: Passage, now: Int, company: Company) -> Schedule? {
+  spec on_dial = passage.departure_at(now)
+  claim if on_dial == :impossible { result is none }
+  claim if on_dial != :impossible and company.is_empty() { result is not none }
+  claim if result is some(chosen) { chosen.plan.start == now and keeps_to(chosen.plan, passage) }
+
+  // A dashed arc means a pause, and a solid one means none, unless it's for another ship.
+  claim if result is some(chosen) {
+    (if on_dial == :with_a_pause { not chosen.pauses.is_empty() })
+      and (if on_dial == :nonstop and company.is_empty() { chosen.pauses.is_empty() })
+      and (if chosen.pauses.is_empty() { chosen.plan.track == passage.steps })
+  }
+
   if passage.departure_at(now) == :impossible { return none }
   stops = stopping_places(passage, company)
   var track: List<Cell> = passage.steps[..stops[0]]
@@ -31,8 +101,20 @@ pub fn leaving_now(passage: Passage, now: Int, company: Company) -> Schedule? {
   can_wait = passage.departure_at(now + last_call) != :impossible
   if passage.gives_way and can_wait and not is_clear(track, now, company.oncoming) { return none }
 
+  prove every step in 0..stops[0] { may_be_at(step, now + step, passage) }
+
   var pauses = List<Pause>()
   for k in 1..stops.size {
+    invariant track.size >= 1 and track[0] == passage.steps[0]
+    invariant track[track.size - 1] == passage.steps[stops[k - 1] - 1]
+    invariant every at in 0..track.size { may_be_in(track[at], now + at, passage) }
+    invariant if pauses.is_empty() { track == passage.steps[..stops[k - 1]] }
+    invariant if pauses.is_empty() {
+      every done in 0..min(k, passage.crossings.size) { passage.crossings[done].is_open_at(now) }
+    }
+
+    invariant if on_dial == :nonstop and company.is_empty() { pauses.is_empty() }
+
     (stop, arrival) = (stops[k - 1], now + track.size)
     leg = passage.steps[stop..stops[k]]
     departure = next_chance(passage, k, stop, leg, arrival, company)
@@ -40,8 +122,16 @@ pub fn leaving_now(passage: Passage, now: Int, company: Company) -> Schedule? {
       pauses.push(Pause { cell: leg[0], from: arrival, to: departure, step: stop, crossing: k })
     }
 
+    prove every tick in arrival..departure { may_be_at(stop, tick, passage) }
     track.grow_by(departure - arrival, leg[0])
+    prove every at in 0..track.size { may_be_in(track[at], now + at, passage) }
+    prove every step in stop..stops[k] { may_be_at(step, departure + step - stop, passage) }
+    spec waited = track.size
     track.extend(leg)
+    prove every at in waited..track.size { may_be_in(track[at], now + at, passage) } by {
+      prove track[at] == passage.steps[stop + at - waited]
+      prove may_be_at(stop + at - waited, now + at, passage)
+    }
   }
 
   Schedule { plan: Plan.along(now, track) else panic("a route has no gaps"), pauses }
@@ -49,8 +139,14 @@ pub fn leaving_now(passage: Passage, now: Int, company: Company) -> Schedule? {
 
 // The step in each pool at which the ship would wait, and then the end of the route.
 fn stopping_places(passage: Passage, company: Company) -> List<Int> {
+  claim result.size == max(passage.crossings.size, 1)
+    and result[result.size - 1] == passage.steps.size
+  claim are_in_pools(result[..result.size - 1], passage)
+
   var stops = List<Int>()
   for k in 1..passage.crossings.size {
+    invariant stops.size == k - 1 and are_in_pools(stops, passage)
+
     (first, last) = (passage.crossings[k - 1].to, passage.crossings[k].from - 1)
     pool = List.filled_by(last - first + 1, offset => first + offset)
     best = pool.max_by(step => {
@@ -62,6 +158,12 @@ fn stopping_places(passage: Passage, company: Company) -> List<Int> {
   }
 
   stops + [passage.steps.size]
+}
+
+spec fn are_in_pools(stops: [Int], passage: Passage) -> Bool {
+  every k in 0..stops.size {
+    passage.crossings[k].to <= stops[k] < passage.crossings[k + 1].from
+  }
 }
 
 // The room between a cell and the nearest ship at anchor, in quarters of a cell.
@@ -81,6 +183,10 @@ fn next_chance(
   arrival: Int,
   company: Company,
 ) -> Int {
+  spec shoal = passage.crossings[crossing]
+  claim result >= arrival and shoal.is_open_at(result - stop)
+  claim if company.is_empty() and shoal.is_open_at(arrival - stop) { result == arrival }
+
   var opening = arrival
   while not passage.crossings[crossing].is_open_at(opening - stop) { opening += 1 }
 
@@ -94,6 +200,8 @@ fn next_chance(
 
 // Whether a ship that starts on these steps at this tick stays clear of those that are moving.
 fn is_clear(steps: [Cell], start: Int, others: [Plan]) -> Bool {
+  claim result or not others.is_empty()
+
   for plan in others {
     for step in 0..steps.size by 4 {
       other = plan.cell_at(start + step)

@@ -1,4 +1,3 @@
-import ../rules/ship { Ship }
 import ./passage { eastward_passage, harbor_with_bars }
 
 fn alone(passage: Passage, now: Int) -> Schedule {
@@ -32,7 +31,7 @@ test "a second ship leaves room for the first, under way and in the pool" {
 // The window is from tick 220 to 339.
 test "a ship that gives way lets an oncoming one by, but doesn't miss the tide for it" {
   steered = eastward_passage(harbor_with_bars([(40, 500)]))
-  passage = Passage { ..steered, gives_way: true }
+  passage = steered.giving_way()
   westward = passage.steps.reversed()
   early = Company { oncoming: [Plan.along(-30, westward) else panic("a route has no gaps")] }
   expect leaving_now(steered, 230, early) is not none

@@ -189,7 +189,7 @@ fn Traffic.survey(self, own: Voyage, from: Cell, harbor: Harbor) -> Passage {
     draft,
     route.find(harbor.bed, draft, from, goal, crowded),
   )
-  if detour.obstacle is none { detour } else { Passage { ..alone, gives_way: true } }
+  if detour.obstacle is none { detour } else { alone.giving_way() }
 }
 
 fn Traffic.company_for(self, own: Voyage, harbor: Harbor) -> Company {
