@@ -16,7 +16,12 @@ const shortest_pause = 14
 const ample_room: F32 = 3.5
 
 pub fn pull_aside(edit chosen: Schedule, draft: Draft, harbor: Harbor, company: Company) {
+  spec before = old chosen.plan
+  claim is_as_good(chosen.plan, before, draft, harbor)
+
   for edit pause in chosen.pauses {
+    invariant is_as_good(chosen.plan, before, draft, harbor)
+
     if pause.to - pause.from < shortest_pause { continue }
     for cell in roomiest_first(chosen.plan, pause, harbor, company) {
       plan = bent_toward(chosen.plan, pause, cell) else continue
@@ -25,6 +30,15 @@ pub fn pull_aside(edit chosen: Schedule, draft: Draft, harbor: Harbor, company: 
       break
     }
   }
+}
+
+// It has the same ends as the other plan, at the same times, and the water if the other had.
+pub spec fn is_as_good(plan: Plan, other: Plan, draft: Draft, harbor: Harbor) -> Bool {
+  plan.start == other.start
+    and plan.track.size == other.track.size
+    and plan.track[0] == other.track[0]
+    and plan.destination() == other.destination()
+    and (plan == other or Ship { draft, plan }.stays_afloat(harbor.bed, harbor.tide, harbor.now))
 }
 
 // The cells near a pause, in order of their room from the fairway, other ships and the banks.
@@ -55,6 +69,13 @@ fn roomiest_first(plan: Plan, pause: Pause, harbor: Harbor, company: Company) ->
 // The same plan, but edging over to this cell before the pause and back again after it. It's none
 // if that can't be done without a jump.
 fn bent_toward(plan: Plan, pause: Pause, target: Cell) -> Plan? {
+  claim if result is some(bent) {
+    bent.start == plan.start
+      and bent.track.size == plan.track.size
+      and bent.track[0] == plan.track[0]
+      and bent.destination() == plan.destination()
+  }
+
   (dx, dy) =
     (grid.column(target) - grid.column(pause.cell), grid.row(target) - grid.row(pause.cell))
   reach = max(max(dx.abs(), dy.abs()), 1)

@@ -58,14 +58,18 @@ pub fn Harbor.admit(edit self, id: ShipId, ship: Ship) -> Bool {
   not @fleet.has(id) and @enter(id, ship)
 }
 
-// Gives a ship that's at rest a new plan, which is checked at the draft that the harbor has for it.
-pub fn Harbor.clear_to_sail(edit self, id: ShipId, plan: Plan) -> Bool {
-  claim result
-    == ((old @fleet).get(id) is some(ship)
-      and not ship.plan.is_under_way(@now)
-      and ship.plan.cell_at(@now) == plan.cell_at(@now)
-      and Ship { ..ship, plan }.stays_afloat(@bed, @tide, @now))
+// The ship is at rest where the plan starts, and would have enough water at the draft that the
+// harbor has for it.
+pub spec fn Harbor.would_accept(self, id: ShipId, plan: Plan) -> Bool {
+  @fleet.get(id) is some(ship)
+    and not ship.plan.is_under_way(@now)
+    and ship.plan.cell_at(@now) == plan.cell_at(@now)
+    and Ship { ..ship, plan }.stays_afloat(@bed, @tide, @now)
+}
 
+// Gives a ship a new plan.
+pub fn Harbor.clear_to_sail(edit self, id: ShipId, plan: Plan) -> Bool {
+  claim result == (old self).would_accept(id, plan)
   claim if result {
     (old @fleet).get(id) is some(ship) and @differs_only_in(old self, id, Ship { ..ship, plan })
   } else {

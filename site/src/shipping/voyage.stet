@@ -2,14 +2,14 @@
 import ../chart/places
 import ../chart/ports { Port }
 import ../pilot/lay_by
-import ../pilot/passage { Passage }
+import ../pilot/passage { Passage, nonstop_is_exact }
 import ../pilot/schedule { Company, Pause }
 import ../rules/bed { Bed }
 import ../rules/grid { Cell }
 import ../rules/harbor { Harbor }
 import ../rules/plan { Plan }
 import ../rules/ship { Draft, Ship, ShipId }
-import ../rules/tide { period }
+import ../rules/tide { farthest_tick, period }
 import ./kinds { Kind }
 
 // A plan is filed this many ticks before the ship moves, and done with this many after it stops,
@@ -102,6 +102,46 @@ pub fn Voyage.note_survey(edit self, take passage: Passage, now: Int) {
   (@passage, @surveyed_at) = (passage, now)
 }
 
+// The ship lies at the start of this passage, which is true of the sand as it is now.
+pub spec fn Voyage.is_ready_for(self, passage: Passage, harbor: Harbor) -> Bool {
+  @is_waiting()
+    and 0 <= harbor.now <= farthest_tick / 4
+    and passage.is_true_of(harbor.bed, harbor.tide, @draft())
+    and harbor.fleet.get(@id) is some(ship)
+    and ship.draft == @draft()
+    and ship.plan.end() <= harbor.now
+    and ship.plan.destination() == passage.steps[0]
+}
+
+// A dial is solid at just the ticks for which the harbor would accept the nonstop plan.
+pub proof fn solid_arc_is_exact(own: Voyage, passage: Passage, harbor: Harbor, plan: Plan) {
+  require own.is_ready_for(passage, harbor)
+  require plan.track == passage.steps and harbor.now <= plan.start <= farthest_tick
+  claim (passage.departure_at(plan.start) == :nonstop) == harbor.would_accept(own.id, plan)
+
+  nonstop_is_exact(passage, harbor.bed, harbor.tide, Ship { draft: own.draft(), plan })
+  can_wait_for(own, passage, harbor, plan)
+}
+
+// The ship already floats where it lies, so the harbor only minds about what comes after it sets
+// out.
+proof fn can_wait_for(own: Voyage, passage: Passage, harbor: Harbor, plan: Plan) {
+  require own.is_ready_for(passage, harbor)
+  require plan.track[0] == passage.steps[0] and harbor.now <= plan.start <= farthest_tick
+
+  spec sailing = Ship { draft: own.draft(), plan }
+  claim harbor.would_accept(own.id, plan)
+    == sailing.stays_afloat(harbor.bed, harbor.tide, plan.start)
+
+  if harbor.fleet.get(own.id) is some(lying) {
+    prove every tick in harbor.now..plan.start {
+      sailing.floats_at(harbor.bed, harbor.tide, tick)
+    } by {
+      prove lying.floats_at(harbor.bed, harbor.tide, tick)
+    }
+  }
+}
+
 // Returns true if the tide is right, the way is clear, and the harbor accepts the plan.
 pub fn Voyage.try_to_sail(edit self, edit harbor: Harbor, company: Company) -> Bool {
   claim self == Voyage { ..old self, pauses: @pauses }
@@ -114,9 +154,32 @@ pub fn Voyage.try_to_sail(edit self, edit harbor: Harbor, company: Company) -> B
   claim if result and @stage == :approaching { not (old harbor).fleet.has(@id) }
   claim if result and (@stage == :approaching or @is_known_to(old harbor)) { @is_known_to(harbor) }
 
+  // A ship sails only while the bead is on an arc. Then the harbor never refuses it, whether the
+  // arc is solid or dashed, so only another ship or moved sand can hold it back.
+  spec start = old harbor.now + notice
+  claim if result {
+    @passage is some(way) and way.departure_at(start) != :impossible
+  }
+
+  claim if @passage is some(way) and (old self).is_ready_for(way, old harbor) {
+    result == (schedule.leaving_now(way, start, company) is not none)
+      and (if company.is_empty() { result == (way.departure_at(start) != :impossible) })
+  }
+
   passage = @passage else return false
   var chosen = schedule.leaving_now(passage, harbor.now + notice, company) else return false
+  spec straight = chosen.plan
   lay_by.pull_aside(edit chosen, @draft(), harbor, company)
+  prove if @is_ready_for(passage, harbor) { harbor.would_accept(@id, chosen.plan) } by {
+    schedule.has_the_water(
+      Ship { draft: @draft(), plan: straight },
+      passage,
+      harbor.bed,
+      harbor.tide,
+    )
+    can_wait_for(self, passage, harbor, chosen.plan)
+  }
+
   is_accepted = if @stage == :approaching {
     harbor.admit(@id, Ship { draft: @draft(), plan: chosen.plan })
   } else {
