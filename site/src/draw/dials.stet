@@ -1,7 +1,7 @@
 // The dial round a waiting ship. One turn is one tide, with high water at sea at the top, and a
 // white bead goes round with the time. The ship can leave while the bead is on one of its arcs.
 import shading { Rgb, Vec2, saturate, white }
-import ../pilot/passage { Departure, Passage }
+import ../pilot/passage { Passage }
 import ../rules/tide { period }
 import ../shipping/voyage { Voyage, notice }
 import ../world { World }
@@ -11,16 +11,58 @@ import ./ships
 // The ticks `from..from + length` of the tide, which may run on past its end.
 data Window { from: Int, length: Int }
 
-fn windows(is_open: fn(Int) -> Bool) -> List<Window> {
-  var found = List<Window>()
-  for from in 0..period {
-    if not is_open(from) or is_open(from - 1) { continue }
-    var length = 1
-    while is_open(from + length) { length += 1 }
-    found.push(Window { from, length })
+spec fn Window.has(self, tick: Int) -> Bool {
+  @from <= tick < @from + @length or @from <= tick + period < @from + @length
+}
+
+// Each run of open ticks. One that runs over the top of the dial is a single window.
+fn windows(is_open: [Bool]) -> List<Window> {
+  require is_open.size == period
+  claim every tick in 0..period {
+    is_open[tick] == any window in result { window.has(tick) }
   }
 
-  if found.is_empty() and is_open(0) { [Window { from: 0, length: period }] } else { found }
+  claim every window in result { 0 <= window.from < period and window.length >= 1 }
+
+  var found = List<Window>()
+  for tick in 0..period {
+    invariant every window in found { 0 <= window.from < window.from + window.length <= tick }
+    invariant every past in 0..tick {
+      is_open[past] == any window in found { window.has(past) }
+    }
+
+    if not is_open[tick] { continue }
+    if found.last() is some(last) and last.from + last.length == tick {
+      found[found.size - 1].length += 1
+    } else {
+      found.push(Window { from: tick, length: 1 })
+    }
+  }
+
+  if found.size < 2 { return found }
+  (first, last) = (found[0], found[found.size - 1])
+  if first.from > 0 or last.from + last.length < period { return found }
+  found[1..found.size - 1] + [Window { from: last.from, length: last.length + first.length }]
+}
+
+// The windows that are drawn round a waiting ship.
+data Arcs { solid: List<Window>, dashed: List<Window> }
+
+// Solid arcs are for passages that need no stop, and dashed ones for those that pause in a pool.
+fn arcs_for(passage: Passage) -> Arcs {
+  claim every tick in 0..period {
+    (any window in result.solid { window.has(tick) }) == (passage.departure_at(tick) == :nonstop)
+  }
+
+  claim every tick in 0..period {
+    (any window in result.dashed { window.has(tick) })
+      == (passage.departure_at(tick) == :with_a_pause)
+  }
+
+  Arcs {
+    solid: windows(List.filled_by(period, tick => passage.departure_at(tick) == :nonstop)),
+    dashed: windows(List.filled_by(period, tick => passage.departure_at(tick) == :with_a_pause)),
+  }
 }
 
 pub fn radius_for(voyage: Voyage) -> F32 { voyage.kind.length / 2 + 1.15 }
@@ -42,16 +84,14 @@ fn Face.arc(self, window: Window, is_dashed: Bool) -> Mark {
   }
 }
 
-// Solid arcs are for passages that need no stop, and dashed ones for those that pause in a pool.
 fn Face.departures(self, passage: Passage) -> List<Mark> {
   if passage.obstacle is not none {
     rim = Mark { center: @center, radius: @radius, width: 0.16, color: marks.warning.opaque() }
     return [rim] + marks.target(marks.on_circle(@center, @radius, 0))
   }
 
-  pausing = windows(tick => passage.departure_at(tick) == Departure.with_a_pause)
-  nonstop = windows(tick => passage.departure_at(tick) == Departure.nonstop)
-  pausing.map(window => @arc(window, true)) + nonstop.map(window => @arc(window, false))
+  arcs = arcs_for(passage)
+  arcs.dashed.map(window => @arc(window, true)) + arcs.solid.map(window => @arc(window, false))
 }
 
 fn Face.with_hand(self, arcs: [Mark], time: F64) -> List<Mark> {
@@ -86,12 +126,7 @@ pub fn dial(world: World, voyage: Voyage) -> List<Mark> {
   pause = voyage.pause_at(world.harbor.now) else return []
   ticks_from_ends = min(world.time() - F64(pause.from), F64(pause.to) - world.time())
   face = Face { center, radius, color, strength: saturate(F32(ticks_from_ends) / 4) }
-  onward = windows(tick => passage.crossings[pause.crossing].is_open_at(tick - pause.step))
+  shoal = passage.crossings[pause.crossing]
+  onward = windows(List.filled_by(period, tick => shoal.is_open_at(tick - pause.step)))
   face.with_hand(onward.map(window => face.arc(window, false)), world.time())
-}
-
-test "a window that spans the top of the dial is one arc" {
-  expect windows(tick => (tick + 10).floor_mod(period) < 30) == [Window { from: 350, length: 30 }]
-  expect windows(_ => true) == [Window { from: 0, length: period }]
-  expect windows(_ => false).is_empty()
 }

@@ -159,3 +159,8 @@ pub proof fn nonstop_is_exact(passage: Passage, bed: Bed, tide: Tide, ship: Ship
     prove passage.departure_at(start) == :nonstop
   }
 }
+
+// One turn of a dial serves for every tide.
+pub proof fn is_the_same_each_tide(passage: Passage, tick: Int) {
+  claim passage.departure_at(tick) == passage.departure_at(tick.floor_mod(period))
+}
