@@ -216,6 +216,12 @@ fn Traffic.advance(edit self, k: Int, edit harbor: Harbor) {
   claim @agrees_with(harbor)
 
   now = harbor.now
+
+  // Its survey may be old, since the pilot is shared, so a ship gets another before it gives up.
+  if @voyages[k].stage == :anchored and @voyages[k].is_out_of_patience(now) {
+    @survey_for(k, harbor)
+  }
+
   has_arrived = now >= @voyages[k].plan(harbor).end() + notice
   match @voyages[k].stage {
     :anchored if @voyages[k].is_out_of_patience(now) => @give_up(k, now)

@@ -1,4 +1,5 @@
 import ../chart/estuary
+import ../pilot/passage { harbor_with_bars }
 import ../rules/tide { period }
 
 fn run(edit traffic: Traffic, edit harbor: Harbor, ticks: Int, watch: fn(Traffic, Harbor)) {
@@ -45,6 +46,42 @@ test "a ship that's too deep for its port never sets out for it, and in the end 
 
   expect stages == Set.of([Stage.anchored, Stage.giving_up, Stage.leaving])
     and not harbor.fleet.has(too_deep)
+}
+
+// A coaster that has been barred since tick 0 by a wall across the sea, one tick before it gives
+// up.
+fn behind_a_wall() -> (Traffic, Harbor) {
+  var harbor = harbor_with_bars([(40, 100)])
+  own = Voyage {
+    id: 99,
+    kind: :coaster,
+    port: :marram,
+    berth: 60,
+    anchorage: 20,
+    stage: :anchored,
+    stage_since: 0,
+  }
+
+  expect harbor.admit(own.id, Ship { draft: 420, plan: Plan.resting(own.anchorage) })
+  var traffic = Traffic { trades: Port.all.map(trade.first_trade), voyages: [own], next_id: 100 }
+  traffic.survey_for_all(harbor)
+  for _ in 0..2 * period - 2 { harbor.tick() }
+  run(edit traffic, edit harbor, 1, (seen, _) => { expect seen.voyages[0].stage == :anchored })
+  (traffic, harbor)
+}
+
+test "a ship with no way in gives up after just two tides" {
+  var (traffic, harbor) = behind_a_wall()
+  run(edit traffic, edit harbor, 1, (seen, _) => { expect seen.voyages[0].stage == :giving_up })
+}
+
+test "a ship doesn't give up if another way in has been dug since its last survey" {
+  var (traffic, harbor) = behind_a_wall()
+  expect harbor.scoop(60 * grid.width + 40, 900) == 900
+  traffic.review_obstacles(harbor)
+  run(edit traffic, edit harbor, 1, (seen, _) => {
+    expect seen.voyages[0].stage != :giving_up and seen.voyages[0].barred_since is none
+  })
 }
 
 // Some ships come the other way, over the rest of a route from this many 256ths along it.
