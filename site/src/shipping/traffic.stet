@@ -9,6 +9,7 @@ import ../rules/grid { Cell }
 import ../rules/harbor { Harbor }
 import ../rules/plan { Plan }
 import ../rules/ship { Ship, ShipId }
+import ./barring
 import ./kinds { Kind }
 import ./trade { Trade }
 import ./voyage { Stage, Voyage, notice }
@@ -141,6 +142,15 @@ fn Traffic.survey_for_one(edit self, harbor: Harbor) {
 }
 
 pub fn Traffic.survey_for_all(edit self, harbor: Harbor) {
+  claim @voyages.size == old @voyages.size
+  claim every k, before in old @voyages {
+    if before.is_waiting() {
+      barring.is_surveyed(@voyages[k], before, harbor)
+    } else {
+      @voyages[k] == before
+    }
+  }
+
   claim if (old self).agrees_with(harbor) { @agrees_with(harbor) }
 
   for k in 0..@voyages.size {
@@ -151,6 +161,8 @@ pub fn Traffic.survey_for_all(edit self, harbor: Harbor) {
 // Keeps each barred ship's reason true when sand has moved. Sounding its route again is cheap, and
 // the pilot only searches afresh if that has opened.
 pub fn Traffic.review_obstacles(edit self, harbor: Harbor) {
+  claim @voyages.size == old @voyages.size
+  claim every k, before in old @voyages { barring.is_reviewed(@voyages[k], before, harbor) }
   claim if (old self).agrees_with(harbor) { @agrees_with(harbor) }
 
   for k in 0..@voyages.size {
@@ -162,6 +174,10 @@ pub fn Traffic.review_obstacles(edit self, harbor: Harbor) {
 }
 
 fn Traffic.survey_for(edit self, k: Int, harbor: Harbor) {
+  claim @voyages == (old @voyages).with_item_at(k, @voyages[k])
+  claim barring.is_surveyed(@voyages[k], old @voyages[k], harbor)
+  claim @voyages[k].passage is some(kept)
+    and kept.is_true_of(harbor.bed, harbor.tide, @voyages[k].draft())
   claim if (old self).agrees_with(harbor) { @agrees_with(harbor) }
 
   surveyed = @survey(@voyages[k], @voyages[k].plan(harbor).destination(), harbor)
@@ -171,8 +187,8 @@ fn Traffic.survey_for(edit self, k: Int, harbor: Harbor) {
 // A ship steers round the others. If that would leave it no tide to sail on, it gives way instead.
 fn Traffic.survey(self, own: Voyage, from: Cell, harbor: Harbor) -> Passage {
   // Whatever the other ships do, it's barred just as it would be if the pilot ignored them.
-  spec way_alone = route.find(harbor.bed, own.draft(), from, own.goal(harbor.bed))
-  claim result.obstacle == passage.survey(harbor.bed, harbor.tide, own.draft(), way_alone).obstacle
+  claim result.obstacle == barring.obstacle_alone(own, from, harbor.bed, harbor.tide)
+  claim result.is_true_of(harbor.bed, harbor.tide, own.draft())
 
   (draft, goal) = (own.draft(), own.goal(harbor.bed))
   alone = passage.survey(harbor.bed, harbor.tide, draft, route.find(harbor.bed, draft, from, goal))
