@@ -32,6 +32,11 @@ pub spec fn Harbor.has_same_estuary(self, before: Harbor) -> Bool {
   @tide == before.tide and @bed.floor == before.bed.floor and @bed.supply == before.bed.supply
 }
 
+// Only the ships can have changed.
+pub spec fn Harbor.has_same_water(self, before: Harbor) -> Bool {
+  @bed == before.bed and @tide == before.tide and @now == before.now
+}
+
 pub fn Harbor.new(take bed: Bed, take tide: Tide) -> Harbor {
   claim result.bed == bed and result.tide == tide and result.fleet.is_empty()
 
@@ -122,8 +127,7 @@ fn Harbor.enter(edit self, id: ShipId, take ship: Ship) -> Bool {
 // This id now has that ship, or none, and all else is as it was.
 pub spec fn Harbor.differs_only_in(self, before: Harbor, id: ShipId, ship: Ship?) -> Bool {
   @fleet.get(id) == ship
-    and @bed == before.bed
-    and @now == before.now
+    and @has_same_water(before)
     and every other: ShipId { other == id or @fleet.get(other) == before.fleet.get(other) }
 }
 

@@ -8,17 +8,22 @@ import ../rules/harbor { Harbor }
 import ../rules/tide { Tide, period }
 import ./voyage { Voyage }
 
-// What would bar the ship in an empty estuary. Nothing here can see the fleet.
-pub spec fn obstacle_alone(own: Voyage, from: Cell, bed: Bed, tide: Tide) -> Obstacle? {
+// What would bar the ship in an empty estuary. Nothing here can see the fleet. Only claims call it,
+// but it isn't a spec function, since one of those would have to show that the search ends.
+pub fn obstacle_alone(own: Voyage, from: Cell, bed: Bed, tide: Tide) -> Obstacle? {
   passage.survey(bed, tide, own.draft(), route.find(bed, own.draft(), from, own.goal(bed))).obstacle
 }
 
-// The voyage has a new survey that found this, and its time toward giving up goes by that alone.
+// The time toward giving up runs from the first of an unbroken series of barred surveys.
+spec fn barred_since(before: Voyage, obstacle: Obstacle?, now: Int) -> Int? {
+  if obstacle is none { none } else { some(before.barred_since else now) }
+}
+
+// The voyage has a new survey that found this, and is otherwise as it was.
 pub spec fn has_found(after: Voyage, before: Voyage, obstacle: Obstacle?, now: Int) -> Bool {
   after.passage is some(kept)
     and kept.obstacle == obstacle
-    and after.barred_since
-      == (if obstacle is none { none } else { some(before.barred_since else now) })
+    and after.barred_since == barred_since(before, obstacle, now)
     and after == Voyage {
       ..before,
       passage: after.passage,
@@ -48,4 +53,43 @@ pub spec fn is_reviewed(after: Voyage, before: Voyage, harbor: Harbor) -> Bool {
   } else {
     after == Voyage { ..before, passage: again }
   }
+}
+
+// What one tick may do to a voyage, where `obstacle` is what would bar it in an empty estuary.
+pub spec fn follows_from(after: Voyage, before: Voyage, obstacle: Obstacle?, now: Int) -> Bool {
+  is_overdue = before.barred_since is some(since) and now - since >= 2 * period
+  gives_up = after.stage == :giving_up and before.stage != :giving_up
+  has_fair_target = not after.is_barred()
+    or after.passage == before.passage
+    or (before.is_waiting() and after.passage?.obstacle == obstacle)
+  has_fair_time = after.barred_since == before.barred_since
+    or (before.is_waiting() and after.barred_since == barred_since(before, obstacle, now))
+  after.id == before.id
+    and after.kind == before.kind
+    and has_fair_target
+    and has_fair_time
+    and gives_up == (before.stage == :anchored and is_overdue and obstacle is not none)
+}
+
+// A survey earlier in the same tick makes no difference to that.
+pub proof fn follows_a_survey(after: Voyage, surveyed: Voyage, before: Voyage, harbor: Harbor) {
+  require surveyed == before or (before.is_waiting() and is_surveyed(surveyed, before, harbor))
+  require follows_from(after, surveyed, obstacle_now(surveyed, harbor), harbor.now)
+  claim follows_from(after, before, obstacle_now(before, harbor), harbor.now)
+
+  prove obstacle_now(surveyed, harbor) == obstacle_now(before, harbor)
+}
+
+pub spec fn follows_from_one_of(after: Voyage, voyages: [Voyage], harbor: Harbor) -> Bool {
+  any before in voyages {
+    follows_from(after, before, obstacle_now(before, harbor), harbor.now)
+  }
+}
+
+// A ship that has just been called in isn't barred, and has no time counted against it.
+pub spec fn is_newcomer(own: Voyage, harbor: Harbor) -> Bool {
+  not harbor.fleet.has(own.id)
+    and not own.is_barred()
+    and own.barred_since is none
+    and own.stage != :giving_up
 }

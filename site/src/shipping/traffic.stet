@@ -72,14 +72,54 @@ pub fn Traffic.find(self, id: ShipId) -> read Voyage? {
 
 pub fn Traffic.step(edit self, edit harbor: Harbor) {
   proved require @agrees_with(harbor)
-  claim @agrees_with(harbor)
+  claim @agrees_with(harbor) and harbor.has_same_water(old harbor)
 
+  // Whatever the other ships do, none of them bars a ship, or makes it give up.
+  claim every own in @voyages {
+    barring.is_newcomer(own, old harbor)
+      or barring.follows_from_one_of(own, old @voyages, old harbor)
+  }
+
+  spec (voyages, at_first) = (@voyages, harbor)
   if harbor.now % ticks_between_calls == 0 { @call_a_ship(edit harbor) }
-  @survey_for_one(harbor)
-  for k in reverse 0..@voyages.size {
-    invariant @agrees_with(harbor)
+  spec (called, with_newcomer) = (@voyages, harbor)
+  prove every k, own in called {
+    if k < voyages.size {
+      own == voyages[k]
+        and barring.obstacle_now(own, with_newcomer) == barring.obstacle_now(own, at_first)
+    } else {
+      own.stage == :approaching and barring.is_newcomer(own, at_first)
+    }
+  }
 
-    @advance(k, edit harbor)
+  @survey_for_one(harbor)
+  spec surveyed = @voyages
+  @advance_all(edit harbor)
+  prove every own in @voyages {
+    barring.is_newcomer(own, at_first) or barring.follows_from_one_of(own, voyages, at_first)
+  } by {
+    prove every k in 0..surveyed.size {
+      if barring.follows_from(
+        own,
+        surveyed[k],
+        barring.obstacle_now(surveyed[k], with_newcomer),
+        harbor.now,
+      ) {
+        barring.is_newcomer(own, at_first) or barring.follows_from_one_of(own, voyages, at_first)
+      }
+    } by {
+      barring.follows_a_survey(own, surveyed[k], called[k], with_newcomer)
+      if k < voyages.size {
+        prove barring.follows_from(
+          own,
+          voyages[k],
+          barring.obstacle_now(voyages[k], at_first),
+          harbor.now,
+        )
+      } else {
+        prove barring.is_newcomer(own, at_first)
+      }
+    }
   }
 }
 
@@ -119,6 +159,12 @@ pub fn Traffic.is_queuing(self, own: Voyage) -> Bool {
 fn Traffic.call_a_ship(edit self, edit harbor: Harbor) {
   proved require @agrees_with(harbor)
   claim @agrees_with(harbor)
+  claim (@voyages == old @voyages and identical(harbor, old harbor))
+    or (@voyages.last() is some(called)
+      and @voyages == old @voyages + [called]
+      and called.stage == :approaching
+      and barring.is_newcomer(called, old harbor)
+      and harbor.differs_only_in(old harbor, called.id, harbor.fleet.get(called.id)))
 
   port = Port.all[harbor.now / ticks_between_calls % Port.all.size]
   var newcomer =
@@ -132,8 +178,18 @@ fn Traffic.call_a_ship(edit self, edit harbor: Harbor) {
 
 // A survey is the costliest thing in a tick, so the ship whose survey is oldest gets the only one.
 fn Traffic.survey_for_one(edit self, harbor: Harbor) {
+  claim @voyages.size == old @voyages.size
+  claim every k, before in old @voyages {
+    @voyages[k] == before
+      or (before.is_waiting() and barring.is_surveyed(@voyages[k], before, harbor))
+  }
+
+  claim if (old self).agrees_with(harbor) { @agrees_with(harbor) }
+
   var oldest: Int? = none, greatest_age = survey_life - 1
   for k, waiting in @voyages {
+    invariant if oldest is some(found) { 0 <= found < k and @voyages[found].is_waiting() }
+
     age = if waiting.surveyed_at is some(tick) { harbor.now - tick } else { Int.max_value() }
     if waiting.is_waiting() and age > greatest_age { (oldest, greatest_age) = (k, age) }
   }
@@ -227,9 +283,44 @@ fn Traffic.company_for(self, own: Voyage, harbor: Harbor) -> Company {
 
 // ## Each ship's stages
 
+fn Traffic.advance_all(edit self, edit harbor: Harbor) {
+  proved require @agrees_with(harbor)
+  claim @agrees_with(harbor) and harbor.has_same_water(old harbor)
+  claim every own in @voyages { barring.follows_from_one_of(own, old @voyages, old harbor) }
+
+  spec (voyages, at_first) = (@voyages, harbor)
+  for k in reverse 0..@voyages.size {
+    invariant @agrees_with(harbor) and harbor.has_same_water(at_first) and k <= @voyages.size
+    invariant every left in 0..k {
+      @voyages[left] == voyages[left]
+        and harbor.fleet.get(voyages[left].id) == at_first.fleet.get(voyages[left].id)
+    }
+
+    invariant every done in k..@voyages.size {
+      barring.follows_from_one_of(@voyages[done], voyages, at_first)
+    }
+
+    prove barring.obstacle_now(@voyages[k], harbor) == barring.obstacle_now(voyages[k], at_first)
+    @advance(k, edit harbor)
+  }
+}
+
 fn Traffic.advance(edit self, k: Int, edit harbor: Harbor) {
   proved require @agrees_with(harbor)
+  spec before = old @voyages[k]
   claim @agrees_with(harbor)
+  claim harbor.differs_only_in(old harbor, before.id, harbor.fleet.get(before.id))
+  claim if harbor.fleet.has(before.id) {
+    @voyages == (old @voyages).with_item_at(k, @voyages[k])
+      and barring.follows_from(
+        @voyages[k],
+        before,
+        barring.obstacle_now(before, old harbor),
+        harbor.now,
+      )
+  } else {
+    @voyages == (old @voyages)[..k] + (old @voyages)[k + 1..]
+  }
 
   now = harbor.now
 

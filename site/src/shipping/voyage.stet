@@ -67,6 +67,8 @@ pub fn Voyage.is_seaward(self) -> Bool { @stage is :moored | :outbound | :giving
 pub fn Voyage.holds_berth(self) -> Bool { @stage is :inbound | :unloading | :moored }
 pub fn Voyage.is_offshore(self) -> Bool { @stage is :approaching | :anchored | :giving_up }
 
+pub fn Voyage.is_barred(self) -> Bool { @passage?.obstacle is not none }
+
 pub fn Voyage.is_out_of_patience(self, now: Int) -> Bool {
   @barred_since is some(since) and now - since >= patience
 }
