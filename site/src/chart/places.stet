@@ -14,21 +14,35 @@ pub fn cell_under(at: Vec2) -> Cell? {
 
 // The cells whose centers are within this distance of a point.
 pub fn cells_around(at: Vec2, radius: F32) -> List<Cell> {
+  claim are_in_order(result)
+
   var cells = List<Cell>()
   for y in (at.y - radius).to_int_clamped(0, grid.height)..=(at.y + radius).to_int_clamped(
     0,
     grid.height,
   ) {
+    invariant are_in_order(cells) and every cell in cells { cell < y * grid.width }
+
     for x in (at.x - radius).to_int_clamped(0, grid.width)..=(at.x + radius).to_int_clamped(
       0,
       grid.width,
     ) {
+      invariant are_in_order(cells)
+      invariant every cell in cells { cell < y * grid.width + min(x, grid.width) }
+
       cell = grid.cell_at(x, y) else continue
       if (center(cell) - at).length() <= radius { cells.push(cell) }
     }
   }
 
   cells
+}
+
+// So no cell comes twice.
+pub spec fn are_in_order(cells: [Cell]) -> Bool {
+  every later in 0..cells.size {
+    every earlier in 0..later { cells[earlier] < cells[later] }
+  }
 }
 
 expect cell_under(center(777)) == 777 and cell_under(vec2(-0.5, 3)) is none

@@ -2,7 +2,7 @@
 // whatever it does.
 import shading { Vec2, saturate }
 import ../chart/places
-import ../rules/bed { Grains, hopper_capacity }
+import ../rules/bed { Bed, Grains, hopper_capacity }
 import ../rules/grid { Cell }
 import ../rules/harbor { Harbor }
 import ../rules/ship { ShipId }
@@ -42,6 +42,19 @@ fn grains(amount: F32, most: Int) -> Grains {
 }
 
 pub fn stroke(edit harbor: Harbor, tool: Tool, at: Vec2) -> Outcome {
+  claim identical(harbor.fleet, old harbor.fleet) and harbor.now == old harbor.now
+  claim harbor.has_same_estuary(old harbor)
+
+  // A stroke that's refused, or comes to nothing, moves no sand in any cell.
+  claim if result != :moved_sand { harbor.bed == old harbor.bed }
+  claim if result == :moved_sand {
+    if tool == :scoop {
+      harbor.bed.hopper > old harbor.bed.hopper
+    } else {
+      harbor.bed.hopper < old harbor.bed.hopper
+    }
+  }
+
   match tool {
     :scoop => scoop(edit harbor, at)
     :dump => dump(edit harbor, at)
@@ -50,9 +63,20 @@ pub fn stroke(edit harbor: Harbor, tool: Tool, at: Vec2) -> Outcome {
 
 // It bites hardest where the sand is highest, which leaves a smooth channel and not a row of pits.
 fn scoop(edit harbor: Harbor, at: Vec2) -> Outcome {
+  claim result is not :would_ground(_)
+  claim if result == :moved_sand {
+    harbor.bed.hopper > old harbor.bed.hopper
+  } else {
+    harbor.bed == old harbor.bed
+  }
+
   if harbor.bed.hopper == hopper_capacity { return :hopper_full }
   var lifted = 0
+  spec before = harbor.bed
   for (cell, share) in shares(:scoop, at) {
+    invariant lifted >= 0 and harbor.bed.hopper == before.hopper + lifted
+    invariant lifted > 0 or harbor.bed == before
+
     above_cut = harbor.bed.height(cell) - deepest_cut
     lifted += harbor.scoop(cell, grains(share * saturate(0.15 + F32(above_cut) / 800), above_cut))
   }
@@ -60,18 +84,59 @@ fn scoop(edit harbor: Harbor, at: Vec2) -> Outcome {
   if lifted > 0 { :moved_sand } else { :no_sand }
 }
 
+// What a stroke would put in each cell, if the hopper had enough.
+fn heaps_at(at: Vec2, bed: Bed) -> List<(Cell, Grains)> {
+  claim every later in 0..result.size {
+    every earlier in 0..later { result[earlier].0 != result[later].0 }
+  }
+
+  shares(:dump, at).map(((cell, share)) => (cell, grains(share, highest_heap - bed.height(cell))))
+}
+
 // If any cell's share would ground a ship, the whole stroke is refused. Otherwise walls of sand
 // would rise on both sides of a track that's one cell wide.
 fn dump(edit harbor: Harbor, at: Vec2) -> Outcome {
+  spec shared_out = heaps_at(at, old harbor.bed)
+  claim match result {
+    :would_ground(id) => identical(harbor, old harbor)
+      and any (cell, amount) in shared_out { harbor.would_ground(id, cell, amount) }
+    :hopper_empty => old harbor.bed.hopper == 0
+    else => every (cell, amount) in shared_out {
+      every id: ShipId { not (old harbor).would_ground(id, cell, amount) }
+    }
+  }
+
+  claim if result == :moved_sand {
+    harbor.bed.hopper < old harbor.bed.hopper
+  } else {
+    harbor.bed == old harbor.bed
+  }
+
   if harbor.bed.hopper == 0 { return :hopper_empty }
-  heaps = shares(:dump, at)
-    .map(((cell, share)) => (cell, grains(share, highest_heap - harbor.bed.height(cell))))
+  heaps = heaps_at(at, harbor.bed)
   for (cell, amount) in heaps {
     if harbor.ship_in_the_way(cell, amount) is some(id) { return :would_ground(id) }
   }
 
   before = harbor.bed.hopper
-  for (cell, amount) in heaps {
+  spec at_first = harbor
+  for k, (cell, amount) in heaps {
+    invariant identical(harbor.fleet, at_first.fleet)
+      and harbor.now == at_first.now
+      and harbor.has_same_estuary(at_first)
+    invariant every left in k..heaps.size {
+      harbor.bed.sand[heaps[left].0] == at_first.bed.sand[heaps[left].0]
+    }
+
+    invariant harbor.bed.hopper < before or harbor.bed == at_first.bed
+
+    // Each cell was checked above, and comes only once.
+    prove every id: ShipId {
+      not harbor.would_ground(id, cell, min(amount, harbor.bed.hopper))
+    } by {
+      prove not at_first.would_ground(id, cell, amount)
+    }
+
     if harbor.dump(cell, min(amount, harbor.bed.hopper)) is :would_ground(id) {
       return :would_ground(id)
     }

@@ -42,3 +42,14 @@ test "a heap stops rising, all of it, when it comes to a ship's keel" {
   expect work(edit harbor, :dump, vec2(50.5, 50.5)) == :would_ground(4)
   expect height_at(harbor, 50, 50) == -904 and height_at(harbor, 51, 50) < -904
 }
+
+test "a stroke is refused whole for a ship near its rim, and not for one that's just outside it" {
+  (row, outcome) = each((53, Outcome.would_ground(4)), (55, Outcome.moved_sand))
+  var harbor = harbor_with_bars([])
+  _ = work(edit harbor, :scoop, vec2(5, 90))
+  expect harbor.admit(4, Ship { draft: 800, plan: Plan.resting(Cell(row * grid.width + 50)) })
+
+  before = copy harbor.bed
+  expect stroke(edit harbor, :dump, vec2(50.5, 50.5)) == outcome
+  expect (harbor.bed == before) == (outcome != :moved_sand)
+}
