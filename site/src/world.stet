@@ -29,7 +29,12 @@ pub type World {
 }
   // Nothing that the world does makes or loses a grain of sand.
   claim @harbor.bed.sand.sum() + @harbor.bed.hopper == @sand_at_first
-  claim @traffic.agrees_with(@harbor)
+  claim @traffic.agrees_with(@harbor) and @traffic.has_true_targets(@harbor)
+  // The painter is told whenever sand has moved.
+  claim every method {
+    @bed_version > old @bed_version
+      or (@bed_version == old @bed_version and @harbor.bed == old @harbor.bed)
+  }
   claim every method {
     @sand_at_first == old @sand_at_first and @harbor.has_same_estuary(old @harbor)
   }
@@ -84,18 +89,16 @@ fn World.tick(edit self) {
   @harbor.tick()
   @traffic.step(edit @harbor)
   if @harbor.now % currents.ticks_between_sweeps == 0 and @currents.sweep(edit @harbor) {
-    @note_moved_sand()
+    @bed_version += 1
+    @traffic.review_obstacles(@harbor)
   }
-}
-
-fn World.note_moved_sand(edit self) {
-  @bed_version += 1
-  @traffic.review_obstacles(@harbor)
 }
 
 // The dredger goes by the clock on the wall, so it works while the tide is paused.
 pub fn World.dredge_for(edit self, seconds: F64) {
-  if @dredger.work(edit @harbor, seconds) { @note_moved_sand() }
+  if not @dredger.work(edit @harbor, seconds) { return }
+  @bed_version += 1
+  @traffic.review_obstacles(@harbor)
 }
 
 // The pilots look again at once, so that the dials show what the work has done.

@@ -157,9 +157,13 @@ spec fn covers(stretches: [(Int, Int)], bed: Bed, draft: Draft, steps: [Cell], e
   }
 }
 
+pub spec fn Crossing.is_shallowest_at(self, cell: Cell, bed: Bed, steps: [Cell]) -> Bool {
+  (any step in @from..@to { steps[step] == cell })
+    and every step in @from..@to { bed.height(steps[step]) <= bed.height(cell) }
+}
+
 pub fn Crossing.shallowest(self, bed: Bed, steps: [Cell]) -> Cell {
-  claim any step in @from..@to { steps[step] == result }
-  claim every step in @from..@to { bed.height(steps[step]) <= bed.height(result) }
+  claim @is_shallowest_at(result, bed, steps)
 
   steps[@from..@to].max_by(cell => bed.height(cell)) else panic("a crossing isn't empty")
 }

@@ -44,44 +44,49 @@ pub spec fn Passage.is_true_of(self, bed: Bed, tide: Tide, draft: Draft) -> Bool
         and every shoal in @crossings { shoal.is_open.has(true) })
 }
 
-pub fn survey(bed: Bed, tide: Tide, draft: Draft, take steps: List<Cell>) -> Passage {
-  claim result.steps == old steps and not result.gives_way
-  claim result.is_true_of(bed, tide, draft)
-  spec end = result.steps[result.steps.size - 1]
-  spec has_bar = any cell in result.steps { high_water - bed.height(cell) < draft }
-  spec ends_shallow = low_water - bed.height(end) < draft
-  spec too_long = any shoal in result.crossings {
-    shoal.is_impassable(bed, tide, draft, result.steps)
-  }
-
-  // The reason is the first that applies.
-  claim match result.obstacle?.reason {
+// The reason is the first that applies.
+spec fn Passage.has_first_reason(self, bed: Bed, tide: Tide, draft: Draft) -> Bool {
+  has_bar = any cell in @steps { high_water - bed.height(cell) < draft }
+  ends_shallow = low_water - bed.height(@steps[@steps.size - 1]) < draft
+  too_long = any shoal in @crossings { shoal.is_impassable(bed, tide, draft, @steps) }
+  match @obstacle?.reason {
     some(:bar) => has_bar
     some(:shallow_end) => not has_bar and ends_shallow
     some(:long_shoal) => not has_bar and not ends_shallow and too_long
     none => not has_bar and not ends_shallow and not too_long
   }
+}
 
-  // Nobody is sent to dig at a place that isn't in the way.
-  claim if result.obstacle is some(Obstacle { cell, reason }) {
-    match reason {
-      :bar => result.steps.has(cell) and every tick: Int { bed.depth(tide, cell, tick) < draft }
-      :shallow_end => cell == end
-      :long_shoal => any shoal in result.crossings {
-        shoal.is_impassable(bed, tide, draft, result.steps)
-          and crossing.is_one_shoal(shoal.from, shoal.to, bed, draft, result.steps)
-          and cell == shoal.shallowest(bed, result.steps)
+// Nobody is sent to dig at a place that isn't in the way. Of several bars, the first is marked.
+spec fn Passage.marks_the_place(self, bed: Bed, tide: Tide, draft: Draft) -> Bool {
+  Obstacle { cell, reason } = @obstacle else return true
+  match reason {
+    :bar => @steps.has(cell)
+      and (every tick: Int { bed.depth(tide, cell, tick) < draft })
+      and any shoal in @crossings {
+        shoal.is_shallowest_at(cell, bed, @steps)
+          and every step in 0..shoal.from { high_water - bed.height(@steps[step]) >= draft }
       }
+    :shallow_end => cell == @steps[@steps.size - 1]
+    :long_shoal => any shoal in @crossings {
+      shoal.is_impassable(bed, tide, draft, @steps)
+        and crossing.is_one_shoal(shoal.from, shoal.to, bed, draft, @steps)
+        and shoal.is_shallowest_at(cell, bed, @steps)
     }
   }
+}
 
-  // Of several bars, the first is marked, at its shallowest.
-  claim if result.obstacle is some(Obstacle { cell, reason: :bar }) {
-    any shoal in result.crossings {
-      cell == shoal.shallowest(bed, result.steps)
-        and every step in 0..shoal.from { high_water - bed.height(result.steps[step]) >= draft }
-    }
-  }
+pub spec fn Passage.has_true_target(self, bed: Bed, tide: Tide, draft: Draft) -> Bool {
+  opaque
+  @has_first_reason(bed, tide, draft) and @marks_the_place(bed, tide, draft)
+}
+
+pub fn survey(bed: Bed, tide: Tide, draft: Draft, take steps: List<Cell>) -> Passage {
+  claim result.steps == old steps and not result.gives_way
+  claim result.is_true_of(bed, tide, draft)
+  claim result.has_first_reason(bed, tide, draft)
+  claim result.marks_the_place(bed, tide, draft)
+  claim result.has_true_target(bed, tide, draft)
 
   crossings = crossing.all_along(bed, tide, draft, steps)
   Passage { obstacle: first_obstacle(bed, draft, steps, crossings), steps, crossings }
@@ -116,6 +121,12 @@ pub fn Passage.departure_at(self, tick: Int) -> Departure {
 
 // The ticks until the ship could next set out.
 pub fn Passage.next_departure(self, now: Int) -> Int? {
+  spec within = result else period
+  claim every wait in 0..within { @departure_at(now + wait) == :impossible }
+  claim if result is some(wait) {
+    0 <= wait < period and @departure_at(now + wait) != :impossible
+  }
+
   for wait in 0..period {
     if @departure_at(now + wait) != :impossible { return wait }
   }

@@ -17,8 +17,13 @@ pub fn Currents.new(harbor: Harbor) -> Currents { Currents { natural_sand: harbo
 
 // Returns true if any sand moved.
 pub fn Currents.sweep(self, edit harbor: Harbor) -> Bool {
+  claim result or identical(harbor, old harbor)
+  claim harbor.bed.hopper == old harbor.bed.hopper
+
   var has_moved = false
   for cell in 0..grid.cell_count {
+    invariant has_moved or identical(harbor, old harbor)
+
     (x, y) = (grid.column(cell), grid.row(cell))
     if grid.cell_at(x + 1, y) is some(east) and @even_out(edit harbor, cell, east) {
       has_moved = true

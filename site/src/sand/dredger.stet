@@ -49,6 +49,9 @@ pub fn Dredger.refused_for(self) -> ShipId? {
 
 // Returns true if it moved any sand.
 pub fn Dredger.work(edit self, edit harbor: Harbor, seconds: F64) -> Bool {
+  claim result == (harbor.bed != old harbor.bed)
+  claim identical(harbor.fleet, old harbor.fleet) and harbor.has_same_estuary(old harbor)
+
   (some(tool), some(at)) = (@working, @at) else {
     @idle_seconds += seconds
     if @idle_seconds > seconds_remembered { @outcome = none }
@@ -62,7 +65,15 @@ pub fn Dredger.work(edit self, edit harbor: Harbor, seconds: F64) -> Bool {
 
   // The strokes are spread along the pointer's path, so that a quick drag leaves no gaps.
   (from, hopper_before) = (@stroked_at, harbor.bed.hopper)
-  for k in 1..=count {
+  for k in 1..count + 1 {
+    invariant identical(harbor.fleet, old harbor.fleet) and harbor.has_same_estuary(old harbor)
+    invariant harbor.bed == old harbor.bed
+      or (if tool == :scoop {
+        harbor.bed.hopper > hopper_before
+      } else {
+        harbor.bed.hopper < hopper_before
+      })
+
     @stroked_at = from.mix(at, F32(k) / F32(count))
     @stroke(edit harbor, tool)
   }

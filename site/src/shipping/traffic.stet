@@ -37,6 +37,10 @@ pub spec fn Traffic.agrees_with(self, harbor: Harbor) -> Bool {
     }
 }
 
+pub spec fn Traffic.has_true_targets(self, harbor: Harbor) -> Bool {
+  every own in @voyages { own.has_true_target(harbor.bed, harbor.tide) }
+}
+
 // The ships that are at anchor when the page opens. The last is too deep for its port, so that
 // there's something to dredge for.
 const first_fleet: List<(Port, Kind)> = [
@@ -48,11 +52,13 @@ const first_fleet: List<(Port, Kind)> = [
 
 pub fn Traffic.new(edit harbor: Harbor) -> Traffic {
   proved require harbor.fleet.is_empty()
-  claim result.agrees_with(harbor) and harbor.bed == old harbor.bed
+  claim result.agrees_with(harbor) and harbor.has_same_water(old harbor)
+  claim every own in result.voyages { own.passage is none and own.barred_since is none }
 
   var traffic = Traffic { trades: Port.all.map(trade.first_trade) }
   for (port, kind) in first_fleet {
-    invariant traffic.agrees_with(harbor) and harbor.bed == old harbor.bed
+    invariant traffic.agrees_with(harbor) and harbor.has_same_water(old harbor)
+    invariant every own in traffic.voyages { own.passage is none and own.barred_since is none }
 
     voyage = traffic.book(port, kind, :anchored, harbor.now) else continue
     ship = Ship { draft: kind.laden, plan: Plan.resting(voyage.anchorage) }
@@ -73,6 +79,7 @@ pub fn Traffic.find(self, id: ShipId) -> read Voyage? {
 pub fn Traffic.step(edit self, edit harbor: Harbor) {
   proved require @agrees_with(harbor)
   claim @agrees_with(harbor) and harbor.has_same_water(old harbor)
+  claim if (old self).has_true_targets(old harbor) { @has_true_targets(harbor) }
 
   // Whatever the other ships do, none of them bars a ship, or makes it give up.
   claim every own in @voyages {
@@ -178,6 +185,7 @@ fn Traffic.call_a_ship(edit self, edit harbor: Harbor) {
 
 // A survey is the costliest thing in a tick, so the ship whose survey is oldest gets the only one.
 fn Traffic.survey_for_one(edit self, harbor: Harbor) {
+  claim if (old self).has_true_targets(harbor) { @has_true_targets(harbor) }
   claim @voyages.size == old @voyages.size
   claim every k, before in old @voyages {
     @voyages[k] == before
@@ -198,6 +206,7 @@ fn Traffic.survey_for_one(edit self, harbor: Harbor) {
 }
 
 pub fn Traffic.survey_for_all(edit self, harbor: Harbor) {
+  claim if (old self).has_true_targets(harbor) { @has_true_targets(harbor) }
   claim @voyages.size == old @voyages.size
   claim every k, before in old @voyages {
     if before.is_waiting() {
@@ -219,9 +228,12 @@ pub fn Traffic.survey_for_all(edit self, harbor: Harbor) {
 pub fn Traffic.review_obstacles(edit self, harbor: Harbor) {
   claim @voyages.size == old @voyages.size
   claim every k, before in old @voyages { barring.is_reviewed(@voyages[k], before, harbor) }
+  claim @has_true_targets(harbor)
   claim if (old self).agrees_with(harbor) { @agrees_with(harbor) }
 
   for k in 0..@voyages.size {
+    invariant every done in 0..k { @voyages[done].has_true_target(harbor.bed, harbor.tide) }
+
     before = @voyages[k].passage else continue
     if before.obstacle is none { continue }
     after = passage.survey(harbor.bed, harbor.tide, @voyages[k].draft(), before.steps)
@@ -234,6 +246,7 @@ fn Traffic.survey_for(edit self, k: Int, harbor: Harbor) {
   claim barring.is_surveyed(@voyages[k], old @voyages[k], harbor)
   claim @voyages[k].passage is some(kept)
     and kept.is_true_of(harbor.bed, harbor.tide, @voyages[k].draft())
+  claim @voyages[k].has_true_target(harbor.bed, harbor.tide)
   claim if (old self).agrees_with(harbor) { @agrees_with(harbor) }
 
   surveyed = @survey(@voyages[k], @voyages[k].plan(harbor).destination(), harbor)
@@ -245,6 +258,7 @@ fn Traffic.survey(self, own: Voyage, from: Cell, harbor: Harbor) -> Passage {
   // Whatever the other ships do, it's barred just as it would be if the pilot ignored them.
   claim result.obstacle == barring.obstacle_alone(own, from, harbor.bed, harbor.tide)
   claim result.is_true_of(harbor.bed, harbor.tide, own.draft())
+  claim result.obstacle is none or result.has_true_target(harbor.bed, harbor.tide, own.draft())
 
   (draft, goal) = (own.draft(), own.goal(harbor.bed))
   alone = passage.survey(harbor.bed, harbor.tide, draft, route.find(harbor.bed, draft, from, goal))
@@ -287,10 +301,12 @@ fn Traffic.advance_all(edit self, edit harbor: Harbor) {
   proved require @agrees_with(harbor)
   claim @agrees_with(harbor) and harbor.has_same_water(old harbor)
   claim every own in @voyages { barring.follows_from_one_of(own, old @voyages, old harbor) }
+  claim if (old self).has_true_targets(old harbor) { @has_true_targets(harbor) }
 
   spec (voyages, at_first) = (@voyages, harbor)
   for k in reverse 0..@voyages.size {
     invariant @agrees_with(harbor) and harbor.has_same_water(at_first) and k <= @voyages.size
+    invariant if (old self).has_true_targets(at_first) { @has_true_targets(harbor) }
     invariant every left in 0..k {
       @voyages[left] == voyages[left]
         and harbor.fleet.get(voyages[left].id) == at_first.fleet.get(voyages[left].id)
@@ -308,6 +324,7 @@ fn Traffic.advance_all(edit self, edit harbor: Harbor) {
 fn Traffic.advance(edit self, k: Int, edit harbor: Harbor) {
   proved require @agrees_with(harbor)
   spec before = old @voyages[k]
+  claim if (old self).has_true_targets(old harbor) { @has_true_targets(harbor) }
   claim @agrees_with(harbor)
   claim harbor.differs_only_in(old harbor, before.id, harbor.fleet.get(before.id))
   claim if harbor.fleet.has(before.id) {

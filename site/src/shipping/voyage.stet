@@ -9,7 +9,7 @@ import ../rules/grid { Cell }
 import ../rules/harbor { Harbor }
 import ../rules/plan { Plan }
 import ../rules/ship { Draft, Ship, ShipId }
-import ../rules/tide { farthest_tick, period }
+import ../rules/tide { Tide, farthest_tick, period }
 import ./kinds { Kind }
 
 // A plan is filed this many ticks before the ship moves, and done with this many after it stops,
@@ -68,6 +68,11 @@ pub fn Voyage.holds_berth(self) -> Bool { @stage is :inbound | :unloading | :moo
 pub fn Voyage.is_offshore(self) -> Bool { @stage is :approaching | :anchored | :giving_up }
 
 pub fn Voyage.is_barred(self) -> Bool { @passage?.obstacle is not none }
+
+// If the ship has a target, then its place and its reason are true of this sand.
+pub spec fn Voyage.has_true_target(self, bed: Bed, tide: Tide) -> Bool {
+  if @passage is some(way) and way.obstacle is not none { way.has_true_target(bed, tide, @draft()) }
+}
 
 pub fn Voyage.is_out_of_patience(self, now: Int) -> Bool {
   @barred_since is some(since) and now - since >= patience
