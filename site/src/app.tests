@@ -1,8 +1,8 @@
 import shading { Vec2, direction, vec2 }
-import test_tabs { BrowserTab, TestColor, becomes_true, css, open_blank_tab, open_tab, wait }
+import test_tabs { BrowserTab, becomes_true, css, open_blank_tab, open_tab, wait }
 import ./chart/places
 import ./looking {
-  color, color_of_place, draw, hold, is_grass, is_open_water, is_red, is_sand, is_water,
+  brightness, color, color_of_place, draw, hold, is_grass, is_open_water, is_red, is_sand, is_water,
   open_estuary, open_in, point, twin_after,
 }
 import ./rules/plan { Plan }
@@ -150,8 +150,6 @@ test "the pointer digs a pond in a bank, and the load makes an island in the sha
   draw(tab)
   expect is_sand(color(tab, 124, 66))
 }
-
-fn brightness(seen: TestColor) -> Int { seen.r + seen.g + seen.b }
 
 test "night darkens the fields, and lights the lamps on the quay" {
   set_time_limit(8m)

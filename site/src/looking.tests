@@ -33,6 +33,7 @@ pub fn color(tab: BrowserTab, x: F64, y: F64) -> TestColor {
   tab.color_at(css("canvas"), x * pixels_per_cell, y * pixels_per_cell)
 }
 
+pub fn brightness(seen: TestColor) -> Int { seen.r + seen.g + seen.b }
 pub fn is_water(seen: TestColor) -> Bool { seen.b > seen.r + 20 }
 pub fn is_open_water(seen: TestColor) -> Bool { seen.b > seen.r + 40 and seen.g > seen.r + 40 }
 pub fn is_sand(seen: TestColor) -> Bool { seen.r > 150 and seen.r > seen.g and seen.g > seen.b }
