@@ -58,6 +58,10 @@ const right_button = 2
 
 fn place_of(event: PointerEvent) -> Vec2 { @lens.to_chart(vec2(F32(event.x), F32(event.y))) }
 
+fn tool_for(event: PointerEvent, chosen: Tool) -> Tool {
+  if event.button == right_button or event.shift { chosen.other() } else { chosen }
+}
+
 pub fn press(event: PointerEvent) {
   @pointers.press(event)
   at = place_of(event)
@@ -69,8 +73,7 @@ pub fn press(event: PointerEvent) {
     return
   }
 
-  chosen = @world.dredger.tool
-  tool = if event.button == right_button or event.shift { chosen.other() } else { chosen }
+  tool = tool_for(event, @world.dredger.tool)
 
   // A first finger waits a moment, in case it's the start of a pinch.
   @world.dredger.press(at, tool, delay: if event.touch { 0.12 } else { 0.0 })
