@@ -49,9 +49,7 @@ pub proof fn floats_as_its_kind(world: World, k: Int, tick: Int) {
     and world.harbor.depth(ship.plan.cell_at(tick), tick)
       >= (if has_landed_cargo { own.kind.light } else { own.kind.laden })
 
-  prove own.is_known_to(world.harbor)
   if world.harbor.fleet.get(own.id) is some(ship) {
-    prove ship.stays_afloat(world.harbor.bed, world.harbor.tide, world.harbor.now)
     prove ship.floats_at(world.harbor.bed, world.harbor.tide, tick)
   }
 }

@@ -21,13 +21,10 @@ pub fn cells_around(at: Vec2, radius: F32) -> List<Cell> {
     0,
     grid.height,
   ) {
-    invariant are_in_order(cells) and every cell in cells { cell < y * grid.width }
-
     for x in (at.x - radius).to_int_clamped(0, grid.width)..=(at.x + radius).to_int_clamped(
       0,
       grid.width,
     ) {
-      invariant are_in_order(cells)
       invariant every cell in cells { cell < y * grid.width + min(x, grid.width) }
 
       cell = grid.cell_at(x, y) else continue

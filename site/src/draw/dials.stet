@@ -27,9 +27,6 @@ fn windows(is_open: [Bool]) -> List<Window> {
   var found = List<Window>()
   for tick in 0..period {
     invariant every window in found { 0 <= window.from < window.from + window.length <= tick }
-    invariant every past in 0..tick {
-      is_open[past] == any window in found { window.has(past) }
-    }
 
     if not is_open[tick] { continue }
     if found.last() is some(last) and last.from + last.length == tick {

@@ -68,10 +68,6 @@ pub proof fn is_true_on_any_tide(
   require one.has_true_times(bed, tide, draft, steps) and 0 <= one.from and one.to <= steps.size
   require -farthest_tick <= start <= farthest_tick
   claim one.is_open_at(start) == one.can_be_crossed(bed, tide, draft, steps, start)
-
-  prove every step in one.from..one.to {
-    tide.level(steps[step], start + step) == tide.level(steps[step], start.floor_mod(period) + step)
-  }
 }
 
 fn Crossing.new(bed: Bed, tide: Tide, draft: Draft, steps: [Cell], from: Int, to: Int) -> Crossing {

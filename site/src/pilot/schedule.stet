@@ -6,7 +6,6 @@ import ../rules/grid { Cell }
 import ../rules/plan { Plan }
 import ../rules/ship { Draft, Ship }
 import ../rules/tide { Tide, farthest_tick, period }
-import ./crossing { is_true_on_any_tide }
 import ./passage { Passage }
 
 // How many cells a ship likes to keep between itself and the next in line, or the next at anchor.
@@ -57,7 +56,6 @@ pub proof fn has_the_water(ship: Ship, passage: Passage, bed: Bed, tide: Tide) {
   spec plan = ship.plan
   prove every tick: Int { tick < plan.start or ship.floats_at(bed, tide, tick) } by {
     if plan.start <= tick < plan.end() {
-      prove may_be_in(plan.track[tick - plan.start], tick, passage)
       floats_in(plan.cell_at(tick), tick, passage, bed, tide, ship.draft)
     }
   }
@@ -67,17 +65,6 @@ proof fn floats_in(cell: Cell, tick: Int, passage: Passage, bed: Bed, tide: Tide
   require may_be_in(cell, tick, passage) and passage.is_true_of(bed, tide, draft)
   require 0 <= tick <= farthest_tick
   claim bed.depth(tide, cell, tick) >= draft
-
-  prove every step in 0..passage.steps.size {
-    if may_be_at(step, tick, passage) { bed.depth(tide, passage.steps[step], tick) >= draft }
-  } by {
-    prove every shoal in passage.crossings {
-      if shoal.from <= step < shoal.to { bed.depth(tide, passage.steps[step], tick) >= draft }
-    } by {
-      is_true_on_any_tide(shoal, bed, tide, draft, passage.steps, tick - step)
-      prove shoal.can_be_crossed(bed, tide, draft, passage.steps, tick - step)
-    }
-  }
 }
 
 // It's none if the tide won't let the ship leave now, or it would be on top of another.
@@ -101,19 +88,15 @@ pub fn leaving_now(passage: Passage, now: Int, company: Company) -> Schedule? {
   can_wait = passage.departure_at(now + last_call) != :impossible
   if passage.gives_way and can_wait and not is_clear(track, now, company.oncoming) { return none }
 
-  prove every step in 0..stops[0] { may_be_at(step, now + step, passage) }
-
   var pauses = List<Pause>()
   for k in 1..stops.size {
-    invariant track.size >= 1 and track[0] == passage.steps[0]
-    invariant track[track.size - 1] == passage.steps[stops[k - 1] - 1]
+    // So far, the ship is only ever in a pool or on a shoal that's open.
     invariant every at in 0..track.size { may_be_in(track[at], now + at, passage) }
+    invariant track[track.size - 1] == passage.steps[stops[k - 1] - 1]
     invariant if pauses.is_empty() { track == passage.steps[..stops[k - 1]] }
     invariant if pauses.is_empty() {
       every done in 0..min(k, passage.crossings.size) { passage.crossings[done].is_open_at(now) }
     }
-
-    invariant if on_dial == :nonstop and company.is_empty() { pauses.is_empty() }
 
     (stop, arrival) = (stops[k - 1], now + track.size)
     leg = passage.steps[stop..stops[k]]
@@ -122,16 +105,8 @@ pub fn leaving_now(passage: Passage, now: Int, company: Company) -> Schedule? {
       pauses.push(Pause { cell: leg[0], from: arrival, to: departure, step: stop, crossing: k })
     }
 
-    prove every tick in arrival..departure { may_be_at(stop, tick, passage) }
     track.grow_by(departure - arrival, leg[0])
-    prove every at in 0..track.size { may_be_in(track[at], now + at, passage) }
-    prove every step in stop..stops[k] { may_be_at(step, departure + step - stop, passage) }
-    spec waited = track.size
     track.extend(leg)
-    prove every at in waited..track.size { may_be_in(track[at], now + at, passage) } by {
-      prove track[at] == passage.steps[stop + at - waited]
-      prove may_be_at(stop + at - waited, now + at, passage)
-    }
   }
 
   Schedule { plan: Plan.along(now, track) else panic("a route has no gaps"), pauses }
@@ -145,8 +120,6 @@ fn stopping_places(passage: Passage, company: Company) -> List<Int> {
 
   var stops = List<Int>()
   for k in 1..passage.crossings.size {
-    invariant stops.size == k - 1 and are_in_pools(stops, passage)
-
     (first, last) = (passage.crossings[k - 1].to, passage.crossings[k].from - 1)
     pool = List.filled_by(last - first + 1, offset => first + offset)
     best = pool.max_by(step => {

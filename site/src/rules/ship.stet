@@ -47,6 +47,7 @@ pub proof fn rests_in_deep_water(ship: Ship, bed: Bed, tide: Tide, now: Int) {
     and ship.plan.start <= farthest_tick
   claim low_water - bed.height(ship.plan.destination()) >= ship.draft
 
+  // It will be lying there at the first low water after it arrives.
   spec settled = max(now, ship.plan.end())
   falls_to_low_water(tide, ship.plan.destination(), settled)
   prove ship.floats_at(bed, tide, tide.next_low_water(ship.plan.destination(), settled))

@@ -22,8 +22,6 @@ pub fn Currents.sweep(self, edit harbor: Harbor) -> Bool {
 
   var has_moved = false
   for cell in 0..grid.cell_count {
-    invariant has_moved or identical(harbor, old harbor)
-
     (x, y) = (grid.column(cell), grid.row(cell))
     if grid.cell_at(x + 1, y) is some(east) and @even_out(edit harbor, cell, east) {
       has_moved = true

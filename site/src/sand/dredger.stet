@@ -66,7 +66,6 @@ pub fn Dredger.work(edit self, edit harbor: Harbor, seconds: F64) -> Bool {
   // The strokes are spread along the pointer's path, so that a quick drag leaves no gaps.
   (from, hopper_before) = (@stroked_at, harbor.bed.hopper)
   for k in 1..count + 1 {
-    invariant identical(harbor.fleet, old harbor.fleet) and harbor.has_same_estuary(old harbor)
     invariant harbor.bed == old harbor.bed
       or (if tool == :scoop {
         harbor.bed.hopper > hopper_before

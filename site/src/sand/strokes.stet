@@ -74,7 +74,6 @@ fn scoop(edit harbor: Harbor, at: Vec2) -> Outcome {
   var lifted = 0
   spec before = harbor.bed
   for (cell, share) in shares(:scoop, at) {
-    invariant lifted >= 0 and harbor.bed.hopper == before.hopper + lifted
     invariant lifted > 0 or harbor.bed == before
 
     above_cut = harbor.bed.height(cell) - deepest_cut

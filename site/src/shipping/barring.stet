@@ -76,8 +76,6 @@ pub proof fn follows_a_survey(after: Voyage, surveyed: Voyage, before: Voyage, h
   require surveyed == before or (before.is_waiting() and is_surveyed(surveyed, before, harbor))
   require follows_from(after, surveyed, obstacle_now(surveyed, harbor), harbor.now)
   claim follows_from(after, before, obstacle_now(before, harbor), harbor.now)
-
-  prove obstacle_now(surveyed, harbor) == obstacle_now(before, harbor)
 }
 
 pub spec fn follows_from_one_of(after: Voyage, voyages: [Voyage], harbor: Harbor) -> Bool {

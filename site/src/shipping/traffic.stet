@@ -362,6 +362,13 @@ fn Traffic.advance(edit self, k: Int, edit harbor: Harbor) {
 }
 
 fn Traffic.sail_if_able(edit self, k: Int, next: Stage, edit harbor: Harbor) {
+  spec before = old @voyages[k]
+  claim if (old self).agrees_with(old harbor)
+      and before.is_waiting()
+      and Voyage { ..before, stage: next }.draft() == before.draft() {
+    @agrees_with(harbor)
+  }
+
   if @voyages[k].passage?.departure_at(harbor.now + notice) is none | some(:impossible) { return }
   if @is_queuing(@voyages[k]) { return }
   company = @company_for(@voyages[k], harbor)
@@ -375,6 +382,9 @@ fn Traffic.give_up(edit self, k: Int, now: Int) {
 }
 
 fn Traffic.finish_unloading(edit self, k: Int, edit harbor: Harbor) {
+  proved require @agrees_with(harbor)
+  claim @agrees_with(harbor)
+
   edit own = @voyages[k]
   if not harbor.lighten(own.id, own.kind.light) { panic("a ship in its berth has arrived") }
   own.begin(:moored, harbor.now)
@@ -382,5 +392,9 @@ fn Traffic.finish_unloading(edit self, k: Int, edit harbor: Harbor) {
 }
 
 fn Traffic.see_off(edit self, k: Int, edit harbor: Harbor) {
+  proved require @agrees_with(harbor)
+  claim @agrees_with(harbor) and harbor.differs_only_in(old harbor, old @voyages[k].id, none)
+  claim @voyages == (old @voyages)[..k] + (old @voyages)[k + 1..]
+
   if not harbor.dismiss(@voyages.remove(k).id) { panic("a ship at the sea's edge has arrived") }
 }

@@ -139,14 +139,6 @@ proof fn can_wait_for(own: Voyage, passage: Passage, harbor: Harbor, plan: Plan)
   spec sailing = Ship { draft: own.draft(), plan }
   claim harbor.would_accept(own.id, plan)
     == sailing.stays_afloat(harbor.bed, harbor.tide, plan.start)
-
-  if harbor.fleet.get(own.id) is some(lying) {
-    prove every tick in harbor.now..plan.start {
-      sailing.floats_at(harbor.bed, harbor.tide, tick)
-    } by {
-      prove lying.floats_at(harbor.bed, harbor.tide, tick)
-    }
-  }
 }
 
 // Returns true if the tide is right, the way is clear, and the harbor accepts the plan.
