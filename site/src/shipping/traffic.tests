@@ -32,6 +32,28 @@ test "left alone, every port gets ships, some pause in pools, and no berth is gi
   expect paused.size >= 2 and departed.size >= 20
 }
 
+// The proofs say what a survey finds, and not how soon it comes or that its route starts at the
+// ship.
+test "each waiting ship has a recent survey, from where it lies to where it's going" {
+  set_time_limit(2m)
+  var harbor = estuary.new_harbor()
+  var traffic = Traffic(edit harbor)
+  run(edit traffic, edit harbor, 3 * period, (seen, water) => {
+    for v in seen.voyages.filter(ship => ship.is_waiting()) {
+      expect v.plan(water).end() <= water.now
+      way = v.passage else {
+        expect water.now - v.stage_since <= first_fleet.size
+        continue
+      }
+
+      // That's six seconds.
+      expect v.surveyed_at is some(tick) and water.now - tick <= 48
+      expect way.steps[0] == v.plan(water).cell_at(water.now)
+        and way.steps.last() == v.goal(water.bed)
+    }
+  })
+}
+
 test "a ship that's too deep for its port never sets out for it, and in the end goes away" {
   set_time_limit(2m)
   var harbor = estuary.new_harbor()
