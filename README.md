@@ -8,8 +8,8 @@ A wide estuary, drawn in the browser by WebGPU and written in Stet. High water r
 
 ## What you can do
 - **Read the dials.** One turn of the ring round a waiting ship is one tide, and the bead is now. On a solid arc it can sail without stopping, and on a dashed one it can sail but will pause in a pool. A dim dial is waiting for its berth. A red target means that the ship is barred, and another marks where to dig: a bar that's too shallow, a berth that's too shallow, or a shoal that's too long.
-- **Dredge.** Drag to scoop sand into the hopper, and drag somewhere else to dump it. The tool changes when the hopper is full or empty, and the right button uses the other one. You can deepen a bar, dig a pool, cut a new channel, build an island or shut a port.
-- **Live with it.** The currents slowly fill a cut, and sooner if its sand lies beside it. A port that lands a deeper ship is sent more like it, and its town grows with its cargo. A ship with no way in gives up after two tides.
+- **Dredge.** Drag to scoop sand into the hopper, and drag somewhere else to dump it. The tool changes when the hopper is full or empty, and the right button or Shift uses the other one. You can deepen a bar, dig a pool, cut a new channel, build an island or shut a port.
+- **Live with it.** The currents slowly fill a cut, and sooner if its sand lies beside it. A port that lands a deeper ship is sent more like it, and its town grows with its cargo. A ship with no way in gives up after two tides, if one last survey finds none.
 - **Watch.** Point at a ship, or touch it, for its route and its prospects. The colored line is the edge of the water that's deep enough for it just now, or for the kind that's chosen at the top. Scroll or pinch to zoom. P pauses, F hurries, and ? explains.
 
 In a tall window, such as an upright phone's, the chart is turned so that the sea is at the bottom. Before any zoom, every anchorage with its dial, every berth and all five labels are on the screen, clear of the title and the panels.
@@ -27,30 +27,58 @@ A barred ship's card gives the first of these that applies to its route, with an
 | Its berth has less than its draft at low water. For a ship that's leaving, this is the sea's edge, where its route ends | That cell |
 | A shoal is too long to cross on one tide | The shoal's shallowest cell |
 
-Shallows with no room to anchor between them count as one bar or shoal. A barred route is sounded again whenever sand moves, so the reason stays true of the place that its target marks.
+A pool is a stretch of the route that's deep enough at low water, and takes at least 12 ticks to cross. Shallows with no pool between them count as one bar or shoal. A barred route is sounded again whenever sand moves, so the reason stays true of the place that its target marks.
 
-**Proved**
-- The sand on the bed and in the hopper always adds up to what the world began with. No cell has less than none, and the hopper is never overfull.
+**Proved, of the sand**
+- The sand on the bed and in the hopper always adds up to what the world began with. That total, the rock floor and the tide never change. No cell has less than none, and the hopper is never overfull.
+- Scooping, dumping and the currents each move just the stated amount, in just the stated cells. A dump or a current's move is refused exactly when it would ground a ship, and then nothing changes. Ships at anchor or in a berth are protected too. One that's still waiting has no claim on the channel ahead.
+- With sand in the hopper, a stroke of dumping is refused exactly when some cell's full share would ground a ship. A refused stroke moves no sand in any cell.
+
+**Proved, of the ships**
 - No ship is ever aground. Each has at least its draft of water in its cell, now and at every tick to come: under way, in every wait, and at low tide where its plan ends. That holds through scooping, dumping and the currents.
-- The harbor accepts a plan exactly when it has that much water and starts where the ship is. A plan never skips a cell.
-- Each survey bars a ship exactly when the route that its pilot would pick with no regard for other ships is barred, and marks the same place.
-- A survey finds a route barred exactly when one of the three reasons applies, and gives the first. A marked bar is on the route and never has enough water, a marked berth is the route's end and is too shallow at low water, and no time of departure gets the ship across a marked shoal without stopping.
-- Dumping on a cell is refused exactly when it would ground a ship, and then nothing changes. Ships at anchor or in a berth are protected too. One that's still waiting has no claim on the channel ahead.
+- That draft is the one for the kind of ship that's given to the painter: laden, or light once it's ready to leave its berth. The harbor has no other ships.
+- From when a ship sets out until it arrives, the harbor won't change its draft or its plan, or dismiss it.
+- The harbor accepts a new plan exactly when the ship isn't under way, and the plan has enough water and starts where the ship is. A plan never skips a cell.
+
+**Proved, of the dials**
+
+These are about a waiting ship that lies at the start of its route, while the sand is as it was at its last survey.
+- The solid arcs are just the ticks at which the harbor would accept the nonstop plan.
+- The dashed arcs are just the other ticks at which the ship would clear the first shoal, if its route isn't barred. A plan for one of those has a pause.
+- A ship sails only at a tick that's on an arc. On either kind, the harbor accepts the plan that the pilot files, and the pilot holds back only if another ship is under way.
+
+**Proved, of barred ships**
+- A survey finds a route barred exactly when one of the three reasons applies, and gives the first. A marked bar is the first on the route and never has enough water, and a marked berth is the route's end and is too shallow at low water. A marked shoal has no pool in it, and no time of departure gets the ship across. A bar or a shoal is marked at its shallowest.
+- Every target's place and reason stay true of its ship's route as the sand moves.
+- Each survey that a voyage keeps bars it exactly when it would be barred in an empty estuary, and marks the same place. Sounding a barred route again goes by the sand and the tide alone. Only a barred survey starts the time toward giving up, and an open one clears it.
+- A ship gives up exactly when it's at anchor, that time has reached two tides, and it would still be barred in an empty estuary.
+
+**Where the proofs stop**
+- They're about calls that return. None says that the pilot's searches end, or that the page never panics.
+- They take the tide's levels as given, apart from its reaching high and low water. They take the pilot's route as given too, so a barred ship might have a way in that its pilot didn't pick.
+- They end at a dial's lists of ticks, and at each hull's kind. None is about a pixel or a word.
+
+**Checked as it runs**
+- That a route has no gaps, and that a ship has arrived before it's lightened or dismissed. The page panics if not.
+- That a plan still has enough water once a pause has been moved out of the fairway. If not, the pause stays where it was.
 
 **Only tested**
-- That the tide has the right shape, and reaches the ports at different times. The proofs take its levels as given.
-- That the pilot finds passages, that the dials show the right times, and that ships get to port and away again with the right draft.
-- That a ship's prospects are the same in an estuary that really is empty, and that it gives way when it can't steer round.
-- Where one shoal ends and the next begins, which bar is marked if there are several, the card's words and figures, and that they stay true as the sand moves.
-- That the dredger moves the sand that's under the pointer, and refuses a whole stroke if any cell of it would ground a ship.
+- That the tide has the right shape, and reaches the ports at different times.
+- That a route runs from the ship to its goal and finds the gaps in the banks, and that each waiting ship gets a survey about every five seconds.
+- That ships get to port and away again, that no berth is given twice, and that a ship gives way when it can't steer round.
+- That the arcs and the bead are drawn at the right angles, and the dial of a ship that's paused in a pool.
+- The card's words and figures.
+- That the dredger works under the pointer, and how a stroke is shared among its cells.
 - That cuts silt up, ports rise and fall, and towns grow.
-- What's drawn. Tests look in the picture for the water, banks, fields, towns, birds, ships, wakes, dials, routes, targets, depth line, dredger and lamps, and read the page's text.
+- What's drawn. Tests look in the picture for the water, the tide's crest, foam, surf, banks, fields, towns, birds, ships, wakes, dials, routes, targets, depth line, dredger, lamps and lighthouses, and read the page's text.
+- The keys, the wheel, a pinch, Shift and the right button. A test can't hold the right button down, so it checks that a click is heard and which tool that button takes.
 - That a tall window hides nothing, at eleven sizes from 320 by 454 to 768 by 1024.
 
 **Not promised**
 - To the rules, a ship is a point. It's drawn several cells long, on a smoothed track over a smoothed bed, so its ends can overhang a bank.
 - Pilots try to keep ships apart, but nothing forbids two from overlapping, and they sometimes do.
 - A dial is for the one route that the pilot likes best, and its arcs can be a few seconds behind the sand. The harbor checks the plan itself before the ship sails.
+- Ships share one pilot, so others can delay a ship's survey by a few ticks, and with it the start of its two tides.
 - A ship's card, or a few seconds' news of a port, can cover part of the chart.
 - Dredging doesn't change when the tide arrives.
 
@@ -59,10 +87,10 @@ It's all in site/src. world.stet runs the estuary, state.stet takes the input, a
 
 | Folder | What's there |
 |-|-|
-| rules | The proved part. Start with harbor.stet, which every change to sand or ships goes through |
+| rules | Sand, tide and water. Start with harbor.stet, which every change to sand or ships goes through |
 | chart | The estuary's channels, banks and ports |
-| pilot | Routes, departure times and pauses |
-| shipping | Each ship's voyage, and the ports' trade |
+| pilot | Routes, shoals, departure times and pauses |
+| shipping | Each ship's voyage, and the ports' trade. barring.stet says what may bar a ship |
 | sand | The dredger and the currents |
 | draw | The shaders, in the order that painter.stet gives |
 | ui | The buttons, labels and help |
