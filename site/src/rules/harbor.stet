@@ -34,7 +34,7 @@ pub spec fn Harbor.has_same_estuary(self, before: Harbor) -> Bool {
 
 // Only the ships can have changed.
 pub spec fn Harbor.has_same_water(self, before: Harbor) -> Bool {
-  @bed == before.bed and @tide == before.tide and @now == before.now
+  identical(@bed, before.bed) and identical(@tide, before.tide) and @now == before.now
 }
 
 pub fn Harbor.new(take bed: Bed, take tide: Tide) -> Harbor {

@@ -367,6 +367,7 @@ fn Traffic.sail_if_able(edit self, k: Int, next: Stage, edit harbor: Harbor) {
       and before.is_waiting()
       and Voyage { ..before, stage: next }.draft() == before.draft() {
     @agrees_with(harbor)
+      and (if (old self).has_true_targets(old harbor) { @has_true_targets(harbor) })
   }
 
   if @voyages[k].passage?.departure_at(harbor.now + notice) is none | some(:impossible) { return }
@@ -384,6 +385,7 @@ fn Traffic.give_up(edit self, k: Int, now: Int) {
 fn Traffic.finish_unloading(edit self, k: Int, edit harbor: Harbor) {
   proved require @agrees_with(harbor)
   claim @agrees_with(harbor)
+  claim if (old self).has_true_targets(old harbor) { @has_true_targets(harbor) }
 
   edit own = @voyages[k]
   if not harbor.lighten(own.id, own.kind.light) { panic("a ship in its berth has arrived") }
