@@ -1,6 +1,6 @@
 import random
 import shading { Vec2, vec2 }
-import ./playing { drag, run_until, ship_named }
+import ./playing { drag, run_until, ship_named, work_at }
 import ./rules/tide { period }
 import ./shipping/voyage { Voyage }
 
@@ -25,6 +25,22 @@ test "dredging each marked bar lets in the container ship that Highwick couldn't
   expect loads >= 1 and world.traffic.trade(:highwick).deepest == :freighter
   world.run_for(4.0 * seconds_per_tide)
   expect world.traffic.trade(:highwick).deepest == :boxship
+}
+
+test "when Eelfleet's river has been filled in, the Lady Jean's target is on sand and not in a field" {
+  set_time_limit(2m)
+  var world = World()
+  run_until(edit world, 640)
+  for load in 0..11 {
+    (row, column) = (F32(12 + load), F32(128 + load * 3 % 19))
+    drag(edit world, :scoop, vec2(48, row), vec2(72, row))
+    drag(edit world, :dump, vec2(column, 83), vec2(column, 96))
+  }
+
+  target = ship_named(world, "Lady Jean").passage?.obstacle?.cell else panic("she's barred")
+  before = world.harbor.bed.height(target)
+  work_at(edit world, :scoop, places.center(target), 0.1)
+  expect world.harbor.bed.height(target) < before
 }
 
 // This measures the water under each ship for itself, and doesn't ask the harbor's rules.
