@@ -14,6 +14,9 @@ const crowded_toll = 14
 // The cell that the ship is in at each tick, if it never stops. There's always a route, since one
 // that's blocked still shows where to dredge. It keeps out of `crowded` cells where that's easy.
 pub fn find(bed: Bed, draft: Draft, from: Cell, to: Cell, crowded: [Cell] = []) -> List<Cell> {
+  // Whatever bar is on the route, taking sand away would give the ship its draft there.
+  claim every cell in result { cell == from or high_water - bed.floor[cell] >= draft }
+
   var tolls = List.filled_by(grid.cell_count, cell => toll(bed.height(Cell(cell)) + draft))
   for cell in crowded { tolls[cell] += crowded_toll }
   timed(search.cheapest_way(from, to, tolls))

@@ -1,0 +1,37 @@
+import ../chart/estuary
+import ../chart/ports { Port }
+import ../rules/bed { Grains }
+import ../shipping/kinds { Kind }
+import ./passage
+
+// The bed, with sand heaped three meters above the sea in these cells.
+fn with_island(bed: Bed, cells: [Cell]) -> Bed {
+  var sand = bed.sand.map(grains => Grains(grains))
+  for cell in cells { sand[cell] = Grains(max(sand[cell], 300 - bed.floor[cell])) }
+  Bed(bed.floor, sand)
+}
+
+// It lies this many 256ths of the way from the port to the sea.
+data Island { along: u8, radius: Int } where 5 <= radius <= 30
+
+test "wherever a port is shut by an island, every bar on a ship's route can be dug away" (
+  kind: Kind,
+  port: Port,
+  island: Island,
+  is_leaving: Bool,
+) {
+  set_time_limit(3m)
+  harbor = estuary.new_harbor()
+  (berth, anchorage) = (port.berths()[0], ports.anchorages[0])
+  way_out = find(harbor.bed, kind.laden, berth, anchorage)
+  middle = places.center(way_out[way_out.size * island.along / 256])
+  shut = with_island(harbor.bed, places.cells_around(middle, F32(island.radius)))
+
+  (from, to) = if is_leaving { (berth, anchorage) } else { (anchorage, berth) }
+  draft = if is_leaving { kind.light } else { kind.laden }
+  steps = find(shut, draft, from, to)
+  expect steps[0] == from and steps.last() == to
+
+  dug_out = Bed(shut.floor, List.filled(grid.cell_count, Grains(0)))
+  expect passage.survey(dug_out, harbor.tide, draft, steps).obstacle?.reason is not some(:bar)
+}
