@@ -18,7 +18,7 @@ const moves: List<Move> = [
   Move { dx: -1, dy: -1, length: diagonal },
 ]
 
-const unreached = 1_000_000_000
+const unreached = Int.max_value()
 
 // For each cell, the cost of the cheapest way there, and the cell before it on that way.
 pub data Spread { costs: List<Int>, previous: List<Cell?> }

@@ -11,16 +11,26 @@ import ../rules/tide { high_water, low_water }
 const barred_toll = 40_000
 const crowded_toll = 14
 
+// No digging helps where the rock itself is too high, so that costs more than any way over sand.
+const rock_toll = 1_000_000_000_000
+
 // The cell that the ship is in at each tick, if it never stops. There's always a route, since one
 // that's blocked still shows where to dredge. It keeps out of `crowded` cells where that's easy.
 pub fn find(bed: Bed, draft: Draft, from: Cell, to: Cell, crowded: [Cell] = []) -> List<Cell> {
   // Whatever bar is on the route, taking sand away would give the ship its draft there.
-  claim every cell in result { cell == from or high_water - bed.floor[cell] >= draft }
+  claim every cell in result { high_water - bed.floor[cell] >= draft }
 
-  var tolls = List.filled_by(grid.cell_count, cell => toll(bed.height(Cell(cell)) + draft))
+  var tolls = List.filled_by(grid.cell_count, cell => {
+    if is_rock(bed, draft, Cell(cell)) { rock_toll } else { toll(bed.height(Cell(cell)) + draft) }
+  })
+
   for cell in crowded { tolls[cell] += crowded_toll }
-  timed(search.cheapest_way(from, to, tolls))
+  steps = timed(search.cheapest_way(from, to, tolls))
+  if steps.any(cell => is_rock(bed, draft, cell)) { panic("the chart has a way round the rock") }
+  steps
 }
+
+fn is_rock(bed: Bed, draft: Draft, cell: Cell) -> Bool { bed.floor[cell] + draft > high_water }
 
 // `level` is how high the tide has to be for the ship to float there.
 fn toll(level: Int) -> Int {

@@ -35,3 +35,13 @@ test "wherever a port is shut by an island, every bar on a ship's route can be d
   dug_out = Bed(shut.floor, List.filled(grid.cell_count, Grains(0)))
   expect passage.survey(dug_out, harbor.tide, draft, steps).obstacle?.reason is not some(:bar)
 }
+
+// The rock never changes, so this holds however the sand is moved.
+test "no rock shuts off a berth, an anchorage or any part of the sea's edge from the deepest ship" {
+  set_time_limit(2m)
+  bed = estuary.new_harbor().bed
+  edge = List.filled_by(grid.height, row => Cell(row * grid.width))
+  for cell in edge + ports.anchorages + Port.all.flat_map(port => port.berths()) {
+    expect find(bed, Kind.boxship.laden, ports.anchorages[0], cell).last() == cell
+  }
+}
