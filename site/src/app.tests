@@ -365,3 +365,16 @@ test "digging at the target opens the way, and Highwick lands a container ship" 
   )
   expect tab.count(css(".port .kind-boxship")) == 2
 }
+
+// Kingsreach takes container ships, and the Jack Snipe is a freighter.
+test "when a ship gives up on a silted berth, the news names her kind and not the port's deepest" {
+  set_time_limit(8m)
+  tab = open_estuary()
+  tab.press("p")
+  hold(tab, vec2(54, 64), 3s)
+  hold(tab, vec2(174, 54.5), 1500ms)
+
+  tab.press("f")
+  expect becomes_true(30s, () => tab.has_text(css("body"), "given up on Kingsreach."))
+  expect tab.is_visible("A freighter has given up on Kingsreach.")
+}
