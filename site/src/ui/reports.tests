@@ -9,6 +9,7 @@ import ../playing { run_until, ship_named, work_at }
 import ../rules/bed { Bed, Floor, Grains }
 import ../rules/grid { Cell }
 import ../rules/tide { Lag, Tide }
+import ../shipping/trade { Trade }
 
 fn target_of(voyage: Voyage) -> Cell? { voyage.passage?.obstacle?.cell }
 
@@ -47,6 +48,27 @@ test "the Fair Isle's bar comes before the sand in her berth" {
   work_at(edit world, :dump, vec2(164.5, 23.5), 0.5)
   expect tide.low_water - world.harbor.bed.height(ship_named(world, "Fair Isle").berth) < 720
   expect shown_for(world, "Fair Isle") == before
+}
+
+test "whatever ships call at a port, each change in its name is put down to the one that made it" (
+  at_first: Kind,
+  calls: List<(Kind, Bool)>,
+) {
+  var trade = Trade { deepest: at_first }
+  for (kind, has_landed) in calls {
+    before = copy trade
+    if has_landed { trade.land(kind) } else { trade.lose(kind) }
+
+    ship = kind.title.lower_ascii()
+    expect news(:marram, before.deepest, trade.deepest)
+      == (if trade.deepest == before.deepest {
+        none
+      } else if has_landed {
+        some("Marram has landed a {ship}, and more will follow.")
+      } else {
+        some("A {ship} has given up on Marram.")
+      })
+  }
 }
 
 // Each column has this much water at high tide, which moves east by a cell each tick.
