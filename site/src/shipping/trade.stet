@@ -3,8 +3,11 @@ import shading { random }
 import ../chart/ports { Port }
 import ./kinds { Kind }
 
-// `deepest` is the deepest kind of ship that shipowners believe can reach the port.
-pub data Trade { deepest: Kind, tons: Int = 0, ships: Int = 0 }
+pub type News = landed(Kind) | lost(Kind)
+
+// `deepest` is the deepest kind of ship that shipowners believe can reach the port, and `news` is
+// what last changed it.
+pub data Trade { deepest: Kind, tons: Int = 0, ships: Int = 0, news: News? = none }
 
 pub table first_trade(port: Port) -> Trade {
   :marram     => Trade { deepest: :freighter }
@@ -25,11 +28,12 @@ pub fn Trade.next_caller(self, seed: Int) -> Kind {
 pub fn Trade.land(edit self, kind: Kind) {
   @tons += kind.tons
   @ships += 1
-  if Int(kind) > Int(@deepest) { @deepest = kind }
+  if Int(kind) > Int(@deepest) { (@deepest, @news) = (kind, News.landed(kind)) }
 }
 
 pub fn Trade.lose(edit self, kind: Kind) {
-  if Int(kind) <= Int(@deepest) { @deepest = kind.deeper_by(-1) }
+  shallower = kind.deeper_by(-1)
+  if Int(shallower) < Int(@deepest) { (@deepest, @news) = (shallower, News.lost(kind)) }
 }
 
 test "a port's name rises with a deeper ship, and falls when one that should fit gives up" {
@@ -39,7 +43,7 @@ test "a port's name rises with a deeper ship, and falls when one that should fit
 
   trade.land(:freighter)
   trade.land(:barge)
-  expect trade == Trade { deepest: :freighter, tons: 1000, ships: 2 }
+  expect trade == Trade { deepest: :freighter, tons: 1000, ships: 2, news: :landed(:freighter) }
 
   trade.lose(:freighter)
   expect trade.deepest == :coaster

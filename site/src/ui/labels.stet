@@ -48,18 +48,18 @@ view PortLabel(port: Port) {
   live at = label_pixel(port, state.lens)
   live trade = state.world.traffic.trade(port)
   live tide = reports.tide_at(state.world, port)
-  live deepest = @trade.deepest
-  var announced = state.world.traffic.trade(port).deepest
+  live news = @trade.news
+  var announced = state.world.traffic.trade(port).news
 
   task announce {
-    restart on @deepest
+    restart on @news
 
-    if reports.news(port, @announced, @deepest) is some(news) { toasts.show(news, duration: 8s) }
-    @announced = @deepest
+    if reports.news(port, @announced, @news) is some(words) { toasts.show(words, duration: 8s) }
+    @announced = @news
   }
 
   <div class="port" style.left="{@at.x}px" style.top="{@at.y}px">
-    <h2><span class="swatch kind-{@deepest.name}"></span>{port.title}</h2>
+    <h2><span class="swatch kind-{@trade.deepest.name}"></span>{port.title}</h2>
     <p>"{@tide} · {@trade.tons.with_commas()} t"</p>
   </div>
 }

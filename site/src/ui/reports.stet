@@ -2,7 +2,7 @@
 import ../chart/ports { Port }
 import ../rules/harbor { Harbor }
 import ../rules/tide { period }
-import ../shipping/kinds { Kind }
+import ../shipping/trade { News }
 import ../shipping/voyage { Voyage, notice }
 import ../world { World }
 
@@ -26,17 +26,13 @@ pub fn tide_at(world: World, port: Port) -> Text {
   "High in {(period - since + 15) * minutes_per_tick / 60} h"
 }
 
-// What to say when the deepest kind of ship that a port can count on has changed.
-pub fn news(port: Port, before: Kind, after: Kind) -> Text? {
-  if Int(after) > Int(before) {
-    return "{port.title} has landed a {after.title.lower_ascii()}, and more will follow."
+// What to say of a port, if its news isn't what it was before.
+pub fn news(port: Port, before: News?, latest: News?) -> Text? {
+  if latest == before { return none }
+  match try latest {
+    :landed(kind) => "{port.title} has landed a {kind.title.lower_ascii()}, and more will follow."
+    :lost(kind) => "A {kind.title.lower_ascii()} has given up on {port.title}."
   }
-
-  if Int(after) < Int(before) {
-    return "A {before.title.lower_ascii()} has given up on {port.title}."
-  }
-
-  none
 }
 
 pub fn status(world: World, voyage: Voyage) -> Text {
@@ -79,7 +75,7 @@ fn why_barred(harbor: Harbor, voyage: Voyage) -> Text? {
   }
 }
 
-expect news(:marram, :freighter, :coaster) == "A freighter has given up on Marram."
+expect news(:marram, none, :lost(:freighter)) == "A freighter has given up on Marram."
 expect duration(0) == "10 min" and duration(30) == "1 h" and duration(41) == "1 h 30 min"
 
 test "each ship's report fits what it's doing" {

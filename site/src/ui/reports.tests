@@ -9,6 +9,7 @@ import ../playing { run_until, ship_named, work_at }
 import ../rules/bed { Bed, Floor, Grains }
 import ../rules/grid { Cell }
 import ../rules/tide { Lag, Tide }
+import ../shipping/kinds { Kind }
 import ../shipping/trade { Trade }
 
 fn target_of(voyage: Voyage) -> Cell? { voyage.passage?.obstacle?.cell }
@@ -60,7 +61,7 @@ test "whatever ships call at a port, each change in its name is put down to the 
     if has_landed { trade.land(kind) } else { trade.lose(kind) }
 
     ship = kind.title.lower_ascii()
-    expect news(:marram, before.deepest, trade.deepest)
+    expect news(:marram, before.news, trade.news)
       == (if trade.deepest == before.deepest {
         none
       } else if has_landed {
