@@ -1,5 +1,6 @@
+import math { tau }
 import random
-import shading { Vec2, vec2 }
+import shading { Vec2, direction, vec2 }
 import ../chart/places
 import ../draw/courses
 import ../draw/scene { Scene }
@@ -49,6 +50,23 @@ test "the Fair Isle's bar comes before the sand in her berth" {
   work_at(edit world, :dump, vec2(164.5, 23.5), 0.5)
   expect tide.low_water - world.harbor.bed.height(ship_named(world, "Fair Isle").berth) < 720
   expect shown_for(world, "Fair Isle") == before
+}
+
+test "the Fair Isle has given up, and her card says why she can't leave a ring of sand" {
+  set_time_limit(2m)
+  var world = World()
+  run_until(edit world, 640)
+  anchorage = places.center(ship_named(world, "Fair Isle").anchorage)
+  for load in 0..20 {
+    work_at(edit world, :scoop, vec2(F32(48 + load), F32(12 + load % 3 * 4)), 3.0)
+    work_at(edit world, :dump, anchorage + direction(F32(load) * tau / 10) * 6, 3.0)
+  }
+
+  run_until(edit world, 760)
+  expect ship_named(world, "Fair Isle").stage == :giving_up
+  (target, card) = shown_for(world, "Fair Isle")
+  expect target is some(at) and (at - anchorage).length() < 10
+  expect card.contains("No tide will do: the marked bar has ")
 }
 
 test "whatever ships call at a port, each change in its name is put down to the one that made it" (
