@@ -12,6 +12,7 @@ import ../rules/grid { Cell }
 import ../rules/tide { Lag, Tide }
 import ../shipping/kinds { Kind }
 import ../shipping/trade { Trade }
+import ../shipping/voyage { Stage }
 
 fn target_of(voyage: Voyage) -> Cell? { voyage.passage?.obstacle?.cell }
 
@@ -67,6 +68,15 @@ test "the Fair Isle has given up, and her card says why she can't leave a ring o
   (target, card) = shown_for(world, "Fair Isle")
   expect target is some(at) and (at - anchorage).length() < 10
   expect card.contains("No tide will do: the marked bar has ")
+}
+
+test "a barred ship's card ends with the reason, whatever it's waiting to do" {
+  world = World()
+  for stage in Stage.all {
+    ship = Voyage { ..ship_named(world, "Fair Isle"), stage }
+    if not ship.is_waiting() { continue }
+    expect status(world, ship).ends_with(" No tide will do: the marked bar has 6.5 m at the most.")
+  }
 }
 
 test "whatever ships call at a port, each change in its name is put down to the one that made it" (
@@ -224,8 +234,8 @@ fn expect_true_targets(world: World) {
   drawn = courses.obstacles(world, Scene(0.0, 0.0, 0.2))
   for ship in world.traffic.voyages {
     cell = target_of(ship) else continue
-    reason = why_barred(world.harbor, ship) else panic("a target has a reason")
-    expect true_reports(world.harbor, ship, cell).has(reason)
+    card = status(world, ship)
+    expect true_reports(world.harbor, ship, cell).any(reason => card.ends_with(reason))
     expect drawn.any(mark => mark.center == places.center(cell))
   }
 }
