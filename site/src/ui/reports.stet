@@ -48,6 +48,7 @@ pub fn status(world: World, voyage: Voyage) -> Text {
     :unloading => "Landing {voyage.kind.tons.with_commas()} tons at {voyage.port.title}."
     :moored => "Ready for sea. {prospects(world, voyage)}"
     :outbound => "Bound for the sea."
+    :giving_up if voyage.is_barred() => "Has given up. {prospects(world, voyage)}"
     :giving_up | :leaving => "Has given up on {voyage.port.title}."
   }
 }
