@@ -1,6 +1,7 @@
 // Helpers for the tests that open the page and look at its picture.
-import shading { Vec2 }
+import shading { Vec2, vec2 }
 import test_tabs { BrowserTab, TestColor, css, open_blank_tab, wait }
+import ./lens { Lens }
 import ./world { World }
 
 // At this size a cell is five pixels wide.
@@ -19,6 +20,13 @@ pub fn open_in(tab: BrowserTab, width: Int, height: Int) {
   tab.set_gpu_drawing(false)
   tab.visit("/")
   wait(500ms)
+}
+
+// The page's own lens, as it is before any zoom.
+pub fn lens_for(width: Int, height: Int) -> Lens {
+  var lens = Lens()
+  lens.resize(vec2(F32(width), F32(height)))
+  lens
 }
 
 // Drawing is slow in a test, so it's only turned on to take a look.

@@ -5,7 +5,7 @@ import ./chart/places
 import ./chart/ports { Port }
 import ./draw/dials
 import ./lens { Lens }
-import ./looking { draw, is_red, is_sand, is_water, open_in, twin_after }
+import ./looking { draw, is_red, is_sand, is_water, lens_for, open_in, twin_after }
 import ./shipping/kinds { Kind }
 import ./shipping/voyage { Voyage }
 import ./world { World }
@@ -18,13 +18,6 @@ fn open_phone(width: Int, height: Int) -> BrowserTab {
   open_in(tab, width, height)
   tab.click("Pause the tide")
   tab
-}
-
-// The page's own lens, as it is before any zoom.
-fn lens_for(width: Int, height: Int) -> Lens {
-  var lens = Lens()
-  lens.resize(vec2(F32(width), F32(height)))
-  lens
 }
 
 // The square of the window that shows this much of the chart round a place.
