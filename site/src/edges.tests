@@ -37,3 +37,23 @@ test "an island at the sea's edge doesn't run on to the side of a wide window" {
   expect is_sand(color_of(tab, lens, vec2(1, 44)))
   expect is_open_water(color_of(tab, lens, vec2(-20, 44)))
 }
+
+// The chart is turned in this window, and has room on every side.
+test "whichever edge sand is heaped on, the sea all round beyond the chart stays open" {
+  set_time_limit(8m)
+  (tab, lens) = (open_blank_tab(), lens_for(500, 600))
+  open_in(tab, 500, 600)
+  tab.press("p")
+  islands = [vec2(1, 1), vec2(18, 1), vec2(1, 107), vec2(18, 107)]
+  for k, at in islands { build_island(tab, lens, at, F32([12, 19, 64, 86][k])) }
+  draw(tab)
+  for at in islands { expect is_sand(color_of(tab, lens, at)) }
+
+  for x in -4..25 {
+    for y in [-4, 112] {
+      expect is_open_water(color_of(tab, lens, vec2(F32(x), F32(y))))
+    }
+  }
+
+  for y in -4..112 { expect is_open_water(color_of(tab, lens, vec2(-4, F32(y)))) }
+}
