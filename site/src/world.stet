@@ -2,6 +2,7 @@
 import shading { Vec2 }
 import ./chart/estuary
 import ./chart/places
+import ./rules/grid { Cell }
 import ./rules/harbor { Harbor }
 import ./rules/ship { ShipId }
 import ./sand/currents { Currents }
@@ -72,6 +73,8 @@ pub fn World.new() -> World {
 
 // The time in ticks, which runs smoothly between the harbor's.
 pub fn World.time(self) -> F64 { F64(@harbor.now) + @part_tick }
+
+pub fn World.sand_gained(self, cell: Cell) -> Int { @currents.surplus(@harbor, cell) }
 
 pub fn World.run_for(edit self, seconds: F64) {
   @part_tick += seconds * ticks_per_second

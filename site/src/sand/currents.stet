@@ -35,7 +35,8 @@ pub fn Currents.sweep(self, edit harbor: Harbor) -> Bool {
   has_moved
 }
 
-fn Currents.surplus(self, harbor: Harbor, cell: Cell) -> Int {
+// How much more sand a cell has than it began with.
+pub fn Currents.surplus(self, harbor: Harbor, cell: Cell) -> Int {
   harbor.bed.sand[cell] - @natural_sand[cell]
 }
 
