@@ -124,3 +124,19 @@ fn expect_all_in_sight(tab: BrowserTab, lens: Lens, twin: World) {
     expect_in_sight(tab.bounding_box(css(".ship-card")), lens, covers)
   }
 }
+
+test "on a phone that's held sideways and zoomed in, the Avocet's whole card is on the screen" {
+  set_time_limit(8m)
+  (tab, middle) = (open_phone(844, 340), vec2(422, 170))
+  for _ in 0..20 { tab.scroll_by(css("canvas"), 0.0, -200.0) }
+
+  // A touch takes the focus off the button. Each arrow then moves the chart by 34 pixels.
+  tab.tap(css("canvas"))
+  for _ in 0..2 { tab.press("down") }
+
+  var lens = lens_for(844, 340)
+  lens.drag(middle, middle - vec2(0, 68), 5)
+  touch(tab, lens, twin_after(0.5).pose(0).at)
+  expect tab.texts(css(".ship-card h2")) == ["Avocet"]
+  expect_in_sight(tab.bounding_box(css(".ship-card")), lens, [])
+}
