@@ -75,7 +75,7 @@ fn card_to_show() -> Card? {
     kind: voyage.kind,
     draft: reports.meters(voyage.draft()),
     status: reports.status(state.world, voyage),
-    at: beside(state.lens.to_window(state.world.pose(voyage.id).at)),
+    at: beside(state.world.pose(voyage.id).at, state.lens),
   }
 }
 
@@ -83,9 +83,9 @@ fn card_to_show() -> Card? {
 const card_size: Vec2 = vec2(250, 100)
 
 // The card goes below the ship's dial if there's room, and otherwise above it.
-fn beside(ship: Vec2) -> Vec2 {
-  (window, gap) = (state.lens.window, state.lens.scale() * 6.5)
-  panel_top = window.y - max(state.lens.margins().bottom, 60)
+fn beside(place: Vec2, lens: Lens) -> Vec2 {
+  (ship, window, gap) = (lens.to_window(place), lens.window, lens.scale() * 6.5)
+  panel_top = window.y - max(lens.margins().bottom, 60)
   y = if ship.y + gap + card_size.y < panel_top { ship.y + gap } else { ship.y - gap - card_size.y }
 
   vec2(max(min(ship.x - card_size.x / 2, window.x - card_size.x - 8), 8), y)
