@@ -82,13 +82,16 @@ fn card_to_show() -> Card? {
 // style.css makes a card no larger than this.
 const card_size: Vec2 = vec2(250, 100)
 
-// The card goes below the ship's dial if there's room, and otherwise above it.
+// The card goes below the ship's dial if there's room, and otherwise above it. Either way it
+// stays between the panels, even if its ship is out of sight.
 fn beside(place: Vec2, lens: Lens) -> Vec2 {
   (ship, window, gap) = (lens.to_window(place), lens.window, lens.scale() * 6.5)
   panel_top = window.y - max(lens.margins().bottom, 60)
   y = if ship.y + gap + card_size.y < panel_top { ship.y + gap } else { ship.y - gap - card_size.y }
 
-  vec2(max(min(ship.x - card_size.x / 2, window.x - card_size.x - 8), 8), y)
+  first = vec2(8, max(lens.margins().top, 60))
+  last = vec2(window.x - 8, panel_top) - card_size
+  vec2(ship.x - card_size.x / 2, y).min(last).max(first)
 }
 
 pub view ShipCard() {
