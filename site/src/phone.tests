@@ -130,8 +130,7 @@ test "on a phone that's held sideways and zoomed in, the Avocet's whole card is 
   (tab, middle) = (open_phone(844, 340), vec2(422, 170))
   for _ in 0..20 { tab.scroll_by(css("canvas"), 0.0, -200.0) }
 
-  // A touch takes the focus off the button. Each arrow then moves the chart by 34 pixels.
-  tab.tap(css("canvas"))
+  // Each arrow moves the chart by 34 pixels.
   for _ in 0..2 { tab.press("down") }
 
   var lens = lens_for(844, 340)

@@ -25,9 +25,13 @@ live percent_full = (state.world.harbor.bed.hopper * 100).ceil_div(hopper_capaci
 live current_advice = advice.advice(state.world)
 
 pub fn hear_key(event: KeyEvent) {
-  if @listener.press(event, commands) is some(order) { obey(order) }
-  window = state.lens.window
-  if gestures.key(event, F64(window.x), F64(window.y)) is some(motion) { state.move_lens(motion) }
+  if @listener.press(event, commands) is some(order) and not event.repeat { obey(order) }
+
+  // No button has a use for the chart's keys, so they work wherever the focus is.
+  (for_chart, window) = (KeyEvent { ..event, target_is_self: true }, state.lens.window)
+  if gestures.key(for_chart, F64(window.x), F64(window.y)) is some(motion) {
+    state.move_lens(motion)
+  }
 }
 
 fn obey(order: Order) {

@@ -29,7 +29,7 @@ pub view Help(on.close) {
     <p>
       "Drag to scoop sand, and then dump it somewhere else. You can't dump where it would ground a ship. The currents slowly fill your cuts, and towns grow with the cargo that gets through."
     </p>
-    <p>"Scroll or pinch to look closer, and point at a ship to see its plan."</p>
+    <p>"Scroll, pinch or use the +, - and arrow keys to look closer, and point at a ship to see its plan."</p>
     <shortcuts.Sheet commands={controls.commands}/>
     <footer>
       <button class="primary" autofocus on.click={on.close()}>"Back to the water"</button>
