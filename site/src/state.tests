@@ -60,3 +60,20 @@ test "the wheel zooms in five times at most, and out as far as the whole chart" 
   draw(tab)
   expect (spread(tab) - whole).abs() < 1.0 and is_water(color(tab, 84, 46))
 }
+
+// Holds the pointer down on dry land at (180, 20), and doesn't move it again.
+fn hold_on_a_field(tab: BrowserTab) {
+  point(tab, vec2(180, 20))
+  tab.pointer_down()
+  wait(500ms)
+  expect tab.is_visible("There's no sand in reach there.") and tab.is_visible("Hopper 0%")
+}
+
+test "the dredger stays under the pointer when a key zooms the chart" with test_tabs {
+  set_time_limit(8m)
+  tab = open_estuary()
+  hold_on_a_field(tab)
+  for _ in 0..2 { tab.press("+") }
+  wait(5s)
+  expect tab.is_visible("Hopper 100%")
+}
