@@ -77,3 +77,25 @@ test "the dredger stays under the pointer when a key zooms the chart" with test_
   wait(5s)
   expect tab.is_visible("Hopper 100%")
 }
+
+type ChartMove = zoom_in | pan | resize
+
+// Each move brings sand under the pointer, with no event from the pointer itself.
+test "however the chart moves, the dredger works on what has come under the pointer"
+    with test_tabs {
+  set_time_limit(8m)
+  (tab, chart_move) = (open_estuary(), each(ChartMove.all))
+  if chart_move == :pan {
+    for key in ["+"] + List.filled(5, "right") { tab.press(key) }
+  }
+
+  hold_on_a_field(tab)
+  match chart_move {
+    :zoom_in => for _ in 0..3 { tab.press("+") }
+    :pan => for _ in 0..5 { tab.press("left") }
+    :resize => tab.resize(1600, 540)
+  }
+
+  wait(5s)
+  expect tab.is_visible("Hopper 100%")
+}
