@@ -24,7 +24,11 @@ pub var watched_ship: ShipId? = none
 
 var pointers = gestures.Pointers.new()
 
+// The pixel that the dredger is at. It stays there when the chart moves.
+var aim: Vec2? = none
+
 pub fn advance(seconds: F64) {
+  @world.dredger.point(@aim.map(pixel => @lens.to_chart(pixel)))
   @world.dredge_for(seconds)
   @world.run_for(seconds * @pace.speed)
 }
@@ -56,7 +60,8 @@ pub fn move_lens(motion: Motion) {
 const middle_button = 1
 const right_button = 2
 
-fn place_of(event: PointerEvent) -> Vec2 { @lens.to_chart(vec2(F32(event.x), F32(event.y))) }
+fn pixel_of(event: PointerEvent) -> Vec2 { vec2(F32(event.x), F32(event.y)) }
+fn place_of(event: PointerEvent) -> Vec2 { @lens.to_chart(pixel_of(event)) }
 
 fn tool_for(event: PointerEvent, chosen: Tool) -> Tool {
   if event.button == right_button or event.shift { chosen.other() } else { chosen }
@@ -74,6 +79,7 @@ pub fn press(event: PointerEvent) {
   }
 
   tool = tool_for(event, @world.dredger.tool)
+  @aim = pixel_of(event)
 
   // A first finger waits a moment, in case it's the start of a pinch.
   @world.dredger.press(at, tool, delay: if event.touch { 0.12 } else { 0.0 })
@@ -82,7 +88,7 @@ pub fn press(event: PointerEvent) {
 pub fn move(event: PointerEvent) {
   is_dredging = @world.dredger.working is not none
   if @pointers.move(event) is some(motion) and not is_dredging { move_lens(motion) }
-  if is_dredging or not event.touch { @world.dredger.point(place_of(event)) }
+  if is_dredging or not event.touch { @aim = pixel_of(event) }
   if @pointers.count() == 0 { @watched_ship = @world.ship_near(place_of(event)) }
 }
 
@@ -92,12 +98,12 @@ pub fn release(event: PointerEvent) {
 }
 
 pub fn leave(event: PointerEvent) {
-  @world.dredger.point(none)
+  @aim = none
   if not event.touch { @watched_ship = none }
 }
 
 pub fn turn_wheel(event: PointerEvent) {
   event.prevent_default()
   move_lens(gestures.wheel(event, always_zooms: true))
-  @world.dredger.point(place_of(event))
+  @aim = pixel_of(event)
 }
