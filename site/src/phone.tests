@@ -139,3 +139,10 @@ test "on a phone that's held sideways and zoomed in, the Avocet's whole card is 
   expect tab.texts(css(".ship-card h2")) == ["Avocet"]
   expect_in_sight(tab.bounding_box(css(".ship-card")), lens, [])
 }
+
+test "on a phone, the help opens at its beginning" {
+  set_time_limit(8m)
+  tab = open_phone(360, 640)
+  tab.click("How it works")
+  expect_in_sight(tab.bounding_box(css(".help h2")), lens_for(360, 640), [])
+}
