@@ -146,3 +146,18 @@ test "on a phone, the help opens at its beginning" {
   tab.click("How it works")
   expect_in_sight(tab.bounding_box(css(".help h2")), lens_for(360, 640), [])
 }
+
+test "in any small window the help starts with its title and first words, and can be closed" {
+  set_time_limit(8m)
+  tab = open_phone(360, 640)
+  for (width, height) in tall_windows + [(640, 360), (844, 340)] {
+    tab.resize(width, height)
+    tab.press("?")
+    for part in [css(".help h2"), css(".help h2 + p")] {
+      expect_in_sight(tab.bounding_box(part), lens_for(width, height), [])
+    }
+
+    tab.click("Back to the water")
+    expect tab.count(css(".help")) == 0
+  }
+}
