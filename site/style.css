@@ -29,6 +29,7 @@ canvas { position: fixed; inset: 0; width: 100%; height: 100%; touch-action: non
 .no-gpu { top: 45%; left: 50%; translate: -50%; padding: 1rem 1.5rem; }
 
 .help { max-width: 34rem; }
+.help h2 { outline: none; }
 .dial-key { display: grid; gap: 10px; padding: 0; list-style: none; }
 .dial-key li { display: flex; align-items: center; gap: 14px; margin: 0; }
 .dial-key svg { flex: none; width: 48px; height: 48px; }

@@ -5,7 +5,8 @@ import ./controls
 
 pub view Help(on.close) {
   <dialog.Dialog class="help" aria-label="How it works" on.close={on.close()}>
-    <h2>"How it works"</h2>
+    // The dialog scrolls to whatever has the focus.
+    <h2 tabindex="-1" autofocus>"How it works"</h2>
     <p>
       "High water runs inland as a pale band, and reaches each port at its own time. A ship sails only when its pilot has a plan with enough water for all of it."
     </p>
@@ -32,7 +33,7 @@ pub view Help(on.close) {
     <p>"Scroll, pinch or use the +, - and arrow keys to look closer, and point at a ship to see its plan."</p>
     <shortcuts.Sheet commands={controls.commands}/>
     <footer>
-      <button class="primary" autofocus on.click={on.close()}>"Back to the water"</button>
+      <button class="primary" on.click={on.close()}>"Back to the water"</button>
     </footer>
   </dialog.Dialog>
 }
