@@ -24,8 +24,22 @@ pub data Schedule { plan: Plan, pauses: List<Pause> }
 // The plans of the other ships that are under way, and the cells where they'll lie still.
 pub data Company { same_way: List<Plan> = [], oncoming: List<Plan> = [], anchored: List<Cell> = [] }
 
-// Whether no other ship is under way.
-pub spec fn Company.is_empty(self) -> Bool { @same_way.is_empty() and @oncoming.is_empty() }
+// A ship that ran straight along these steps from this tick would meet none of the others.
+pub spec fn Company.leaves_room(self, steps: [Cell], start: Int) -> Bool {
+  every step in 0..steps.size {
+    are_out_of_the_way(@same_way, steps[step], start + step)
+      and are_out_of_the_way(@oncoming, steps[step], start + step)
+  }
+}
+
+// At that tick, each is lying still or has sea room from the cell.
+spec fn are_out_of_the_way(others: [Plan], cell: Cell, tick: Int) -> Bool {
+  every other in others {
+    0 <= tick <= farthest_tick
+      and (other.cell_at(tick) == other.cell_at(tick + 3)
+        or not (distance(cell, other.cell_at(tick)) < sea_room))
+  }
+}
 
 // The plan runs from one end of the route to the other, and is on a shoal only while that's open.
 pub spec fn keeps_to(plan: Plan, passage: Passage) -> Bool {
@@ -70,14 +84,15 @@ proof fn floats_in(cell: Cell, tick: Int, passage: Passage, bed: Bed, tide: Tide
 // It's none if the tide won't let the ship leave now, or it would be on top of another.
 pub fn leaving_now(passage: Passage, now: Int, company: Company) -> Schedule? {
   spec on_dial = passage.departure_at(now)
+  spec has_room = company.leaves_room(passage.steps, now)
   claim if on_dial == :impossible { result is none }
-  claim if on_dial != :impossible and company.is_empty() { result is not none }
+  claim if on_dial != :impossible and has_room { result is not none }
   claim if result is some(chosen) { chosen.plan.start == now and keeps_to(chosen.plan, passage) }
 
   // A dashed arc means a pause, and a solid one means none, unless it's for another ship.
   claim if result is some(chosen) {
     (if on_dial == :with_a_pause { not chosen.pauses.is_empty() })
-      and (if on_dial == :nonstop and company.is_empty() { chosen.pauses.is_empty() })
+      and (if on_dial == :nonstop and has_room { chosen.pauses.is_empty() })
       and (if chosen.pauses.is_empty() { chosen.plan.track == passage.steps })
   }
 
@@ -100,6 +115,7 @@ pub fn leaving_now(passage: Passage, now: Int, company: Company) -> Schedule? {
 
     (stop, arrival) = (stops[k - 1], now + track.size)
     leg = passage.steps[stop..stops[k]]
+    prove if has_room and pauses.is_empty() { company.leaves_room(leg, arrival) }
     departure = next_chance(passage, k, stop, leg, arrival, company)
     if departure > arrival {
       pauses.push(Pause { cell: leg[0], from: arrival, to: departure, step: stop, crossing: k })
@@ -158,7 +174,9 @@ fn next_chance(
 ) -> Int {
   spec shoal = passage.crossings[crossing]
   claim result >= arrival and shoal.is_open_at(result - stop)
-  claim if company.is_empty() and shoal.is_open_at(arrival - stop) { result == arrival }
+  claim if company.leaves_room(leg, arrival) and shoal.is_open[(arrival - stop).floor_mod(period)] {
+    result == arrival
+  }
 
   var opening = arrival
   while not passage.crossings[crossing].is_open_at(opening - stop) { opening += 1 }
@@ -173,7 +191,8 @@ fn next_chance(
 
 // Whether a ship that starts on these steps at this tick stays clear of those that are moving.
 fn is_clear(steps: [Cell], start: Int, others: [Plan]) -> Bool {
-  claim result or not others.is_empty()
+  claim result
+    or any step in 0..steps.size { not are_out_of_the_way(others, steps[step], start + step) }
 
   for plan in others {
     for step in 0..steps.size by 4 {

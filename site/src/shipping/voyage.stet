@@ -154,7 +154,7 @@ pub fn Voyage.try_to_sail(edit self, edit harbor: Harbor, company: Company) -> B
   claim if result and (@stage == :approaching or @is_known_to(old harbor)) { @is_known_to(harbor) }
 
   // A ship sails only while the bead is on an arc. Then the harbor never refuses it, whether the
-  // arc is solid or dashed, so only another ship or moved sand can hold it back.
+  // arc is solid or dashed, so only a ship in its way or moved sand can hold it back.
   spec start = old harbor.now + notice
   claim if result {
     @passage is some(way) and way.departure_at(start) != :impossible
@@ -162,7 +162,9 @@ pub fn Voyage.try_to_sail(edit self, edit harbor: Harbor, company: Company) -> B
 
   claim if @passage is some(way) and (old self).is_ready_for(way, old harbor) {
     result == (schedule.leaving_now(way, start, company) is not none)
-      and (if company.is_empty() { result == (way.departure_at(start) != :impossible) })
+      and (if company.leaves_room(way.steps, start) {
+        result == (way.departure_at(start) != :impossible)
+      })
   }
 
   passage = @passage else return false
