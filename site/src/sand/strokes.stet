@@ -45,6 +45,14 @@ pub fn stroke(edit harbor: Harbor, tool: Tool, at: Vec2) -> Outcome {
   claim identical(harbor.fleet, old harbor.fleet) and harbor.now == old harbor.now
   claim harbor.has_same_estuary(old harbor)
 
+  // With sand in the hopper, a dump is refused just when some cell's share would ground a ship.
+  claim (result is :would_ground(_))
+    == (tool == :dump
+      and old harbor.bed.hopper > 0
+      and any (cell, amount) in heaps_at(at, old harbor.bed) {
+        any id: ShipId { (old harbor).would_ground(id, cell, amount) }
+      })
+
   // A stroke that's refused, or comes to nothing, moves no sand in any cell.
   claim if result != :moved_sand { harbor.bed == old harbor.bed }
   claim if result == :moved_sand {
