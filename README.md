@@ -6,11 +6,22 @@ A wide estuary, drawn in the browser by WebGPU and written in Stet. High water r
     stet prove   # proves the rules
     stet test    # runs the tests, some of them in Chromium
 
+## Open questions
+The spec doesn't settle these. Each says what the program does today, and then the alternative.
+
+1. **Should a pilot try every route?** It sounds only the one that it likes best. So in a much dredged estuary a ship is sometimes barred by a long shoal, though another way is open. A search over places and times together would find that way, and would cost more.
+2. **Should a ship take any free berth?** It keeps the one that it was first given. It gives up if that one is silted, and waits for as long as a barred ship lies in it, even while others are empty. It could choose when it sails.
+3. **Should one loss cost a port so much?** When a ship gives up, the port is thought fit only for shallower ones, even if a single berth was at fault. It could fall by one size at a time.
+4. **Should the keyboard dredge, and show a ship's card and route?** Only a pointer does. That would take a cursor that keys move, and a key that steps through the ships.
+5. **Should the estuary outlast a reload?** Nothing is saved, so the cuts, islands and towns are lost. The bed and the ports' trade could be kept in the browser.
+6. **Should a phone that's held sideways show everything?** Its panels cover Saltings and Eelfleet until it's zoomed. The chart could be fitted between them, as in a tall window, but it would be smaller.
+7. **May two ships overlap, or share a name?** Both happen. The harbor could refuse a plan that meets another, and ships would then miss more tides.
+
 ## What you can do
 - **Read the dials.** One turn of the ring round a waiting ship is one tide, and the bead is now. On a solid arc it can sail without stopping, and on a dashed one it can sail but will pause in a pool. A dim dial is waiting for its berth. A red target means that the ship is barred, and another marks where to dig: a bar that's too shallow, a berth that's too shallow, or a shoal that's too long.
 - **Dredge.** Drag to scoop sand into the hopper, and drag somewhere else to dump it. The tool changes when the hopper is full or empty, and the right button or Shift uses the other one. You can deepen a bar, dig a pool, cut a new channel, build an island or shut a port.
-- **Live with it.** The currents slowly fill a cut, and sooner if its sand lies beside it. A port that lands a deeper ship is sent more like it, and its town grows with its cargo. A ship with no way in gives up after two tides, if one last survey finds none.
-- **Watch.** Point at a ship, or touch it, for its route and its prospects. The colored line is the edge of the water that's deep enough for it just now, or for the kind that's chosen at the top. Scroll or pinch to zoom. P pauses, F hurries, and ? explains.
+- **Live with it.** The currents slowly fill a cut, and sooner if its sand lies beside it. A port that lands a deeper ship is sent more like it, and its town grows with its cargo. A ship that's barred for two tides gives up, if one last survey finds no way in.
+- **Watch.** Point at a ship, or touch it, for its route and its prospects. The colored line is the edge of the water that's deep enough for it just now, or for the kind that's chosen at the top. Scroll or pinch to zoom, or use +, -, 0 and the arrows. P pauses, F hurries, and ? explains.
 
 In a tall window, such as an upright phone's, the chart is turned so that the sea is at the bottom. Before any zoom, every anchorage with its dial, every berth and all five labels are on the screen, clear of the title and the panels.
 
@@ -19,7 +30,7 @@ The bed is a grid of 192 by 108 cells. Heights are whole centimeters, and time g
 
 Only the sand and the tide can bar a ship. Its pilot steers round other ships, unless that would leave no tide to sail on. Then it keeps the route that it would take through an empty estuary, and lets oncoming ships by before it sets out, though it won't miss a tide for them.
 
-A barred ship's card gives the first of these that applies to its route, with any depth rounded down to a tenth of a meter.
+A barred ship's card gives the first of these that applies to its route, even after it has given up, with any depth rounded down to a tenth of a meter.
 
 | Reason | The target is on |
 |-|-|
@@ -27,7 +38,7 @@ A barred ship's card gives the first of these that applies to its route, with an
 | Its berth has less than its draft at low water. For a ship that's leaving, this is the sea's edge, where its route ends | That cell |
 | A shoal is too long to cross on one tide | The shoal's shallowest cell |
 
-A pool is a stretch of the route that's deep enough at low water, and takes at least 12 ticks to cross. Shallows with no pool between them count as one bar or shoal. A barred route is sounded again whenever sand moves, so the reason stays true of the place that its target marks.
+A pool is a stretch of the route that's deep enough at low water, and takes at least 12 ticks to cross. Shallows with no pool between them count as one bar or shoal. A barred route is sounded again whenever sand moves, so the reason stays true of the place that its target marks. No route crosses rock that's too high for its ship, so any marked bar can be dug away.
 
 **Proved, of the sand**
 - The sand on the bed and in the hopper always adds up to what the world began with. That total, the rock floor and the tide never change. No cell has less than none, and the hopper is never overfull.
@@ -45,7 +56,7 @@ A pool is a stretch of the route that's deep enough at low water, and takes at l
 These are about a waiting ship that lies at the start of its route, while the sand is as it was at its last survey.
 - The solid arcs are just the ticks at which the harbor would accept the nonstop plan.
 - The dashed arcs are just the other ticks at which the ship would clear the first shoal, if its route isn't barred. A plan for one of those has a pause.
-- A ship sails only at a tick that's on an arc. On either kind, the harbor accepts the plan that the pilot files, and the pilot holds back only if another ship is under way.
+- A ship sails only at a tick that's on an arc. On either kind, the harbor accepts the plan that the pilot files, and the pilot holds back only if the nonstop run would pass within seven cells of a moving ship that it has been told of.
 
 **Proved, of barred ships**
 - A survey finds a route barred exactly when one of the three reasons applies, and gives the first. A marked bar is the first on the route and never has enough water, and a marked berth is the route's end and is too shallow at low water. A marked shoal has no pool in it, and no time of departure gets the ship across. A bar or a shoal is marked at its shallowest.
@@ -56,27 +67,29 @@ These are about a waiting ship that lies at the start of its route, while the sa
 **Where the proofs stop**
 - They're about calls that return. None says that the pilot's searches end, or that the page never panics.
 - They take the tide's levels as given, apart from its reaching high and low water. They take the pilot's route as given too, so a barred ship might have a way in that its pilot didn't pick.
+- They don't say that a ship ever sails. Asking its pilot at each tick once its berth is free, and telling it of the other ships, are only tested.
 - They end at a dial's lists of ticks, and at each hull's kind. None is about a pixel or a word.
 
 **Checked as it runs**
-- That a route has no gaps, and that a ship has arrived before it's lightened or dismissed. The page panics if not.
+- That a route has no gaps and crosses no rock that's too high, and that a ship has arrived before it's lightened or dismissed. The page panics if not.
 - That a plan still has enough water once a pause has been moved out of the fairway. If not, the pause stays where it was.
 
 **Only tested**
 - That the tide has the right shape, and reaches the ports at different times.
-- That a route runs from the ship to its goal and finds the gaps in the banks, and that each waiting ship gets a survey about every five seconds.
+- That a route runs from the ship to its goal and finds the gaps in the banks, that the chart has a way round the rock, and that each waiting ship gets a survey about every five seconds.
 - That ships get to port and away again, that no berth is given twice, and that a ship gives way when it can't steer round.
 - That the arcs and the bead are drawn at the right angles, and the dial of a ship that's paused in a pool.
-- The card's words and figures.
-- That the dredger works under the pointer, and how a stroke is shared among its cells.
+- The card's words and figures, that it stays on the screen, and that a port's news names the right kind of ship.
+- That the dredger works under the pointer however the chart moves, and how a stroke is shared among its cells.
 - That cuts silt up, ports rise and fall, and towns grow.
-- What's drawn. Tests look in the picture for the water, the tide's crest, foam, surf, banks, fields, towns, birds, ships, wakes, dials, routes, targets, depth line, dredger, lamps and lighthouses, and read the page's text.
+- What's drawn. Tests look in the picture for the water, the tide's crest, foam, surf, banks, fields, towns, birds, ships, wakes, dials, routes, targets, depth line, dredger, lamps and lighthouses, and for open sea beyond the chart's edge. They also read the page's text.
 - The keys, the wheel, a pinch, Shift and the right button. A test can't hold the right button down, so it checks that a click is heard and which tool that button takes.
-- That a tall window hides nothing, at eleven sizes from 320 by 454 to 768 by 1024.
+- That a tall window hides nothing, at eleven sizes from 320 by 454 to 768 by 1024, and that the help opens at its top.
 
 **Not promised**
-- To the rules, a ship is a point. It's drawn several cells long, on a smoothed track over a smoothed bed, so its ends can overhang a bank.
+- To the rules, a ship is a point. It's drawn several cells long, on a smoothed track over a smoothed bed, so its ends can overhang a bank, and at a bend its middle can be over water that's too shallow.
 - Pilots try to keep ships apart, but nothing forbids two from overlapping, and they sometimes do.
+- A ship can miss a tide, or several, while it keeps clear of others that are going its way.
 - A dial is for the one route that the pilot likes best, and its arcs can be a few seconds behind the sand. The harbor checks the plan itself before the ship sails.
 - Ships share one pilot, so others can delay a ship's survey by a few ticks, and with it the start of its two tides.
 - A ship's card, or a few seconds' news of a port, can cover part of the chart.

@@ -63,7 +63,7 @@ pub fn Dredger.work(edit self, edit harbor: Harbor, seconds: F64) -> Bool {
   count = max(@strokes_owed.floor().to_int_clamped(), 0)
   @strokes_owed -= F64(count)
 
-  // The strokes are spread along the pointer's path, so that a quick drag leaves no gaps.
+  // The strokes are spread along the pointer's path, so that slow frames don't bunch them up.
   (from, hopper_before) = (@stroked_at, harbor.bed.hopper)
   for k in 1..count + 1 {
     invariant harbor.bed == old harbor.bed

@@ -24,13 +24,15 @@ pub view Help(on.close) {
           <circle cx="20" cy="20" r="15" class="barred"/>
           <circle cx="20" cy="5" r="3.5" class="target"/>
         </Dial>
-        "This ship has no way through, and the same target marks where to dredge: a bar that's too shallow even at high water, a berth that's too shallow at low water, or a shoal that's too long to cross on one tide."
+        "This ship's pilot has found no way through, and the same target marks where to dredge: a bar that's too shallow even at high water, a berth that's too shallow at low water, or a shoal that's too long to cross on one tide."
       </li>
     </ul>
     <p>
       "Drag to scoop sand, and then dump it somewhere else. You can't dump where it would ground a ship. The currents slowly fill your cuts, and towns grow with the cargo that gets through."
     </p>
-    <p>"Scroll, pinch or use the +, - and arrow keys to look closer, and point at a ship to see its plan."</p>
+    <p>
+      "Scroll, pinch or use the +, - and arrow keys to look closer, and point at a ship to see its plan."
+    </p>
     <shortcuts.Sheet commands={controls.commands}/>
     <footer>
       <button class="primary" on.click={on.close()}>"Back to the water"</button>
