@@ -2,6 +2,7 @@ import random
 import shading { Vec2, vec2 }
 import ./playing { drag, run_until, ship_named, work_at }
 import ./rules/tide { period }
+import ./shipping/kinds
 import ./shipping/voyage { Voyage }
 
 const seconds_per_tide = F64(period) / ticks_per_second
@@ -106,4 +107,11 @@ test "once six bars are dredged, the Petrel isn't barred by the ships that she s
   petrel = ship_named(world, "Petrel")
   expect petrel.stage == :moored and petrel.port == :saltings and petrel.draft() == 400
   expect has_an_arc_and_no_target(petrel)
+}
+
+test "at tick 2,700 there's only one Whimbrel" {
+  set_time_limit(3m)
+  var world = World()
+  run_until(edit world, 2700)
+  expect world.traffic.voyages.count(ship => kinds.name_of(ship.id) == "Whimbrel") == 1
 }
