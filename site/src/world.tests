@@ -115,3 +115,19 @@ test "at tick 2,700 there's only one Whimbrel" {
   run_until(edit world, 2700)
   expect world.traffic.voyages.count(ship => kinds.name_of(ship.id) == "Whimbrel") == 1
 }
+
+test "left alone for 20 tides, no two ships share a name, and each keeps its own" {
+  set_time_limit(5m)
+  var world = World(), first_names = Map<ShipId, Text>()
+  for _ in 0..20 * period {
+    run_until(edit world, world.harbor.now + 1)
+    var in_use = Set<Text>()
+    for ship in world.traffic.voyages {
+      name = kinds.name_of(ship.id)
+      expect not in_use.has(name) and first_names.get_or_insert(ship.id, name) == name
+      in_use.add(name)
+    }
+  }
+
+  expect first_names.size > 100
+}

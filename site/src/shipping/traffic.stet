@@ -25,6 +25,12 @@ pub type Traffic {
   trades: List<Trade>,
   next_id: ShipId = 0,
 }
+  // No two ships have one name.
+  claim every later in 0..@voyages.size {
+    every earlier in 0..later {
+      kinds.name_of(@voyages[earlier].id) != kinds.name_of(@voyages[later].id)
+    }
+  }
 
 // The harbor's ships are just these, each of them once, and at the draft of its kind.
 pub spec fn Traffic.agrees_with(self, harbor: Harbor) -> Bool {
