@@ -15,7 +15,7 @@ The spec doesn't settle these. Each says what the program does today, and then t
 4. **Should the keyboard dredge, and show a ship's card and route?** Only a pointer does. That would take a cursor that keys move, and a key that steps through the ships.
 5. **Should the estuary outlast a reload?** Nothing is saved, so the cuts, islands and towns are lost. The bed and the ports' trade could be kept in the browser.
 6. **Should a phone that's held sideways show everything?** Its panels cover Saltings and Eelfleet until it's zoomed. The chart could be fitted between them, as in a tall window, but it would be smaller.
-7. **May two ships overlap, or share a name?** Both happen. The harbor could refuse a plan that meets another, and ships would then miss more tides.
+7. **May two ships overlap?** They sometimes do. The harbor could refuse a plan that meets another, and ships would then miss more tides.
 
 ## What you can do
 - **Read the dials.** One turn of the ring round a waiting ship is one tide, and the bead is now. On a solid arc it can sail without stopping, and on a dashed one it can sail but will pause in a pool. A dim dial is waiting for its berth. A red target means that the ship is barred, and another marks where to dig: a bar that's too shallow, a berth that's too shallow, or a shoal that's too long.
@@ -27,6 +27,8 @@ In a tall window, such as an upright phone's, the chart is turned so that the se
 
 ## The rules
 The bed is a grid of 192 by 108 cells. Heights are whole centimeters, and time goes in ticks, 360 to a tide. A plan names a ship's cell at every tick, so its waits are part of it.
+
+No two ships on the chart share a name, and each keeps its own for its whole visit. If all 53 names are in use, the next gets a number, as in "Avocet 2".
 
 Only the sand and the tide can bar a ship. Its pilot steers round other ships, unless that would leave no tide to sail on. Then it keeps the route that it would take through an empty estuary, and lets oncoming ships by before it sets out, though it won't miss a tide for them.
 
@@ -50,6 +52,7 @@ A pool is a stretch of the route that's deep enough at low water, and takes at l
 - That draft is the one for the kind of ship that's given to the painter: laden, or light once it's ready to leave its berth. The harbor has no other ships.
 - From when a ship sets out until it arrives, the harbor won't change its draft or its plan, or dismiss it.
 - The harbor accepts a new plan exactly when the ship isn't under way, and the plan has enough water and starts where the ship is. A plan never skips a cell.
+- No two ships have one name, and no ship's name changes.
 
 **Proved, of the dials**
 

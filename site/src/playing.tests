@@ -1,7 +1,6 @@
 // Helpers for the tests that play a game without the page.
 import shading { Vec2 }
 import ./sand/strokes { Tool }
-import ./shipping/kinds
 import ./shipping/voyage { Voyage }
 import ./world { World, ticks_per_second }
 
@@ -27,7 +26,7 @@ pub fn run_until(edit world: World, tick: Int) {
 }
 
 pub fn ship_named(world: World, name: Str) -> Voyage {
-  found = world.traffic.voyages.filter(voyage => kinds.name_of(voyage.id) == name)
+  found = world.traffic.voyages.filter(voyage => voyage.name == name)
   [voyage] = found else panic("there should be one ship of that name")
   voyage
 }

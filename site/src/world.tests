@@ -2,7 +2,6 @@ import random
 import shading { Vec2, vec2 }
 import ./playing { drag, run_until, ship_named, work_at }
 import ./rules/tide { period }
-import ./shipping/kinds
 import ./shipping/voyage { Voyage }
 
 const seconds_per_tide = F64(period) / ticks_per_second
@@ -113,7 +112,7 @@ test "at tick 2,700 there's only one Whimbrel" {
   set_time_limit(3m)
   var world = World()
   run_until(edit world, 2700)
-  expect world.traffic.voyages.count(ship => kinds.name_of(ship.id) == "Whimbrel") == 1
+  expect world.traffic.voyages.count(ship => ship.name == "Whimbrel") == 1
 }
 
 test "left alone for 20 tides, no two ships share a name, and each keeps its own" {
@@ -123,11 +122,25 @@ test "left alone for 20 tides, no two ships share a name, and each keeps its own
     run_until(edit world, world.harbor.now + 1)
     var in_use = Set<Text>()
     for ship in world.traffic.voyages {
-      name = kinds.name_of(ship.id)
-      expect not in_use.has(name) and first_names.get_or_insert(ship.id, name) == name
-      in_use.add(name)
+      expect not in_use.has(ship.name)
+      expect first_names.get_or_insert(ship.id, ship.name) == ship.name
+      in_use.add(ship.name)
     }
   }
 
   expect first_names.size > 100
+}
+
+test "the page opens with these ships, at these berths" {
+  berths = World().traffic.voyages.map(ship => {
+    "{ship.name} {grid.column(ship.berth)},{grid.row(ship.berth)}"
+  })
+
+  expect berths == [
+    "Avocet 173,50", "Halcyon 90,16", "Osprey 97,90", "Vigilant 164,15", "Curlew 158,82",
+    "Jack Snipe 173,54", "Repertor 94,16", "Sea Lavender 93,90", "Dunlin 173,58",
+    "Kittiwake 164,19", "Redshank 158,86", "Yarrow 98,16", "Fair Isle 164,23", "Merganser 164,27",
+    "Ursa 173,62", "Good Intent 158,90", "Godwit 89,90", "Nautilus 102,16", "Undine 164,15",
+    "Brent 158,94",
+  ]
 }

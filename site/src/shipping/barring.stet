@@ -65,6 +65,7 @@ pub spec fn follows_from(after: Voyage, before: Voyage, obstacle: Obstacle?, now
   has_fair_time = after.barred_since == before.barred_since
     or (before.is_waiting() and after.barred_since == barred_since(before, obstacle, now))
   after.id == before.id
+    and after.name == before.name
     and after.kind == before.kind
     and has_fair_target
     and has_fair_time

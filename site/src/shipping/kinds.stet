@@ -24,6 +24,20 @@ const names: List<Text> = [
   "Shelduck", "Tamarisk", "Good Intent",
 ]
 
-pub fn name_of(id: Size) -> Str { names[id * 7 % names.size] }
+// The name that goes with this id, if it's free. Otherwise it looks back through the earlier ids'
+// names, so as not to take the next ship's. If all are in use, they come round again with a number.
+pub fn free_name(id: Size, in_use: [Text]) -> Text {
+  claim not in_use.has(result)
+
+  var tries = 0
+  loop {
+    (plain, round) = (names[((id - tries) * 7).floor_mod(names.size)], tries / names.size + 1)
+    name = if round == 1 { plain } else { "{plain} {round}" }
+    if not in_use.has(name) { return name }
+    tries += 1
+  }
+}
 
 expect Kind.coaster.deeper_by(1) == :freighter and Kind.barge.deeper_by(-1) == :barge
+expect free_name(0, []) == "Avocet" and free_name(53, ["Avocet"]) == "Venture"
+expect free_name(0, names) == "Avocet 2" and free_name(0, names + ["Avocet 2"]) == "Venture 2"

@@ -28,7 +28,7 @@ pub type Traffic {
   // No two ships have one name.
   claim every later in 0..@voyages.size {
     every earlier in 0..later {
-      kinds.name_of(@voyages[earlier].id) != kinds.name_of(@voyages[later].id)
+      @voyages[earlier].name != @voyages[later].name
     }
   }
 
@@ -153,7 +153,8 @@ fn Traffic.book(edit self, port: Port, kind: Kind, stage: Stage, now: Int) -> Vo
   })
 
   @next_id += 1
-  Voyage { id, kind, port, berth, anchorage, stage, stage_since: now }
+  name = kinds.free_name(id, @voyages.map(v => v.name))
+  Voyage { id, name, kind, port, berth, anchorage, stage, stage_since: now }
 }
 
 // The ship that's in a berth, or on its way there.

@@ -76,6 +76,7 @@ fn behind_a_wall() -> (Traffic, Harbor) {
   var harbor = harbor_with_bars([(40, 100)])
   own = Voyage {
     id: 99,
+    name: "Walled In",
     kind: :coaster,
     port: :marram,
     berth: 60,
@@ -118,6 +119,7 @@ fn meet(edit traffic: Traffic, edit harbor: Harbor, own: Voyage, way: [Cell]) {
   traffic.voyages.push(Voyage {
     ..own,
     id,
+    name: "Convoy {id}",
     stage: if own.is_seaward() { :inbound } else { :outbound },
   })
 }
@@ -132,7 +134,7 @@ test "whoever comes the other way, a ship is barred just as it would be in an em
   var harbor = estuary.new_harbor()
   (berth, anchorage) = (port.berths()[0], ports.anchorages[0])
   stage = if is_leaving { Stage.moored } else { Stage.anchored }
-  own = Voyage { id: 0, kind, port, berth, anchorage, stage, stage_since: 0 }
+  own = Voyage { id: 0, name: "Alone", kind, port, berth, anchorage, stage, stage_since: 0 }
   start = Plan.resting(if is_leaving { berth } else { anchorage })
   expect harbor.admit(0, Ship { draft: own.draft(), plan: start })
 

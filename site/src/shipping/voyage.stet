@@ -34,6 +34,7 @@ pub type Stage =
 // `passage` is the pilot's latest survey, of the way that the ship is on or is waiting to take.
 pub data Voyage {
   id: ShipId,
+  name: Text,
   kind: Kind,
   port: Port,
   berth: Cell,

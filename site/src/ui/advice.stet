@@ -1,21 +1,24 @@
 // The line of advice, which says what the dredger is doing or what it might do next.
 import ../rules/bed { hopper_capacity }
 import ../sand/strokes { Outcome }
-import ../shipping/kinds
 import ../world { World }
 
 pub data Advice { text: Text, is_warning: Bool = false }
 
 pub fn advice(world: World) -> Advice {
-  if world.dredger.outcome is some(outcome) and trouble(outcome) is some(found) { return found }
+  if world.dredger.outcome is some(outcome) and trouble(world, outcome) is some(found) {
+    return found
+  }
+
   Advice { text: suggestion(world) }
 }
 
-fn trouble(outcome: Outcome) -> Advice? {
+// A refusal is dropped once its ship has left the chart, since another may take the name.
+fn trouble(world: World, outcome: Outcome) -> Advice? {
   match outcome {
-    :would_ground(id) => Advice {
-      text: "Refused: sand there would ground the {kinds.name_of(id)}.",
-      is_warning: true,
+    :would_ground(id) => {
+      ship = try world.traffic.find(id)
+      Advice { text: "Refused: sand there would ground the {ship.name}.", is_warning: true }
     }
     :no_sand => Advice { text: "There's no sand in reach there." }
     :no_room => Advice { text: "There's no room for sand there." }
@@ -36,9 +39,16 @@ fn suggestion(world: World) -> Text {
 
   for voyage in world.traffic.voyages {
     if voyage.stage == :anchored and voyage.passage?.obstacle is not none {
-      return "The {kinds.name_of(voyage.id)} can't reach {voyage.port.title}. Drag over a red target to dredge a way."
+      return "The {voyage.name} can't reach {voyage.port.title}. Drag over a red target to dredge a way."
     }
   }
 
   "Drag over a shallow bar to dredge it, and watch the ships' arcs grow."
+}
+
+test "a refusal names its ship, for as long as she's on the chart" {
+  world = World()
+  expect trouble(world, :would_ground(12))?.text
+    == "Refused: sand there would ground the Fair Isle."
+  expect trouble(world, :would_ground(999)) is none
 }

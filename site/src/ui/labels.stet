@@ -71,7 +71,7 @@ live card = card_to_show()
 fn card_to_show() -> Card? {
   voyage = try state.world.traffic.find(try state.watched_ship)
   Card {
-    name: kinds.name_of(voyage.id),
+    name: voyage.name,
     kind: voyage.kind,
     draft: reports.meters(voyage.draft()),
     status: reports.status(state.world, voyage),

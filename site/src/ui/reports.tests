@@ -112,6 +112,7 @@ fn sea_with(depth_in: fn(Int) -> Int) -> Harbor {
 fn eastbound(harbor: Harbor) -> Voyage {
   Voyage {
     id: 0,
+    name: "Eastbound",
     kind: :boxship,
     port: :kingsreach,
     berth: 150,
