@@ -79,6 +79,13 @@ test "a barred ship's card ends with the reason, whatever it's waiting to do" {
   }
 }
 
+test "the Pintail has the tide, and her card says why she stays in her berth" {
+  set_time_limit(2m)
+  var world = World()
+  run_until(edit world, 751)
+  expect shown_for(world, "Pintail") == (none, "Ready for sea. Waiting for another ship to pass.")
+}
+
 test "whatever ships call at a port, each change in its name is put down to the one that made it" (
   at_first: Kind,
   calls: List<(Kind, Bool)>,
