@@ -269,3 +269,32 @@ test "as sand is dumped, dug and washed away, each target is drawn, and its reas
     }
   }
 }
+
+test "left alone for 20 tides, a ship that has the tide either sails, or its card says why not" {
+  set_time_limit(5m)
+  var world = World(), unexplained = Map<Int, Int>(), held_back = Set<Stage>()
+  for _ in 0..20 * period {
+    run_until(edit world, world.harbor.now + 1)
+    for ship in world.traffic.voyages.filter(v => v.is_waiting()) {
+      card = status(world, ship)
+      is_on_an_arc =
+        ship.passage?.departure_at(world.harbor.now + notice) is some(:nonstop | :with_a_pause)
+      is_held_back = card.ends_with(" Waiting for another ship to pass.")
+      if card.ends_with("The tide serves now.") { expect is_on_an_arc }
+      if is_held_back {
+        expect is_on_an_arc
+        expect world.traffic.voyages.any(other => other.plan(world.harbor).end() > world.harbor.now)
+        held_back.add(ship.stage)
+      }
+
+      edit ticks = unexplained.get_or_insert(ship.id, 0)
+      has_a_reason = not is_on_an_arc or is_held_back or card.ends_with(" Waiting for a berth.")
+      ticks = if has_a_reason { 0 } else { ticks + 1 }
+
+      // That's three seconds.
+      expect ticks < 24
+    }
+  }
+
+  expect held_back == Set.of([Stage.anchored, Stage.moored, Stage.giving_up])
+}
