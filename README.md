@@ -18,7 +18,7 @@ The spec doesn't settle these. Each says what the program does today, and then t
 7. **May two ships overlap?** They sometimes do. The harbor could refuse a plan that meets another, and ships would then miss more tides.
 
 ## What you can do
-- **Read the dials.** One turn of the ring round a waiting ship is one tide, and the bead is now. On a solid arc it can sail without stopping, and on a dashed one it can sail but will pause in a pool. A dim dial is waiting for its berth. A red target means that the ship is barred, and another marks where to dig: a bar that's too shallow, a berth that's too shallow, or a shoal that's too long.
+- **Read the dials.** One turn of the ring round a waiting ship is one tide, and the bead is now. On a solid arc it can sail without stopping, and on a dashed one it can sail but will pause in a pool. If the bead is on an arc and the pilot is holding back, the ship's card says "Waiting for another ship to pass." A dim dial is waiting for its berth. A red target means that the ship is barred, and another marks where to dig: a bar that's too shallow, a berth that's too shallow, or a shoal that's too long.
 - **Dredge.** Drag to scoop sand into the hopper, and drag somewhere else to dump it. The tool changes when the hopper is full or empty, and the right button or Shift uses the other one. You can deepen a bar, dig a pool, cut a new channel, build an island or shut a port.
 - **Live with it.** The currents slowly fill a cut, and sooner if its sand lies beside it. A port that lands a deeper ship is sent more like it, and its town grows with its cargo. A ship that's barred for two tides gives up, if one last survey finds no way in.
 - **Watch.** Point at a ship, or touch it, for its route and its prospects. The colored line is the edge of the water that's deep enough for it just now, or for the kind that's chosen at the top. Scroll or pinch to zoom, or use +, -, 0 and the arrows. P pauses, F hurries, and ? explains.
@@ -82,7 +82,7 @@ These are about a waiting ship that lies at the start of its route, while the sa
 - That a route runs from the ship to its goal and finds the gaps in the banks, that the chart has a way round the rock, and that each waiting ship gets a survey about every five seconds.
 - That ships get to port and away again, that no berth is given twice, and that a ship gives way when it can't steer round.
 - That the arcs and the bead are drawn at the right angles, and the dial of a ship that's paused in a pool.
-- The card's words and figures, that it stays on the screen, and that a port's news names the right kind of ship.
+- The card's words and figures, that it says why a ship with the tide hasn't sailed, that it stays on the screen, and that a port's news names the right kind of ship.
 - That the dredger works under the pointer however the chart moves, and how a stroke is shared among its cells.
 - That cuts silt up, ports rise and fall, and towns grow.
 - What's drawn. Tests look in the picture for the water, the tide's crest, foam, surf, banks, fields, towns, birds, ships, wakes, dials, routes, targets, depth line, dredger, lamps and lighthouses, and for open sea beyond the chart's edge. They also read the page's text.

@@ -209,6 +209,7 @@ test "the keys pause and hurry the tide, choose a tool, and open the help" {
   tab.press("d")
   expect advice(tab) == "The hopper is empty, so scoop some sand first."
   tab.press("?")
+  expect tab.has_text(css(".dial-key"), "wait for another ship to pass")
   tab.click("Back to the water")
   expect not tab.is_visible("Back to the water")
 }

@@ -285,6 +285,14 @@ fn Traffic.survey(self, own: Voyage, from: Cell, harbor: Harbor) -> Passage {
   if detour.obstacle is none { detour } else { alone.giving_way() }
 }
 
+// The tide would let a waiting ship sail now, but its pilot won't, for the sake of another ship.
+pub fn Traffic.is_holding_back(self, own: Voyage, harbor: Harbor) -> Bool {
+  way = own.passage else return false
+  start = harbor.now + notice
+  way.departure_at(start) != :impossible
+    and schedule.leaving_now(way, start, @company_for(own, harbor)) is none
+}
+
 fn Traffic.company_for(self, own: Voyage, harbor: Harbor) -> Company {
   var company = Company {}
   for other in @voyages {

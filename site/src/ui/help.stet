@@ -13,7 +13,7 @@ pub view Help(on.close) {
     <ul class="dial-key">
       <li>
         <Dial><path d="M 6 26 A 15 15 0 0 1 26 6" class="arc"/></Dial>
-        "One turn of a ship's dial is one tide. While the bead is on a solid arc, it could sail without stopping."
+        "One turn of a ship's dial is one tide. While the bead is on a solid arc, it could sail without stopping, though it may wait for another ship to pass."
       </li>
       <li>
         <Dial><path d="M 6 26 A 15 15 0 0 1 26 6" class="arc dashed"/></Dial>

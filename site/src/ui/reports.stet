@@ -49,6 +49,8 @@ pub fn status(world: World, voyage: Voyage) -> Text {
     :moored => "Ready for sea. {prospects(world, voyage)}"
     :outbound => "Bound for the sea."
     :giving_up if voyage.is_barred() => "Has given up. {prospects(world, voyage)}"
+    :giving_up if world.traffic.is_holding_back(voyage, world.harbor) =>
+      "Has given up on {voyage.port.title}. {prospects(world, voyage)}"
     :giving_up | :leaving => "Has given up on {voyage.port.title}."
   }
 }
@@ -57,6 +59,10 @@ fn prospects(world: World, voyage: Voyage) -> Text {
   passage = voyage.passage else return "Waiting for a pilot."
   if why_barred(world.harbor, voyage) is some(reason) { return reason }
   if world.traffic.is_queuing(voyage) { return "Waiting for a berth." }
+  if world.traffic.is_holding_back(voyage, world.harbor) {
+    return "Waiting for another ship to pass."
+  }
+
   wait =
     passage.next_departure(world.harbor.now + notice) else panic("an open passage has a departure")
   if wait == 0 { "The tide serves now." } else { "The tide serves in {duration(wait)}." }
