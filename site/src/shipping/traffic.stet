@@ -27,9 +27,7 @@ pub type Traffic {
 }
   // No two ships have one name.
   claim every later in 0..@voyages.size {
-    every earlier in 0..later {
-      @voyages[earlier].name != @voyages[later].name
-    }
+    every earlier in 0..later { @voyages[earlier].name != @voyages[later].name }
   }
 
 // The harbor's ships are just these, each of them once, and at the draft of its kind.

@@ -1,4 +1,5 @@
 import ../chart/estuary
+import ../chart/places
 import ../pilot/passage { harbor_with_bars }
 import ../rules/tide { period }
 
@@ -105,6 +106,40 @@ test "a ship doesn't give up if another way in has been dug since its last surve
   run(edit traffic, edit harbor, 1, (seen, _) => {
     expect seen.voyages[0].stage != :giving_up and seen.voyages[0].barred_since is none
   })
+}
+
+test "a barge doesn't wait for the berth of a freighter that's trapped by a ring of sand" {
+  set_time_limit(2m)
+  var harbor = estuary.new_harbor()
+  berth = Port.marram.berths()[0]
+  barge = Voyage {
+    id: 1,
+    name: "Quick",
+    kind: :barge,
+    port: :marram,
+    berth,
+    anchorage: ports.anchorages[0],
+    stage: :anchored,
+    stage_since: 0,
+  }
+
+  freighter = Voyage { ..barge, id: 0, name: "Trapped", kind: :freighter, stage: :moored }
+  expect harbor.admit(0, Ship { draft: freighter.draft(), plan: Plan.resting(berth) })
+  expect harbor.admit(1, Ship { draft: barge.draft(), plan: Plan.resting(barge.anchorage) })
+  for k, cell in places.cells_around(places.center(berth), 1.5).filter(near => near != berth) {
+    expect harbor.dump(cell, harbor.scoop(Cell(64 * grid.width + 50 + k), 1000)) == :done
+  }
+
+  trades = Port.all.map(trade.first_trade)
+  var traffic = Traffic { trades, voyages: [freighter, barge], next_id: 2 }, has_landed = false
+  run(edit traffic, edit harbor, 2 * period, (seen, water) => {
+    if seen.find(1) is some(ship) and ship.stage == :moored {
+      expect ship.plan(water).destination() != berth and seen.voyages[0].is_barred()
+      has_landed = true
+    }
+  })
+
+  expect has_landed
 }
 
 // Some ships come the other way, over the rest of a route from this many 256ths along it.
