@@ -1,9 +1,14 @@
 // Which ship gets which berth, in whole games.
+import random
 import shading { Vec2, vec2 }
 import ./chart/places
 import ./chart/ports { Port }
 import ./draw/dials
+import ./pilot/passage { Passage }
+import ./pilot/route
 import ./playing { run_until, ship_named, work_at }
+import ./rules/grid { Cell }
+import ./rules/tide { period }
 import ./shipping/voyage { Voyage }
 import ./ui/reports
 import ./world { World }
@@ -81,4 +86,90 @@ test "Marram's ships are barred once all four berths are silted, and queue when 
   expect target_of(world, "Halcyon") is none and target_of(world, "Nautilus") is none
   expect berth_of(world, "Halcyon") == vec2(102.5, 16.5)
   expect card_of(world, "Nautilus") == "For Marram. Waiting for a berth."
+}
+
+// ## Any game
+// These make their own survey of each berth, and find which are taken from the harbor's plans.
+
+fn way_to(world: World, ship: Voyage, berth: Cell) -> Passage {
+  (bed, draft) = (world.harbor.bed, ship.kind.laden)
+  passage.survey(bed, world.harbor.tide, draft, route.find(bed, draft, ship.anchorage, berth))
+}
+
+fn at_anchor(world: World) -> List<Voyage> {
+  world.traffic.voyages.filter(ship => ship.stage == :anchored).sorted_by(ship => ship.id)
+}
+
+// Each ship has just been surveyed, and `before` is the world as it was until then.
+fn expect_fair_berths(world: World, before: World) {
+  var gone = world.harbor.fleet.values().map(ship => ship.plan.destination())
+  for ship in at_anchor(world) {
+    present = before.traffic.find(ship.id)?.berth else panic("the tide has stood still")
+    way = ship.passage else panic("it has been surveyed")
+    reachable = ship.port.berths().filter(berth => way_to(world, ship, berth).obstacle is none)
+    choices = reachable.filter(berth => not gone.has(berth))
+    is_left_out = choices.is_empty() and not reachable.is_empty()
+    expect reports.status(world, ship).ends_with("Waiting for a berth.") == is_left_out
+    expect is_dim(world, ship) == is_left_out and way.steps.last() == ship.berth
+    if reachable.is_empty() {
+      expect ship.berth == present and way.obstacle == way_to(world, ship, present).obstacle
+      continue
+    }
+
+    expect way.obstacle is none and ship.barred_since is none and reachable.has(ship.berth)
+    if is_left_out { continue }
+    expect choices.has(ship.berth) and (ship.berth == present or not choices.has(present))
+    gone.push(ship.berth)
+  }
+}
+
+fn expect_one_ship_to_a_berth(world: World) {
+  ends = world.harbor.fleet.values().map(ship => ship.plan.destination())
+  for ship in world.traffic.voyages.filter(v => v.stage is :inbound | :unloading | :moored) {
+    expect ship.plan(world.harbor).destination() == ship.berth
+    expect ends.count(cell => cell == ship.berth) == 1 and ship.port.berths().has(ship.berth)
+  }
+}
+
+test "as berths are silted and dug out, each ship in turn has one that's free, if it can reach any" {
+  set_time_limit(5m)
+  var world = World(), rng = random.new(each(1, 2, 3))
+  for _ in 0..30 {
+    waiting = at_anchor(world)
+    ship = waiting[rng.below(waiting.size)]
+    work_at(edit world, :scoop, vec2(F32(50 + rng.below(20)), 64), 1.0)
+
+    before = copy world
+    work_at(
+      edit world,
+      if ship.is_barred() { :scoop } else { :dump },
+      places.center(ship.berth),
+      1.0,
+    )
+    expect_fair_berths(world, before)
+    for _ in 0..rng.below(60) {
+      run_until(edit world, world.harbor.now + 1)
+      expect_one_ship_to_a_berth(world)
+    }
+  }
+}
+
+test "left alone, no ship sails for a berth while an earlier one that could use it has none" {
+  set_time_limit(5m)
+  var world = World(), overtakings = 0
+  for _ in 0..10 * period {
+    run_until(edit world, world.harbor.now + 1)
+    expect_one_ship_to_a_berth(world)
+    for ship in world.traffic.voyages {
+      if ship.stage != :inbound or ship.stage_since != world.harbor.now { continue }
+      for earlier in at_anchor(world).filter(v => v.port == ship.port and v.id < ship.id) {
+        overtakings += 1
+        if is_dim(world, earlier) {
+          expect way_to(world, earlier, ship.berth).obstacle is not none
+        }
+      }
+    }
+  }
+
+  expect overtakings >= 10
 }
