@@ -27,9 +27,9 @@ data Visit { cost: Int, cell: Cell }
 
 fn is_cheaper(a: Visit, b: Visit) -> Bool { a.cost < b.cost }
 
-// A move costs its length times the toll of the cell that it enters. With a goal, the search stops
-// once it has the cheapest way there.
-pub fn spread(sources: [Cell], tolls: [Int], goal: Cell? = none) -> Spread {
+// A move costs its length times the toll of the cell that it enters. With goals, the search stops
+// once it has the cheapest way to each.
+pub fn spread(sources: [Cell], tolls: [Int], goals: [Cell] = []) -> Spread {
   var costs = List.filled(grid.cell_count, unreached)
   var previous: List<Cell?> = List.filled(grid.cell_count, none)
   var frontier = Heap<Visit>()
@@ -38,8 +38,14 @@ pub fn spread(sources: [Cell], tolls: [Int], goal: Cell? = none) -> Spread {
     frontier.push(Visit { cost: 0, cell }, is_cheaper)
   }
 
-  while frontier.pop(is_cheaper) is some(visit) and visit.cell != goal {
+  var goals_left = goals.size
+  while frontier.pop(is_cheaper) is some(visit) {
     if visit.cost > costs[visit.cell] { continue }
+    if goals.has(visit.cell) {
+      goals_left -= 1
+      if goals_left == 0 { break }
+    }
+
     (x, y) = (grid.column(visit.cell), grid.row(visit.cell))
     for move in moves {
       cell = grid.cell_at(x + move.dx, y + move.dy) else continue
@@ -53,20 +59,21 @@ pub fn spread(sources: [Cell], tolls: [Int], goal: Cell? = none) -> Spread {
   Spread { costs, previous }
 }
 
-// The cells of the cheapest way, with both of its ends.
-pub fn cheapest_way(from: Cell, to: Cell, tolls: [Int]) -> List<Cell> {
-  found = spread([from], tolls, goal: to)
-  var way: List<Cell> = [to]
-  while found.previous[way[way.size - 1]] is some(cell) { way.push(cell) }
+// The cells of the cheapest way to one of the goals, with both of its ends.
+pub fn Spread.way_to(self, goal: Cell) -> List<Cell> {
+  claim result.last() == goal
+
+  var way: List<Cell> = [goal]
+  while @previous[way[way.size - 1]] is some(cell) { way.push(cell) }
   way.reversed()
 }
 
 test "the cheapest way goes round a costly cell" {
   var tolls = List.filled(grid.cell_count, 1)
-  expect cheapest_way(0, 2, tolls) == [0, 1, 2]
+  expect spread([0], tolls, goals: [2]).way_to(2) == [0, 1, 2]
 
   tolls[1] = 3
-  expect cheapest_way(0, 2, tolls) == [0, grid.width + 1, 2]
+  expect spread([0], tolls, goals: [2]).way_to(2) == [0, grid.width + 1, 2]
   expect spread([0], tolls).costs[2] == 6
-  expect cheapest_way(5, 5, tolls) == [5]
+  expect spread([5], tolls, goals: [5]).way_to(5) == [5]
 }

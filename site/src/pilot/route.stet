@@ -19,15 +19,35 @@ const rock_toll = 1_000_000_000_000
 pub fn find(bed: Bed, draft: Draft, from: Cell, to: Cell, crowded: [Cell] = []) -> List<Cell> {
   // Whatever bar is on the route, taking sand away would give the ship its draft there.
   claim every cell in result { high_water - bed.floor[cell] >= draft }
+  claim result.last() == to
+
+  find_each(bed, draft, from, [to], crowded)[0]
+}
+
+// The routes to several goals, for the cost of one search.
+pub fn find_each(
+  bed: Bed,
+  draft: Draft,
+  from: Cell,
+  goals: [Cell],
+  crowded: [Cell] = [],
+) -> List<List<Cell>> {
+  claim result.size == goals.size
+  claim every k, steps in result {
+    steps.last() == goals[k] and every cell in steps { high_water - bed.floor[cell] >= draft }
+  }
 
   var tolls = List.filled_by(grid.cell_count, cell => {
     if is_rock(bed, draft, Cell(cell)) { rock_toll } else { toll(bed.height(Cell(cell)) + draft) }
   })
 
   for cell in crowded { tolls[cell] += crowded_toll }
-  steps = timed(search.cheapest_way(from, to, tolls))
-  if steps.any(cell => is_rock(bed, draft, cell)) { panic("the chart has a way round the rock") }
-  steps
+  found = search.spread([from], tolls, goals)
+  goals.map(goal => {
+    steps = timed(found.way_to(goal))
+    if steps.any(cell => is_rock(bed, draft, cell)) { panic("the chart has a way round the rock") }
+    steps
+  })
 }
 
 fn is_rock(bed: Bed, draft: Draft, cell: Cell) -> Bool { bed.floor[cell] + draft > high_water }
@@ -44,6 +64,8 @@ fn toll(level: Int) -> Int {
 
 // Repeats each cell for as many ticks as the ship spends in it.
 fn timed(way: [Cell]) -> List<Cell> {
+  claim result.last() == way.last()
+
   var steps: List<Cell> = [way[0]]
   for k in 1..way.size {
     is_diagonal = (places.center(way[k]) - places.center(way[k - 1])).length() > 1.1

@@ -36,6 +36,15 @@ test "wherever a port is shut by an island, every bar on a ship's route can be d
   expect passage.survey(dug_out, harbor.tide, draft, steps).obstacle?.reason is not some(:bar)
 }
 
+test "one search for all of a port's berths finds the same routes as a search for each" {
+  set_time_limit(2m)
+  (kind, port) = (each(Kind.barge, Kind.boxship), each(Port.all))
+  (from, berths) = (ports.anchorages[7], port.berths())
+  bed = with_island(estuary.new_harbor().bed, [berths[1]])
+  expect find_each(bed, kind.laden, from, berths)
+    == berths.map(to => find(bed, kind.laden, from, to))
+}
+
 // The rock never changes, so this holds however the sand is moved.
 test "no rock shuts off a berth, an anchorage or any part of the sea's edge from the deepest ship" {
   set_time_limit(2m)
