@@ -10,7 +10,6 @@ A wide estuary, drawn in the browser by WebGPU and written in Stet. High water r
 The spec doesn't settle these. Each says what the program does today, and then the alternative.
 
 1. **Should a pilot try every route?** It sounds only the one that it likes best. So in a much dredged estuary a ship is sometimes barred by a long shoal, though another way is open. A search over places and times together would find that way, and would cost more.
-2. **Should a ship take any free berth?** It keeps the one that it was first given. It gives up if that one is silted, and waits for as long as a barred ship lies in it, even while others are empty. It could choose when it sails.
 3. **Should one loss cost a port so much?** When a ship gives up, the port is thought fit only for shallower ones, even if a single berth was at fault. It could fall by one size at a time.
 4. **Should the keyboard dredge, and show a ship's card and route?** Only a pointer does. That would take a cursor that keys move, and a key that steps through the ships.
 5. **Should the estuary outlast a reload?** Nothing is saved, so the cuts, islands and towns are lost. The bed and the ports' trade could be kept in the browser.
@@ -18,7 +17,7 @@ The spec doesn't settle these. Each says what the program does today, and then t
 7. **May two ships overlap?** They sometimes do. The harbor could refuse a plan that meets another, and ships would then miss more tides.
 
 ## What you can do
-- **Read the dials.** One turn of the ring round a waiting ship is one tide, and the bead is now. On a solid arc it can sail without stopping, and on a dashed one it can sail but will pause in a pool. If the bead is on an arc and the pilot is holding back, the ship's card says "Waiting for another ship to pass." A dim dial is waiting for its berth. A red target means that the ship is barred, and another marks where to dig: a bar that's too shallow, a berth that's too shallow, or a shoal that's too long.
+- **Read the dials.** One turn of the ring round a waiting ship is one tide, and the bead is now. On a solid arc it can sail without stopping, and on a dashed one it can sail but will pause in a pool. If the bead is on an arc and the pilot is holding back, the ship's card says "Waiting for another ship to pass." A dim dial is waiting for a berth. A red target means that the ship is barred, and another marks where to dig: a bar that's too shallow, a berth that's too shallow, or a shoal that's too long.
 - **Dredge.** Drag to scoop sand into the hopper, and drag somewhere else to dump it. The tool changes when the hopper is full or empty, and the right button or Shift uses the other one. You can deepen a bar, dig a pool, cut a new channel, build an island or shut a port.
 - **Live with it.** The currents slowly fill a cut, and sooner if its sand lies beside it. A port that lands a deeper ship is sent more like it, and its town grows with its cargo. A ship that's barred for two tides gives up, if one last survey finds no way in.
 - **Watch.** Point at a ship, or touch it, for its route and its prospects. The colored line is the edge of the water that's deep enough for it just now, or for the kind that's chosen at the top. Scroll or pinch to zoom, or use +, -, 0 and the arrows. P pauses, F hurries, and ? explains.
@@ -29,6 +28,10 @@ In a tall window, such as an upright phone's, the chart is turned so that the se
 The bed is a grid of 192 by 108 cells. Heights are whole centimeters, and time goes in ticks, 360 to a tide. A plan names a ship's cell at every tick, so its waits are part of it.
 
 No two ships on the chart share a name, and each keeps its own for its whole visit. If all 53 names are in use, the next gets a number, as in "Avocet 2".
+
+A berth is taken only while a ship lies in it or is sailing to it. Ships at anchor choose among the free berths that they can reach, in the order in which they were called in. Each keeps its present berth if that's still to be had, and otherwise prefers one that no later ship would keep. A ship's dial and route are for the berth that it would sail to, and once it sails, that's fixed. One that's left without a berth is dim, has no target and never gives up for that. Its dial is for a berth that it can reach, which becomes its present one.
+
+A ship at anchor is barred only if it would be barred from all four berths in an empty estuary. It then chooses none, and its card and target are for its present berth. A ship may take until its next survey to notice a change.
 
 Only the sand and the tide can bar a ship. Its pilot steers round other ships, unless that would leave no tide to sail on. Then it keeps the route that it would take through an empty estuary, and lets oncoming ships by before it sets out, though it won't miss a tide for them.
 

@@ -1,3 +1,4 @@
+import math { tau }
 import shading { Vec2, direction, vec2 }
 import test_tabs { BrowserTab, becomes_true, css, open_blank_tab, open_tab, wait }
 import ./chart/places
@@ -256,19 +257,24 @@ test "each port is labeled, and pointing at a ship shows its card and its route"
   expect tab.count(css(".ship-card")) == 0
 }
 
-test "sand in a berth puts a target there, which the ship's card and the help explain" {
+fn move_a_load(tab: BrowserTab, from: Vec2, to: Vec2, dumping: Duration) {
+  tab.press("s")
+  hold(tab, from, 3s)
+  tab.press("d")
+  hold(tab, to, dumping)
+}
+
+test "sand in all four berths puts a target on one, which the ship's card and the help explain" {
   set_time_limit(8m)
   tab = open_estuary()
   tab.press("p")
-  berth = vec2(173.5, 58.5)
-  hold(tab, vec2(54, 64), 3s)
-  hold(tab, berth, 500ms)
-  point(tab, twin_after(0.5).pose(8).at)
+  for x in [102.5, 98.5, 94.5, 90.5] { move_a_load(tab, vec2(54, 64), vec2(F32(x), 16.5), 750ms) }
+  point(tab, twin_after(0.5).pose(1).at)
   draw(tab)
-  expect tab.texts(css(".ship-card h2")) == ["Dunlin"]
+  expect tab.texts(css(".ship-card h2")) == ["Halcyon"]
   expect tab.texts(css(".ship-card p"))[1]
-    == "For Kingsreach. Its berth is too shallow: it has 6.2 m at low water."
-  expect is_red(color_of_place(tab, berth)) and not is_red(color(tab, 147.5, 58.5))
+    == "For Marram. Its berth is too shallow: it has 5.1 m at low water."
+  expect is_red(color(tab, 90.5, 16.5)) and not is_red(color(tab, 90.5, 28.5))
 
   tab.press("?")
   for meaning in [
@@ -368,12 +374,15 @@ test "digging at the target opens the way, and Highwick lands a container ship" 
 }
 
 // Kingsreach takes container ships, and the Jack Snipe is a freighter.
-test "when a ship gives up on a silted berth, the news names her kind and not the port's deepest" {
+test "when a ship gives up in a ring of sand, the news names her kind and not the port's deepest" {
   set_time_limit(8m)
   tab = open_estuary()
   tab.press("p")
-  hold(tab, vec2(54, 64), 3s)
-  hold(tab, vec2(174, 54.5), 1500ms)
+  anchorage = twin_after(0.5).pose(5).at
+  for load in 0..12 {
+    bank = vec2(F32(48 + load), F32(12 + load % 3 * 4))
+    move_a_load(tab, bank, anchorage + direction(F32(load) * tau / 6) * 4, 3s)
+  }
 
   tab.press("f")
   expect becomes_true(30s, () => tab.has_text(css("body"), "given up on Kingsreach."))

@@ -35,7 +35,7 @@ test "the Undine takes the berth that the Fair Isle can't get to" {
   run_until(edit world, 300)
   expect berth_of(world, "Undine") == vec2(164.5, 23.5)
   expect not is_dim(world, ship_named(world, "Undine"))
-  expect card_of(world, "Undine").starts_with("For Highwick. The tide serves in ")
+  expect card_of(world, "Undine").starts_with("Due at Highwick in ")
   expect target_of(world, "Fair Isle") == vec2(142.5, 26.5)
   expect card_of(world, "Fair Isle")
     == "For Highwick. No tide will do: the marked bar has 6.5 m at the most."
@@ -46,7 +46,7 @@ test "with sand in her berth the Dunlin takes the Ursa's, since she was called i
   silt(edit world, vec2(173.5, 58.5), 0.5)
   expect berth_of(world, "Jack Snipe") == vec2(173.5, 54.5)
   expect berth_of(world, "Dunlin") == vec2(173.5, 62.5) and target_of(world, "Dunlin") is none
-  expect card_of(world, "Dunlin").starts_with("For Kingsreach. The tide serves in ")
+  expect card_of(world, "Dunlin") == "For Kingsreach. The tide serves in 50 min."
   expect target_of(world, "Ursa") is none and is_dim(world, ship_named(world, "Ursa"))
   expect card_of(world, "Ursa") == "For Kingsreach. Waiting for a berth."
 }
@@ -164,9 +164,7 @@ test "left alone, no ship sails for a berth while an earlier one that could use 
       if ship.stage != :inbound or ship.stage_since != world.harbor.now { continue }
       for earlier in at_anchor(world).filter(v => v.port == ship.port and v.id < ship.id) {
         overtakings += 1
-        if is_dim(world, earlier) {
-          expect way_to(world, earlier, ship.berth).obstacle is not none
-        }
+        expect not is_dim(world, earlier) or way_to(world, earlier, ship.berth).obstacle is not none
       }
     }
   }

@@ -27,7 +27,7 @@ test "dredging each marked bar lets in the container ship that Highwick couldn't
   expect world.traffic.trade(:highwick).deepest == :boxship
 }
 
-test "when Eelfleet's river has been filled in, the Lady Jean's target is on sand and not in a field" {
+test "when Eelfleet's river has been filled in, the Turnstone's target is on sand and not in a field" {
   set_time_limit(2m)
   var world = World()
   run_until(edit world, 640)
@@ -37,7 +37,7 @@ test "when Eelfleet's river has been filled in, the Lady Jean's target is on san
     drag(edit world, :dump, vec2(column, 83), vec2(column, 96))
   }
 
-  target = ship_named(world, "Lady Jean").passage?.obstacle?.cell else panic("she's barred")
+  target = ship_named(world, "Turnstone").passage?.obstacle?.cell else panic("she's barred")
   before = world.harbor.bed.height(target)
   work_at(edit world, :scoop, places.center(target), 0.1)
   expect world.harbor.bed.height(target) < before
@@ -75,20 +75,20 @@ fn has_an_arc_and_no_target(voyage: Voyage) -> Bool {
   passage.obstacle is none and passage.next_departure(0) is not none and voyage.barred_since is none
 }
 
-test "left alone for ten minutes, the Wigeon isn't barred by the ships that she steers round" {
+test "left alone for ten minutes, no ship in a berth is barred by the ships that she steers round" {
   set_time_limit(3m)
   var world = World()
-  run_until(edit world, 5015)
-  expect ship_named(world, "Wigeon").stage == :moored and ship_named(world, "Wigeon").draft() == 300
-  for tick in 5015..=5054 {
+  for tick in 241..=5054 {
     run_until(edit world, tick)
-    wigeon = ship_named(world, "Wigeon")
-    expect wigeon.passage?.obstacle is none
-    if wigeon.is_waiting() { expect has_an_arc_and_no_target(wigeon) }
+    for ship in world.traffic.voyages {
+      if ship.stage == :moored and ship.passage is not none {
+        expect has_an_arc_and_no_target(ship)
+      }
+    }
   }
 }
 
-test "once six bars are dredged, the Petrel isn't barred by the ships that she steers round" {
+test "once six bars are dredged, the Lapwing isn't barred by the ships that she steers round" {
   set_time_limit(3m)
   var world = World()
   bars = [
@@ -102,10 +102,10 @@ test "once six bars are dredged, the Petrel isn't barred by the ships that she s
     drag(edit world, :dump, vec2(10, F32(4 + k)), vec2(25, 4))
   }
 
-  run_until(edit world, 1440)
-  petrel = ship_named(world, "Petrel")
-  expect petrel.stage == :moored and petrel.port == :saltings and petrel.draft() == 400
-  expect has_an_arc_and_no_target(petrel)
+  run_until(edit world, 3608)
+  lapwing = ship_named(world, "Lapwing")
+  expect lapwing.stage == :moored and lapwing.port == :saltings and lapwing.draft() == 400
+  expect has_an_arc_and_no_target(lapwing) and lapwing.passage?.gives_way == true
 }
 
 test "at tick 2,700 there's only one Whimbrel" {

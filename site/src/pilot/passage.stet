@@ -105,6 +105,8 @@ fn first_obstacle(bed: Bed, draft: Draft, steps: [Cell], crossings: [Crossing]) 
   Obstacle { cell: shut.shallowest(bed, steps), reason: :long_shoal }
 }
 
+pub fn Passage.end(self) -> Cell { @steps[@steps.size - 1] }
+
 pub fn Passage.giving_way(take self) -> Passage { Passage { ..self, gives_way: true } }
 
 pub fn Passage.departure_at(self, tick: Int) -> Departure {

@@ -1,17 +1,19 @@
 // Only the sand and the tide can bar a ship. This says what that means for a voyage, from one
 // change to the next, and traffic.stet claims it of each change that it makes.
 import ../pilot/passage { Obstacle }
-import ../pilot/route
 import ../rules/bed { Bed }
 import ../rules/grid { Cell }
 import ../rules/harbor { Harbor }
 import ../rules/tide { Tide, period }
 import ./voyage { Voyage }
 
-// What would bar the ship in an empty estuary. Nothing here can see the fleet. Only claims call it,
-// but it isn't a spec function, since one of those would have to show that the search ends.
+// What would bar the ship in an empty estuary. At anchor, it has to be barred from every berth, and
+// then this is for its present one. Nothing here can see the fleet. Only claims call it, but it
+// isn't a spec function, since one of those would have to show that the search ends.
 pub fn obstacle_alone(own: Voyage, from: Cell, bed: Bed, tide: Tide) -> Obstacle? {
-  passage.survey(bed, tide, own.draft(), route.find(bed, own.draft(), from, own.goal(bed))).obstacle
+  ways = own.ways_alone(from, bed, tide)
+  if ways.any(way => way.obstacle is none) { return none }
+  ways.first_where(way => way.end() == own.goal(bed))?.obstacle
 }
 
 // The time toward giving up runs from the first of an unbroken series of barred surveys.
@@ -19,13 +21,17 @@ spec fn barred_since(before: Voyage, obstacle: Obstacle?, now: Int) -> Int? {
   if obstacle is none { none } else { some(before.barred_since else now) }
 }
 
-// The voyage has a new survey that found this, and is otherwise as it was.
+// The voyage has a new survey that found this, and is otherwise as it was. Only a ship at anchor that
+// isn't barred can have a new berth.
 pub spec fn has_found(after: Voyage, before: Voyage, obstacle: Obstacle?, now: Int) -> Bool {
   after.passage is some(kept)
     and kept.obstacle == obstacle
     and after.barred_since == barred_since(before, obstacle, now)
+    and (after.berth == before.berth or (before.stage == :anchored and obstacle is none))
     and after == Voyage {
       ..before,
+      berth: after.berth,
+      within_reach: after.within_reach,
       passage: after.passage,
       surveyed_at: after.surveyed_at,
       barred_since: after.barred_since,
@@ -67,6 +73,7 @@ pub spec fn follows_from(after: Voyage, before: Voyage, obstacle: Obstacle?, now
   after.id == before.id
     and after.name == before.name
     and after.kind == before.kind
+    and (after.berth == before.berth or before.stage == :anchored)
     and has_fair_target
     and has_fair_time
     and gives_up == (before.stage == :anchored and is_overdue and obstacle is not none)

@@ -10,6 +10,7 @@ import ../rules/harbor { Harbor }
 import ../rules/plan { Plan }
 import ../rules/ship { Ship, ShipId }
 import ./barring
+import ./berths
 import ./kinds { Kind }
 import ./trade { Trade }
 import ./voyage { Stage, Voyage, notice }
@@ -28,6 +29,14 @@ pub type Traffic {
   // No two ships have one name.
   claim every later in 0..@voyages.size {
     every earlier in 0..later { @voyages[earlier].name != @voyages[later].name }
+  }
+  // No two ships lie in, or sail to, the same berth.
+  claim every later in 0..@voyages.size {
+    every earlier in 0..later {
+      if @voyages[earlier].holds_berth() and @voyages[later].holds_berth() {
+        @voyages[earlier].berth != @voyages[later].berth
+      }
+    }
   }
 
 // The harbor's ships are just these, each of them once, and at the draft of its kind.
@@ -139,33 +148,37 @@ pub fn Traffic.step(edit self, edit harbor: Harbor) {
 // It's none if the port has a long enough queue. The berth may still have a ship in it.
 fn Traffic.book(edit self, port: Port, kind: Kind, stage: Stage, now: Int) -> Voyage? {
   if @voyages.count(v => v.is_offshore() and v.port == port) >= longest_queue { return none }
-  berths = port.berths().filter(cell => not @voyages.any(v => v.is_offshore() and v.berth == cell))
+  spare = port.berths().filter(cell => not @voyages.any(v => v.is_offshore() and v.berth == cell))
   anchorages =
     ports.anchorages.filter(cell => not @voyages.any(v => v.is_offshore() and v.anchorage == cell))
 
-  // A ship is given the berth that should be free first, and anchors roughly off it.
+  // A ship starts with the berth that should be free first, and anchors roughly off it.
   id = @next_id
-  berth = try berths.min_by(cell => @ship_at(cell) else -1)
+  berth = try spare.min_by(cell => berths.ship_at(@voyages, cell) else -1)
   anchorage = try anchorages.min_by(cell => {
     (grid.row(cell) - grid.row(berth)).abs() + (random(id * 37 + cell) * 30).to_int_clamped()
   })
 
   @next_id += 1
   name = kinds.free_name(id, @voyages.map(v => v.name))
-  Voyage { id, name, kind, port, berth, anchorage, stage, stage_since: now }
-}
-
-// The ship that's in a berth, or on its way there.
-fn Traffic.ship_at(self, berth: Cell) -> Int? {
-  for other in @voyages {
-    if other.holds_berth() and other.berth == berth { return other.id }
+  Voyage {
+    id,
+    name,
+    kind,
+    port,
+    berth,
+    anchorage,
+    stage,
+    stage_since: now,
+    within_reach: port.berths(),
   }
-
-  none
 }
 
+// Whether it could reach a berth, but is left without one.
 pub fn Traffic.is_queuing(self, own: Voyage) -> Bool {
-  own.stage == :anchored and @ship_at(own.berth) is not none
+  if own.stage != :anchored or own.is_barred() { return false }
+  k = @voyages.find_where(v => v.id == own.id) else panic("it's one of the voyages")
+  berths.choices(@voyages)[k] is none
 }
 
 fn Traffic.call_a_ship(edit self, edit harbor: Harbor) {
@@ -182,13 +195,15 @@ fn Traffic.call_a_ship(edit self, edit harbor: Harbor) {
   var newcomer =
     @book(port, @trade(port).next_caller(harbor.now), :approaching, harbor.now) else return
   gate = voyage.sea_gate(harbor.bed, grid.row(newcomer.anchorage))
-  newcomer.note_survey(@survey(newcomer, gate, harbor), harbor.now)
+  ways = newcomer.ways_alone(gate, harbor.bed, harbor.tide)
+  newcomer.note_survey(@survey(newcomer, ways, harbor), harbor.now)
   if newcomer.try_to_sail(edit harbor, @company_for(newcomer, harbor)) { @voyages.push(newcomer) }
 }
 
 // ## The pilot
 
 // A survey is the costliest thing in a tick, so the ship whose survey is oldest gets the only one.
+// A ship that has none for the berth that it would sail to comes first.
 fn Traffic.survey_for_one(edit self, harbor: Harbor) {
   claim if (old self).has_true_targets(harbor) { @has_true_targets(harbor) }
   claim @voyages.size == old @voyages.size
@@ -199,11 +214,18 @@ fn Traffic.survey_for_one(edit self, harbor: Harbor) {
 
   claim if (old self).agrees_with(harbor) { @agrees_with(harbor) }
 
+  choices = berths.choices(@voyages)
   var oldest: Int? = none, greatest_age = survey_life - 1
   for k, waiting in @voyages {
     invariant if oldest is some(found) { 0 <= found < k and @voyages[found].is_waiting() }
 
-    age = if waiting.surveyed_at is some(tick) { harbor.now - tick } else { Int.max_value() }
+    has_new_berth = choices[k] is some(berth) and berth != waiting.berth
+    age = if waiting.surveyed_at is some(tick) and not has_new_berth {
+      harbor.now - tick
+    } else {
+      Int.max_value()
+    }
+
     if waiting.is_waiting() and age > greatest_age { (oldest, greatest_age) = (k, age) }
   }
 
@@ -254,19 +276,31 @@ fn Traffic.survey_for(edit self, k: Int, harbor: Harbor) {
   claim @voyages[k].has_true_target(harbor.bed, harbor.tide)
   claim if (old self).agrees_with(harbor) { @agrees_with(harbor) }
 
-  surveyed = @survey(@voyages[k], @voyages[k].plan(harbor).destination(), harbor)
+  from = @voyages[k].plan(harbor).destination()
+  ways = @voyages[k].ways_alone(from, harbor.bed, harbor.tide)
+  if @voyages[k].stage == :anchored { @choose_berth(k, ways) }
+  surveyed = @survey(@voyages[k], ways, harbor)
   @voyages[k].note_survey(surveyed, harbor.now)
 }
 
-// A ship steers round the others. If that would leave it no tide to sail on, it gives way instead.
-fn Traffic.survey(self, own: Voyage, from: Cell, harbor: Harbor) -> Passage {
-  // Whatever the other ships do, it's barred just as it would be if the pilot ignored them.
-  claim result.obstacle == barring.obstacle_alone(own, from, harbor.bed, harbor.tide)
-  claim result.is_true_of(harbor.bed, harbor.tide, own.draft())
-  claim result.obstacle is none or result.has_true_target(harbor.bed, harbor.tide, own.draft())
+// A ship that's left without a berth waits for one that it can reach, so that it has no target.
+fn Traffic.choose_berth(edit self, k: Int, ways: [Passage]) {
+  @voyages[k].within_reach =
+    ways.filter_map(way => if way.obstacle is none { way.end() } else { none })
+  choice = berths.choices(@voyages)[k]
+  edit own = @voyages[k]
+  if choice is some(berth) {
+    own.berth = berth
+  } else if not own.within_reach.has(own.berth) and own.within_reach.first() is some(berth) {
+    own.berth = berth
+  }
+}
 
+// A ship steers round the others. If that would leave it no tide to sail on, it gives way instead.
+// `ways` are those that it would have if it were alone.
+fn Traffic.survey(self, own: Voyage, ways: [Passage], harbor: Harbor) -> Passage {
   (draft, goal) = (own.draft(), own.goal(harbor.bed))
-  alone = passage.survey(harbor.bed, harbor.tide, draft, route.find(harbor.bed, draft, from, goal))
+  alone = ways.first_where(way => way.end() == goal) else panic("one of the ways is to its goal")
   if alone.obstacle is not none { return alone }
 
   var crowded = List<Cell>()
@@ -278,7 +312,7 @@ fn Traffic.survey(self, own: Voyage, from: Cell, harbor: Harbor) -> Passage {
     harbor.bed,
     harbor.tide,
     draft,
-    route.find(harbor.bed, draft, from, goal, crowded),
+    route.find(harbor.bed, draft, alone.steps[0], goal, crowded),
   )
   if detour.obstacle is none { detour } else { alone.giving_way() }
 }
@@ -384,7 +418,7 @@ fn Traffic.sail_if_able(edit self, k: Int, next: Stage, edit harbor: Harbor) {
   }
 
   if @voyages[k].passage?.departure_at(harbor.now + notice) is none | some(:impossible) { return }
-  if @is_queuing(@voyages[k]) { return }
+  if next == :inbound and berths.choices(@voyages)[k] != @voyages[k].berth { return }
   company = @company_for(@voyages[k], harbor)
   if @voyages[k].try_to_sail(edit harbor, company) { @voyages[k].begin(next, harbor.now) }
 }

@@ -80,7 +80,7 @@ fn behind_a_wall() -> (Traffic, Harbor) {
     name: "Walled In",
     kind: :coaster,
     port: :marram,
-    berth: 60,
+    berth: Port.marram.berths()[0],
     anchorage: 20,
     stage: :anchored,
     stage_since: 0,

@@ -3,6 +3,7 @@ import ../chart/places
 import ../chart/ports { Port }
 import ../pilot/lay_by
 import ../pilot/passage { Passage, nonstop_is_exact }
+import ../pilot/route
 import ../pilot/schedule { Company, Pause }
 import ../rules/bed { Bed }
 import ../rules/grid { Cell }
@@ -31,7 +32,9 @@ pub type Stage =
   | giving_up
   | leaving
 
-// `passage` is the pilot's latest survey, of the way that the ship is on or is waiting to take.
+// `passage` is the pilot's latest survey, of the way that the ship is on or is waiting to take. At
+// anchor, that's the way to `berth`, which may change until the ship sails. `within_reach` is the
+// berths that the survey found a way to, and all of them until there has been one.
 pub data Voyage {
   id: ShipId,
   name: Text,
@@ -42,6 +45,7 @@ pub data Voyage {
   stage: Stage,
   stage_since: Int,
   passage: Passage? = none,
+  within_reach: List<Cell> = [],
   surveyed_at: Int? = none,
   barred_since: Int? = none,
   pauses: List<Pause> = [],
@@ -90,6 +94,21 @@ pub fn Voyage.goal(self, bed: Bed) -> Cell {
     :anchored => @berth
     else => sea_gate(bed, grid.row(@anchorage))
   }
+}
+
+// The way through an empty estuary to its goal, or from its anchorage to each of its port's berths.
+pub fn Voyage.ways_alone(self, from: Cell, bed: Bed, tide: Tide) -> List<Passage> {
+  claim if @stage == :anchored {
+    result.size == ports.berths_per_port
+      and every k, berth in @port.berths() { result[k].end() == berth }
+  }
+
+  claim every way in result {
+    way.is_true_of(bed, tide, @draft()) and way.has_true_target(bed, tide, @draft())
+  }
+
+  goals: List<Cell> = if @stage == :anchored { @port.berths() } else { [@goal(bed)] }
+  route.find_each(bed, @draft(), from, goals).map(steps => passage.survey(bed, tide, @draft(), steps))
 }
 
 // The cell on the chart's seaward edge that's nearest to this row, unless sand has been piled

@@ -17,7 +17,7 @@ pub view Help(on.close) {
       </li>
       <li>
         <Dial><path d="M 6 26 A 15 15 0 0 1 26 6" class="arc dashed"/></Dial>
-        "On a dashed arc it could sail, but would wait in a deep pool on the way. A dim dial means that its berth is still in use."
+        "On a dashed arc it could sail, but would wait in a deep pool on the way. A dim dial means that it's waiting for a berth."
       </li>
       <li>
         <Dial>

@@ -22,25 +22,6 @@ fn shown_for(world: World, name: Str) -> (Vec2?, Text) {
   (target_of(ship).map(places.center), status(world, ship))
 }
 
-test "sand in the Dunlin's berth is marked there, until enough of it has been scooped out" {
-  var world = World()
-  (at, berth) = (vec2(173.5, 58.5), ship_named(world, "Dunlin").berth)
-  work_at(edit world, :scoop, vec2(54, 64), 3.0)
-  work_at(edit world, :dump, at, 0.5)
-  expect world.harbor.bed.height(berth) == -820
-  expect shown_for(world, "Dunlin")
-    == (some(at), "For Kingsreach. Its berth is too shallow: it has 6.2 m at low water.")
-
-  work_at(edit world, :scoop, at, 0.5)
-  expect world.harbor.bed.height(berth) == -896
-  expect shown_for(world, "Dunlin")
-    == (some(at), "For Kingsreach. Its berth is too shallow: it has 6.9 m at low water.")
-
-  work_at(edit world, :scoop, at, 0.5)
-  expect world.harbor.bed.height(berth) == -956
-  expect shown_for(world, "Dunlin") == (none, "For Kingsreach. The tide serves in 50 min.")
-}
-
 test "the Fair Isle's bar comes before the sand in her berth" {
   var world = World()
   before = shown_for(world, "Fair Isle")
