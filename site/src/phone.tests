@@ -1,4 +1,4 @@
-// What can be seen in a tall window, by the boxes that the browser really lays out.
+// What can be seen on a phone, by the boxes that the browser really lays out.
 import shading { Vec2, vec2 }
 import test_tabs { BoundingBox, BrowserTab, css, open_blank_tab, wait }
 import ./chart/places
@@ -6,6 +6,7 @@ import ./chart/ports { Port }
 import ./draw/dials
 import ./lens { Lens }
 import ./looking { draw, is_red, is_sand, is_water, lens_for, open_in, twin_after }
+import ./playing { ship_named }
 import ./shipping/kinds { Kind }
 import ./shipping/voyage { Voyage }
 import ./world { World }
@@ -35,7 +36,9 @@ fn expect_in_sight(box: BoundingBox, lens: Lens, covers: [BoundingBox]) {
 fn covers_of(tab: BrowserTab) -> List<BoundingBox> {
   covers = tab.bounding_boxes(css(".title, .top-bar, .dredger"))
   expect covers.size == 3
-  covers
+
+  // These count too, wherever they've been put.
+  covers + tab.bounding_boxes(css(".dredger p, button"))
 }
 
 fn touch(tab: BrowserTab, lens: Lens, at: Vec2) {
@@ -123,6 +126,33 @@ fn expect_all_in_sight(tab: BrowserTab, lens: Lens, twin: World) {
     touch(tab, lens, twin.pose(ship.id).at)
     expect_in_sight(tab.bounding_box(css(".ship-card")), lens, covers)
   }
+}
+
+test "a sideways phone shows the labels, the berths and the Godwit, and a finger digs at the bar" {
+  set_time_limit(8m)
+  (width, height) = each((568, 320), (640, 360), (740, 360), (932, 430))
+  (tab, lens, twin) = (open_phone(width, height), lens_for(width, height), twin_after(0.5))
+  (covers, labels) = (covers_of(tab), tab.bounding_boxes(css(".port")))
+  expect labels.size == 5
+  for k, label in labels { expect_in_sight(label, lens, covers + labels[..k]) }
+  for cell in Port.all.flat_map(port => port.berths()) {
+    expect_in_sight(box_around(lens, places.center(cell), 1), lens, covers + labels)
+  }
+
+  godwit = ship_named(twin, "Godwit")
+  at = twin.pose(godwit.id).at
+  expect_in_sight(box_around(lens, at, dials.radius_for(godwit) + 0.85), lens, covers + labels)
+  touch(tab, lens, at)
+  expect tab.texts(css(".ship-card h2")) == ["Godwit"]
+
+  // The Fair Isle's card tells how deep the bar is.
+  bar = lens.to_window(vec2(142.5, 26.5))
+  tab.finger_down(css("canvas"), F64(bar.x), F64(bar.y))
+  wait(1s)
+  tab.finger_up()
+  touch(tab, lens, twin.pose(ship_named(twin, "Fair Isle").id).at)
+  expect tab.texts(css(".ship-card h2")) == ["Fair Isle"] and not tab.is_visible("Hopper 0%")
+  expect not tab.has_text(css(".ship-card"), "the marked bar has 6.5 m")
 }
 
 test "on a phone that's held sideways and zoomed in, the Avocet's whole card is on the screen" {
