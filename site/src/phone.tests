@@ -108,6 +108,32 @@ test "no tall window hides an anchorage, a dial, a berth, a label or a ship's ca
   }
 }
 
+// They're the corners of the range, each side of the width at which the ships' key appears, and
+// some real phones.
+const sideways_windows: List<(Int, Int)> = [
+  (568, 320), (932, 320), (568, 430), (932, 430), (700, 320), (701, 320), (701, 430), (640, 360),
+  (667, 375), (740, 360), (844, 340),
+]
+
+test "no sideways phone hides any of those, shrinks the chart, or has a button too small for a finger" {
+  set_time_limit(8m)
+  (tab, twin) = (open_phone(640, 360), twin_after(0.5))
+  for (width, height) in sideways_windows {
+    tab.resize(width, height)
+    wait(500ms)
+    lens = lens_for(width, height)
+    expect_all_in_sight(tab, lens, twin)
+    expect lens.scale() == min(F32(width) / 192, F32(height) / 108)
+
+    (buttons, words) = (tab.bounding_boxes(css("button")), css(".title, .dredger p, .hopper"))
+    expect buttons.size == (if width > 700 { 9 } else { 5 })
+    for button in buttons { expect button.width >= 44.0 and button.height >= 44.0 }
+
+    parts = buttons + tab.bounding_boxes(words)
+    for k, part in parts { expect_in_sight(part, lens, parts[..k]) }
+  }
+}
+
 fn expect_all_in_sight(tab: BrowserTab, lens: Lens, twin: World) {
   (covers, labels) = (covers_of(tab), tab.bounding_boxes(css(".port")).map(widened))
   expect labels.size == 5
