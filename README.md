@@ -13,7 +13,6 @@ The spec doesn't settle these. Each says what the program does today, and then t
 3. **Should one loss cost a port so much?** When a ship gives up, the port is thought fit only for shallower ones, even if a single berth was at fault. It could fall by one size at a time.
 4. **Should the keyboard dredge, and show a ship's card and route?** Only a pointer does. That would take a cursor that keys move, and a key that steps through the ships.
 5. **Should the estuary outlast a reload?** Nothing is saved, so the cuts, islands and towns are lost. The bed and the ports' trade could be kept in the browser.
-6. **Should a phone that's held sideways show everything?** Its panels cover Saltings and Eelfleet until it's zoomed. The chart could be fitted between them, as in a tall window, but it would be smaller.
 7. **May two ships overlap?** They sometimes do. The harbor could refuse a plan that meets another, and ships would then miss more tides.
 
 ## What you can do
@@ -22,7 +21,7 @@ The spec doesn't settle these. Each says what the program does today, and then t
 - **Live with it.** The currents slowly fill a cut, and sooner if its sand lies beside it. A port that lands a deeper ship is sent more like it, and its town grows with its cargo. A ship that's barred for two tides gives up, if one last survey finds no way in.
 - **Watch.** Point at a ship, or touch it, for its route and its prospects. The colored line is the edge of the water that's deep enough for it just now, or for the kind that's chosen at the top. Scroll or pinch to zoom, or use +, -, 0 and the arrows. P pauses, F hurries, and ? explains.
 
-In a tall window, such as an upright phone's, the chart is turned so that the sea is at the bottom. Before any zoom, every anchorage with its dial, every berth and all five labels are on the screen, clear of the title and the panels.
+In a tall window, such as an upright phone's, the chart is turned so that the sea is at the bottom. In a wide one that's no more than 480 pixels high, such as a sideways phone's, the chart keeps its full size and the buttons go down the right, 44 pixels square. On a phone held either way, before any zoom, every anchorage with its dial, every berth and all five labels are on the screen, clear of the title and the panels.
 
 ## The rules
 The bed is a grid of 192 by 108 cells. Heights are whole centimeters, and time goes in ticks, 360 to a tide. A plan names a ship's cell at every tick, so its waits are part of it.
@@ -90,7 +89,7 @@ These are about a waiting ship that lies at the start of its route, while the sa
 - That cuts silt up, ports rise and fall, and towns grow.
 - What's drawn. Tests look in the picture for the water, the tide's crest, foam, surf, banks, fields, towns, birds, ships, wakes, dials, routes, targets, depth line, dredger, lamps and lighthouses, and for open sea beyond the chart's edge. They also read the page's text.
 - The keys, the wheel, a pinch, Shift and the right button. A test can't hold the right button down, so it checks that a click is heard and which tool that button takes.
-- That a tall window hides nothing, at eleven sizes from 320 by 454 to 768 by 1024, and that the help opens at its top.
+- That a tall window hides nothing, at eleven sizes from 320 by 454 to 768 by 1024, nor a sideways one, at eleven from 568 by 320 to 932 by 430, and that the help opens at its top.
 
 **Not promised**
 - To the rules, a ship is a point. It's drawn several cells long, on a smoothed track over a smoothed bed, so its ends can overhang a bank, and at a bend its middle can be over water that's too shallow.

@@ -56,7 +56,8 @@ canvas { position: fixed; inset: 0; width: 100%; height: 100%; touch-action: non
 }
 .port p { font-size: 0.9em; }
 .ship-card { display: grid; gap: 1px; width: 250px; padding: 9px 13px; font-size: 13px; line-height: 1.35; }
-.top-bar > span { margin: 0 4px; font-size: 12px; color: #a9c6d2; }
+.kinds { display: contents; }
+.kinds > span { margin: 0 4px; font-size: 12px; color: #a9c6d2; }
 
 /* A phone has no room for the ships' key, but touching a ship still shows its water.
    The margins in lens.stet have to clear the title and the panels. */
@@ -68,4 +69,34 @@ canvas { position: fixed; inset: 0; width: 100%; height: 100%; touch-action: non
   .dredger { left: 6px; right: 6px; bottom: 6px; flex-wrap: wrap; justify-content: space-between; gap: 2px 12px; }
   .dredger p { width: 100%; }
   .toasts { --toasts-inset: auto 6px 104px 6px; }
+}
+
+/* A phone that's held sideways keeps the whole chart, and the panels go over its fields: the buttons
+   down the right, the advice at the top and the ships' key at the bottom. lens.stet has the same
+   test, and labels.stet puts the labels between them. */
+@media (min-aspect-ratio: 1/1) and (max-height: 480px) {
+  .title { top: 4px; left: 8px; }
+  .title h1 { font-size: 18px; }
+  .title p { margin: 0; font-size: 11px; }
+
+  /* A blur would tie the advice and the key to their panels. */
+  .top-bar, .dredger { flex-direction: column; gap: 0; padding: 0; border-radius: var(--radius); backdrop-filter: none; }
+  .top-bar { inset: 2px 2px auto auto; }
+  .dredger { inset: auto 2px 2px auto; }
+  .dredger .segmented { flex-direction: column; gap: 0; padding: 0; border: 0; background: none; }
+  .top-bar > button, .kinds button, .dredger button {
+    flex: none; flex-direction: column; gap: 2px; width: 44px; height: 44px; padding: 0; font-size: 11px; line-height: 1;
+  }
+  .hopper { width: 44px; padding: 3px 4px 6px; font-size: 10px; line-height: 1.1; text-align: center; white-space: normal; }
+
+  .dredger p, .kinds { position: fixed; border-radius: var(--radius); background: var(--glass); }
+  .dredger p {
+    top: 2px; right: 50px; width: min(50vw - 64px, 300px); height: 40px; padding: 0 8px;
+    font-size: clamp(11px, 1.7vw, 12px); line-height: 1.1;
+  }
+
+  /* The key ends where Eelfleet's label begins, which is 62 cells from the middle. */
+  .kinds { display: flex; bottom: 2px; right: calc(50% - 62 * min(100vw / 192, 100dvh / 108) + 53px); }
+  .kinds > span { display: none; }
+  .toasts { --toasts-inset: auto 50px 6px auto; }
 }

@@ -78,7 +78,7 @@ view Page() {
     } else {
       <PortLabels/>
       <ShipCard/>
-      <div class="panel top-bar"><KindButtons/><TimeButtons/></div>
+      <div class="panel top-bar"><div class="kinds"><KindButtons/></div><TimeButtons/></div>
       <DredgerPanel/>
     }
     <ToastList/>

@@ -21,6 +21,15 @@ table label_place(port: Port, is_turned: Bool) -> Vec2 {
   :saltings   | true  => vec2(110, 90)
 }
 
+// In a short window, the labels make room for the title and for the buttons down the right.
+table short_label_place(port: Port) -> Vec2 {
+  :marram     => vec2(79, 5.5)
+  :highwick   => vec2(158, 37.5)
+  :kingsreach => vec2(158, 73)
+  :eelfleet   => vec2(158, 102.5)
+  :saltings   => vec2(62, 102.5)
+}
+
 // style.css makes a phone's labels no taller than this.
 const label_height = 28
 
@@ -28,6 +37,8 @@ const label_height = 28
 const closest_spacing = 2.9
 
 fn label_pixel(port: Port, lens: Lens) -> Vec2 {
+  if lens.is_short() { return lens.to_window(short_label_place(port)) }
+
   var at = lens.to_window(label_place(port, lens.is_turned()))
   if not lens.is_turned() { return at }
   at.x += (at.x - lens.window.x / 2) * max(closest_spacing / lens.scale() - 1, 0)
@@ -82,15 +93,19 @@ fn card_to_show() -> Card? {
 // style.css makes a card no larger than this.
 const card_size: Vec2 = vec2(250, 100)
 
+// In a short window, style.css keeps each panel within this many pixels of an edge.
+const short_border: F32 = 48
+
 // The card goes below the ship's dial if there's room, and otherwise above it. Either way it
 // stays between the panels, even if its ship is out of sight.
 fn beside(place: Vec2, lens: Lens) -> Vec2 {
   (ship, window, gap) = (lens.to_window(place), lens.window, lens.scale() * 6.5)
-  panel_top = window.y - max(lens.margins().bottom, 60)
+  (border, right): (F32, F32) = if lens.is_short() { (short_border, short_border) } else { (60, 8) }
+  panel_top = window.y - max(lens.margins().bottom, border)
   y = if ship.y + gap + card_size.y < panel_top { ship.y + gap } else { ship.y - gap - card_size.y }
 
-  first = vec2(8, max(lens.margins().top, 60))
-  last = vec2(window.x - 8, panel_top) - card_size
+  first = vec2(8, max(lens.margins().top, border))
+  last = vec2(window.x - right, panel_top) - card_size
   vec2(ship.x - card_size.x / 2, y).min(last).max(first)
 }
 
