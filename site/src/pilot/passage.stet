@@ -11,6 +11,7 @@ import ../rules/plan { Plan }
 import ../rules/ship { Draft, Ship, rests_in_deep_water }
 import ../rules/tide { Tide, farthest_tick, high_water, low_water, period }
 import ./crossing { Crossing }
+import ./route
 
 // Why a ship can't take its route. If there are several reasons, the first of these is given.
 pub type Reason =
@@ -90,6 +91,27 @@ pub fn survey(bed: Bed, tide: Tide, draft: Draft, take steps: List<Cell>) -> Pas
 
   crossings = crossing.all_along(bed, tide, draft, steps)
   Passage { obstacle: first_obstacle(bed, draft, steps, crossings), steps, crossings }
+}
+
+// A survey of the pilot's route to each of these goals.
+pub fn survey_each(bed: Bed, tide: Tide, draft: Draft, from: Cell, goals: [Cell]) -> List<Passage> {
+  claim result.size == goals.size
+  claim every k, way in result {
+    way.end() == goals[k]
+      and way.is_true_of(bed, tide, draft)
+      and way.has_true_target(bed, tide, draft)
+  }
+
+  var ways = List<Passage>()
+  for steps in route.find_each(bed, draft, from, goals) {
+    ways.push(survey(bed, tide, draft, steps))
+  }
+
+  ways
+}
+
+pub fn ending_at(ways: [Passage], goal: Cell) -> Passage? {
+  ways.first_where(way => way.end() == goal)
 }
 
 fn first_obstacle(bed: Bed, draft: Draft, steps: [Cell], crossings: [Crossing]) -> Obstacle? {

@@ -11,9 +11,13 @@ import ./voyage { Voyage }
 // then this is for its present one. Nothing here can see the fleet. Only claims call it, but it
 // isn't a spec function, since one of those would have to show that the search ends.
 pub fn obstacle_alone(own: Voyage, from: Cell, bed: Bed, tide: Tide) -> Obstacle? {
-  ways = own.ways_alone(from, bed, tide)
+  if own.stage != :anchored {
+    return passage.survey_each(bed, tide, own.draft(), from, [own.goal(bed)])[0].obstacle
+  }
+
+  ways = passage.survey_each(bed, tide, own.draft(), from, own.port.berths())
   if ways.any(way => way.obstacle is none) { return none }
-  ways.first_where(way => way.end() == own.goal(bed))?.obstacle
+  passage.ending_at(ways, own.berth)?.obstacle
 }
 
 // The time toward giving up runs from the first of an unbroken series of barred surveys.
@@ -21,8 +25,8 @@ spec fn barred_since(before: Voyage, obstacle: Obstacle?, now: Int) -> Int? {
   if obstacle is none { none } else { some(before.barred_since else now) }
 }
 
-// The voyage has a new survey that found this, and is otherwise as it was. Only a ship at anchor that
-// isn't barred can have a new berth.
+// The voyage has a new survey that found this, and is otherwise as it was. Only a ship at anchor
+// that isn't barred can have a new berth.
 pub spec fn has_found(after: Voyage, before: Voyage, obstacle: Obstacle?, now: Int) -> Bool {
   after.passage is some(kept)
     and kept.obstacle == obstacle
@@ -44,8 +48,10 @@ pub spec fn obstacle_now(own: Voyage, harbor: Harbor) -> Obstacle? {
   obstacle_alone(own, ship.plan.destination(), harbor.bed, harbor.tide)
 }
 
+// A change of berth makes no difference to what bars it.
 pub spec fn is_surveyed(after: Voyage, before: Voyage, harbor: Harbor) -> Bool {
   has_found(after, before, obstacle_now(before, harbor), harbor.now)
+    and obstacle_now(after, harbor) == obstacle_now(before, harbor)
 }
 
 // An open passage is left alone. A barred route is sounded again, and only if that finds it open is

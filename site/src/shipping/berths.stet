@@ -18,7 +18,8 @@ pub spec fn is_free(berth: Cell, voyages: [Voyage]) -> Bool {
   every other in voyages { not (other.holds_berth() and other.berth == berth) }
 }
 
-// The ship is at anchor and can reach the berth, which is free and which no earlier ship has chosen.
+// The ship is at anchor and can reach the berth, which is free and which no earlier ship has
+// chosen.
 spec fn may_have(own: Voyage, berth: Cell, voyages: [Voyage], earlier: [Cell?]) -> Bool {
   own.stage == :anchored
     and own.within_reach.has(berth)
@@ -49,7 +50,8 @@ fn choice_for(own: Voyage, voyages: [Voyage], earlier: [Cell?]) -> Cell? {
   claim is_fair(result, own, voyages, earlier)
 
   if own.stage != :anchored { return none }
-  left = own.within_reach.filter(berth => ship_at(voyages, berth) is none and not earlier.has(berth))
+  left =
+    own.within_reach.filter(berth => ship_at(voyages, berth) is none and not earlier.has(berth))
   if left.has(own.berth) { return own.berth }
 
   // It only turns a later ship out of its present berth if there's no other.

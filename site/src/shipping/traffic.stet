@@ -147,6 +147,15 @@ pub fn Traffic.step(edit self, edit harbor: Harbor) {
 
 // It's none if the port has a long enough queue. The berth may still have a ship in it.
 fn Traffic.book(edit self, port: Port, kind: Kind, stage: Stage, now: Int) -> Voyage? {
+  claim @voyages == old @voyages
+  claim if result is some(own) {
+    own.kind == kind
+      and own.stage == stage
+      and own.passage is none
+      and own.barred_since is none
+      and every other in @voyages { other.name != own.name }
+  }
+
   if @voyages.count(v => v.is_offshore() and v.port == port) >= longest_queue { return none }
   spare = port.berths().filter(cell => not @voyages.any(v => v.is_offshore() and v.berth == cell))
   anchorages =
@@ -195,8 +204,8 @@ fn Traffic.call_a_ship(edit self, edit harbor: Harbor) {
   var newcomer =
     @book(port, @trade(port).next_caller(harbor.now), :approaching, harbor.now) else return
   gate = voyage.sea_gate(harbor.bed, grid.row(newcomer.anchorage))
-  ways = newcomer.ways_alone(gate, harbor.bed, harbor.tide)
-  newcomer.note_survey(@survey(newcomer, ways, harbor), harbor.now)
+  alone = newcomer.ways_alone(gate, harbor.bed, harbor.tide)[0]
+  newcomer.note_survey(@steer_round(newcomer, alone, harbor), harbor.now)
   if newcomer.try_to_sail(edit harbor, @company_for(newcomer, harbor)) { @voyages.push(newcomer) }
 }
 
@@ -278,29 +287,51 @@ fn Traffic.survey_for(edit self, k: Int, harbor: Harbor) {
 
   from = @voyages[k].plan(harbor).destination()
   ways = @voyages[k].ways_alone(from, harbor.bed, harbor.tide)
-  if @voyages[k].stage == :anchored { @choose_berth(k, ways) }
-  surveyed = @survey(@voyages[k], ways, harbor)
+  alone = if @voyages[k].stage == :anchored { @choose_berth(k, ways) } else { ways[0] }
+  surveyed = @steer_round(@voyages[k], alone, harbor)
   @voyages[k].note_survey(surveyed, harbor.now)
 }
 
-// A ship that's left without a berth waits for one that it can reach, so that it has no target.
-fn Traffic.choose_berth(edit self, k: Int, ways: [Passage]) {
-  @voyages[k].within_reach =
-    ways.filter_map(way => if way.obstacle is none { way.end() } else { none })
-  choice = berths.choices(@voyages)[k]
-  edit own = @voyages[k]
-  if choice is some(berth) {
-    own.berth = berth
-  } else if not own.within_reach.has(own.berth) and own.within_reach.first() is some(berth) {
-    own.berth = berth
+// Returns the way to the ship's berth. One that's left without a berth waits for one that it can
+// reach, so that it has no target.
+fn Traffic.choose_berth(edit self, k: Int, ways: [Passage]) -> Passage {
+  proved require @voyages[k].stage == :anchored
+  spec before = old @voyages[k]
+  claim @voyages == (old @voyages).with_item_at(k, Voyage {
+    ..before,
+    berth: result.end(),
+    within_reach: @voyages[k].within_reach,
+  })
+
+  claim ways.has(result)
+  claim if ways.any(way => way.obstacle is none) {
+    result.obstacle is none
+  } else {
+    result.end() == before.berth and passage.ending_at(ways, before.berth) == result
   }
+
+  open = ways.filter(way => way.obstacle is none)
+  @voyages[k].within_reach = open.map(way => way.end())
+  berth = berths.choices(@voyages)[k] else @voyages[k].berth
+  chosen = if open.is_empty() {
+    passage.ending_at(ways, berth) else panic("a ship's berth is one of its port's")
+  } else {
+    passage.ending_at(open, berth) else open[0]
+  }
+
+  @voyages[k].berth = chosen.end()
+  chosen
 }
 
 // A ship steers round the others. If that would leave it no tide to sail on, it gives way instead.
-// `ways` are those that it would have if it were alone.
-fn Traffic.survey(self, own: Voyage, ways: [Passage], harbor: Harbor) -> Passage {
-  (draft, goal) = (own.draft(), own.goal(harbor.bed))
-  alone = ways.first_where(way => way.end() == goal) else panic("one of the ways is to its goal")
+fn Traffic.steer_round(self, own: Voyage, take alone: Passage, harbor: Harbor) -> Passage {
+  proved require alone.is_true_of(harbor.bed, harbor.tide, own.draft())
+
+  // Whatever the other ships do, it's barred just as it would be if the pilot ignored them.
+  claim if old alone.obstacle is none { result.obstacle is none } else { result == old alone }
+  claim result.is_true_of(harbor.bed, harbor.tide, own.draft())
+    and result.end() == (old alone).end()
+
   if alone.obstacle is not none { return alone }
 
   var crowded = List<Cell>()
@@ -311,8 +342,8 @@ fn Traffic.survey(self, own: Voyage, ways: [Passage], harbor: Harbor) -> Passage
   detour = passage.survey(
     harbor.bed,
     harbor.tide,
-    draft,
-    route.find(harbor.bed, draft, alone.steps[0], goal, crowded),
+    own.draft(),
+    route.find(harbor.bed, own.draft(), alone.steps[0], alone.end(), crowded),
   )
   if detour.obstacle is none { detour } else { alone.giving_way() }
 }
@@ -409,7 +440,15 @@ fn Traffic.advance(edit self, k: Int, edit harbor: Harbor) {
 }
 
 fn Traffic.sail_if_able(edit self, k: Int, next: Stage, edit harbor: Harbor) {
+  proved require (next == :inbound) == (@voyages[k].stage == :anchored)
+    and next is not :unloading | :moored
   spec before = old @voyages[k]
+
+  // A ship only sails for the berth that's its own choice.
+  claim if before.stage == :anchored and @voyages[k].stage != :anchored {
+    berths.choices(old @voyages)[k] == @voyages[k].berth
+  }
+
   claim if (old self).agrees_with(old harbor)
       and before.is_waiting()
       and Voyage { ..before, stage: next }.draft() == before.draft() {
@@ -430,7 +469,7 @@ fn Traffic.give_up(edit self, k: Int, now: Int) {
 }
 
 fn Traffic.finish_unloading(edit self, k: Int, edit harbor: Harbor) {
-  proved require @agrees_with(harbor)
+  proved require @agrees_with(harbor) and @voyages[k].stage == :unloading
   claim @agrees_with(harbor)
   claim if (old self).has_true_targets(old harbor) { @has_true_targets(harbor) }
 

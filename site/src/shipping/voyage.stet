@@ -3,7 +3,6 @@ import ../chart/places
 import ../chart/ports { Port }
 import ../pilot/lay_by
 import ../pilot/passage { Passage, nonstop_is_exact }
-import ../pilot/route
 import ../pilot/schedule { Company, Pause }
 import ../rules/bed { Bed }
 import ../rules/grid { Cell }
@@ -98,17 +97,8 @@ pub fn Voyage.goal(self, bed: Bed) -> Cell {
 
 // The way through an empty estuary to its goal, or from its anchorage to each of its port's berths.
 pub fn Voyage.ways_alone(self, from: Cell, bed: Bed, tide: Tide) -> List<Passage> {
-  claim if @stage == :anchored {
-    result.size == ports.berths_per_port
-      and every k, berth in @port.berths() { result[k].end() == berth }
-  }
-
-  claim every way in result {
-    way.is_true_of(bed, tide, @draft()) and way.has_true_target(bed, tide, @draft())
-  }
-
   goals: List<Cell> = if @stage == :anchored { @port.berths() } else { [@goal(bed)] }
-  route.find_each(bed, @draft(), from, goals).map(steps => passage.survey(bed, tide, @draft(), steps))
+  passage.survey_each(bed, tide, @draft(), from, goals)
 }
 
 // The cell on the chart's seaward edge that's nearest to this row, unless sand has been piled
