@@ -55,6 +55,19 @@ pub proof fn floats_as_its_kind(world: World, k: Int, tick: Int) {
   }
 }
 
+// No two ships lie in, or sail to, the same berth, going by the plans that the harbor has for them.
+pub proof fn never_share_a_berth(world: World, earlier: Int, later: Int) {
+  require 0 <= earlier < later < world.traffic.voyages.size
+
+  spec (one, other) = (world.traffic.voyages[earlier], world.traffic.voyages[later])
+  claim if one.stage is :inbound | :unloading | :moored
+      and other.stage is :inbound | :unloading | :moored {
+    world.harbor.fleet.get(one.id) is some(a)
+      and world.harbor.fleet.get(other.id) is some(b)
+      and a.plan.destination() != b.plan.destination()
+  }
+}
+
 pub fn World.new() -> World {
   claim result.sand_at_first == estuary.new_harbor().bed.sand.sum()
 

@@ -38,10 +38,15 @@ pub type Traffic {
       }
     }
   }
+  // The dial and route of a ship at anchor are for its present berth.
+  claim every own in @voyages {
+    if own.stage == :anchored and own.passage is some(way) { way.end() == own.berth }
+  }
 
-// The harbor's ships are just these, each of them once, and at the draft of its kind.
+// The harbor's ships are just these, each of them once, at the draft of its kind, and with a plan
+// that ends in any berth that it holds.
 pub spec fn Traffic.agrees_with(self, harbor: Harbor) -> Bool {
-  (every own in @voyages { own.is_known_to(harbor) })
+  (every own in @voyages { own.is_known_to(harbor) and own.keeps_to_its_berth(harbor) })
     and (every id, _ in harbor.fleet {
       any own in @voyages { own.id == id }
     })
@@ -288,20 +293,22 @@ fn Traffic.survey_for(edit self, k: Int, harbor: Harbor) {
   from = @voyages[k].plan(harbor).destination()
   ways = @voyages[k].ways_alone(from, harbor.bed, harbor.tide)
   alone = if @voyages[k].stage == :anchored { @choose_berth(k, ways) } else { ways[0] }
+  prove alone.has_true_target(harbor.bed, harbor.tide, @voyages[k].draft())
   surveyed = @steer_round(@voyages[k], alone, harbor)
   @voyages[k].note_survey(surveyed, harbor.now)
 }
 
-// Returns the way to the ship's berth. One that's left without a berth waits for one that it can
-// reach, so that it has no target.
+// Returns the way to the berth that the ship chooses. One that's left without a berth waits for one
+// that it can reach, so that it has no target.
 fn Traffic.choose_berth(edit self, k: Int, ways: [Passage]) -> Passage {
-  proved require @voyages[k].stage == :anchored
   spec before = old @voyages[k]
-  claim @voyages == (old @voyages).with_item_at(k, Voyage {
-    ..before,
-    berth: result.end(),
-    within_reach: @voyages[k].within_reach,
-  })
+  claim @voyages
+    == (old @voyages).with_item_at(k, Voyage { ..before, within_reach: @voyages[k].within_reach })
+
+  claim every cell: Cell {
+    @voyages[k].within_reach.has(cell)
+      == any way in ways { way.obstacle is none and way.end() == cell }
+  }
 
   claim ways.has(result)
   claim if ways.any(way => way.obstacle is none) {
@@ -313,14 +320,8 @@ fn Traffic.choose_berth(edit self, k: Int, ways: [Passage]) -> Passage {
   open = ways.filter(way => way.obstacle is none)
   @voyages[k].within_reach = open.map(way => way.end())
   berth = berths.choices(@voyages)[k] else @voyages[k].berth
-  chosen = if open.is_empty() {
-    passage.ending_at(ways, berth) else panic("a ship's berth is one of its port's")
-  } else {
-    passage.ending_at(open, berth) else open[0]
-  }
-
-  @voyages[k].berth = chosen.end()
-  chosen
+  if not open.is_empty() { return passage.ending_at(open, berth) else open[0] }
+  passage.ending_at(ways, berth) else panic("a ship's berth is one of its port's")
 }
 
 // A ship steers round the others. If that would leave it no tide to sail on, it gives way instead.

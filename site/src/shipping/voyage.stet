@@ -64,6 +64,12 @@ pub spec fn Voyage.is_known_to(self, harbor: Harbor) -> Bool {
   harbor.fleet.get(@id) is some(ship) and ship.draft == @draft()
 }
 
+pub spec fn Voyage.keeps_to_its_berth(self, harbor: Harbor) -> Bool {
+  if @holds_berth() {
+    harbor.fleet.get(@id) is some(ship) and ship.plan.destination() == @berth
+  }
+}
+
 // Whether it lies waiting for a pilot to find it a passage.
 pub fn Voyage.is_waiting(self) -> Bool { @stage is :anchored | :moored | :giving_up }
 
@@ -116,6 +122,7 @@ pub fn Voyage.begin(edit self, stage: Stage, now: Int) {
 
 pub fn Voyage.note_survey(edit self, take passage: Passage, now: Int) {
   @barred_since = if passage.obstacle is none { none } else { @barred_since else now }
+  if @stage == :anchored { @berth = passage.end() }
   (@passage, @surveyed_at) = (passage, now)
 }
 
@@ -167,7 +174,10 @@ pub fn Voyage.try_to_sail(edit self, edit harbor: Harbor, company: Company) -> B
   // arc is solid or dashed, so only a ship in its way or moved sand can hold it back.
   spec start = old harbor.now + notice
   claim if result {
-    @passage is some(way) and way.departure_at(start) != :impossible
+    @passage is some(way)
+      and way.departure_at(start) != :impossible
+      and harbor.fleet.get(@id) is some(ship)
+      and ship.plan.destination() == way.end()
   }
 
   claim if @passage is some(way) and (old self).is_ready_for(way, old harbor) {
