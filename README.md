@@ -6,15 +6,6 @@ A wide estuary, drawn in the browser by WebGPU and written in Stet. High water r
     stet prove   # proves the rules
     stet test    # runs the tests, some of them in Chromium
 
-## Open questions
-The spec doesn't settle these. Each says what the program does today, and then the alternative.
-
-1. **Should a pilot try every route?** It sounds only the one that it likes best. So in a much dredged estuary a ship is sometimes barred by a long shoal, though another way is open. A search over places and times together would find that way, and would cost more.
-3. **Should one loss cost a port so much?** When a ship gives up, the port is thought fit only for shallower ones, even if a single berth was at fault. It could fall by one size at a time.
-4. **Should the keyboard dredge, and show a ship's card and route?** Only a pointer does. That would take a cursor that keys move, and a key that steps through the ships.
-5. **Should the estuary outlast a reload?** Nothing is saved, so the cuts, islands and towns are lost. The bed and the ports' trade could be kept in the browser.
-7. **May two ships overlap?** They sometimes do. The harbor could refuse a plan that meets another, and ships would then miss more tides.
-
 ## What you can do
 - **Read the dials.** One turn of the ring round a waiting ship is one tide, and the bead is now. On a solid arc it can sail without stopping, and on a dashed one it can sail but will pause in a pool. If the bead is on an arc and the pilot is holding back, the ship's card says "Waiting for another ship to pass." A dim dial is waiting for a berth. A red target means that the ship is barred, and another marks where to dig: a bar that's too shallow, a berth that's too shallow, or a shoal that's too long.
 - **Dredge.** Drag to scoop sand into the hopper, and drag somewhere else to dump it. The tool changes when the hopper is full or empty, and the right button or Shift uses the other one. You can deepen a bar, dig a pool, cut a new channel, build an island or shut a port.
@@ -28,7 +19,7 @@ The bed is a grid of 192 by 108 cells. Heights are whole centimeters, and time g
 
 No two ships on the chart share a name, and each keeps its own for its whole visit. If all 53 names are in use, the next gets a number, as in "Avocet 2".
 
-A berth is taken only while a ship lies in it or is sailing to it. Ships at anchor choose among the free berths that they can reach, in the order in which they were called in. Each keeps its present berth if that's still to be had, and otherwise prefers one that no later ship would keep. A ship's dial and route are for the berth that it would sail to, and once it sails, that's fixed. One that's left without a berth is dim, has no target and never gives up for that. Its dial is for a berth that it can reach, which becomes its present one.
+A berth is taken only while a ship lies in it or is sailing to it. That's counted from when a plan is filed, in or out, which is six ticks before the ship moves. Ships at anchor choose among the free berths that they can reach, in the order in which they were called in. Each keeps its present berth if that's still to be had, and otherwise prefers one that no later ship would keep. A ship's dial and route are for the berth that it would sail to, and once it sails, that's fixed. One that's left without a berth is dim, has no target and never gives up for that. Its dial is for a berth that it can reach, which becomes its present one.
 
 A ship at anchor is barred only if it would be barred from all four berths in an empty estuary. It then chooses none, and its card and target are for its present berth. A ship may take until its next survey to notice a change.
 
@@ -56,6 +47,10 @@ A pool is a stretch of the route that's deep enough at low water, and takes at l
 - The harbor accepts a new plan exactly when the ship isn't under way, and the plan has enough water and starts where the ship is. A plan never skips a cell.
 - No two ships have one name, and no ship's name changes.
 
+**Proved, of the berths**
+- No two ships lie in, or sail to, the same berth. The route of a ship at anchor ends at its present berth, and so does its plan once it sails. From then on its berth doesn't change.
+- Taking the ships at anchor in turn, each has a choice exactly when its last survey reached a free berth that no earlier ship has chosen. The choice is one of those, and is its present berth if that's one. A ship sails only for its choice.
+
 **Proved, of the dials**
 
 These are about a waiting ship that lies at the start of its route, while the sand is as it was at its last survey.
@@ -66,23 +61,24 @@ These are about a waiting ship that lies at the start of its route, while the sa
 **Proved, of barred ships**
 - A survey finds a route barred exactly when one of the three reasons applies, and gives the first. A marked bar is the first on the route and never has enough water, and a marked berth is the route's end and is too shallow at low water. A marked shoal has no pool in it, and no time of departure gets the ship across. A bar or a shoal is marked at its shallowest.
 - Every target's place and reason stay true of its ship's route as the sand moves.
-- Each survey that a voyage keeps bars it exactly when it would be barred in an empty estuary, and marks the same place. Sounding a barred route again goes by the sand and the tide alone. Only a barred survey starts the time toward giving up, and an open one clears it.
+- Each survey that a voyage keeps bars it exactly when it would be barred in an empty estuary, and marks the same place. At anchor that means from all four berths, and the place is for its present one. Sounding a barred route again goes by the sand and the tide alone. Only a barred survey starts the time toward giving up, and an open one clears it.
 - A ship gives up exactly when it's at anchor, that time has reached two tides, and it would still be barred in an empty estuary.
 
 **Where the proofs stop**
 - They're about calls that return. None says that the pilot's searches end, or that the page never panics.
 - They take the tide's levels as given, apart from its reaching high and low water. They take the pilot's route as given too, so a barred ship might have a way in that its pilot didn't pick.
-- They don't say that a ship ever sails. Asking its pilot at each tick once its berth is free, and telling it of the other ships, are only tested.
+- They don't say that a ship ever sails. Surveying for the berth that it has chosen, asking its pilot at each tick, and telling it of the other ships, are only tested.
 - They end at a dial's lists of ticks, and at each hull's kind. None is about a pixel or a word.
 
 **Checked as it runs**
-- That a route has no gaps and crosses no rock that's too high, and that a ship has arrived before it's lightened or dismissed. The page panics if not.
+- That a route has no gaps and crosses no rock that's too high, that a barred ship's berth is one of its port's, and that a ship has arrived before it's lightened or dismissed. The page panics if not.
 - That a plan still has enough water once a pause has been moved out of the fairway. If not, the pause stays where it was.
 
 **Only tested**
 - That the tide has the right shape, and reaches the ports at different times.
-- That a route runs from the ship to its goal and finds the gaps in the banks, that the chart has a way round the rock, and that each waiting ship gets a survey about every five seconds.
-- That ships get to port and away again, that no berth is given twice, and that a ship gives way when it can't steer round.
+- That a route starts at the ship and finds the gaps in the banks, that the chart has a way round the rock, and that each waiting ship gets a survey about every five seconds.
+- That ships get to port and away again, and that a ship gives way when it can't steer round.
+- That ships take their turns for a berth in the order in which they were called in, which one a ship prefers when it has to move, and that just those left without one are dim.
 - That the arcs and the bead are drawn at the right angles, and the dial of a ship that's paused in a pool.
 - The card's words and figures, that it says why a ship with the tide hasn't sailed, that it stays on the screen, and that a port's news names the right kind of ship.
 - That the dredger works under the pointer however the chart moves, and how a stroke is shared among its cells.
@@ -91,13 +87,17 @@ These are about a waiting ship that lies at the start of its route, while the sa
 - The keys, the wheel, a pinch, Shift and the right button. A test can't hold the right button down, so it checks that a click is heard and which tool that button takes.
 - That a tall window hides nothing, at eleven sizes from 320 by 454 to 768 by 1024, nor a sideways one, at eleven from 568 by 320 to 932 by 430, and that the help opens at its top.
 
-**Not promised**
+**Limits**
+- A pilot sounds only the route to each berth that it likes best. So in a much dredged estuary a ship is sometimes barred by a long shoal, though another way is open.
+- When a ship gives up, its port is thought fit only for shallower ones, however many sizes that is below what it was.
+- Only a pointer dredges, or shows a ship's card and route.
+- Nothing is saved, so a reload loses the cuts, islands and towns.
 - To the rules, a ship is a point. It's drawn several cells long, on a smoothed track over a smoothed bed, so its ends can overhang a bank, and at a bend its middle can be over water that's too shallow.
 - Pilots try to keep ships apart, but nothing forbids two from overlapping, and they sometimes do.
 - A ship can miss a tide, or several, while it keeps clear of others that are going its way.
 - A dial is for the one route that the pilot likes best, and its arcs can be a few seconds behind the sand. The harbor checks the plan itself before the ship sails.
 - Ships share one pilot, so others can delay a ship's survey by a few ticks, and with it the start of its two tides.
-- A ship's card, or a few seconds' news of a port, can cover part of the chart.
+- A ship's card, or a few seconds' news of a port, can cover part of the chart. On a sideways phone the panels can cover a town, or a little of the water.
 - Dredging doesn't change when the tide arrives.
 
 ## The code
@@ -108,7 +108,7 @@ It's all in site/src. world.stet runs the estuary, state.stet takes the input, a
 | rules | Sand, tide and water. Start with harbor.stet, which every change to sand or ships goes through |
 | chart | The estuary's channels, banks and ports |
 | pilot | Routes, shoals, departure times and pauses |
-| shipping | Each ship's voyage, and the ports' trade. barring.stet says what may bar a ship |
+| shipping | Each ship's voyage, and the ports' trade. barring.stet says what may bar a ship, and berths.stet which berth it takes |
 | sand | The dredger and the currents |
 | draw | The shaders, in the order that painter.stet gives |
 | ui | The buttons, labels and help |
