@@ -9,10 +9,12 @@ A wide estuary, drawn in the browser by WebGPU and written in Stet. High water r
 ## What you can do
 - **Read the dials.** One turn of the ring round a waiting ship is one tide, and the bead is now. On a solid arc it can sail without stopping, and on a dashed one it can sail but will pause in a pool. If the bead is on an arc and the pilot is holding back, the ship's card says "Waiting for another ship to pass." A dim dial is waiting for a berth. A red target means that the ship is barred, and another marks where to dig: a bar that's too shallow, a berth that's too shallow, or a shoal that's too long.
 - **Dredge.** Drag to scoop sand into the hopper, and drag somewhere else to dump it. The tool changes when the hopper is full or empty, and the right button or Shift uses the other one. You can deepen a bar, dig a pool, cut a new channel, build an island or shut a port.
+- **Survey a port.** Press its label, to see for how long each kind of ship can get in. The chosen kind's route is drawn, with green marks on all that has to be dug, which are larger and brighter where more must go. The survey stays open while you dredge, until another label replaces it, or Escape or its button closes it.
+- **Send for a ship.** Unless the chosen kind is barred, "Send for one" makes it the port's next ship.
 - **Live with it.** The currents slowly fill a cut, and sooner if its sand lies beside it. A port that lands a deeper ship is sent more like it, and its town grows with its cargo. A ship that's barred for two tides gives up, if one last survey finds no way in.
 - **Watch.** Point at a ship, or touch it, for its route and its prospects. The colored line is the edge of the water that's deep enough for it just now, or for the kind that's chosen in the ships' key. Scroll or pinch to zoom, or use +, -, 0 and the arrows. P pauses, F hurries, and ? explains.
 
-In a tall window, such as an upright phone's, the chart is turned so that the sea is at the bottom. In a wide one that's no more than 480 pixels high, such as a sideways phone's, the chart keeps its full size and the buttons go down the right, 44 pixels square. On a phone held either way, before any zoom, every anchorage with its dial, every berth and all five labels are on the screen, clear of the title and the panels.
+In a tall window, such as an upright phone's, the chart is turned so that the sea is at the bottom. In a wide one that's no more than 480 pixels high, such as a sideways phone's, the chart keeps its full size and the buttons go down the right, 44 pixels square. On a phone held either way, before any zoom, every anchorage with its dial, every berth and all five labels are on the screen, clear of the title and the panels. A survey lies over the open sea, and a port's news keeps clear of the anchorages.
 
 ## The rules
 The bed is a grid of 192 by 108 cells. Heights are whole centimeters, and time goes in ticks, 360 to a tide. A plan names a ship's cell at every tick, so its waits are part of it.
@@ -33,7 +35,15 @@ A barred ship's card gives the first of these that applies to its route, even af
 | Its berth has less than its draft at low water. For a ship that's leaving, this is the sea's edge, where its route ends | That cell |
 | A shoal is too long to cross on one tide | The shoal's shallowest cell |
 
-A pool is a stretch of the route that's deep enough at low water, and takes at least 12 ticks to cross. Shallows with no pool between them count as one bar or shoal. A barred route is sounded again whenever sand moves, so the reason stays true of the place that its target marks. No route crosses rock that's too high for its ship, so any marked bar can be dug away.
+A pool is a stretch of the route that's deep enough at low water, and takes at least 12 ticks to cross. Shallows with no pool between them count as one bar or shoal. A barred route is sounded again whenever sand moves, so the reason stays true of the place that its target marks. No route crosses rock that's too high for its ship, so any marked bar can be dug away. The advice names a ship that's barred in its berth before one at anchor.
+
+A port's survey has a row for each kind of ship, laden. It goes by the pilot's routes through an empty estuary to all four berths, from where a ship would enter at the middle of the sea's edge.
+- A route's window is how many ticks of a tide its tightest shoal can be crossed on: 360 with no shoal, and none if it's barred. A row takes the berth with the widest window, and then the least sand to dig. Its time is rounded down to ten minutes.
+- At first the shallowest barred kind is chosen, or else the container ship.
+- On each shoal that's open for under three hours, the marks are what must go for it to be crossable for 90 ticks running, at whichever time needs the least sand. A berth that's too shallow at low water is marked too. The deepest mark is given, rounded up to a tenth of a meter. Marks stop at the rock, and the survey says so if that cuts one short.
+- Figures and marks follow the sand as it moves. The routes are found afresh when the survey opens, when the dredger is let go, and every five seconds. Looking at a survey changes nothing in the estuary.
+
+A port has one order at most, which its label shows. A new one replaces it, and "Cancel" withdraws it. It stands if the survey is closed or the channel shuts, and outlasts any call that brings no ship. It brings one ship, at the port's usual call, which is then like any other.
 
 **Proved, of the sand**
 - The sand on the bed and in the hopper always adds up to what the world began with. That total, the rock floor and the tide never change. No cell has less than none, and the hopper is never overfull.
