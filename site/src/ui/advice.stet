@@ -1,6 +1,7 @@
 // The line of advice, which says what the dredger is doing or what it might do next.
 import ../rules/bed { hopper_capacity }
 import ../sand/strokes { Outcome }
+import ../shipping/voyage { Stage }
 import ../world { World }
 
 pub data Advice { text: Text, is_warning: Bool = false }
@@ -37,10 +38,10 @@ fn suggestion(world: World) -> Text {
     return "Dump well away from your cut, or the sand will creep back."
   }
 
-  for voyage in world.traffic.voyages {
-    if voyage.stage == :anchored and voyage.passage?.obstacle is not none {
-      return "The {voyage.name} can't reach {voyage.port.title}. Drag over a red target to dredge a way."
-    }
+  // A ship that's shut in comes first, since it keeps a berth and never gives up.
+  for (stage, verb) in [(Stage.moored, "leave"), (Stage.anchored, "reach")] {
+    ship = world.traffic.voyages.first_where(v => v.stage == stage and v.is_barred()) else continue
+    return "The {ship.name} can't {verb} {ship.port.title}. Drag over a red target to dredge a way."
   }
 
   "Drag over a shallow bar to dredge it, and watch the ships' arcs grow."

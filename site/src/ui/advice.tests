@@ -1,0 +1,21 @@
+import shading { vec2 }
+import ../playing { run_until, ship_named, work_at }
+
+test "a ship that's barred in its berth is named before one at anchor" {
+  set_time_limit(2m)
+  var world = World()
+  run_until(edit world, 720)
+  expect advice(world).text
+    == "The Fair Isle can't reach Highwick. Drag over a red target to dredge a way."
+
+  for load in 0..5 {
+    work_at(edit world, :scoop, vec2(F32(50 + load * 4), 16), 3.0)
+    work_at(edit world, :dump, vec2(142.5, F32(20 + load * 3)), 3.0)
+  }
+
+  world.dredger.tool = :scoop
+  expect ship_named(world, "Fair Isle").stage == :anchored
+    and ship_named(world, "Fair Isle").is_barred()
+  expect advice(world).text
+    == "The Kittiwake can't leave Highwick. Drag over a red target to dredge a way."
+}
