@@ -13,6 +13,9 @@ pub data Crossing { from: Int, to: Int, is_open: List<Bool> } where is_open.size
 
 pub fn Crossing.is_open_at(self, start: Int) -> Bool { @is_open[start.floor_mod(period)] }
 
+// How many ticks of a tide it can be crossed on.
+pub fn Crossing.window(self) -> Int { @is_open.count(is_open => is_open) }
+
 pub fn all_along(bed: Bed, tide: Tide, draft: Draft, steps: [Cell]) -> List<Crossing> {
   claim are_the_shoals(result, bed, draft, steps)
   claim every found in result { found.has_true_times(bed, tide, draft, steps) }

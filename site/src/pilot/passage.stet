@@ -129,6 +129,21 @@ fn first_obstacle(bed: Bed, draft: Draft, steps: [Cell], crossings: [Crossing]) 
 
 pub fn Passage.end(self) -> Cell { @steps[@steps.size - 1] }
 
+// How many ticks of a tide its tightest shoal can be crossed on.
+pub fn Passage.window(self) -> Int {
+  claim if @obstacle is not none {
+    result == 0
+  } else if @crossings.is_empty() {
+    result == period
+  } else {
+    (every shoal in @crossings { result <= shoal.window() })
+      and any shoal in @crossings { result == shoal.window() }
+  }
+
+  if @obstacle is not none { return 0 }
+  @crossings.map(shoal => shoal.window()).min() else period
+}
+
 pub fn Passage.giving_way(take self) -> Passage { Passage { ..self, gives_way: true } }
 
 pub fn Passage.departure_at(self, tick: Int) -> Departure {

@@ -78,3 +78,11 @@ test "a route finds the gap in a wall" {
   passage = eastward_passage(harbor)
   expect passage.steps.has(gap) and passage.obstacle is none
 }
+
+// The second bar needs a meter and a half of tide, which it has from tick -41 to 41.
+test "a route's window is its tightest shoal's, a whole tide if it has none, and nothing if barred" {
+  expect eastward_passage(harbor_with_bars([])).window() == period
+  expect eastward_passage(harbor_with_bars([(40, 500)])).window() == 120
+  expect eastward_passage(harbor_with_bars([(40, 500), (80, 450), (120, 500)])).window() == 82
+  expect eastward_passage(harbor_with_bars([(40, 500), (150, 700)])).window() == 0
+}

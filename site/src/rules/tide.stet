@@ -28,8 +28,25 @@ pub fn Tide.phase(self, cell: Cell, tick: Int) -> Int { (tick - @lags[cell]).flo
 
 pub fn Tide.level(self, cell: Cell, tick: Int) -> Level { wave[@phase(cell, tick)] }
 
-// The build looks this up in the wave, so that proofs can rely on it.
+// The lowest that the water gets in a cell over the ticks `from..to`.
+pub fn Tide.lowest(self, cell: Cell, from: Int, to: Int) -> Level {
+  require from < to
+  claim every tick in from..to { result <= @level(cell, tick) }
+
+  prove falls_and_then_rises
+  if (period / 2 - @phase(cell, from)).floor_mod(period) < to - from { return low_water }
+  min(@level(cell, from), @level(cell, to - 1))
+}
+
+// The build looks these up in the wave, so that proofs can rely on them.
 const has_its_full_range: Bool = wave[0] == high_water and wave[period / 2] == low_water
+
+const falls_and_then_rises: Bool = every later in 0..period {
+  every earlier in 0..later {
+    (later > period / 2 or wave[earlier] >= wave[later])
+      and (earlier < period / 2 or wave[earlier] <= wave[later])
+  }
+}
 
 // The next low water in a cell, from this tick on.
 pub spec fn Tide.next_low_water(self, cell: Cell, tick: Int) -> Int {

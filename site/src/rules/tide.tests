@@ -14,3 +14,13 @@ test "each tide is like the last" (cell: Cell, tick: u16) {
   tide = eastward()
   expect tide.level(cell, Int(tick) + period) == tide.level(cell, tick)
 }
+
+test "the lowest level over some ticks is the least of their levels" (
+  lag: Lag,
+  from: i16,
+  more: u8,
+) {
+  tide = Tide { lags: List.filled(grid.cell_count, lag) }
+  levels = List.filled_by(Int(more) + 1, k => tide.level(0, from + k))
+  expect tide.lowest(0, from, from + levels.size) == levels.min()
+}

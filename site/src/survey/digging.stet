@@ -1,0 +1,71 @@
+// What has to be dug out of a route, for it to be open for three hours of every tide.
+import ../pilot/crossing { Crossing }
+import ../pilot/passage { Passage }
+import ../rules/bed { Bed }
+import ../rules/grid { Cell }
+import ../rules/ship { Draft }
+import ../rules/tide { Tide, low_water, period }
+
+// That's three hours.
+pub const ample_window = 90
+
+// `marks` has the centimeters to take from each cell. They stop at the rock, and `meets_rock` says
+// whether that cut one short.
+pub data Digging { marks: Map<Cell, Int>, meets_rock: Bool }
+
+pub fn Digging.sand(self) -> Int { @marks.values().sum() }
+
+pub fn Digging.deepest(self) -> Int? { @marks.values().max() }
+
+pub fn along(way: Passage, bed: Bed, tide: Tide, draft: Draft) -> Digging {
+  var wanted = Map<Cell, Int>()
+  for shoal in way.crossings {
+    if shoal.window() >= ample_window { continue }
+    start = cheapest_start(shoal, way.steps, bed, tide, draft)
+    for step in shoal.from..shoal.to {
+      cell = way.steps[step]
+      want(edit wanted, cell, shortfall(cell, start + step, bed, tide, draft))
+    }
+  }
+
+  want(edit wanted, way.end(), draft - (low_water - bed.height(way.end())))
+  down_to_the_rock(wanted, bed)
+}
+
+// How much too shallow a cell is, at the worst of three hours from this tick.
+fn shortfall(cell: Cell, tick: Int, bed: Bed, tide: Tide, draft: Draft) -> Int {
+  draft - (tide.lowest(cell, tick, tick + ample_window) - bed.height(cell))
+}
+
+fn want(edit wanted: Map<Cell, Int>, cell: Cell, depth: Int) {
+  if depth > (wanted.get(cell) else 0) { wanted[cell] = depth }
+}
+
+// The time of the tide from which three hours' crossing would take the least sand.
+fn cheapest_start(shoal: Crossing, steps: [Cell], bed: Bed, tide: Tide, draft: Draft) -> Int {
+  var cheapest = 0, least = Int.max_value()
+  for start in 0..period {
+    // A ship is in each cell for a few steps running, and its sand only has to go once.
+    var sand = 0, from_cell = 0
+    for step in shoal.from..shoal.to {
+      if step > 0 and steps[step] != steps[step - 1] { from_cell = 0 }
+      more = max(shortfall(steps[step], start + step, bed, tide, draft) - from_cell, 0)
+      (sand, from_cell) = (sand + more, from_cell + more)
+      if sand >= least { break }
+    }
+
+    if sand < least { (cheapest, least) = (start, sand) }
+  }
+
+  cheapest
+}
+
+fn down_to_the_rock(wanted: Map<Cell, Int>, bed: Bed) -> Digging {
+  var digging = Digging { marks: Map(), meets_rock: false }
+  for cell, depth in wanted {
+    if depth > bed.sand[cell] { digging.meets_rock = true }
+    if bed.sand[cell] > 0 { digging.marks[cell] = min(depth, bed.sand[cell]) }
+  }
+
+  digging
+}
