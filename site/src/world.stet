@@ -2,13 +2,16 @@
 import shading { Vec2 }
 import ./chart/estuary
 import ./chart/places
+import ./chart/ports { Port }
 import ./rules/grid { Cell }
 import ./rules/harbor { Harbor }
 import ./rules/ship { ShipId }
 import ./sand/currents { Currents }
 import ./sand/dredger { Dredger }
+import ./shipping/kinds { Kind }
 import ./shipping/motion { Pose }
 import ./shipping/traffic { Traffic }
+import ./survey/survey { Survey }
 
 // At this pace a tide takes 45 seconds.
 pub const ticks_per_second = 8.0
@@ -17,12 +20,13 @@ pub const ticks_per_second = 8.0
 const opening_tick = 240
 
 // The harbor moves in whole ticks, and `part_tick` is how far it is toward the next.
-// `bed_version` goes up whenever sand has moved.
+// `bed_version` goes up whenever sand has moved. `survey` is the one that's open.
 pub type World {
   pub readonly harbor: Harbor,
   pub readonly traffic: Traffic,
   pub dredger: Dredger = Dredger(),
   pub readonly bed_version: Int = 0,
+  pub readonly survey: Survey? = none,
   currents: Currents,
   poses: Map<ShipId, Pose> = Map(),
   part_tick: F64 = 0.0,
@@ -105,6 +109,7 @@ fn World.tick(edit self) {
   if @harbor.now % currents.ticks_between_sweeps == 0 and @currents.sweep(edit @harbor) {
     @bed_version += 1
     @traffic.review_obstacles(@harbor)
+    if edit @survey is some(open) { open.sound(@harbor.bed, @harbor.tide) }
   }
 }
 
@@ -113,6 +118,7 @@ pub fn World.dredge_for(edit self, seconds: F64) {
   if not @dredger.work(edit @harbor, seconds) { return }
   @bed_version += 1
   @traffic.review_obstacles(@harbor)
+  if edit @survey is some(open) { open.sound(@harbor.bed, @harbor.tide) }
 }
 
 // The pilots look again at once, so that the dials show what the work has done.
@@ -120,6 +126,7 @@ pub fn World.release_dredger(edit self) {
   if @dredger.working is none { return }
   @dredger.release(@harbor)
   @traffic.survey_for_all(@harbor)
+  if edit @survey is some(open) { open.search(@harbor.bed, @harbor.tide) }
 }
 
 fn World.move_ships(edit self, ticks: F32) {
@@ -145,3 +152,22 @@ pub fn World.ship_near(self, at: Vec2) -> ShipId? {
 }
 
 pub fn World.pose(self, id: ShipId) -> Pose { @poses.get(id) else panic("every ship has a pose") }
+
+// ## A port's survey
+
+pub fn World.open_survey(edit self, port: Port) {
+  @survey = Survey(port, @harbor.bed, @harbor.tide)
+}
+
+pub fn World.close_survey(edit self) {
+  @survey = none
+}
+
+pub fn World.choose_row(edit self, kind: Kind) {
+  if edit @survey is some(open) { open.choose(kind, @harbor.bed, @harbor.tide) }
+}
+
+// Like the dredger, it goes by the clock on the wall.
+pub fn World.survey_for(edit self, seconds: F64) {
+  if edit @survey is some(open) { open.search_if_due(seconds, @harbor.bed, @harbor.tide) }
+}

@@ -4,13 +4,17 @@ import ../rules/harbor { Harbor }
 import ../rules/tide { period }
 import ../shipping/trade { News }
 import ../shipping/voyage { Voyage, notice }
+import ../survey/digging { Digging }
 import ../world { World }
 
 const minutes_per_tick = 2
 
 // Rounded up to ten minutes, so that a label doesn't flicker.
 fn duration(ticks: Int) -> Text {
-  minutes = max(ticks * minutes_per_tick, 1).ceil_div(10) * 10
+  hours_and_minutes(max(ticks * minutes_per_tick, 1).ceil_div(10) * 10)
+}
+
+fn hours_and_minutes(minutes: Int) -> Text {
   if minutes < 60 { return "{minutes} min" }
   if minutes % 60 == 0 { "{minutes / 60} h" } else { "{minutes / 60} h {minutes % 60} min" }
 }
@@ -33,6 +37,23 @@ pub fn news(port: Port, before: News?, latest: News?) -> Text? {
     :landed(kind) => "{port.title} has landed a {kind.title.lower_ascii()}, and more will follow."
     :lost(kind) => "A {kind.title.lower_ascii()} has given up on {port.title}."
   }
+}
+
+// Rounded down to ten minutes, so that it never promises time that isn't there.
+pub fn opening(window: Int) -> Text {
+  if window == 0 { return "Barred" }
+  minutes = window * minutes_per_tick / 10 * 10
+  if minutes == 0 { "Open under 10 min a tide" } else { "Open {hours_and_minutes(minutes)} a tide" }
+}
+
+// Rounded up, so that digging that much is enough.
+pub fn to_dig(digging: Digging) -> Text {
+  work = match digging.deepest() {
+    some(depth) => "Up to {meters(depth.ceil_div(10) * 10)} to dig."
+    none => "Nothing to dig."
+  }
+
+  if digging.meets_rock { "{work} Rock limits this channel." } else { work }
 }
 
 pub fn status(world: World, voyage: Voyage) -> Text {
@@ -84,6 +105,12 @@ fn why_barred(harbor: Harbor, voyage: Voyage) -> Text? {
 
 expect news(:marram, none, :lost(:freighter)) == "A freighter has given up on Marram."
 expect duration(0) == "10 min" and duration(30) == "1 h" and duration(41) == "1 h 30 min"
+expect opening(0) == "Barred" and opening(5) == "Open 10 min a tide"
+expect opening(1) == "Open under 10 min a tide" and opening(4) == opening(1)
+expect opening(89) == "Open 2 h 50 min a tide" and opening(90) == "Open 3 h a tide"
+
+expect to_dig(Digging { marks: Map.of_pairs([(0, 3), (1, 120)]), meets_rock: true })
+  == "Up to 1.2 m to dig. Rock limits this channel."
 
 test "each ship's report fits what it's doing" {
   world = World()

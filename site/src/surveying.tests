@@ -1,0 +1,97 @@
+// What a port's survey says, in whole games.
+import shading { Vec2, vec2 }
+import ./chart/places
+import ./chart/ports { Port }
+import ./playing { run_until, ship_named, work_at }
+import ./shipping/kinds { Kind }
+import ./survey/survey { Survey }
+import ./ui/reports
+import ./world { World }
+
+fn survey_of(world: World) -> read Survey { world.survey else panic("a survey is open") }
+
+fn row(world: World, kind: Kind) -> Text { reports.opening(survey_of(world).window(kind)) }
+fn rows(world: World) -> List<Text> { Kind.all.map(kind => row(world, kind)) }
+fn to_dig(world: World) -> Text { reports.to_dig(survey_of(world).channel.digging) }
+
+// The marked places, from the sea inward.
+fn marked(world: World) -> List<Vec2> {
+  survey_of(world).channel.digging.marks.keys().map(places.center)
+}
+
+fn depth_marked_at(world: World, at: Vec2) -> Int? {
+  survey_of(world).channel.digging.marks.get(try places.cell_under(at))
+}
+
+test "Highwick is barred to container ships, by nine cells of one bar" {
+  var world = World()
+  world.open_survey(:highwick)
+  expect rows(world)
+    == ["Open 9 h 20 min a tide", "Open 6 h 30 min a tide", "Open 3 h 40 min a tide", "Barred"]
+  expect Kind.all.map(kind => survey_of(world).window(kind)) == [280, 198, 114, 0]
+  expect survey_of(world).chosen == :boxship
+  expect marked(world) == List.filled_by(9, k => vec2(139.5 + F32(k), 26.5))
+  expect depth_marked_at(world, vec2(142.5, 26.5)) == 126
+    and survey_of(world).channel.digging.deepest() == 126
+  expect to_dig(world) == "Up to 1.3 m to dig." and world.harbor.bed.hopper == 0
+}
+
+test "Kingsreach's row takes the one berth that has three hours" {
+  var world = World()
+  world.open_survey(:kingsreach)
+  expect rows(world)
+    == ["Open 12 h a tide", "Open 8 h 40 min a tide", "Open 6 h 20 min a tide", "Open 3 h a tide"]
+  survey = survey_of(world)
+  expect survey.chosen == :boxship and places.center(survey.channel.way.end()) == vec2(173.5, 62.5)
+  expect survey.rows[Int(Kind.boxship)].map(way => way.window()) == [68, 68, 68, 90]
+  expect to_dig(world) == "Nothing to dig."
+}
+
+test "Marram has two stretches to dig for a container ship, and one cell for a freighter" {
+  var world = World()
+  world.open_survey(:marram)
+  expect row(world, :boxship) == "Barred" and to_dig(world) == "Up to 1.6 m to dig."
+  cells = marked(world)
+  expect cells.size == 23 and cells[0] == vec2(53.5, 32.5) and cells[12] == vec2(65.5, 31.5)
+  expect cells[13] == vec2(83.5, 30.5) and cells[22] == vec2(92.5, 26.5)
+
+  world.choose_row(:freighter)
+  expect row(world, :freighter) == "Open 2 h 50 min a tide"
+  expect to_dig(world) == "Up to 0.1 m to dig." and marked(world) == [vec2(89.5, 28.5)]
+}
+
+test "a cut that only just clears the Fair Isle's target still has marks, and silts shut" {
+  set_time_limit(2m)
+  var world = World()
+  world.open_survey(:highwick)
+  work_at(edit world, :scoop, vec2(142.5, 26.5), 0.3)
+  expect not ship_named(world, "Fair Isle").is_barred()
+  expect row(world, :boxship) == "Open 1 h 40 min a tide" and to_dig(world) == "Up to 0.4 m to dig."
+
+  run_until(edit world, 720)
+  expect row(world, :boxship) == "Barred"
+}
+
+test "a cut that clears all of Highwick's marks gives three hours" {
+  var world = World()
+  world.open_survey(:highwick)
+  work_at(edit world, :scoop, vec2(142.5, 26.5), 1.0)
+  work_at(edit world, :scoop, vec2(145.5, 26.5), 0.5)
+  expect row(world, :boxship) == "Open 3 h 20 min a tide"
+  expect marked(world).is_empty() and to_dig(world) == "Nothing to dig."
+}
+
+test "with sand in all of Marram's berths, the one with the least to dig is marked" {
+  var world = World()
+  for x in [102.5, 98.5, 94.5, 90.5] {
+    work_at(edit world, :scoop, vec2(54, 64), 3.0)
+    work_at(edit world, :dump, vec2(F32(x), 16.5), 0.75)
+  }
+
+  world.open_survey(:marram)
+  expect survey_of(world).chosen == :freighter and row(world, :freighter) == "Barred"
+  expect to_dig(world) == "Up to 0.5 m to dig." and row(world, :coaster) == "Open 6 h 10 min a tide"
+  [bar, berth] = marked(world) else panic("two cells are marked")
+  expect bar == vec2(89.5, 28.5) and [vec2(90.5, 16.5), vec2(102.5, 16.5)].has(berth)
+  expect depth_marked_at(world, berth) == 46
+}
