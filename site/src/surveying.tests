@@ -1,9 +1,15 @@
 // What a port's survey says, in whole games.
+import random
 import shading { Vec2, vec2 }
 import ./chart/places
 import ./chart/ports { Port }
+import ./pilot/passage
+import ./pilot/route
 import ./playing { run_until, ship_named, work_at }
+import ./rules/grid { Cell }
 import ./shipping/kinds { Kind }
+import ./shipping/voyage
+import ./survey/digging { dug_out, modeled }
 import ./survey/survey { Survey }
 import ./ui/reports
 import ./world { World }
@@ -94,4 +100,90 @@ test "with sand in all of Marram's berths, the one with the least to dig is mark
   [bar, berth] = marked(world) else panic("two cells are marked")
   expect bar == vec2(89.5, 28.5) and [vec2(90.5, 16.5), vec2(102.5, 16.5)].has(berth)
   expect depth_marked_at(world, berth) == 46
+}
+
+// ## Routes, and the sand as it moves
+
+fn routes_of(world: World) -> List<List<List<Cell>>> {
+  survey_of(world).rows.map(ways => ways.map(way => way.steps))
+}
+
+// The pilot's routes on the present sand, found one berth at a time.
+fn fresh_routes(world: World) -> List<List<List<Cell>>> {
+  (bed, berths) = (world.harbor.bed, survey_of(world).port.berths())
+  Kind.all.map(kind => {
+    berths.map(berth => route.find(bed, kind.laden, voyage.sea_gate(bed, 54), berth))
+  })
+}
+
+test "figures follow a held dredger at once, and routes within five seconds or when it's let go" {
+  set_time_limit(2m)
+  var world = World()
+  world.open_survey(:highwick)
+  at_first = routes_of(world)
+  world.dredger.press(vec2(142.5, 28.5), :scoop)
+  world.dredge_for(1.0)
+  expect routes_of(world) == at_first and row(world, :boxship) != "Barred"
+  expect Kind.all.all(kind => fresh_routes(world)[Int(kind)] != at_first[Int(kind)])
+
+  if each(true, false) {
+    world.release_dredger()
+  } else {
+    for _ in 0..20 {
+      before = routes_of(world)
+      world.survey_for(0.25)
+      expect Kind.all.count(kind => routes_of(world)[Int(kind)] != before[Int(kind)]) <= 1
+    }
+  }
+
+  expect routes_of(world) == fresh_routes(world)
+  expect_true_of_the_sand(world)
+}
+
+// This sounds each route afresh, and takes the marks from the slow model.
+fn expect_true_of_the_sand(world: World) {
+  (survey, bed, tide) = (survey_of(world), world.harbor.bed, world.harbor.tide)
+  for kind in Kind.all {
+    ways = survey.rows[Int(kind)].map(way => passage.survey(bed, tide, kind.laden, way.steps))
+    expect survey.window(kind) == ways.map(way => way.window()).max()
+    if kind != survey.chosen { continue }
+
+    widest = ways.filter(way => way.window() == survey.window(kind))
+    diggings = widest.map(way => modeled(way, bed, tide, kind.laden))
+    k = widest.find(survey.channel.way) else panic("the channel is one of the widest")
+    expect survey.channel.digging == diggings[k]
+    expect diggings.all(other => other.sand() >= diggings[k].sand())
+    expect diggings[k].meets_rock
+      or passage.survey(dug_out(bed, diggings[k]), tide, kind.laden, widest[k].steps).window() >= 90
+  }
+}
+
+test "whatever is dug, dumped or washed away, each port's survey is true, and its marks are enough" {
+  set_time_limit(5m)
+  port = each(Port.all)
+  var world = World(), rng = random.new(Int(port))
+  world.open_survey(port)
+  for round in 0..6 {
+    world.choose_row(Kind.all[round % 4])
+    steps = survey_of(world).channel.way.steps
+    work_at(edit world, :scoop, places.center(steps[rng.below(steps.size)]), 2.0)
+    work_at(edit world, :dump, places.center(steps[steps.size - 1 - rng.below(120)]), 2.0)
+    run_until(edit world, world.harbor.now + 60)
+    expect_true_of_the_sand(world)
+  }
+}
+
+test "looking at every survey for 20 tides changes nothing in the estuary" {
+  set_time_limit(8m)
+  var world = World(), twin = World()
+  for look in 0..120 {
+    if look % 4 == 0 { world.open_survey(Port.all[look / 4 % 5]) }
+    world.choose_row(Kind.all[look % 4])
+    world.survey_for(7.5)
+    run_until(edit world, world.harbor.now + 60)
+    run_until(edit twin, world.harbor.now)
+    expect world.traffic == twin.traffic and world.harbor == twin.harbor
+  }
+
+  expect world.harbor.now == 7440 and world.traffic.tons_landed() == 125_600
 }
