@@ -171,3 +171,10 @@ pub fn World.choose_row(edit self, kind: Kind) {
 pub fn World.survey_for(edit self, seconds: F64) {
   if edit @survey is some(open) { open.search_if_due(seconds, @harbor.bed, @harbor.tide) }
 }
+
+// Makes the chosen kind the surveyed port's next ship, unless it's barred.
+pub fn World.send_for_one(edit self) {
+  if @survey is some(open) and open.window(open.chosen) > 0 { @traffic.send_for(open.port, open.chosen) }
+}
+
+pub fn World.cancel_order(edit self, port: Port) { @traffic.send_for(port, none) }

@@ -6,8 +6,14 @@ import ./kinds { Kind }
 pub type News = landed(Kind) | lost(Kind)
 
 // `deepest` is the deepest kind of ship that shipowners believe can reach the port, and `news` is
-// what last changed it.
-pub data Trade { deepest: Kind, tons: Int = 0, ships: Int = 0, news: News? = none }
+// what last changed it. `order` is the kind of ship that has been sent for.
+pub data Trade {
+  deepest: Kind,
+  tons: Int = 0,
+  ships: Int = 0,
+  news: News? = none,
+  order: Kind? = none,
+}
 
 pub table first_trade(port: Port) -> Trade {
   :marram     => Trade { deepest: :freighter }
@@ -19,6 +25,7 @@ pub table first_trade(port: Port) -> Trade {
 
 // Now and then an owner chances a ship that's a size too deep, in the hope of a dredged channel.
 pub fn Trade.next_caller(self, seed: Int) -> Kind {
+  if @order is some(kind) { return kind }
   luck = random(seed)
   @deepest.deeper_by(
     if luck < 0.12 { 1 } else if luck < 0.6 { 0 } else if luck < 0.88 { -1 } else { -2 }

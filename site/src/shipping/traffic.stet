@@ -150,6 +150,11 @@ pub fn Traffic.step(edit self, edit harbor: Harbor) {
 
 // ## New ships
 
+// Replaces the port's order, or withdraws it.
+pub fn Traffic.send_for(edit self, port: Port, kind: Kind?) {
+  @trades[Int(port)].order = kind
+}
+
 // It's none if the port has a long enough queue. The berth may still have a ship in it.
 fn Traffic.book(edit self, port: Port, kind: Kind, stage: Stage, now: Int) -> Voyage? {
   claim @voyages == old @voyages
@@ -211,7 +216,9 @@ fn Traffic.call_a_ship(edit self, edit harbor: Harbor) {
   gate = voyage.sea_gate(harbor.bed, grid.row(newcomer.anchorage))
   alone = newcomer.ways_alone(gate, harbor.bed, harbor.tide)[0]
   newcomer.note_survey(@steer_round(newcomer, alone, harbor), harbor.now)
-  if newcomer.try_to_sail(edit harbor, @company_for(newcomer, harbor)) { @voyages.push(newcomer) }
+  if not newcomer.try_to_sail(edit harbor, @company_for(newcomer, harbor)) { return }
+  @voyages.push(newcomer)
+  @trades[Int(port)].order = none
 }
 
 // ## The pilot
