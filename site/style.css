@@ -1,7 +1,7 @@
 @import "stet/look";
 @palette { color: #2aa7b8 }
 
-:root { --font-size: 14px; --radius: 8px; --sand: #f2c572; --warning-red: #ff5240; --glass: rgb(6 22 36 / 0.8); }
+:root { --font-size: 14px; --radius: 8px; --sand: #f2c572; --warning-red: #ff5240; --digging: #c6f25a; --glass: rgb(6 22 36 / 0.8); }
 html, body { margin: 0; height: 100%; overflow: hidden; background: #0b2c4a; }
 canvas { position: fixed; inset: 0; width: 100%; height: 100%; touch-action: none; cursor: crosshair; }
 
@@ -46,18 +46,40 @@ canvas { position: fixed; inset: 0; width: 100%; height: 100%; touch-action: non
 .kind-freighter { background: #ff5f86; }
 .kind-boxship { background: #b394ff; }
 
-.port, .ship-card { pointer-events: none; }
-.port h2, .ship-card h2 { display: flex; align-items: center; gap: 0.35em; margin: 0; font: 600 1.25em / 1.2 Georgia, "Times New Roman", serif; }
-.port p, .ship-card p { margin: 0; }
+.ports, .ship-card { pointer-events: none; }
+.ports { position: fixed; inset: 0; }
+.port strong, .survey h2, .ship-card h2 { display: flex; align-items: center; gap: 0.35em; margin: 0; font: 600 1.25em / 1.2 Georgia, "Times New Roman", serif; }
+.survey p, .ship-card p { margin: 0; }
 .port {
   position: fixed; translate: -50% -50%; display: grid; justify-items: center; width: max-content;
   font-size: clamp(10px, 0.95vmax, 15px); font-variant-numeric: tabular-nums; line-height: 1.3;
-  color: #fffbea; text-shadow: 0 1px 3px #0a1a0c, 0 0 10px #0a1a0c; user-select: none;
+  gap: 0; min-height: 0; padding: 0 0.35em; border-radius: 0.6em; box-shadow: 0 0 0 1px rgb(255 255 255 / 0.45), 0 2px 5px rgb(0 0 0 / 0.4);
+  color: #fffbea; background: rgb(6 22 36 / 0.6); user-select: none; pointer-events: auto; touch-action: none; cursor: pointer;
 }
-.port p { font-size: 0.9em; }
+.port:hover { background: var(--glass); }
+.port[aria-expanded="true"] { background: #17708a; }
+.port > span { font-size: 0.9em; }
+.port .order { color: var(--sand); font-weight: 600; }
 .ship-card { display: grid; gap: 1px; width: 250px; padding: 9px 13px; font-size: 13px; line-height: 1.35; }
 .kinds { display: contents; }
 .kinds > span { margin: 0 4px; font-size: 12px; color: #a9c6d2; }
+
+/* The survey lies over the open sea, which ends 50 cells short of the chart's middle. */
+.survey {
+  --sea: calc(50vw - 50 * min(100vw / 192, 100dvh / 108));
+  top: 76px; left: 10px; width: clamp(126px, var(--sea) - 10px, 232px); padding: 6px; outline: none;
+  display: grid; grid-template: "port close" "rows rows" "dig dig" "orders orders" / 1fr auto; gap: 4px 0;
+  font-size: 13px; line-height: 1.25;
+}
+.survey button { min-width: 44px; height: auto; min-height: 44px; padding: 0 8px; font-size: inherit; line-height: inherit; white-space: normal; }
+.survey h2 { grid-area: port; padding-left: 8px; }
+.survey .close { grid-area: close; }
+.survey .rows { grid-area: rows; display: grid; }
+.survey .rows button { display: grid; gap: 0; place-content: center start; font-weight: 400; text-align: left; }
+.survey .rows strong { display: flex; align-items: center; gap: 0.4em; }
+.survey p { grid-area: dig; display: flex; align-items: center; min-height: 2.5em; padding: 0 8px; color: var(--digging); }
+.survey .orders { grid-area: orders; display: flex; gap: 2px; }
+.survey .orders .primary { flex: 1; }
 
 /* A phone has no room for the ships' key, but touching a ship still shows its water.
    The margins in lens.stet have to clear the title and the panels. */

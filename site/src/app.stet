@@ -11,6 +11,7 @@ import ./rules/tide
 import ./state
 import ./ui/controls { DredgerPanel, TimeButtons }
 import ./ui/labels { KindButtons, PortLabels, ShipCard }
+import ./ui/survey_panel { SurveyPanel }
 
 var screen: HTMLCanvasElement? = none
 var has_gpu: Bool? = none
@@ -77,6 +78,7 @@ view Page() {
       <p class="panel no-gpu">"This page needs WebGPU."</p>
     } else {
       <PortLabels/>
+      <SurveyPanel/>
       <ShipCard/>
       <div class="panel top-bar"><div class="kinds"><KindButtons/></div><TimeButtons/></div>
       <DredgerPanel/>

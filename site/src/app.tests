@@ -231,8 +231,9 @@ test "each port is labeled, and pointing at a ship shows its card and its route"
   set_time_limit(8m)
   tab = open_estuary()
   tab.press("p")
-  expect tab.texts(css(".port h2")) == ["Marram", "Highwick", "Kingsreach", "Eelfleet", "Saltings"]
-  expect tab.texts(css(".port p")) == [
+  expect tab.texts(css(".port strong"))
+    == ["Marram", "Highwick", "Kingsreach", "Eelfleet", "Saltings"]
+  expect tab.texts(css(".port .figures")) == [
     "High in 9 h · 0 t", "High water · 0 t", "High in 11 h · 0 t", "High in 1 h · 0 t",
     "High in 10 h · 0 t",
   ]

@@ -1,7 +1,9 @@
 // Helpers for the tests that open the page and look at its picture.
 import shading { Vec2, vec2 }
 import test_tabs { BrowserTab, TestColor, css, open_blank_tab, wait }
+import ./chart/ports { Port }
 import ./lens { Lens }
+import ./shipping/kinds { Kind }
 import ./world { World }
 
 // At this size a cell is five pixels wide.
@@ -67,4 +69,10 @@ pub fn hold(tab: BrowserTab, at: Vec2, time: Duration) {
   tab.pointer_down()
   wait(time)
   tab.pointer_up()
+}
+
+pub fn open_survey(tab: BrowserTab, port: Port) { tab.click(css("#label-{port.name}")) }
+
+pub fn choose_row(tab: BrowserTab, kind: Kind) {
+  tab.click(css(".survey .rows button", showing: kind.title))
 }

@@ -38,7 +38,7 @@ fn covers_of(tab: BrowserTab) -> List<BoundingBox> {
   expect covers.size == 3
 
   // These count too, wherever they've been put.
-  covers + tab.bounding_boxes(css(".dredger p, button"))
+  covers + tab.bounding_boxes(css(".dredger p, .panel button"))
 }
 
 fn touch(tab: BrowserTab, lens: Lens, at: Vec2) {
@@ -125,7 +125,8 @@ test "no sideways phone hides any of those, shrinks the chart, or has a button t
     expect_all_in_sight(tab, lens, twin)
     expect lens.scale() == min(F32(width) / 192, F32(height) / 108)
 
-    (buttons, words) = (tab.bounding_boxes(css("button")), css(".title, .dredger p, .hopper"))
+    (buttons, words) =
+      (tab.bounding_boxes(css(".panel button")), css(".title, .dredger p, .hopper"))
     expect buttons.size == (if width > 700 { 9 } else { 5 })
     for button in buttons { expect button.width >= 44.0 and button.height >= 44.0 }
 

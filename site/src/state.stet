@@ -1,6 +1,7 @@
 // The page's state, and what the pointer and the buttons do to it.
 import shading { Vec2, vec2 }
 import extra/gestures { Motion }
+import ./chart/ports { Port }
 import ./lens { Lens }
 import ./rules/ship { ShipId }
 import ./sand/strokes { Tool }
@@ -31,6 +32,7 @@ pub fn advance(seconds: F64) {
   @world.dredger.point(@aim.map(pixel => @lens.to_chart(pixel)))
   @world.dredge_for(seconds)
   @world.run_for(seconds * @pace.speed)
+  @world.survey_for(seconds)
 }
 
 pub fn resize(window: Vec2) {
@@ -48,6 +50,17 @@ pub fn toggle_shading(kind: Kind) {
 }
 
 pub fn choose_tool(tool: Tool) { @world.dredger.tool = tool }
+
+// A touched ship's card would otherwise stay, and cover the survey.
+pub fn open_survey(port: Port) {
+  @watched_ship = none
+  @world.open_survey(port)
+}
+
+pub fn close_survey() { @world.close_survey() }
+pub fn choose_row(kind: Kind) { @world.choose_row(kind) }
+pub fn send_for_one() { @world.send_for_one() }
+pub fn cancel_order(port: Port) { @world.cancel_order(port) }
 
 pub fn move_lens(motion: Motion) {
   to = vec2(F32(motion.x), F32(motion.y))

@@ -159,9 +159,7 @@ pub fn World.open_survey(edit self, port: Port) {
   @survey = Survey(port, @harbor.bed, @harbor.tide)
 }
 
-pub fn World.close_survey(edit self) {
-  @survey = none
-}
+pub fn World.close_survey(edit self) { @survey = none }
 
 pub fn World.choose_row(edit self, kind: Kind) {
   if edit @survey is some(open) { open.choose(kind, @harbor.bed, @harbor.tide) }
@@ -174,7 +172,9 @@ pub fn World.survey_for(edit self, seconds: F64) {
 
 // Makes the chosen kind the surveyed port's next ship, unless it's barred.
 pub fn World.send_for_one(edit self) {
-  if @survey is some(open) and open.window(open.chosen) > 0 { @traffic.send_for(open.port, open.chosen) }
+  if @survey is some(open) and open.window(open.chosen) > 0 {
+    @traffic.send_for(open.port, open.chosen)
+  }
 }
 
 pub fn World.cancel_order(edit self, port: Port) { @traffic.send_for(port, none) }

@@ -151,9 +151,7 @@ pub fn Traffic.step(edit self, edit harbor: Harbor) {
 // ## New ships
 
 // Replaces the port's order, or withdraws it.
-pub fn Traffic.send_for(edit self, port: Port, kind: Kind?) {
-  @trades[Int(port)].order = kind
-}
+pub fn Traffic.send_for(edit self, port: Port, kind: Kind?) { @trades[Int(port)].order = kind }
 
 // It's none if the port has a long enough queue. The berth may still have a ship in it.
 fn Traffic.book(edit self, port: Port, kind: Kind, stage: Stage, now: Int) -> Voyage? {

@@ -6,14 +6,16 @@ import ../rules/bed { hopper_capacity }
 import ../state { Pace }
 import ./advice
 import ./help { Help }
+import ./survey_panel
 
-pub type Order = scoop | dump | pause | hurry | help
+pub type Order = scoop | dump | pause | hurry | close_survey | help
 
 pub const commands: List<Command<Order>> = [
   Command { id: Order.scoop, label: "Scoop", keys: "s" },
   Command { id: Order.dump, label: "Dump", keys: "d" },
   Command { id: Order.pause, label: "Pause the tide", keys: "p" },
   Command { id: Order.hurry, label: "Hurry the tide", keys: "f" },
+  Command { id: Order.close_survey, label: "Close the survey", keys: "escape" },
   Command { id: Order.help, label: "How it works", keys: "?" },
 ]
 
@@ -40,6 +42,7 @@ fn obey(order: Order) {
     :dump => state.choose_tool(:dump)
     :pause => state.toggle_pace(:paused)
     :hurry => state.toggle_pace(:fast)
+    :close_survey => survey_panel.close()
     :help => @shows_help = true
   }
 }

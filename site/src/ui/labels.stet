@@ -1,4 +1,5 @@
-// Words over the chart: a label for each port, and a card for the ship under the pointer.
+// Words over the chart: a label for each port, which opens its survey, and a card for the ship
+// under the pointer.
 import shading { Vec2, vec2 }
 import widgets/toasts
 import ../chart/ports { Port }
@@ -51,8 +52,11 @@ fn label_pixel(port: Port, lens: Lens) -> Vec2 {
   at
 }
 
+// The wheel zooms over a label as it does over the chart.
 pub view PortLabels() {
-  for port in Port.all { <PortLabel port={port}/> }
+  <div class="ports" on.wheel={state.turn_wheel(event)}>
+    for port in Port.all { <PortLabel port={port}/> }
+  </div>
 }
 
 view PortLabel(port: Port) {
@@ -69,10 +73,18 @@ view PortLabel(port: Port) {
     @announced = @news
   }
 
-  <div class="port" style.left="{@at.x}px" style.top="{@at.y}px">
-    <h2><span class="swatch kind-{@trade.deepest.name}"></span>{port.title}</h2>
-    <p>"{@tide} · {@trade.tons.with_commas()} t"</p>
-  </div>
+  <button
+    id="label-{port.name}"
+    class="plain port"
+    aria-expanded={state.world.survey?.port == port}
+    style.left="{@at.x}px"
+    style.top="{@at.y}px"
+    on.click={state.open_survey(port)}
+  >
+    <strong><span class="swatch kind-{@trade.deepest.name}"></span>{port.title}</strong>
+    <span class="figures">"{@tide} · {@trade.tons.with_commas()} t"</span>
+    if @trade.order is some(kind) { <span class="order">"{kind.title} sent for"</span> }
+  </button>
 }
 
 data Card { name: Text, kind: Kind, draft: Text, status: Text, at: Vec2 }
