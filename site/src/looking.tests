@@ -76,3 +76,5 @@ pub fn open_survey(tab: BrowserTab, port: Port) { tab.click(css("#label-{port.na
 pub fn choose_row(tab: BrowserTab, kind: Kind) {
   tab.click(css(".survey .rows button", showing: kind.title))
 }
+
+pub fn is_marked(seen: TestColor) -> Bool { seen.g > 180 and seen.g > seen.r + 20 and seen.b < 70 }

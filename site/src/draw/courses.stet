@@ -1,5 +1,5 @@
 // Where ships are going, and what's in their way.
-import shading { Rgba, Vec2, fract }
+import shading { Rgba, Vec2, fract, rgb }
 import ../chart/places
 import ../rules/plan { Plan }
 import ../rules/ship { ShipId }
@@ -28,6 +28,26 @@ pub fn watched(world: World, id: ShipId?) -> List<Mark> {
 
   passage = voyage.passage else return []
   dots(Plan.along(0, passage.steps) else panic("a route has no gaps"), 8, 0.3, color)
+}
+
+// The route that's chosen in the open survey, with a ring round its berth.
+pub fn surveyed(world: World) -> List<Mark> {
+  survey = world.survey else return []
+  (way, color) = (survey.channel.way, (ships.color_of(survey.chosen) * 1.8).opaque())
+  dots(Plan.along(0, way.steps) else panic("a route has no gaps"), 0, 0.36, color)
+    + [Mark { center: places.center(way.end()), radius: 1.9, width: 0.3, color }]
+}
+
+// A green dot on each cell that's to be dug. Where more must go it's larger and brighter, and lies
+// on top.
+pub fn digging(world: World) -> List<Mark> {
+  survey = world.survey else return []
+  depths = survey.channel.digging.marks.map((cell, depth) => (depth, cell))
+  depths.sorted().map(((depth, cell)) => {
+    strength = F32(depth) / F32(depth + 80)
+    color = rgb(0.2, 0.9, 0.01).mix(rgb(1.1, 2.6, 0.03), strength)
+    marks.dot(places.center(cell), 1.1 + strength * 1.1, color.opaque())
+  })
 }
 
 // Shows which ship a dump was refused for, and why.

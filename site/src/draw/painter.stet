@@ -81,12 +81,18 @@ fn film_curve(light: F32) -> F32 { (1 - exp(max(light, 0) * -1.6)).pow(1.15) }
 fn Painter.draw_layers(self, edit pass: RenderPass, scene: Scene, world: World, focus: Focus) {
   hulls = ships.hulls(world)
   @draw_estuary(edit pass, scene, focus.shade(world))
-  draw_marks(edit pass, scene, courses.all(world) + courses.watched(world, focus.ship))
+  draw_marks(
+    edit pass,
+    scene,
+    courses.all(world) + courses.surveyed(world) + courses.watched(world, focus.ship),
+  )
   draw_ships(edit pass, scene, world, hulls)
   @draw_towns(edit pass, scene, world)
   @draw_birds(edit pass, scene)
   @draw_lamps(edit pass, scene, hulls)
 
+  // These come after the lamps and the ships, so that neither the night nor a hull hides them.
+  draw_marks(edit pass, scene, courses.digging(world))
   all_dials = world.traffic.voyages.flat_map(voyage => dials.dial(world, voyage))
   warnings = courses.obstacles(world, scene) + courses.refusal(world)
   draw_marks(edit pass, scene, lamps.towers() + all_dials + warnings + cursor.cursor(world, scene))
