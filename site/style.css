@@ -53,13 +53,13 @@ canvas { position: fixed; inset: 0; width: 100%; height: 100%; touch-action: non
 .port {
   position: fixed; translate: -50% -50%; display: grid; justify-items: center; width: max-content;
   font-size: clamp(10px, 0.95vmax, 15px); font-variant-numeric: tabular-nums; line-height: 1.3;
-  gap: 0; min-height: 0; padding: 0 0.35em; border-radius: 0.6em; box-shadow: 0 0 0 1px rgb(255 255 255 / 0.45), 0 2px 5px rgb(0 0 0 / 0.4);
+  gap: 0; min-height: 0; padding: 0.15em 0.4em; border-radius: 0.6em; box-shadow: 0 0 0 1px rgb(255 255 255 / 0.45), 0 2px 5px rgb(0 0 0 / 0.4);
   color: #fffbea; background: rgb(6 22 36 / 0.6); user-select: none; pointer-events: auto; touch-action: none; cursor: pointer;
 }
 .port:hover { background: var(--glass); }
 .port[aria-expanded="true"] { background: #17708a; }
 .port > span { font-size: 0.9em; }
-.port .order { color: var(--sand); font-weight: 600; }
+.port .order { color: var(--sand); }
 .ship-card { display: grid; gap: 1px; width: 250px; padding: 9px 13px; font-size: 13px; line-height: 1.35; }
 .kinds { display: contents; }
 .kinds > span { margin: 0 4px; font-size: 12px; color: #a9c6d2; }
@@ -78,8 +78,8 @@ canvas { position: fixed; inset: 0; width: 100%; height: 100%; touch-action: non
 .survey .rows button { display: grid; gap: 0; place-content: center start; font-weight: 400; text-align: left; }
 .survey .rows strong { display: flex; align-items: center; gap: 0.4em; }
 .survey p { grid-area: dig; display: flex; align-items: center; min-height: 2.5em; padding: 0 8px; color: var(--digging); }
-.survey .orders { grid-area: orders; display: flex; gap: 2px; }
-.survey .orders .primary { flex: 1; }
+/* Cancel's place is kept for it, so that it never comes up under a finger that has just sent for a ship. */
+.survey .orders { grid-area: orders; display: grid; grid-template-columns: 1fr max(4.4em, 44px); gap: 2px; }
 
 /* A phone has no room for the ships' key, but touching a ship still shows its water.
    The margins in lens.stet have to clear the title and the panels. */
@@ -91,6 +91,27 @@ canvas { position: fixed; inset: 0; width: 100%; height: 100%; touch-action: non
   .dredger { left: 6px; right: 6px; bottom: 6px; flex-wrap: wrap; justify-content: space-between; gap: 2px 12px; }
   .dredger p { width: 100%; }
   .toasts { --toasts-inset: auto 6px 104px 6px; }
+}
+
+/* A phone's labels have no room to grow. So an order takes the place of the second line, and the
+   longest figures run into the padding. */
+@media (aspect-ratio < 1/1), (max-width: 700px), (max-height: 480px) {
+  .port { justify-content: center; max-width: 10.2em; padding: 0 3px; white-space: nowrap; }
+  .port:has(.order) .figures { display: none; }
+  .survey { gap: 0; padding: 2px; border-radius: var(--radius); font-size: 11px; line-height: 1.15; }
+  .survey button, .survey h2, .survey p { padding: 0 4px; }
+}
+
+/* In a tall window the sea is at the bottom, so the survey lies along the top of the dredger's panel. */
+@media (aspect-ratio < 1/1) {
+  .survey {
+    inset: auto auto 102px 6px; width: min(100vw - 12px, 400px);
+    grid-template: "port orders close" auto "dig orders close" 1fr "rows rows rows" auto / 1fr auto auto;
+  }
+  .survey .rows { grid-auto-flow: column; grid-auto-columns: minmax(min-content, 1fr); }
+  .survey .rows button { align-content: start; padding: 3px; }
+  .survey .rows strong { white-space: nowrap; }
+  .survey p { align-items: start; min-height: 0; }
 }
 
 /* A phone that's held sideways keeps the whole chart, and the panels go over its fields: the buttons
@@ -121,4 +142,5 @@ canvas { position: fixed; inset: 0; width: 100%; height: 100%; touch-action: non
   .kinds { display: flex; bottom: 2px; right: calc(50% - 62 * min(100vw / 192, 100dvh / 108) + 53px); }
   .kinds > span { display: none; }
   .toasts { --toasts-inset: auto 50px 6px auto; }
+  .survey { top: 2px; left: 2px; width: clamp(126px, var(--sea) - 2px, 200px); }
 }

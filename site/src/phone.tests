@@ -3,9 +3,13 @@ import shading { Vec2, vec2 }
 import test_tabs { BoundingBox, BrowserTab, css, open_blank_tab, wait }
 import ./chart/places
 import ./chart/ports { Port }
+import ./draw/courses
 import ./draw/dials
 import ./lens { Lens }
-import ./looking { draw, is_red, is_sand, is_water, lens_for, open_in, twin_after }
+import ./looking {
+  choose_row, draw, is_marked, is_red, open_survey, is_sand, is_water, lens_for, open_in,
+  twin_after,
+}
 import ./playing { ship_named }
 import ./shipping/kinds { Kind }
 import ./shipping/voyage { Voyage }
@@ -216,5 +220,82 @@ test "in any small window the help starts with its title and first words, and ca
 
     tab.click("Back to the water")
     expect tab.count(css(".help")) == 0
+  }
+}
+
+// ## Surveys
+
+fn expect_usable_survey(tab: BrowserTab, lens: Lens) {
+  panel = tab.bounding_box(css(".survey"))
+  expect_in_sight(panel, lens, tab.bounding_boxes(css(".top-bar, .dredger, .dredger p, .port")))
+  expect not tab.overflows_horizontally(css(".survey, .survey button"))
+
+  buttons = tab.bounding_boxes(css(".survey button"))
+  for button in buttons { expect button.width >= 44.0 and button.height >= 44.0 }
+
+  parts = buttons + tab.bounding_boxes(css(".survey h2, .survey p"))
+  for k, part in parts { expect_in_sight(part, lens, parts[..k]) }
+}
+
+test "every survey fits the window, and leaves its marks and the dredger's buttons free" {
+  set_time_limit(12m)
+  (width, height) = each((1152, 648), (360, 640), (568, 320), (740, 360))
+  (tab, lens) = (open_blank_tab(), lens_for(width, height))
+  if width < 1000 { tab.add_touch_screen() }
+  open_in(tab, width, height)
+  tab.click("Pause the tide")
+  var twin = World(), marks_seen = 0
+  for port in Port.all {
+    open_survey(tab, port)
+    twin.open_survey(port)
+    for kind in Kind.all {
+      choose_row(tab, kind)
+      twin.choose_row(kind)
+      if tab.is_enabled("Send for one") { tab.click("Send for one") }
+      expect_usable_survey(tab, lens)
+
+      covers = covers_of(tab) + tab.bounding_boxes(css(".survey, .port"))
+      for mark in courses.digging(twin) {
+        expect_in_sight(box_around(lens, mark.center, mark.width / 2), lens, covers)
+        marks_seen += 1
+      }
+    }
+  }
+
+  expect marks_seen == 149
+
+  // This is Saltings' outermost mark for a freighter, which is the nearest of all to the survey.
+  choose_row(tab, :freighter)
+  (mark, canvas) = (lens.to_window(vec2(51.5, 77.5)), css("canvas"))
+  draw(tab)
+  expect is_marked(tab.color_at(canvas, F64(mark.x), F64(mark.y)))
+  for tool in ["Dump", "Scoop"] { tab.click(tool) }
+  tab.finger_down(canvas, F64(mark.x), F64(mark.y))
+  wait(1s)
+  tab.finger_up()
+  draw(tab)
+  expect not is_marked(tab.color_at(canvas, F64(mark.x), F64(mark.y)))
+
+  // Every label now has an order on it.
+  tab.click("Close the survey")
+  labels = tab.bounding_boxes(css(".port"))
+  expect tab.texts(css(".order")).size == 5
+  for k, label in labels { expect_in_sight(label, lens, covers_of(tab) + labels[..k]) }
+  for cell in ports.anchorages + Port.all.flat_map(port => port.berths()) {
+    expect_in_sight(box_around(lens, places.center(cell), 1), lens, covers_of(tab) + labels)
+  }
+}
+
+test "in any small window a survey can be used, and the longest order doesn't make a label too large" {
+  set_time_limit(8m)
+  tab = open_phone(360, 640)
+  open_survey(tab, :kingsreach)
+  tab.click("Send for one")
+  for (width, height) in tall_windows + sideways_windows {
+    tab.resize(width, height)
+    wait(500ms)
+    expect_usable_survey(tab, lens_for(width, height))
+    label = tab.bounding_box(css("#label-kingsreach"))
+    expect label.width <= widest_label and label.height <= 28.0
   }
 }
