@@ -114,6 +114,12 @@ canvas { position: fixed; inset: 0; width: 100%; height: 100%; touch-action: non
   .survey p { align-items: start; min-height: 0; }
 }
 
+/* On a phone, a port's news keeps off the water: it lies over the title, or sideways over the advice. */
+@media (aspect-ratio < 1/1) and (max-width: 700px), (min-aspect-ratio: 1/1) and (max-height: 480px) {
+  .toasts { --toasts-inset: 6px auto auto 6px; width: calc(100vw - 164px); }
+  .toast { gap: 0; min-height: 40px; margin: 0 0 2px; padding: 2px 2px 2px 8px; border-radius: var(--radius); font-size: 11px; line-height: 1.15; }
+}
+
 /* A phone that's held sideways keeps the whole chart, and the panels go over its fields: the buttons
    down the right, the advice at the top and the ships' key at the bottom. lens.stet has the same
    test, and labels.stet puts the labels between them. */
@@ -141,6 +147,6 @@ canvas { position: fixed; inset: 0; width: 100%; height: 100%; touch-action: non
   /* The key ends where Eelfleet's label begins, which is 62 cells from the middle. */
   .kinds { display: flex; bottom: 2px; right: calc(50% - 62 * min(100vw / 192, 100dvh / 108) + 53px); }
   .kinds > span { display: none; }
-  .toasts { --toasts-inset: auto 50px 6px auto; }
+  .toasts { --toasts-inset: 2px 50px auto auto; width: min(50vw - 64px, 300px); }
   .survey { top: 2px; left: 2px; width: clamp(126px, var(--sea) - 2px, 200px); }
 }

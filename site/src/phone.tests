@@ -1,6 +1,6 @@
 // What can be seen on a phone, by the boxes that the browser really lays out.
 import shading { Vec2, vec2 }
-import test_tabs { BoundingBox, BrowserTab, css, open_blank_tab, wait }
+import test_tabs { BoundingBox, BrowserTab, becomes_true, css, open_blank_tab, wait }
 import ./chart/places
 import ./chart/ports { Port }
 import ./draw/courses
@@ -297,5 +297,35 @@ test "in any small window a survey can be used, and the longest order doesn't ma
     expect_usable_survey(tab, lens_for(width, height))
     label = tab.bounding_box(css("#label-kingsreach"))
     expect label.width <= widest_label and label.height <= 28.0
+  }
+}
+
+// ## News
+
+test "on a phone, a port's news covers no anchorage, berth or survey" {
+  set_time_limit(12m)
+  tab = open_phone(360, 640)
+  bar = lens_for(360, 640).to_window(vec2(142.5, 26.5))
+  tab.finger_down(css("canvas"), F64(bar.x), F64(bar.y))
+  wait(1500ms)
+  tab.finger_up()
+  open_survey(tab, :highwick)
+  tab.click("Hurry the tide")
+  expect becomes_true(45s, () => tab.count(css(".toast")) == 1)
+  tab.click("Pause the tide")
+
+  for (width, height) in tall_windows.filter(((across, _)) => across <= 430) + sideways_windows {
+    tab.resize(width, height)
+    (lens, news) = (lens_for(width, height), tab.bounding_box(css(".toast")))
+    expect_in_sight(news, lens, tab.bounding_boxes(css(".survey, .top-bar, .dredger button")))
+    for cell in Port.all.flat_map(port => port.berths()) {
+      expect_in_sight(box_around(lens, places.center(cell), 1), lens, [news])
+    }
+
+    // Up to three show at once, one below another.
+    stack = BoundingBox { ..news, height: news.height * 3.0 + 4.0 }
+    for cell in ports.anchorages {
+      expect_in_sight(box_around(lens, places.center(cell), 6), lens, [stack])
+    }
   }
 }
