@@ -4,6 +4,8 @@ import widgets/shortcuts
 import ./controls
 
 pub view Help(on.close) {
+  var has_touch_screen = Window.matches_media("(pointer: coarse)")
+
   <dialog.Dialog class="help" aria-label="How it works" on.close={on.close()}>
     // The dialog scrolls to whatever has the focus.
     <h2 tabindex="-1" autofocus>"How it works"</h2>
@@ -31,9 +33,19 @@ pub view Help(on.close) {
       "Drag to scoop sand, and then dump it somewhere else. You can't dump where it would ground a ship. The currents slowly fill your cuts, and towns grow with the cargo that gets through."
     </p>
     <p>
-      "Scroll, pinch or use the +, - and arrow keys to look closer, and point at a ship to see its plan."
+      if @has_touch_screen { "Touch" } else { "Press" }
+      " a port's label for its survey, which says how long each kind of ship has to get in on a tide. Choose a kind to see its route. Green marks show what to dig for it to be open three hours a tide, and are larger where more must go. Unless it's barred, “Send for one” makes it the port's next ship."
     </p>
-    <shortcuts.Sheet commands={controls.commands}/>
+    if @has_touch_screen {
+      <p>
+        "Pinch to look closer, drag with two fingers to move the chart, and touch a ship to see its plan."
+      </p>
+    } else {
+      <p>
+        "Scroll, pinch or use the +, - and arrow keys to look closer, and point at a ship to see its plan."
+      </p>
+      <shortcuts.Sheet commands={controls.commands}/>
+    }
     <footer>
       <button class="primary" on.click={on.close()}>"Back to the water"</button>
     </footer>

@@ -1,0 +1,21 @@
+import test_tabs { css, open_blank_tab }
+import ../looking { open_in }
+
+test "the help explains surveys, and speaks of touches just on a touch screen" with test_tabs {
+  set_time_limit(8m)
+  (tab, has_touch_screen) = (open_blank_tab(), each(true, false))
+  if has_touch_screen { tab.add_touch_screen() }
+  open_in(tab, 740, 360)
+  tab.click("How it works")
+  for words in ["a port's label for its survey", "Green marks show what to dig", "Send for one"] {
+    expect tab.has_text(css(".help"), words)
+  }
+
+  for words in ["Touch a port's label", "two fingers", "touch a ship"] {
+    expect tab.has_text(css(".help"), words) == has_touch_screen
+  }
+
+  for words in ["Press", "Scroll", "keys", "point at", "Close the survey"] {
+    expect tab.has_text(css(".help"), words) == not has_touch_screen
+  }
+}
