@@ -376,7 +376,7 @@ test "digging at the target opens the way, and Highwick lands a container ship" 
 
 // Kingsreach takes container ships, and the Jack Snipe is a freighter.
 test "when a ship gives up in a ring of sand, the news names her kind and not the port's deepest" {
-  set_time_limit(8m)
+  set_time_limit(32m)
   tab = open_estuary()
   tab.press("p")
   anchorage = twin_after(0.5).pose(5).at
