@@ -41,16 +41,32 @@ fn want(edit wanted: Map<Cell, Int>, cell: Cell, depth: Int) {
   if depth > (wanted.get(cell) else 0) { wanted[cell] = depth }
 }
 
-// The time of the tide from which three hours' crossing would take the least sand.
+// A ship is in a cell for the steps `from..to`, and floats there when the tide is at `needed`.
+data Stay { cell: Cell, from: Int, to: Int, needed: Int }
+
+// The time of the tide from which three hours' crossing would take the least sand. This runs at
+// every stroke of the dredger, so it goes by cells and not by steps.
 fn cheapest_start(shoal: Crossing, steps: [Cell], bed: Bed, tide: Tide, draft: Draft) -> Int {
+  claim 0 <= result < period
+
+  var stays = List<Stay>()
+  for step in shoal.from..shoal.to {
+    cell = steps[step]
+    if stays.last()?.cell == cell {
+      stays[stays.size - 1].to += 1
+    } else {
+      stays.push(Stay { cell, from: step, to: step + 1, needed: bed.height(cell) + draft })
+    }
+  }
+
+  // With the shallowest first, a bad time is soon ruled out.
+  stays.sort_by(stay => -stay.needed)
   var cheapest = 0, least = Int.max_value()
   for start in 0..period {
-    // A ship is in each cell for a few steps running, and its sand only has to go once.
-    var sand = 0, from_cell = 0
-    for step in shoal.from..shoal.to {
-      if step > 0 and steps[step] != steps[step - 1] { from_cell = 0 }
-      more = max(shortfall(steps[step], start + step, bed, tide, draft) - from_cell, 0)
-      (sand, from_cell) = (sand + more, from_cell + more)
+    var sand = 0
+    for stay in stays {
+      lowest = tide.lowest(stay.cell, start + stay.from, start + stay.to - 1 + ample_window)
+      sand += max(stay.needed - lowest, 0)
       if sand >= least { break }
     }
 
