@@ -3,6 +3,8 @@ import shading { Vec2 }
 import ./chart/estuary
 import ./chart/places
 import ./chart/ports { Port }
+import ./pilot/passage { Passage }
+import ./rules/bed { Bed }
 import ./rules/grid { Cell }
 import ./rules/harbor { Harbor }
 import ./rules/ship { ShipId }
@@ -12,6 +14,7 @@ import ./shipping/kinds { Kind }
 import ./shipping/motion { Pose }
 import ./shipping/traffic { Traffic }
 import ./survey/survey { Survey }
+import ./survey/three_hours
 
 // At this pace a tide takes 45 seconds.
 pub const ticks_per_second = 8.0
@@ -35,6 +38,8 @@ pub type World {
   // Nothing that the world does makes or loses a grain of sand.
   claim @harbor.bed.sand.sum() + @harbor.bed.hopper == @sand_at_first
   claim @traffic.agrees_with(@harbor) and @traffic.has_true_targets(@harbor)
+  // A survey never promises water that isn't there.
+  claim if @survey is some(open) { open.is_true_of(@harbor.bed, @harbor.tide) }
   // The painter is told whenever sand has moved.
   claim every method {
     @bed_version > old @bed_version
@@ -70,6 +75,21 @@ pub proof fn never_share_a_berth(world: World, earlier: Int, later: Int) {
       and world.harbor.fleet.get(other.id) is some(b)
       and a.plan.destination() != b.plan.destination()
   }
+}
+
+// Removing just what's marked gives the surveyed route three hours, unless rock is said to limit
+// it.
+pub proof fn marks_are_enough(world: World, open: Survey, dug: Bed, after: Passage) {
+  require world.survey == open and not open.channel.digging.meets_rock
+  require three_hours.is_dug_out(dug, world.harbor.bed, open.channel.digging.marks)
+  require after.steps == open.channel.way.steps
+    and after.is_true_of(dug, world.harbor.tide, open.chosen.laden)
+  claim after.window() >= 90
+
+  three_hours.are_given(
+    open.channel.way, open.channel.digging, world.harbor.bed, after, dug, world.harbor.tide,
+    open.chosen.laden,
+  )
 }
 
 pub fn World.new() -> World {
@@ -154,19 +174,30 @@ pub fn World.ship_near(self, at: Vec2) -> ShipId? {
 pub fn World.pose(self, id: ShipId) -> Pose { @poses.get(id) else panic("every ship has a pose") }
 
 // ## A port's survey
+// Looking changes nothing in the estuary.
 
 pub fn World.open_survey(edit self, port: Port) {
+  claim identical(self, World { ..old self, survey: @survey })
+
   @survey = Survey(port, @harbor.bed, @harbor.tide)
 }
 
-pub fn World.close_survey(edit self) { @survey = none }
+pub fn World.close_survey(edit self) {
+  claim identical(self, World { ..old self, survey: @survey })
+
+  @survey = none
+}
 
 pub fn World.choose_row(edit self, kind: Kind) {
+  claim identical(self, World { ..old self, survey: @survey })
+
   if edit @survey is some(open) { open.choose(kind, @harbor.bed, @harbor.tide) }
 }
 
 // Like the dredger, it goes by the clock on the wall.
 pub fn World.survey_for(edit self, seconds: F64) {
+  claim identical(self, World { ..old self, survey: @survey })
+
   if edit @survey is some(open) { open.search_if_due(seconds, @harbor.bed, @harbor.tide) }
 }
 

@@ -17,24 +17,119 @@ pub fn Digging.sand(self) -> Int { @marks.values().sum() }
 
 pub fn Digging.deepest(self) -> Int? { @marks.values().max() }
 
-pub fn along(way: Passage, bed: Bed, tide: Tide, draft: Draft) -> Digging {
-  var wanted = Map<Cell, Int>()
-  for shoal in way.crossings {
-    if shoal.window() >= ample_window { continue }
-    start = cheapest_start(shoal, way.steps, bed, tide, draft)
-    for step in shoal.from..shoal.to {
-      cell = way.steps[step]
-      want(edit wanted, cell, shortfall(cell, start + step, bed, tide, draft))
+pub spec fn depth_at(marks: Map<Cell, Int>, cell: Cell) -> Int { marks.get(cell) else 0 }
+
+pub spec fn depth_once_dug(
+  marks: Map<Cell, Int>,
+  cell: Cell,
+  tick: Int,
+  bed: Bed,
+  tide: Tide,
+) -> Int {
+  bed.depth(tide, cell, tick) + depth_at(marks, cell)
+}
+
+// With the marks dug, a ship that left at any of 90 ticks from `first` would get across.
+pub spec fn open_up(
+  marks: Map<Cell, Int>,
+  shoal: Crossing,
+  first: Int,
+  steps: [Cell],
+  bed: Bed,
+  tide: Tide,
+  draft: Draft,
+) -> Bool {
+  every step in shoal.from..shoal.to {
+    every tick in first + step..first + step + ample_window {
+      depth_once_dug(marks, steps[step], tick, bed, tide) >= draft
     }
+  }
+}
+
+pub spec fn are_enough_for(
+  marks: Map<Cell, Int>,
+  shoal: Crossing,
+  steps: [Cell],
+  bed: Bed,
+  tide: Tide,
+  draft: Draft,
+) -> Bool {
+  shoal.window() >= ample_window
+    or any first in 0..period { open_up(marks, shoal, first, steps, bed, tide, draft) }
+}
+
+// Each mark is on sand that's there, where the route is too shallow at low water. They're enough
+// for every shoal and for the berth, unless rock is blamed, and then some such place is dug bare.
+pub spec fn Digging.is_right_for(self, way: Passage, bed: Bed, tide: Tide, draft: Draft) -> Bool {
+  opaque
+  (every cell, depth in @marks { depth <= bed.sand[cell] })
+    and are_in_the_way(@marks, way.steps, bed, draft)
+    and (if @meets_rock {
+      any cell in way.steps {
+        depth_at(@marks, cell) == bed.sand[cell] and low_water - bed.floor[cell] < draft
+      }
+    } else {
+      low_water - bed.height(way.end()) + depth_at(@marks, way.end()) >= draft
+        and every shoal in way.crossings {
+          are_enough_for(@marks, shoal, way.steps, bed, tide, draft)
+        }
+    })
+}
+
+pub spec fn are_in_the_way(marks: Map<Cell, Int>, steps: [Cell], bed: Bed, draft: Draft) -> Bool {
+  every cell, depth in marks {
+    steps.has(cell) and 0 < depth <= draft - (low_water - bed.height(cell))
+  }
+}
+
+spec fn is_no_less(after: Map<Cell, Int>, before: Map<Cell, Int>) -> Bool {
+  every cell: Cell { depth_at(after, cell) >= depth_at(before, cell) }
+}
+
+pub fn along(way: Passage, bed: Bed, tide: Tide, draft: Draft) -> Digging {
+  claim result.is_right_for(way, bed, tide, draft)
+
+  var wanted = Map<Cell, Int>()
+  for k, shoal in way.crossings {
+    invariant are_in_the_way(wanted, way.steps, bed, draft)
+    invariant every done in 0..k {
+      are_enough_for(wanted, way.crossings[done], way.steps, bed, tide, draft)
+    }
+
+    if shoal.window() < ample_window { deepen(edit wanted, shoal, way.steps, bed, tide, draft) }
   }
 
   want(edit wanted, way.end(), draft - (low_water - bed.height(way.end())))
   down_to_the_rock(wanted, bed)
 }
 
-// How much too shallow a cell is, at the worst of three hours from this tick.
-fn shortfall(cell: Cell, tick: Int, bed: Bed, tide: Tide, draft: Draft) -> Int {
-  draft - (tide.lowest(cell, tick, tick + ample_window) - bed.height(cell))
+fn deepen(
+  edit wanted: Map<Cell, Int>,
+  shoal: Crossing,
+  steps: [Cell],
+  bed: Bed,
+  tide: Tide,
+  draft: Draft,
+) {
+  proved require 0 <= shoal.from < shoal.to <= steps.size
+    and are_in_the_way(wanted, steps, bed, draft)
+  claim is_no_less(wanted, old wanted) and are_in_the_way(wanted, steps, bed, draft)
+  claim are_enough_for(wanted, shoal, steps, bed, tide, draft)
+
+  first = cheapest_start(shoal, steps, bed, tide, draft)
+  for step in shoal.from..shoal.to {
+    invariant is_no_less(wanted, old wanted) and are_in_the_way(wanted, steps, bed, draft)
+    invariant every done in shoal.from..step {
+      every tick in first + done..first + done + ample_window {
+        depth_once_dug(wanted, steps[done], tick, bed, tide) >= draft
+      }
+    }
+
+    lowest = tide.lowest(steps[step], first + step, first + step + ample_window)
+    want(edit wanted, steps[step], draft - (lowest - bed.height(steps[step])))
+  }
+
+  prove open_up(wanted, shoal, first, steps, bed, tide, draft)
 }
 
 fn want(edit wanted: Map<Cell, Int>, cell: Cell, depth: Int) {
@@ -76,9 +171,26 @@ fn cheapest_start(shoal: Crossing, steps: [Cell], bed: Bed, tide: Tide, draft: D
   cheapest
 }
 
+spec fn cut_short(wanted: Map<Cell, Int>, cell: Cell, bed: Bed) -> Int? {
+  if wanted.get(cell) is some(depth) and bed.sand[cell] > 0 {
+    min(depth, bed.sand[cell])
+  } else {
+    none
+  }
+}
+
 fn down_to_the_rock(wanted: Map<Cell, Int>, bed: Bed) -> Digging {
+  claim result.meets_rock == any cell, depth in wanted { depth > bed.sand[cell] }
+  claim every cell: Cell { result.marks.get(cell) == cut_short(wanted, cell, bed) }
+
   var digging = Digging { marks: Map(), meets_rock: false }
   for cell, depth in wanted {
+    invariant digging.meets_rock
+      == any done, wish in wanted { not _rest.has(done) and wish > bed.sand[done] }
+    invariant every done: Cell {
+      digging.marks.get(done) == (if _rest.has(done) { none } else { cut_short(wanted, done, bed) })
+    }
+
     if depth > bed.sand[cell] { digging.meets_rock = true }
     if bed.sand[cell] > 0 { digging.marks[cell] = min(depth, bed.sand[cell]) }
   }
