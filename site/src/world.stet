@@ -203,6 +203,14 @@ pub fn World.survey_for(edit self, seconds: F64) {
 
 // Makes the chosen kind the surveyed port's next ship, unless it's barred.
 pub fn World.send_for_one(edit self) {
+  claim identical(self, World { ..old self, traffic: @traffic })
+    and @traffic.voyages == old @traffic.voyages
+  claim if @survey is some(open) and open.channel.way.window() > 0 {
+    @traffic.has_ordered(open.port, open.chosen, old @traffic)
+  } else {
+    identical(self, old self)
+  }
+
   if @survey is some(open) and open.window(open.chosen) > 0 {
     @traffic.send_for(open.port, open.chosen)
   }

@@ -105,6 +105,11 @@ pub fn Traffic.step(edit self, edit harbor: Harbor) {
       or barring.follows_from_one_of(own, old @voyages, old harbor)
   }
 
+  // No tick makes an order, or changes it for another.
+  claim @trades.size == old @trades.size and every k, of_port in @trades {
+    of_port.order is none or of_port.order == old @trades[k].order
+  }
+
   spec (voyages, at_first) = (@voyages, harbor)
   if harbor.now % ticks_between_calls == 0 { @call_a_ship(edit harbor) }
   spec (called, with_newcomer) = (@voyages, harbor)
@@ -151,13 +156,24 @@ pub fn Traffic.step(edit self, edit harbor: Harbor) {
 // ## New ships
 
 // Replaces the port's order, or withdraws it.
-pub fn Traffic.send_for(edit self, port: Port, kind: Kind?) { @trades[Int(port)].order = kind }
+pub fn Traffic.send_for(edit self, port: Port, kind: Kind?) {
+  claim @voyages == old @voyages and @has_ordered(port, kind, old self)
+
+  @trades[Int(port)].order = kind
+}
+
+// That's now this port's order, and the ports' trade is otherwise as it was.
+pub spec fn Traffic.has_ordered(self, port: Port, kind: Kind?, before: Traffic) -> Bool {
+  @trades
+    == before.trades.with_item_at(Int(port), Trade { ..before.trades[Int(port)], order: kind })
+}
 
 // It's none if the port has a long enough queue. The berth may still have a ship in it.
 fn Traffic.book(edit self, port: Port, kind: Kind, stage: Stage, now: Int) -> Voyage? {
-  claim @voyages == old @voyages
+  claim @voyages == old @voyages and @trades == old @trades
   claim if result is some(own) {
     own.kind == kind
+      and own.port == port
       and own.stage == stage
       and own.passage is none
       and own.barred_since is none
@@ -207,6 +223,14 @@ fn Traffic.call_a_ship(edit self, edit harbor: Harbor) {
       and called.stage == :approaching
       and barring.is_newcomer(called, old harbor)
       and harbor.differs_only_in(old harbor, called.id, harbor.fleet.get(called.id)))
+
+  // An order is used up by the one ship that it brings, and outlasts a call that brings none.
+  claim if @voyages.size > old @voyages.size and @voyages.last() is some(called) {
+    (if old @trades[Int(called.port)].order is some(kind) { called.kind == kind })
+      and @has_ordered(called.port, none, old self)
+  } else {
+    @trades == old @trades
+  }
 
   port = Port.all[harbor.now / ticks_between_calls % Port.all.size]
   var newcomer =
