@@ -185,8 +185,6 @@ fn down_to_the_rock(wanted: Map<Cell, Int>, bed: Bed) -> Digging {
 
   var digging = Digging { marks: Map(), meets_rock: false }
   for cell, depth in wanted {
-    invariant digging.meets_rock
-      == any done, wish in wanted { not _rest.has(done) and wish > bed.sand[done] }
     invariant every done: Cell {
       digging.marks.get(done) == (if _rest.has(done) { none } else { cut_short(wanted, done, bed) })
     }

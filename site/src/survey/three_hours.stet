@@ -28,7 +28,6 @@ pub proof fn are_given(
   require after.steps == way.steps and after.is_true_of(dug, tide, draft)
   claim after.window() >= ample_window
 
-  prove every cell: Cell { dug.height(cell) <= bed.height(cell) }
   prove every left in after.crossings { left.window() >= ample_window } by {
     lies_within_one(left, way.crossings, way.steps, bed, dug, draft)
     prove every shoal in way.crossings {
@@ -36,10 +35,6 @@ pub proof fn are_given(
     } by {
       opens_with(left, shoal, work.marks, way.steps, bed, dug, tide, draft)
     }
-  }
-
-  prove every left in after.crossings { left.is_open.has(true) } by {
-    count_range(left.is_open, is_open => is_open)
   }
 }
 
@@ -56,15 +51,12 @@ proof fn lies_within_one(
   require every cell: Cell { dug.height(cell) <= bed.height(cell) }
   claim any shoal in shoals { shoal.from <= left.from and left.to <= shoal.to }
 
-  prove not crossing.is_deep(bed, draft, steps[left.from])
-  prove not crossing.is_deep(bed, draft, steps[left.to - 1])
   prove every shoal in shoals {
     if shoal.from <= left.from < shoal.to { left.to <= shoal.to }
   } by {
     if left.to > shoal.to {
       // There would be a pool after the old shoal, and inside the new one.
       prove shoal.to + crossing.shortest_pool < left.to
-      prove crossing.is_pool_from(shoal.to, bed, draft, steps)
       prove crossing.is_pool_from(shoal.to, dug, draft, steps)
     }
   }
@@ -88,11 +80,10 @@ proof fn opens_with(
   claim left.window() >= ample_window
 
   if shoal.window() >= ample_window {
+    // Digging never shuts a tick that was open.
     prove every start in 0..period {
       if shoal.is_open[start] { left.is_open[start] }
     }
-
-    counts_no_fewer(shoal.is_open, left.is_open)
   } else {
     prove every first in 0..period {
       if digging.open_up(marks, shoal, first, steps, bed, tide, draft) {
@@ -108,8 +99,6 @@ proof fn opens_with(
         prove left.can_be_crossed(dug, tide, draft, steps, start) by {
           gets_across(left, shoal, marks, first, start, steps, bed, dug, tide, draft)
         }
-
-        crossing.is_true_on_any_tide(left, dug, tide, draft, steps, start)
       }
 
       counts_two_runs(left.is_open, over, first, to)
@@ -138,23 +127,8 @@ proof fn gets_across(
   prove every step in left.from..left.to {
     dug.depth(tide, steps[step], start + step) >= draft
   } by {
-    prove every tick in first + step..first + step + ample_window {
-      digging.depth_once_dug(marks, steps[step], tick, bed, tide) >= draft
-    }
-
     prove digging.depth_once_dug(marks, steps[step], start + step, bed, tide) >= draft
   }
-}
-
-proof fn counts_no_fewer(some_open: [Bool], more_open: [Bool]) {
-  require some_open.size == more_open.size
-  require every k in 0..some_open.size {
-    if some_open[k] { more_open[k] }
-  }
-
-  claim some_open.count(is_open => is_open) <= more_open.count(is_open => is_open)
-
-  if some_open.size > 0 { counts_no_fewer(some_open[1..], more_open[1..]) }
 }
 
 proof fn counts_two_runs(ticks: [Bool], over: Int, from: Int, to: Int) {
