@@ -300,6 +300,26 @@ test "in any small window a survey can be used, and the longest order doesn't ma
   }
 }
 
+test "a finger on a mark digs it even under a ship, whose card comes up once the survey is closed" {
+  set_time_limit(8m)
+  (tab, lens) = (open_phone(360, 640), lens_for(360, 640))
+  var twin = twin_after(0.5)
+  twin.open_survey(:eelfleet)
+  marks = courses.digging(twin).map(mark => mark.center)
+  at = marks.last_where(mark => twin.ship_near(mark) is not none) else panic("a ship is on the bar")
+
+  open_survey(tab, :eelfleet)
+  pixel = lens.to_window(at)
+  tab.finger_down(css("canvas"), F64(pixel.x), F64(pixel.y))
+  wait(500ms)
+  tab.finger_up()
+  expect not tab.is_visible("Hopper 0%") and tab.count(css(".ship-card")) == 0
+
+  tab.click("Close the survey")
+  touch(tab, lens, at)
+  expect tab.count(css(".ship-card")) == 1
+}
+
 // ## News
 
 test "on a phone, a port's news covers no anchorage, berth or survey" {

@@ -201,6 +201,11 @@ pub fn World.survey_for(edit self, seconds: F64) {
   if edit @survey is some(open) { open.search_if_due(seconds, @harbor.bed, @harbor.tide) }
 }
 
+pub fn World.has_mark_near(self, at: Vec2) -> Bool {
+  open = @survey else return false
+  places.cells_around(at, 2).any(cell => open.channel.digging.marks.has(cell))
+}
+
 // Makes the chosen kind the surveyed port's next ship, unless it's barred.
 pub fn World.send_for_one(edit self) {
   claim identical(self, World { ..old self, traffic: @traffic })
