@@ -1,6 +1,7 @@
 import shading { vec2 }
 import test_tabs { BrowserTab, css, wait }
 import ../looking { choose_row, hold, open_estuary, open_survey, point }
+import ../world { World }
 
 with test_tabs
 
@@ -121,4 +122,23 @@ test "a drag that ends on a label opens nothing and lets go, and the wheel zooms
   tab.scroll_by(label, 0.0, -200.0)
   expect (tab.bounding_box(label).x - before.x).abs() < 2.0
   expect tab.bounding_box(other).x < other_before.x - 50.0
+}
+
+test "while the dredger is held down beside the route, the survey finds its cut, even when paused" {
+  set_time_limit(8m)
+  (tab, at) = (open_paused(), vec2(142.5, 29.5))
+  open_survey(tab, :highwick)
+  point(tab, at)
+  tab.pointer_down()
+  wait(10s)
+
+  var twin = World()
+  twin.open_survey(:highwick)
+  twin.dredger.press(at, :scoop)
+  twin.dredge_for(10.0)
+  on_the_old_route = twin.survey.map(open => reports.to_dig(open.channel.digging))
+  twin.open_survey(:highwick)
+  twin.choose_row(:boxship)
+  afresh = twin.survey.map(open => reports.to_dig(open.channel.digging))
+  expect to_dig(tab).first() == afresh and afresh != on_the_old_route
 }
