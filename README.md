@@ -9,12 +9,12 @@ A wide estuary, drawn in the browser by WebGPU and written in Stet. High water r
 ## What you can do
 - **Read the dials.** One turn of the ring round a waiting ship is one tide, and the bead is now. On a solid arc it can sail without stopping, and on a dashed one it can sail but will pause in a pool. If the bead is on an arc and the pilot is holding back, the ship's card says "Waiting for another ship to pass." A dim dial is waiting for a berth. A red target means that the ship is barred, and another marks where to dig: a bar that's too shallow, a berth that's too shallow, or a shoal that's too long.
 - **Dredge.** Drag to scoop sand into the hopper, and drag somewhere else to dump it. The tool changes when the hopper is full or empty, and the right button or Shift uses the other one. You can deepen a bar, dig a pool, cut a new channel, build an island or shut a port.
-- **Survey a port.** Press its label, to see for how long each kind of ship can get in. The chosen kind's route is drawn, with green marks on all that has to be dug, which are larger and brighter where more must go. The survey stays open while you dredge, until another label replaces it, or Escape or its button closes it.
+- **Survey a port.** Press its label, to see for how long each kind of ship can get in. The chosen kind's route is drawn, with green marks on all that has to be dug, which are larger and brighter where more must go. The survey stays open while you dredge, until another label replaces it, or Escape or its button closes it. A finger on a mark digs, even if a ship is there.
 - **Send for a ship.** Unless the chosen kind is barred, "Send for one" makes it the port's next ship.
 - **Live with it.** The currents slowly fill a cut, and sooner if its sand lies beside it. A port that lands a deeper ship is sent more like it, and its town grows with its cargo. A ship that's barred for two tides gives up, if one last survey finds no way in.
 - **Watch.** Point at a ship, or touch it, for its route and its prospects. The colored line is the edge of the water that's deep enough for it just now, or for the kind that's chosen in the ships' key. Scroll or pinch to zoom, or use +, -, 0 and the arrows. P pauses, F hurries, and ? explains.
 
-In a tall window, such as an upright phone's, the chart is turned so that the sea is at the bottom. In a wide one that's no more than 480 pixels high, such as a sideways phone's, the chart keeps its full size and the buttons go down the right, 44 pixels square. On a phone held either way, before any zoom, every anchorage with its dial, every berth and all five labels are on the screen, clear of the title and the panels. A survey lies over the open sea, and a port's news keeps clear of the anchorages.
+In a tall window, such as an upright phone's, the chart is turned so that the sea is at the bottom. In a wide one that's no more than 480 pixels high, such as a sideways phone's, the chart keeps its full size and the buttons go down the right, 44 pixels square. On a phone held either way, before any zoom, every anchorage with its dial, every berth and all five labels are on the screen, clear of the title and the panels. A survey lies over the open sea, and a port's news over the title or the advice. In a tall or small window, an order takes the place of its label's tide and tons.
 
 ## The rules
 The bed is a grid of 192 by 108 cells. Heights are whole centimeters, and time goes in ticks, 360 to a tide. A plan names a ship's cell at every tick, so its waits are part of it.
@@ -40,7 +40,7 @@ A pool is a stretch of the route that's deep enough at low water, and takes at l
 A port's survey has a row for each kind of ship, laden. It goes by the pilot's routes through an empty estuary to all four berths, from where a ship would enter at the middle of the sea's edge.
 - A route's window is how many ticks of a tide its tightest shoal can be crossed on: 360 with no shoal, and none if it's barred. A row takes the berth with the widest window, and then the least sand to dig. Its time is rounded down to ten minutes.
 - At first the shallowest barred kind is chosen, or else the container ship.
-- On each shoal that's open for under three hours, the marks are what must go for it to be crossable for 90 ticks running, at whichever time needs the least sand. A berth that's too shallow at low water is marked too. The deepest mark is given, rounded up to a tenth of a meter. Marks stop at the rock, and the survey says so if that cuts one short.
+- On each shoal that's open for under three hours, the marks are what must go for it to be crossable for 90 ticks running, at whichever time needs the least sand. A berth that's too shallow at low water is marked too. The deepest mark is given, rounded up to a tenth of a meter. Marks stop at the rock, and the survey says so if that cuts one short. The time is chosen as if there were no rock.
 - Figures and marks follow the sand as it moves. The routes are found afresh when the survey opens, when the dredger is let go, and every five seconds. Looking at a survey changes nothing in the estuary.
 
 A port has one order at most, which its label shows. A new one replaces it, and "Cancel" withdraws it. It stands if the survey is closed or the channel shuts, and outlasts any call that brings no ship. It brings one ship, at the port's usual call, which is then like any other.
@@ -74,6 +74,18 @@ These are about a waiting ship that lies at the start of its route, while the sa
 - Each survey that a voyage keeps bars it exactly when it would be barred in an empty estuary, and marks the same place. At anchor that means from all four berths, and the place is for its present one. Sounding a barred route again goes by the sand and the tide alone. Only a barred survey starts the time toward giving up, and an open one clears it.
 - A ship gives up exactly when it's at anchor, that time has reached two tides, and it would still be barred in an empty estuary.
 
+**Proved, of a port's survey**
+- While it's open, every route in it has the shoals and crossing times of the present sand, at its kind's laden draft. That holds through scooping, dumping and the currents.
+- A route's window is as the rules above give it. A row has the widest of its routes' windows, and the marked route is one that has it.
+- Removing just what's marked gives that route at least three hours, unless rock is said to limit it. That's said only if some cell of the route would still be too shallow at low water with all its sand gone.
+- Every mark is on the route, where it's too shallow at low water, and is no deeper than the sand there.
+- Opening or closing a survey, choosing a row and finding its routes afresh change nothing else in the world.
+
+**Proved, of orders**
+- "Send for one" makes the chosen kind its port's order, in place of any other, unless that kind is barred. It changes nothing else.
+- A call that brings a ship to a port with an order brings that kind, and uses up that order and no other. A call that brings none leaves every order standing. No tick makes an order, or changes its kind.
+- Nothing marks out a ship that was sent for, so all that's proved of ships holds for it.
+
 **Where the proofs stop**
 - They're about calls that return. None says that the pilot's searches end, or that the page never panics.
 - They take the tide's levels as given, apart from its reaching high and low water. They take the pilot's route as given too, so a barred ship might have a way in that its pilot didn't pick.
@@ -92,13 +104,17 @@ These are about a waiting ship that lies at the start of its route, while the sa
 - That the arcs and the bead are drawn at the right angles, and the dial of a ship that's paused in a pool.
 - The card's words and figures, that it says why a ship with the tide hasn't sailed, that it stays on the screen, and that a port's news names the right kind of ship.
 - That the dredger works under the pointer however the chart moves, and how a stroke is shared among its cells.
+- That a survey's routes are the pilot's, from the middle of the sea's edge to the four berths, and when they're found afresh. Which row is chosen at first.
+- That the marks are the least sand that will do, and that a tie between berths goes to the least digging. Both are compared with a slow model. The survey's words and rounding.
+- That an open survey makes no difference to what the ships go on to do, and that an order stands until its ship is called in or it's canceled.
 - That cuts silt up, ports rise and fall, and towns grow.
-- What's drawn. Tests look in the picture for the water, the tide's crest, foam, surf, banks, fields, towns, birds, ships, wakes, dials, routes, targets, depth line, dredger, lamps and lighthouses, and for open sea beyond the chart's edge. They also read the page's text.
+- What's drawn. Tests look in the picture for the water, the tide's crest, foam, surf, banks, fields, towns, birds, ships, wakes, dials, routes, targets, marks, depth line, dredger, lamps and lighthouses, and for open sea beyond the chart's edge. They also read the page's text.
 - The keys, the wheel, a pinch, Shift and the right button. A test can't hold the right button down, so it checks that a click is heard and which tool that button takes.
-- That a tall window hides nothing, at eleven sizes from 320 by 454 to 768 by 1024, nor a sideways one, at eleven from 568 by 320 to 932 by 430, and that the help opens at its top.
+- That a tall window hides nothing, at eleven sizes from 320 by 454 to 768 by 1024, nor a sideways one, at eleven from 568 by 320 to 932 by 430, and that the help opens at its top. That a survey's buttons are 44 pixels or more in all of those, and a phone's news covers no anchorage. That no panel or label covers a mark of the opening's surveys, at 1152 by 648, 360 by 640, 568 by 320 and 740 by 360.
 
 **Limits**
 - A pilot sounds only the route to each berth that it likes best. So in a much dredged estuary a ship is sometimes barred by a long shoal, though another way is open.
+- A survey is for the pilot's routes from one place. A ship starts from its own anchorage and steers round others, so its route and its window can differ. Digging can also move the route, and with it the marks.
 - When a ship gives up, its port is thought fit only for shallower ones, however many sizes that is below what it was.
 - Only a pointer dredges, or shows a ship's card and route.
 - Nothing is saved, so a reload loses the cuts, islands and towns.
@@ -107,7 +123,7 @@ These are about a waiting ship that lies at the start of its route, while the sa
 - A ship can miss a tide, or several, while it keeps clear of others that are going its way.
 - A dial is for the one route that the pilot likes best, and its arcs can be a few seconds behind the sand. The harbor checks the plan itself before the ship sails.
 - Ships share one pilot, so others can delay a ship's survey by a few ticks, and with it the start of its two tides.
-- A ship's card, or a few seconds' news of a port, can cover part of the chart. On a sideways phone the panels can cover a town, or a little of the water.
+- A ship's card, or a few seconds' news of a port, can cover part of the chart. On a sideways phone the panels can cover a town, or a little of the water. On an upright phone that's smaller than 360 by 640, a survey can cover the outermost marks until the chart is zoomed.
 - Dredging doesn't change when the tide arrives.
 
 ## The code
@@ -119,8 +135,9 @@ It's all in site/src. world.stet runs the estuary, state.stet takes the input, a
 | chart | The estuary's channels, banks and ports |
 | pilot | Routes, shoals, departure times and pauses |
 | shipping | Each ship's voyage, and the ports' trade. barring.stet says what may bar a ship, and berths.stet which berth it takes |
+| survey | A port's survey and its marks. three_hours.stet proves that they're enough |
 | sand | The dredger and the currents |
 | draw | The shaders, in the order that painter.stet gives |
-| ui | The buttons, labels and help |
+| ui | The buttons, labels, survey's panel and help |
 
-The page uses Stet's look, icons, dialog, toasts, tooltips, shortcuts and extra/gestures. It leaves out extra/zoomable, which pans on a one-finger drag and scales a finished picture: here that drag has to dredge, and the GPU draws afresh at each zoom.
+The page uses Stet's look, icons, dialog, toasts, tooltips, shortcuts and extra/gestures. It leaves out extra/zoomable, which pans on a one-finger drag and scales a finished picture: here that drag has to dredge, and the GPU draws afresh at each zoom. The survey isn't a dialog or a sheet, since those are modal and the chart has to stay in use. Its rows are four buttons and not an extra/data_table, since there's nothing to sort or filter and a phone's sea has no room for its cards, nor tabs, whose arrow keys move the chart here.
