@@ -254,7 +254,7 @@ test "each port is labeled, and pointing at a ship shows its card and its route"
   ]
   expect color_of_place(tab, on_route).r > 150
 
-  point(tab, vec2(70, 3))
+  point(tab, vec2(56, 3))
   expect tab.count(css(".ship-card")) == 0
 }
 
