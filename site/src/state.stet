@@ -84,8 +84,14 @@ pub fn press(event: PointerEvent) {
   @pointers.press(event)
   at = place_of(event)
 
-  // A finger can't hover, so it touches a ship to watch it. But a mark lies over a ship, and is dug.
-  @watched_ship = if event.touch and not @world.has_mark_near(at) { @world.ship_near(at) } else { none }
+  // A finger can't hover, so it touches a ship to watch it. But a mark lies over a ship, and is
+  // dug.
+  @watched_ship = if event.touch and not @world.has_mark_near(at) {
+    @world.ship_near(at)
+  } else {
+    none
+  }
+
   if @pointers.count() > 1 or event.button == middle_button or @watched_ship is not none {
     @world.release_dredger()
     return
