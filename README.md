@@ -9,7 +9,8 @@ A wide estuary, drawn in the browser by WebGPU and written in Stet. High water r
 ## What you can do
 - **Read the dials.** One turn of the ring round a waiting ship is one tide, and the bead is now. On a solid arc it can sail without stopping, and on a dashed one it can sail but will pause in a pool. If the bead is on an arc and the pilot is holding back, the ship's card says "Waiting for another ship to pass." A dim dial is waiting for a berth. A red target means that the ship is barred, and another marks where to dig: a bar that's too shallow, a berth that's too shallow, or a shoal that's too long.
 - **Dredge.** Drag to scoop sand into the hopper, and drag somewhere else to dump it. The tool changes when the hopper is full or empty, and the right button or Shift uses the other one. You can deepen a bar, dig a pool, cut a new channel, build an island or shut a port.
-- **Survey a port.** Press its label, to see for how long each kind of ship can get in. The chosen kind's route is drawn, with green marks on all that has to be dug, which are larger and brighter where more must go. The survey stays open while you dredge, until another label replaces it, or Escape or its button closes it. A finger on a mark digs, even if a ship is there.
+- **Undo a slip.** Undo, or Ctrl+Z (Cmd+Z on a Mac), takes back the last use of the dredger.
+- **Survey a port.** Press its label, to see for how long each kind of ship can get in. The chosen kind's route is drawn, with green marks on all that has to be dug, which are larger and brighter where more must go. The bar, and any ship on it, show through them. The survey stays open while you dredge, until another label replaces it, or Escape or its button closes it. A finger on a mark digs, even if a ship is there.
 - **Send for a ship.** Unless the chosen kind is barred, "Send for one" makes it the port's next ship.
 - **Live with it.** The currents slowly fill a cut, and sooner if its sand lies beside it. A port that lands a deeper ship is sent more like it, and its town grows with its cargo. A ship that's barred for two tides gives up, if one last survey finds no way in.
 - **Watch.** Point at a ship, or touch it, for its route and its prospects. The colored line is the edge of the water that's deep enough for it just now, or for the kind that's chosen in the ships' key. Scroll or pinch to zoom, or use +, -, 0 and the arrows. P pauses, F hurries, and ? explains.
@@ -41,9 +42,17 @@ A port's survey has a row for each kind of ship, laden. It goes by the pilot's r
 - A route's window is how many ticks of a tide its tightest shoal can be crossed on: 360 with no shoal, and none if it's barred. A row takes the berth with the widest window, and then the least sand to dig. Its time is rounded down to ten minutes.
 - At first the shallowest barred kind is chosen, or else the container ship.
 - On each shoal that's open for under three hours, the marks are what must go for it to be crossable for 90 ticks running, at whichever time needs the least sand. A berth that's too shallow at low water is marked too. The deepest mark is given, rounded up to a tenth of a meter. Marks stop at the rock, and the survey says so if that cuts one short. The time is chosen as if there were no rock.
-- Figures and marks follow the sand as it moves. The routes are found afresh when the survey opens, when the dredger is let go, and every five seconds. Looking at a survey changes nothing in the estuary.
+- Figures and marks follow the sand as it moves. The routes are found afresh when the survey opens, when the dredger is let go or undone, and every five seconds. Looking at a survey changes nothing in the estuary.
 
 A port has one order at most, which its label shows. A new one replaces it, and "Cancel" withdraws it. It stands if the survey is closed or the channel shuts, and outlasts any call that brings no ship. It brings one ship, at the port's usual call, which is then like any other.
+
+Undo takes back the last use of the dredger, from pressing to letting go, however long ago that was. A press that moved no sand isn't a use.
+- Each cell gets back what the use took from it, or loses what the use gave it. The hopper and the chosen tool are as they were before it. Whatever the currents have moved since stays moved.
+- It takes back the whole use or nothing. So it's refused if the sand would ground a ship, such as one that has since set out for the cut, or if the currents have left a cell with less sand than it would have to give up. The advice says which, and the use is kept, so Undo can be tried again once the ship has passed.
+- If the tide has been held still from the start of the use, it's never refused, and leaves every cell and the hopper exactly as they were.
+- It never turns back the clock: the tide, the ships' places, the orders and the tons landed stay as they are. A ship that it bars again starts her two tides afresh.
+- Dials, targets and an open survey are brought up to date at once, even while the tide is paused.
+- There's one step, and no redo. The button is disabled at the opening, while the dredger is held down, and from when a use is undone until the next.
 
 **Proved, of the sand**
 - The sand on the bed and in the hopper always adds up to what the world began with. That total, the rock floor and the tide never change. No cell has less than none, and the hopper is never overfull.
