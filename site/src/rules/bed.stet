@@ -72,3 +72,14 @@ pub fn Bed.shift(edit self, from: Cell, to: Cell, amount: Grains) {
   @sand[from] -= amount
   @sand[to] += amount
 }
+
+// Lifts what each cell has `gained` into the hopper, and gives back what any has lost.
+pub fn Bed.take_back(edit self, gained: [Int]) {
+  require gained.size == grid.cell_count and 0 <= @hopper + gained.sum() <= hopper_capacity
+  proved require every cell: Cell { gained[cell] <= @sand[cell] }
+  claim @hopper == old @hopper + gained.sum()
+  claim every cell: Cell { @sand[cell] == old @sand[cell] - gained[cell] }
+
+  for cell, amount in gained { @sand[cell] -= amount }
+  @hopper += gained.sum()
+}

@@ -143,7 +143,7 @@ pub spec fn Harbor.would_ground(self, id: ShipId, cell: Cell, amount: Int) -> Bo
 }
 
 // A ship that this much more sand would ground, if there is one.
-pub fn Harbor.ship_in_the_way(self, cell: Cell, amount: Grains) -> ShipId? {
+pub fn Harbor.ship_in_the_way(self, cell: Cell, amount: Int) -> ShipId? {
   claim if result is some(id) { @would_ground(id, cell, amount) }
   claim if result is none {
     every id: ShipId { not @would_ground(id, cell, amount) }
@@ -202,4 +202,41 @@ pub fn Harbor.wash(edit self, from: Cell, to: Cell, amount: Grains) -> Bool {
   if @ship_in_the_way(to, amount) is not none { return false }
   @bed.shift(from, to, amount)
   true
+}
+
+// Why some dredging can't be taken back.
+pub type Hindrance = washed_away | would_ground(ShipId)
+
+// Takes back all of some dredging, or none of it. `gained` is what that gave each cell, and is
+// negative where it took sand.
+pub fn Harbor.take_back(edit self, gained: [Int]) -> Hindrance? {
+  require gained.size == grid.cell_count and 0 <= @bed.hopper + gained.sum() <= hopper_capacity
+  claim match result {
+    some(hindrance) => identical(self, old self) and @is_hindered(gained, hindrance)
+    none => every hindrance: Hindrance { not (old self).is_hindered(gained, hindrance) }
+  }
+
+  claim if result is none {
+    @bed.hopper == old @bed.hopper + gained.sum()
+      and every cell: Cell { @bed.sand[cell] == old @bed.sand[cell] - gained[cell] }
+  }
+
+  claim identical(@fleet, old @fleet) and @now == old @now
+
+  for cell, amount in gained {
+    if amount > @bed.sand[cell] { return :washed_away }
+    if @ship_in_the_way(cell, -amount) is some(id) { return :would_ground(id) }
+  }
+
+  @bed.take_back(gained)
+  none
+}
+
+pub spec fn Harbor.is_hindered(self, gained: [Int], hindrance: Hindrance) -> Bool {
+  any cell: Cell {
+    match hindrance {
+      :washed_away => @bed.sand[cell] < gained[cell]
+      :would_ground(id) => @would_ground(id, cell, -gained[cell])
+    }
+  }
 }

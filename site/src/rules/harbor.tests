@@ -65,3 +65,29 @@ test "the currents may fill a ship's spare water too, and not a centimeter more"
   expect harbor.bed.height(10) == -400 and harbor.bed.height(202) == -1100
   expect harbor.bed.hopper == 1000
 }
+
+fn gains(cells: [(Int, Int)]) -> List<Int> {
+  var gained = List.filled(grid.cell_count, 0)
+  for (cell, amount) in cells { gained[cell] = amount }
+  gained
+}
+
+test "a cut is filled again only if all of it fits under the keels" {
+  var harbor = harbor_with_a_crossing()
+  before = copy harbor
+  expect harbor.take_back(gains([(3, -50), (10, -101)])) == Hindrance.would_ground(1)
+  expect harbor == before
+
+  expect harbor.take_back(gains([(3, -50), (10, -100)])) is none
+  expect harbor.bed.height(3) == -950 and harbor.bed.height(10) == -400 and harbor.bed.hopper == 850
+}
+
+test "a heap is lifted again only if every cell still has the sand" {
+  var harbor = harbor_with_a_crossing()
+  before = copy harbor
+  expect harbor.take_back(gains([(3, 50), (5000, 501)])) == Hindrance.washed_away
+  expect harbor == before
+
+  expect harbor.take_back(gains([(3, 50), (5000, 500)])) is none
+  expect harbor.bed.sand[3] == 950 and harbor.bed.sand[5000] == 0 and harbor.bed.hopper == 1550
+}
