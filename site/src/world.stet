@@ -149,6 +149,15 @@ pub fn World.release_dredger(edit self) {
   if edit @survey is some(open) { open.search(@harbor.bed, @harbor.tide) }
 }
 
+// Takes back the last use of the dredger, and has the pilots look again.
+pub fn World.undo(edit self) {
+  if not @dredger.undo(edit @harbor) { return }
+  @bed_version += 1
+  @traffic.review_obstacles(@harbor)
+  @traffic.survey_for_all(@harbor)
+  if edit @survey is some(open) { open.search(@harbor.bed, @harbor.tide) }
+}
+
 fn World.move_ships(edit self, ticks: F32) {
   var poses = Map<ShipId, Pose>()
   for voyage in @traffic.voyages {

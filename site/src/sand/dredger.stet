@@ -13,14 +13,20 @@ const strokes_per_second = 30.0
 // How long the last stroke's outcome is kept after the pointer is let go.
 const seconds_remembered = 3.0
 
+// One use of the dredger, from pressing to letting go. `gained` is the sand that it gave each cell,
+// and is negative where it took some. `tool` and `worked_at` are the dredger's from before it.
+pub data Use { gained: List<Int>, tool: Tool, worked_at: List<Int?> }
+
 // `tool` is the one that's chosen, and `working` the one that's held down. `worked_at` is the tick
-// at which each cell was last worked.
+// at which each cell was last worked. A press is only `next_use` until it has moved some sand.
 pub type Dredger {
   pub tool: Tool = :scoop,
   pub readonly working: Tool? = none,
   pub readonly at: Vec2? = none,
   pub readonly outcome: Outcome? = none,
   pub readonly worked_at: List<Int?> = List.filled(grid.cell_count, none),
+  pub readonly last_use: Use? = none,
+  next_use: Use? = none,
   stroked_at: Vec2 = Vec2.zero(),
   strokes_owed: F64 = 0.0,
   idle_seconds: F64 = 0.0,
@@ -33,6 +39,7 @@ pub fn Dredger.point(edit self, at: Vec2?) { @at = at }
 // It starts work after `delay` seconds.
 pub fn Dredger.press(edit self, at: Vec2, tool: Tool, delay: F64 = 0.0) {
   (@at, @stroked_at, @working, @strokes_owed) = (at, at, tool, -delay * strokes_per_second)
+  @next_use = Use { gained: List.filled(grid.cell_count, 0), tool: @tool, worked_at: @worked_at }
 }
 
 // A full hopper has to be dumped, and an empty one filled, so the tool changes by itself.
@@ -42,9 +49,9 @@ pub fn Dredger.release(edit self, harbor: Harbor) {
   if harbor.bed.hopper == 0 { @tool = :scoop }
 }
 
-// The ship for whose sake a dump was just refused.
+// The ship for whose sake a dump or an undo was just refused.
 pub fn Dredger.refused_for(self) -> ShipId? {
-  if @outcome is some(:would_ground(id)) { id } else { none }
+  if @outcome is some(:would_ground(id) | :not_undone(:would_ground(id))) { id } else { none }
 }
 
 // Returns true if it moved any sand.
@@ -64,7 +71,7 @@ pub fn Dredger.work(edit self, edit harbor: Harbor, seconds: F64) -> Bool {
   @strokes_owed -= F64(count)
 
   // The strokes are spread along the pointer's path, so that slow frames don't bunch them up.
-  (from, hopper_before) = (@stroked_at, harbor.bed.hopper)
+  (from, hopper_before, sand_before) = (@stroked_at, harbor.bed.hopper, copy harbor.bed.sand)
   for k in 1..count + 1 {
     invariant harbor.bed == old harbor.bed
       or (if tool == :scoop {
@@ -77,11 +84,35 @@ pub fn Dredger.work(edit self, edit harbor: Harbor, seconds: F64) -> Bool {
     @stroke(edit harbor, tool)
   }
 
-  harbor.bed.hopper != hopper_before
+  if harbor.bed.hopper == hopper_before { return false }
+  @note_use(sand_before, harbor.bed.sand)
+  true
+}
+
+// The currents run between one frame's strokes and the next's, so each frame's are counted apart.
+fn Dredger.note_use(edit self, before: [Int], after: [Int]) {
+  if @next_use.take() is some(begun) { @last_use = begun }
+  edit use = @last_use else panic("the dredger was pressed")
+  for cell in 0..grid.cell_count { use.gained[cell] += after[cell] - before[cell] }
 }
 
 fn Dredger.stroke(edit self, edit harbor: Harbor, tool: Tool) {
   @outcome = strokes.stroke(edit harbor, tool, @stroked_at)
   if @outcome != Outcome.moved_sand { return }
   for cell in places.cells_around(@stroked_at, tool.radius * 0.8) { @worked_at[cell] = harbor.now }
+}
+
+pub fn Dredger.can_undo(self) -> Bool { @working is none and @last_use is not none }
+
+// Returns true if it took back the last use. One that's refused is kept, to be tried again.
+pub fn Dredger.undo(edit self, edit harbor: Harbor) -> Bool {
+  (none, some(use)) = (@working, @last_use) else return false
+  if harbor.take_back(use.gained) is some(hindrance) {
+    (@outcome, @idle_seconds) = (:not_undone(hindrance), 0.0)
+    return false
+  }
+
+  (@tool, @worked_at) = (use.tool, use.worked_at)
+  (@last_use, @outcome) = (none, none)
+  true
 }
