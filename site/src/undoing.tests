@@ -141,3 +141,105 @@ test "what the currents have moved stays moved, and the clock isn't turned back"
   expect world.harbor.fleet == before.harbor.fleet
   expect places_of_ships(world) == places_of_ships(before)
 }
+
+// ## Refusals
+
+test "a cut isn't filled in ahead of the ship that has sailed for it, until she has passed" {
+  set_time_limit(2m)
+  var world = World()
+  work_at(edit world, :scoop, bar, 1.5)
+  run_until(edit world, 275)
+  before = copy world
+  world.undo()
+  expect world.harbor == before.harbor and world.traffic == before.traffic
+  expect advice(world).text == "Can't undo now: the sand would ground the Fair Isle."
+  expect advice(world).is_warning and world.dredger.refused_for() == 12
+
+  // The warning is up for three seconds, as a refused dump's is.
+  world.dredge_for(2.9)
+  expect advice(world).is_warning
+  world.dredge_for(0.2)
+  expect not advice(world).is_warning and world.dredger.can_undo()
+
+  run_until(edit world, 600)
+  world.undo()
+  expect percent_full(world) == 0 and not world.dredger.can_undo()
+}
+
+test "a heap on bare rock can't be lifted once the currents have spread it" {
+  var world = World()
+  work_at(edit world, :scoop, bank, 1.0)
+  work_at(edit world, :dump, vec2(20, 5), 2.0)
+  run_until(edit world, 260)
+  before = copy world.harbor
+  world.undo()
+  expect world.harbor == before and world.dredger.tool == :scoop and world.dredger.can_undo()
+  expect advice(world).text == "Can't undo: the currents have carried off too much of that sand."
+}
+
+// ## A slow model
+
+// Holds the dredger down for a second. Returns what the currents didn't do to each cell.
+fn use_while_the_tide_runs(edit world: World, tool: Tool, at: Vec2, ticks: Int) -> List<Int> {
+  var moved = copy world.harbor.bed.sand
+  world.dredger.press(at, tool)
+  for k in 0..4 {
+    world.dredger.point(at + vec2(F32(k), 0))
+    world.dredge_for(0.25)
+    dredged = copy world.harbor.bed.sand
+    run_until(edit world, world.harbor.now + ticks)
+    for cell, sand in world.harbor.bed.sand { moved[cell] += sand - dredged[cell] }
+  }
+
+  world.release_dredger()
+  List.filled_by(grid.cell_count, cell => world.harbor.bed.sand[cell] - moved[cell])
+}
+
+// This measures the water under each ship for itself, until a tide after she has arrived.
+fn all_would_float(world: World, sand: [Int]) -> Bool {
+  harbor = world.harbor
+  for ship in world.traffic.voyages {
+    plan = ship.plan(harbor)
+    for tick in harbor.now..=max(plan.end(), harbor.now) + 360 {
+      cell = plan.cell_at(tick)
+      if harbor.tide.level(cell, tick) - harbor.bed.floor[cell] - sand[cell] < ship.draft() {
+        return false
+      }
+    }
+  }
+
+  true
+}
+
+test "whatever is dredged as the tide runs, Undo takes back all of it, unless that would do harm" {
+  set_time_limit(5m)
+  var world = World(), rng = random.new(3), undone = 0, aground = 0, short = 0
+  for round in 0..48 {
+    ship = world.traffic.voyages[rng.below(world.traffic.voyages.size)]
+    way = ship.passage?.steps else ship.plan(world.harbor).track
+    var at = places.center(ship.passage?.obstacle?.cell else way[rng.below(way.size)])
+    (hopper, chosen) = (world.harbor.bed.hopper, world.dredger.tool)
+    tool: Tool = if hopper > 6000 { :dump } else { :scoop }
+    if tool == :dump and round % 3 == 0 { at = vec2(10, F32(rng.below(108))) }
+    gained = use_while_the_tide_runs(edit world, tool, at, rng.below(3) * 4)
+    if world.harbor.bed.hopper == hopper or round % 4 == 0 { continue }
+
+    run_until(edit world, world.harbor.now + rng.below(3) * 40)
+    before = copy world
+    wanted = List.filled_by(grid.cell_count, cell => world.harbor.bed.sand[cell] - gained[cell])
+    world.undo()
+    if wanted.any(sand => sand < 0) {
+      expect world.harbor == before.harbor
+      short += 1
+    } else if not all_would_float(before, wanted) {
+      expect world.harbor == before.harbor
+      aground += 1
+    } else {
+      expect world.harbor.bed.sand == wanted and world.harbor.bed.hopper == hopper
+      expect world.dredger.tool == chosen and world.harbor.fleet == before.harbor.fleet
+      undone += 1
+    }
+  }
+
+  expect undone >= 20 and aground >= 2 and short >= 1
+}
