@@ -21,6 +21,7 @@ canvas { position: fixed; inset: 0; width: 100%; height: 100%; touch-action: non
 .dredger { right: 10px; bottom: 10px; gap: 12px; padding: 7px 14px; }
 .dredger p { width: 17.5em; min-height: 2.6em; margin: 0; display: flex; align-items: center; font-size: 13px; line-height: 1.3; }
 .dredger p.danger { color: #ff9c8f; font-weight: 600; }
+.dredger .undo { margin-inline: -4px; padding-inline: 8px; }
 .hopper { display: grid; gap: 3px; width: 6.4em; font-size: 12px; white-space: nowrap; font-variant-numeric: tabular-nums; }
 .hopper progress { width: 100%; background: rgb(255 255 255 / 0.18); }
 .hopper progress::-webkit-progress-value { background: var(--sand); }
@@ -81,6 +82,16 @@ canvas { position: fixed; inset: 0; width: 100%; height: 100%; touch-action: non
 /* Cancel's place is kept for it, so that it never comes up under a finger that has just sent for a ship. */
 .survey .orders { grid-area: orders; display: grid; grid-template-columns: 1fr max(4.4em, 44px); gap: 2px; }
 
+/* Undo takes its room from the other buttons where a wider panel would reach Saltings' label, or
+   wouldn't fit a phone. */
+@media (max-width: 1100px) {
+  .dredger { column-gap: 8px; }
+  .dredger .undo { flex-direction: column; gap: 2px; width: 44px; padding: 0; font-size: 11px; line-height: 1; }
+}
+@media (700px < width <= 1100px) and (height > 480px), (width < 360px) {
+  .dredger .segmented svg { display: none; }
+}
+
 /* A phone has no room for the ships' key, but touching a ship still shows its water.
    The margins in lens.stet have to clear the title and the panels. */
 @media (max-width: 700px) {
@@ -88,7 +99,7 @@ canvas { position: fixed; inset: 0; width: 100%; height: 100%; touch-action: non
   .title p { font-size: 12px; }
   .top-bar { top: 6px; right: 6px; padding: 2px 4px; }
   .top-bar .kind { display: none; }
-  .dredger { left: 6px; right: 6px; bottom: 6px; flex-wrap: wrap; justify-content: space-between; gap: 2px 12px; }
+  .dredger { left: 6px; right: 6px; bottom: 6px; flex-wrap: wrap; justify-content: space-between; gap: 2px 6px; padding-inline: 10px; }
   .dredger p { width: 100%; }
   .toasts { --toasts-inset: auto 6px 104px 6px; }
 }
@@ -136,6 +147,7 @@ canvas { position: fixed; inset: 0; width: 100%; height: 100%; touch-action: non
   .top-bar > button, .kinds button, .dredger button {
     flex: none; flex-direction: column; gap: 2px; width: 44px; height: 44px; padding: 0; font-size: 11px; line-height: 1;
   }
+  .dredger .undo { margin: 0; padding: 0; }
   .hopper { width: 44px; padding: 3px 4px 6px; font-size: 10px; line-height: 1.1; text-align: center; white-space: normal; }
 
   .dredger p, .kinds { position: fixed; border-radius: var(--radius); background: var(--glass); }

@@ -131,7 +131,7 @@ test "no sideways phone hides any of those, shrinks the chart, or has a button t
 
     (buttons, words) =
       (tab.bounding_boxes(css(".panel button")), css(".title, .dredger p, .hopper"))
-    expect buttons.size == (if width > 700 { 9 } else { 5 })
+    expect buttons.size == (if width > 700 { 10 } else { 6 })
     for button in buttons { expect button.width >= 44.0 and button.height >= 44.0 }
 
     parts = buttons + tab.bounding_boxes(words)
@@ -318,6 +318,51 @@ test "a finger on a mark digs it even under a ship, whose card comes up once the
   tab.click("Close the survey")
   touch(tab, lens, at)
   expect tab.count(css(".ship-card")) == 1
+}
+
+// ## Undo
+
+test "Undo is in sight and large enough for a finger, with a survey open or closed" {
+  set_time_limit(8m)
+  (tab, has_touch_screen) = (open_blank_tab(), each(true, false))
+  if has_touch_screen { tab.add_touch_screen() }
+  open_in(tab, 960, 540)
+  windows: List<(Int, Int)> = if has_touch_screen {
+    tall_windows + sideways_windows
+  } else {
+    [(1152, 648), (960, 540)]
+  }
+
+  for (width, height) in windows {
+    tab.resize(width, height)
+    wait(500ms)
+    for has_survey in [true, false] {
+      if has_survey { open_survey(tab, :highwick) } else { tab.press("escape") }
+      (undo, lens) = (tab.bounding_box("Undo"), lens_for(width, height))
+      others = css(".survey, .top-bar, .segmented, .hopper, .dredger p")
+      expect_in_sight(undo, lens, tab.bounding_boxes(others))
+      expect_in_sight(tab.bounding_box(css(".dredger")), lens, tab.bounding_boxes(css(".port")))
+      expect not has_touch_screen or (undo.width >= 44.0 and undo.height >= 44.0)
+    }
+  }
+}
+
+test "a finger's slip is undone with a tap, even after a pinch" {
+  set_time_limit(8m)
+  (tab, canvas) = (open_phone(360, 640), css("canvas"))
+  bank = lens_for(360, 640).to_window(vec2(54, 64))
+  (x, y) = (F64(bank.x), F64(bank.y))
+  tab.finger_down(canvas, x, y)
+  wait(1s)
+  tab.finger_up()
+  tab.finger_down(canvas, x - 20.0, y)
+  tab.finger_down(canvas, x + 20.0, y, finger: 2)
+  wait(1s)
+  tab.finger_up()
+  tab.finger_up(finger: 2)
+  expect not tab.is_visible("Hopper 0%")
+  tab.tap("Undo")
+  expect tab.is_visible("Hopper 0%") and tab.is_disabled("Undo")
 }
 
 // ## News

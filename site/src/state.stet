@@ -50,6 +50,7 @@ pub fn toggle_shading(kind: Kind) {
 }
 
 pub fn choose_tool(tool: Tool) { @world.dredger.tool = tool }
+pub fn undo() { @world.undo() }
 
 // A touched ship's card would otherwise stay, and cover the survey.
 pub fn open_survey(port: Port) {

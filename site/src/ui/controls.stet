@@ -8,11 +8,12 @@ import ./advice
 import ./help { Help }
 import ./survey_panel
 
-pub type Order = scoop | dump | pause | hurry | close_survey | help
+pub type Order = scoop | dump | undo | pause | hurry | close_survey | help
 
 pub const commands: List<Command<Order>> = [
   Command { id: Order.scoop, label: "Scoop", keys: "s" },
   Command { id: Order.dump, label: "Dump", keys: "d" },
+  Command { id: Order.undo, label: "Undo", keys: "mod+z" },
   Command { id: Order.pause, label: "Pause the tide", keys: "p" },
   Command { id: Order.hurry, label: "Hurry the tide", keys: "f" },
   Command { id: Order.close_survey, label: "Close the survey", keys: "escape" },
@@ -23,6 +24,7 @@ var listener = shortcuts.Listener()
 var shows_help = false
 
 live tool = state.world.dredger.tool
+live can_undo = state.world.dredger.can_undo()
 live percent_full = (state.world.harbor.bed.hopper * 100).ceil_div(hopper_capacity)
 live current_advice = advice.advice(state.world)
 
@@ -40,6 +42,7 @@ fn obey(order: Order) {
   match order {
     :scoop => state.choose_tool(:scoop)
     :dump => state.choose_tool(:dump)
+    :undo => state.undo()
     :pause => state.toggle_pace(:paused)
     :hurry => state.toggle_pace(:fast)
     :close_survey => survey_panel.close()
@@ -58,6 +61,9 @@ pub view DredgerPanel() {
         <Icon name={icons.arrow_down_to_line}/>"Dump"
       </button>
     </div>
+    <button class="ghost undo" disabled={not @can_undo} on.click={obey(:undo)}>
+      <Icon name={icons.undo_2}/>"Undo"
+    </button>
     <div class="hopper">
       <span>"Hopper {@percent_full}%"</span>
       <progress aria-label="Hopper" max="100" value={@percent_full}></progress>

@@ -33,6 +33,9 @@ pub view Help(on.close) {
       "Drag to scoop sand, and then dump it somewhere else. You can't dump where it would ground a ship. The currents slowly fill your cuts, and towns grow with the cargo that gets through."
     </p>
     <p>
+      "Undo takes back the last use of the dredger, but not the time since. It's refused if the sand would ground a ship, or if the currents have carried off too much of it."
+    </p>
+    <p>
       if @has_touch_screen { "Touch" } else { "Press" }
       " a port's label for its survey, which says how long each kind of ship has to get in on a tide. Choose a kind to see its route. Green marks show what to dig for it to be open three hours a tide, and are larger where more must go. Unless it's barred, “Send for one” makes it the port's next ship."
     </p>

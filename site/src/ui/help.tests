@@ -1,7 +1,8 @@
 import test_tabs { css, open_blank_tab }
 import ../looking { open_in }
 
-test "the help explains surveys, and speaks of touches just on a touch screen" with test_tabs {
+test "the help explains surveys and Undo, and speaks of touches just on a touch screen"
+    with test_tabs {
   set_time_limit(8m)
   (tab, has_touch_screen) = (open_blank_tab(), each(true, false))
   if has_touch_screen { tab.add_touch_screen() }
@@ -11,11 +12,12 @@ test "the help explains surveys, and speaks of touches just on a touch screen" w
     expect tab.has_text(css(".help"), words)
   }
 
+  expect tab.has_text(css(".help"), "Undo takes back the last use of the dredger")
   for words in ["Touch a port's label", "two fingers", "touch a ship"] {
     expect tab.has_text(css(".help"), words) == has_touch_screen
   }
 
-  for words in ["Press", "Scroll", "keys", "point at", "Close the survey"] {
+  for words in ["Press", "Scroll", "keys", "point at", "Close the survey", "Ctrl"] {
     expect tab.has_text(css(".help"), words) == not has_touch_screen
   }
 }
