@@ -1,5 +1,6 @@
 // Helpers for the tests that open the page and look at its picture.
-import shading { Vec2, vec2 }
+import math { tau }
+import shading { Vec2, direction, vec2 }
 import test_tabs { BrowserTab, TestColor, css, open_blank_tab, wait }
 import ./chart/ports { Port }
 import ./lens { Lens }
@@ -78,3 +79,10 @@ pub fn choose_row(tab: BrowserTab, kind: Kind) {
 }
 
 pub fn is_marked(seen: TestColor) -> Bool { seen.g > 180 and seen.g > seen.r + 20 and seen.b < 70 }
+
+// Whether a mark's outline is drawn on any side of this place. `radius` is in pixels.
+pub fn is_outlined(tab: BrowserTab, pixel: Vec2, radius: F32) -> Bool {
+  List
+    .filled_by(16, k => pixel + direction(F32(k) * tau / 16) * radius)
+    .any(at => { is_marked(tab.color_at(css("canvas"), F64(at.x), F64(at.y))) })
+}

@@ -7,7 +7,7 @@ import ./draw/courses
 import ./draw/dials
 import ./lens { Lens }
 import ./looking {
-  choose_row, draw, is_marked, is_red, open_survey, is_sand, is_water, lens_for, open_in,
+  choose_row, draw, is_outlined, is_red, open_survey, is_sand, is_water, lens_for, open_in,
   twin_after,
 }
 import ./playing { ship_named }
@@ -268,13 +268,13 @@ test "every survey fits the window, and leaves its marks and the dredger's butto
   choose_row(tab, :freighter)
   (mark, canvas) = (lens.to_window(vec2(51.5, 77.5)), css("canvas"))
   draw(tab)
-  expect is_marked(tab.color_at(canvas, F64(mark.x), F64(mark.y)))
+  expect is_outlined(tab, mark, lens.scale())
   for tool in ["Dump", "Scoop"] { tab.click(tool) }
   tab.finger_down(canvas, F64(mark.x), F64(mark.y))
   wait(1s)
   tab.finger_up()
   draw(tab)
-  expect not is_marked(tab.color_at(canvas, F64(mark.x), F64(mark.y)))
+  expect not is_outlined(tab, mark, lens.scale())
 
   // Every label now has an order on it.
   tab.click("Close the survey")

@@ -38,8 +38,8 @@ pub fn surveyed(world: World) -> List<Mark> {
     + [Mark { center: places.center(way.end()), radius: 1.9, width: 0.3, color }]
 }
 
-// A green dot on each cell that's to be dug. Where more must go it's larger and brighter, and lies
-// on top.
+// A green disc round each cell that's to be dug. Where more must go it's larger and brighter, and
+// lies on top. Only the discs' middles and their outline are drawn, so that the bar shows through.
 pub fn digging(world: World) -> List<Mark> {
   survey = world.survey else return []
   depths = survey.channel.digging.marks.map((cell, depth) => (depth, cell))
@@ -50,7 +50,18 @@ pub fn digging(world: World) -> List<Mark> {
   })
 }
 
-// Shows which ship a dump was refused for, and why.
+// With under four pixels to a cell, these would run together.
+pub fn cells_to_dig(world: World, scene: Scene) -> List<Mark> {
+  if scene.pixel > 0.25 { return [] }
+  digging(world).map(disc => Mark { ..disc, width: disc.width * 0.15 })
+}
+
+// The line is never too thin to see, however small the chart is.
+pub fn outline_to_dig(world: World, scene: Scene) -> List<Mark> {
+  marks.outline(digging(world), max(0.3, scene.pixel * 1.4))
+}
+
+// Shows which ship a dump or an undo was refused for, and why.
 pub fn refusal(world: World) -> List<Mark> {
   voyage = world.traffic.find(world.dredger.refused_for() else return []) else return []
   color = marks.warning.opaque()

@@ -32,6 +32,40 @@ pub fn on_circle(center: Vec2, radius: F32, turns: F32) -> Vec2 {
   center + direction((turns - 0.25) * tau) * radius
 }
 
+// The edge of all that these dots would cover, as a line of this width just inside it.
+pub fn outline(dots: [Mark], width: F32) -> List<Mark> {
+  rings = dots.map(disc => Mark { ..disc, radius: max(disc.width - width, 0) / 2, width })
+  rings.flat_map(ring => ring.outside_of(rings))
+}
+
+// The arcs of a ring that aren't inside any of the others.
+fn Mark.outside_of(self, rings: [Mark]) -> List<Mark> {
+  var hidden: List<(F32, F32)> = [(1, 1)]
+  for other in rings {
+    offset = other.center - @center
+    apart = offset.length()
+    if apart == 0 or apart >= @radius + other.radius { continue }
+
+    cosine = (apart.powi(2) + @radius.powi(2) - other.radius.powi(2)) / (2 * apart * @radius)
+    if cosine >= 1 { continue }
+    span = max(cosine, -1).acos() * 2 / tau
+    from = fract(offset.y.atan2(offset.x) / tau + 0.25 - span / 2)
+    hidden.extend([(from - 1, from - 1 + span), (from, from + span)])
+  }
+
+  hidden.sort_with((a, b) => a.0 < b.0)
+  var arcs = List<Mark>(), reached: F32 = 0
+  for (from, to) in hidden {
+    if from > reached {
+      arcs.push(Mark { ..self, from: reached, span: from - reached })
+    }
+
+    reached = max(reached, to)
+  }
+
+  arcs
+}
+
 pub fn Mark.quad(self) -> Quad { Quad.square(@center, @radius + @width / 2 + 0.6) }
 
 // The result is premultiplied. A faint dark edge keeps a mark clear against pale sand.

@@ -84,7 +84,10 @@ fn Painter.draw_layers(self, edit pass: RenderPass, scene: Scene, world: World, 
   draw_marks(
     edit pass,
     scene,
-    courses.all(world) + courses.surveyed(world) + courses.watched(world, focus.ship),
+    courses.all(world)
+      + courses.surveyed(world)
+      + courses.watched(world, focus.ship)
+      + courses.cells_to_dig(world, scene),
   )
   draw_ships(edit pass, scene, world, hulls)
   @draw_towns(edit pass, scene, world)
@@ -92,7 +95,7 @@ fn Painter.draw_layers(self, edit pass: RenderPass, scene: Scene, world: World, 
   @draw_lamps(edit pass, scene, hulls)
 
   // These come after the lamps and the ships, so that neither the night nor a hull hides them.
-  draw_marks(edit pass, scene, courses.digging(world))
+  draw_marks(edit pass, scene, courses.outline_to_dig(world, scene))
   all_dials = world.traffic.voyages.flat_map(voyage => dials.dial(world, voyage))
   warnings = courses.obstacles(world, scene) + courses.refusal(world)
   draw_marks(edit pass, scene, lamps.towers() + all_dials + warnings + cursor.cursor(world, scene))

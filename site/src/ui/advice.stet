@@ -25,8 +25,10 @@ fn trouble(world: World, outcome: Outcome) -> Advice? {
       ship = try world.traffic.find(id)
       Advice { text: "Can't undo now: the sand would ground the {ship.name}.", is_warning: true }
     }
-    :not_undone(:washed_away) =>
-      Advice { text: "Can't undo: the currents have carried off too much of that sand.", is_warning: true }
+    :not_undone(:washed_away) => Advice {
+      text: "Can't undo: the currents have carried off too much of that sand.",
+      is_warning: true,
+    }
     :no_sand => Advice { text: "There's no sand in reach there." }
     :no_room => Advice { text: "There's no room for sand there." }
     :moved_sand | :hopper_full | :hopper_empty => none

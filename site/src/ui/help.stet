@@ -37,7 +37,7 @@ pub view Help(on.close) {
     </p>
     <p>
       if @has_touch_screen { "Touch" } else { "Press" }
-      " a port's label for its survey, which says how long each kind of ship has to get in on a tide. Choose a kind to see its route. Green marks show what to dig for it to be open three hours a tide, and are larger where more must go. Unless it's barred, “Send for one” makes it the port's next ship."
+      " a port's label for its survey, which says how long each kind of ship has to get in on a tide. Choose a kind to see its route. Green marks show what to dig for it to be open three hours a tide, and their outline is wider where more must go. Unless it's barred, “Send for one” makes it the port's next ship."
     </p>
     if @has_touch_screen {
       <p>
