@@ -82,9 +82,9 @@ canvas { position: fixed; inset: 0; width: 100%; height: 100%; touch-action: non
 /* Cancel's place is kept for it, so that it never comes up under a finger that has just sent for a ship. */
 .survey .orders { grid-area: orders; display: grid; grid-template-columns: 1fr max(4.4em, 44px); gap: 2px; }
 
-/* Undo takes its room from the other buttons where a wider panel would reach Saltings' label, or
+/* Undo takes its room from the other buttons where a wider panel would reach Saltings, or
    wouldn't fit a phone. */
-@media (max-width: 1100px) {
+@media (max-width: 1300px) {
   .dredger { column-gap: 8px; }
   .dredger .undo { flex-direction: column; gap: 2px; width: 44px; padding: 0; font-size: 11px; line-height: 1; }
 }
@@ -119,10 +119,14 @@ canvas { position: fixed; inset: 0; width: 100%; height: 100%; touch-action: non
     inset: auto auto 102px 6px; width: min(100vw - 12px, 400px);
     grid-template: "port orders close" auto "dig orders close" 1fr "rows rows rows" auto / 1fr auto auto;
   }
-  .survey .rows { grid-auto-flow: column; grid-auto-columns: minmax(min-content, 1fr); }
-  .survey .rows button { align-content: start; padding: 3px; }
-  .survey .rows strong { white-space: nowrap; }
+  .survey .rows { grid-auto-flow: column; grid-auto-columns: minmax(min-content, 1fr); gap: 4px; margin-top: 2px; }
+  .survey .rows button { align-content: start; padding: 3px 4px; border-radius: 6px; box-shadow: inset 0 0 0 1px rgb(255 255 255 / 0.3); }
+  .survey .rows button[aria-pressed="false"] { background: var(--muted); }
+  .survey .rows strong { gap: 0.25em; white-space: nowrap; }
   .survey p { align-items: start; min-height: 0; }
+}
+@media (aspect-ratio < 1/1) and (width < 360px) {
+  .survey .rows { font-size: 10px; }
 }
 
 /* On a phone, a port's news keeps off the water: it lies over the title, or sideways over the advice. */

@@ -233,6 +233,16 @@ fn expect_usable_survey(tab: BrowserTab, lens: Lens) {
   buttons = tab.bounding_boxes(css(".survey button"))
   for button in buttons { expect button.width >= 44.0 and button.height >= 44.0 }
 
+  // Side by side, the four kinds have a gap between them, and their words stay inside them.
+  if lens.is_turned() {
+    rows = tab.bounding_boxes(css(".survey .rows button"))
+    names = tab.bounding_boxes(css(".survey .rows strong"))
+    for k in 1..4 {
+      expect rows[k].x - (rows[k - 1].x + rows[k - 1].width) > 3.9
+      expect names[k].x - (names[k - 1].x + names[k - 1].width) > 11.9
+    }
+  }
+
   parts = buttons + tab.bounding_boxes(css(".survey h2, .survey p"))
   for k, part in parts { expect_in_sight(part, lens, parts[..k]) }
 }
