@@ -50,15 +50,15 @@ pub fn digging(world: World) -> List<Mark> {
   })
 }
 
-// With under four pixels to a cell, these would run together.
-pub fn cells_to_dig(world: World, scene: Scene) -> List<Mark> {
-  if scene.pixel > 0.25 { return [] }
+// `scale` is the CSS pixels to a cell. With under four, these would run together.
+pub fn cells_to_dig(world: World, scale: F32) -> List<Mark> {
+  if scale < 4 { return [] }
   digging(world).map(disc => Mark { ..disc, width: disc.width * 0.15 })
 }
 
 // The line is never too thin to see, however small the chart is.
-pub fn outline_to_dig(world: World, scene: Scene) -> List<Mark> {
-  marks.outline(digging(world), max(0.3, scene.pixel * 1.4))
+pub fn outline_to_dig(world: World, scale: F32) -> List<Mark> {
+  marks.outline(digging(world), max(0.3, 1.4 / scale))
 }
 
 // Shows which ship a dump or an undo was refused for, and why.

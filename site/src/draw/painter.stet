@@ -65,7 +65,7 @@ pub fn Painter.draw(
   scene = Scene(world.time(), seconds, camera.size.x / F32(width))
   picture = frame.render_to_texture(width, height, transparent, (edit pass) => {
     pass.camera = camera
-    @draw_layers(edit pass, scene, world, focus)
+    @draw_layers(edit pass, scene, world, focus, lens.scale())
   })
 
   frame.render_to_screen(black, (edit pass) => pass.fill(pixel => {
@@ -78,7 +78,7 @@ pub fn Painter.draw(
 // Lets bright colors fade gently to white.
 fn film_curve(light: F32) -> F32 { (1 - exp(max(light, 0) * -1.6)).pow(1.15) }
 
-fn Painter.draw_layers(self, edit pass: RenderPass, scene: Scene, world: World, focus: Focus) {
+fn Painter.draw_layers(self, edit pass: RenderPass, scene: Scene, world: World, focus: Focus, scale: F32) {
   hulls = ships.hulls(world)
   @draw_estuary(edit pass, scene, focus.shade(world))
   draw_marks(
@@ -87,7 +87,7 @@ fn Painter.draw_layers(self, edit pass: RenderPass, scene: Scene, world: World, 
     courses.all(world)
       + courses.surveyed(world)
       + courses.watched(world, focus.ship)
-      + courses.cells_to_dig(world, scene),
+      + courses.cells_to_dig(world, scale),
   )
   draw_ships(edit pass, scene, world, hulls)
   @draw_towns(edit pass, scene, world)
@@ -95,7 +95,7 @@ fn Painter.draw_layers(self, edit pass: RenderPass, scene: Scene, world: World, 
   @draw_lamps(edit pass, scene, hulls)
 
   // These come after the lamps and the ships, so that neither the night nor a hull hides them.
-  draw_marks(edit pass, scene, courses.outline_to_dig(world, scene))
+  draw_marks(edit pass, scene, courses.outline_to_dig(world, scale))
   all_dials = world.traffic.voyages.flat_map(voyage => dials.dial(world, voyage))
   warnings = courses.obstacles(world, scene) + courses.refusal(world)
   draw_marks(edit pass, scene, lamps.towers() + all_dials + warnings + cursor.cursor(world, scene))
