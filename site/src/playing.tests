@@ -6,9 +6,9 @@ import ./world { World, ticks_per_second }
 
 // The tide stands still meanwhile.
 pub fn drag(edit world: World, tool: Tool, from: Vec2, to: Vec2) {
-  world.dredger.press(from, tool)
+  world.press_dredger(from, tool)
   for k in 1..=12 {
-    world.dredger.point(from.mix(to, F32(k) / 12))
+    world.point_dredger(from.mix(to, F32(k) / 12))
     world.dredge_for(0.25)
   }
 
@@ -16,7 +16,7 @@ pub fn drag(edit world: World, tool: Tool, from: Vec2, to: Vec2) {
 }
 
 pub fn work_at(edit world: World, tool: Tool, at: Vec2, seconds: F64) {
-  world.dredger.press(at, tool)
+  world.press_dredger(at, tool)
   world.dredge_for(seconds)
   world.release_dredger()
 }

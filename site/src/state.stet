@@ -29,7 +29,7 @@ var pointers = gestures.Pointers.new()
 var aim: Vec2? = none
 
 pub fn advance(seconds: F64) {
-  @world.dredger.point(@aim.map(pixel => @lens.to_chart(pixel)))
+  @world.point_dredger(@aim.map(pixel => @lens.to_chart(pixel)))
   @world.dredge_for(seconds)
   @world.run_for(seconds * @pace.speed)
   @world.survey_for(seconds)
@@ -49,7 +49,7 @@ pub fn toggle_shading(kind: Kind) {
   @shaded_kind = if @shaded_kind == kind { none } else { kind }
 }
 
-pub fn choose_tool(tool: Tool) { @world.dredger.tool = tool }
+pub fn choose_tool(tool: Tool) { @world.choose_tool(tool) }
 pub fn undo() { @world.undo() }
 
 // A touched ship's card would otherwise stay, and cover the survey.
@@ -102,7 +102,7 @@ pub fn press(event: PointerEvent) {
   @aim = pixel_of(event)
 
   // A first finger waits a moment, in case it's the start of a pinch.
-  @world.dredger.press(at, tool, delay: if event.touch { 0.12 } else { 0.0 })
+  @world.press_dredger(at, tool, delay: if event.touch { 0.12 } else { 0.0 })
 }
 
 pub fn move(event: PointerEvent) {

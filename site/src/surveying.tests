@@ -121,7 +121,7 @@ test "figures follow a held dredger at once, and routes within five seconds or w
   var world = World()
   world.open_survey(:highwick)
   at_first = routes_of(world)
-  world.dredger.press(vec2(142.5, 28.5), :scoop)
+  world.press_dredger(vec2(142.5, 28.5), :scoop)
   world.dredge_for(1.0)
   expect routes_of(world) == at_first and row(world, :boxship) != "Barred"
   expect Kind.all.all(kind => fresh_routes(world)[Int(kind)] != at_first[Int(kind)])

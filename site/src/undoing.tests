@@ -82,7 +82,7 @@ test "a press that moves no sand isn't a use, and an order outlasts an undo" {
   expect not world.dredger.can_undo()
   work_at(edit world, :scoop, bank, 1.0)
   expect percent_full(world) == 47
-  world.dredger.tool = :dump
+  world.choose_tool(:dump)
   work_at(edit world, :scoop, field, 1.0)
   world.open_survey(:saltings)
   world.choose_row(:coaster)
@@ -97,9 +97,9 @@ test "nothing is undone while the dredger is held down, and then the whole drag 
   var world = World()
   if each(false, true) { work_at(edit world, :scoop, bank, 0.5) }
   before = copy world.harbor
-  world.dredger.press(vec2(138, 26.5), :scoop)
+  world.press_dredger(vec2(138, 26.5), :scoop)
   for x in [138, 140.5, 143, 145.5, 148, 145.5, 143, 140.5, 138] {
-    world.dredger.point(vec2(F32(x), 26.5))
+    world.point_dredger(vec2(F32(x), 26.5))
     held = copy world.harbor
     world.undo()
     expect world.harbor == held and not world.dredger.can_undo()
@@ -115,9 +115,9 @@ test "nothing is undone while the dredger is held down, and then the whole drag 
 test "the tool that comes back is the one that was chosen, and not the one that Shift used" {
   var world = World()
   work_at(edit world, :scoop, bank, 3.0)
-  world.dredger.tool = :scoop
+  world.choose_tool(:scoop)
   work_at(edit world, :dump, vec2(20, 5), 0.5)
-  world.dredger.tool = :dump
+  world.choose_tool(:dump)
   world.undo()
   expect world.dredger.tool == :scoop and percent_full(world) == 100
 }
@@ -182,9 +182,9 @@ test "a heap on bare rock can't be lifted once the currents have spread it" {
 // Holds the dredger down for a second. Returns what the currents didn't do to each cell.
 fn use_while_the_tide_runs(edit world: World, tool: Tool, at: Vec2, ticks: Int) -> List<Int> {
   var moved = copy world.harbor.bed.sand
-  world.dredger.press(at, tool)
+  world.press_dredger(at, tool)
   for k in 0..4 {
-    world.dredger.point(at + vec2(F32(k), 0))
+    world.point_dredger(at + vec2(F32(k), 0))
     world.dredge_for(0.25)
     dredged = copy world.harbor.bed.sand
     run_until(edit world, world.harbor.now + ticks)

@@ -10,6 +10,7 @@ import ./rules/harbor { Harbor }
 import ./rules/ship { ShipId }
 import ./sand/currents { Currents }
 import ./sand/dredger { Dredger }
+import ./sand/strokes { Tool }
 import ./shipping/kinds { Kind }
 import ./shipping/motion { Pose }
 import ./shipping/traffic { Traffic }
@@ -27,7 +28,7 @@ const opening_tick = 240
 pub type World {
   pub readonly harbor: Harbor,
   pub readonly traffic: Traffic,
-  pub dredger: Dredger = Dredger(),
+  pub readonly dredger: Dredger = Dredger(),
   pub readonly bed_version: Int = 0,
   pub readonly survey: Survey? = none,
   currents: Currents,
@@ -40,6 +41,8 @@ pub type World {
   claim @traffic.agrees_with(@harbor) and @traffic.has_true_targets(@harbor)
   // A survey never promises water that isn't there.
   claim if @survey is some(open) { open.is_true_of(@harbor.bed, @harbor.tide) }
+  // Nothing but the last use of the dredger has changed the hopper, or any cell in the same tick.
+  claim @dredger.accounts_for(@harbor)
   // The painter is told whenever sand has moved.
   claim every method {
     @bed_version > old @bed_version
@@ -133,6 +136,13 @@ fn World.tick(edit self) {
   }
 }
 
+pub fn World.choose_tool(edit self, tool: Tool) { @dredger.tool = tool }
+pub fn World.point_dredger(edit self, at: Vec2?) { @dredger.point(at) }
+
+pub fn World.press_dredger(edit self, at: Vec2, tool: Tool, delay: F64 = 0.0) {
+  @dredger.press(at, tool, delay: delay)
+}
+
 // The dredger goes by the clock on the wall, so it works while the tide is paused.
 pub fn World.dredge_for(edit self, seconds: F64) {
   if not @dredger.work(edit @harbor, seconds) { return }
@@ -151,6 +161,26 @@ pub fn World.release_dredger(edit self) {
 
 // Takes back the last use of the dredger, and has the pilots look again.
 pub fn World.undo(edit self) {
+  // It's all or nothing, and is refused only for a ship or for want of sand.
+  claim if (old @dredger).may_undo(old @harbor) {
+    @dredger.has_undone(old @dredger, @harbor, old @harbor)
+  } else {
+    identical(self, World { ..old self, dredger: @dredger })
+      and @dredger.last_use == old @dredger.last_use
+  }
+
+  // If the tide has been held still since the use began, the bed is just as it was then.
+  claim if (old @dredger).can_undo()
+      and old @dredger.start is some(start)
+      and start.now == @harbor.now {
+    @harbor.bed == start.bed
+  }
+
+  // It never turns back the clock.
+  claim @harbor.now == old @harbor.now and identical(@part_tick, old @part_tick)
+  claim identical(@harbor.fleet, old @harbor.fleet) and identical(@poses, old @poses)
+  claim @traffic.has_same_trade(old @traffic)
+
   if not @dredger.undo(edit @harbor) { return }
   @bed_version += 1
   @traffic.review_obstacles(@harbor)

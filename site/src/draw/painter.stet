@@ -78,7 +78,14 @@ pub fn Painter.draw(
 // Lets bright colors fade gently to white.
 fn film_curve(light: F32) -> F32 { (1 - exp(max(light, 0) * -1.6)).pow(1.15) }
 
-fn Painter.draw_layers(self, edit pass: RenderPass, scene: Scene, world: World, focus: Focus, scale: F32) {
+fn Painter.draw_layers(
+  self,
+  edit pass: RenderPass,
+  scene: Scene,
+  world: World,
+  focus: Focus,
+  scale: F32,
+) {
   hulls = ships.hulls(world)
   @draw_estuary(edit pass, scene, focus.shade(world))
   draw_marks(

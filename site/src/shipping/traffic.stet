@@ -88,6 +88,9 @@ pub fn Traffic.new(edit harbor: Harbor) -> Traffic {
 
 pub fn Traffic.trade(self, port: Port) -> Trade { @trades[Int(port)] }
 
+// The ports have the same orders, and have landed the same tons.
+pub spec fn Traffic.has_same_trade(self, before: Traffic) -> Bool { @trades == before.trades }
+
 pub fn Traffic.tons_landed(self) -> Int { @trades.sum(of_port => of_port.tons) }
 
 pub fn Traffic.find(self, id: ShipId) -> read Voyage? {

@@ -13,7 +13,7 @@ test "a ship that's barred in its berth is named before one at anchor" {
     work_at(edit world, :dump, vec2(142.5, F32(20 + load * 3)), 3.0)
   }
 
-  world.dredger.tool = :scoop
+  world.choose_tool(:scoop)
   expect ship_named(world, "Fair Isle").stage == :anchored
     and ship_named(world, "Fair Isle").is_barred()
   expect advice(world).text

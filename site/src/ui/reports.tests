@@ -237,7 +237,7 @@ test "as sand is dumped, dug and washed away, each target is drawn, and its reas
     ship = waiting[rng.below(waiting.size)]
     at = places.center(target_of(ship) else ship.berth)
     work_at(edit world, :scoop, vec2(F32(50 + rng.below(20)), 64), 0.5)
-    world.dredger.press(at, if target_of(ship) is none { :dump } else { :scoop })
+    world.press_dredger(at, if target_of(ship) is none { :dump } else { :scoop })
     for _ in 0..1 + rng.below(8) {
       world.dredge_for(0.1)
       expect_true_targets(world)

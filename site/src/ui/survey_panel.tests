@@ -134,7 +134,7 @@ test "while the dredger is held down beside the route, the survey finds its cut,
 
   var twin = World()
   twin.open_survey(:highwick)
-  twin.dredger.press(at, :scoop)
+  twin.press_dredger(at, :scoop)
   twin.dredge_for(10.0)
   on_the_old_route = twin.survey.map(open => reports.to_dig(open.channel.digging))
   twin.open_survey(:highwick)
