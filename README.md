@@ -10,7 +10,7 @@ A wide estuary, drawn in the browser by WebGPU and written in Stet. High water r
 - **Read the dials.** One turn of the ring round a waiting ship is one tide, and the bead is now. On a solid arc it can sail without stopping, and on a dashed one it can sail but will pause in a pool. If the bead is on an arc and the pilot is holding back, the ship's card says "Waiting for another ship to pass." A dim dial is waiting for a berth. A red target means that the ship is barred, and another marks where to dig: a bar that's too shallow, a berth that's too shallow, or a shoal that's too long.
 - **Dredge.** Drag to scoop sand into the hopper, and drag somewhere else to dump it. The tool changes when the hopper is full or empty, and the right button or Shift uses the other one. You can deepen a bar, dig a pool, cut a new channel, build an island or shut a port.
 - **Undo a slip.** Undo, or Ctrl+Z (Cmd+Z on a Mac), takes back the last use of the dredger.
-- **Survey a port.** Press its label, to see for how long each kind of ship can get in. The chosen kind's route is drawn, with green marks on all that has to be dug, which are larger and brighter where more must go. The bar, and any ship on it, show through them. The survey stays open while you dredge, until another label replaces it, or Escape or its button closes it. A finger on a mark digs, even if a ship is there.
+- **Survey a port.** Press its label, to see for how long each kind of ship can get in. The chosen kind's route is drawn, with green marks on all that has to be dug, which are larger and brighter where more must go. They're drawn as one outline, so the bar and any ship on it show through, with a dot in each cell once the chart is large enough. The survey stays open while you dredge, until another label replaces it, or Escape or its button closes it. A finger on a mark digs, even if a ship is there.
 - **Send for a ship.** Unless the chosen kind is barred, "Send for one" makes it the port's next ship.
 - **Live with it.** The currents slowly fill a cut, and sooner if its sand lies beside it. A port that lands a deeper ship is sent more like it, and its town grows with its cargo. A ship that's barred for two tides gives up, if one last survey finds no way in.
 - **Watch.** Point at a ship, or touch it, for its route and its prospects. The colored line is the edge of the water that's deep enough for it just now, or for the kind that's chosen in the ships' key. Scroll or pinch to zoom, or use +, -, 0 and the arrows. P pauses, F hurries, and ? explains.
@@ -95,6 +95,13 @@ These are about a waiting ship that lies at the start of its route, while the sa
 - A call that brings a ship to a port with an order brings that kind, and uses up that order and no other. A call that brings none leaves every order standing. No tick makes an order, or changes its kind.
 - Nothing marks out a ship that was sent for, so all that's proved of ships holds for it.
 
+**Proved, of Undo**
+- The first sand that a press moves begins a use. The use is charged with just the sand that the dredger moves, and a press that moves none leaves the last use as it was.
+- With a use to undo and the dredger let go, Undo is refused exactly when it would ground a ship or leave a cell with less than no sand. Then no sand moves, and the use is kept.
+- Otherwise every cell gets back or loses all that the use took or gave, the hopper and the chosen tool are as they were before it, and there's no use left to undo.
+- If no tick has passed since the use first moved sand, Undo leaves every cell and the hopper exactly as they were.
+- It changes neither the clock, nor any ship's plan or place, nor any order or tons landed. All that's proved of the sand, the ships, the targets and a survey holds through it.
+
 **Where the proofs stop**
 - They're about calls that return. None says that the pilot's searches end, or that the page never panics.
 - They take the tide's levels as given, apart from its reaching high and low water. They take the pilot's route as given too, so a barred ship might have a way in that its pilot didn't pick.
@@ -116,16 +123,18 @@ These are about a waiting ship that lies at the start of its route, while the sa
 - That a survey's routes are the pilot's, from the middle of the sea's edge to the four berths, and when they're found afresh. Which row is chosen at first.
 - That the marks are the least sand that will do, and that a tie between berths goes to the least digging. Both are compared with a slow model. The survey's words and rounding.
 - That an open survey makes no difference to what the ships go on to do, and that an order stands until its ship is called in or it's canceled.
+- That Undo's button and keys work and are disabled when they should be, the words of a refusal, and that an undo brings the dials and a survey's routes up to date. Undo after the currents have run is also compared with a slow model.
 - That cuts silt up, ports rise and fall, and towns grow.
-- What's drawn. Tests look in the picture for the water, the tide's crest, foam, surf, banks, fields, towns, birds, ships, wakes, dials, routes, targets, marks, depth line, dredger, lamps and lighthouses, and for open sea beyond the chart's edge. They also read the page's text.
+- What's drawn. Tests look in the picture for the water, the tide's crest, foam, surf, banks, fields, towns, birds, ships, wakes, dials, routes, targets, marks and what shows through them, depth line, dredger, lamps and lighthouses, and for open sea beyond the chart's edge. They also read the page's text.
 - The keys, the wheel, a pinch, Shift and the right button. A test can't hold the right button down, so it checks that a click is heard and which tool that button takes.
-- That a tall window hides nothing, at eleven sizes from 320 by 454 to 768 by 1024, nor a sideways one, at eleven from 568 by 320 to 932 by 430, and that the help opens at its top. That a survey's buttons are 44 pixels or more in all of those, and a phone's news covers no anchorage. That no panel or label covers a mark of the opening's surveys, at 1152 by 648, 360 by 640, 568 by 320 and 740 by 360.
+- That a tall window hides nothing, at eleven sizes from 320 by 454 to 768 by 1024, nor a sideways one, at eleven from 568 by 320 to 932 by 430, and that the help opens at its top. That Undo and a survey's buttons are 44 pixels or more in all of those, that a survey's four kinds stand apart in the tall ones, and a phone's news covers no anchorage. That no panel or label covers a mark of the opening's surveys, at 1152 by 648, 360 by 640, 568 by 320 and 740 by 360.
 
 **Limits**
 - A pilot sounds only the route to each berth that it likes best. So in a much dredged estuary a ship is sometimes barred by a long shoal, though another way is open.
 - A survey is for the pilot's routes from one place. A ship starts from its own anchorage and steers round others, so its route and its window can differ. Digging can also move the route, and with it the marks.
 - When a ship gives up, its port is thought fit only for shallower ones, however many sizes that is below what it was.
 - Only a pointer dredges, or shows a ship's card and route.
+- Much of the open sea's floor is bare rock, or nearly. A dump there can't be undone once the currents have begun to spread it, which takes about a second unless the tide is paused.
 - Nothing is saved, so a reload loses the cuts, islands and towns.
 - To the rules, a ship is a point. It's drawn several cells long, on a smoothed track over a smoothed bed, so its ends can overhang a bank, and at a bend its middle can be over water that's too shallow.
 - Pilots try to keep ships apart, but nothing forbids two from overlapping, and they sometimes do.
@@ -145,7 +154,7 @@ It's all in site/src. world.stet runs the estuary, state.stet takes the input, a
 | pilot | Routes, shoals, departure times and pauses |
 | shipping | Each ship's voyage, and the ports' trade. barring.stet says what may bar a ship, and berths.stet which berth it takes |
 | survey | A port's survey and its marks. three_hours.stet proves that they're enough |
-| sand | The dredger and the currents |
+| sand | The dredger, with its last use, and the currents |
 | draw | The shaders, in the order that painter.stet gives |
 | ui | The buttons, labels, survey's panel and help |
 
