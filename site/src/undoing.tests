@@ -47,6 +47,27 @@ test "undoing a cut in Highwick's bar brings back its marks, and the Fair Isle's
   expect not world.dredger.can_undo()
 }
 
+test "the dials of ships that aren't barred, and a survey's routes, are found afresh at once" {
+  var world = World()
+  world.open_survey(:marram)
+
+  // Letting go has the pilots look again, so that none of their surveys is stale.
+  work_at(edit world, :scoop, field, 0.5)
+  before = copy world
+  work_at(edit world, :scoop, vec2(89.5, 30.5), 1.0)
+  expect world.survey?.channel.way.steps != before.survey?.channel.way.steps
+  expect world.traffic.voyages.any(ship => {
+    before.traffic.find(ship.id) is some(was)
+      and not was.is_barred()
+      and was.passage != ship.passage
+  })
+
+  world.undo()
+  expect world.survey == before.survey
+  expect world.traffic.voyages.map(ship => ship.passage)
+    == before.traffic.voyages.map(ship => ship.passage)
+}
+
 test "undoing a full load brings back the scoop" {
   var world = World()
   expect height_at(world, on_the_bank) == 63

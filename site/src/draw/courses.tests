@@ -16,7 +16,8 @@ test "each cell to dig has a mark, which is larger and brighter the more must go
     (depths[places.cell_under(mark.center) else panic("it's on the chart")], mark)
   })
 
-  expect drawn.size == 23
+  expect drawn.size == 23 and cells_to_dig(world, 5).size == 23
+  expect cells_to_dig(world, 5).all(dot => dot.width < 0.7) and cells_to_dig(world, 2.4).is_empty()
   for (depth, mark) in drawn {
     for (other_depth, other) in drawn {
       expect (depth > other_depth) == (mark.width > other.width and mark.color.g > other.color.g)
