@@ -56,14 +56,15 @@ Undo takes back the last use of the dredger, from pressing to letting go, howeve
 
 **Proved, of the sand**
 - The sand on the bed and in the hopper always adds up to what the world began with. That total, the rock floor and the tide never change. No cell has less than none, and the hopper is never overfull.
-- Scooping, dumping and the currents each move just the stated amount, in just the stated cells. A dump or a current's move is refused exactly when it would ground a ship, and then nothing changes. Ships at anchor or in a berth are protected too. One that's still waiting has no claim on the channel ahead.
-- With sand in the hopper, a stroke of dumping is refused exactly when some cell's full share would ground a ship. A refused stroke moves no sand in any cell.
+- Scooping or dumping in one cell, or a current between two, changes no other cell.
+- Dumping or a current is refused exactly when it would ground a ship, now or later in its plan. That protects ships at anchor or in a berth too, but not the channel ahead of one that's still waiting.
+- The dredger works in strokes, 30 to a second. If a stroke's full share for any one cell would ground a ship, the whole stroke is refused and no sand moves.
 
 **Proved, of the ships**
 - No ship is ever aground. Each has at least its draft of water in its cell, now and at every tick to come: under way, in every wait, and at low tide where its plan ends. That holds through scooping, dumping and the currents.
-- That draft is the one for the kind of ship that's given to the painter: laden, or light once it's ready to leave its berth. The harbor has no other ships.
-- From when a ship sets out until it arrives, the harbor won't change its draft or its plan, or dismiss it.
-- The harbor accepts a new plan exactly when the ship isn't under way, and the plan has enough water and starts where the ship is. A plan never skips a cell.
+- That draft is the right one for its kind: laden, or light once it has landed its cargo.
+- From when a ship sets out until it arrives, it stays on the chart and keeps its draft and its plan.
+- A new plan is accepted exactly when the ship isn't under way, and the plan has enough water and starts where the ship is. A plan never skips a cell.
 - No two ships have one name, and no ship's name changes.
 
 **Proved, of the berths**
@@ -72,41 +73,44 @@ Undo takes back the last use of the dredger, from pressing to letting go, howeve
 
 **Proved, of the dials**
 
-These are about a waiting ship that lies at the start of its route, while the sand is as it was at its last survey.
-- The solid arcs are just the ticks at which the harbor would accept the nonstop plan.
+A waiting ship's survey is its pilot's last look at its route. These hold while the ship lies at the start of that route, and no sand has moved since.
+- The solid arcs are just the ticks at which the ship could set out and have enough water all the way, without stopping.
 - The dashed arcs are just the other ticks at which the ship would clear the first shoal, if its route isn't barred. A plan for one of those has a pause.
-- A ship sails only at a tick that's on an arc. On either kind, the harbor accepts the plan that the pilot files, and the pilot holds back only if the nonstop run would pass within seven cells of a moving ship that it has been told of.
+- A ship sails only at a tick that's on an arc. On either kind, its pilot's plan has enough water. The pilot holds back only if the nonstop run would pass within seven cells of a moving ship that it has been told of.
 
 **Proved, of barred ships**
 - A survey finds a route barred exactly when one of the three reasons applies, and gives the first. A marked bar is the first on the route and never has enough water, and a marked berth is the route's end and is too shallow at low water. A marked shoal has no pool in it, and no time of departure gets the ship across. A bar or a shoal is marked at its shallowest.
 - Every target's place and reason stay true of its ship's route as the sand moves.
-- Each survey that a voyage keeps bars it exactly when it would be barred in an empty estuary, and marks the same place. At anchor that means from all four berths, and the place is for its present one. Sounding a barred route again goes by the sand and the tide alone. Only a barred survey starts the time toward giving up, and an open one clears it.
-- A ship gives up exactly when it's at anchor, that time has reached two tides, and it would still be barred in an empty estuary.
+- Other ships never bar a ship. Each survey bars it, and places its target, just as it would in an empty estuary. At anchor that means from all four berths, and the target is for its present one.
+- A ship gives up exactly when it's at anchor, every survey for two tides has found it barred, and it still is.
 
 **Proved, of a port's survey**
 - While it's open, every route in it has the shoals and crossing times of the present sand, at its kind's laden draft. That holds through scooping, dumping and the currents.
 - A route's window is as the rules above give it. A row has the widest of its routes' windows, and the marked route is one that has it.
-- Removing just what's marked gives that route at least three hours, unless rock is said to limit it. That's said only if some cell of the route would still be too shallow at low water with all its sand gone.
+- Removing just what's marked gives that same route at least three hours, unless rock is said to limit it. That's said only if some cell of the route would still be too shallow at low water with all its sand gone.
 - Every mark is on the route, where it's too shallow at low water, and is no deeper than the sand there.
 - Opening or closing a survey, choosing a row and finding its routes afresh change nothing else in the world.
 
 **Proved, of orders**
 - "Send for one" makes the chosen kind its port's order, in place of any other, unless that kind is barred. It changes nothing else.
 - A call that brings a ship to a port with an order brings that kind, and uses up that order and no other. A call that brings none leaves every order standing. No tick makes an order, or changes its kind.
-- Nothing marks out a ship that was sent for, so all that's proved of ships holds for it.
+- All that's proved of ships holds for one that was sent for.
 
 **Proved, of Undo**
-- The first sand that a press moves begins a use. The use is charged with just the sand that the dredger moves, and a press that moves none leaves the last use as it was.
+
+These are about the use that the dredger remembers. That it remembers the whole press, and keeps it unchanged as the tide runs or after a press that moves no sand, is only tested.
+- A use begins with the first sand that a press moves. Each stroke adds to it just the sand that was moved.
 - With a use to undo and the dredger let go, Undo is refused exactly when it would ground a ship or leave a cell with less than no sand. Then no sand moves, and the use is kept.
 - Otherwise every cell gets back or loses all that the use took or gave, the hopper and the chosen tool are as they were before it, and there's no use left to undo.
 - If no tick has passed since the use first moved sand, Undo leaves every cell and the hopper exactly as they were.
 - It changes neither the clock, nor any ship's plan or place, nor any order or tons landed. All that's proved of the sand, the ships, the targets and a survey holds through it.
 
 **Where the proofs stop**
-- They're about calls that return. None says that the pilot's searches end, or that the page never panics.
-- They take the tide's levels as given, apart from its reaching high and low water. They take the pilot's route as given too, so a barred ship might have a way in that its pilot didn't pick.
+- None says that the page never hangs or stops with an error.
+- They take the tide's levels as given, apart from its reaching high and low water.
+- They don't say that the pilot picks the best route. So a barred ship might have another way in. And after digging, the pilot can pick a worse route, so that a port's survey shows less time than before.
 - They don't say that a ship ever sails. Surveying for the berth that it has chosen, asking its pilot at each tick, and telling it of the other ships, are only tested.
-- They end at a dial's lists of ticks, and at each hull's kind. None is about a pixel or a word.
+- None is about the picture, the words or the controls. They go only as far as which ticks are on a dial's arcs, and which kind of hull each ship has.
 
 **Checked as it runs**
 - That a route has no gaps and crosses no rock that's too high, that a barred ship's berth is one of its port's, and that a ship has arrived before it's lightened or dismissed. The page panics if not.
