@@ -26,3 +26,30 @@ Places are in cells, and each case starts from the opening.
 3. **Taking sand away can nearly shut a port's survey.** Scoop at (83.5, 83.5) for 3 seconds. Saltings' coaster falls from "Open 2 h 40 min a tide" to "Open 10 min a tide", though no cell is shallower. Two seconds at (156.5, 56.5), in Kingsreach's own channel, takes its container ship from 3 h to 2 h 10 min. README.md says that digging can move the route, but not that it can move to a much worse one. No single scoop that was tried barred a ship.
 4. **A ship with an open way can lie in her berth for three tides or more,** while her card gives a time for the tide or says that she's waiting for another ship. Three did so in one of the twelve games. README.md lists this as a limit.
 5. **Small desktop windows hide labels,** which are the only way to a survey. At 800 by 500 the dredger's panel covers most of Saltings', and at 640 by 500 half of it. Nothing is promised for these sizes.
+
+## 2027-01-09, a second review, at a274bae
+Places are in cells, and each case starts from the opening.
+
+**Tried**
+- Sand on each of the 20 anchorages, one load and three, counting each port's ships for ten tides.
+- Digging out the marks for every port and kind, which always reached three hours. For the six that start barred, sending for one and watching the cut silt up. Sending again and again for each kind that starts open, none of which was ever barred.
+- Sixty games of heaping sand across a port's river, and then digging at its red targets. No target stayed on bare rock, and the digging always came to an end.
+- 300 tides untouched, and 250 after building an island, with no panic. The built page ran the first 120 of the latter in Chromium, and had landed the same tons at every tenth tide.
+- In Chromium: opening the help, zooming and resizing with the dredger held down, scrolling the help by keys, the order of Tab, up to four fingers at random, windows from 1 by 1 to 3,000 by 200, and labels with the longest order.
+- Not tried: a real phone, a real GPU, or any other browser. The GPU here is too slow to say whether the page stutters.
+
+### Bugs
+**1. Sand dumped on an empty anchorage keeps ships from coming to the ports nearby, and nothing says why.**
+- Input: pause the tide. Scoop for 3 seconds at each of (54, 64), (54, 44), (54, 18), (62, 18), (70, 18), (54, 90), (62, 90), (80, 42) and (103, 34). After each, dump for 3 seconds in the open sea: the first three loads at (33.5, 80.5), the next three at (22.5, 85.5), and the last three at (12.5, 80.5). Send for a sailing barge at Eelfleet, let the tide run, and send for another whenever the order is gone.
+- Right: a barge comes at about every call, which is every 135 ticks. README.md says that an order brings a ship "at the port's usual call". The survey says "Open 5 h 50 min a tide" and "Nothing to dig.", and 17 anchorages are untouched. With the same islands a few cells away, at (33.5, 75.5), (17.5, 90.5) and (12.5, 87.5), 41 barges come in 20 tides, as many as with no islands.
+- Seen: 11 come. The second order is given at tick 486 and stands until tick 1,836, and the third until 3,186, nearly three minutes each. At 42 of the 53 calls no ship comes, though none of Eelfleet's is offshore. No target, mark, advice or news points to the islands, and an empty anchorage isn't drawn, so a player can't know to avoid it. It doesn't wear off, since the currents leave each island's dry top standing.
+- It needs no order, and one island is enough. With none sent for, Eelfleet gets 5 ships in ten tides after three such islands, and 23 without. With just the first three loads, dumped instead at (22.5, 85.5), Saltings gets 33 barges in 20 tides of sending for them, and 54 without.
+
+**2. The last review's first bug also happens with a finger on the survey.**
+- Input: a touch screen at 360 by 640, with the tide paused. Hold a finger at (54, 64) for half a second, and open Highwick's survey. Put two fingers down together at pixels (180, 400) and (180, 460), the second on the survey. Spread each by 40 pixels, lift them, and press Undo.
+- Right: no sand moves, and Undo empties the hopper, as after a pinch on the water.
+- Seen: the finger on the water scoops, and the hopper goes from 18% to 23%. Undo only goes back to 18%.
+
+### For the owner to decide
+1. **A pinch with both fingers on a phone's survey magnifies the whole page,** over four times in one pinch at 360 by 640, which puts the dredger's buttons out of sight. A pinch the other way brought them back. Should the panels ignore a pinch?
+2. **In a cut that's silting up, a card can say "The tide serves now." for four seconds while its ship stays put.** It happened after digging out Eelfleet's marks for a container ship. An earlier ticket ruled out three seconds, but only in an untouched estuary, and README.md allows a dial to be a few seconds behind the sand.
