@@ -1,6 +1,6 @@
 // Sending for a ship, in whole games.
 import random
-import shading { vec2 }
+import shading { Vec2, vec2 }
 import ./chart/ports { Port }
 import ./playing { run_until, ship_named, work_at }
 import ./shipping/kinds { Kind }
@@ -136,4 +136,54 @@ test "however orders are given and withdrawn, each brings the next ship of its p
   }
 
   expect filled >= 15
+}
+
+// ## Islands at sea
+
+const banks: List<Vec2> = [
+  vec2(54, 64), vec2(54, 44), vec2(54, 18), vec2(62, 18), vec2(70, 18), vec2(54, 90), vec2(62, 90),
+  vec2(80, 42), vec2(103, 34),
+]
+
+// Each takes three loads.
+fn with_islands(islands: [Vec2]) -> World {
+  var world = World()
+  for load in 0..3 * islands.size {
+    work_at(edit world, :scoop, banks[load], 3.0)
+    work_at(edit world, :dump, islands[load / 3], 3.0)
+  }
+
+  world
+}
+
+// The ticks at which barges come in 20 tides, if another is sent for whenever the order is gone.
+fn barges_sent_for(edit world: World, port: Port) -> List<Int> {
+  var ticks = List<Int>()
+  for tick in 241..=7440 {
+    if order_at(world, port) is none {
+      send_for(edit world, port, :barge)
+      world.close_survey()
+    }
+
+    if called_at(edit world, tick) is some(ship) and ship.port == port {
+      expect ship.kind == :barge
+      ticks.push(tick)
+    }
+  }
+
+  ticks
+}
+
+test "three islands on empty anchorages don't keep barges from Eelfleet" {
+  set_time_limit(8m)
+  var world = with_islands([vec2(33.5, 80.5), vec2(22.5, 85.5), vec2(12.5, 80.5)])
+  ticks = barges_sent_for(edit world, :eelfleet)
+  expect ticks[..3] == [351, 486, 621] and ticks.size >= 38
+}
+
+test "one island on an empty anchorage doesn't keep barges from Saltings" {
+  set_time_limit(8m)
+  var world = with_islands([vec2(22.5, 85.5)])
+  ticks = barges_sent_for(edit world, :saltings)
+  expect ticks[0] == 243 and ticks.size >= 50
 }
