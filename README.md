@@ -22,6 +22,8 @@ The bed is a grid of 192 by 108 cells. Heights are whole centimeters, and time g
 
 No two ships on the chart share a name, and each keeps its own for its whole visit. If all 53 names are in use, the next gets a number, as in "Avocet 2".
 
+A newcomer prefers the free anchorage that's roughly off its berth. It passes over one that its kind can't reach just then, or can't lie in at low water, and takes any other that it can sail to. Sand may be dumped on an empty anchorage.
+
 A berth is taken only while a ship lies in it or is sailing to it. That's counted from when a plan is filed, in or out, which is six ticks before the ship moves. Ships at anchor choose among the free berths that they can reach, in the order in which they were called in. Each keeps its present berth if that's still to be had, and otherwise prefers one that no later ship would keep. A ship's dial and route are for the berth that it would sail to, and once it sails, that's fixed. One that's left without a berth is dim, has no target and never gives up for that. Its dial is for a berth that it can reach, which becomes its present one.
 
 A ship at anchor is barred only if it would be barred from all four berths in an empty estuary. It then chooses none, and its card and target are for its present berth. A ship may take until its next survey to notice a change.
@@ -120,6 +122,7 @@ These are about the use that the dredger remembers. That it remembers the whole 
 - That the tide has the right shape, and reaches the ports at different times.
 - That a route starts at the ship and finds the gaps in the banks, that the chart has a way round the rock, and that each waiting ship gets a survey about every five seconds.
 - That ships get to port and away again, and that a ship gives way when it can't steer round.
+- That a call still brings a ship when there's sand on or round an anchorage, if another free one will do.
 - That ships take their turns for a berth in the order in which they were called in, which one a ship prefers when it has to move, and that just those left without one are dim.
 - That the arcs and the bead are drawn at the right angles, and the dial of a ship that's paused in a pool.
 - The card's words and figures, that it says why a ship with the tide hasn't sailed, that it stays on the screen, and that a port's news names the right kind of ship.
@@ -136,6 +139,7 @@ These are about the use that the dredger remembers. That it remembers the whole 
 **Limits**
 - A pilot sounds only the route to each berth that it likes best. So in a much dredged estuary a ship is sometimes barred by a long shoal, though another way is open.
 - A survey is for the pilot's routes from one place. A ship starts from its own anchorage and steers round others, so its route and its window can differ. Digging can also move the route, and with it the marks.
+- If sand spoils every free anchorage for a kind of ship, none of that kind comes, and an order for one stands until an anchorage is freed or dug out. Empty anchorages aren't drawn, and a survey doesn't look at them.
 - When a ship gives up, its port is thought fit only for shallower ones, however many sizes that is below what it was.
 - Only a pointer dredges, or shows a ship's card and route.
 - Much of the open sea's floor is bare rock, or nearly. A dump there can't be undone once the currents have begun to spread it, which takes about a second unless the tide is paused.

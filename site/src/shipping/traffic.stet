@@ -185,16 +185,11 @@ fn Traffic.book(edit self, port: Port, kind: Kind, stage: Stage, now: Int) -> Vo
 
   if @voyages.count(v => v.is_offshore() and v.port == port) >= longest_queue { return none }
   spare = port.berths().filter(cell => not @voyages.any(v => v.is_offshore() and v.berth == cell))
-  anchorages =
-    ports.anchorages.filter(cell => not @voyages.any(v => v.is_offshore() and v.anchorage == cell))
 
-  // A ship starts with the berth that should be free first, and anchors roughly off it.
+  // A ship starts with the berth that should be free first.
   id = @next_id
   berth = try spare.min_by(cell => berths.ship_at(@voyages, cell) else -1)
-  anchorage = try anchorages.min_by(cell => {
-    (grid.row(cell) - grid.row(berth)).abs() + (random(id * 37 + cell) * 30).to_int_clamped()
-  })
-
+  anchorage = try @free_anchorages(id, berth).first()
   @next_id += 1
   name = kinds.free_name(id, @voyages.map(v => v.name))
   Voyage {
@@ -208,6 +203,15 @@ fn Traffic.book(edit self, port: Port, kind: Kind, stage: Stage, now: Int) -> Vo
     stage_since: now,
     within_reach: port.berths(),
   }
+}
+
+// They're in the order in which this ship prefers them, which is roughly off its berth.
+fn Traffic.free_anchorages(self, id: ShipId, berth: Cell) -> List<Cell> {
+  free =
+    ports.anchorages.filter(cell => not @voyages.any(v => v.is_offshore() and v.anchorage == cell))
+  free.sorted_by(cell => {
+    (grid.row(cell) - grid.row(berth)).abs() + (random(id * 37 + cell) * 30).to_int_clamped()
+  })
 }
 
 // Whether it could reach a berth, but is left without one.
@@ -236,14 +240,41 @@ fn Traffic.call_a_ship(edit self, edit harbor: Harbor) {
   }
 
   port = Port.all[harbor.now / ticks_between_calls % Port.all.size]
-  var newcomer =
-    @book(port, @trade(port).next_caller(harbor.now), :approaching, harbor.now) else return
-  gate = voyage.sea_gate(harbor.bed, grid.row(newcomer.anchorage))
-  alone = newcomer.ways_alone(gate, harbor.bed, harbor.tide)[0]
-  newcomer.note_survey(@steer_round(newcomer, alone, harbor), harbor.now)
-  if not newcomer.try_to_sail(edit harbor, @company_for(newcomer, harbor)) { return }
+  booked = @book(port, @trade(port).next_caller(harbor.now), :approaching, harbor.now) else return
+  newcomer = @bring_in(booked, edit harbor) else return
   @voyages.push(newcomer)
   @trades[Int(port)].order = none
+}
+
+// If sand keeps the ship from the anchorage that it prefers, it takes any other that it can sail
+// to.
+fn Traffic.bring_in(self, booked: Voyage, edit harbor: Harbor) -> Voyage? {
+  proved require booked.stage == :approaching
+  claim match result {
+    some(own) => (own.name, own.kind, own.port, own.stage)
+        == (booked.name, booked.kind, booked.port, booked.stage)
+      and barring.is_newcomer(own, old harbor)
+      and own.is_known_to(harbor)
+      and harbor.differs_only_in(old harbor, own.id, harbor.fleet.get(own.id))
+    none => identical(harbor, old harbor)
+  }
+
+  for anchorage in @free_anchorages(booked.id, booked.berth) {
+    invariant identical(harbor, old harbor)
+
+    var own = Voyage { ..booked, anchorage }
+    gate = voyage.sea_gate(harbor.bed, grid.row(anchorage))
+    way = @steer_round(own, own.ways_alone(gate, harbor.bed, harbor.tide)[0], harbor)
+    if way.departure_at(harbor.now + notice) == :impossible { continue }
+
+    own.note_survey(way, harbor.now)
+    if own.try_to_sail(edit harbor, @company_for(own, harbor)) { return own }
+
+    // It's only another ship that's in the way, so this one is left for a later call.
+    if anchorage == booked.anchorage { return none }
+  }
+
+  none
 }
 
 // ## The pilot
