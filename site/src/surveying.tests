@@ -187,3 +187,31 @@ test "looking at every survey for 20 tides changes nothing in the estuary" {
 
   expect world.harbor.now == 7440 and world.traffic.tons_landed() == 125_600
 }
+
+// ## Digging never makes a port worse
+
+fn after_a_scoop(at: Vec2, seconds: F64, port: Port) -> World {
+  var world = World()
+  world.open_survey(port)
+  work_at(edit world, :scoop, at, seconds)
+  world
+}
+
+test "a scoop beside the channel costs Saltings and Highwick no time" {
+  set_time_limit(2m)
+  saltings = after_a_scoop(vec2(83.5, 83.5), 3.0, :saltings)
+  expect rows(saltings)[..2] == ["Open 5 h 20 min a tide", "Open 2 h 40 min a tide"]
+
+  highwick = after_a_scoop(vec2(146.5, 25.5), 3.0, :highwick)
+  expect row(highwick, :freighter) == "Open 3 h 40 min a tide"
+}
+
+test "a scoop in Kingsreach's channel costs neither its survey nor the Ursa any time" {
+  world = after_a_scoop(vec2(156.5, 56.5), 2.0, :kingsreach)
+  expect row(world, :boxship) == "Open 3 h a tide"
+  expect ship_named(world, "Ursa").passage?.window() == 90
+}
+
+test "a cut that opens a barred port is still taken" {
+  expect row(after_a_scoop(vec2(142.5, 26.5), 1.0, :highwick), :boxship) == "Open 1 h 50 min a tide"
+}
