@@ -215,3 +215,39 @@ test "a scoop in Kingsreach's channel costs neither its survey nor the Ursa any 
 test "a cut that opens a barred port is still taken" {
   expect row(after_a_scoop(vec2(142.5, 26.5), 1.0, :highwick), :boxship) == "Open 1 h 50 min a tide"
 }
+
+// It's near the shoals of one of the opening's routes, which is where digging can tempt the pilot.
+data Cut { kind: Kind, along: u8, east: Int, south: Int, quarter_seconds: Int }
+  where -4 <= east <= 4 and -4 <= south <= 4 and 1 <= quarter_seconds <= 6
+
+fn place_of(cut: Cut, survey: Survey) -> Vec2 {
+  way = survey.rows[Int(cut.kind)][0]
+  shallows = way.crossings.flat_map(shoal => way.steps[shoal.from..shoal.to]) + [way.end()]
+  places.center(shallows[shallows.size * cut.along / 256]) + vec2(F32(cut.east), F32(cut.south))
+}
+
+test "whatever is scooped under a still tide, no row has less time, nor any ship that steers round" (
+  port: Port,
+  cuts: [Cut; 3],
+) {
+  set_time_limit(5m)
+  var world = World()
+  world.open_survey(port)
+
+  // A press that moves no sand has the pilots look again.
+  work_at(edit world, :scoop, vec2(180, 20), 0.0)
+  opening = copy world
+  for cut in cuts {
+    work_at(edit world, :scoop, place_of(cut, survey_of(opening)), F64(cut.quarter_seconds) / 4.0)
+    for kind in Kind.all {
+      expect survey_of(world).window(kind) >= survey_of(opening).window(kind)
+    }
+
+    for k, ship in world.traffic.voyages {
+      (some(now), some(before)) = (ship.passage, opening.traffic.voyages[k].passage) else continue
+      if now.end() == before.end() and not before.gives_way {
+        expect now.window() >= before.window()
+      }
+    }
+  }
+}
