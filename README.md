@@ -28,6 +28,8 @@ A berth is taken only while a ship lies in it or is sailing to it. That's counte
 
 A ship at anchor is barred only if it would be barred from all four berths in an empty estuary. It then chooses none, and its card and target are for its present berth. A ship may take until its next survey to notice a change.
 
+Whenever the pilot looks for a route, for a ship or a survey, he also considers the one that he'd have picked on the opening's sand, with the same ships to steer round. He takes that one if it's open for longer on the present sand, and not on a tie or if both are barred. So however much is scooped with the tide held still from the opening, no survey's row shows less time than it did then.
+
 Only the sand and the tide can bar a ship. Its pilot steers round other ships, unless that would leave no tide to sail on. Then it keeps the route that it would take through an empty estuary, and lets oncoming ships by before it sets out, though it won't miss a tide for them.
 
 A barred ship's card gives the first of these that applies to its route, even after it has given up, with any depth rounded down to a tenth of a meter.
@@ -110,7 +112,7 @@ These are about the use that the dredger remembers. That it remembers the whole 
 **Where the proofs stop**
 - None says that the page never hangs or stops with an error.
 - They take the tide's levels as given, apart from its reaching high and low water.
-- They don't say that the pilot picks the best route. So a barred ship might have another way in. And after digging, the pilot can pick a worse route, so that a port's survey shows less time than before.
+- They don't say that the pilot picks the best route. So a barred ship might have another way in.
 - They don't say that a ship ever sails. Surveying for the berth that it has chosen, asking its pilot at each tick, and telling it of the other ships, are only tested.
 - None is about the picture, the words or the controls. They go only as far as which ticks are on a dial's arcs, and which kind of hull each ship has.
 
@@ -128,6 +130,7 @@ These are about the use that the dredger remembers. That it remembers the whole 
 - The card's words and figures, that it says why a ship with the tide hasn't sailed, that it stays on the screen, and that a port's news names the right kind of ship.
 - That the dredger works under the pointer however the chart moves, and how a stroke is shared among its cells.
 - That a survey's routes are the pilot's, from the middle of the sea's edge to the four berths, and when they're found afresh. Which row is chosen at first.
+- That the pilot chooses between the present route and the opening's as the rules say, which is compared with a slow model. That scooping under a still tide leaves every row, and every ship that steers round others to the same berth, at least the opening's time.
 - That the marks are the least sand that will do, and that a tie between berths goes to the least digging. Both are compared with a slow model. The survey's words and rounding.
 - That an open survey makes no difference to what the ships go on to do, and that an order stands until its ship is called in or it's canceled.
 - That Undo's button and keys work and are disabled when they should be, the words of a refusal, and that an undo brings the dials and a survey's routes up to date. Undo after the currents have run is also compared with a slow model.
@@ -137,7 +140,7 @@ These are about the use that the dredger remembers. That it remembers the whole 
 - That a tall window hides nothing, at eleven sizes from 320 by 454 to 768 by 1024, nor a sideways one, at eleven from 568 by 320 to 932 by 430, and that the help opens at its top. That Undo and a survey's buttons are 44 pixels or more in all of those, that a survey's four kinds stand apart in the tall ones, and a phone's news covers no anchorage. That no panel or label covers a mark of the opening's surveys, at 1152 by 648, 360 by 640, 568 by 320 and 740 by 360.
 
 **Limits**
-- A pilot sounds only the route to each berth that it likes best. So in a much dredged estuary a ship is sometimes barred by a long shoal, though another way is open.
+- A pilot sounds only two routes to each berth: the one that he likes best on the present sand, and the one that he would on the opening's. A better route than either can still be missed. So a second cut can lose time that a first one gained, and in a much dredged estuary a ship is sometimes barred by a long shoal, though another way is open.
 - A survey is for the pilot's routes from one place. A ship starts from its own anchorage and steers round others, so its route and its window can differ. Digging can also move the route, and with it the marks.
 - If sand spoils every free anchorage for a kind of ship, none of that kind comes, and an order for one stands until an anchorage is freed or dug out. Empty anchorages aren't drawn, and a survey doesn't look at them.
 - When a ship gives up, its port is thought fit only for shallower ones, however many sizes that is below what it was.

@@ -5,8 +5,7 @@ import ./chart/places
 import ./chart/ports { Port }
 import ./draw/dials
 import ./pilot/passage { Passage }
-import ./pilot/route
-import ./playing { run_until, ship_named, work_at }
+import ./playing { pilots_way, run_until, ship_named, work_at }
 import ./rules/grid { Cell }
 import ./rules/tide { period }
 import ./shipping/voyage { Voyage }
@@ -92,8 +91,7 @@ test "Marram's ships are barred once all four berths are silted, and queue when 
 // These make their own survey of each berth, and find which are taken from the harbor's plans.
 
 fn way_to(world: World, ship: Voyage, berth: Cell) -> Passage {
-  (bed, draft) = (world.harbor.bed, ship.kind.laden)
-  passage.survey(bed, world.harbor.tide, draft, route.find(bed, draft, ship.anchorage, berth))
+  pilots_way(world, ship.kind.laden, ship.anchorage, berth)
 }
 
 fn at_anchor(world: World) -> List<Voyage> {

@@ -4,8 +4,7 @@ import shading { Vec2, vec2 }
 import ./chart/places
 import ./chart/ports { Port }
 import ./pilot/passage
-import ./pilot/route
-import ./playing { run_until, ship_named, work_at }
+import ./playing { pilots_way, run_until, ship_named, work_at }
 import ./rules/grid { Cell }
 import ./shipping/kinds { Kind }
 import ./shipping/voyage
@@ -108,11 +107,11 @@ fn routes_of(world: World) -> List<List<List<Cell>>> {
   survey_of(world).rows.map(ways => ways.map(way => way.steps))
 }
 
-// The pilot's routes on the present sand, found one berth at a time.
+// The routes that the pilot would pick now, found one berth at a time.
 fn fresh_routes(world: World) -> List<List<List<Cell>>> {
   (bed, berths) = (world.harbor.bed, survey_of(world).port.berths())
   Kind.all.map(kind => {
-    berths.map(berth => route.find(bed, kind.laden, voyage.sea_gate(bed, 54), berth))
+    berths.map(berth => pilots_way(world, kind.laden, voyage.sea_gate(bed, 54), berth).steps)
   })
 }
 
@@ -168,6 +167,7 @@ test "whatever is dug, dumped or washed away, each port's survey is true, and it
     steps = survey_of(world).channel.way.steps
     work_at(edit world, :scoop, places.center(steps[rng.below(steps.size)]), 2.0)
     work_at(edit world, :dump, places.center(steps[steps.size - 1 - rng.below(120)]), 2.0)
+    expect routes_of(world) == fresh_routes(world)
     run_until(edit world, world.harbor.now + 60)
     expect_true_of_the_sand(world)
   }

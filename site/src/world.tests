@@ -88,7 +88,7 @@ test "left alone for ten minutes, no ship in a berth is barred by the ships that
   }
 }
 
-test "once six bars are dredged, the Lapwing isn't barred by the ships that she steers round" {
+test "once six bars are dredged, the Sanderling isn't barred by the ships that she steers round" {
   set_time_limit(3m)
   var world = World()
   bars = [
@@ -102,10 +102,10 @@ test "once six bars are dredged, the Lapwing isn't barred by the ships that she 
     drag(edit world, :dump, vec2(10, F32(4 + k)), vec2(25, 4))
   }
 
-  run_until(edit world, 3608)
-  lapwing = ship_named(world, "Lapwing")
-  expect lapwing.stage == :moored and lapwing.port == :saltings and lapwing.draft() == 400
-  expect has_an_arc_and_no_target(lapwing) and lapwing.passage?.gives_way == true
+  run_until(edit world, 5070)
+  ship = ship_named(world, "Sanderling")
+  expect ship.stage == :moored and ship.port == :saltings and ship.draft() == 400
+  expect has_an_arc_and_no_target(ship) and ship.passage?.gives_way == true
 }
 
 test "at tick 2,700 there's only one Whimbrel" {

@@ -93,8 +93,17 @@ pub fn survey(bed: Bed, tide: Tide, draft: Draft, take steps: List<Cell>) -> Pas
   Passage { obstacle: first_obstacle(bed, draft, steps, crossings), steps, crossings }
 }
 
-// A survey of the pilot's route to each of these goals.
-pub fn survey_each(bed: Bed, tide: Tide, draft: Draft, from: Cell, goals: [Cell]) -> List<Passage> {
+// A survey of the pilot's route to each of these goals. The search goes by depth and not by time,
+// so a cut can tempt it onto a worse route. So he also sounds the one that he'd have picked on the
+// opening's sand, and takes that if it's open for longer.
+pub fn survey_each(
+  bed: Bed,
+  tide: Tide,
+  draft: Draft,
+  from: Cell,
+  goals: [Cell],
+  crowded: [Cell] = [],
+) -> List<Passage> {
   claim result.size == goals.size
   claim every k, way in result {
     way.end() == goals[k]
@@ -103,8 +112,16 @@ pub fn survey_each(bed: Bed, tide: Tide, draft: Draft, from: Cell, goals: [Cell]
   }
 
   var ways = List<Passage>()
-  for steps in route.find_each(bed, draft, from, goals) {
+  for steps in route.find_each(bed, draft, from, goals, crowded) {
     ways.push(survey(bed, tide, draft, steps))
+  }
+
+  // A second search is only made where it could find something better.
+  if bed.sand == bed.opening_sand or ways.all(way => way.window() == period) { return ways }
+  for k, steps in route.find_each(bed.at_opening(), draft, from, goals, crowded) {
+    if steps == ways[k].steps { continue }
+    old_way = survey(bed, tide, draft, steps)
+    if old_way.window() > ways[k].window() { ways[k] = old_way }
   }
 
   ways

@@ -14,17 +14,9 @@ const crowded_toll = 14
 // No digging helps where the rock itself is too high, so that costs more than any way over sand.
 const rock_toll = 1_000_000_000_000
 
-// The cell that the ship is in at each tick, if it never stops. There's always a route, since one
-// that's blocked still shows where to dredge. It keeps out of `crowded` cells where that's easy.
-pub fn find(bed: Bed, draft: Draft, from: Cell, to: Cell, crowded: [Cell] = []) -> List<Cell> {
-  // Whatever bar is on the route, taking sand away would give the ship its draft there.
-  claim every cell in result { high_water - bed.floor[cell] >= draft }
-  claim result.last() == to
-
-  find_each(bed, draft, from, [to], crowded)[0]
-}
-
-// The routes to several goals, for the cost of one search.
+// For each goal, the cell that the ship is in at each tick, if it never stops. There's always a
+// route, since one that's blocked still shows where to dredge. It keeps out of `crowded` cells
+// where that's easy.
 pub fn find_each(
   bed: Bed,
   draft: Draft,
@@ -33,6 +25,8 @@ pub fn find_each(
   crowded: [Cell] = [],
 ) -> List<List<Cell>> {
   claim result.size == goals.size
+
+  // Whatever bar is on a route, taking sand away would give the ship its draft there.
   claim every k, steps in result {
     steps.last() == goals[k] and every cell in steps { high_water - bed.floor[cell] >= draft }
   }

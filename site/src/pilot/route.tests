@@ -4,6 +4,10 @@ import ../rules/bed { Grains }
 import ../shipping/kinds { Kind }
 import ./passage
 
+pub fn find(bed: Bed, draft: Draft, from: Cell, to: Cell) -> List<Cell> {
+  find_each(bed, draft, from, [to])[0]
+}
+
 // The bed, with sand heaped three meters above the sea in these cells.
 fn with_island(bed: Bed, cells: [Cell]) -> Bed {
   var sand = bed.sand.map(grains => Grains(grains))

@@ -10,25 +10,33 @@ pub type Grains = Int where 0 <= it <= 100_000
 // Centimeters above mean sea level.
 pub type Floor = Int where -10_000 <= it <= 10_000
 
+// `opening_sand` is the sand as it lay before any was moved.
 pub type Bed {
   pub readonly floor: List<Floor>,
   pub readonly sand: List<Int>,
   pub readonly hopper: Int,
   pub readonly supply: Int,
+  pub readonly opening_sand: List<Int>,
 }
   claim @floor.size == grid.cell_count and @sand.size == grid.cell_count
   // Every grain is on the bed or in the hopper, and none is borrowed.
   claim @sand.sum() + @hopper == @supply
   claim every grains in @sand { grains >= 0 }
   claim 0 <= @hopper <= hopper_capacity
-  claim every method { @floor == old @floor and @supply == old @supply }
+  claim @opening_sand.size == grid.cell_count and @opening_sand.sum() == @supply
+  claim every grains in @opening_sand { grains >= 0 }
+  claim every method {
+    @floor == old @floor and @supply == old @supply and @opening_sand == old @opening_sand
+  }
 
 pub fn Bed.new(take floor: List<Floor>, sand: [Grains]) -> Bed {
   require floor.size == grid.cell_count and sand.size == grid.cell_count
 
   grains = sand.map(amount => Int(amount))
-  Bed { floor, sand: grains, hopper: 0, supply: grains.sum() }
+  Bed { floor, sand: grains, hopper: 0, supply: grains.sum(), opening_sand: grains }
 }
+
+pub fn Bed.at_opening(self) -> Bed { Bed { ..self, sand: @opening_sand, hopper: 0 } }
 
 // The top of the sand, in centimeters above mean sea level.
 pub fn Bed.height(self, cell: Cell) -> Int { @floor[cell] + @sand[cell] }

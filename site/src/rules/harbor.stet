@@ -29,7 +29,10 @@ pub type Harbor {
   }
 
 pub spec fn Harbor.has_same_estuary(self, before: Harbor) -> Bool {
-  @tide == before.tide and @bed.floor == before.bed.floor and @bed.supply == before.bed.supply
+  @tide == before.tide
+    and @bed.floor == before.bed.floor
+    and @bed.supply == before.bed.supply
+    and @bed.opening_sand == before.bed.opening_sand
 }
 
 // Only the ships can have changed.

@@ -3,7 +3,6 @@
 import shading { random }
 import ../chart/ports { Port }
 import ../pilot/passage { Passage }
-import ../pilot/route
 import ../pilot/schedule { Company }
 import ../rules/grid { Cell }
 import ../rules/harbor { Harbor }
@@ -403,12 +402,8 @@ fn Traffic.steer_round(self, own: Voyage, take alone: Passage, harbor: Harbor) -
     if other.id != own.id { crowded.extend(other.water_in_use(harbor, own.is_seaward())) }
   }
 
-  detour = passage.survey(
-    harbor.bed,
-    harbor.tide,
-    own.draft(),
-    route.find(harbor.bed, own.draft(), alone.steps[0], alone.end(), crowded),
-  )
+  (from, to) = (alone.steps[0], alone.end())
+  detour = passage.survey_each(harbor.bed, harbor.tide, own.draft(), from, [to], crowded)[0]
   if detour.obstacle is none { detour } else { alone.giving_way() }
 }
 
