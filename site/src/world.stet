@@ -83,7 +83,7 @@ pub proof fn never_share_a_berth(world: World, earlier: Int, later: Int) {
 // Removing just what's marked gives the surveyed route three hours, unless rock is said to limit
 // it.
 pub proof fn marks_are_enough(world: World, open: Survey, dug: Bed, after: Passage) {
-  require world.survey == open and not open.channel.digging.meets_rock
+  require identical(world.survey, some(open)) and not open.channel.digging.meets_rock
   require three_hours.is_dug_out(dug, world.harbor.bed, open.channel.digging.marks)
   require after.steps == open.channel.way.steps
     and after.is_true_of(dug, world.harbor.tide, open.chosen.laden)
