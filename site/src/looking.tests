@@ -25,6 +25,14 @@ pub fn open_in(tab: BrowserTab, width: Int, height: Int) {
   wait(500ms)
 }
 
+pub fn open_phone(width: Int, height: Int) -> BrowserTab {
+  tab = open_blank_tab()
+  tab.add_touch_screen()
+  open_in(tab, width, height)
+  tab.click("Pause the tide")
+  tab
+}
+
 // The page's own lens, as it is before any zoom.
 pub fn lens_for(width: Int, height: Int) -> Lens {
   var lens = Lens()

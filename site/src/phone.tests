@@ -8,7 +8,7 @@ import ./draw/dials
 import ./lens { Lens }
 import ./looking {
   choose_row, draw, is_outlined, is_red, open_survey, is_sand, is_water, lens_for, open_in,
-  twin_after,
+  open_phone, twin_after,
 }
 import ./playing { ship_named }
 import ./shipping/kinds { Kind }
@@ -16,14 +16,6 @@ import ./shipping/voyage { Voyage }
 import ./world { World }
 
 with test_tabs
-
-fn open_phone(width: Int, height: Int) -> BrowserTab {
-  tab = open_blank_tab()
-  tab.add_touch_screen()
-  open_in(tab, width, height)
-  tab.click("Pause the tide")
-  tab
-}
 
 // The square of the window that shows this much of the chart round a place.
 fn box_around(lens: Lens, at: Vec2, radius: F32) -> BoundingBox {

@@ -1,0 +1,75 @@
+// Two fingers on a phone, wherever they land. Places are in pixels.
+import shading { Vec2, vec2 }
+import test_tabs { BrowserTab, css, wait }
+import ./looking { open_phone, open_survey }
+
+with test_tabs
+
+fn put_down(tab: BrowserTab, finger: Int, at: Vec2) {
+  tab.finger_down(css("body"), F64(at.x), F64(at.y), finger: finger)
+}
+
+fn slide(tab: BrowserTab, finger: Int, to: Vec2) {
+  tab.finger_move(css("body"), F64(to.x), F64(to.y), finger: finger)
+}
+
+// The fingers land together, and each moves away from the other by 32 pixels.
+fn pinch(tab: BrowserTab, first: Vec2, second: Vec2) {
+  put_down(tab, 1, first)
+  put_down(tab, 2, second)
+  away = (second - first) / (second - first).length()
+  for step in 1..=4 {
+    slide(tab, 1, first - away * F32(8 * step))
+    slide(tab, 2, second + away * F32(8 * step))
+    wait(250ms)
+  }
+
+  for finger in [1, 2] { tab.finger_up(finger: finger) }
+}
+
+fn hopper(tab: BrowserTab) -> List<Text> { tab.texts(css(".hopper span")) }
+
+// It's how far apart two labels are, which grows with the chart.
+fn spread(tab: BrowserTab) -> F64 {
+  tab.bounding_box(css("#label-marram")).y - tab.bounding_box(css("#label-highwick")).y
+}
+
+fn scoop_a_little(tab: BrowserTab) {
+  put_down(tab, 1, vec2(203, 427))
+  wait(500ms)
+  tab.finger_up()
+  expect hopper(tab) != ["Hopper 0%"]
+}
+
+test "a pinch with a finger on a label zooms the chart, and neither dredges nor opens a survey" {
+  set_time_limit(8m)
+  (tab, water, label) = (open_phone(360, 640), vec2(190, 277), vec2(270, 277))
+  scoop_a_little(tab)
+  (load, whole) = (hopper(tab), spread(tab))
+  if each(true, false) { pinch(tab, water, label) } else { pinch(tab, label, water) }
+  expect hopper(tab) == load and tab.count(css(".survey")) == 0
+
+  // The fingers were 80 pixels apart, and now they're 144.
+  expect (spread(tab) / whole - 1.8).abs() < 0.01
+  tab.tap("Undo")
+  expect hopper(tab) == ["Hopper 0%"]
+}
+
+test "a pinch with a finger on a panel moves no sand, and leaves the last use to be undone" {
+  set_time_limit(8m)
+  tab = open_phone(360, 640)
+  scoop_a_little(tab)
+  load = hopper(tab)
+  pinch(tab, vec2(180, 430), vec2(180, 555))
+  expect hopper(tab) == load
+  pinch(tab, vec2(200, 360), vec2(300, 25))
+  expect hopper(tab) == load
+
+  // A pinch may have zoomed Highwick's label off the screen.
+  tab.press("0")
+  open_survey(tab, :highwick)
+  pinch(tab, vec2(180, 400), vec2(180, 460))
+  expect hopper(tab) == load
+  tab.tap("Undo")
+  expect hopper(tab) == ["Hopper 0%"]
+}
