@@ -1,7 +1,7 @@
 // Two fingers on a phone, wherever they land. Places are in pixels.
 import shading { Vec2, vec2 }
 import test_tabs { BrowserTab, css, wait }
-import ./looking { open_phone, open_survey }
+import ./looking { lens_for, open_phone, open_survey }
 
 with test_tabs
 
@@ -72,4 +72,56 @@ test "a pinch with a finger on a panel moves no sand, and leaves the last use to
   expect hopper(tab) == load
   tab.tap("Undo")
   expect hopper(tab) == ["Hopper 0%"]
+}
+
+// The middle of every element that the page has drawn, whatever it is.
+fn places_to_land(tab: BrowserTab) -> List<Vec2> {
+  parts = tab.bounding_boxes(css("canvas, .panel, main p, main button"))
+  middles = parts.map(box => vec2(F32(box.x + box.width / 2.0), F32(box.y + box.height / 2.0)))
+  expect middles.size >= 25
+  middles
+}
+
+test "no sand moves while two fingers are down, wherever the other lands and whichever is first" {
+  set_time_limit(20m)
+  (width, height) = each((360, 640), (740, 360), (1152, 648))
+  (tab, bank) = (open_phone(width, height), lens_for(width, height).to_window(vec2(84, 46)))
+  open_survey(tab, :kingsreach)
+  tab.click("Send for one")
+  for other in places_to_land(tab) {
+    put_down(tab, 2, other)
+    put_down(tab, 1, bank)
+    wait(500ms)
+    for finger in [1, 2] { tab.finger_up(finger: finger) }
+    expect hopper(tab) == ["Hopper 0%"]
+
+    // Now that both are up, one digs until the other joins it.
+    put_down(tab, 1, bank)
+    wait(500ms)
+    put_down(tab, 2, other)
+    load = hopper(tab)
+    wait(500ms)
+    expect load != ["Hopper 0%"] and hopper(tab) == load
+    for finger in [1, 2] { tab.finger_up(finger: finger) }
+    tab.tap("Undo")
+    expect hopper(tab) == ["Hopper 0%"] and tab.texts(css(".survey h2")) == ["Kingsreach"]
+  }
+}
+
+test "a finger that's lifted from a panel that has gone, or is interrupted, no longer counts" {
+  set_time_limit(8m)
+  (tab, is_interrupted) = (open_phone(360, 640), each(true, false))
+  open_survey(tab, :highwick)
+  put_down(tab, 2, vec2(180, 460))
+  tab.press("escape")
+  put_down(tab, 1, vec2(203, 427))
+  wait(500ms)
+  expect hopper(tab) == ["Hopper 0%"] and tab.count(css(".survey")) == 0
+  if is_interrupted {
+    tab.cancel_touch()
+  } else {
+    for finger in [1, 2] { tab.finger_up(finger: finger) }
+  }
+
+  scoop_a_little(tab)
 }
