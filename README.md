@@ -15,6 +15,8 @@ A wide estuary, drawn in the browser by WebGPU and written in Stet. High water r
 - **Live with it.** The currents slowly fill a cut, and sooner if its sand lies beside it. A port that lands a deeper ship is sent more like it, and its town grows with its cargo. A ship that's barred for two tides gives up, if one last survey finds no way in.
 - **Watch.** Point at a ship, or touch it, for its route and its prospects. The colored line is the edge of the water that's deep enough for it just now, or for the kind that's chosen in the ships' key. Scroll or pinch to zoom, or use +, -, 0 and the arrows. P pauses, F hurries, and ? explains.
 
+A second finger stops the dredger, wherever either one lands and whichever is first. With a finger on a label, a pinch zooms the chart and opens no survey. No pinch magnifies the page itself unless the help is open, and closing the help undoes what a phone's pinch did there.
+
 In a tall window, such as an upright phone's, the chart is turned so that the sea is at the bottom. In a wide one that's no more than 480 pixels high, such as a sideways phone's, the chart keeps its full size and the buttons go down the right, 44 pixels square. On a phone held either way, before any zoom, every anchorage with its dial, every berth and all five labels are on the screen, clear of the title and the panels. A survey lies over the open sea, and a port's news over the title or the advice. In a tall or small window, an order takes the place of its label's tide and tons.
 
 ## The rules
@@ -137,6 +139,7 @@ These are about the use that the dredger remembers. That it remembers the whole 
 - That cuts silt up, ports rise and fall, and towns grow.
 - What's drawn. Tests look in the picture for the water, the tide's crest, foam, surf, banks, fields, towns, birds, ships, wakes, dials, routes, targets, marks and what shows through them, depth line, dredger, lamps and lighthouses, and for open sea beyond the chart's edge. They also read the page's text.
 - The keys, the wheel, a pinch, Shift and the right button. A test can't hold the right button down, so it checks that a click is heard and which tool that button takes.
+- That the dredger moves no sand while two fingers are down, with one on each label, panel and button in turn. A test's tab can't be magnified, so that no pinch magnifies the page was only tried by hand, in Chromium.
 - That a tall window hides nothing, at eleven sizes from 320 by 454 to 768 by 1024, nor a sideways one, at eleven from 568 by 320 to 932 by 430, and that the help opens at its top. That Undo and a survey's buttons are 44 pixels or more in all of those, that a survey's four kinds stand apart in the tall ones, and a phone's news covers no anchorage. That no panel or label covers a mark of the opening's surveys, at 1152 by 648, 360 by 640, 568 by 320 and 740 by 360.
 
 **Limits**

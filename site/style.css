@@ -3,7 +3,10 @@
 
 :root { --font-size: 14px; --radius: 8px; --sand: #f2c572; --warning-red: #ff5240; --digging: #c6f25a; --glass: rgb(6 22 36 / 0.8); }
 html, body { margin: 0; height: 100%; overflow: hidden; background: #0b2c4a; }
-canvas { position: fixed; inset: 0; width: 100%; height: 100%; touch-action: none; cursor: crosshair; }
+canvas { position: fixed; inset: 0; width: 100%; height: 100%; cursor: crosshair; }
+
+/* The browser is left no pinch to magnify the page with, except over the help. */
+main > :not(.help) { touch-action: none; }
 
 /* The title lies over the sea, and lets the pointer through. */
 .title { position: fixed; top: 12px; left: 18px; color: white; pointer-events: none; text-shadow: 0 1px 8px #04182c; }
@@ -15,7 +18,7 @@ canvas { position: fixed; inset: 0; width: 100%; height: 100%; touch-action: non
   border-radius: 12px; color: #e8f4f8; background: var(--glass); backdrop-filter: blur(8px);
   user-select: none;
 }
-.panel { --muted: rgb(255 255 255 / 0.1); --muted-foreground: #b4cfd9; }
+.panel, .help { --muted: rgb(255 255 255 / 0.1); --muted-foreground: #b4cfd9; }
 .panel button[aria-pressed="true"] { color: white; background: #17708a; }
 .top-bar { top: 10px; right: 10px; }
 .dredger { right: 10px; bottom: 10px; gap: 12px; padding: 7px 14px; }
@@ -55,7 +58,7 @@ canvas { position: fixed; inset: 0; width: 100%; height: 100%; touch-action: non
   position: fixed; translate: -50% -50%; display: grid; justify-items: center; width: max-content;
   font-size: clamp(10px, 0.95vmax, 15px); font-variant-numeric: tabular-nums; line-height: 1.3;
   gap: 0; min-height: 0; padding: 0.15em 0.4em; border-radius: 0.6em; box-shadow: 0 0 0 1px rgb(255 255 255 / 0.45), 0 2px 5px rgb(0 0 0 / 0.4);
-  color: #fffbea; background: rgb(6 22 36 / 0.6); user-select: none; pointer-events: auto; touch-action: none; cursor: pointer;
+  color: #fffbea; background: rgb(6 22 36 / 0.6); user-select: none; pointer-events: auto; cursor: pointer;
 }
 .port:hover { background: var(--glass); }
 .port[aria-expanded="true"] { background: #17708a; }

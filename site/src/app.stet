@@ -9,7 +9,7 @@ import ./draw/focus { Focus }
 import ./draw/painter { Painter }
 import ./rules/tide
 import ./state
-import ./ui/controls { DredgerPanel, TimeButtons }
+import ./ui/controls { DredgerPanel, HelpIfAsked, TimeButtons }
 import ./ui/labels { KindButtons, PortLabels, ShipCard }
 import ./ui/survey_panel { SurveyPanel }
 
@@ -57,7 +57,14 @@ live tide_number = state.world.harbor.now / tide.period + 1
 live tons_landed = state.world.traffic.tons_landed()
 
 view Page() {
-  <main class="dark" on.keydown={controls.hear_key(event)}>
+  <main
+    class="dark"
+    on.keydown={controls.hear_key(event)}
+    on.wheel={controls.hear_wheel(event)}
+    on.pointerdown={state.count_finger(event)}
+    on.pointerup={state.forget_finger(event)}
+    on.pointercancel={state.forget_finger(event)}
+  >
     <canvas
       role="img"
       aria-label="An estuary seen from above, where the tide covers and bares the sandbanks, and ships wait for enough water to cross them. Drag to scoop sand, and again to dump it."
@@ -82,6 +89,7 @@ view Page() {
       <ShipCard/>
       <div class="panel top-bar"><div class="kinds"><KindButtons/></div><TimeButtons/></div>
       <DredgerPanel/>
+      <HelpIfAsked/>
     }
     <ToastList/>
     <Tooltips/>

@@ -1,6 +1,6 @@
 // Two fingers on a phone, wherever they land. Places are in pixels.
 import shading { Vec2, vec2 }
-import test_tabs { BrowserTab, css, wait }
+import test_tabs { BrowserTab, becomes_true, css, wait }
 import ./looking { lens_for, open_phone, open_survey }
 
 with test_tabs
@@ -9,8 +9,9 @@ fn put_down(tab: BrowserTab, finger: Int, at: Vec2) {
   tab.finger_down(css("body"), F64(at.x), F64(at.y), finger: finger)
 }
 
+// A finger stops at the top of the screen.
 fn slide(tab: BrowserTab, finger: Int, to: Vec2) {
-  tab.finger_move(css("body"), F64(to.x), F64(to.y), finger: finger)
+  tab.finger_move(css("body"), F64(to.x), F64(max(to.y, 1)), finger: finger)
 }
 
 // The fingers land together, and each moves away from the other by 32 pixels.
@@ -124,4 +125,21 @@ test "a finger that's lifted from a panel that has gone, or is interrupted, no l
   }
 
   scoop_a_little(tab)
+}
+
+test "a finger on a port's news counts too" {
+  set_time_limit(12m)
+  tab = open_phone(360, 640)
+  put_down(tab, 1, lens_for(360, 640).to_window(vec2(142.5, 26.5)))
+  wait(1500ms)
+  tab.finger_up()
+  tab.click("Hurry the tide")
+  expect becomes_true(45s, () => tab.count(css(".toast")) == 1)
+  tab.click("Pause the tide")
+
+  load = hopper(tab)
+  tab.finger_down(css(".toast"), 40.0, 20.0, finger: 2)
+  put_down(tab, 1, vec2(203, 427))
+  wait(500ms)
+  expect hopper(tab) == load and load != ["Hopper 100%"]
 }

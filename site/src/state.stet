@@ -122,6 +122,21 @@ pub fn leave(event: PointerEvent) {
   if not event.touch { @watched_ship = none }
 }
 
+// A finger counts wherever on the page it lands, so a second one always stops the dredger. The
+// canvas has already heard of one that's on the water, and counting it again changes nothing.
+pub fn count_finger(event: PointerEvent) {
+  if not event.touch { return }
+  @pointers.press(PointerEvent { ..event, x: event.client_x, y: event.client_y })
+  if @pointers.count() > 1 { @world.release_dredger() }
+}
+
+pub fn forget_finger(event: PointerEvent) { @pointers.cancel(event) }
+
+// A finger on a label can be half of a pinch, but does nothing alone.
+pub fn move_on_label(event: PointerEvent) {
+  if @pointers.move(event) is some(motion) and motion.pointer_count > 1 { move_lens(motion) }
+}
+
 pub fn turn_wheel(event: PointerEvent) {
   event.prevent_default()
   move_lens(gestures.wheel(event, always_zooms: true))

@@ -38,6 +38,11 @@ pub fn hear_key(event: KeyEvent) {
   }
 }
 
+// A trackpad's pinch comes as the wheel with Ctrl held, and would magnify the page.
+pub fn hear_wheel(event: PointerEvent) {
+  if event.ctrl and not @shows_help { event.prevent_default() }
+}
+
 fn obey(order: Order) {
   match order {
     :scoop => state.choose_tool(:scoop)
@@ -100,5 +105,14 @@ pub view TimeButtons() {
   >
     <Icon name={icons.circle_question_mark}/>
   </button>
-  if @shows_help { <Help on.close={@shows_help = false}/> }
+}
+
+// Only the help may be magnified. No pinch could shrink the page once that has gone, so closing it
+// does.
+pub view HelpIfAsked() {
+  if @shows_help {
+    <Help on.close={@shows_help = false}/>
+  } else {
+    <meta name="viewport" content="width=device-width, initial-scale=1, maximum-scale=1"/>
+  }
 }

@@ -52,9 +52,9 @@ fn label_pixel(port: Port, lens: Lens) -> Vec2 {
   at
 }
 
-// The wheel zooms over a label as it does over the chart.
+// The wheel and a pinch zoom over a label as they do over the chart.
 pub view PortLabels() {
-  <div class="ports" on.wheel={state.turn_wheel(event)}>
+  <div class="ports" on.wheel={state.turn_wheel(event)} on.pointermove={state.move_on_label(event)}>
     for port in Port.all { <PortLabel port={port}/> }
   </div>
 }
