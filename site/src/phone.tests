@@ -34,7 +34,7 @@ fn covers_of(tab: BrowserTab) -> List<BoundingBox> {
   expect covers.size == 3
 
   // These count too, wherever they've been put.
-  covers + tab.bounding_boxes(css(".dredger p, .panel button"))
+  covers + tab.bounding_boxes(css(".dredger p, .hopper, .panel button"))
 }
 
 fn touch(tab: BrowserTab, lens: Lens, at: Vec2) {
@@ -131,7 +131,7 @@ test "no sideways phone hides any of those, shrinks the chart, or has a button t
   }
 }
 
-fn expect_all_in_sight(tab: BrowserTab, lens: Lens, twin: World) {
+fn expect_ports_in_sight(tab: BrowserTab, lens: Lens, twin: World) {
   (covers, labels) = (covers_of(tab), tab.bounding_boxes(css(".port")).map(widened))
   expect labels.size == 5
   for k, label in labels { expect_in_sight(label, lens, covers + labels[..k]) }
@@ -144,10 +144,13 @@ fn expect_all_in_sight(tab: BrowserTab, lens: Lens, twin: World) {
   for cell in Port.all.flat_map(port => port.berths()) {
     expect_in_sight(box_around(lens, places.center(cell), 1), lens, covers + labels)
   }
+}
 
+fn expect_all_in_sight(tab: BrowserTab, lens: Lens, twin: World) {
+  expect_ports_in_sight(tab, lens, twin)
   for ship in twin.traffic.voyages.filter(voyage => voyage.stage is :anchored | :unloading) {
     touch(tab, lens, twin.pose(ship.id).at)
-    expect_in_sight(tab.bounding_box(css(".ship-card")), lens, covers)
+    expect_in_sight(tab.bounding_box(css(".ship-card")), lens, covers_of(tab))
   }
 }
 
@@ -320,6 +323,43 @@ test "a finger on a mark digs it even under a ship, whose card comes up once the
   tab.click("Close the survey")
   touch(tab, lens, at)
   expect tab.count(css(".ship-card")) == 1
+}
+
+// ## Low windows
+
+// The labels are buttons too.
+fn expect_buttons_apart(tab: BrowserTab, lens: Lens) {
+  buttons = tab.bounding_boxes(css("button"))
+  for k, button in buttons { expect_in_sight(button, lens, buttons[..k]) }
+}
+
+test "a low window hides no port, and has room for all of a survey's buttons" {
+  set_time_limit(12m)
+  (tab, twin, has_touch_screen) = (open_blank_tab(), twin_after(0.5), each(true, false))
+  if has_touch_screen { tab.add_touch_screen() }
+  open_in(tab, 960, 540)
+  tab.press("p")
+  windows: List<(Int, Int)> = if has_touch_screen {
+    [(568, 270), (667, 275), (740, 280), (740, 304), (932, 270)]
+  } else {
+    [(568, 481), (640, 500), (701, 481), (800, 500), (1100, 481)]
+  }
+
+  for (width, height) in windows {
+    tab.resize(width, height)
+    wait(500ms)
+    lens = lens_for(width, height)
+    expect_all_in_sight(tab, lens, twin)
+    expect_buttons_apart(tab, lens)
+
+    open_survey(tab, :highwick)
+    choose_row(tab, :barge)
+    tab.click("Send for one")
+    expect tab.count(css(".survey button")) == 7
+    expect_usable_survey(tab, lens)
+    expect_buttons_apart(tab, lens)
+    for button in ["Cancel", "Close the survey"] { tab.click(button) }
+  }
 }
 
 // ## Undo
