@@ -362,6 +362,39 @@ test "a low window hides no port, and has room for all of a survey's buttons" {
   }
 }
 
+const widths = [568, 630, 700, 701, 800, 959, 960, 1024, 1101, 1301, 1920, 3000]
+const heights = [270, 295, 319, 320, 400, 481, 539, 540, 600, 680, 900, 1440]
+
+// Every label has an order on it, and the survey has all of its buttons.
+test "in any wide window from 568 by 270 up, the ports are clear and every button can be pressed" {
+  set_time_limit(30m)
+  (tab, twin, has_touch_screen) = (open_blank_tab(), twin_after(0.5), each(true, false))
+  if has_touch_screen { tab.add_touch_screen() }
+  open_in(tab, 1152, 648)
+  tab.press("p")
+  for port in Port.all {
+    open_survey(tab, port)
+    if port != :kingsreach { choose_row(tab, :barge) }
+    tab.click("Send for one")
+  }
+
+  for width in widths {
+    for height in heights.filter(tried => tried < width) + [width - 1] {
+      tab.resize(width, height)
+      wait(250ms)
+      lens = lens_for(width, height)
+      expect_ports_in_sight(tab, lens, twin)
+      expect_usable_survey(tab, lens)
+      expect_buttons_apart(tab, lens)
+      if has_touch_screen and height <= 480 {
+        for button in tab.bounding_boxes(css(".panel button")) {
+          expect button.width >= 44.0 and button.height >= 44.0
+        }
+      }
+    }
+  }
+}
+
 // ## Undo
 
 test "Undo is in sight and large enough for a finger, with a survey open or closed" {
