@@ -17,7 +17,7 @@ A wide estuary, drawn in the browser by WebGPU and written in Stet. High water r
 
 A second finger stops the dredger, wherever either one lands and whichever is first. With a finger on a label, a pinch zooms the chart and opens no survey. No pinch magnifies the page itself unless the help is open, and closing the help undoes what a phone's pinch did there.
 
-In a tall window, such as an upright phone's, the chart is turned so that the sea is at the bottom. In a wide one that's no more than 480 pixels high, such as a sideways phone's, the chart keeps its full size and the buttons go down the right, 44 pixels square. On a phone held either way, before any zoom, every anchorage with its dial, every berth and all five labels are on the screen, clear of the title and the panels. A survey lies over the open sea, and a port's news over the title or the advice. In a tall or small window, an order takes the place of its label's tide and tons.
+In a tall window, such as an upright phone's, the chart is turned so that the sea is at the bottom. In a wide one that's under 960 pixels across or 540 high, such as a sideways phone's, the chart keeps its full size and the buttons go down the right, 44 pixels square. The ships' key is left out of a window that's no more than 700 across, or under 320 high. On an upright phone, and in any wide window from 568 by 270 up, every anchorage with its dial, every berth and all five labels are clear of the title and the panels, before any zoom or survey. Every button is on the screen, and none lies on another. A survey lies over the open sea, and a port's news over the title or the advice. In a tall or small window, an order takes the place of its label's tide and tons.
 
 ## The rules
 The bed is a grid of 192 by 108 cells. Heights are whole centimeters, and time goes in ticks, 360 to a tide. A plan names a ship's cell at every tick, so its waits are part of it.
@@ -140,7 +140,8 @@ These are about the use that the dredger remembers. That it remembers the whole 
 - What's drawn. Tests look in the picture for the water, the tide's crest, foam, surf, banks, fields, towns, birds, ships, wakes, dials, routes, targets, marks and what shows through them, depth line, dredger, lamps and lighthouses, and for open sea beyond the chart's edge. They also read the page's text.
 - The keys, the wheel, a pinch, Shift and the right button. A test can't hold the right button down, so it checks that a click is heard and which tool that button takes.
 - That the dredger moves no sand while two fingers are down, with one on each label, panel and button in turn. A test's tab can't be magnified, so that no pinch magnifies the page was only tried by hand, in Chromium.
-- That a tall window hides nothing, at eleven sizes from 320 by 454 to 768 by 1024, nor a sideways one, at eleven from 568 by 320 to 932 by 430, and that the help opens at its top. That Undo and a survey's buttons are 44 pixels or more in all of those, that a survey's four kinds stand apart in the tall ones, and a phone's news covers no anchorage. That no panel or label covers a mark of the opening's surveys, at 1152 by 648, 360 by 640, 568 by 320 and 740 by 360.
+- That a tall window hides nothing, at eleven sizes from 320 by 454 to 768 by 1024, nor a sideways phone's, at fourteen from 568 by 270 to 932 by 430, and that the help opens at its top. That Undo and a survey's buttons are 44 pixels or more in all of those, that a survey's four kinds stand apart in the tall ones, and a phone's news covers no anchorage. That no panel or label covers a mark of the opening's surveys, at 1152 by 648, 360 by 640, 568 by 320 and 740 by 360.
+- That a wide window hides no anchorage, berth or label, and has every button on the screen and apart, at over a hundred sizes from 568 by 270 to 3000 by 2999, with a finger and with a mouse.
 
 **Limits**
 - A pilot sounds only two routes to each berth: the one that he likes best on the present sand, and the one that he would on the opening's. A better route than either can still be missed. So a second cut can lose time that a first one gained, and in a much dredged estuary a ship is sometimes barred by a long shoal, though another way is open.
@@ -155,7 +156,7 @@ These are about the use that the dredger remembers. That it remembers the whole 
 - A ship can miss a tide, or several, while it keeps clear of others that are going its way.
 - A dial is for the one route that the pilot likes best, and its arcs can be a few seconds behind the sand. The harbor checks the plan itself before the ship sails.
 - Ships share one pilot, so others can delay a ship's survey by a few ticks, and with it the start of its two tides.
-- A ship's card, or a few seconds' news of a port, can cover part of the chart. On a sideways phone the panels can cover a town, or a little of the water. On an upright phone that's smaller than 360 by 640, a survey can cover the outermost marks until the chart is zoomed.
+- A ship's card, or a few seconds' news of a port, can cover part of the chart, or a label. In a small wide window the panels can cover a town, or a little of the water, and below 568 by 270 they can cover more. On an upright phone that's smaller than 360 by 640, a survey can cover the outermost marks until the chart is zoomed.
 - Dredging doesn't change when the tide arrives.
 
 ## The code

@@ -2,6 +2,10 @@
 @palette { color: #2aa7b8 }
 
 :root { --font-size: 14px; --radius: 8px; --sand: #f2c572; --warning-red: #ff5240; --digging: #c6f25a; --glass: rgb(6 22 36 / 0.8); }
+
+/* One cell of the chart, in a wide window and before any zoom. */
+:root { --cell: min(100vw / 192, 100dvh / 108); }
+
 html, body { margin: 0; height: 100%; overflow: hidden; background: #0b2c4a; }
 canvas { position: fixed; inset: 0; width: 100%; height: 100%; cursor: crosshair; }
 
@@ -56,7 +60,7 @@ main > :not(.help) { touch-action: none; }
 .survey p, .ship-card p { margin: 0; }
 .port {
   position: fixed; translate: -50% -50%; display: grid; justify-items: center; width: max-content;
-  font-size: clamp(10px, 0.95vmax, 15px); font-variant-numeric: tabular-nums; line-height: 1.3;
+  font-size: clamp(10px, min(0.95vmax, 2.3vh), 15px); font-variant-numeric: tabular-nums; line-height: 1.3;
   gap: 0; min-height: 0; padding: 0.15em 0.4em; border-radius: 0.6em; box-shadow: 0 0 0 1px rgb(255 255 255 / 0.45), 0 2px 5px rgb(0 0 0 / 0.4);
   color: #fffbea; background: rgb(6 22 36 / 0.6); user-select: none; pointer-events: auto; cursor: pointer;
 }
@@ -70,7 +74,7 @@ main > :not(.help) { touch-action: none; }
 
 /* The survey lies over the open sea, which ends 50 cells short of the chart's middle. */
 .survey {
-  --sea: calc(50vw - 50 * min(100vw / 192, 100dvh / 108));
+  --sea: calc(50vw - 50 * var(--cell));
   top: 76px; left: 10px; width: clamp(126px, var(--sea) - 10px, 232px); padding: 6px; outline: none;
   display: grid; grid-template: "port close" "rows rows" "dig dig" "orders orders" / 1fr auto; gap: 4px 0;
   font-size: 13px; line-height: 1.25;
@@ -91,8 +95,13 @@ main > :not(.help) { touch-action: none; }
   .dredger { column-gap: 8px; }
   .dredger .undo { flex-direction: column; gap: 2px; width: 44px; padding: 0; font-size: 11px; line-height: 1; }
 }
-@media (700px < width <= 1100px) and (height > 480px), (width < 360px) {
+@media (700px < width <= 1100px), (width < 360px) {
   .dredger .segmented svg { display: none; }
+}
+
+/* On a smallish chart, Eelfleet's berths are only just above the dredger's panel. */
+@media (width >= 960px) and (height < 660px) {
+  .dredger { bottom: 4px; padding-block: 3px; }
 }
 
 /* A phone has no room for the ships' key, but touching a ship still shows its water.
@@ -109,7 +118,7 @@ main > :not(.help) { touch-action: none; }
 
 /* A phone's labels have no room to grow. So an order takes the place of the second line, and the
    longest figures run into the padding. */
-@media (aspect-ratio < 1/1), (max-width: 700px), (max-height: 480px) {
+@media (aspect-ratio < 1/1), (width < 960px), (height < 540px) {
   .port { justify-content: center; max-width: 10.2em; padding: 0 3px; white-space: nowrap; }
   .port:has(.order) .figures { display: none; }
   .survey { gap: 0; padding: 2px; border-radius: var(--radius); font-size: 11px; line-height: 1.15; }
@@ -133,15 +142,16 @@ main > :not(.help) { touch-action: none; }
 }
 
 /* On a phone, a port's news keeps off the water: it lies over the title, or sideways over the advice. */
-@media (aspect-ratio < 1/1) and (max-width: 700px), (min-aspect-ratio: 1/1) and (max-height: 480px) {
+@media (aspect-ratio < 1/1) and (max-width: 700px), (min-aspect-ratio: 1/1) and ((width < 960px) or (height < 540px)) {
   .toasts { --toasts-inset: 6px auto auto 6px; width: calc(100vw - 164px); }
   .toast { gap: 0; min-height: 40px; margin: 0 0 2px; padding: 2px 2px 2px 8px; border-radius: var(--radius); font-size: 11px; line-height: 1.15; }
 }
 
-/* A phone that's held sideways keeps the whole chart, and the panels go over its fields: the buttons
-   down the right, the advice at the top and the ships' key at the bottom. lens.stet has the same
-   test, and labels.stet puts the labels between them. */
-@media (min-aspect-ratio: 1/1) and (max-height: 480px) {
+/* A compact window, such as a sideways phone's, keeps the whole chart, and the panels go over its
+   fields: the buttons down the right, the advice at the top and the ships' key at the bottom.
+   lens.stet has the same test, and labels.stet puts the labels between them. */
+@media (min-aspect-ratio: 1/1) and ((width < 960px) or (height < 540px)) {
+  .port { font-size: 10px; }
   .title { top: 4px; left: 8px; }
   .title h1 { font-size: 18px; }
   .title p { margin: 0; font-size: 11px; }
@@ -154,6 +164,7 @@ main > :not(.help) { touch-action: none; }
   .top-bar > button, .kinds button, .dredger button {
     flex: none; flex-direction: column; gap: 2px; width: 44px; height: 44px; padding: 0; font-size: 11px; line-height: 1;
   }
+  .dredger .segmented svg { display: block; }
   .dredger .undo { margin: 0; padding: 0; }
   .hopper { width: 44px; padding: 3px 4px 6px; font-size: 10px; line-height: 1.1; text-align: center; white-space: normal; }
 
@@ -164,8 +175,26 @@ main > :not(.help) { touch-action: none; }
   }
 
   /* The key ends where Eelfleet's label begins, which is 62 cells from the middle. */
-  .kinds { display: flex; bottom: 2px; right: calc(50% - 62 * min(100vw / 192, 100dvh / 108) + 53px); }
+  .kinds, .hopper { bottom: 2px; right: calc(50% - 62 * var(--cell) + 53px); }
+  .kinds { display: flex; }
   .kinds > span { display: none; }
   .toasts { --toasts-inset: 2px 50px auto auto; width: min(50vw - 64px, 300px); }
-  .survey { top: 2px; left: 2px; width: clamp(126px, var(--sea) - 2px, 200px); }
+
+  /* The survey also stops short of Saltings' label, which is 34 cells from the middle. */
+  .survey { top: 2px; left: 2px; width: clamp(126px, min(var(--sea), 50vw - 34 * var(--cell) - 52px) - 2px, 200px); }
+}
+
+/* Under a sideways phone's bars, six buttons fill the height. So the hopper takes the place of the
+   ships' key, and a survey says what to dig under its name. The title ends above the first dial, and
+   the advice above Highwick's berths. */
+@media (min-aspect-ratio: 1/1) and (height < 320px) {
+  .title { top: 1px; }
+  .title p { line-height: 1.1; }
+  .kinds { display: none; }
+  .hopper { position: fixed; width: 76px; padding: 4px 6px 6px; border-radius: var(--radius); background: var(--glass); white-space: nowrap; }
+  .dredger p { height: 34px; font-size: 11px; line-height: 1; }
+  .toast { min-height: 34px; padding-block: 0; line-height: 1; }
+  .survey { top: 1px; grid-template: "port close" auto "dig close" 1fr "rows rows" auto "orders orders" auto / 1fr auto; }
+  .survey h2 { line-height: 1; }
+  .survey p { min-height: 0; padding-right: 0; font-size: 10px; line-height: 1; }
 }

@@ -23,8 +23,9 @@ pub fn Lens.new() -> Lens { Lens {} }
 
 pub fn Lens.is_turned(self) -> Bool { @window.y > @window.x }
 
-// A phone that's held sideways. style.css has the same test, and moves the panels over dry land.
-pub fn Lens.is_short(self) -> Bool { not @is_turned() and @window.y <= 480 }
+// A sideways phone, or a small desktop window. style.css has the same test, and moves the panels
+// over dry land.
+pub fn Lens.is_compact(self) -> Bool { not @is_turned() and (@window.x < 960 or @window.y < 540) }
 
 pub fn Lens.margins(self) -> Margins {
   if @is_turned() { tall_margins } else { Margins {} }

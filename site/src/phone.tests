@@ -34,7 +34,7 @@ fn covers_of(tab: BrowserTab) -> List<BoundingBox> {
   expect covers.size == 3
 
   // These count too, wherever they've been put.
-  covers + tab.bounding_boxes(css(".dredger p, .hopper, .panel button"))
+  covers + tab.bounding_boxes(css(".dredger p, .hopper, .top-bar button, .dredger button"))
 }
 
 fn touch(tab: BrowserTab, lens: Lens, at: Vec2) {
@@ -105,10 +105,10 @@ test "no tall window hides an anchorage, a dial, a berth, a label or a ship's ca
 }
 
 // They're the corners of the range, each side of the width at which the ships' key appears, and
-// some real phones.
+// some real phones, with their browsers' bars and without.
 const sideways_windows: List<(Int, Int)> = [
   (568, 320), (932, 320), (568, 430), (932, 430), (700, 320), (701, 320), (701, 430), (640, 360),
-  (667, 375), (740, 360), (844, 340),
+  (667, 375), (740, 360), (844, 340), (568, 270), (932, 270), (740, 280),
 ]
 
 test "no sideways phone hides any of those, shrinks the chart, or has a button too small for a finger" {
@@ -123,7 +123,7 @@ test "no sideways phone hides any of those, shrinks the chart, or has a button t
 
     (buttons, words) =
       (tab.bounding_boxes(css(".panel button")), css(".title, .dredger p, .hopper"))
-    expect buttons.size == (if width > 700 { 10 } else { 6 })
+    expect buttons.size == (if width > 700 and height >= 320 { 10 } else { 6 })
     for button in buttons { expect button.width >= 44.0 and button.height >= 44.0 }
 
     parts = buttons + tab.bounding_boxes(words)
