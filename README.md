@@ -54,7 +54,7 @@ A port has one order at most, which its label shows. A new one replaces it, and 
 
 Undo takes back the last use of the dredger, from pressing to letting go, however long ago that was. A press that moved no sand isn't a use.
 - Each cell gets back what the use took from it, or loses what the use gave it. The hopper and the chosen tool are as they were before it. Whatever the currents have moved since stays moved.
-- It takes back the whole use or nothing. So it's refused if the sand would ground a ship, such as one that has since set out for the cut, or if the currents have left a cell with less sand than it would have to give up. The advice says which, and the use is kept, so Undo can be tried again once the ship has passed.
+- It takes back the whole use or nothing. So it's refused if the sand would ground a ship, such as one that has since set out for the cut, or if the currents have left a cell with less sand than it would have to give up. The advice says which, and the use is kept, so Undo can be tried again. A refused Undo doesn't wait for its chance, and in a busy channel it may stay refused for many tides.
 - If the tide has been held still from the start of the use, it's never refused, and leaves every cell and the hopper exactly as they were.
 - It never turns back the clock: the tide, the ships' places, the orders and the tons landed stay as they are. A ship that it bars again starts her two tides afresh.
 - Dials, targets and an open survey are brought up to date at once, even while the tide is paused.
