@@ -74,6 +74,19 @@ test "an order outlasts a call that brings no ship" {
   expect called_at(edit untouched, 648)?.kind == Kind.barge
 }
 
+test "a call brings no ship if another is in the way to the anchorage that the newcomer prefers" {
+  set_time_limit(8m)
+  var world = World()
+  run_until(edit world, 9150)
+  send_for(edit world, :saltings, :barge)
+  world.close_survey()
+  expect world.traffic.voyages.count(ship => ship.port == :saltings and ship.is_offshore()) == 1
+  expect called_at(edit world, 9153) is none and order_at(world, :saltings) == Kind.barge
+
+  expect called_at(edit world, 9288).map(ship => (ship.name, ship.kind)) == ("Shelduck", Kind.barge)
+  expect order_at(world, :saltings) is none
+}
+
 test "a barred kind can't be sent for, and trying leaves the port's order as it was" {
   var world = World()
   send_for(edit world, :highwick, :boxship)

@@ -17,6 +17,49 @@ import ./world { World }
 
 with test_tabs
 
+type Arrangement = in_rows | down_the_right
+
+test "the buttons go down the right just in a wide window that's under 960 across or 540 high" {
+  set_time_limit(8m)
+  tab = open_blank_tab()
+  open_in(tab, 960, 540)
+  windows: List<(Int, Int, Arrangement)> = [
+    (960, 540, :in_rows), (959, 540, :down_the_right), (960, 539, :down_the_right),
+    (701, 701, :down_the_right), (701, 702, :in_rows),
+  ]
+
+  for (width, height, arrangement) in windows {
+    tab.resize(width, height)
+    wait(500ms)
+    (key, of_tide, of_dredger) = (
+      tab.bounding_boxes(css(".kinds button")),
+      tab.bounding_boxes(css(".top-bar > button")),
+      tab.bounding_boxes(css(".dredger button")),
+    )
+
+    expect (key.size, of_tide.size, of_dredger.size) == (4, 3, 3)
+    (top, bottom) = (27.0, F64(height) - 27.0)
+    if arrangement == :in_rows {
+      expect are_in_a_row(key + of_tide, top) and are_in_a_row(of_dredger, bottom)
+    } else {
+      expect are_in_a_row(key, bottom)
+      for button in of_tide + of_dredger {
+        expect (button.x, button.width, button.height) == (F64(width) - 46.0, 44.0, 44.0)
+      }
+    }
+
+    // Once the chart is turned, Saltings is to the right of Marram and not below it.
+    (marram, saltings) =
+      (tab.bounding_box(css("#label-marram")), tab.bounding_box(css("#label-saltings")))
+    expect (saltings.x - marram.x > saltings.y - marram.y) == (height > width)
+  }
+}
+
+// A level line at this height passes through them all.
+fn are_in_a_row(boxes: [BoundingBox], y: F64) -> Bool {
+  boxes.all(box => box.y < y < box.y + box.height)
+}
+
 // The square of the window that shows this much of the chart round a place.
 fn box_around(lens: Lens, at: Vec2, radius: F32) -> BoundingBox {
   (corner, side) = (lens.to_window(at) - radius * lens.scale(), F64(2 * radius * lens.scale()))

@@ -42,6 +42,27 @@ fn scoop_a_little(tab: BrowserTab) {
   expect hopper(tab) != ["Hopper 0%"]
 }
 
+test "a finger waits a moment before it digs, in case it starts a pinch, and a mouse doesn't" {
+  set_time_limit(8m)
+  tab = open_phone(360, 640)
+  tab.set_frame_rate(50)
+  wait(500ms)
+  for (time, digs) in [(100ms, false), (300ms, true)] {
+    put_down(tab, 1, vec2(203, 427))
+    wait(time)
+    tab.finger_up()
+    expect tab.is_enabled("Undo") == digs and (hopper(tab) != ["Hopper 0%"]) == digs
+  }
+
+  tab.tap("Undo")
+  expect hopper(tab) == ["Hopper 0%"]
+  tab.point_at(css("canvas"), 203.0, 427.0)
+  tab.pointer_down()
+  wait(100ms)
+  tab.pointer_up()
+  expect tab.is_enabled("Undo") and hopper(tab) != ["Hopper 0%"]
+}
+
 test "a pinch with a finger on a label zooms the chart, and neither dredges nor opens a survey" {
   set_time_limit(8m)
   (tab, water, label) = (open_phone(360, 640), vec2(190, 277), vec2(270, 277))

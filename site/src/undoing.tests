@@ -163,6 +163,22 @@ test "what the currents have moved stays moved, and the clock isn't turned back"
   expect places_of_ships(world) == places_of_ships(before)
 }
 
+test "a ship that an undo bars again starts her two tides afresh" {
+  set_time_limit(2m)
+  (is_undone, gives_up_at) = each((false, 733), (true, 1320))
+  var world = World()
+  run_until(edit world, 600)
+  if is_undone {
+    work_at(edit world, :scoop, bar, 1.0)
+    world.undo()
+  }
+
+  run_until(edit world, gives_up_at - 1)
+  expect ship_named(world, "Fair Isle").stage == :anchored
+  run_until(edit world, gives_up_at)
+  expect ship_named(world, "Fair Isle").stage == :giving_up
+}
+
 // ## Refusals
 
 test "a cut isn't filled in ahead of the ship that has sailed for it, until she has passed" {

@@ -108,6 +108,38 @@ test "once six bars are dredged, the Sanderling isn't barred by the ships that s
   expect has_an_arc_and_no_target(ship) and ship.passage?.gives_way == true
 }
 
+fn tons_at_each_port(world: World) -> List<Int> {
+  Port.all.map(port => world.traffic.trade(port).tons)
+}
+
+test "left alone for 20 tides, each port lands these tons" {
+  set_time_limit(5m)
+  var world = World()
+  run_until(edit world, 7440)
+  expect tons_at_each_port(world) == [30_400, 22_000, 57_200, 8700, 7300]
+}
+
+test "two cuts, an island, an order and an undo bring deeper ships to Highwick and Eelfleet" {
+  set_time_limit(5m)
+  var world = World()
+  work_at(edit world, :scoop, vec2(142.5, 26.5), 1.0)
+  work_at(edit world, :scoop, vec2(145.5, 26.5), 0.5)
+  work_at(edit world, :dump, vec2(22.5, 85.5), 3.0)
+  work_at(edit world, :scoop, vec2(135.5, 89.5), 1.0)
+  world.open_survey(:eelfleet)
+  world.choose_row(:freighter)
+  world.send_for_one()
+  run_until(edit world, 600)
+  work_at(edit world, :scoop, vec2(54, 64), 1.0)
+  run_until(edit world, 700)
+  world.undo()
+
+  run_until(edit world, 3840)
+  expect tons_at_each_port(world) == [14_900, 27_300, 29_700, 8600, 4400]
+  expect world.traffic.trade(:highwick).deepest == :boxship
+  expect world.traffic.trade(:eelfleet).deepest == :freighter
+}
+
 test "at tick 2,700 there's only one Whimbrel" {
   set_time_limit(3m)
   var world = World()

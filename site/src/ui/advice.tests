@@ -1,4 +1,5 @@
 import shading { vec2 }
+import ../chart/places
 import ../playing { run_until, ship_named, work_at }
 
 test "a ship that's barred in its berth is named before one at anchor" {
@@ -18,4 +19,18 @@ test "a ship that's barred in its berth is named before one at anchor" {
     and ship_named(world, "Fair Isle").is_barred()
   expect advice(world).text
     == "The Kittiwake can't leave Highwick. Drag over a red target to dredge a way."
+}
+
+test "a heap stops three meters above the sea, and a field has no room for sand" {
+  var world = World()
+  heap = places.cell_under(vec2(54.5, 44.5)) else panic("it's on the chart")
+  expect world.harbor.bed.height(heap) == -35
+  work_at(edit world, :scoop, vec2(54, 64), 3.0)
+  work_at(edit world, :dump, vec2(54.5, 44.5), 1.0)
+  expect world.harbor.bed.height(heap) == 300
+  expect advice(world).text == "Dump well away from your cut, or the sand will creep back."
+
+  load = world.harbor.bed.hopper
+  work_at(edit world, :dump, vec2(180.5, 100.5), 1.0)
+  expect world.harbor.bed.hopper == load and advice(world).text == "There's no room for sand there."
 }

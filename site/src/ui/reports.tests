@@ -22,6 +22,30 @@ fn shown_for(world: World, name: Str) -> (Vec2?, Text) {
   (target_of(ship).map(places.center), status(world, ship))
 }
 
+test "the Juniper's card follows her in from the sea, up to Eelfleet and out again" {
+  set_time_limit(2m)
+  var world = World()
+  cards = [
+    (351, "Coming in to anchor, for Eelfleet."),
+    (429, "For Eelfleet. Waiting for a pilot."),
+    (564, "Due at Eelfleet in 12 h 30 min."),
+    (941, "Landing 100 tons at Eelfleet."),
+    (1111, "Ready for sea. Waiting for a pilot."),
+    (1160, "Bound for the sea."),
+  ]
+
+  for (tick, card) in cards {
+    run_until(edit world, tick)
+    juniper = ship_named(world, "Juniper")
+    expect juniper.kind == :barge and status(world, juniper) == card
+  }
+
+  run_until(edit world, 1556)
+  expect ship_named(world, "Juniper").stage == :outbound
+  run_until(edit world, 1557)
+  expect not world.traffic.voyages.any(ship => ship.name == "Juniper")
+}
+
 test "the Fair Isle's bar comes before the sand in her berth" {
   var world = World()
   before = shown_for(world, "Fair Isle")
