@@ -2,7 +2,7 @@ import math { tau }
 import shading { Vec2, direction, vec2 }
 import test_tabs { BrowserTab, becomes_true, css, open_blank_tab, open_tab, wait }
 import ./chart/places
-import ./looking {
+import ./helpers/looking {
   brightness, color, color_of_place, draw, hold, is_grass, is_open_water, is_red, is_sand, is_water,
   open_estuary, open_in, point, twin_after,
 }

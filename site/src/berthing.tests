@@ -5,7 +5,7 @@ import ./chart/places
 import ./chart/ports { Port }
 import ./draw/dials
 import ./pilot/passage { Passage }
-import ./playing { pilots_way, run_until, ship_named, work_at }
+import ./helpers/playing { pilots_way, run_until, ship_named, work_at }
 import ./rules/grid { Cell }
 import ./rules/tide { period }
 import ./shipping/voyage { Voyage }

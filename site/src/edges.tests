@@ -1,7 +1,7 @@
 // A window that isn't the chart's shape shows sea and land beyond the chart.
 import shading { Vec2, vec2 }
 import test_tabs { BrowserTab, TestColor, css, open_blank_tab, wait }
-import ./looking { draw, is_open_water, is_sand, lens_for, open_in }
+import ./helpers/looking { draw, is_open_water, is_sand, lens_for, open_in }
 import ./lens { Lens }
 
 with test_tabs

@@ -2,7 +2,7 @@
 import random
 import shading { Vec2, vec2 }
 import ./chart/ports { Port }
-import ./playing { run_until, ship_named, work_at }
+import ./helpers/playing { run_until, ship_named, work_at }
 import ./shipping/kinds { Kind }
 import ./shipping/voyage { Voyage }
 import ./ui/reports

@@ -6,11 +6,11 @@ import ./chart/ports { Port }
 import ./draw/courses
 import ./draw/dials
 import ./lens { Lens }
-import ./looking {
+import ./helpers/looking {
   choose_row, draw, is_outlined, is_red, open_survey, is_sand, is_water, lens_for, open_in,
   open_phone, twin_after,
 }
-import ./playing { ship_named }
+import ./helpers/playing { ship_named }
 import ./shipping/kinds { Kind }
 import ./shipping/voyage { Voyage }
 import ./world { World }

@@ -1,7 +1,7 @@
 // Two fingers on a phone, wherever they land. Places are in pixels.
 import shading { Vec2, vec2 }
 import test_tabs { BrowserTab, becomes_true, css, wait }
-import ./looking { lens_for, open_phone, open_survey }
+import ./helpers/looking { lens_for, open_phone, open_survey }
 
 with test_tabs
 

@@ -1,5 +1,5 @@
 import test_tabs { BrowserTab, css, wait }
-import ./looking { color, draw, hold, is_sand, is_water, open_estuary, point }
+import ./helpers/looking { color, draw, hold, is_sand, is_water, open_estuary, point }
 
 // A test's tab can click the right button, but can't hold it down. So this tests which tool it
 // takes, and the page's tests hold Shift, which does the same.

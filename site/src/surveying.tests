@@ -4,7 +4,7 @@ import shading { Vec2, vec2 }
 import ./chart/places
 import ./chart/ports { Port }
 import ./pilot/passage
-import ./playing { pilots_way, run_until, ship_named, work_at }
+import ./helpers/playing { pilots_way, run_until, ship_named, work_at }
 import ./rules/grid { Cell }
 import ./shipping/kinds { Kind }
 import ./shipping/voyage

@@ -3,7 +3,7 @@ import random
 import shading { Vec2, vec2 }
 import ./chart/places
 import ./chart/ports { Port }
-import ./playing { run_until, ship_named, work_at }
+import ./helpers/playing { run_until, ship_named, work_at }
 import ./rules/bed { hopper_capacity }
 import ./rules/grid
 import ./sand/strokes { Tool }

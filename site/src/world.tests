@@ -1,6 +1,6 @@
 import random
 import shading { Vec2, vec2 }
-import ./playing { drag, run_until, ship_named, work_at }
+import ./helpers/playing { drag, run_until, ship_named, work_at }
 import ./rules/tide { period }
 import ./shipping/voyage { Voyage }
 

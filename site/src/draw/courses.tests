@@ -1,7 +1,7 @@
 import shading { vec2 }
 import test_tabs { BrowserTab, wait }
 import ../chart/ports { Port }
-import ../looking {
+import ../helpers/looking {
   brightness, choose_row, color, color_of_place, draw, hold, is_marked, is_open_water, is_outlined,
   is_red, is_water, open_estuary, open_survey, twin_after,
 }

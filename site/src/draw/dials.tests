@@ -1,7 +1,7 @@
 import math { tau }
 import shading { fract, vec2 }
 import ../pilot/schedule { Company }
-import ../playing { drag, run_until }
+import ../helpers/playing { drag, run_until }
 import ../rules/harbor { Harbor }
 import ../rules/plan { Plan }
 import ../rules/ship { Ship }

@@ -1,7 +1,7 @@
-import ./passage { eastward_passage, harbor_with_bars }
+import ../helpers/seas { eastward_passage, sea_with_bars }
 
 test "a ship pauses clear of the fairway, and still keeps its time over the next bar" {
-  harbor = harbor_with_bars([(40, 500), (80, 500)])
+  harbor = sea_with_bars([(40, 500), (80, 500)])
   var chosen =
     schedule.leaving_now(eastward_passage(harbor), 300, Company {}) else panic("it can't leave")
   pull_aside(edit chosen, 600, harbor, Company {})

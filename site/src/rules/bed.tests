@@ -1,13 +1,7 @@
-// A level bed, with ten meters of sand whose top is at this height.
-pub fn level_bed(height: Int) -> Bed {
-  Bed(
-    List.filled(grid.cell_count, Floor(height - 1000)),
-    List.filled(grid.cell_count, Grains(1000)),
-  )
-}
+import ../helpers/seas { Ground, sea_with }
 
 test "scooped sand waits in the hopper until it's dumped" {
-  var bed = level_bed(-500)
+  var bed = sea_with(_ => Ground { depth: 500 }).bed
   expect bed.scoop(7, 120) == 120
   expect bed.height(7) == -620 and bed.hopper == 120
 
@@ -16,13 +10,13 @@ test "scooped sand waits in the hopper until it's dumped" {
 }
 
 test "a scoop stops at the rock" {
-  var bed = level_bed(-500)
+  var bed = sea_with(_ => Ground { depth: 500 }).bed
   expect bed.scoop(7, 5000) == 1000
   expect bed.scoop(7, 1) == 0 and bed.height(7) == -1500
 }
 
 test "a scoop stops when the hopper is full" {
-  var bed = level_bed(-500)
+  var bed = sea_with(_ => Ground { depth: 500 }).bed
   for cell in 0..100 { _ = bed.scoop(cell, 900) }
   expect bed.hopper == hopper_capacity and bed.height(99) == -500
 }

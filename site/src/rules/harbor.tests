@@ -1,10 +1,10 @@
+import ../helpers/seas { eastward_tide }
 import ./ship { bed_with_a_bar, plan_of }
-import ./tide { eastward }
 
 // Ship 1 draws six meters. It waits in cell 9, and crosses the bar in cell 10 at high water, with a
 // meter to spare.
 fn harbor_with_a_crossing() -> Harbor {
-  var harbor = Harbor(bed_with_a_bar(), eastward())
+  var harbor = Harbor(bed_with_a_bar(), eastward_tide(1))
   _ = harbor.scoop(5001, 1000)
   expect harbor.admit(1, Ship { draft: 600, plan: plan_of(9, [9, 10, 11]) })
   harbor

@@ -1,10 +1,9 @@
-import ./bed { level_bed }
+import ../helpers/seas { Ground, eastward_tide, sea_with }
 import ./grid { Cell }
-import ./tide { eastward }
 
 // The top row is ten meters deep, but for a bar five meters deep in cell 10.
 pub fn bed_with_a_bar() -> Bed {
-  var bed = level_bed(-1000)
+  var bed = sea_with(_ => Ground { depth: 1000 }).bed
   _ = bed.scoop(5000, 500)
   bed.dump(10, 500)
   bed
@@ -15,7 +14,7 @@ pub fn plan_of(start: Int, cells: [Int]) -> Plan {
 }
 
 fn floats(draft: Draft, plan: Plan) -> Bool {
-  Ship { draft, plan }.has_enough_water(bed_with_a_bar(), eastward(), 0)
+  Ship { draft, plan }.has_enough_water(bed_with_a_bar(), eastward_tide(1), 0)
 }
 
 test "a ship crosses a bar at high water, and not at low water" {

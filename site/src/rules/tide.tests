@@ -1,17 +1,14 @@
-// A tide that takes one tick to cross each column.
-pub fn eastward() -> Tide {
-  Tide { lags: List.filled_by(grid.cell_count, cell => Lag(cell % grid.width)) }
-}
+import ../helpers/seas { eastward_tide }
 
 test "high water comes later inland, and low water half a tide after it" {
-  tide = eastward()
+  tide = eastward_tide(1)
   expect tide.level(0, 0) == 200 and tide.level(90, 0) == 0
   expect tide.level(90, 90) == 200 and tide.level(90, 270) == -200
   expect tide.level(90, 150) == 100
 }
 
 test "each tide is like the last" (cell: Cell, tick: u16) {
-  tide = eastward()
+  tide = eastward_tide(1)
   expect tide.level(cell, Int(tick) + period) == tide.level(cell, tick)
 }
 

@@ -1,5 +1,5 @@
 import shading { Vec2, vec2 }
-import ../pilot/passage { harbor_with_bars }
+import ../helpers/seas { sea_with_bars }
 import ../rules/plan { Plan }
 import ../rules/ship { Ship }
 import ./strokes
@@ -8,7 +8,7 @@ const middle = 50 * grid.width + 50
 
 // Digs a hollow in the middle of a level sea, dumps the sand, and lets the currents work on it.
 fn after_dumping(at: Vec2, ship: Ship?) -> Harbor {
-  var harbor = harbor_with_bars([])
+  var harbor = sea_with_bars([])
   currents = Currents(harbor)
   for _ in 0..80 { _ = strokes.stroke(edit harbor, :scoop, vec2(50.5, 50.5)) }
   for _ in 0..80 { _ = strokes.stroke(edit harbor, :dump, at) }
@@ -35,6 +35,6 @@ test "the currents don't silt up a ship's water" {
 }
 
 test "an estuary that nobody has touched stays as it is" {
-  var harbor = harbor_with_bars([(40, 300)])
+  var harbor = sea_with_bars([(40, 300)])
   expect not Currents(harbor).sweep(edit harbor)
 }

@@ -1,6 +1,6 @@
 import shading { vec2 }
 import ../chart/estuary
-import ../pilot/passage { harbor_with_bars }
+import ../helpers/seas { sea_with_bars }
 import ../rules/plan { Plan }
 import ../rules/ship { Ship }
 
@@ -35,7 +35,7 @@ test "dry land can be neither dug nor dumped on, and nor can what's off the char
 }
 
 test "a heap stops rising, all of it, when it comes to a ship's keel" {
-  var harbor = harbor_with_bars([])
+  var harbor = sea_with_bars([])
   for x in 0..12 { _ = work(edit harbor, :scoop, vec2(F32(x) * 10 + 5, 90)) }
   expect harbor.admit(4, Ship { draft: 700, plan: Plan.resting(50 * grid.width + 50) })
 
@@ -45,7 +45,7 @@ test "a heap stops rising, all of it, when it comes to a ship's keel" {
 
 test "a stroke is refused whole for a ship near its rim, and not for one that's just outside it" {
   (row, outcome) = each((53, Outcome.would_ground(4)), (55, Outcome.moved_sand))
-  var harbor = harbor_with_bars([])
+  var harbor = sea_with_bars([])
   _ = work(edit harbor, :scoop, vec2(5, 90))
   expect harbor.admit(4, Ship { draft: 800, plan: Plan.resting(Cell(row * grid.width + 50)) })
 

@@ -1,7 +1,6 @@
 import ../chart/estuary
 import ../chart/places
-import ../pilot/passage { harbor_with_bars }
-import ../rules/bed { Bed, Grains }
+import ../helpers/seas { heaped, sea_with_bars }
 import ../rules/tide { period }
 
 fn run(edit traffic: Traffic, edit harbor: Harbor, ticks: Int, watch: fn(Traffic, Harbor)) {
@@ -75,7 +74,7 @@ test "a ship that's too deep for its port never sets out for it, and in the end 
 // A coaster that has been barred since tick 0 by a wall across the sea, one tick before it gives
 // up.
 fn behind_a_wall() -> (Traffic, Harbor) {
-  var harbor = harbor_with_bars([(40, 100)])
+  var harbor = sea_with_bars([(40, 100)])
   own = Voyage {
     id: 99,
     name: "Walled In",
@@ -196,23 +195,23 @@ type Spoil = island | shoal | wall | sill
 
 // The harbor, with the same ships and time, and with sand heaped on or round these cells.
 fn spoiled(harbor: Harbor, spoils: [(Cell, Spoil)], kind: Kind) -> Harbor? {
-  var sand = harbor.bed.sand.map(grains => Grains(grains))
+  var heights = List<(Cell, Int)>()
   for (anchorage, spoil) in spoils {
     middle = places.center(anchorage)
     height = if spoil is :island | :wall { 300 } else { -Int(kind.laden) }
     for cell in places.cells_around(middle, 3.5) {
       if spoil is :wall | :sill and (places.center(cell) - middle).length() < 1.5 { continue }
-      sand[cell] = Grains(max(sand[cell], height - harbor.bed.floor[cell]))
+      heights.push((cell, height))
     }
   }
 
-  var heaped = Harbor(Bed(harbor.bed.floor, sand), harbor.tide)
-  for _ in 0..harbor.now { heaped.tick() }
+  var after = Harbor(heaped(harbor.bed, heights), harbor.tide)
+  for _ in 0..harbor.now { after.tick() }
   for id, ship in harbor.fleet {
-    if not heaped.admit(id, ship) { return none }
+    if not after.admit(id, ship) { return none }
   }
 
-  heaped
+  after
 }
 
 // The ship that the call at this tick brings.
@@ -263,8 +262,8 @@ test "among other ships, a call still brings one if there's sand where she'd hav
     harbor.tick()
     if harbor.now % ticks_between_calls == 0 and newcomer(traffic, harbor) is some(ship) {
       spoil = Spoil.all[tried % Spoil.all.size]
-      if spoiled(harbor, [(ship.anchorage, spoil)], ship.kind) is some(heaped) {
-        expect newcomer(traffic, heaped)?.kind == ship.kind
+      if spoiled(harbor, [(ship.anchorage, spoil)], ship.kind) is some(with_sand) {
+        expect newcomer(traffic, with_sand)?.kind == ship.kind
         tried += 1
       }
     }

@@ -1,9 +1,8 @@
-import ../pilot/passage { eastward_passage, harbor_with_bars }
-import ../rules/bed { Floor, Grains }
-import ../rules/tide { Lag }
+import ../helpers/seas { Ground, eastward_passage, sea_with, sea_with_bars }
+import ../rules/bed { Grains }
 
 fn digging_for(bars: [(Int, Int)]) -> List<(Cell, Int)> {
-  harbor = harbor_with_bars(bars)
+  harbor = sea_with_bars(bars)
   along(eastward_passage(harbor), harbor.bed, harbor.tide, 600).marks.into_list()
 }
 
@@ -20,16 +19,10 @@ test "a berth is cut to its ship's draft at low water" {
   expect digging_for([(150, 799)]) == [(150, 1)] and digging_for([(150, 300)]) == [(150, 500)]
 }
 
-// The sea is ten meters deep but for these cells at the start of the top row, each of which has a
-// depth and that much sand. The tide takes `slowness` ticks to cross a cell.
-fn sea_with(cells: [(Int, Int)], slowness: Int) -> (Bed, Tide) {
-  grounds = List.filled_by(grid.cell_count, cell => cells.get(cell) else (1000, 1000))
-  bed = Bed(
-    grounds.map(((depth, sand)) => Floor(-depth - sand)),
-    grounds.map(((_, sand)) => Grains(sand)),
-  )
-
-  (bed, Tide { lags: List.filled_by(grid.cell_count, cell => Lag(cell * slowness % period)) })
+// The sea is ten meters deep but for these cells, at the start of the top row.
+fn sea_starting(cells: [Ground], slowness: Int) -> (Bed, Tide) {
+  harbor = sea_with(cell => cells.get(cell) else Ground { depth: 1000 }, slowness: slowness)
+  (harbor.bed, harbor.tide)
 }
 
 // Along the top row, with two ticks in each cell.
@@ -37,18 +30,18 @@ fn steps_over(cells: Int) -> List<Cell> { List.filled_by(cells * 2, step => Cell
 
 test "a mark stops at the rock, which is said only if that cuts it short" {
   (sand, marks, meets_rock) = each((39, [39], false), (38, [38], true), (1, [1], true))
-  (bed, tide) = sea_with([(1000, 0), (420, sand)], 0)
+  (bed, tide) = sea_starting([Ground { depth: 1000, sand: 0 }, Ground { depth: 420, sand }], 0)
   digging = along(passage.survey(bed, tide, 600, steps_over(9)), bed, tide, 600)
   expect digging.marks.values() == marks and digging.meets_rock == meets_rock
 }
 
 test "bare rock has no mark" {
-  (bed, tide) = sea_with([(1000, 0), (420, 0)], 0)
+  (bed, tide) = sea_starting([1000, 420].map(depth => Ground { depth, sand: 0 }), 0)
   expect along(passage.survey(bed, tide, 600, steps_over(9)), bed, tide, 600)
     == Digging { marks: Map(), meets_rock: true }
 }
 
-// ## A slow model, from the ticket's words
+// ## A slow model, from README.md's words
 
 // What must go for the shoal to be crossable on each of 90 ticks from this one.
 fn must_go(
@@ -109,10 +102,10 @@ test "any route has the model's marks, and three hours once they're dug, unless 
 ) {
   set_time_limit(3m)
   cells = stretches.flat_map(one => {
-    List.filled(one.cells, (one.depth, if one.is_rocky { 150 } else { 1000 }))
+    List.filled(one.cells, Ground { depth: one.depth, sand: if one.is_rocky { 150 } else { 1000 } })
   })
 
-  (bed, tide) = sea_with(cells, slowness % 16)
+  (bed, tide) = sea_starting(cells, slowness % 16)
   way = passage.survey(bed, tide, 600, steps_over(cells.size))
   digging = along(way, bed, tide, 600)
   expect digging == modeled(way, bed, tide, 600)

@@ -1,6 +1,6 @@
 import shading { vec2 }
 import ../chart/places
-import ../playing { run_until, ship_named, work_at }
+import ../helpers/playing { run_until, ship_named, work_at }
 
 test "a ship that's barred in its berth is named before one at anchor" {
   set_time_limit(2m)

@@ -1,6 +1,8 @@
 import shading { vec2 }
 import test_tabs { BoundingBox, BrowserTab, css, wait }
-import ../looking { color, draw, hold, is_red, is_sand, is_water, open_estuary, open_survey, point }
+import ../helpers/looking {
+  color, draw, hold, is_red, is_sand, is_water, open_estuary, open_survey, point,
+}
 
 with test_tabs
 

@@ -1,5 +1,5 @@
 import test_tabs { css, open_blank_tab }
-import ../looking { open_in }
+import ../helpers/looking { open_in }
 
 test "the help explains surveys and Undo, and speaks of touches just on a touch screen"
     with test_tabs {

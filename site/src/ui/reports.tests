@@ -4,12 +4,9 @@ import shading { Vec2, direction, vec2 }
 import ../chart/places
 import ../draw/courses
 import ../draw/scene { Scene }
-import ../pilot/passage
-import ../pilot/route
-import ../playing { run_until, ship_named, work_at }
-import ../rules/bed { Bed, Floor, Grains }
+import ../helpers/seas { Ground, passage_between, sea_with }
+import ../helpers/playing { run_until, ship_named, work_at }
 import ../rules/grid { Cell }
-import ../rules/tide { Lag, Tide }
 import ../shipping/kinds { Kind }
 import ../shipping/trade { Trade }
 import ../shipping/voyage { Stage }
@@ -113,11 +110,8 @@ test "whatever ships call at a port, each change in its name is put down to the 
 }
 
 // Each column has this much water at high tide, which moves east by a cell each tick.
-fn sea_with(depth_in: fn(Int) -> Int) -> Harbor {
-  columns = List.filled_by(grid.width, x => Grains(2000 + tide.high_water - depth_in(x)))
-  sand = List.filled_by(grid.cell_count, cell => columns[cell % grid.width])
-  lags = List.filled_by(grid.cell_count, cell => Lag(cell % grid.width))
-  Harbor(Bed(List.filled(grid.cell_count, Floor(-2000)), sand), Tide { lags })
+fn sea_at_high_water(depth_in: fn(Int) -> Int) -> Harbor {
+  sea_with(cell => Ground { depth: depth_in(cell % grid.width) - tide.high_water }, slowness: 1)
 }
 
 // A ship that draws 7.2 m, with its berth in the top row, where a cell's number is its column.
@@ -131,7 +125,7 @@ fn eastbound(harbor: Harbor) -> Voyage {
     anchorage: 0,
     stage: :anchored,
     stage_since: 0,
-    passage: passage.survey(harbor.bed, harbor.tide, 720, route.find(harbor.bed, 720, 0, 150)),
+    passage: passage_between(harbor, 720, 0, 150),
   }
 }
 
@@ -140,14 +134,14 @@ test "a long shoal that's deep enough isn't called a bar, and one that's a centi
     (730, "No tide lasts long enough to cross the marked shoal."),
     (719, "No tide will do: the marked bar has 7.1 m at the most."),
   )
-  harbor = sea_with(x => if 40 <= x < 100 { depth } else { 1500 })
+  harbor = sea_at_high_water(x => if 40 <= x < 100 { depth } else { 1500 })
   ship = eastbound(harbor)
   expect target_of(ship) is some(40..=99) and why_barred(harbor, ship) == reason
 }
 
 test "a ship that's leaving isn't told to blame its berth for a shallow edge of the sea" {
-  harbor = sea_with(x => if x == 0 { 859 } else { 1500 })
-  way_out = passage.survey(harbor.bed, harbor.tide, 520, route.find(harbor.bed, 520, 150, 0))
+  harbor = sea_at_high_water(x => if x == 0 { 859 } else { 1500 })
+  way_out = passage_between(harbor, 520, 150, 0)
   ship = Voyage { ..eastbound(harbor), stage: :moored, passage: way_out }
   expect target_of(ship) == 0
   expect why_barred(harbor, ship) == "The sea's edge is too shallow: it has 4.5 m at low water."
@@ -211,7 +205,7 @@ test "a ship is barred for the first reason that applies, and its target is at t
   }
 
   depths[150] = berth_depth
-  harbor = sea_with(x => depths[x])
+  harbor = sea_at_high_water(x => depths[x])
   var reasons = List<(Cell, Text)>()
   for cell in crossings.map(crossing => crossing.0) + [Cell(150)] {
     if most_water(harbor, cell) < 720 { reasons.push((cell, bar_report(harbor, cell))) }

@@ -1,6 +1,6 @@
 import shading { vec2 }
 import test_tabs { BrowserTab, css, wait }
-import ../looking { choose_row, hold, open_estuary, open_survey, point }
+import ../helpers/looking { choose_row, hold, open_estuary, open_survey, point }
 import ../world { World }
 
 with test_tabs

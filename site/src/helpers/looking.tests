@@ -2,10 +2,10 @@
 import math { tau }
 import shading { Vec2, direction, vec2 }
 import test_tabs { BrowserTab, TestColor, css, open_blank_tab, wait }
-import ./chart/ports { Port }
-import ./lens { Lens }
-import ./shipping/kinds { Kind }
-import ./world { World }
+import ../chart/ports { Port }
+import ../lens { Lens }
+import ../shipping/kinds { Kind }
+import ../world { World }
 
 // At this size a cell is five pixels wide.
 const pixels_per_cell = 5.0

@@ -1,12 +1,12 @@
 // Helpers for the tests that play a game without the page.
 import shading { Vec2 }
-import ./pilot/passage { Passage }
-import ./pilot/route
-import ./rules/grid { Cell }
-import ./rules/ship { Draft }
-import ./sand/strokes { Tool }
-import ./shipping/voyage { Voyage }
-import ./world { World, ticks_per_second }
+import ../pilot/passage { Passage }
+import ../rules/grid { Cell }
+import ../rules/ship { Draft }
+import ../sand/strokes { Tool }
+import ../shipping/voyage { Voyage }
+import ../world { World, ticks_per_second }
+import ./seas { route_between }
 
 // The tide stands still meanwhile.
 pub fn drag(edit world: World, tool: Tool, from: Vec2, to: Vec2) {
@@ -38,7 +38,7 @@ pub fn ship_named(world: World, name: Str) -> Voyage {
 // A slow model of the pilot's choice in an empty estuary.
 pub fn pilots_way(world: World, draft: Draft, from: Cell, to: Cell) -> Passage {
   (bed, tide) = (world.harbor.bed, world.harbor.tide)
-  new_way = passage.survey(bed, tide, draft, route.find(bed, draft, from, to))
-  old_way = passage.survey(bed, tide, draft, route.find(bed.at_opening(), draft, from, to))
+  new_way = passage.survey(bed, tide, draft, route_between(bed, draft, from, to))
+  old_way = passage.survey(bed, tide, draft, route_between(bed.at_opening(), draft, from, to))
   if old_way.window() > new_way.window() { old_way } else { new_way }
 }
