@@ -6,6 +6,7 @@ import ./helpers/looking {
   brightness, color, color_of_place, draw, hold, is_grass, is_open_water, is_red, is_sand, is_water,
   open_estuary, open_in, point, twin_after,
 }
+import ./helpers/playing { cell_at, place_of, ship_named, target_of }
 import ./rules/plan { Plan }
 import ./shipping/motion
 import ./shipping/voyage { Voyage }
@@ -107,7 +108,7 @@ test "a dial is colored at just the times when its ship can leave, and a bar in 
 
   expect open >= 5 and shut >= 10
 
-  obstacles = twin.traffic.voyages.filter_map(voyage => voyage.passage?.obstacle?.cell)
+  obstacles = twin.traffic.voyages.filter_map(target_of)
   expect obstacles.size >= 1 and is_red(color_of_place(tab, places.center(obstacles[0])))
 }
 
@@ -117,15 +118,15 @@ test "a dial is dashed for passages with a pause, and a ship in a pool has one f
   tab.press("p")
   draw(tab)
   twin = twin_after(0.5)
-  waiting = twin.traffic.find(8) else panic("the second container ship is in the first fleet")
+  waiting = ship_named(twin, "Dunlin")
   ticks = List
     .filled_by(80, k => 280 + k)
     .filter(tick => waiting.passage?.departure_at(tick) is some(:with_a_pause))
   lit = ticks.count(tick => color_of_place(tab, on_dial(twin, waiting, tick)).r > 140)
   expect ticks.size >= 40 and ticks.size * 3 < lit * 10 < ticks.size * 9
 
-  pausing = twin.traffic.voyages[0]
-  pause = pausing.pause_at(twin.harbor.now) else panic("the first container ship is in a pool")
+  pausing = ship_named(twin, "Avocet")
+  pause = pausing.pause_at(twin.harbor.now) else panic("she's in a pool")
   expect color_of_place(tab, on_dial(twin, pausing, pause.to + 15)).r > 160
   expect color_of_place(tab, on_dial(twin, pausing, pause.to - 30)).r < 140
 }
@@ -179,8 +180,8 @@ test "a dump on a ship's course is refused by name, and the sand stays in the ho
   expect advice(tab) == "The hopper is full. Hold down somewhere else to dump it."
   expect tab.is_visible("Hopper 100%") and tab.attribute("Dump", "aria-pressed") == "true"
 
-  // The first ship is a container ship, which will have little to spare on the last bar.
-  course = twin.traffic.voyages[0].plan(twin.harbor).track
+  // The Avocet is a container ship, and will have little to spare on the last bar.
+  course = ship_named(twin, "Avocet").plan(twin.harbor).track
   bar = places.center(
     course.first_where(cell => places.center(cell).x > 148) else panic("it stops short")
   )
@@ -239,13 +240,13 @@ test "each port is labeled, and pointing at a ship shows its card and its route"
   ]
 
   twin = twin_after(0.5)
-  too_deep = twin.traffic.find(12) else panic("it's in the first fleet")
+  too_deep = ship_named(twin, "Fair Isle")
   route = Plan.along(0, too_deep.passage?.steps else []) else panic("it has a route")
   on_route = motion.place_at(route, 40.0)
   draw(tab)
   expect is_water(color_of_place(tab, on_route)) and color_of_place(tab, on_route).r < 110
 
-  point(tab, twin.pose(12).at)
+  point(tab, place_of(twin, "Fair Isle"))
   draw(tab)
   expect tab.texts(css(".ship-card h2")) == ["Fair Isle"]
   expect tab.texts(css(".ship-card p")) == [
@@ -270,7 +271,7 @@ test "sand in all four berths puts a target on one, which the ship's card and th
   tab = open_estuary()
   tab.press("p")
   for x in [102.5, 98.5, 94.5, 90.5] { move_a_load(tab, vec2(54, 64), vec2(F32(x), 16.5), 750ms) }
-  point(tab, twin_after(0.5).pose(1).at)
+  point(tab, place_of(twin_after(0.5), "Halcyon"))
   draw(tab)
   expect tab.texts(css(".ship-card h2")) == ["Halcyon"]
   expect tab.texts(css(".ship-card p"))[1]
@@ -313,13 +314,7 @@ test "the line of deep enough water is at a ship's draft, and farther out for a 
   deep = line_in(across_the_pool(tab), plain)
   harbor = twin_after(0.5).harbor
   on_line = vec2(72, 43 + F32(deep) * 0.2)
-  depths = [-0.7, 0.7].map(side => {
-    harbor.depth(
-      places.cell_under(on_line + vec2(0, F32(side))) else panic("it's on the chart"),
-      harbor.now,
-    )
-  })
-
+  depths = [-0.7, 0.7].map(side => harbor.depth(cell_at(on_line + vec2(0, F32(side))), harbor.now))
   expect depths[0] < 720 < depths[1]
 
   tab.click("Water for a sailing barge")
@@ -379,7 +374,7 @@ test "when a ship gives up in a ring of sand, the news names her kind and not th
   set_time_limit(32m)
   tab = open_estuary()
   tab.press("p")
-  anchorage = twin_after(0.5).pose(5).at
+  anchorage = place_of(twin_after(0.5), "Jack Snipe")
   for load in 0..12 {
     bank = vec2(F32(48 + load), F32(12 + load % 3 * 4))
     move_a_load(tab, bank, anchorage + direction(F32(load) * tau / 6) * 4, 3s)

@@ -4,8 +4,8 @@ import shading { Vec2, vec2 }
 import ./chart/places
 import ./chart/ports { Port }
 import ./draw/dials
+import ./helpers/playing { card_of, cell_at, pilots_way, run_until, ship_named, target_of, work_at }
 import ./pilot/passage { Passage }
-import ./helpers/playing { pilots_way, run_until, ship_named, work_at }
 import ./rules/grid { Cell }
 import ./rules/tide { period }
 import ./shipping/voyage { Voyage }
@@ -13,11 +13,6 @@ import ./ui/reports
 import ./world { World }
 
 fn berth_of(world: World, name: Str) -> Vec2 { places.center(ship_named(world, name).berth) }
-fn card_of(world: World, name: Str) -> Text { reports.status(world, ship_named(world, name)) }
-
-fn target_of(world: World, name: Str) -> Vec2? {
-  places.center(try ship_named(world, name).passage?.obstacle?.cell)
-}
 
 // The last mark of a dial is its bead.
 fn is_dim(world: World, ship: Voyage) -> Bool {
@@ -35,7 +30,7 @@ test "the Undine takes the berth that the Fair Isle can't get to" {
   expect berth_of(world, "Undine") == vec2(164.5, 23.5)
   expect not is_dim(world, ship_named(world, "Undine"))
   expect card_of(world, "Undine").starts_with("Due at Highwick in ")
-  expect target_of(world, "Fair Isle") == vec2(142.5, 26.5)
+  expect target_of(ship_named(world, "Fair Isle")) == cell_at(vec2(142.5, 26.5))
   expect card_of(world, "Fair Isle")
     == "For Highwick. No tide will do: the marked bar has 6.5 m at the most."
 }
@@ -44,9 +39,10 @@ test "with sand in her berth the Dunlin takes the Ursa's, since she was called i
   var world = World()
   silt(edit world, vec2(173.5, 58.5), 0.5)
   expect berth_of(world, "Jack Snipe") == vec2(173.5, 54.5)
-  expect berth_of(world, "Dunlin") == vec2(173.5, 62.5) and target_of(world, "Dunlin") is none
+  expect berth_of(world, "Dunlin") == vec2(173.5, 62.5)
+    and target_of(ship_named(world, "Dunlin")) is none
   expect card_of(world, "Dunlin") == "For Kingsreach. The tide serves in 50 min."
-  expect target_of(world, "Ursa") is none and is_dim(world, ship_named(world, "Ursa"))
+  expect target_of(ship_named(world, "Ursa")) is none and is_dim(world, ship_named(world, "Ursa"))
   expect card_of(world, "Ursa") == "For Kingsreach. Waiting for a berth."
 }
 
@@ -74,15 +70,16 @@ test "Marram's ships are barred once all four berths are silted, and queue when 
 
   berths = Port.marram.berths().sorted()
   expect berths.map(cell => world.harbor.bed.height(cell)) == [-714, -692, -692, -714]
-  expect target_of(world, "Halcyon") == vec2(90.5, 16.5)
+  expect target_of(ship_named(world, "Halcyon")) == cell_at(vec2(90.5, 16.5))
   expect card_of(world, "Halcyon")
     == "For Marram. Its berth is too shallow: it has 5.1 m at low water."
-  expect target_of(world, "Nautilus") is some(at) and berths.map(places.center).has(at)
+  expect target_of(ship_named(world, "Nautilus")) is some(cell) and berths.has(cell)
   expect card_of(world, "Nautilus").starts_with("For Marram. Its berth is too shallow: ")
 
   work_at(edit world, :scoop, vec2(102.5, 16.5), 0.5)
   expect world.harbor.bed.height(berths[3]) == -809
-  expect target_of(world, "Halcyon") is none and target_of(world, "Nautilus") is none
+  expect target_of(ship_named(world, "Halcyon")) is none
+    and target_of(ship_named(world, "Nautilus")) is none
   expect berth_of(world, "Halcyon") == vec2(102.5, 16.5)
   expect card_of(world, "Nautilus") == "For Marram. Waiting for a berth."
 }

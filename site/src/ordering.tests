@@ -2,17 +2,10 @@
 import random
 import shading { Vec2, vec2 }
 import ./chart/ports { Port }
-import ./helpers/playing { run_until, ship_named, work_at }
+import ./helpers/playing { row, run_until, send_for, ship_named, work_at }
 import ./shipping/kinds { Kind }
 import ./shipping/voyage { Voyage }
-import ./ui/reports
 import ./world { World }
-
-fn send_for(edit world: World, port: Port, kind: Kind) {
-  world.open_survey(port)
-  world.choose_row(kind)
-  world.send_for_one()
-}
 
 fn order_at(world: World, port: Port) -> Kind? { world.traffic.trade(port).order }
 
@@ -27,8 +20,7 @@ fn with_a_freighter_sent_for() -> World {
   var world = World()
   work_at(edit world, :scoop, vec2(135.5, 89.5), 1.0)
   send_for(edit world, :eelfleet, :barge)
-  expect world.survey.map(open => reports.opening(open.window(:freighter)))
-    == "Open 1 h 30 min a tide"
+  expect row(world, :freighter) == "Open 1 h 30 min a tide"
   send_for(edit world, :eelfleet, :freighter)
   world.close_survey()
   world

@@ -5,12 +5,12 @@ import ./chart/places
 import ./chart/ports { Port }
 import ./draw/courses
 import ./draw/dials
-import ./lens { Lens }
 import ./helpers/looking {
-  choose_row, draw, is_outlined, is_red, open_survey, is_sand, is_water, lens_for, open_in,
-  open_phone, twin_after,
+  choose_row, draw, is_outlined, is_red, is_sand, is_water, lens_for, open_in, open_phone,
+  open_survey, twin_after,
 }
-import ./helpers/playing { ship_named }
+import ./helpers/playing { place_of, ship_named }
+import ./lens { Lens }
 import ./shipping/kinds { Kind }
 import ./shipping/voyage { Voyage }
 import ./world { World }
@@ -95,8 +95,8 @@ test "a phone shows the five labels, and the Fair Isle, whose card comes up at a
   for k, label in labels { expect_in_sight(label, lens, covers_of(tab) + labels[..k]) }
 
   twin = twin_after(0.5)
-  fair_isle = twin.traffic.find(12) else panic("it's in the first fleet")
-  (at, radius) = (twin.pose(12).at, dials.radius_for(fair_isle))
+  fair_isle = ship_named(twin, "Fair Isle")
+  (at, radius) = (place_of(twin, "Fair Isle"), dials.radius_for(fair_isle))
   expect_in_sight(box_around(lens, at, radius + 0.85), lens, covers_of(tab))
 
   // The target on her dial is drawn where the lens says that it is.
@@ -219,7 +219,7 @@ test "a sideways phone shows the labels, the berths and the Godwit, and a finger
   tab.finger_down(css("canvas"), F64(bar.x), F64(bar.y))
   wait(1s)
   tab.finger_up()
-  touch(tab, lens, twin.pose(ship_named(twin, "Fair Isle").id).at)
+  touch(tab, lens, place_of(twin, "Fair Isle"))
   expect tab.texts(css(".ship-card h2")) == ["Fair Isle"] and not tab.is_visible("Hopper 0%")
   expect not tab.has_text(css(".ship-card"), "the marked bar has 6.5 m")
 }
@@ -234,7 +234,7 @@ test "on a phone that's held sideways and zoomed in, the Avocet's whole card is 
 
   var lens = lens_for(844, 340)
   lens.drag(middle, middle - vec2(0, 68), 5)
-  touch(tab, lens, twin_after(0.5).pose(0).at)
+  touch(tab, lens, place_of(twin_after(0.5), "Avocet"))
   expect tab.texts(css(".ship-card h2")) == ["Avocet"]
   expect_in_sight(tab.bounding_box(css(".ship-card")), lens, [])
 }

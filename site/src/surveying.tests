@@ -3,21 +3,16 @@ import random
 import shading { Vec2, vec2 }
 import ./chart/places
 import ./chart/ports { Port }
+import ./helpers/playing { pilots_way, row, run_until, ship_named, survey_of, to_dig, work_at }
 import ./pilot/passage
-import ./helpers/playing { pilots_way, run_until, ship_named, work_at }
 import ./rules/grid { Cell }
 import ./shipping/kinds { Kind }
 import ./shipping/voyage
 import ./survey/digging { dug_out, modeled }
 import ./survey/survey { Survey }
-import ./ui/reports
 import ./world { World }
 
-fn survey_of(world: World) -> read Survey { world.survey else panic("a survey is open") }
-
-fn row(world: World, kind: Kind) -> Text { reports.opening(survey_of(world).window(kind)) }
 fn rows(world: World) -> List<Text> { Kind.all.map(kind => row(world, kind)) }
-fn to_dig(world: World) -> Text { reports.to_dig(survey_of(world).channel.digging) }
 
 // The marked places, from the sea inward.
 fn marked(world: World) -> List<Vec2> {
@@ -220,7 +215,7 @@ test "a cut that opens a barred port is still taken" {
 data Cut { kind: Kind, along: u8, east: Int, south: Int, quarter_seconds: Int }
   where -4 <= east <= 4 and -4 <= south <= 4 and 1 <= quarter_seconds <= 6
 
-fn place_of(cut: Cut, survey: Survey) -> Vec2 {
+fn place_to_dig(cut: Cut, survey: Survey) -> Vec2 {
   way = survey.rows[Int(cut.kind)][0]
   shallows = way.crossings.flat_map(shoal => way.steps[shoal.from..shoal.to]) + [way.end()]
   places.center(shallows[shallows.size * cut.along / 256]) + vec2(F32(cut.east), F32(cut.south))
@@ -238,7 +233,12 @@ test "whatever is scooped under a still tide, no row has less time, nor any ship
   work_at(edit world, :scoop, vec2(180, 20), 0.0)
   opening = copy world
   for cut in cuts {
-    work_at(edit world, :scoop, place_of(cut, survey_of(opening)), F64(cut.quarter_seconds) / 4.0)
+    work_at(
+      edit world,
+      :scoop,
+      place_to_dig(cut, survey_of(opening)),
+      F64(cut.quarter_seconds) / 4.0,
+    )
     for kind in Kind.all {
       expect survey_of(world).window(kind) >= survey_of(opening).window(kind)
     }

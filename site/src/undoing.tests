@@ -2,14 +2,14 @@
 import random
 import shading { Vec2, vec2 }
 import ./chart/places
-import ./chart/ports { Port }
-import ./helpers/playing { run_until, ship_named, work_at }
+import ./helpers/playing {
+  cell_at, height_at, row, run_until, send_for, ship_named, survey_of, target_of, to_dig, work_at,
+}
 import ./rules/bed { hopper_capacity }
 import ./rules/grid
 import ./sand/strokes { Tool }
 import ./shipping/kinds { Kind }
 import ./ui/advice { advice }
-import ./ui/reports
 import ./world { World }
 
 const bar: Vec2 = vec2(142.5, 26.5)
@@ -17,15 +17,7 @@ const bank: Vec2 = vec2(54, 64)
 const on_the_bank: Vec2 = vec2(54.5, 64.5)
 const field: Vec2 = vec2(185, 18)
 
-fn height_at(world: World, at: Vec2) -> Int {
-  world.harbor.bed.height(places.cell_under(at) else panic("it's on the chart"))
-}
-
 fn percent_full(world: World) -> Int { (world.harbor.bed.hopper * 100).ceil_div(hopper_capacity) }
-
-fn row(world: World, kind: Kind) -> Text {
-  reports.opening(world.survey?.window(kind) else panic("a survey is open"))
-}
 
 test "undoing a cut in Highwick's bar brings back its marks, and the Fair Isle's target" {
   var world = World()
@@ -33,16 +25,15 @@ test "undoing a cut in Highwick's bar brings back its marks, and the Fair Isle's
   world.open_survey(:highwick)
   opening = copy world
   work_at(edit world, :scoop, bar, 1.0)
-  expect height_at(opening, bar) == -453 and height_at(world, bar) == -713
+  expect height_at(opening.harbor, bar) == -453 and height_at(world.harbor, bar) == -713
   expect percent_full(world) == 39 and row(world, :boxship) == "Open 1 h 50 min a tide"
   expect world.dredger.can_undo() and not ship_named(world, "Fair Isle").is_barred()
 
   world.undo()
   expect world.harbor == opening.harbor and world.dredger.worked_at == opening.dredger.worked_at
   expect world.survey == opening.survey and row(world, :boxship) == "Barred"
-  digging = world.survey?.channel.digging else panic("it's open")
-  expect digging.marks.size == 9 and reports.to_dig(digging) == "Up to 1.3 m to dig."
-  expect ship_named(world, "Fair Isle").passage?.obstacle?.cell == places.cell_under(bar)
+  expect survey_of(world).channel.digging.marks.size == 9 and to_dig(world) == "Up to 1.3 m to dig."
+  expect target_of(ship_named(world, "Fair Isle")) == cell_at(bar)
   expect advice(world).text.starts_with("The Fair Isle can't reach Highwick.")
   expect not world.dredger.can_undo()
 }
@@ -51,7 +42,7 @@ test "the dials of ships that aren't barred, and a survey's routes, are found af
   var world = World()
   world.open_survey(:marram)
 
-  // Letting go has the pilots look again, so that none of their surveys is stale.
+  // Letting go has the pilots look again, so that none of their routes is stale.
   work_at(edit world, :scoop, field, 0.5)
   before = copy world
   work_at(edit world, :scoop, vec2(89.5, 30.5), 1.0)
@@ -70,13 +61,13 @@ test "the dials of ships that aren't barred, and a survey's routes, are found af
 
 test "undoing a full load brings back the scoop" {
   var world = World()
-  expect height_at(world, on_the_bank) == 63
+  expect height_at(world.harbor, on_the_bank) == 63
   work_at(edit world, :scoop, bank, 3.0)
-  expect height_at(world, on_the_bank) == -568 and percent_full(world) == 100
+  expect height_at(world.harbor, on_the_bank) == -568 and percent_full(world) == 100
   expect world.dredger.tool == :dump
 
   world.undo()
-  expect height_at(world, on_the_bank) == 63 and percent_full(world) == 0
+  expect height_at(world.harbor, on_the_bank) == 63 and percent_full(world) == 0
   expect world.dredger.tool == :scoop
 }
 
@@ -92,7 +83,7 @@ test "undoing a dump fills the hopper again, and there's no second step and no r
     world.undo()
     expect world.harbor == loaded and world.dredger.tool == :dump
     expect row(world, :freighter) == "Open 2 h 50 min a tide"
-    expect percent_full(world) == 100 and height_at(world, on_the_bank) == -568
+    expect percent_full(world) == 100 and height_at(world.harbor, on_the_bank) == -568
   }
 }
 
@@ -105,9 +96,7 @@ test "a press that moves no sand isn't a use, and an order outlasts an undo" {
   expect percent_full(world) == 47
   world.choose_tool(:dump)
   work_at(edit world, :scoop, field, 1.0)
-  world.open_survey(:saltings)
-  world.choose_row(:coaster)
-  world.send_for_one()
+  send_for(edit world, :saltings, :coaster)
 
   world.undo()
   expect world.harbor == opening and world.traffic.trade(:saltings).order == Kind.coaster
@@ -151,13 +140,13 @@ test "what the currents have moved stays moved, and the clock isn't turned back"
   set_time_limit(2m)
   var world = World()
   work_at(edit world, :scoop, bank, 1.0)
-  expect height_at(world, on_the_bank) == -237
+  expect height_at(world.harbor, on_the_bank) == -237
   run_until(edit world, 600)
-  expect height_at(world, on_the_bank) == -175
+  expect height_at(world.harbor, on_the_bank) == -175
   before = copy world
 
   world.undo()
-  expect height_at(world, on_the_bank) == 125 and percent_full(world) == 0
+  expect height_at(world.harbor, on_the_bank) == 125 and percent_full(world) == 0
   expect world.harbor.now == 600 and world.traffic.tons_landed() == 900
   expect world.harbor.fleet == before.harbor.fleet
   expect places_of_ships(world) == places_of_ships(before)
@@ -190,7 +179,8 @@ test "a cut isn't filled in ahead of the ship that has sailed for it, until she 
   world.undo()
   expect world.harbor == before.harbor and world.traffic == before.traffic
   expect advice(world).text == "Can't undo now: the sand would ground the Fair Isle."
-  expect advice(world).is_warning and world.dredger.refused_for() == 12
+  expect advice(world).is_warning
+  expect world.dredger.refused_for() == ship_named(world, "Fair Isle").id
 
   // The warning is up for three seconds, as a refused dump's is.
   world.dredge_for(2.9)
@@ -254,7 +244,7 @@ test "whatever is dredged as the tide runs, Undo takes back all of it, unless th
   for round in 0..48 {
     ship = world.traffic.voyages[rng.below(world.traffic.voyages.size)]
     way = ship.passage?.steps else ship.plan(world.harbor).track
-    var at = places.center(ship.passage?.obstacle?.cell else way[rng.below(way.size)])
+    var at = places.center(target_of(ship) else way[rng.below(way.size)])
     (hopper, chosen) = (world.harbor.bed.hopper, world.dredger.tool)
     tool: Tool = if hopper > 6000 { :dump } else { :scoop }
     if tool == :dump and round % 3 == 0 { at = vec2(10, F32(rng.below(108))) }

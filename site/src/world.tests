@@ -1,21 +1,15 @@
 import random
-import shading { Vec2, vec2 }
-import ./helpers/playing { drag, run_until, ship_named, work_at }
+import shading { vec2 }
+import ./helpers/playing { drag, run_until, send_for, ship_named, target_of, work_at }
 import ./rules/tide { period }
 import ./shipping/voyage { Voyage }
 
 const seconds_per_tide = F64(period) / ticks_per_second
 
-fn obstacle_of(world: World, id: ShipId) -> Vec2? {
-  voyage = try world.traffic.find(id)
-  places.center(try voyage.passage?.obstacle?.cell)
-}
-
 test "dredging each marked bar lets in the container ship that Highwick couldn't take" {
   set_time_limit(2m)
   var world = World(), loads = 0
-  too_deep = 12
-  while obstacle_of(world, too_deep) is some(bar) {
+  while target_of(ship_named(world, "Fair Isle")).map(places.center) is some(bar) {
     drag(edit world, :scoop, bar - vec2(4, 0), bar + vec2(4, 0))
     drag(edit world, :dump, vec2(10, 4), vec2(25, 4))
     loads += 1
@@ -37,7 +31,7 @@ test "when Eelfleet's river has been filled in, the Turnstone's target is on san
     drag(edit world, :dump, vec2(column, 83), vec2(column, 96))
   }
 
-  target = ship_named(world, "Turnstone").passage?.obstacle?.cell else panic("she's barred")
+  target = target_of(ship_named(world, "Turnstone")) else panic("she's barred")
   before = world.harbor.bed.height(target)
   work_at(edit world, :scoop, places.center(target), 0.1)
   expect world.harbor.bed.height(target) < before
@@ -126,9 +120,7 @@ test "two cuts, an island, an order and an undo bring deeper ships to Highwick a
   work_at(edit world, :scoop, vec2(145.5, 26.5), 0.5)
   work_at(edit world, :dump, vec2(22.5, 85.5), 3.0)
   work_at(edit world, :scoop, vec2(135.5, 89.5), 1.0)
-  world.open_survey(:eelfleet)
-  world.choose_row(:freighter)
-  world.send_for_one()
+  send_for(edit world, :eelfleet, :freighter)
   run_until(edit world, 600)
   work_at(edit world, :scoop, vec2(54, 64), 1.0)
   run_until(edit world, 700)

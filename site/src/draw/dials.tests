@@ -1,7 +1,7 @@
 import math { tau }
 import shading { fract, vec2 }
+import ../helpers/playing { drag, run_until, ship_named }
 import ../pilot/schedule { Company }
-import ../helpers/playing { drag, run_until }
 import ../rules/harbor { Harbor }
 import ../rules/plan { Plan }
 import ../rules/ship { Ship }
@@ -70,8 +70,8 @@ test "in a dredged estuary, the bead is on a solid arc just when the nonstop run
 
 test "a ship in a pool goes on when the bead is on its arc, and has had to wait for that" {
   world = World()
-  own = world.traffic.voyages[0]
-  pause = own.pause_at(world.harbor.now) else panic("the first container ship is in a pool")
+  own = ship_named(world, "Avocet")
+  pause = own.pause_at(world.harbor.now) else panic("she's in a pool")
   drawn = dial(world, own)
   for tick in world.harbor.now..pause.to {
     expect under_the_bead(drawn, tick - world.harbor.now) == :bare

@@ -1,5 +1,6 @@
 import shading { vec2 }
 import ../chart/estuary
+import ../helpers/playing { height_at }
 import ../helpers/seas { sea_with_bars }
 import ../rules/plan { Plan }
 import ../rules/ship { Ship }
@@ -11,17 +12,15 @@ fn work(edit harbor: Harbor, tool: Tool, at: Vec2) -> Outcome {
   }
 }
 
-fn height_at(harbor: Harbor, x: Int, y: Int) -> Int { harbor.bed.height(Cell(y * grid.width + x)) }
-
 test "a load from a bank leaves a hollow there, and makes a shoal where it's dumped" {
   before = estuary.new_harbor()
   var harbor = copy before
   expect work(edit harbor, :scoop, vec2(54.5, 64.5)) == :hopper_full
-  expect height_at(harbor, 54, 64) < height_at(before, 54, 64) - 300
-  expect height_at(harbor, 59, 64) == height_at(before, 59, 64)
+  expect height_at(harbor, vec2(54.5, 64.5)) < height_at(before, vec2(54.5, 64.5)) - 300
+  expect height_at(harbor, vec2(59.5, 64.5)) == height_at(before, vec2(59.5, 64.5))
 
   expect work(edit harbor, :dump, vec2(20.5, 8.5)) == :hopper_empty
-  expect height_at(harbor, 20, 8) > height_at(before, 20, 8) + 300
+  expect height_at(harbor, vec2(20.5, 8.5)) > height_at(before, vec2(20.5, 8.5)) + 300
   expect harbor.bed.sand.sum() == before.bed.sand.sum()
 }
 
@@ -40,7 +39,7 @@ test "a heap stops rising, all of it, when it comes to a ship's keel" {
   expect harbor.admit(4, Ship { draft: 700, plan: Plan.resting(50 * grid.width + 50) })
 
   expect work(edit harbor, :dump, vec2(50.5, 50.5)) == :would_ground(4)
-  expect height_at(harbor, 50, 50) == -904 and height_at(harbor, 51, 50) < -904
+  expect height_at(harbor, vec2(50.5, 50.5)) == -904 and height_at(harbor, vec2(51.5, 50.5)) < -904
 }
 
 test "a stroke is refused whole for a ship near its rim, and not for one that's just outside it" {

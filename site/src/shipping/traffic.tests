@@ -59,7 +59,7 @@ test "a ship that's too deep for its port never sets out for it, and in the end 
   set_time_limit(2m)
   var harbor = estuary.new_harbor()
   var traffic = Traffic(edit harbor)
-  too_deep = first_fleet.size - 1
+  too_deep = traffic.voyages.first_where(v => v.name == "Fair Isle")?.id else panic("she has come")
   var stages = Set<Stage>()
   run(edit traffic, edit harbor, 3 * period, (seen, _) => {
     for v in seen.voyages {

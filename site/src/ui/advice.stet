@@ -54,10 +54,3 @@ fn suggestion(world: World) -> Text {
 
   "Drag over a shallow bar to dredge it, and watch the ships' arcs grow."
 }
-
-test "a refusal names its ship, for as long as she's on the chart" {
-  world = World()
-  expect trouble(world, :would_ground(12))?.text
-    == "Refused: sand there would ground the Fair Isle."
-  expect trouble(world, :would_ground(999)) is none
-}

@@ -1,6 +1,5 @@
 import shading { vec2 }
-import ../chart/places
-import ../helpers/playing { run_until, ship_named, work_at }
+import ../helpers/playing { height_at, run_until, ship_named, work_at }
 
 test "a ship that's barred in its berth is named before one at anchor" {
   set_time_limit(2m)
@@ -23,14 +22,21 @@ test "a ship that's barred in its berth is named before one at anchor" {
 
 test "a heap stops three meters above the sea, and a field has no room for sand" {
   var world = World()
-  heap = places.cell_under(vec2(54.5, 44.5)) else panic("it's on the chart")
-  expect world.harbor.bed.height(heap) == -35
+  heap = vec2(54.5, 44.5)
+  expect height_at(world.harbor, heap) == -35
   work_at(edit world, :scoop, vec2(54, 64), 3.0)
-  work_at(edit world, :dump, vec2(54.5, 44.5), 1.0)
-  expect world.harbor.bed.height(heap) == 300
+  work_at(edit world, :dump, heap, 1.0)
+  expect height_at(world.harbor, heap) == 300
   expect advice(world).text == "Dump well away from your cut, or the sand will creep back."
 
   load = world.harbor.bed.hopper
   work_at(edit world, :dump, vec2(180.5, 100.5), 1.0)
   expect world.harbor.bed.hopper == load and advice(world).text == "There's no room for sand there."
+}
+
+test "a refusal names its ship, for as long as she's on the chart" {
+  world = World()
+  expect trouble(world, :would_ground(ship_named(world, "Fair Isle").id))?.text
+    == "Refused: sand there would ground the Fair Isle."
+  expect trouble(world, :would_ground(999)) is none
 }

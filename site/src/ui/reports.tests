@@ -4,14 +4,12 @@ import shading { Vec2, direction, vec2 }
 import ../chart/places
 import ../draw/courses
 import ../draw/scene { Scene }
+import ../helpers/playing { run_until, ship_named, target_of, work_at }
 import ../helpers/seas { Ground, passage_between, sea_with }
-import ../helpers/playing { run_until, ship_named, work_at }
 import ../rules/grid { Cell }
 import ../shipping/kinds { Kind }
 import ../shipping/trade { Trade }
 import ../shipping/voyage { Stage }
-
-fn target_of(voyage: Voyage) -> Cell? { voyage.passage?.obstacle?.cell }
 
 // Where a ship's target is, and what its card says.
 fn shown_for(world: World, name: Str) -> (Vec2?, Text) {

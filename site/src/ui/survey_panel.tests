@@ -1,6 +1,7 @@
 import shading { vec2 }
 import test_tabs { BrowserTab, css, wait }
 import ../helpers/looking { choose_row, hold, open_estuary, open_survey, point }
+import ../helpers/playing { to_dig }
 import ../world { World }
 
 with test_tabs
@@ -13,7 +14,7 @@ fn open_paused() -> BrowserTab {
 
 fn surveyed(tab: BrowserTab) -> List<Text> { tab.texts(css(".survey h2")) }
 fn chosen_row(tab: BrowserTab) -> List<Text> { tab.texts(css(".survey [aria-pressed=true]")) }
-fn to_dig(tab: BrowserTab) -> List<Text> { tab.texts(css(".survey p")) }
+fn words_on_digging(tab: BrowserTab) -> List<Text> { tab.texts(css(".survey p")) }
 
 test "a label opens its survey without dredging, and the figures follow the dredger" {
   set_time_limit(8m)
@@ -27,7 +28,8 @@ test "a label opens its survey without dredging, and the figures follow the dred
       "Sailing barge Open 9 h 20 min a tide", "Coaster Open 6 h 30 min a tide",
       "Freighter Open 3 h 40 min a tide", "Container ship Barred",
     ]
-  expect chosen_row(tab) == ["Container ship Barred"] and to_dig(tab) == ["Up to 1.3 m to dig."]
+  expect chosen_row(tab) == ["Container ship Barred"]
+    and words_on_digging(tab) == ["Up to 1.3 m to dig."]
   expect tab.is_disabled("Send for one") and tab.is_visible("Hopper 0%")
   expect tab.has_text(css(".dredger p"), "The Fair Isle can't reach Highwick.")
 
@@ -39,7 +41,7 @@ test "a label opens its survey without dredging, and the figures follow the dred
   tab.pointer_up()
   hold(tab, vec2(145.5, 26.5), 500ms)
   expect chosen_row(tab) == ["Container ship Open 3 h 20 min a tide"]
-  expect to_dig(tab) == ["Nothing to dig."] and tab.is_enabled("Send for one")
+  expect words_on_digging(tab) == ["Nothing to dig."] and tab.is_enabled("Send for one")
 }
 
 test "another label replaces a survey, and Escape or its button closes it" {
@@ -48,11 +50,11 @@ test "another label replaces a survey, and Escape or its button closes it" {
   open_survey(tab, :saltings)
   expect chosen_row(tab) == ["Freighter Barred"]
   open_survey(tab, :marram)
-  expect surveyed(tab) == ["Marram"] and to_dig(tab) == ["Up to 1.6 m to dig."]
+  expect surveyed(tab) == ["Marram"] and words_on_digging(tab) == ["Up to 1.6 m to dig."]
   expect tab.texts(css("[aria-expanded=true] strong")) == ["Marram"]
   choose_row(tab, :freighter)
   expect chosen_row(tab) == ["Freighter Open 2 h 50 min a tide"]
-  expect to_dig(tab) == ["Up to 0.1 m to dig."]
+  expect words_on_digging(tab) == ["Up to 0.1 m to dig."]
 
   // With the help over it, Escape only closes that.
   tab.press("?")
@@ -136,9 +138,9 @@ test "while the dredger is held down beside the route, the survey finds its cut,
   twin.open_survey(:highwick)
   twin.press_dredger(at, :scoop)
   twin.dredge_for(10.0)
-  on_the_old_route = twin.survey.map(open => reports.to_dig(open.channel.digging))
+  on_the_old_route = to_dig(twin)
   twin.open_survey(:highwick)
   twin.choose_row(:boxship)
-  afresh = twin.survey.map(open => reports.to_dig(open.channel.digging))
-  expect to_dig(tab).first() == afresh and afresh != on_the_old_route
+  afresh = to_dig(twin)
+  expect words_on_digging(tab).first() == afresh and afresh != on_the_old_route
 }
