@@ -1,12 +1,13 @@
 import math { tau }
 import shading { Vec2, direction, vec2 }
-import test_tabs { BrowserTab, becomes_true, css, open_blank_tab, open_tab, wait }
+import test_tabs { BrowserTab, becomes_true, css, open_tab, wait }
 import ./chart/places
-import ./helpers/looking {
-  brightness, color, color_of_place, draw, hold, is_grass, is_open_water, is_red, is_sand, is_water,
-  open_estuary, open_in, point, twin_after,
+import ./helpers/browsing {
+  brightness, color, color_of_pixel, color_of_place, draw, hold, hopper, is_grass, is_open_water,
+  is_red, is_sand, is_water, open_estuary, open_phone, point, twin_after,
 }
 import ./helpers/playing { cell_at, place_of, ship_named, target_of }
+import ./helpers/touching { pinch, touch }
 import ./rules/plan { Plan }
 import ./shipping/motion
 import ./shipping/voyage { Voyage }
@@ -191,9 +192,9 @@ test "a dump on a ship's course is refused by name, and the sand stays in the ho
   draw(tab)
   expect advice(tab).starts_with("Refused: sand there would ground the ")
   expect is_red(color_of_place(tab, bar + vec2(0, 4.6)))
-  load = tab.texts(css(".hopper span"))
+  load = hopper(tab)
   wait(3s)
-  expect tab.texts(css(".hopper span")) == load and load != ["Hopper 0%"]
+  expect hopper(tab) == load and load != ["Hopper 0%"]
 }
 
 test "the keys pause and hurry the tide, choose a tool, and open the help" {
@@ -324,34 +325,24 @@ test "the line of deep enough water is at a ship's draft, and farther out for a 
 
 test "on a phone the chart is turned, a pinch zooms without digging, and a finger digs" {
   set_time_limit(8m)
-  tab = open_blank_tab()
-  tab.add_touch_screen()
-  open_in(tab, 360, 640)
-  tab.click("Pause the tide")
+  tab = open_phone(360, 640)
   for panel in tab.bounding_boxes(css(".panel")) {
     expect panel.x >= 0.0 and panel.x + panel.width <= 360.0
   }
 
   // The bank at (54, 64) is here, and so is the middle of the pinch.
-  (canvas, x, y) = (css("canvas"), 203.75, 407.75)
+  (bank, right, down) = (vec2(203.75, 407.75), vec2(1, 0), vec2(0, 1))
   draw(tab)
-  expect is_water(tab.color_at(canvas, x, y + 50.0)) and is_sand(tab.color_at(canvas, x + 12.0, y))
+  expect is_water(color_of_pixel(tab, bank + down * 50))
+  expect is_sand(color_of_pixel(tab, bank + right * 12))
 
-  tab.finger_down(canvas, x - 20.0, y)
-  tab.finger_down(canvas, x + 20.0, y, finger: 2)
-  tab.finger_move(canvas, x - 100.0, y)
-  tab.finger_move(canvas, x + 100.0, y, finger: 2)
-  wait(1s)
-  tab.finger_up()
-  tab.finger_up(finger: 2)
+  pinch(tab, bank - right * 20, bank + right * 20, 80, within: "canvas")
   draw(tab)
-  expect is_sand(tab.color_at(canvas, x, y + 50.0)) and tab.is_visible("Hopper 0%")
+  expect is_sand(color_of_pixel(tab, bank + down * 50)) and tab.is_visible("Hopper 0%")
 
-  tab.finger_down(canvas, x, y)
-  wait(3s)
-  tab.finger_up()
+  touch(tab, vec2(54, 64), time: 3s)
   draw(tab)
-  expect is_water(tab.color_at(canvas, x, y)) and tab.is_visible("Hopper 100%")
+  expect is_water(color_of_pixel(tab, bank)) and tab.is_visible("Hopper 100%")
 }
 
 test "digging at the target opens the way, and Highwick lands a container ship" {

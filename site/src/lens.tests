@@ -1,5 +1,13 @@
 fn is_near(a: Vec2, b: Vec2) -> Bool { (a - b).length() < 0.01 }
 
+test "a window of 960 by 540 has the whole chart, with five pixels to a cell" {
+  var lens = Lens()
+  lens.resize(vec2(960, 540))
+  for at in [vec2(0, 0), vec2(142.5, 26.5), places.size] {
+    expect is_near(lens.to_window(at), at * 5)
+  }
+}
+
 test "a tall window has the sea at the bottom and the north on the left" {
   var lens = Lens()
   lens.resize(vec2(540, 84 + 960 + 104))

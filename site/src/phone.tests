@@ -1,15 +1,16 @@
 // What can be seen on a phone, by the boxes that the browser really lays out.
 import shading { Vec2, vec2 }
-import test_tabs { BoundingBox, BrowserTab, becomes_true, css, open_blank_tab, wait }
+import test_tabs { BoundingBox, BrowserTab, becomes_true, css, wait }
 import ./chart/places
 import ./chart/ports { Port }
 import ./draw/courses
 import ./draw/dials
-import ./helpers/looking {
-  choose_row, draw, is_outlined, is_red, is_sand, is_water, lens_for, open_in, open_phone,
-  open_survey, twin_after,
+import ./helpers/browsing {
+  choose_row, color_of_place, draw, is_outlined, is_red, is_sand, is_water, label_of, lens_of,
+  open_estuary, open_in, open_phone, open_survey, pixel_of, twin_after,
 }
 import ./helpers/playing { place_of, ship_named }
+import ./helpers/touching { pinch, put_down, touch }
 import ./lens { Lens }
 import ./shipping/kinds { Kind }
 import ./shipping/voyage { Voyage }
@@ -21,8 +22,7 @@ type Arrangement = in_rows | down_the_right
 
 test "the buttons go down the right just in a wide window that's under 960 across or 540 high" {
   set_time_limit(8m)
-  tab = open_blank_tab()
-  open_in(tab, 960, 540)
+  tab = open_estuary()
   windows: List<(Int, Int, Arrangement)> = [
     (960, 540, :in_rows), (959, 540, :down_the_right), (960, 539, :down_the_right),
     (701, 701, :down_the_right), (701, 702, :in_rows),
@@ -50,7 +50,7 @@ test "the buttons go down the right just in a wide window that's under 960 acros
 
     // Once the chart is turned, Saltings is to the right of Marram and not below it.
     (marram, saltings) =
-      (tab.bounding_box(css("#label-marram")), tab.bounding_box(css("#label-saltings")))
+      (tab.bounding_box(label_of(:marram)), tab.bounding_box(label_of(:saltings)))
     expect (saltings.x - marram.x > saltings.y - marram.y) == (height > width)
   }
 }
@@ -80,16 +80,11 @@ fn covers_of(tab: BrowserTab) -> List<BoundingBox> {
   covers + tab.bounding_boxes(css(".dredger p, .hopper, .top-bar button, .dredger button"))
 }
 
-fn touch(tab: BrowserTab, lens: Lens, at: Vec2) {
-  pixel = lens.to_window(at)
-  tab.finger_down(css("canvas"), F64(pixel.x), F64(pixel.y))
-  tab.finger_up()
-}
-
 test "a phone shows the five labels, and the Fair Isle, whose card comes up at a touch" {
   set_time_limit(8m)
   (width, height) = each((360, 640), (390, 780))
-  (tab, lens) = (open_phone(width, height), lens_for(width, height))
+  tab = open_phone(width, height)
+  lens = lens_of(tab)
   labels = tab.bounding_boxes(css(".port"))
   expect labels.size == 5
   for k, label in labels { expect_in_sight(label, lens, covers_of(tab) + labels[..k]) }
@@ -101,25 +96,20 @@ test "a phone shows the five labels, and the Fair Isle, whose card comes up at a
 
   // The target on her dial is drawn where the lens says that it is.
   draw(tab)
-  target = lens.to_window(at - vec2(0, radius))
-  expect is_red(tab.color_at(css("canvas"), F64(target.x), F64(target.y)))
+  expect is_red(color_of_place(tab, at - vec2(0, radius)))
 
-  touch(tab, lens, at)
+  touch(tab, at)
   expect tab.texts(css(".ship-card h2")) == ["Fair Isle"]
 }
 
 test "before any zoom, a finger digs a pond that's centered under it" {
   set_time_limit(8m)
-  (tab, lens, bank) = (open_phone(360, 640), lens_for(360, 640), vec2(54, 64))
-  pixel = lens.to_window(bank)
-  tab.finger_down(css("canvas"), F64(pixel.x), F64(pixel.y))
-  wait(3s)
-  tab.finger_up()
+  (tab, bank) = (open_phone(360, 640), vec2(54, 64))
+  touch(tab, bank, time: 3s)
   draw(tab)
   for side in [vec2(1, 0), vec2(-1, 0), vec2(0, 1), vec2(0, -1)] {
-    (pond, rim) = (lens.to_window(bank + side * 1.25), lens.to_window(bank + side * 5))
-    expect is_water(tab.color_at(css("canvas"), F64(pond.x), F64(pond.y)))
-    expect is_sand(tab.color_at(css("canvas"), F64(rim.x), F64(rim.y)))
+    expect is_water(color_of_place(tab, bank + side * 1.25))
+    expect is_sand(color_of_place(tab, bank + side * 5))
   }
 }
 
@@ -143,7 +133,7 @@ test "no tall window hides an anchorage, a dial, a berth, a label or a ship's ca
   for (width, height) in tall_windows {
     tab.resize(width, height)
     wait(500ms)
-    expect_all_in_sight(tab, lens_for(width, height), twin)
+    expect_all_in_sight(tab, lens_of(tab), twin)
   }
 }
 
@@ -160,7 +150,7 @@ test "no sideways phone hides any of those, shrinks the chart, or has a button t
   for (width, height) in sideways_windows {
     tab.resize(width, height)
     wait(500ms)
-    lens = lens_for(width, height)
+    lens = lens_of(tab)
     expect_all_in_sight(tab, lens, twin)
     expect lens.scale() == min(F32(width) / 192, F32(height) / 108)
 
@@ -192,7 +182,7 @@ fn expect_ports_in_sight(tab: BrowserTab, lens: Lens, twin: World) {
 fn expect_all_in_sight(tab: BrowserTab, lens: Lens, twin: World) {
   expect_ports_in_sight(tab, lens, twin)
   for ship in twin.traffic.voyages.filter(voyage => voyage.stage is :anchored | :unloading) {
-    touch(tab, lens, twin.pose(ship.id).at)
+    touch(tab, twin.pose(ship.id).at)
     expect_in_sight(tab.bounding_box(css(".ship-card")), lens, covers_of(tab))
   }
 }
@@ -200,7 +190,8 @@ fn expect_all_in_sight(tab: BrowserTab, lens: Lens, twin: World) {
 test "a sideways phone shows the labels, the berths and the Godwit, and a finger digs at the bar" {
   set_time_limit(8m)
   (width, height) = each((568, 320), (640, 360), (740, 360), (932, 430))
-  (tab, lens, twin) = (open_phone(width, height), lens_for(width, height), twin_after(0.5))
+  (tab, twin) = (open_phone(width, height), twin_after(0.5))
+  lens = lens_of(tab)
   (covers, labels) = (covers_of(tab), tab.bounding_boxes(css(".port")))
   expect labels.size == 5
   for k, label in labels { expect_in_sight(label, lens, covers + labels[..k]) }
@@ -211,15 +202,12 @@ test "a sideways phone shows the labels, the berths and the Godwit, and a finger
   godwit = ship_named(twin, "Godwit")
   at = twin.pose(godwit.id).at
   expect_in_sight(box_around(lens, at, dials.radius_for(godwit) + 0.85), lens, covers + labels)
-  touch(tab, lens, at)
+  touch(tab, at)
   expect tab.texts(css(".ship-card h2")) == ["Godwit"]
 
   // The Fair Isle's card tells how deep the bar is.
-  bar = lens.to_window(vec2(142.5, 26.5))
-  tab.finger_down(css("canvas"), F64(bar.x), F64(bar.y))
-  wait(1s)
-  tab.finger_up()
-  touch(tab, lens, place_of(twin, "Fair Isle"))
+  touch(tab, vec2(142.5, 26.5), time: 1s)
+  touch(tab, place_of(twin, "Fair Isle"))
   expect tab.texts(css(".ship-card h2")) == ["Fair Isle"] and not tab.is_visible("Hopper 0%")
   expect not tab.has_text(css(".ship-card"), "the marked bar has 6.5 m")
 }
@@ -232,9 +220,10 @@ test "on a phone that's held sideways and zoomed in, the Avocet's whole card is 
   // Each arrow moves the chart by 34 pixels.
   for _ in 0..2 { tab.press("down") }
 
-  var lens = lens_for(844, 340)
+  var lens = lens_of(tab)
   lens.drag(middle, middle - vec2(0, 68), 5)
-  touch(tab, lens, place_of(twin_after(0.5), "Avocet"))
+  put_down(tab, 1, lens.to_window(place_of(twin_after(0.5), "Avocet")), within: "canvas")
+  tab.finger_up()
   expect tab.texts(css(".ship-card h2")) == ["Avocet"]
   expect_in_sight(tab.bounding_box(css(".ship-card")), lens, [])
 }
@@ -243,7 +232,7 @@ test "on a phone, the help opens at its beginning" {
   set_time_limit(8m)
   tab = open_phone(360, 640)
   tab.click("How it works")
-  expect_in_sight(tab.bounding_box(css(".help h2")), lens_for(360, 640), [])
+  expect_in_sight(tab.bounding_box(css(".help h2")), lens_of(tab), [])
 }
 
 test "in any small window the help starts with its title and first words, and can be closed" {
@@ -253,7 +242,7 @@ test "in any small window the help starts with its title and first words, and ca
     tab.resize(width, height)
     tab.press("?")
     for part in [css(".help h2"), css(".help h2 + p")] {
-      expect_in_sight(tab.bounding_box(part), lens_for(width, height), [])
+      expect_in_sight(tab.bounding_box(part), lens_of(tab), [])
     }
 
     tab.click("Back to the water")
@@ -288,9 +277,8 @@ fn expect_usable_survey(tab: BrowserTab, lens: Lens) {
 test "every survey fits the window, and leaves its marks and the dredger's buttons free" {
   set_time_limit(12m)
   (width, height) = each((1152, 648), (360, 640), (568, 320), (740, 360))
-  (tab, lens) = (open_blank_tab(), lens_for(width, height))
-  if width < 1000 { tab.add_touch_screen() }
-  open_in(tab, width, height)
+  tab = open_in(width, height, has_touch_screen: width < 1000)
+  lens = lens_of(tab)
   tab.click("Pause the tide")
   var twin = World(), marks_seen = 0
   for port in Port.all {
@@ -314,15 +302,13 @@ test "every survey fits the window, and leaves its marks and the dredger's butto
 
   // This is Saltings' outermost mark for a freighter, which is the nearest of all to the survey.
   choose_row(tab, :freighter)
-  (mark, canvas) = (lens.to_window(vec2(51.5, 77.5)), css("canvas"))
+  mark = vec2(51.5, 77.5)
   draw(tab)
-  expect is_outlined(tab, mark, lens.scale())
+  expect is_outlined(tab, mark, 1)
   for tool in ["Dump", "Scoop"] { tab.click(tool) }
-  tab.finger_down(canvas, F64(mark.x), F64(mark.y))
-  wait(1s)
-  tab.finger_up()
+  touch(tab, mark, time: 1s)
   draw(tab)
-  expect not is_outlined(tab, mark, lens.scale())
+  expect not is_outlined(tab, mark, 1)
 
   // Every label now has an order on it.
   tab.click("Close the survey")
@@ -342,29 +328,26 @@ test "in any small window a survey can be used, and the longest order doesn't ma
   for (width, height) in tall_windows + sideways_windows {
     tab.resize(width, height)
     wait(500ms)
-    expect_usable_survey(tab, lens_for(width, height))
-    label = tab.bounding_box(css("#label-kingsreach"))
+    expect_usable_survey(tab, lens_of(tab))
+    label = tab.bounding_box(label_of(:kingsreach))
     expect label.width <= widest_label and label.height <= 28.0
   }
 }
 
 test "a finger on a mark digs it even under a ship, whose card comes up once the survey is closed" {
   set_time_limit(8m)
-  (tab, lens) = (open_phone(360, 640), lens_for(360, 640))
+  tab = open_phone(360, 640)
   var twin = twin_after(0.5)
   twin.open_survey(:eelfleet)
   marks = courses.digging(twin).map(mark => mark.center)
   at = marks.last_where(mark => twin.ship_near(mark) is not none) else panic("a ship is on the bar")
 
   open_survey(tab, :eelfleet)
-  pixel = lens.to_window(at)
-  tab.finger_down(css("canvas"), F64(pixel.x), F64(pixel.y))
-  wait(500ms)
-  tab.finger_up()
+  touch(tab, at, time: 500ms)
   expect not tab.is_visible("Hopper 0%") and tab.count(css(".ship-card")) == 0
 
   tab.click("Close the survey")
-  touch(tab, lens, at)
+  touch(tab, at)
   expect tab.count(css(".ship-card")) == 1
 }
 
@@ -378,9 +361,8 @@ fn expect_buttons_apart(tab: BrowserTab, lens: Lens) {
 
 test "a low window hides no port, and has room for all of a survey's buttons" {
   set_time_limit(12m)
-  (tab, twin, has_touch_screen) = (open_blank_tab(), twin_after(0.5), each(true, false))
-  if has_touch_screen { tab.add_touch_screen() }
-  open_in(tab, 960, 540)
+  (twin, has_touch_screen) = (twin_after(0.5), each(true, false))
+  tab = open_in(960, 540, has_touch_screen: has_touch_screen)
   tab.press("p")
   windows: List<(Int, Int)> = if has_touch_screen {
     [(568, 270), (667, 275), (740, 280), (740, 304), (932, 270)]
@@ -391,7 +373,7 @@ test "a low window hides no port, and has room for all of a survey's buttons" {
   for (width, height) in windows {
     tab.resize(width, height)
     wait(500ms)
-    lens = lens_for(width, height)
+    lens = lens_of(tab)
     expect_all_in_sight(tab, lens, twin)
     expect_buttons_apart(tab, lens)
 
@@ -411,9 +393,8 @@ const heights = [270, 295, 319, 320, 400, 481, 539, 540, 600, 680, 900, 1440]
 // Every label has an order on it, and the survey has all of its buttons.
 test "in any wide window from 568 by 270 up, the ports are clear and every button can be pressed" {
   set_time_limit(30m)
-  (tab, twin, has_touch_screen) = (open_blank_tab(), twin_after(0.5), each(true, false))
-  if has_touch_screen { tab.add_touch_screen() }
-  open_in(tab, 1152, 648)
+  (twin, has_touch_screen) = (twin_after(0.5), each(true, false))
+  tab = open_in(1152, 648, has_touch_screen: has_touch_screen)
   tab.press("p")
   for port in Port.all {
     open_survey(tab, port)
@@ -425,7 +406,7 @@ test "in any wide window from 568 by 270 up, the ports are clear and every butto
     for height in heights.filter(tried => tried < width) + [width - 1] {
       tab.resize(width, height)
       wait(250ms)
-      lens = lens_for(width, height)
+      lens = lens_of(tab)
       expect_ports_in_sight(tab, lens, twin)
       expect_usable_survey(tab, lens)
       expect_buttons_apart(tab, lens)
@@ -442,9 +423,8 @@ test "in any wide window from 568 by 270 up, the ports are clear and every butto
 
 test "Undo is in sight and large enough for a finger, with a survey open or closed" {
   set_time_limit(8m)
-  (tab, has_touch_screen) = (open_blank_tab(), each(true, false))
-  if has_touch_screen { tab.add_touch_screen() }
-  open_in(tab, 960, 540)
+  has_touch_screen = each(true, false)
+  tab = open_in(960, 540, has_touch_screen: has_touch_screen)
   windows: List<(Int, Int)> = if has_touch_screen {
     tall_windows + sideways_windows
   } else {
@@ -456,7 +436,7 @@ test "Undo is in sight and large enough for a finger, with a survey open or clos
     wait(500ms)
     for has_survey in [true, false] {
       if has_survey { open_survey(tab, :highwick) } else { tab.press("escape") }
-      (undo, lens) = (tab.bounding_box("Undo"), lens_for(width, height))
+      (undo, lens) = (tab.bounding_box("Undo"), lens_of(tab))
       others = css(".survey, .top-bar, .segmented, .hopper, .dredger p")
       expect_in_sight(undo, lens, tab.bounding_boxes(others))
       expect_in_sight(tab.bounding_box(css(".dredger")), lens, tab.bounding_boxes(css(".port")))
@@ -467,17 +447,10 @@ test "Undo is in sight and large enough for a finger, with a survey open or clos
 
 test "a finger's slip is undone with a tap, even after a pinch" {
   set_time_limit(8m)
-  (tab, canvas) = (open_phone(360, 640), css("canvas"))
-  bank = lens_for(360, 640).to_window(vec2(54, 64))
-  (x, y) = (F64(bank.x), F64(bank.y))
-  tab.finger_down(canvas, x, y)
-  wait(1s)
-  tab.finger_up()
-  tab.finger_down(canvas, x - 20.0, y)
-  tab.finger_down(canvas, x + 20.0, y, finger: 2)
-  wait(1s)
-  tab.finger_up()
-  tab.finger_up(finger: 2)
+  tab = open_phone(360, 640)
+  touch(tab, vec2(54, 64), time: 1s)
+  bank = pixel_of(tab, vec2(54, 64))
+  pinch(tab, bank - vec2(20, 0), bank + vec2(20, 0), 0, within: "canvas")
   expect not tab.is_visible("Hopper 0%")
   tab.tap("Undo")
   expect tab.is_visible("Hopper 0%") and tab.is_disabled("Undo")
@@ -488,10 +461,7 @@ test "a finger's slip is undone with a tap, even after a pinch" {
 test "on a phone, a port's news covers no anchorage, berth or survey" {
   set_time_limit(12m)
   tab = open_phone(360, 640)
-  bar = lens_for(360, 640).to_window(vec2(142.5, 26.5))
-  tab.finger_down(css("canvas"), F64(bar.x), F64(bar.y))
-  wait(1500ms)
-  tab.finger_up()
+  touch(tab, vec2(142.5, 26.5), time: 1500ms)
   open_survey(tab, :highwick)
   tab.click("Hurry the tide")
   expect becomes_true(45s, () => tab.count(css(".toast")) == 1)
@@ -499,7 +469,7 @@ test "on a phone, a port's news covers no anchorage, berth or survey" {
 
   for (width, height) in tall_windows.filter(((across, _)) => across <= 430) + sideways_windows {
     tab.resize(width, height)
-    (lens, news) = (lens_for(width, height), tab.bounding_box(css(".toast")))
+    (lens, news) = (lens_of(tab), tab.bounding_box(css(".toast")))
     expect_in_sight(news, lens, tab.bounding_boxes(css(".survey, .top-bar, .dredger button")))
     for cell in Port.all.flat_map(port => port.berths()) {
       expect_in_sight(box_around(lens, places.center(cell), 1), lens, [news])

@@ -1,39 +1,10 @@
 // Two fingers on a phone, wherever they land. Places are in pixels.
 import shading { Vec2, vec2 }
 import test_tabs { BrowserTab, becomes_true, css, wait }
-import ./helpers/looking { lens_for, open_phone, open_survey }
+import ./helpers/browsing { hopper, open_phone, open_survey, pixel_of, spread }
+import ./helpers/touching { lift_both, pinch, put_down, touch }
 
 with test_tabs
-
-fn put_down(tab: BrowserTab, finger: Int, at: Vec2) {
-  tab.finger_down(css("body"), F64(at.x), F64(at.y), finger: finger)
-}
-
-// A finger stops at the top of the screen.
-fn slide(tab: BrowserTab, finger: Int, to: Vec2) {
-  tab.finger_move(css("body"), F64(to.x), F64(max(to.y, 1)), finger: finger)
-}
-
-// The fingers land together, and each moves away from the other by 32 pixels.
-fn pinch(tab: BrowserTab, first: Vec2, second: Vec2) {
-  put_down(tab, 1, first)
-  put_down(tab, 2, second)
-  away = (second - first) / (second - first).length()
-  for step in 1..=4 {
-    slide(tab, 1, first - away * F32(8 * step))
-    slide(tab, 2, second + away * F32(8 * step))
-    wait(250ms)
-  }
-
-  for finger in [1, 2] { tab.finger_up(finger: finger) }
-}
-
-fn hopper(tab: BrowserTab) -> List<Text> { tab.texts(css(".hopper span")) }
-
-// It's how far apart two labels are, which grows with the chart.
-fn spread(tab: BrowserTab) -> F64 {
-  tab.bounding_box(css("#label-marram")).y - tab.bounding_box(css("#label-highwick")).y
-}
 
 fn scoop_a_little(tab: BrowserTab) {
   put_down(tab, 1, vec2(203, 427))
@@ -67,12 +38,12 @@ test "a pinch with a finger on a label zooms the chart, and neither dredges nor 
   set_time_limit(8m)
   (tab, water, label) = (open_phone(360, 640), vec2(190, 277), vec2(270, 277))
   scoop_a_little(tab)
-  (load, whole) = (hopper(tab), spread(tab))
-  if each(true, false) { pinch(tab, water, label) } else { pinch(tab, label, water) }
+  (load, whole) = (hopper(tab), spread(tab, :highwick, :marram))
+  if each(true, false) { pinch(tab, water, label, 32) } else { pinch(tab, label, water, 32) }
   expect hopper(tab) == load and tab.count(css(".survey")) == 0
 
   // The fingers were 80 pixels apart, and now they're 144.
-  expect (spread(tab) / whole - 1.8).abs() < 0.01
+  expect (spread(tab, :highwick, :marram) / whole - 1.8).abs() < 0.01
   tab.tap("Undo")
   expect hopper(tab) == ["Hopper 0%"]
 }
@@ -82,15 +53,15 @@ test "a pinch with a finger on a panel moves no sand, and leaves the last use to
   tab = open_phone(360, 640)
   scoop_a_little(tab)
   load = hopper(tab)
-  pinch(tab, vec2(180, 430), vec2(180, 555))
+  pinch(tab, vec2(180, 430), vec2(180, 555), 32)
   expect hopper(tab) == load
-  pinch(tab, vec2(200, 360), vec2(300, 25))
+  pinch(tab, vec2(200, 360), vec2(300, 25), 32)
   expect hopper(tab) == load
 
   // A pinch may have zoomed Highwick's label off the screen.
   tab.press("0")
   open_survey(tab, :highwick)
-  pinch(tab, vec2(180, 400), vec2(180, 460))
+  pinch(tab, vec2(180, 400), vec2(180, 460), 32)
   expect hopper(tab) == load
   tab.tap("Undo")
   expect hopper(tab) == ["Hopper 0%"]
@@ -107,14 +78,15 @@ fn places_to_land(tab: BrowserTab) -> List<Vec2> {
 test "no sand moves while two fingers are down, wherever the other lands and whichever is first" {
   set_time_limit(20m)
   (width, height) = each((360, 640), (740, 360), (1152, 648))
-  (tab, bank) = (open_phone(width, height), lens_for(width, height).to_window(vec2(84, 46)))
+  tab = open_phone(width, height)
+  bank = pixel_of(tab, vec2(84, 46))
   open_survey(tab, :kingsreach)
   tab.click("Send for one")
   for other in places_to_land(tab) {
     put_down(tab, 2, other)
     put_down(tab, 1, bank)
     wait(500ms)
-    for finger in [1, 2] { tab.finger_up(finger: finger) }
+    lift_both(tab)
     expect hopper(tab) == ["Hopper 0%"]
 
     // Now that both are up, one digs until the other joins it.
@@ -124,7 +96,7 @@ test "no sand moves while two fingers are down, wherever the other lands and whi
     load = hopper(tab)
     wait(500ms)
     expect load != ["Hopper 0%"] and hopper(tab) == load
-    for finger in [1, 2] { tab.finger_up(finger: finger) }
+    lift_both(tab)
     tab.tap("Undo")
     expect hopper(tab) == ["Hopper 0%"] and tab.texts(css(".survey h2")) == ["Kingsreach"]
   }
@@ -139,11 +111,7 @@ test "a finger that's lifted from a panel that has gone, or is interrupted, no l
   put_down(tab, 1, vec2(203, 427))
   wait(500ms)
   expect hopper(tab) == ["Hopper 0%"] and tab.count(css(".survey")) == 0
-  if is_interrupted {
-    tab.cancel_touch()
-  } else {
-    for finger in [1, 2] { tab.finger_up(finger: finger) }
-  }
+  if is_interrupted { tab.cancel_touch() } else { lift_both(tab) }
 
   scoop_a_little(tab)
 }
@@ -151,15 +119,13 @@ test "a finger that's lifted from a panel that has gone, or is interrupted, no l
 test "a finger on a port's news counts too" {
   set_time_limit(12m)
   tab = open_phone(360, 640)
-  put_down(tab, 1, lens_for(360, 640).to_window(vec2(142.5, 26.5)))
-  wait(1500ms)
-  tab.finger_up()
+  touch(tab, vec2(142.5, 26.5), time: 1500ms)
   tab.click("Hurry the tide")
   expect becomes_true(45s, () => tab.count(css(".toast")) == 1)
   tab.click("Pause the tide")
 
   load = hopper(tab)
-  tab.finger_down(css(".toast"), 40.0, 20.0, finger: 2)
+  put_down(tab, 2, vec2(40, 20), within: ".toast")
   put_down(tab, 1, vec2(203, 427))
   wait(500ms)
   expect hopper(tab) == load and load != ["Hopper 100%"]

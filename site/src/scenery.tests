@@ -1,7 +1,7 @@
 // Looks in the picture for the tide's crest, the foam and the lighthouses.
 import shading { Vec2, direction, vec2 }
 import test_tabs { BrowserTab, TestColor, wait }
-import ./helpers/looking {
+import ./helpers/browsing {
   brightness, color, color_of_place, draw, is_sand, is_water, open_estuary, twin_after,
 }
 import ./rules/grid

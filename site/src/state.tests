@@ -1,5 +1,5 @@
 import test_tabs { BrowserTab, css, wait }
-import ./helpers/looking { color, draw, hold, is_sand, is_water, open_estuary, point }
+import ./helpers/browsing { color, draw, hold, is_sand, is_water, open_estuary, point, spread }
 
 // A test's tab can click the right button, but can't hold it down. So this tests which tool it
 // takes, and the page's tests hold Shift, which does the same.
@@ -33,32 +33,26 @@ test "the other tool puts back what was scooped, and a right click works the dre
   expect is_chosen(tab, "Scoop")
 }
 
-// How far apart the labels of two ports are, in pixels.
-fn spread(tab: BrowserTab) -> F64 {
-  labels = tab.bounding_boxes(css(".port"))
-  labels[4].y - labels[0].y
-}
-
 // A test's tab turns the wheel over the middle of the canvas, which is at (96, 54).
 test "the wheel zooms in five times at most, and out as far as the whole chart" with test_tabs {
   set_time_limit(8m)
   tab = open_estuary()
   tab.press("p")
   draw(tab)
-  whole = spread(tab)
+  whole = spread(tab, :marram, :saltings)
 
   // Five times as far from the middle as this bank, there's only sea.
   expect is_sand(color(tab, 84, 46)) and is_water(color(tab, 36, 14))
   for _ in 0..20 { tab.scroll_by(css("canvas"), 0.0, -200.0) }
   draw(tab)
-  expect (spread(tab) - whole * 5.0).abs() < 1.0 and tab.is_visible("Hopper 0%")
+  expect (spread(tab, :marram, :saltings) - whole * 5.0).abs() < 1.0 and tab.is_visible("Hopper 0%")
   expect is_sand(color(tab, 36, 14))
 
   // The dredger works on the place that's now under the pointer.
   hold(tab, vec2(36, 14), 3s)
   for _ in 0..40 { tab.scroll_by(css("canvas"), 0.0, 200.0) }
   draw(tab)
-  expect (spread(tab) - whole).abs() < 1.0 and is_water(color(tab, 84, 46))
+  expect (spread(tab, :marram, :saltings) - whole).abs() < 1.0 and is_water(color(tab, 84, 46))
 }
 
 // Holds the pointer down on dry land at (180, 20), and doesn't move it again.

@@ -1,7 +1,7 @@
 import shading { vec2 }
 import test_tabs { BrowserTab, wait }
 import ../chart/ports { Port }
-import ../helpers/looking {
+import ../helpers/browsing {
   brightness, choose_row, color, color_of_place, draw, hold, is_marked, is_open_water, is_outlined,
   is_red, is_water, open_estuary, open_survey, twin_after,
 }
@@ -96,7 +96,7 @@ test "a bar, and the ships on it, show through its marks" with test_tabs {
   choose_row(tab, :boxship)
   draw(tab)
   for at in on_the_bar {
-    expect is_open_water(color_of_place(tab, at)) and is_outlined(tab, at * 5 - vec2(0, 5), 8.5)
+    expect is_open_water(color_of_place(tab, at)) and is_outlined(tab, at - vec2(0, 1), 1.7)
   }
 
   for k, at in on_ships {
@@ -113,9 +113,9 @@ test "even a faint mark shows by night, until the survey is closed" with test_ta
   open_survey(tab, :saltings)
   choose_row(tab, :coaster)
   draw(tab)
-  expect brightness(color(tab, 60, 3)) < 150 and is_outlined(tab, vec2(56.5, 76.5) * 5, 5.5)
+  expect brightness(color(tab, 60, 3)) < 150 and is_outlined(tab, vec2(56.5, 76.5), 1.1)
 
   tab.press("escape")
   draw(tab)
-  expect not is_outlined(tab, vec2(56.5, 76.5) * 5, 5.5)
+  expect not is_outlined(tab, vec2(56.5, 76.5), 1.1)
 }

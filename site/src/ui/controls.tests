@@ -1,7 +1,7 @@
 import shading { vec2 }
 import test_tabs { BoundingBox, BrowserTab, css, wait }
-import ../helpers/looking {
-  color, draw, hold, is_red, is_sand, is_water, open_estuary, open_survey, point,
+import ../helpers/browsing {
+  color, draw, hold, hopper, is_red, is_sand, is_water, open_estuary, open_survey, point,
 }
 
 with test_tabs
@@ -93,7 +93,7 @@ test "Ctrl+Z fills a pond again, but not while the dredger is held down" {
   tab = open_estuary()
   tab.press("p")
   hold(tab, vec2(132, 96), 250ms)
-  load = tab.texts(css(".hopper span"))
+  load = hopper(tab)
   point(tab, vec2(54, 64))
   tab.pointer_down()
   wait(3s)
@@ -108,7 +108,7 @@ test "Ctrl+Z fills a pond again, but not while the dredger is held down" {
   for _ in 0..2 { tab.press("ctrl+z") }
   draw(tab)
   expect is_sand(color(tab, 54, 64)) and tab.attribute("Scoop", "aria-pressed") == "true"
-  expect tab.texts(css(".hopper span")) == load and load != ["Hopper 0%"]
+  expect hopper(tab) == load and load != ["Hopper 0%"]
 }
 
 test "Cmd+Z undoes too" {
@@ -125,9 +125,9 @@ test "an undo that would ground a ship is refused by name, and can be tried agai
   tab = open_estuary()
   hold(tab, vec2(142.5, 26.5), 1500ms)
   wait(4s)
-  load = tab.texts(css(".hopper span"))
+  load = hopper(tab)
   tab.click("Undo")
   expect tab.texts(css(".dredger .danger"))
     == ["Can't undo now: the sand would ground the Fair Isle."]
-  expect tab.texts(css(".hopper span")) == load and tab.is_enabled("Undo")
+  expect hopper(tab) == load and tab.is_enabled("Undo")
 }

@@ -1,12 +1,11 @@
-import test_tabs { css, open_blank_tab }
-import ../helpers/looking { open_in }
+import test_tabs { css }
+import ../helpers/browsing { open_in }
 
 test "the help explains surveys and Undo, and speaks of touches just on a touch screen"
     with test_tabs {
   set_time_limit(8m)
-  (tab, has_touch_screen) = (open_blank_tab(), each(true, false))
-  if has_touch_screen { tab.add_touch_screen() }
-  open_in(tab, 740, 360)
+  has_touch_screen = each(true, false)
+  tab = open_in(740, 360, has_touch_screen: has_touch_screen)
   tab.click("How it works")
   for words in ["a port's label for its survey", "Green marks show what to dig", "Send for one"] {
     expect tab.has_text(css(".help"), words)

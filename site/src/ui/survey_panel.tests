@@ -1,6 +1,6 @@
 import shading { vec2 }
 import test_tabs { BrowserTab, css, wait }
-import ../helpers/looking { choose_row, hold, open_estuary, open_survey, point }
+import ../helpers/browsing { choose_row, hold, hopper, label_of, open_estuary, open_survey, point }
 import ../helpers/playing { to_dig }
 import ../world { World }
 
@@ -19,7 +19,7 @@ fn words_on_digging(tab: BrowserTab) -> List<Text> { tab.texts(css(".survey p"))
 test "a label opens its survey without dredging, and the figures follow the dredger" {
   set_time_limit(8m)
   tab = open_paused()
-  tab.hover(css("#label-highwick"))
+  tab.hover(label_of(:highwick))
   tab.pointer_down()
   wait(1s)
   tab.pointer_up()
@@ -80,7 +80,7 @@ test "a survey can be opened, used and closed with the keyboard alone" {
   for key in ["tab", "enter"] { tab.press(key) }
   expect tab.count(css(".order")) == 0
   tab.press("escape")
-  expect surveyed(tab).is_empty() and tab.is_focused(css("#label-highwick"))
+  expect surveyed(tab).is_empty() and tab.is_focused(label_of(:highwick))
 }
 
 test "a label shows its port's latest order until the ship is called in" {
@@ -114,12 +114,12 @@ test "a drag that ends on a label opens nothing and lets go, and the wheel zooms
   wait(250ms)
   point(tab, vec2(73, 5.5))
   tab.pointer_up()
-  load = tab.texts(css(".hopper span"))
+  load = hopper(tab)
   point(tab, vec2(54, 64))
   wait(1s)
-  expect surveyed(tab).is_empty() and tab.texts(css(".hopper span")) == load
+  expect surveyed(tab).is_empty() and hopper(tab) == load
 
-  (label, other) = (css("#label-highwick"), css("#label-marram"))
+  (label, other) = (label_of(:highwick), label_of(:marram))
   (before, other_before) = (tab.bounding_box(label), tab.bounding_box(other))
   tab.scroll_by(label, 0.0, -200.0)
   expect (tab.bounding_box(label).x - before.x).abs() < 2.0
