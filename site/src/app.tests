@@ -3,11 +3,10 @@ import shading { Vec2, direction, vec2 }
 import test_tabs { BrowserTab, becomes_true, css, open_tab, wait }
 import ./chart/places
 import ./helpers/browsing {
-  brightness, color, color_of_pixel, color_of_place, draw, hold, hopper, is_grass, is_open_water,
-  is_red, is_sand, is_water, open_estuary, open_phone, point, twin_after,
+  brightness, color, color_of_place, draw, hold, hopper, is_grass, is_open_water, is_red, is_sand,
+  is_water, open_estuary, point, twin_after,
 }
 import ./helpers/playing { cell_at, place_of, ship_named, target_of }
-import ./helpers/touching { pinch, touch }
 import ./rules/plan { Plan }
 import ./shipping/motion
 import ./shipping/voyage { Voyage }
@@ -321,28 +320,6 @@ test "the line of deep enough water is at a ship's draft, and farther out for a 
   tab.click("Water for a sailing barge")
   draw(tab)
   expect line_in(across_the_pool(tab), plain) + 4 < deep
-}
-
-test "on a phone the chart is turned, a pinch zooms without digging, and a finger digs" {
-  set_time_limit(8m)
-  tab = open_phone(360, 640)
-  for panel in tab.bounding_boxes(css(".panel")) {
-    expect panel.x >= 0.0 and panel.x + panel.width <= 360.0
-  }
-
-  // The bank at (54, 64) is here, and so is the middle of the pinch.
-  (bank, right, down) = (vec2(203.75, 407.75), vec2(1, 0), vec2(0, 1))
-  draw(tab)
-  expect is_water(color_of_pixel(tab, bank + down * 50))
-  expect is_sand(color_of_pixel(tab, bank + right * 12))
-
-  pinch(tab, bank - right * 20, bank + right * 20, 80, within: "canvas")
-  draw(tab)
-  expect is_sand(color_of_pixel(tab, bank + down * 50)) and tab.is_visible("Hopper 0%")
-
-  touch(tab, vec2(54, 64), time: 3s)
-  draw(tab)
-  expect is_water(color_of_pixel(tab, bank)) and tab.is_visible("Hopper 100%")
 }
 
 test "digging at the target opens the way, and Highwick lands a container ship" {

@@ -1,16 +1,26 @@
-// Two fingers on a phone, wherever they land. Places are in pixels.
+// What one finger does, and what two do, wherever they land.
 import shading { Vec2, vec2 }
 import test_tabs { BrowserTab, becomes_true, css, wait }
-import ./helpers/browsing { hopper, open_phone, open_survey, pixel_of, spread }
+import ./draw/courses
+import ./helpers/browsing {
+  color_of_pixel, color_of_place, draw, hopper, is_sand, is_water, open_phone, open_survey,
+  pixel_of, spread, twin_after,
+}
 import ./helpers/touching { lift_both, pinch, put_down, touch }
 
 with test_tabs
 
-fn scoop_a_little(tab: BrowserTab) {
-  put_down(tab, 1, vec2(203, 427))
-  wait(500ms)
-  tab.finger_up()
-  expect hopper(tab) != ["Hopper 0%"]
+// ## One finger
+
+test "before any zoom, a finger digs a pond that's centered under it" {
+  set_time_limit(8m)
+  (tab, bank) = (open_phone(360, 640), vec2(54, 64))
+  touch(tab, bank, time: 3s)
+  draw(tab)
+  for side in [vec2(1, 0), vec2(-1, 0), vec2(0, 1), vec2(0, -1)] {
+    expect is_water(color_of_place(tab, bank + side * 1.25))
+    expect is_sand(color_of_place(tab, bank + side * 5))
+  }
 }
 
 test "a finger waits a moment before it digs, in case it starts a pinch, and a mouse doesn't" {
@@ -32,6 +42,65 @@ test "a finger waits a moment before it digs, in case it starts a pinch, and a m
   wait(100ms)
   tab.pointer_up()
   expect tab.is_enabled("Undo") and hopper(tab) != ["Hopper 0%"]
+}
+
+test "a finger on a mark digs it even under a ship, whose card comes up once the survey is closed" {
+  set_time_limit(8m)
+  tab = open_phone(360, 640)
+  var twin = twin_after(0.5)
+  twin.open_survey(:eelfleet)
+  marks = courses.digging(twin).map(mark => mark.center)
+  at = marks.last_where(mark => twin.ship_near(mark) is not none) else panic("a ship is on the bar")
+
+  open_survey(tab, :eelfleet)
+  touch(tab, at, time: 500ms)
+  expect not tab.is_visible("Hopper 0%") and tab.count(css(".ship-card")) == 0
+
+  tab.click("Close the survey")
+  touch(tab, at)
+  expect tab.count(css(".ship-card")) == 1
+}
+
+// ## Two fingers
+
+test "on a phone the chart is turned, a pinch zooms without digging, and a finger digs" {
+  set_time_limit(8m)
+  tab = open_phone(360, 640)
+  for panel in tab.bounding_boxes(css(".panel")) {
+    expect panel.x >= 0.0 and panel.x + panel.width <= 360.0
+  }
+
+  // The bank at (54, 64) is here, and so is the middle of the pinch.
+  (bank, right, down) = (vec2(203.75, 407.75), vec2(1, 0), vec2(0, 1))
+  draw(tab)
+  expect is_water(color_of_pixel(tab, bank + down * 50))
+  expect is_sand(color_of_pixel(tab, bank + right * 12))
+
+  pinch(tab, bank - right * 20, bank + right * 20, 80, within: "canvas")
+  draw(tab)
+  expect is_sand(color_of_pixel(tab, bank + down * 50)) and tab.is_visible("Hopper 0%")
+
+  touch(tab, vec2(54, 64), time: 3s)
+  draw(tab)
+  expect is_water(color_of_pixel(tab, bank)) and tab.is_visible("Hopper 100%")
+}
+
+test "a finger's slip is undone with a tap, even after a pinch" {
+  set_time_limit(8m)
+  tab = open_phone(360, 640)
+  touch(tab, vec2(54, 64), time: 1s)
+  bank = pixel_of(tab, vec2(54, 64))
+  pinch(tab, bank - vec2(20, 0), bank + vec2(20, 0), 0, within: "canvas")
+  expect not tab.is_visible("Hopper 0%")
+  tab.tap("Undo")
+  expect tab.is_visible("Hopper 0%") and tab.is_disabled("Undo")
+}
+
+fn scoop_a_little(tab: BrowserTab) {
+  put_down(tab, 1, vec2(203, 427))
+  wait(500ms)
+  tab.finger_up()
+  expect hopper(tab) != ["Hopper 0%"]
 }
 
 test "a pinch with a finger on a label zooms the chart, and neither dredges nor opens a survey" {
