@@ -8,7 +8,7 @@ import ./rules/bed { Bed }
 import ./rules/grid { Cell }
 import ./rules/harbor { Harbor }
 import ./rules/ship { ShipId }
-import ./sand/currents { Currents }
+import ./sand/currents
 import ./sand/dredger { Dredger }
 import ./sand/strokes { Tool }
 import ./shipping/kinds { Kind }
@@ -31,7 +31,6 @@ pub type World {
   pub readonly dredger: Dredger = Dredger(),
   pub readonly bed_version: Int = 0,
   pub readonly survey: Survey? = none,
-  currents: Currents,
   poses: Map<ShipId, Pose> = Map(),
   part_tick: F64 = 0.0,
   sand_at_first: Int,
@@ -100,12 +99,7 @@ pub fn World.new() -> World {
 
   var harbor = estuary.new_harbor()
   traffic = Traffic(edit harbor)
-  var world = World {
-    sand_at_first: harbor.bed.sand.sum() + harbor.bed.hopper,
-    currents: Currents(harbor),
-    harbor,
-    traffic,
-  }
+  var world = World { sand_at_first: harbor.bed.sand.sum() + harbor.bed.hopper, harbor, traffic }
 
   world.run_for(F64(opening_tick) / ticks_per_second)
   world
@@ -113,8 +107,6 @@ pub fn World.new() -> World {
 
 // The time in ticks, which runs smoothly between the harbor's.
 pub fn World.time(self) -> F64 { F64(@harbor.now) + @part_tick }
-
-pub fn World.sand_gained(self, cell: Cell) -> Int { @currents.surplus(@harbor, cell) }
 
 pub fn World.run_for(edit self, seconds: F64) {
   @part_tick += seconds * ticks_per_second
@@ -129,7 +121,7 @@ pub fn World.run_for(edit self, seconds: F64) {
 fn World.tick(edit self) {
   @harbor.tick()
   @traffic.step(edit @harbor)
-  if @harbor.now % currents.ticks_between_sweeps == 0 and @currents.sweep(edit @harbor) {
+  if @harbor.now % currents.ticks_between_sweeps == 0 and currents.sweep(edit @harbor) {
     @bed_version += 1
     @traffic.review_obstacles(@harbor)
     if edit @survey is some(open) { open.sound(@harbor.bed, @harbor.tide) }

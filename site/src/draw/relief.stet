@@ -50,7 +50,7 @@ fn texel_at(world: World, x: Int, y: Int) -> Rgba {
   (column, row) = (x.clamp(0, grid.width - 1), y.clamp(0, grid.height - 1))
   cell = Cell(row * grid.width + column)
   faded = saturate(F32(max((x - column).abs(), (y - row).abs())) / (border - 1))
-  top = F32(world.harbor.bed.height(cell)) - F32(world.sand_gained(cell)) * faded
+  top = F32(world.harbor.bed.height(cell)) - F32(world.harbor.bed.surplus(cell)) * faded
 
   tides_since_work = if world.dredger.worked_at[cell] is some(tick) {
     F32(world.harbor.now - tick) / F32(tide.period)

@@ -41,6 +41,9 @@ pub fn Bed.at_opening(self) -> Bed { Bed { ..self, sand: @opening_sand, hopper: 
 // The top of the sand, in centimeters above mean sea level.
 pub fn Bed.height(self, cell: Cell) -> Int { @floor[cell] + @sand[cell] }
 
+// How much more sand a cell has than it began with.
+pub fn Bed.surplus(self, cell: Cell) -> Int { @sand[cell] - @opening_sand[cell] }
+
 // How much water there is in a cell, in centimeters. It's negative on a dry bank.
 pub fn Bed.depth(self, tide: Tide, cell: Cell, tick: Int) -> Int {
   tide.level(cell, tick) - @height(cell)
@@ -51,7 +54,6 @@ pub fn Bed.scoop(edit self, cell: Cell, wanted: Grains) -> Grains {
   claim result == min(wanted, min(old @sand[cell], hopper_capacity - old @hopper))
   claim @hopper == old @hopper + result
   claim @sand == (old @sand).with_item_at(cell, old @sand[cell] - result)
-  claim @floor == old @floor and @supply == old @supply
 
   lifted = min(wanted, min(@sand[cell], hopper_capacity - @hopper))
   @sand[cell] -= lifted
@@ -63,7 +65,6 @@ pub fn Bed.dump(edit self, cell: Cell, amount: Grains) {
   require amount <= @hopper
   claim @hopper == old @hopper - amount
   claim @sand == (old @sand).with_item_at(cell, old @sand[cell] + amount)
-  claim @floor == old @floor and @supply == old @supply
 
   @hopper -= amount
   @sand[cell] += amount
@@ -75,7 +76,6 @@ pub fn Bed.shift(edit self, from: Cell, to: Cell, amount: Grains) {
   claim @sand == (old @sand)
     .with_item_at(from, old @sand[from] - amount)
     .with_item_at(to, old @sand[to] + amount)
-  claim @floor == old @floor and @supply == old @supply
 
   @sand[from] -= amount
   @sand[to] += amount

@@ -11,23 +11,19 @@ pub const ticks_between_sweeps = 8
 // Each sweep moves one part in this many of the difference between two neighbors.
 const sluggishness = 60
 
-pub type Currents { natural_sand: List<Int> }
-
-pub fn Currents.new(harbor: Harbor) -> Currents { Currents { natural_sand: harbor.bed.sand } }
-
 // Returns true if any sand moved.
-pub fn Currents.sweep(self, edit harbor: Harbor) -> Bool {
+pub fn sweep(edit harbor: Harbor) -> Bool {
   claim result or identical(harbor, old harbor)
   claim harbor.bed.hopper == old harbor.bed.hopper
 
   var has_moved = false
   for cell in 0..grid.cell_count {
     (x, y) = (grid.column(cell), grid.row(cell))
-    if grid.cell_at(x + 1, y) is some(east) and @even_out(edit harbor, cell, east) {
+    if grid.cell_at(x + 1, y) is some(east) and even_out(edit harbor, cell, east) {
       has_moved = true
     }
 
-    if grid.cell_at(x, y + 1) is some(south) and @even_out(edit harbor, cell, south) {
+    if grid.cell_at(x, y + 1) is some(south) and even_out(edit harbor, cell, south) {
       has_moved = true
     }
   }
@@ -35,13 +31,8 @@ pub fn Currents.sweep(self, edit harbor: Harbor) -> Bool {
   has_moved
 }
 
-// How much more sand a cell has than it began with.
-pub fn Currents.surplus(self, harbor: Harbor, cell: Cell) -> Int {
-  harbor.bed.sand[cell] - @natural_sand[cell]
-}
-
-fn Currents.even_out(self, edit harbor: Harbor, a: Cell, b: Cell) -> Bool {
-  difference = @surplus(harbor, a) - @surplus(harbor, b)
+fn even_out(edit harbor: Harbor, a: Cell, b: Cell) -> Bool {
+  difference = harbor.bed.surplus(a) - harbor.bed.surplus(b)
   if difference.abs() < 2 or harbor.depth(a, harbor.now) <= 0 or harbor.depth(b, harbor.now) <= 0 {
     return false
   }

@@ -9,7 +9,6 @@ const middle = 50 * grid.width + 50
 // Digs a hollow in the middle of a level sea, dumps the sand, and lets the currents work on it.
 fn after_dumping(at: Vec2, ship: Ship?) -> Harbor {
   var harbor = sea_with_bars([])
-  currents = Currents(harbor)
   for _ in 0..80 { _ = strokes.stroke(edit harbor, :scoop, vec2(50.5, 50.5)) }
   for _ in 0..80 { _ = strokes.stroke(edit harbor, :dump, at) }
   expect harbor.bed.height(middle) == -1100
@@ -17,7 +16,7 @@ fn after_dumping(at: Vec2, ship: Ship?) -> Harbor {
 
   for _ in 0..200 {
     harbor.tick()
-    _ = currents.sweep(edit harbor)
+    _ = sweep(edit harbor)
   }
 
   harbor
@@ -36,5 +35,5 @@ test "the currents don't silt up a ship's water" {
 
 test "an estuary that nobody has touched stays as it is" {
   var harbor = sea_with_bars([(40, 300)])
-  expect not Currents(harbor).sweep(edit harbor)
+  expect not sweep(edit harbor)
 }
