@@ -2,7 +2,7 @@
 import math { tau }
 import shading { Rgb, Vec2, direction, fract, random, rgb, sin, white }
 import ../rules/bed { hopper_capacity }
-import ../sand/strokes { Outcome, Tool }
+import ../sand/strokes { Tool }
 import ../world { World }
 import ./marks { Mark }
 import ./scene { Scene }
@@ -36,7 +36,7 @@ pub fn cursor(world: World, scene: Scene) -> List<Mark> {
     })
   }
 
-  if world.dredger.working is not none and world.dredger.outcome == Outcome.moved_sand {
+  if world.dredger.working is not none and world.dredger.last_attempt is some(:stroke(:moved_sand)) {
     all.extend(flying_sand(center, tool, scene))
   }
 

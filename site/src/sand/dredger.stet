@@ -10,7 +10,10 @@ import ./strokes { Outcome, Tool }
 // It works in strokes, so that it moves sand as fast on any screen.
 const strokes_per_second = 30.0
 
-// How long the last stroke's outcome is kept after the pointer is let go.
+// What the dredger last tried, and how that went.
+pub type Attempt = stroke(Outcome) | refused_undo(Hindrance)
+
+// How long that's kept after the pointer is let go.
 const seconds_remembered = 3.0
 
 // One use of the dredger, from pressing to letting go. `gained` is the sand that it gave each cell,
@@ -25,7 +28,7 @@ pub type Dredger {
   pub tool: Tool = :scoop,
   pub readonly working: Tool? = none,
   pub readonly at: Vec2? = none,
-  pub readonly outcome: Outcome? = none,
+  pub readonly last_attempt: Attempt? = none,
   pub readonly worked_at: List<Int?> = List.filled(grid.cell_count, none),
   pub readonly last_use: Use? = none,
   pub readonly next_use: Use? = none,
@@ -72,7 +75,10 @@ pub fn Dredger.release(edit self, harbor: Harbor) {
 
 // The ship for whose sake a dump or an undo was just refused.
 pub fn Dredger.refused_for(self) -> ShipId? {
-  if @outcome is some(:would_ground(id) | :not_undone(:would_ground(id))) { id } else { none }
+  match try @last_attempt {
+    :stroke(:would_ground(id)) | :refused_undo(:would_ground(id)) => id
+    else => none
+  }
 }
 
 // Returns true if it moved any sand.
@@ -98,7 +104,7 @@ pub fn Dredger.work(edit self, edit harbor: Harbor, seconds: F64) -> Bool {
 
   (some(tool), some(at)) = (@working, @at) else {
     @idle_seconds += seconds
-    if @idle_seconds > seconds_remembered { @outcome = none }
+    if @idle_seconds > seconds_remembered { @last_attempt = none }
     return false
   }
 
@@ -135,8 +141,9 @@ fn Dredger.note_use(edit self, before: [Int], after: [Int]) {
 }
 
 fn Dredger.stroke(edit self, edit harbor: Harbor, tool: Tool) {
-  @outcome = strokes.stroke(edit harbor, tool, @stroked_at)
-  if @outcome != Outcome.moved_sand { return }
+  outcome = strokes.stroke(edit harbor, tool, @stroked_at)
+  @last_attempt = :stroke(outcome)
+  if outcome != :moved_sand { return }
   for cell in places.cells_around(@stroked_at, tool.radius * 0.8) { @worked_at[cell] = harbor.now }
 }
 
@@ -156,12 +163,12 @@ pub fn Dredger.undo(edit self, edit harbor: Harbor) -> Bool {
 
   (none, some(use)) = (@working, @last_use) else return false
   if harbor.take_back(use.gained) is some(hindrance) {
-    (@outcome, @idle_seconds) = (:not_undone(hindrance), 0.0)
+    (@last_attempt, @idle_seconds) = (:refused_undo(hindrance), 0.0)
     return false
   }
 
   (@tool, @worked_at) = (use.tool, use.worked_at)
-  (@last_use, @outcome) = (none, none)
+  (@last_use, @last_attempt) = (none, none)
   true
 }
 

@@ -4,7 +4,7 @@ import shading { Vec2, saturate }
 import ../chart/places
 import ../rules/bed { Bed, Grains, hopper_capacity }
 import ../rules/grid { Cell }
-import ../rules/harbor { Harbor, Hindrance }
+import ../rules/harbor { Harbor }
 import ../rules/ship { ShipId }
 
 // It can't dig below one of these heights, or heap sand above the other.
@@ -28,7 +28,6 @@ pub type Outcome =
   | no_sand
   | no_room
   | would_ground(ShipId)
-  | not_undone(Hindrance)
 
 // The cells under the tool, each with its share of a stroke, which tapers to nothing at the rim.
 fn shares(tool: Tool, at: Vec2) -> List<(Cell, F32)> {

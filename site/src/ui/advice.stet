@@ -1,13 +1,13 @@
 // The line of advice, which says what the dredger is doing or what it might do next.
 import ../rules/bed { hopper_capacity }
-import ../sand/strokes { Outcome }
+import ../sand/dredger { Attempt }
 import ../shipping/voyage { Stage }
 import ../world { World }
 
 pub data Advice { text: Text, is_warning: Bool = false }
 
 pub fn advice(world: World) -> Advice {
-  if world.dredger.outcome is some(outcome) and trouble(world, outcome) is some(found) {
+  if world.dredger.last_attempt is some(attempt) and trouble(world, attempt) is some(found) {
     return found
   }
 
@@ -15,23 +15,23 @@ pub fn advice(world: World) -> Advice {
 }
 
 // A refusal is dropped once its ship has left the chart, since another may take the name.
-fn trouble(world: World, outcome: Outcome) -> Advice? {
-  match outcome {
-    :would_ground(id) => {
+fn trouble(world: World, attempt: Attempt) -> Advice? {
+  match attempt {
+    :stroke(:would_ground(id)) => {
       ship = try world.traffic.find(id)
       Advice { text: "Refused: sand there would ground the {ship.name}.", is_warning: true }
     }
-    :not_undone(:would_ground(id)) => {
+    :refused_undo(:would_ground(id)) => {
       ship = try world.traffic.find(id)
       Advice { text: "Can't undo now: the sand would ground the {ship.name}.", is_warning: true }
     }
-    :not_undone(:washed_away) => Advice {
+    :refused_undo(:washed_away) => Advice {
       text: "Can't undo: the currents have carried off too much of that sand.",
       is_warning: true,
     }
-    :no_sand => Advice { text: "There's no sand in reach there." }
-    :no_room => Advice { text: "There's no room for sand there." }
-    :moved_sand | :hopper_full | :hopper_empty => none
+    :stroke(:no_sand) => Advice { text: "There's no sand in reach there." }
+    :stroke(:no_room) => Advice { text: "There's no room for sand there." }
+    :stroke(:moved_sand | :hopper_full | :hopper_empty) => none
   }
 }
 

@@ -36,7 +36,7 @@ test "a heap stops three meters above the sea, and a field has no room for sand"
 
 test "a refusal names its ship, for as long as she's on the chart" {
   world = World()
-  expect trouble(world, :would_ground(ship_named(world, "Fair Isle").id))?.text
+  expect trouble(world, :stroke(:would_ground(ship_named(world, "Fair Isle").id)))?.text
     == "Refused: sand there would ground the Fair Isle."
-  expect trouble(world, :would_ground(999)) is none
+  expect trouble(world, :stroke(:would_ground(999))) is none
 }
