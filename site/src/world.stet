@@ -122,62 +122,8 @@ fn World.tick(edit self) {
   @harbor.tick()
   @traffic.step(edit @harbor)
   if @harbor.now % currents.ticks_between_sweeps == 0 and currents.sweep(edit @harbor) {
-    @bed_version += 1
-    @traffic.review_obstacles(@harbor)
-    if edit @survey is some(open) { open.sound(@harbor.bed, @harbor.tide) }
+    catch_up(:sand_moved, @harbor, edit @bed_version, edit @traffic, edit @survey)
   }
-}
-
-pub fn World.choose_tool(edit self, tool: Tool) { @dredger.tool = tool }
-pub fn World.point_dredger(edit self, at: Vec2?) { @dredger.point(at) }
-
-pub fn World.press_dredger(edit self, at: Vec2, tool: Tool, delay: F64 = 0.0) {
-  @dredger.press(at, tool, delay: delay)
-}
-
-// The dredger goes by the clock on the wall, so it works while the tide is paused.
-pub fn World.dredge_for(edit self, seconds: F64) {
-  if not @dredger.work(edit @harbor, seconds) { return }
-  @bed_version += 1
-  @traffic.review_obstacles(@harbor)
-  if edit @survey is some(open) { open.sound(@harbor.bed, @harbor.tide) }
-}
-
-// The pilots look again at once, so that the dials show what the work has done.
-pub fn World.release_dredger(edit self) {
-  if @dredger.working is none { return }
-  @dredger.release(@harbor)
-  @traffic.survey_for_all(@harbor)
-  if edit @survey is some(open) { open.search(@harbor.bed, @harbor.tide) }
-}
-
-// Takes back the last use of the dredger, and has the pilots look again.
-pub fn World.undo(edit self) {
-  // It's all or nothing, and is refused only for a ship or for want of sand.
-  claim if (old @dredger).may_undo(old @harbor) {
-    @dredger.has_undone(old @dredger, @harbor, old @harbor)
-  } else {
-    identical(self, World { ..old self, dredger: @dredger })
-      and @dredger.last_use == old @dredger.last_use
-  }
-
-  // If the tide has been held still since the use began, the bed is just as it was then.
-  claim if (old @dredger).can_undo()
-      and old @dredger.start is some(start)
-      and start.now == @harbor.now {
-    @harbor.bed == start.bed
-  }
-
-  // It never turns back the clock.
-  claim @harbor.now == old @harbor.now and identical(@part_tick, old @part_tick)
-  claim identical(@harbor.fleet, old @harbor.fleet) and identical(@poses, old @poses)
-  claim @traffic.has_same_trade(old @traffic)
-
-  if not @dredger.undo(edit @harbor) { return }
-  @bed_version += 1
-  @traffic.review_obstacles(@harbor)
-  @traffic.survey_for_all(@harbor)
-  if edit @survey is some(open) { open.search(@harbor.bed, @harbor.tide) }
 }
 
 fn World.move_ships(edit self, ticks: F32) {
@@ -203,6 +149,87 @@ pub fn World.ship_near(self, at: Vec2) -> ShipId? {
 }
 
 pub fn World.pose(self, id: ShipId) -> Pose { @poses.get(id) else panic("every ship has a pose") }
+
+// ## The dredger
+
+pub fn World.choose_tool(edit self, tool: Tool) { @dredger.tool = tool }
+pub fn World.point_dredger(edit self, at: Vec2?) { @dredger.point(at) }
+
+pub fn World.press_dredger(edit self, at: Vec2, tool: Tool, delay: F64 = 0.0) {
+  @dredger.press(at, tool, delay: delay)
+}
+
+// The dredger goes by the clock on the wall, so it works while the tide is paused.
+pub fn World.dredge_for(edit self, seconds: F64) {
+  if not @dredger.work(edit @harbor, seconds) { return }
+  catch_up(:sand_moved, @harbor, edit @bed_version, edit @traffic, edit @survey)
+}
+
+pub fn World.release_dredger(edit self) {
+  if @dredger.working is none { return }
+  @dredger.release(@harbor)
+  catch_up(:let_go, @harbor, edit @bed_version, edit @traffic, edit @survey)
+}
+
+// Takes back the last use of the dredger.
+pub fn World.undo(edit self) {
+  // It's all or nothing, and is refused only for a ship or for want of sand.
+  claim if (old @dredger).may_undo(old @harbor) {
+    @dredger.has_undone(old @dredger, @harbor, old @harbor)
+  } else {
+    identical(self, World { ..old self, dredger: @dredger })
+      and @dredger.last_use == old @dredger.last_use
+  }
+
+  // If the tide has been held still since the use began, the bed is just as it was then.
+  claim if (old @dredger).can_undo()
+      and old @dredger.start is some(start)
+      and start.now == @harbor.now {
+    @harbor.bed == start.bed
+  }
+
+  // It never turns back the clock.
+  claim @harbor.now == old @harbor.now and identical(@part_tick, old @part_tick)
+  claim identical(@harbor.fleet, old @harbor.fleet) and identical(@poses, old @poses)
+  claim @traffic.has_same_trade(old @traffic)
+
+  if not @dredger.undo(edit @harbor) { return }
+  catch_up(:undone, @harbor, edit @bed_version, edit @traffic, edit @survey)
+}
+
+// ## Keeping up with the sand
+
+// Finding routes is too slow to do for every stroke or current. So that waits until the dredger is
+// let go or undone, and then the dials show at once what the work has done.
+table Change | moves_sand: Bool | needs_routes: Bool {
+  sand_moved | true             | false
+  let_go     | false            | true
+  undone     | true             | true
+}
+
+// Brings all that depends on the sand up to date. It's given the world's fields, since the world's
+// claims don't hold again until it's done.
+fn catch_up(
+  change: Change,
+  harbor: Harbor,
+  edit bed_version: Int,
+  edit traffic: Traffic,
+  edit survey: Survey?,
+) {
+  if change.moves_sand {
+    bed_version += 1
+    traffic.review_obstacles(harbor)
+  }
+
+  if change.needs_routes { traffic.survey_for_all(harbor) }
+  if edit survey is some(open) {
+    if change.needs_routes {
+      open.search(harbor.bed, harbor.tide)
+    } else {
+      open.sound(harbor.bed, harbor.tide)
+    }
+  }
+}
 
 // ## A port's survey
 // Looking changes nothing in the estuary.
