@@ -85,7 +85,7 @@ test "Marram's ships are barred once all four berths are silted, and queue when 
 }
 
 // ## Any game
-// These make their own survey of each berth, and find which are taken from the harbor's plans.
+// These find their own way to each berth, and find which are taken from the harbor's plans.
 
 fn way_to(world: World, ship: Voyage, berth: Cell) -> Passage {
   pilots_way(world, ship.kind.laden, ship.anchorage, berth)
@@ -95,12 +95,12 @@ fn at_anchor(world: World) -> List<Voyage> {
   world.traffic.voyages.filter(ship => ship.stage == :anchored).sorted_by(ship => ship.id)
 }
 
-// Each ship has just been surveyed, and `before` is the world as it was until then.
+// Each ship has just had a look, and `before` is the world as it was until then.
 fn expect_fair_berths(world: World, before: World) {
   var gone = world.harbor.fleet.values().map(ship => ship.plan.destination())
   for ship in at_anchor(world) {
     present = before.traffic.find(ship.id)?.berth else panic("the tide has stood still")
-    way = ship.passage else panic("it has been surveyed")
+    way = ship.passage else panic("it has had a look")
     reachable = ship.port.berths().filter(berth => way_to(world, ship, berth).obstacle is none)
     choices = reachable.filter(berth => not gone.has(berth))
     is_left_out = choices.is_empty() and not reachable.is_empty()

@@ -32,7 +32,7 @@ pub fn advance(seconds: F64) {
   @world.point_dredger(@aim.map(pixel => @lens.to_chart(pixel)))
   @world.dredge_for(seconds)
   @world.run_for(seconds * @pace.speed)
-  @world.survey_for(seconds)
+  @world.run_survey_timer(seconds)
 }
 
 pub fn resize(window: Vec2) {

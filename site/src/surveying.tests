@@ -125,7 +125,7 @@ test "figures follow a held dredger at once, and routes within five seconds or w
   } else {
     for _ in 0..20 {
       before = routes_of(world)
-      world.survey_for(0.25)
+      world.run_survey_timer(0.25)
       expect Kind.all.count(kind => routes_of(world)[Int(kind)] != before[Int(kind)]) <= 1
     }
   }
@@ -138,7 +138,7 @@ test "figures follow a held dredger at once, and routes within five seconds or w
 fn expect_true_of_the_sand(world: World) {
   (survey, bed, tide) = (survey_of(world), world.harbor.bed, world.harbor.tide)
   for kind in Kind.all {
-    ways = survey.rows[Int(kind)].map(way => passage.survey(bed, tide, kind.laden, way.steps))
+    ways = survey.rows[Int(kind)].map(way => passage.sound(bed, tide, kind.laden, way.steps))
     expect survey.window(kind) == ways.map(way => way.window()).max()
     if kind != survey.chosen { continue }
 
@@ -148,7 +148,7 @@ fn expect_true_of_the_sand(world: World) {
     expect survey.channel.digging == diggings[k]
     expect diggings.all(other => other.sand() >= diggings[k].sand())
     expect diggings[k].meets_rock
-      or passage.survey(dug_out(bed, diggings[k]), tide, kind.laden, widest[k].steps).window() >= 90
+      or passage.sound(dug_out(bed, diggings[k]), tide, kind.laden, widest[k].steps).window() >= 90
   }
 }
 
@@ -174,7 +174,7 @@ test "looking at every survey for 20 tides changes nothing in the estuary" {
   for look in 0..120 {
     if look % 4 == 0 { world.open_survey(Port.all[look / 4 % 5]) }
     world.choose_row(Kind.all[look % 4])
-    world.survey_for(7.5)
+    world.run_survey_timer(7.5)
     run_until(edit world, world.harbor.now + 60)
     run_until(edit twin, world.harbor.now)
     expect world.traffic == twin.traffic and world.harbor == twin.harbor

@@ -221,7 +221,7 @@ fn catch_up(
     traffic.review_obstacles(harbor)
   }
 
-  if change.needs_routes { traffic.survey_for_all(harbor) }
+  if change.needs_routes { traffic.look_again_for_all(harbor) }
   if edit survey is some(open) {
     if change.needs_routes {
       open.search(harbor.bed, harbor.tide)
@@ -232,7 +232,7 @@ fn catch_up(
 }
 
 // ## A port's survey
-// Looking changes nothing in the estuary.
+// A survey changes nothing in the estuary.
 
 pub fn World.open_survey(edit self, port: Port) {
   claim identical(self, World { ..old self, survey: @survey })
@@ -252,8 +252,9 @@ pub fn World.choose_row(edit self, kind: Kind) {
   if edit @survey is some(open) { open.choose(kind, @harbor.bed, @harbor.tide) }
 }
 
-// Like the dredger, it goes by the clock on the wall.
-pub fn World.survey_for(edit self, seconds: F64) {
+// It finds the open survey's routes afresh when they're due. Like the dredger, it goes by the clock
+// on the wall.
+pub fn World.run_survey_timer(edit self, seconds: F64) {
   claim identical(self, World { ..old self, survey: @survey })
 
   if edit @survey is some(open) { open.search_if_due(seconds, @harbor.bed, @harbor.tide) }

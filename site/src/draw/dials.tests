@@ -44,7 +44,7 @@ test "in a dredged estuary, the bead is on a solid arc just when the nonstop run
 
   harbor = world.harbor
   for own in world.traffic.voyages.filter(ship => ship.is_waiting()) {
-    way = own.passage else panic("letting go of the dredger surveys for every ship")
+    way = own.passage else panic("letting go of the dredger gives every ship a look")
     expect way.steps[0] == own.plan(harbor).cell_at(harbor.now)
     expect way.steps.last() == own.goal(harbor.bed)
     if way.obstacle is not none { continue }

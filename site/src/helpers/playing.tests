@@ -69,7 +69,7 @@ pub fn to_dig(world: World) -> Text { reports.to_dig(survey_of(world).channel.di
 // A slow model of the pilot's choice in an empty estuary.
 pub fn pilots_way(world: World, draft: Draft, from: Cell, to: Cell) -> Passage {
   (bed, tide) = (world.harbor.bed, world.harbor.tide)
-  new_way = passage.survey(bed, tide, draft, route_between(bed, draft, from, to))
-  old_way = passage.survey(bed, tide, draft, route_between(bed.at_opening(), draft, from, to))
+  new_way = passage.sound(bed, tide, draft, route_between(bed, draft, from, to))
+  old_way = passage.sound(bed, tide, draft, route_between(bed.at_opening(), draft, from, to))
   if old_way.window() > new_way.window() { old_way } else { new_way }
 }

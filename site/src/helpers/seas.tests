@@ -46,7 +46,7 @@ pub fn route_between(bed: Bed, draft: Draft, from: Cell, to: Cell) -> List<Cell>
 }
 
 pub fn passage_between(harbor: Harbor, draft: Draft, from: Cell, to: Cell) -> Passage {
-  passage.survey(harbor.bed, harbor.tide, draft, route_between(harbor.bed, draft, from, to))
+  passage.sound(harbor.bed, harbor.tide, draft, route_between(harbor.bed, draft, from, to))
 }
 
 // A ship that draws six meters, along the top row. It reaches column c at tick 2c.

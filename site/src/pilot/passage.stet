@@ -4,10 +4,10 @@
 // ship floats even at low tide. A ship only sets out if it will clear the first crossing without
 // stopping, and it may wait in a pool for any later one.
 //
-// A survey is given the bed and the tide, and not the harbor, so it can't depend on any other ship.
+// To sound a route is to find those crossings and their times, which depend on the bed and the tide
+// alone. Other ships can only sway which route is picked, through the `crowded` of `ways_to`.
 import ../rules/bed { Bed }
 import ../rules/grid { Cell }
-import ../rules/plan { Plan }
 import ../rules/ship { Draft, Ship, rests_in_deep_water }
 import ../rules/tide { Tide, farthest_tick, high_water, low_water, period }
 import ./crossing { Crossing }
@@ -82,7 +82,7 @@ pub spec fn Passage.has_true_target(self, bed: Bed, tide: Tide, draft: Draft) ->
   @has_first_reason(bed, tide, draft) and @marks_the_place(bed, tide, draft)
 }
 
-pub fn survey(bed: Bed, tide: Tide, draft: Draft, take steps: List<Cell>) -> Passage {
+pub fn sound(bed: Bed, tide: Tide, draft: Draft, take steps: List<Cell>) -> Passage {
   claim result.steps == old steps and not result.gives_way
   claim result.is_true_of(bed, tide, draft)
   claim result.has_first_reason(bed, tide, draft)
@@ -93,10 +93,11 @@ pub fn survey(bed: Bed, tide: Tide, draft: Draft, take steps: List<Cell>) -> Pas
   Passage { obstacle: first_obstacle(bed, draft, steps, crossings), steps, crossings }
 }
 
-// A survey of the pilot's route to each of these goals. The search goes by depth and not by time,
-// so a cut can tempt it onto a worse route. So he also sounds the one that he'd have picked on the
-// opening's sand, and takes that if it's open for longer.
-pub fn survey_each(
+// The pilot's route to each of these goals, sounded. It keeps out of `crowded` cells where that's
+// easy. The search goes by depth and not by time, so a cut can tempt it onto a worse route. So he
+// also sounds the one that he'd have picked on the opening's sand, and takes that if it's open for
+// longer.
+pub fn ways_to(
   bed: Bed,
   tide: Tide,
   draft: Draft,
@@ -113,14 +114,14 @@ pub fn survey_each(
 
   var ways = List<Passage>()
   for steps in route.find_each(bed, draft, from, goals, crowded) {
-    ways.push(survey(bed, tide, draft, steps))
+    ways.push(sound(bed, tide, draft, steps))
   }
 
   // A second search is only made where it could find something better.
   if bed.sand == bed.opening_sand or ways.all(way => way.window() == period) { return ways }
   for k, steps in route.find_each(bed.at_opening(), draft, from, goals, crowded) {
     if steps == ways[k].steps { continue }
-    old_way = survey(bed, tide, draft, steps)
+    old_way = sound(bed, tide, draft, steps)
     if old_way.window() > ways[k].window() { ways[k] = old_way }
   }
 

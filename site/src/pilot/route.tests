@@ -30,7 +30,7 @@ test "wherever a port is shut by an island, every bar on a ship's route can be d
   expect steps[0] == from and steps.last() == to
 
   dug_out = Bed(shut.floor, List.filled(grid.cell_count, Grains(0)))
-  expect passage.survey(dug_out, harbor.tide, draft, steps).obstacle?.reason is not some(:bar)
+  expect passage.sound(dug_out, harbor.tide, draft, steps).obstacle?.reason is not some(:bar)
 }
 
 test "one search for all of a port's berths finds the same routes as a search for each" {

@@ -61,7 +61,7 @@ spec fn may_be_at(step: Int, tick: Int, passage: Passage) -> Bool {
 }
 
 // Such a plan has enough water under way, in its pauses and after it ends, as long as the sand is
-// as it was surveyed.
+// as it was sounded.
 pub proof fn has_the_water(ship: Ship, passage: Passage, bed: Bed, tide: Tide) {
   require keeps_to(ship.plan, passage) and passage.is_true_of(bed, tide, ship.draft)
   require passage.obstacle is none and 0 <= ship.plan.start <= farthest_tick / 2

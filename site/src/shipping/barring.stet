@@ -12,20 +12,21 @@ import ./voyage { Voyage }
 // isn't a spec function, since one of those would have to show that the search ends.
 pub fn obstacle_alone(own: Voyage, from: Cell, bed: Bed, tide: Tide) -> Obstacle? {
   if own.stage != :anchored {
-    return passage.survey_each(bed, tide, own.draft(), from, [own.goal(bed)])[0].obstacle
+    return passage.ways_to(bed, tide, own.draft(), from, [own.goal(bed)])[0].obstacle
   }
 
-  ways = passage.survey_each(bed, tide, own.draft(), from, own.port.berths())
+  ways = passage.ways_to(bed, tide, own.draft(), from, own.port.berths())
   if ways.any(way => way.obstacle is none) { return none }
   passage.ending_at(ways, own.berth)?.obstacle
 }
 
-// The time toward giving up runs from the first of an unbroken series of barred surveys.
+// The time toward giving up runs from the first of an unbroken series of looks that found it
+// barred.
 spec fn barred_since(before: Voyage, obstacle: Obstacle?, now: Int) -> Int? {
   if obstacle is none { none } else { some(before.barred_since else now) }
 }
 
-// The voyage has a new survey that found this, and is otherwise as it was. Only a ship at anchor
+// The voyage has had a new look that found this, and is otherwise as it was. Only a ship at anchor
 // that isn't barred can have a new berth.
 pub spec fn has_found(after: Voyage, before: Voyage, obstacle: Obstacle?, now: Int) -> Bool {
   after.passage is some(kept)
@@ -37,7 +38,7 @@ pub spec fn has_found(after: Voyage, before: Voyage, obstacle: Obstacle?, now: I
       berth: after.berth,
       within_reach: after.within_reach,
       passage: after.passage,
-      surveyed_at: after.surveyed_at,
+      looked_at: after.looked_at,
       barred_since: after.barred_since,
     }
 }
@@ -49,19 +50,19 @@ pub spec fn obstacle_now(own: Voyage, harbor: Harbor) -> Obstacle? {
 }
 
 // A change of berth makes no difference to what bars it.
-pub spec fn is_surveyed(after: Voyage, before: Voyage, harbor: Harbor) -> Bool {
+pub spec fn has_had_a_look(after: Voyage, before: Voyage, harbor: Harbor) -> Bool {
   has_found(after, before, obstacle_now(before, harbor), harbor.now)
     and obstacle_now(after, harbor) == obstacle_now(before, harbor)
 }
 
 // An open passage is left alone. A barred route is sounded again, and only if that finds it open is
-// there a new survey.
+// there a new look.
 pub spec fn is_reviewed(after: Voyage, before: Voyage, harbor: Harbor) -> Bool {
   way = before.passage else return after == before
   if way.obstacle is none { return after == before }
-  again = passage.survey(harbor.bed, harbor.tide, before.draft(), way.steps)
+  again = passage.sound(harbor.bed, harbor.tide, before.draft(), way.steps)
   if again.obstacle is none {
-    is_surveyed(after, before, harbor)
+    has_had_a_look(after, before, harbor)
   } else {
     after == Voyage { ..before, passage: again }
   }
@@ -85,10 +86,11 @@ pub spec fn follows_from(after: Voyage, before: Voyage, obstacle: Obstacle?, now
     and gives_up == (before.stage == :anchored and is_overdue and obstacle is not none)
 }
 
-// A survey earlier in the same tick makes no difference to that.
-pub proof fn follows_a_survey(after: Voyage, surveyed: Voyage, before: Voyage, harbor: Harbor) {
-  require surveyed == before or (before.is_waiting() and is_surveyed(surveyed, before, harbor))
-  require follows_from(after, surveyed, obstacle_now(surveyed, harbor), harbor.now)
+// A look earlier in the same tick makes no difference to that.
+pub proof fn follows_a_look(after: Voyage, looked_over: Voyage, before: Voyage, harbor: Harbor) {
+  require looked_over == before
+    or (before.is_waiting() and has_had_a_look(looked_over, before, harbor))
+  require follows_from(after, looked_over, obstacle_now(looked_over, harbor), harbor.now)
   claim follows_from(after, before, obstacle_now(before, harbor), harbor.now)
 }
 

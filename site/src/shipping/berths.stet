@@ -1,5 +1,5 @@
 // Which berth each ship at anchor would sail to. Nothing is set aside for a ship, so this is worked
-// out afresh from where the ships are, and from what their last surveys found.
+// out afresh from where the ships are, and from what their last looks found.
 import ../rules/grid { Cell }
 import ./voyage { Voyage }
 

@@ -17,8 +17,8 @@ import ./voyage { Stage, Voyage, notice }
 const ticks_between_calls = 27
 const longest_queue = 3
 
-// A survey is done again when it's this old, since the sand and the other ships move.
-const survey_life = 40
+// The pilot looks again when his last look is this old, since the sand and the other ships move.
+const ticks_between_looks = 40
 
 pub type Traffic {
   pub readonly voyages: List<Voyage> = [],
@@ -124,23 +124,23 @@ pub fn Traffic.step(edit self, edit harbor: Harbor) {
     }
   }
 
-  @survey_for_one(harbor)
-  spec surveyed = @voyages
+  @look_again_for_one(harbor)
+  spec looked_over = @voyages
   @advance_all(edit harbor)
   prove every own in @voyages {
     barring.is_newcomer(own, at_first) or barring.follows_from_one_of(own, voyages, at_first)
   } by {
-    prove every k in 0..surveyed.size {
+    prove every k in 0..looked_over.size {
       if barring.follows_from(
         own,
-        surveyed[k],
-        barring.obstacle_now(surveyed[k], with_newcomer),
+        looked_over[k],
+        barring.obstacle_now(looked_over[k], with_newcomer),
         harbor.now,
       ) {
         barring.is_newcomer(own, at_first) or barring.follows_from_one_of(own, voyages, at_first)
       }
     } by {
-      barring.follows_a_survey(own, surveyed[k], called[k], with_newcomer)
+      barring.follows_a_look(own, looked_over[k], called[k], with_newcomer)
       if k < voyages.size {
         prove barring.follows_from(
           own,
@@ -266,7 +266,7 @@ fn Traffic.bring_in(self, booked: Voyage, edit harbor: Harbor) -> Voyage? {
     way = @steer_round(own, own.ways_alone(gate, harbor.bed, harbor.tide)[0], harbor)
     if way.departure_at(harbor.now + notice) == :impossible { continue }
 
-    own.note_survey(way, harbor.now)
+    own.note_look(way, harbor.now)
     if own.try_to_sail(edit harbor, @company_for(own, harbor)) { return own }
 
     // It's only another ship that's in the way, so this one is left for a later call.
@@ -278,25 +278,25 @@ fn Traffic.bring_in(self, booked: Voyage, edit harbor: Harbor) -> Voyage? {
 
 // ## The pilot
 
-// A survey is the costliest thing in a tick, so the ship whose survey is oldest gets the only one.
+// A look is the costliest thing in a tick, so the ship whose look is oldest gets the only one.
 // A ship that has none for the berth that it would sail to comes first.
-fn Traffic.survey_for_one(edit self, harbor: Harbor) {
+fn Traffic.look_again_for_one(edit self, harbor: Harbor) {
   claim if (old self).has_true_targets(harbor) { @has_true_targets(harbor) }
   claim @voyages.size == old @voyages.size
   claim every k, before in old @voyages {
     @voyages[k] == before
-      or (before.is_waiting() and barring.is_surveyed(@voyages[k], before, harbor))
+      or (before.is_waiting() and barring.has_had_a_look(@voyages[k], before, harbor))
   }
 
   claim if (old self).agrees_with(harbor) { @agrees_with(harbor) }
 
   choices = berths.choices(@voyages)
-  var oldest: Int? = none, greatest_age = survey_life - 1
+  var oldest: Int? = none, greatest_age = ticks_between_looks - 1
   for k, waiting in @voyages {
     invariant if oldest is some(found) { 0 <= found < k and @voyages[found].is_waiting() }
 
     has_new_berth = choices[k] is some(berth) and berth != waiting.berth
-    age = if waiting.surveyed_at is some(tick) and not has_new_berth {
+    age = if waiting.looked_at is some(tick) and not has_new_berth {
       harbor.now - tick
     } else {
       Int.max_value()
@@ -305,15 +305,15 @@ fn Traffic.survey_for_one(edit self, harbor: Harbor) {
     if waiting.is_waiting() and age > greatest_age { (oldest, greatest_age) = (k, age) }
   }
 
-  if oldest is some(k) { @survey_for(k, harbor) }
+  if oldest is some(k) { @look_again(k, harbor) }
 }
 
-pub fn Traffic.survey_for_all(edit self, harbor: Harbor) {
+pub fn Traffic.look_again_for_all(edit self, harbor: Harbor) {
   claim if (old self).has_true_targets(harbor) { @has_true_targets(harbor) }
   claim @voyages.size == old @voyages.size
   claim every k, before in old @voyages {
     if before.is_waiting() {
-      barring.is_surveyed(@voyages[k], before, harbor)
+      barring.has_had_a_look(@voyages[k], before, harbor)
     } else {
       @voyages[k] == before
     }
@@ -322,7 +322,7 @@ pub fn Traffic.survey_for_all(edit self, harbor: Harbor) {
   claim if (old self).agrees_with(harbor) { @agrees_with(harbor) }
 
   for k in 0..@voyages.size {
-    if @voyages[k].is_waiting() { @survey_for(k, harbor) }
+    if @voyages[k].is_waiting() { @look_again(k, harbor) }
   }
 }
 
@@ -339,14 +339,14 @@ pub fn Traffic.review_obstacles(edit self, harbor: Harbor) {
 
     before = @voyages[k].passage else continue
     if before.obstacle is none { continue }
-    after = passage.survey(harbor.bed, harbor.tide, @voyages[k].draft(), before.steps)
-    if after.obstacle is none { @survey_for(k, harbor) } else { @voyages[k].passage = after }
+    after = passage.sound(harbor.bed, harbor.tide, @voyages[k].draft(), before.steps)
+    if after.obstacle is none { @look_again(k, harbor) } else { @voyages[k].passage = after }
   }
 }
 
-fn Traffic.survey_for(edit self, k: Int, harbor: Harbor) {
+fn Traffic.look_again(edit self, k: Int, harbor: Harbor) {
   claim @voyages == (old @voyages).with_item_at(k, @voyages[k])
-  claim barring.is_surveyed(@voyages[k], old @voyages[k], harbor)
+  claim barring.has_had_a_look(@voyages[k], old @voyages[k], harbor)
   claim @voyages[k].passage is some(kept)
     and kept.is_true_of(harbor.bed, harbor.tide, @voyages[k].draft())
   claim @voyages[k].has_true_target(harbor.bed, harbor.tide)
@@ -356,8 +356,8 @@ fn Traffic.survey_for(edit self, k: Int, harbor: Harbor) {
   ways = @voyages[k].ways_alone(from, harbor.bed, harbor.tide)
   alone = if @voyages[k].stage == :anchored { @choose_berth(k, ways) } else { ways[0] }
   prove alone.has_true_target(harbor.bed, harbor.tide, @voyages[k].draft())
-  surveyed = @steer_round(@voyages[k], alone, harbor)
-  @voyages[k].note_survey(surveyed, harbor.now)
+  way = @steer_round(@voyages[k], alone, harbor)
+  @voyages[k].note_look(way, harbor.now)
 }
 
 // Returns the way to the berth that the ship chooses. One that's left without a berth waits for one
@@ -403,7 +403,7 @@ fn Traffic.steer_round(self, own: Voyage, take alone: Passage, harbor: Harbor) -
   }
 
   (from, to) = (alone.steps[0], alone.end())
-  detour = passage.survey_each(harbor.bed, harbor.tide, own.draft(), from, [to], crowded)[0]
+  detour = passage.ways_to(harbor.bed, harbor.tide, own.draft(), from, [to], crowded)[0]
   if detour.obstacle is none { detour } else { alone.giving_way() }
 }
 
@@ -478,9 +478,9 @@ fn Traffic.advance(edit self, k: Int, edit harbor: Harbor) {
 
   now = harbor.now
 
-  // Its survey may be old, since the pilot is shared, so a ship gets another before it gives up.
+  // Its last look may be old, since the pilot is shared, so a ship gets another before it gives up.
   if @voyages[k].stage == :anchored and @voyages[k].is_out_of_patience(now) {
-    @survey_for(k, harbor)
+    @look_again(k, harbor)
   }
 
   has_arrived = now >= @voyages[k].plan(harbor).end() + notice

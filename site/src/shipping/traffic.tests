@@ -33,9 +33,9 @@ test "left alone, every port gets ships, some pause in pools, and no berth is gi
   expect paused.size >= 2 and departed.size >= 20
 }
 
-// The proofs say what a survey finds, and not how soon it comes or that its route starts at the
+// The proofs say what a look finds, and not how soon it comes or that its route starts at the
 // ship.
-test "each waiting ship has a recent survey, from where it lies to where it's going" {
+test "each waiting ship has a recent look, from where it lies to where it's going" {
   set_time_limit(2m)
   var harbor = estuary.new_harbor()
   var traffic = Traffic(edit harbor)
@@ -48,7 +48,7 @@ test "each waiting ship has a recent survey, from where it lies to where it's go
       }
 
       // That's six seconds.
-      expect v.surveyed_at is some(tick) and water.now - tick <= 48
+      expect v.looked_at is some(tick) and water.now - tick <= 48
       expect way.steps[0] == v.plan(water).cell_at(water.now)
         and way.steps.last() == v.goal(water.bed)
     }
@@ -88,7 +88,7 @@ fn behind_a_wall() -> (Traffic, Harbor) {
 
   expect harbor.admit(own.id, Ship { draft: 420, plan: Plan.resting(own.anchorage) })
   var traffic = Traffic { trades: Port.all.map(trade.first_trade), voyages: [own], next_id: 100 }
-  traffic.survey_for_all(harbor)
+  traffic.look_again_for_all(harbor)
   for _ in 0..2 * period - 2 { harbor.tick() }
   run(edit traffic, edit harbor, 1, (seen, _) => { expect seen.voyages[0].stage == :anchored })
   (traffic, harbor)
@@ -99,7 +99,7 @@ test "a ship with no way in gives up after just two tides" {
   run(edit traffic, edit harbor, 1, (seen, _) => { expect seen.voyages[0].stage == :giving_up })
 }
 
-test "a ship doesn't give up if another way in has been dug since its last survey" {
+test "a ship doesn't give up if another way in has been dug since its last look" {
   var (traffic, harbor) = behind_a_wall()
   expect harbor.scoop(60 * grid.width + 40, 900) == 900
   traffic.review_obstacles(harbor)
@@ -174,15 +174,15 @@ test "whoever comes the other way, a ship is barred just as it would be in an em
   expect harbor.admit(0, Ship { draft: own.draft(), plan: start })
 
   var traffic = Traffic { trades: [], voyages: [own] }
-  traffic.survey_for_all(harbor)
+  traffic.look_again_for_all(harbor)
   alone = traffic.voyages[0]
-  way = alone.passage?.steps else panic("it has been surveyed")
+  way = alone.passage?.steps else panic("she has had a look")
   for convoy in convoys {
     rest = way[way.size * convoy.along / 256..]
     for _ in 0..convoy.ships { meet(edit traffic, edit harbor, own, rest) }
   }
 
-  traffic.survey_for_all(harbor)
+  traffic.look_again_for_all(harbor)
   expect traffic.voyages[0].passage?.obstacle == alone.passage?.obstacle
   expect traffic.voyages[0].barred_since == alone.barred_since
 }

@@ -31,9 +31,10 @@ pub type Stage =
   | giving_up
   | leaving
 
-// `passage` is the pilot's latest survey, of the way that the ship is on or is waiting to take. At
-// anchor, that's the way to `berth`, which may change until the ship sails. `within_reach` is the
-// berths that the survey found a way to, and all of them until there has been one.
+// A look is the pilot's finding and sounding of a ship's route. `passage` is from the latest, and
+// is the way that the ship is on or is waiting to take. At anchor, that's the way to `berth`, which
+// may change until the ship sails. `within_reach` is the berths that the look found a way to, and
+// all of them until there has been one.
 pub data Voyage {
   id: ShipId,
   name: Text,
@@ -45,7 +46,7 @@ pub data Voyage {
   stage_since: Int,
   passage: Passage? = none,
   within_reach: List<Cell> = [],
-  surveyed_at: Int? = none,
+  looked_at: Int? = none,
   barred_since: Int? = none,
   pauses: List<Pause> = [],
 }
@@ -104,7 +105,7 @@ pub fn Voyage.goal(self, bed: Bed) -> Cell {
 // The way through an empty estuary to its goal, or from its anchorage to each of its port's berths.
 pub fn Voyage.ways_alone(self, from: Cell, bed: Bed, tide: Tide) -> List<Passage> {
   goals: List<Cell> = if @stage == :anchored { @port.berths() } else { [@goal(bed)] }
-  passage.survey_each(bed, tide, @draft(), from, goals)
+  passage.ways_to(bed, tide, @draft(), from, goals)
 }
 
 // The cell on the chart's seaward edge that's nearest to this row, unless sand has been piled
@@ -117,13 +118,13 @@ pub fn sea_gate(bed: Bed, row: Int) -> Cell {
 
 pub fn Voyage.begin(edit self, stage: Stage, now: Int) {
   (@stage, @stage_since) = (stage, now)
-  if @is_waiting() { (@passage, @surveyed_at, @pauses) = (none, none, []) }
+  if @is_waiting() { (@passage, @looked_at, @pauses) = (none, none, []) }
 }
 
-pub fn Voyage.note_survey(edit self, take passage: Passage, now: Int) {
+pub fn Voyage.note_look(edit self, take passage: Passage, now: Int) {
   @barred_since = if passage.obstacle is none { none } else { @barred_since else now }
   if @stage == :anchored { @berth = passage.end() }
-  (@passage, @surveyed_at) = (passage, now)
+  (@passage, @looked_at) = (passage, now)
 }
 
 // The ship lies at the start of this passage, which is true of the sand as it is now.

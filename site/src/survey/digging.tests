@@ -31,13 +31,13 @@ fn steps_over(cells: Int) -> List<Cell> { List.filled_by(cells * 2, step => Cell
 test "a mark stops at the rock, which is said only if that cuts it short" {
   (sand, marks, meets_rock) = each((39, [39], false), (38, [38], true), (1, [1], true))
   (bed, tide) = sea_starting([Ground { depth: 1000, sand: 0 }, Ground { depth: 420, sand }], 0)
-  digging = along(passage.survey(bed, tide, 600, steps_over(9)), bed, tide, 600)
+  digging = along(passage.sound(bed, tide, 600, steps_over(9)), bed, tide, 600)
   expect digging.marks.values() == marks and digging.meets_rock == meets_rock
 }
 
 test "bare rock has no mark" {
   (bed, tide) = sea_starting([1000, 420].map(depth => Ground { depth, sand: 0 }), 0)
-  expect along(passage.survey(bed, tide, 600, steps_over(9)), bed, tide, 600)
+  expect along(passage.sound(bed, tide, 600, steps_over(9)), bed, tide, 600)
     == Digging { marks: Map(), meets_rock: true }
 }
 
@@ -106,9 +106,9 @@ test "any route has the model's marks, and three hours once they're dug, unless 
   })
 
   (bed, tide) = sea_starting(cells, slowness % 16)
-  way = passage.survey(bed, tide, 600, steps_over(cells.size))
+  way = passage.sound(bed, tide, 600, steps_over(cells.size))
   digging = along(way, bed, tide, 600)
   expect digging == modeled(way, bed, tide, 600)
   expect digging.meets_rock
-    or passage.survey(dug_out(bed, digging), tide, 600, way.steps).window() >= 90
+    or passage.sound(dug_out(bed, digging), tide, 600, way.steps).window() >= 90
 }

@@ -121,14 +121,14 @@ fn rows_for(port: Port, bed: Bed, tide: Tide) -> List<List<Passage>> {
 fn ways_in(port: Port, kind: Kind, bed: Bed, tide: Tide) -> List<Passage> {
   claim are_true(result, kind.laden, bed, tide)
 
-  passage.survey_each(bed, tide, kind.laden, voyage.sea_gate(bed, grid.height / 2), port.berths())
+  passage.ways_to(bed, tide, kind.laden, voyage.sea_gate(bed, grid.height / 2), port.berths())
 }
 
 fn sounded(ways: [Passage], kind: Kind, bed: Bed, tide: Tide) -> List<Passage> {
   claim are_true(result, kind.laden, bed, tide)
 
   var again = List<Passage>()
-  for way in ways { again.push(passage.survey(bed, tide, kind.laden, way.steps)) }
+  for way in ways { again.push(passage.sound(bed, tide, kind.laden, way.steps)) }
   again
 }
 
