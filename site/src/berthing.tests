@@ -14,7 +14,7 @@ import ./world { World }
 
 fn berth_of(world: World, name: Str) -> Vec2 { places.center(ship_named(world, name).berth) }
 
-// The last mark of a dial is its bead.
+// The last arc of a dial is its bead.
 fn is_dim(world: World, ship: Voyage) -> Bool {
   dials.dial(world, ship).last() is some(bead) and bead.color.a < 1
 }

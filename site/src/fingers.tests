@@ -49,7 +49,7 @@ test "a finger on a mark digs it even under a ship, whose card comes up once the
   tab = open_phone(360, 640)
   var twin = twin_after(0.5)
   twin.open_survey(:eelfleet)
-  marks = courses.digging(twin).map(mark => mark.center)
+  marks = courses.mark_discs(twin).map(mark => mark.center)
   at = marks.last_where(mark => twin.ship_near(mark) is not none) else panic("a ship is on the bar")
 
   open_survey(tab, :eelfleet)

@@ -356,7 +356,7 @@ test "every survey fits the window, and leaves its marks and the dredger's butto
       expect_usable_survey(tab)
 
       covers = covers_of(tab) + tab.bounding_boxes(css(".survey, .port"))
-      for mark in courses.digging(twin) {
+      for mark in courses.mark_discs(twin) {
         expect_in_sight(box_around(lens, mark.center, mark.width / 2), lens, covers)
         marks_seen += 1
       }

@@ -5,7 +5,6 @@ import ./chart/places
 import ./chart/ports { Port }
 import ./pilot/passage { Passage }
 import ./rules/bed { Bed }
-import ./rules/grid { Cell }
 import ./rules/harbor { Harbor }
 import ./rules/ship { ShipId }
 import ./sand/currents

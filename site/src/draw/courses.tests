@@ -8,16 +8,16 @@ import ../helpers/browsing {
 
 test "each cell to dig has a mark, which is larger and brighter the more must go" {
   var world = World()
-  expect digging(world).is_empty() and surveyed(world).is_empty()
+  expect mark_discs(world).is_empty() and surveyed(world).is_empty()
 
   world.open_survey(:marram)
   depths = world.survey?.channel.digging.marks else panic("it's open")
-  drawn = digging(world).map(mark => {
+  drawn = mark_discs(world).map(mark => {
     (depths[places.cell_under(mark.center) else panic("it's on the chart")], mark)
   })
 
-  expect drawn.size == 23 and cells_to_dig(world, 5).size == 23
-  expect cells_to_dig(world, 5).all(dot => dot.width < 0.7) and cells_to_dig(world, 2.4).is_empty()
+  expect drawn.size == 23 and mark_dots(world, 5).size == 23
+  expect mark_dots(world, 5).all(dot => dot.width < 0.7) and mark_dots(world, 2.4).is_empty()
   for (depth, mark) in drawn {
     for (other_depth, other) in drawn {
       expect (depth > other_depth) == (mark.width > other.width and mark.color.g > other.color.g)
@@ -25,17 +25,17 @@ test "each cell to dig has a mark, which is larger and brighter the more must go
   }
 }
 
-fn is_on(arc: Mark, turns: F32) -> Bool { arc.from <= turns <= arc.from + arc.span }
+fn is_on(arc: Arc, turns: F32) -> Bool { arc.from <= turns <= arc.from + arc.span }
 
 test "an outline goes all round the marks, and never across them" {
   var world = World()
   world.open_survey(each(Port.all))
   world.choose_row(:boxship)
-  (discs, arcs) = (digging(world), marks.outline(digging(world), 0))
+  (discs, arcs) = (mark_discs(world), overlay.outline(mark_discs(world), 0))
   for disc in discs {
     for k in 0..60 {
       turns = (F32(k) + 0.5) / 60
-      at = marks.on_circle(disc.center, disc.width / 2, turns)
+      at = overlay.on_circle(disc.center, disc.width / 2, turns)
       is_drawn = arcs.any(arc => arc.center == disc.center and is_on(arc, turns))
       inside = discs
         .filter(other => other != disc)

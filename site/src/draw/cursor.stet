@@ -4,19 +4,19 @@ import shading { Rgb, Vec2, direction, fract, random, rgb, sin, white }
 import ../rules/bed { hopper_capacity }
 import ../sand/strokes { Tool }
 import ../world { World }
-import ./marks { Mark }
+import ./overlay { Arc }
 import ./scene { Scene }
 
 const sand_color: Rgb = rgb(1.7, 1.05, 0.35)
 
-pub fn cursor(world: World, scene: Scene) -> List<Mark> {
+pub fn cursor(world: World, scene: Scene) -> List<Arc> {
   center = world.dredger.at else return []
   tool = world.dredger.working else world.dredger.tool
   is_refused = world.dredger.working is not none and world.dredger.refused_for() is not none
-  color = if is_refused { marks.warning } else { white * 1.6 }
+  color = if is_refused { overlay.warning } else { white * 1.6 }
   dashes: F32 = if tool == :dump and not is_refused { 16 } else { 0 }
-  var all: List<Mark> = [
-    Mark {
+  var all: List<Arc> = [
+    Arc {
       center,
       radius: tool.radius,
       width: if is_refused { 0.5 } else { 0.2 },
@@ -27,7 +27,7 @@ pub fn cursor(world: World, scene: Scene) -> List<Mark> {
 
   load = F32(world.harbor.bed.hopper) / F32(hopper_capacity)
   if load > 0 {
-    all.push(Mark {
+    all.push(Arc {
       center,
       radius: tool.radius + 0.9,
       width: 0.75,
@@ -36,7 +36,8 @@ pub fn cursor(world: World, scene: Scene) -> List<Mark> {
     })
   }
 
-  if world.dredger.working is not none and world.dredger.last_attempt is some(:stroke(:moved_sand)) {
+  if world.dredger.working is not none
+      and world.dredger.last_attempt is some(:stroke(:moved_sand)) {
     all.extend(flying_sand(center, tool, scene))
   }
 
@@ -44,7 +45,7 @@ pub fn cursor(world: World, scene: Scene) -> List<Mark> {
 }
 
 // Grains spiral in toward a scoop, and spray out from a dump.
-fn flying_sand(center: Vec2, tool: Tool, scene: Scene) -> List<Mark> {
+fn flying_sand(center: Vec2, tool: Tool, scene: Scene) -> List<Arc> {
   List.filled_by(90, k => {
     age = fract(scene.seconds * (1.2 + random(k)) + random(k + 100))
     out = if tool == :scoop { 1 - age } else { age * (2 - age) }
@@ -52,6 +53,6 @@ fn flying_sand(center: Vec2, tool: Tool, scene: Scene) -> List<Mark> {
     at = center + direction(random(k + 200) * tau + swirl) * (
       out * tool.radius * (0.4 + random(k + 300) * 0.6)
     )
-    marks.dot(at, 0.07 + random(k + 400) * 0.12, sand_color.with_alpha(sin(age * tau / 2)))
+    overlay.dot(at, 0.07 + random(k + 400) * 0.12, sand_color.with_alpha(sin(age * tau / 2)))
   })
 }

@@ -5,7 +5,7 @@ import ../pilot/passage { Passage }
 import ../rules/tide { period }
 import ../shipping/voyage { Voyage, notice }
 import ../world { World }
-import ./marks { Mark }
+import ./overlay { Arc }
 import ./ships
 
 // The ticks `from..from + length` of the tide, which may run on past its end.
@@ -43,10 +43,10 @@ fn windows(is_open: [Bool]) -> List<Window> {
 }
 
 // The windows that are drawn round a waiting ship.
-data Arcs { solid: List<Window>, dashed: List<Window> }
+data Windows { solid: List<Window>, dashed: List<Window> }
 
 // Solid arcs are for passages that need no stop, and dashed ones for those that pause in a pool.
-fn arcs_for(passage: Passage) -> Arcs {
+fn windows_of(passage: Passage) -> Windows {
   claim every tick in 0..period {
     (any window in result.solid { window.has(tick) }) == (passage.departure_at(tick) == :nonstop)
   }
@@ -56,7 +56,7 @@ fn arcs_for(passage: Passage) -> Arcs {
       == (passage.departure_at(tick) == :with_a_pause)
   }
 
-  Arcs {
+  Windows {
     solid: windows(List.filled_by(period, tick => passage.departure_at(tick) == :nonstop)),
     dashed: windows(List.filled_by(period, tick => passage.departure_at(tick) == :with_a_pause)),
   }
@@ -69,8 +69,8 @@ fn turns(ticks: F64) -> F32 { F32(ticks % F64(period)) / F32(period) }
 // What a dial's arcs have in common. `strength` is how boldly they're drawn.
 data Face { center: Vec2, radius: F32, color: Rgb, strength: F32 }
 
-fn Face.arc(self, window: Window, is_dashed: Bool) -> Mark {
-  Mark {
+fn Face.arc(self, window: Window, is_dashed: Bool) -> Arc {
+  Arc {
     center: @center,
     radius: @radius,
     width: if is_dashed { 0.5 } else { 0.62 },
@@ -81,30 +81,30 @@ fn Face.arc(self, window: Window, is_dashed: Bool) -> Mark {
   }
 }
 
-fn Face.departures(self, passage: Passage) -> List<Mark> {
+fn Face.departures(self, passage: Passage) -> List<Arc> {
   if passage.obstacle is not none {
-    rim = Mark { center: @center, radius: @radius, width: 0.16, color: marks.warning.opaque() }
-    return [rim] + marks.target(marks.on_circle(@center, @radius, 0))
+    rim = Arc { center: @center, radius: @radius, width: 0.16, color: overlay.warning.opaque() }
+    return [rim] + overlay.target(overlay.on_circle(@center, @radius, 0))
   }
 
-  arcs = arcs_for(passage)
-  arcs.dashed.map(window => @arc(window, true)) + arcs.solid.map(window => @arc(window, false))
+  open = windows_of(passage)
+  open.dashed.map(window => @arc(window, true)) + open.solid.map(window => @arc(window, false))
 }
 
-fn Face.with_hand(self, arcs: [Mark], time: F64) -> List<Mark> {
-  rim = Mark {
+fn Face.with_hand(self, arcs: [Arc], time: F64) -> List<Arc> {
+  rim = Arc {
     center: @center,
     radius: @radius,
     width: 0.12,
     color: white.with_alpha(0.28 * @strength),
   }
 
-  bead = marks.on_circle(@center, @radius, turns(time))
-  [rim] + arcs + [marks.dot(bead, 0.42, (white * 2).with_alpha(@strength))]
+  bead = overlay.on_circle(@center, @radius, turns(time))
+  [rim] + arcs + [overlay.dot(bead, 0.42, (white * 2).with_alpha(@strength))]
 }
 
 // It's empty unless the ship is waiting to sail, or waiting in a pool.
-pub fn dial(world: World, voyage: Voyage) -> List<Mark> {
+pub fn dial(world: World, voyage: Voyage) -> List<Arc> {
   passage = voyage.passage else return []
   (center, radius, color) =
     (world.pose(voyage.id).at, radius_for(voyage), ships.color_of(voyage.kind))

@@ -15,8 +15,8 @@ test "a window that spans the top of the dial is one arc" {
 
 type Line = bare | solid | dashed
 
-// What the bead will be on after this many ticks, read from the marks as a watcher would.
-fn under_the_bead(drawn: [Mark], ticks: Int) -> Line {
+// What the bead will be on after this many ticks, read from the arcs as a watcher would.
+fn under_the_bead(drawn: [Arc], ticks: Int) -> Line {
   (rim, bead) = (drawn[0], drawn[drawn.size - 1].center)
   turn = (bead.x - rim.center.x).atan2(rim.center.y - bead.y) / tau + F32(ticks) / period
 

@@ -25,10 +25,10 @@ pub fn color(scene: Scene, relief: Relief, at: Vec2) -> Rgb {
   seen
 }
 
-// Ripple marks in the sand, from -1 to 1.
+// Ripples in the sand, from -1 to 1.
 fn ripples(scene: Scene, at: Vec2) -> F32 {
-  marks = sin(at.x * 7 + at.y * 2 + noise(at * 0.45) * 14) * noise(at * 0.2 + 5)
-  marks * smoothstep(0.3, 0.1, scene.pixel)
+  ridge = sin(at.x * 7 + at.y * 2 + noise(at * 0.45) * 14) * noise(at * 0.2 + 5)
+  ridge * smoothstep(0.3, 0.1, scene.pixel)
 }
 
 fn sand(at: Vec2, spot: Spot) -> Rgb {
@@ -40,8 +40,8 @@ fn sand(at: Vec2, spot: Spot) -> Rgb {
 
 // `above` is how far the ground stands out of the water.
 fn dry(scene: Scene, at: Vec2, spot: Spot, above: F32, grain: F32) -> Rgb {
-  marks = ripples(scene, at)
-  light = scene.light(at, spot.slope * 0.45 + vec2(marks * 0.13, 0))
+  ridge = ripples(scene, at)
+  light = scene.light(at, spot.slope * 0.45 + vec2(ridge * 0.13, 0))
   grassy = smoothstep(2.25, 2.6, spot.height + grain * 2.5) * smoothstep(0.4, 0, spot.freshness)
 
   // Sand stays wet for a while behind the ebb, and dries before the flood comes back.
@@ -49,7 +49,7 @@ fn dry(scene: Scene, at: Vec2, spot: Spot, above: F32, grain: F32) -> Rgb {
     smoothstep(0.75, 0.45, scene.phase(spot.lag)) * smoothstep(0, 0.08, scene.phase(spot.lag))
   wetness = exp(-above / (0.14 + is_ebbing * 1.0)) * smoothstep(2.2, 1.8, spot.height)
   sheen =
-    wetness * smoothstep(0.25, 0.9, noise(at * vec2(0.22, 0.5)) - marks * 0.16 + wetness * 0.15)
+    wetness * smoothstep(0.25, 0.9, noise(at * vec2(0.22, 0.5)) - ridge * 0.16 + wetness * 0.15)
   glint =
     noise(at * 5 + scene.seconds * 0.6).powi(3) * noise(at * 4.3 - scene.seconds * 0.8).powi(3)
   gleam = (

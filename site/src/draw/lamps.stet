@@ -1,7 +1,7 @@
 // Lights after dark: on the ships, along the quays, in the towns and on the two headlands.
 import shading { Quad, Rgb, Rgba, Vec2, direction, exp, random, rgb, smoothstep, vec2 }
 import ../chart/ports { Port, quay_distance }
-import ./marks { Mark }
+import ./overlay { Arc }
 import ./scene { Scene }
 import ./ships { Hull }
 import ./towns { Town }
@@ -44,10 +44,10 @@ pub fn all(scene: Scene, hulls: [Hull], towns: [Town]) -> List<Lamp> {
 }
 
 // From above, a lighthouse is a white gallery round a black lantern.
-pub fn towers() -> List<Mark> {
+pub fn towers() -> List<Arc> {
   lighthouses.flat_map(at => [
-    marks.dot(at, 0.95, rgb(0.9, 0.9, 0.85).opaque()),
-    Mark { center: at, radius: 0.5, width: 0.3, color: rgb(0.03, 0.04, 0.06).opaque() },
+    overlay.dot(at, 0.95, rgb(0.9, 0.9, 0.85).opaque()),
+    Arc { center: at, radius: 0.5, width: 0.3, color: rgb(0.03, 0.04, 0.06).opaque() },
   ])
 }
 

@@ -15,7 +15,7 @@ import ./flecks
 import ./focus { Focus, Shade }
 import ./ground
 import ./lamps
-import ./marks { Mark }
+import ./overlay { Arc }
 import ./relief { Relief }
 import ./scene { Scene }
 import ./ships { Hull }
@@ -88,13 +88,13 @@ fn Painter.draw_layers(
 ) {
   hulls = ships.hulls(world)
   @draw_estuary(edit pass, scene, focus.shade(world))
-  draw_marks(
+  draw_arcs(
     edit pass,
     scene,
     courses.all(world)
       + courses.surveyed(world)
       + courses.watched(world, focus.ship)
-      + courses.cells_to_dig(world, scale),
+      + courses.mark_dots(world, scale),
   )
   draw_ships(edit pass, scene, world, hulls)
   @draw_towns(edit pass, scene, world)
@@ -102,10 +102,10 @@ fn Painter.draw_layers(
   @draw_lamps(edit pass, scene, hulls)
 
   // These come after the lamps and the ships, so that neither the night nor a hull hides them.
-  draw_marks(edit pass, scene, courses.outline_to_dig(world, scale))
+  draw_arcs(edit pass, scene, courses.mark_outline(world, scale))
   all_dials = world.traffic.voyages.flat_map(voyage => dials.dial(world, voyage))
   warnings = courses.obstacles(world, scene) + courses.refusal(world)
-  draw_marks(edit pass, scene, lamps.towers() + all_dials + warnings + cursor.cursor(world, scene))
+  draw_arcs(edit pass, scene, lamps.towers() + all_dials + warnings + cursor.cursor(world, scene))
 }
 
 fn Painter.draw_estuary(self, edit pass: RenderPass, scene: Scene, shade: Shade?) {
@@ -165,11 +165,11 @@ fn Painter.draw_lamps(self, edit pass: RenderPass, scene: Scene, hulls: [Hull]) 
   )
 }
 
-fn draw_marks(edit pass: RenderPass, scene: Scene, all: [Mark]) {
+fn draw_arcs(edit pass: RenderPass, scene: Scene, all: [Arc]) {
   pass.draw_quads(
     Buffer.of(all),
     :premultiplied,
-    mark => mark.quad(),
-    (pixel, mark) => mark.color_at(scene, pixel.position_2d()),
+    arc => arc.quad(),
+    (pixel, arc) => arc.color_at(scene, pixel.position_2d()),
   )
 }

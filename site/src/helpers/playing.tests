@@ -62,7 +62,7 @@ pub fn target_of(ship: Voyage) -> Cell? { ship.passage?.obstacle?.cell }
 pub fn survey_of(world: World) -> read Survey { world.survey else panic("a survey is open") }
 
 // What the open survey says of this kind of ship.
-pub fn row(world: World, kind: Kind) -> Text { reports.opening(survey_of(world).window(kind)) }
+pub fn row(world: World, kind: Kind) -> Text { reports.time_open(survey_of(world).window(kind)) }
 
 pub fn to_dig(world: World) -> Text { reports.to_dig(survey_of(world).channel.digging) }
 

@@ -58,8 +58,9 @@ spec fn Passage.has_first_reason(self, bed: Bed, tide: Tide, draft: Draft) -> Bo
   }
 }
 
-// Nobody is sent to dig at a place that isn't in the way. Of several bars, the first is marked.
-spec fn Passage.marks_the_place(self, bed: Bed, tide: Tide, draft: Draft) -> Bool {
+// Nobody is sent to dig at a place that isn't in the way. Of several bars, the first has the
+// target.
+spec fn Passage.has_target_in_place(self, bed: Bed, tide: Tide, draft: Draft) -> Bool {
   Obstacle { cell, reason } = @obstacle else return true
   match reason {
     :bar => @steps.has(cell)
@@ -79,14 +80,14 @@ spec fn Passage.marks_the_place(self, bed: Bed, tide: Tide, draft: Draft) -> Boo
 
 pub spec fn Passage.has_true_target(self, bed: Bed, tide: Tide, draft: Draft) -> Bool {
   opaque
-  @has_first_reason(bed, tide, draft) and @marks_the_place(bed, tide, draft)
+  @has_first_reason(bed, tide, draft) and @has_target_in_place(bed, tide, draft)
 }
 
 pub fn sound(bed: Bed, tide: Tide, draft: Draft, take steps: List<Cell>) -> Passage {
   claim result.steps == old steps and not result.gives_way
   claim result.is_true_of(bed, tide, draft)
   claim result.has_first_reason(bed, tide, draft)
-  claim result.marks_the_place(bed, tide, draft)
+  claim result.has_target_in_place(bed, tide, draft)
   claim result.has_true_target(bed, tide, draft)
 
   crossings = crossing.all_along(bed, tide, draft, steps)

@@ -178,15 +178,15 @@ fn next_chance(
     result == arrival
   }
 
-  var opening = arrival
-  while not passage.crossings[crossing].is_open_at(opening - stop) { opening += 1 }
+  var first_open = arrival
+  while not passage.crossings[crossing].is_open_at(first_open - stop) { first_open += 1 }
 
-  for tick in opening..opening + period {
+  for tick in first_open..first_open + period {
     if not passage.crossings[crossing].is_open_at(tick - stop) { break }
     if is_clear(leg, tick, company.same_way) { return tick }
   }
 
-  opening
+  first_open
 }
 
 // Whether a ship that starts on these steps at this tick stays clear of those that are moving.

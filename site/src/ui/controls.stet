@@ -8,16 +8,16 @@ import ./advice
 import ./help { Help }
 import ./survey_panel
 
-pub type Order = scoop | dump | undo | pause | hurry | close_survey | help
+pub type CommandId = scoop | dump | undo | pause | hurry | close_survey | help
 
-pub const commands: List<Command<Order>> = [
-  Command { id: Order.scoop, label: "Scoop", keys: "s" },
-  Command { id: Order.dump, label: "Dump", keys: "d" },
-  Command { id: Order.undo, label: "Undo", keys: "mod+z" },
-  Command { id: Order.pause, label: "Pause the tide", keys: "p" },
-  Command { id: Order.hurry, label: "Hurry the tide", keys: "f" },
-  Command { id: Order.close_survey, label: "Close the survey", keys: "escape" },
-  Command { id: Order.help, label: "How it works", keys: "?" },
+pub const commands: List<Command<CommandId>> = [
+  Command { id: CommandId.scoop, label: "Scoop", keys: "s" },
+  Command { id: CommandId.dump, label: "Dump", keys: "d" },
+  Command { id: CommandId.undo, label: "Undo", keys: "mod+z" },
+  Command { id: CommandId.pause, label: "Pause the tide", keys: "p" },
+  Command { id: CommandId.hurry, label: "Hurry the tide", keys: "f" },
+  Command { id: CommandId.close_survey, label: "Close the survey", keys: "escape" },
+  Command { id: CommandId.help, label: "How it works", keys: "?" },
 ]
 
 var listener = shortcuts.Listener()
@@ -29,7 +29,7 @@ live percent_full = (state.world.harbor.bed.hopper * 100).ceil_div(hopper_capaci
 live current_advice = advice.advice(state.world)
 
 pub fn hear_key(event: KeyEvent) {
-  if @listener.press(event, commands) is some(order) and not event.repeat { obey(order) }
+  if @listener.press(event, commands) is some(id) and not event.repeat { obey(id) }
 
   // No button has a use for the chart's keys, so they work wherever the focus is.
   (for_chart, window) = (KeyEvent { ..event, target_is_self: true }, state.lens.window)
@@ -43,8 +43,8 @@ pub fn hear_wheel(event: PointerEvent) {
   if event.ctrl and not @shows_help { event.prevent_default() }
 }
 
-fn obey(order: Order) {
-  match order {
+fn obey(id: CommandId) {
+  match id {
     :scoop => state.choose_tool(:scoop)
     :dump => state.choose_tool(:dump)
     :undo => state.undo()

@@ -40,7 +40,7 @@ pub fn news(port: Port, before: News?, latest: News?) -> Text? {
 }
 
 // Rounded down to ten minutes, so that it never promises time that isn't there.
-pub fn opening(window: Int) -> Text {
+pub fn time_open(window: Int) -> Text {
   if window == 0 { return "Barred" }
   minutes = window * minutes_per_tick / 10 * 10
   if minutes == 0 { "Open under 10 min a tide" } else { "Open {hours_and_minutes(minutes)} a tide" }
@@ -105,9 +105,9 @@ fn why_barred(harbor: Harbor, voyage: Voyage) -> Text? {
 
 expect news(:marram, none, :lost(:freighter)) == "A freighter has given up on Marram."
 expect duration(0) == "10 min" and duration(30) == "1 h" and duration(41) == "1 h 30 min"
-expect opening(0) == "Barred" and opening(5) == "Open 10 min a tide"
-expect opening(1) == "Open under 10 min a tide" and opening(4) == opening(1)
-expect opening(89) == "Open 2 h 50 min a tide" and opening(90) == "Open 3 h a tide"
+expect time_open(0) == "Barred" and time_open(5) == "Open 10 min a tide"
+expect time_open(1) == "Open under 10 min a tide" and time_open(4) == time_open(1)
+expect time_open(89) == "Open 2 h 50 min a tide" and time_open(90) == "Open 3 h a tide"
 
 expect to_dig(Digging { marks: Map.of_pairs([(0, 3), (1, 120)]), meets_rock: true })
   == "Up to 1.2 m to dig. Rock limits this channel."

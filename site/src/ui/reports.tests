@@ -241,7 +241,7 @@ fn expect_true_targets(world: World) {
     cell = target_of(ship) else continue
     card = status(world, ship)
     expect true_reports(world.harbor, ship, cell).any(reason => card.ends_with(reason))
-    expect drawn.any(mark => mark.center == places.center(cell))
+    expect drawn.any(arc => arc.center == places.center(cell))
   }
 }
 

@@ -37,7 +37,7 @@ pub view SurveyPanel() {
       for kind in Kind.all {
         <button class="ghost" aria-pressed={shown.chosen == kind} on.click={state.choose_row(kind)}>
           <strong><span class="swatch kind-{kind.name}"></span>{kind.title}</strong>
-          <span class="window">{reports.opening(shown.windows[Int(kind)])}</span>
+          <span class="window">{reports.time_open(shown.windows[Int(kind)])}</span>
         </button>
       }
     </div>
