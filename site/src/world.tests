@@ -1,9 +1,9 @@
 import random
 import shading { vec2 }
 import ./helpers/playing { drag, run_until, send_for, ship_named, target_of, work_at }
+import ./rules/grid
 import ./rules/tide { period }
 import ./shipping/voyage { Voyage }
-import ./rules/grid
 
 const seconds_per_tide = F64(period) / ticks_per_second
 
