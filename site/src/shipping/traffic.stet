@@ -75,7 +75,8 @@ pub fn Traffic.new(edit harbor: Harbor) -> Traffic {
     invariant traffic.agrees_with(harbor) and harbor.has_same_water(old harbor)
     invariant every own in traffic.voyages { own.passage is none and own.barred_since is none }
 
-    voyage = traffic.book(port, kind, :anchored, harbor.now) else continue
+    booking = traffic.book(port, kind) else continue
+    voyage = booking.voyage(booking.anchorages[0], :anchored, harbor.now)
     ship = Ship { draft: kind.laden, plan: Plan.resting(voyage.anchorage) }
     if harbor.admit(voyage.id, ship) { traffic.voyages.push(voyage) }
   }
