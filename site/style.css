@@ -9,9 +9,6 @@
 html, body { margin: 0; height: 100%; overflow: hidden; background: #0b2c4a; }
 canvas { position: fixed; inset: 0; width: 100%; height: 100%; cursor: crosshair; }
 
-/* The browser is left no pinch to magnify the page with, except over the help. */
-main > :not(.help) { touch-action: none; }
-
 /* The title lies over the sea, and lets the pointer through. */
 .title { position: fixed; top: 12px; left: 18px; color: white; pointer-events: none; text-shadow: 0 1px 8px #04182c; }
 .title h1 { margin: 0; font: italic 500 clamp(20px, 2.3vw, 38px) / 1.15 Georgia, "Times New Roman", serif; }

@@ -9,8 +9,10 @@ import ./draw/focus { Focus }
 import ./draw/painter { Painter }
 import ./rules/tide
 import ./state
-import ./ui/controls { DredgerPanel, HelpIfAsked, TimeButtons }
+import ./ui/controls { DredgerPanel, TimeButtons }
+import ./ui/help { Help }
 import ./ui/labels { KindButtons, PortLabels, ShipCard }
+import ./ui/pointer
 import ./ui/survey_panel { SurveyPanel }
 
 var screen: HTMLCanvasElement? = none
@@ -57,41 +59,30 @@ live tide_number = state.world.harbor.now / tide.period + 1
 live tons_landed = state.world.traffic.tons_landed()
 
 view Page() {
-  <main
-    class="dark"
-    on.keydown={controls.hear_key(event)}
-    on.wheel={controls.hear_wheel(event)}
-    on.pointerdown={state.count_finger(event)}
-    on.pointerup={state.forget_finger(event)}
-    on.pointercancel={state.forget_finger(event)}
-  >
-    <canvas
+  <pointer.Main class="dark" on.keydown={controls.hear_key(event)}>
+    <pointer.Chart
       role="img"
       aria-label="An estuary seen from above, where the tide covers and bares the sandbanks, and ships wait for enough water to cross them. Drag to scoop sand, and again to dump it."
       on.mount={@screen = element}
-      on.pointerdown={state.press(event)}
-      on.pointermove={state.move(event)}
-      on.pointerup={state.release(event)}
-      on.pointercancel={state.release(event)}
-      on.pointerleave={state.leave(event)}
-      on.wheel={state.turn_wheel(event)}
-      on.contextmenu={event.prevent_default()}
-    ></canvas>
-    <div class="title">
-      <h1>"Up on the Tide"</h1>
-      <p>"Tide {@tide_number} · {@tons_landed.with_commas()} tons landed"</p>
-    </div>
-    if @has_gpu == false {
-      <p class="panel no-gpu">"This page needs WebGPU."</p>
-    } else {
-      <PortLabels/>
-      <SurveyPanel/>
-      <ShipCard/>
-      <div class="panel top-bar"><div class="kinds"><KindButtons/></div><TimeButtons/></div>
-      <DredgerPanel/>
-      <HelpIfAsked/>
-    }
-    <ToastList/>
-    <Tooltips/>
-  </main>
+    />
+    <pointer.OverChart>
+      <div class="title">
+        <h1>"Up on the Tide"</h1>
+        <p>"Tide {@tide_number} · {@tons_landed.with_commas()} tons landed"</p>
+      </div>
+      if @has_gpu == false {
+        <p class="panel no-gpu">"This page needs WebGPU."</p>
+      } else {
+        <PortLabels/>
+        <SurveyPanel/>
+        <ShipCard/>
+        <div class="panel top-bar"><div class="kinds"><KindButtons/></div><TimeButtons/></div>
+        <DredgerPanel/>
+        if state.shows_help { <Help on.close={state.show_help(false)}/> }
+        <pointer.BackToSize/>
+      }
+      <ToastList/>
+      <Tooltips/>
+    </pointer.OverChart>
+  </pointer.Main>
 }

@@ -5,7 +5,6 @@ import widgets/shortcuts { Command }
 import ../rules/bed { hopper_capacity }
 import ../state { Pace }
 import ./advice
-import ./help { Help }
 import ./survey_panel
 
 pub type CommandId = scoop | dump | undo | pause | hurry | close_survey | help
@@ -21,7 +20,6 @@ pub const commands: List<Command<CommandId>> = [
 ]
 
 var listener = shortcuts.Listener()
-var shows_help = false
 
 live tool = state.world.dredger.tool
 live can_undo = state.world.dredger.can_undo()
@@ -38,11 +36,6 @@ pub fn hear_key(event: KeyEvent) {
   }
 }
 
-// A trackpad's pinch comes as the wheel with Ctrl held, and would magnify the page.
-pub fn hear_wheel(event: PointerEvent) {
-  if event.ctrl and not @shows_help { event.prevent_default() }
-}
-
 fn obey(id: CommandId) {
   match id {
     :scoop => state.choose_tool(:scoop)
@@ -51,7 +44,7 @@ fn obey(id: CommandId) {
     :pause => state.toggle_pace(:paused)
     :hurry => state.toggle_pace(:fast)
     :close_survey => survey_panel.close()
-    :help => @shows_help = true
+    :help => state.show_help(true)
   }
 }
 
@@ -105,14 +98,4 @@ pub view TimeButtons() {
   >
     <Icon name={icons.circle_question_mark}/>
   </button>
-}
-
-// Only the help may be magnified. No pinch could shrink the page once that has gone, so closing it
-// does.
-pub view HelpIfAsked() {
-  if @shows_help {
-    <Help on.close={@shows_help = false}/>
-  } else {
-    <meta name="viewport" content="width=device-width, initial-scale=1, maximum-scale=1"/>
-  }
 }

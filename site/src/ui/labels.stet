@@ -7,6 +7,7 @@ import ../chart/ports { Port }
 import ../lens { Lens }
 import ../shipping/kinds { Kind }
 import ../state
+import ./pointer
 import ./reports
 
 // Where on the chart each port's label goes, clear of its water and its first houses.
@@ -57,11 +58,10 @@ fn label_pixel(port: Port, lens: Lens) -> Vec2 {
   at
 }
 
-// The wheel and a pinch zoom over a label as they do over the chart.
 pub view PortLabels() {
-  <div class="ports" on.wheel={state.turn_wheel(event)} on.pointermove={state.move_on_label(event)}>
+  <pointer.Zooming class="ports">
     for port in Port.all { <PortLabel port={port}/> }
-  </div>
+  </pointer.Zooming>
 }
 
 view PortLabel(port: Port) {

@@ -1,5 +1,6 @@
+import shading { vec2 }
 import test_tabs { BrowserTab, css, wait }
-import ./helpers/browsing { color, draw, hold, is_sand, is_water, open_estuary, point, spread }
+import ../helpers/browsing { color, draw, hold, is_sand, is_water, open_estuary, point, spread }
 
 // A test's tab can click the right button, but can't hold it down. So this tests which tool it
 // takes, and the page's tests hold Shift, which does the same.
