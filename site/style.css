@@ -26,6 +26,11 @@ canvas { position: fixed; inset: 0; width: 100%; height: 100%; cursor: crosshair
 .dredger p { width: 17.5em; min-height: 2.6em; margin: 0; display: flex; align-items: center; font-size: 13px; line-height: 1.3; }
 .dredger p.danger { color: #ff9c8f; font-weight: 600; }
 .dredger .undo { margin-inline: -4px; padding-inline: 8px; }
+/* Undo takes less room where a wider panel would reach Saltings, or wouldn't fit the window. */
+@media (width <= 1300px) {
+  .dredger { column-gap: 8px; }
+  .dredger .undo { flex-direction: column; gap: 2px; width: 44px; padding: 0; font-size: 11px; line-height: 1; }
+}
 .hopper { display: grid; gap: 3px; width: 6.4em; font-size: 12px; white-space: nowrap; font-variant-numeric: tabular-nums; }
 .hopper progress { width: 100%; background: rgb(255 255 255 / 0.18); }
 .hopper progress::-webkit-progress-value { background: var(--sand); }
@@ -44,7 +49,7 @@ canvas { position: fixed; inset: 0; width: 100%; height: 100%; cursor: crosshair
 .dial-key .barred { fill: none; stroke: var(--warning-red); }
 .dial-key .target { fill: var(--warning-red); stroke: white; stroke-width: 1.5; }
 
-/* These match the hulls' colors in draw/ships.stet. */
+/* These match the hulls' colors in src/draw/ships.stet. */
 .swatch { display: inline-block; flex: none; width: 0.65em; height: 0.65em; border-radius: 50%; }
 .kind-barge { background: #ffd95e; }
 .kind-coaster { background: #ff9440; }
@@ -55,16 +60,20 @@ canvas { position: fixed; inset: 0; width: 100%; height: 100%; cursor: crosshair
 .ports { position: fixed; inset: 0; }
 .port strong, .survey h2, .ship-card h2 { display: flex; align-items: center; gap: 0.35em; margin: 0; font: 600 1.25em / 1.2 Georgia, "Times New Roman", serif; }
 .survey p, .ship-card p { margin: 0; }
+/* Unless the window is roomy, a label has no room to grow. So the longest figures run into its
+   padding, and an order takes their place. */
 .port {
-  position: fixed; translate: -50% -50%; display: grid; justify-items: center; width: max-content;
+  position: fixed; translate: -50% -50%; display: grid; justify-items: center; justify-content: center;
+  width: max-content; max-width: 10.2em; white-space: nowrap;
   font-size: clamp(10px, min(0.95vmax, 2.3vh), 15px); font-variant-numeric: tabular-nums; line-height: 1.3;
-  gap: 0; min-height: 0; padding: 0.15em 0.4em; border-radius: 0.6em; box-shadow: 0 0 0 1px rgb(255 255 255 / 0.45), 0 2px 5px rgb(0 0 0 / 0.4);
+  gap: 0; min-height: 0; padding: 0 3px; border-radius: 0.6em; box-shadow: 0 0 0 1px rgb(255 255 255 / 0.45), 0 2px 5px rgb(0 0 0 / 0.4);
   color: #fffbea; background: rgb(6 22 36 / 0.6); user-select: none; pointer-events: auto; cursor: pointer;
 }
 .port:hover { background: var(--glass); }
 .port[aria-expanded="true"] { background: #17708a; }
 .port > span { font-size: 0.9em; }
 .port .order { color: var(--sand); }
+.port:has(.order) .figures { display: none; }
 .ship-card { display: grid; gap: 1px; width: 250px; padding: 9px 13px; font-size: 13px; line-height: 1.35; }
 .kinds { display: contents; }
 .kinds > span { margin: 0 4px; font-size: 12px; color: #a9c6d2; }
@@ -72,57 +81,40 @@ canvas { position: fixed; inset: 0; width: 100%; height: 100%; cursor: crosshair
 /* The survey lies over the open sea, which ends 50 cells short of the chart's middle. */
 .survey {
   --sea: calc(50vw - 50 * var(--cell));
-  top: 76px; left: 10px; width: clamp(126px, var(--sea) - 10px, 232px); padding: 6px; outline: none;
-  display: grid; grid-template: "port close" "rows rows" "dig dig" "orders orders" / 1fr auto; gap: 4px 0;
-  font-size: 13px; line-height: 1.25;
+  display: grid; grid-template: "port close" "rows rows" "dig dig" "orders orders" / 1fr auto;
+  gap: 0; padding: 2px; border-radius: var(--radius); outline: none; font-size: 11px; line-height: 1.15;
 }
-.survey button { min-width: 44px; height: auto; min-height: 44px; padding: 0 8px; font-size: inherit; line-height: inherit; white-space: normal; }
-.survey h2 { grid-area: port; padding-left: 8px; }
+.survey button { min-width: 44px; height: auto; min-height: 44px; padding: 0 4px; font-size: inherit; line-height: inherit; white-space: normal; }
+.survey h2 { grid-area: port; padding: 0 4px; }
 .survey .close { grid-area: close; }
 .survey .rows { grid-area: rows; display: grid; }
 .survey .rows button { display: grid; gap: 0; place-content: center start; font-weight: 400; text-align: left; }
 .survey .rows strong { display: flex; align-items: center; gap: 0.4em; }
-.survey p { grid-area: dig; display: flex; align-items: center; min-height: 2.5em; padding: 0 8px; color: var(--digging); }
+.survey p { grid-area: dig; display: flex; align-items: center; min-height: 2.5em; padding: 0 4px; color: var(--digging); }
 /* Cancel's place is kept for it, so that it never comes up under a finger that has just sent for a ship. */
 .survey .orders { grid-area: orders; display: grid; grid-template-columns: 1fr max(4.4em, 44px); gap: 2px; }
 
-/* Undo takes its room from the other buttons where a wider panel would reach Saltings, or
-   wouldn't fit a phone. */
-@media (max-width: 1300px) {
-  .dredger { column-gap: 8px; }
-  .dredger .undo { flex-direction: column; gap: 2px; width: 44px; padding: 0; font-size: 11px; line-height: 1; }
-}
-@media (700px < width <= 1100px), (width < 360px) {
-  .dredger .segmented svg { display: none; }
+/* THE THREE LAYOUTS
+   src/layout.stet describes them, and makes the same tests. A window is in just one of these blocks,
+   which says how its layout differs from the rules above. */
+
+/* Roomy */
+@media (aspect-ratio >= 1/1) and (width >= 960px) and (height >= 540px) {
+  .port { max-width: none; padding: 0.15em 0.4em; white-space: normal; }
+  .port:has(.order) .figures { display: block; }
+  .survey {
+    top: 76px; left: 10px; width: clamp(126px, var(--sea) - 10px, 232px);
+    row-gap: 4px; padding: 6px; border-radius: 12px; font-size: 13px; line-height: 1.25;
+  }
+  .survey button, .survey p { padding: 0 8px; }
+  .survey h2 { padding: 0 0 0 8px; }
+
+  /* On a smallish chart, the dredger's panel has to keep clear of Saltings and of Eelfleet's berths. */
+  @media (width <= 1100px) { .dredger .segmented svg { display: none; } }
+  @media (height < 660px) { .dredger { bottom: 4px; padding-block: 3px; } }
 }
 
-/* On a smallish chart, Eelfleet's berths are only just above the dredger's panel. */
-@media (width >= 960px) and (height < 660px) {
-  .dredger { bottom: 4px; padding-block: 3px; }
-}
-
-/* A phone has no room for the ships' key, but touching a ship still shows its water.
-   The margins in lens.stet have to clear the title and the panels. */
-@media (max-width: 700px) {
-  .title { top: 6px; left: 12px; }
-  .title p { font-size: 12px; }
-  .top-bar { top: 6px; right: 6px; padding: 2px 4px; }
-  .top-bar .kind { display: none; }
-  .dredger { left: 6px; right: 6px; bottom: 6px; flex-wrap: wrap; justify-content: space-between; gap: 2px 6px; padding-inline: 10px; }
-  .dredger p { width: 100%; }
-  .toasts { --toasts-inset: auto 6px 104px 6px; }
-}
-
-/* A phone's labels have no room to grow. So an order takes the place of the second line, and the
-   longest figures run into the padding. */
-@media (aspect-ratio < 1/1), (width < 960px), (height < 540px) {
-  .port { justify-content: center; max-width: 10.2em; padding: 0 3px; white-space: nowrap; }
-  .port:has(.order) .figures { display: none; }
-  .survey { gap: 0; padding: 2px; border-radius: var(--radius); font-size: 11px; line-height: 1.15; }
-  .survey button, .survey h2, .survey p { padding: 0 4px; }
-}
-
-/* In a tall window the sea is at the bottom, so the survey lies along the top of the dredger's panel. */
+/* Tall. The sea is at the bottom, so the survey lies along the top of the dredger's panel. */
 @media (aspect-ratio < 1/1) {
   .survey {
     inset: auto auto 102px 6px; width: min(100vw - 12px, 400px);
@@ -133,21 +125,30 @@ canvas { position: fixed; inset: 0; width: 100%; height: 100%; cursor: crosshair
   .survey .rows button[aria-pressed="false"] { background: var(--muted); }
   .survey .rows strong { gap: 0.25em; white-space: nowrap; }
   .survey p { align-items: start; min-height: 0; }
-}
-@media (aspect-ratio < 1/1) and (width < 360px) {
-  .survey .rows { font-size: 10px; }
+
+  @media (700px < width <= 1100px) { .dredger .segmented svg { display: none; } }
+
+  /* A narrow one has no room for the ships' key. The advice gets a line of its own, and a port's news
+     keeps off the water by lying over the title. */
+  @media (width <= 700px) {
+    .title { top: 6px; left: 12px; }
+    .title p { font-size: 12px; }
+    .top-bar { top: 6px; right: 6px; padding: 2px 4px; }
+    .top-bar .kind { display: none; }
+    .dredger { left: 6px; right: 6px; bottom: 6px; flex-wrap: wrap; justify-content: space-between; gap: 2px 6px; padding-inline: 10px; }
+    .dredger p { width: 100%; }
+    .toasts { --toasts-inset: 6px auto auto 6px; width: calc(100vw - 164px); }
+    .toast { gap: 0; min-height: 40px; margin: 0 0 2px; padding: 2px 2px 2px 8px; border-radius: var(--radius); font-size: 11px; line-height: 1.15; }
+  }
+
+  @media (width < 360px) {
+    .dredger .segmented svg { display: none; }
+    .survey .rows { font-size: 10px; }
+  }
 }
 
-/* On a phone, a port's news keeps off the water: it lies over the title, or sideways over the advice. */
-@media (aspect-ratio < 1/1) and (max-width: 700px), (min-aspect-ratio: 1/1) and ((width < 960px) or (height < 540px)) {
-  .toasts { --toasts-inset: 6px auto auto 6px; width: calc(100vw - 164px); }
-  .toast { gap: 0; min-height: 40px; margin: 0 0 2px; padding: 2px 2px 2px 8px; border-radius: var(--radius); font-size: 11px; line-height: 1.15; }
-}
-
-/* A compact window, such as a sideways phone's, keeps the whole chart, and the panels go over its
-   fields: the buttons down the right, the advice at the top and the ships' key at the bottom.
-   lens.stet has the same test, and labels.stet puts the labels between them. */
-@media (min-aspect-ratio: 1/1) and ((width < 960px) or (height < 540px)) {
+/* Compact. The buttons go down the right, the advice at the top and the ships' key at the bottom. */
+@media (aspect-ratio >= 1/1) and ((width < 960px) or (height < 540px)) {
   .port { font-size: 10px; }
   .title { top: 4px; left: 8px; }
   .title h1 { font-size: 18px; }
@@ -161,7 +162,6 @@ canvas { position: fixed; inset: 0; width: 100%; height: 100%; cursor: crosshair
   .top-bar > button, .kinds button, .dredger button {
     flex: none; flex-direction: column; gap: 2px; width: 44px; height: 44px; padding: 0; font-size: 11px; line-height: 1;
   }
-  .dredger .segmented svg { display: block; }
   .dredger .undo { margin: 0; padding: 0; }
   .hopper { width: 44px; padding: 3px 4px 6px; font-size: 10px; line-height: 1.1; text-align: center; white-space: normal; }
 
@@ -171,27 +171,30 @@ canvas { position: fixed; inset: 0; width: 100%; height: 100%; cursor: crosshair
     font-size: clamp(11px, 1.7vw, 12px); line-height: 1.1;
   }
 
+  /* A port's news keeps off the water by lying over the advice. */
+  .toasts { --toasts-inset: 2px 50px auto auto; width: min(50vw - 64px, 300px); }
+  .toast { gap: 0; min-height: 40px; margin: 0 0 2px; padding: 2px 2px 2px 8px; border-radius: var(--radius); font-size: 11px; line-height: 1.15; }
+
   /* The key ends where Eelfleet's label begins, which is 62 cells from the middle. */
   .kinds, .hopper { bottom: 2px; right: calc(50% - 62 * var(--cell) + 53px); }
   .kinds { display: flex; }
   .kinds > span { display: none; }
-  .toasts { --toasts-inset: 2px 50px auto auto; width: min(50vw - 64px, 300px); }
+  @media (width <= 700px), (height < 320px) { .top-bar .kind { display: none; } }
 
   /* The survey also stops short of Saltings' label, which is 34 cells from the middle. */
   .survey { top: 2px; left: 2px; width: clamp(126px, min(var(--sea), 50vw - 34 * var(--cell) - 52px) - 2px, 200px); }
-}
 
-/* Under a sideways phone's bars, six buttons fill the height. So the hopper takes the place of the
-   ships' key, and a survey says what to dig under its name. The title ends above the first dial, and
-   the advice above Highwick's berths. */
-@media (min-aspect-ratio: 1/1) and (height < 320px) {
-  .title { top: 1px; }
-  .title p { line-height: 1.1; }
-  .kinds { display: none; }
-  .hopper { position: fixed; width: 76px; padding: 4px 6px 6px; border-radius: var(--radius); background: var(--glass); white-space: nowrap; }
-  .dredger p { height: 34px; font-size: 11px; line-height: 1; }
-  .toast { min-height: 34px; padding-block: 0; line-height: 1; }
-  .survey { top: 1px; grid-template: "port close" auto "dig close" 1fr "rows rows" auto "orders orders" auto / 1fr auto; }
-  .survey h2 { line-height: 1; }
-  .survey p { min-height: 0; padding-right: 0; font-size: 10px; line-height: 1; }
+  /* In a low one, six buttons fill the height. So the hopper takes the place of the ships' key, and a
+     survey says what to dig under its name. The title ends above the first dial, and the advice above
+     Highwick's berths. */
+  @media (height < 320px) {
+    .title { top: 1px; }
+    .title p { line-height: 1.1; }
+    .hopper { position: fixed; width: 76px; padding: 4px 6px 6px; border-radius: var(--radius); background: var(--glass); white-space: nowrap; }
+    .dredger p { height: 34px; font-size: 11px; line-height: 1; }
+    .toast { min-height: 34px; padding-block: 0; line-height: 1; }
+    .survey { top: 1px; grid-template: "port close" auto "dig close" 1fr "rows rows" auto "orders orders" auto / 1fr auto; }
+    .survey h2 { line-height: 1; }
+    .survey p { min-height: 0; padding-right: 0; font-size: 10px; line-height: 1; }
+  }
 }

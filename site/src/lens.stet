@@ -1,15 +1,10 @@
-// Which part of the chart the window shows. In a tall window the chart is turned, so that the sea
-// is at the bottom, and it's fitted between the title and the dredger's panel.
+// Which part of the chart the window shows. The chart is fitted to a frame, which is as much of the
+// window as its layout allows.
 import shading { Camera2d, Vec2, clamp, vec2 }
 import ./chart/places
+import ./layout { Layout }
 
 const closest_zoom = 5
-
-// Pixels at the window's top and bottom that aren't part of the chart's frame.
-pub data Margins { top: F32 = 0, bottom: F32 = 0 }
-
-// These clear the panels as style.css lays them out, and leave room for the topmost label.
-const tall_margins = Margins { top: 84, bottom: 104 }
 
 // `window` is its size in CSS pixels, and `center` is the place on the chart that's in the middle
 // of its frame.
@@ -21,18 +16,15 @@ pub type Lens {
 
 pub fn Lens.new() -> Lens { Lens {} }
 
-pub fn Lens.is_turned(self) -> Bool { @window.y > @window.x }
+pub fn Lens.layout(self) -> Layout { layout.for_window(@window) }
 
-// A sideways phone, or a small desktop window. style.css has the same test, and moves the panels
-// over dry land.
-pub fn Lens.is_compact(self) -> Bool { not @is_turned() and (@window.x < 960 or @window.y < 540) }
-
-pub fn Lens.margins(self) -> Margins {
-  if @is_turned() { tall_margins } else { Margins {} }
-}
+// The sea is then at the bottom.
+pub fn Lens.is_turned(self) -> Bool { @layout() == :tall }
 
 // The pixel in the middle of the frame.
-fn Lens.middle(self) -> Vec2 { (@window + vec2(0, @margins().top - @margins().bottom)) / 2 }
+fn Lens.middle(self) -> Vec2 {
+  (@window + vec2(0, @layout().above_chart - @layout().below_chart)) / 2
+}
 
 fn Lens.along_chart(self, size: Vec2) -> Vec2 {
   if @is_turned() { vec2(size.y, size.x) } else { size }
@@ -40,7 +32,8 @@ fn Lens.along_chart(self, size: Vec2) -> Vec2 {
 
 // The frame's size along the chart's own axes. It's a pixel long if the panels fill the window.
 fn Lens.span(self) -> Vec2 {
-  @along_chart(vec2(@window.x, max(@window.y - @margins().top - @margins().bottom, 1)))
+  height = @window.y - @layout().above_chart - @layout().below_chart
+  @along_chart(vec2(@window.x, max(height, 1)))
 }
 
 // The pixels that one cell covers. With no zoom, the whole chart just fits.
@@ -48,7 +41,7 @@ pub fn Lens.scale(self) -> F32 {
   min(@span().x / places.size.x, @span().y / places.size.y) * @zoom
 }
 
-// The picture fills the whole window, margins and all.
+// The picture fills the whole window, and not just the frame.
 pub fn Lens.camera(self) -> Camera2d {
   size = @along_chart(@window) / @scale()
   Camera2d { top_left: @to_chart(@window / 2) - size / 2, size }
