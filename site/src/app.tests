@@ -4,7 +4,7 @@ import test_tabs { BrowserTab, becomes_true, css, open_tab, wait }
 import ./chart/places
 import ./helpers/browsing {
   brightness, color, color_of_place, draw, hold, hopper, is_grass, is_open_water, is_red, is_sand,
-  is_water, open_estuary, point, twin_after,
+  is_water, open_estuary, open_survey, point, twin_after,
 }
 import ./helpers/playing { cell_at, place_of, ship_named, target_of }
 import ./rules/plan { Plan }
@@ -351,4 +351,25 @@ test "when a ship gives up in a ring of sand, the news names her kind and not th
   tab.press("f")
   expect becomes_true(30s, () => tab.has_text(css("body"), "given up on Kingsreach."))
   expect tab.is_visible("A freighter has given up on Kingsreach.")
+}
+
+test "README.md's first game brings the Fair Isle in, step by step" {
+  set_time_limit(8m)
+  (tab, chosen_row) = (open_estuary(), css(".survey [aria-pressed=true]"))
+  wait(10s)
+  tab.press("p")
+  open_survey(tab, :highwick)
+  expect tab.texts(chosen_row) == ["Container ship Barred"]
+
+  hold(tab, vec2(142.5, 26.5), 2s)
+  expect tab.has_text(chosen_row, "Open") and hopper(tab) != ["Hopper 0%"]
+
+  tab.press("escape")
+  tab.click("Dump")
+  hold(tab, vec2(15, 14), 3s)
+  expect hopper(tab) == ["Hopper 0%"]
+
+  tab.press("f")
+  news = "Highwick has landed a container ship, and more will follow."
+  expect becomes_true(1m, () => tab.is_visible(news))
 }
